@@ -1,0 +1,44 @@
+# Notes
+
+## Open questions
+- **How small is "small"?** The brief gathers *everyone* who can leave on the pressing day, so a suggestion has no limit. The mechanic can split a large one by leaving drivers out, who are then grouped again.
+- **Which comes first, confirming or accepting?** Here the mechanic confirms, and then each driver accepts. A convoy leaves with those who have accepted, if there are at least two.
+- **What becomes of the last driver in a convoy?** Here the convoy ends, and they go back to waiting, are told why, and are grouped again.
+- **Should waiting count if it takes somebody else's company?** The fewest days that bring one driver company can leave another alone. The board shows the fewest days, as the brief asks. The driver's own screen also says who would be left, and offers a longer wait that leaves nobody, if there is one.
+
+## Rules that always hold
+Who may do what:
+- A **visitor** sees only the roadhouse's name and the sign-in form. Anyone can join, as a driver.
+- A **driver** sees the board and the tracks. They enter, change and withdraw their own trip, and accept or give up their own place.
+- A **mechanic** can also confirm, rearrange, call off and send off convoys, take a trip off the board, look after the tracks, read the logbook, and invite or disable drivers.
+- An **admin** can also give out roles, and set the roadhouse's name and time zone.
+
+Convoys:
+1. Every convoy leaves on a day inside all its members' windows, on the same track and in the same direction.
+2. Suggestions are made by taking the most pressing last day, gathering everyone who can leave then, and repeating with the rest.
+3. Anyone left alone is shown the fewest days of waiting that would bring company, or that no wait would.
+4. A confirmed convoy is never regrouped automatically. Only a mechanic adds someone to it, moves it or takes someone else out.
+5. A convoy has at least two drivers. One that drops to a single driver stops being a convoy.
+6. Only a mechanic confirms a convoy or marks it as departed.
+7. Nobody accepts a place for someone else, and nobody is held to a day that they didn't accept.
+8. Nobody is recorded as departed unless they accepted, or on a day that hasn't come. The logbook is never rewritten.
+
+Drivers:
+
+9. A driver is on the board once at most, either waiting or in one convoy.
+10. Nobody but the driver changes their track, their days or their vehicle.
+11. A driver's number plate, phone and emergency contact are seen only by them, mechanics and admins.
+
+## Other rules that a user would notice
+- "Today" is the date at the roadhouse, whatever a phone says. The time zone starts as South Australia's.
+- A last day can't be in the past, or more than 90 days ahead, which catches a mistyped year.
+- A waiting trip whose last day has passed leaves the board. Its driver can give it new days, and a mechanic can clear it.
+- The mechanic may pick any day from today on that suits the whole convoy. Moving the day asks everyone to accept again, and changing the time or the note doesn't.
+- A confirmed convoy counts as company for someone who is alone, but a mechanic has to add them.
+- A driver in a convoy can change their trip only in ways that still fit it. Otherwise they give up their place first.
+- Someone who gives up a place stays on the board, so the same company may be suggested again.
+- A convoy whose day has passed stays until a mechanic says that it left on that day, moves it or calls it off. Nobody can accept a place in it or be added to it.
+- Drivers who haven't accepted when their convoy leaves go back to waiting.
+- Drivers can gather for a closed track, but no convoy is sent down it.
+- A track can't be renamed or removed while anyone has a trip on it, since they chose their direction by its names.
+- Disabling an account takes its trip off the board.
