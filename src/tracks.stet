@@ -1,0 +1,57 @@
+// The list of tracks, which everyone reads and the mechanic looks after.
+import calls { Edit, Seen }
+import unicode
+import server/backend { Now, Staff, Tx, User }
+import ../share/geography { ListedTrack, Track }
+import ./state { Report, State }
+
+export query list(_: User, db: State) -> List<ListedTrack> {
+  all_tracks = db.tracks.all().map(row => listed(row.key(), row.value()))
+  all_tracks.sorted_by(it => sort_key(it.track.name))
+}
+
+fn listed(id: Str, report: Report) -> ListedTrack {
+  ListedTrack { id, track: report.track, updated_at: report.updated_at }
+}
+
+export mutation add(_: Staff, edit db: State, edit tx: Tx, track: Track) -> Text {
+  id = tx.new_id()
+  check_names(db, id, track)
+  db.tracks.insert(id, Report { track, updated_at: tx.now })
+  id
+}
+
+export mutation update(_: Staff, edit db: State, now: Now, id: Text, change: Edit<Track>) -> Track {
+  track = change.over(find(db, id).track)
+  check_names(db, id, track)
+  db.tracks.put(id, Report { track, updated_at: now })
+  track
+}
+
+export mutation remove(_: Staff, edit db: State, seen: Seen<ListedTrack>) {
+  id = seen.value.id
+  seen.check_unchanged(listed(id, find(db, id)))
+  db.tracks.remove(id)
+}
+
+pub fn find(db: State, id: Str) -> Report {
+  db.tracks.get(id) else fail calls.invalid("That track is no longer listed.")
+}
+
+// Drivers on a track that was listed twice would never be gathered together.
+fn check_names(db: State, id: Str, track: Track) {
+  if is_same_name(track.first_end, track.second_end) {
+    fail calls.invalid("The two ends need different names.", field: "second_end")
+  }
+
+  for row in db.tracks.all() {
+    if row.key() != id and is_same_name(row.value().track.name, track.name) {
+      fail calls.invalid("That track is already listed.", field: "name")
+    }
+  }
+}
+
+fn is_same_name(one: Str, other: Str) -> Bool { sort_key(one) == sort_key(other) }
+
+// Ignores capitals and stray spaces.
+fn sort_key(name: Str) -> Text { unicode.name_key(name).words().list().join(" ") }

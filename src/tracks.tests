@@ -1,0 +1,66 @@
+import test_tabs { css }
+import server/scenarios
+import ./account { joined }
+import ./main { play }
+import ./people { invited }
+
+with scenarios
+
+pub const birdsville = Track {
+  name: "Birdsville Track",
+  first_end: "Marree",
+  second_end: "Birdsville",
+}
+
+pub const tanami = Track {
+  name: "Tanami Road",
+  first_end: "Alice Springs",
+  second_end: "Halls Creek",
+}
+
+test "a mechanic adds a track, closes it and removes it" with test_tabs {
+  play(() => {
+    tab = invited("Mick", :mechanic).0.open_tab("/tracks")
+    tab.click("Add a track")
+    tab.type("Name", "Birdsville Track")
+    tab.type("One end", "Marree")
+    tab.type("The other end", "Birdsville")
+    tab.click("Save")
+    expect tab.is_visible("Marree ↔ Birdsville") and tab.is_visible("Open")
+
+    tab.click("Edit Birdsville Track")
+    tab.click("Closed to traffic")
+    tab.type("Conditions", "Flooded at Cooper Creek")
+    tab.click("Save")
+    expect tab.is_visible("Closed") and tab.is_visible("Flooded at Cooper Creek")
+
+    tab.click("Remove Birdsville Track")
+    tab.click("Remove it")
+    expect tab.count(css(".track")) == 0
+  })
+}
+
+test "a driver sees the tracks in order, and can't change them" with test_tabs {
+  play(() => {
+    ((mick, _), ann) = (invited("Mick", :mechanic), joined("Ann"))
+    _ = mick.send(Server.tracks.add(tanami))
+    id = mick.send(Server.tracks.add(birdsville))
+    tab = ann.open_tab("/tracks")
+    expect tab.texts(css(".track h2")) == ["Birdsville Track", "Tanami Road"]
+    expect not tab.is_visible("Add a track") and not tab.is_visible("Edit Tanami Road")
+    expect ann.send(Server.tracks.add(tanami)) fails e and e.kind is :forbidden
+    expect ann.send(Server.tracks.update(id, Edit.of(birdsville, tanami))) fails e
+      and e.kind is :forbidden
+  })
+}
+
+test "a track is listed once, and its ends differ" {
+  play(() => {
+    (mick, _) = invited("Mick", :mechanic)
+    _ = mick.send(Server.tracks.add(birdsville))
+    expect mick.send(Server.tracks.add(Track { ..tanami, name: " birdsville  TRACK" })) fails e
+      and e.message == "That track is already listed."
+    expect mick.send(Server.tracks.add(Track { ..tanami, second_end: "alice springs" })) fails e
+      and e.message == "The two ends need different names."
+  })
+}
