@@ -3,6 +3,13 @@
 /* Red earth. The build works out the page's other colors from this one. */
 @palette { color: #b4441b; gray: warm }
 
+:root {
+  --font-heading: Rockwell, "Roboto Slab", Charter, Georgia, "DejaVu Serif", serif;
+  --radius: .5rem;
+  --font-size: 1rem;
+}
+
+.eyebrow { color: var(--primary-text); font-size: .8rem; font-weight: 700; letter-spacing: .08em; text-transform: uppercase }
 .cards { display: grid; gap: 1rem; grid-template-columns: repeat(auto-fill, minmax(min(20rem, 100%), 1fr)) }
 .pair { display: grid; gap: 1rem; grid-template-columns: repeat(auto-fit, minmax(9rem, 1fr)); align-items: start }
 .account { text-decoration: none }

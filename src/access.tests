@@ -12,6 +12,7 @@ test "each route keeps users apart" with scenarios {
   access_test.run(play, set_up_users, [
     :shared("/_calls/account/join"),
     :shared("/_calls/reset/*"),
+    :shared("/_calls/roadhouse/*"),
     :shared("/_calls/tracks/*"),
   ])
 }
@@ -48,7 +49,11 @@ fn set_up_users(name: Str) -> Customer {
   Customer {
     people: [user],
     staff: [copy admin, copy clerk],  // They may see every user's data.
-    staff_only: ["/_calls/people/*", "/_calls/tracks/* except /_calls/tracks/list"],
+    staff_only: [
+      "/_calls/people/*",
+      "/_calls/roadhouse/settings /_calls/roadhouse/update",
+      "/_calls/tracks/* except /_calls/tracks/list",
+    ],
     refused: [(signed_out, "/_calls/account/my_name"), (clerk, only_for_admins)],
     leavers: [(leaver, admin.new_call(Server.people.set_disabled(leaver_id, true)))],
   }

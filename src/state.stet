@@ -1,9 +1,12 @@
 // What the server saves, and the rules that it follows. Rows are held in memory, and each change is
 // synced to a log on disk before the reply is sent.
+import time { Date }
+import tzdata
 import server/members
 import server/saved_state
 import server/store
-import ../share/geography { Track }
+import ../share/days { TimeZone }
+import ../share/geography { PlaceName, Track }
 import ./roles { Role }
 
 // A form shows the message that follows each `where`.
@@ -14,12 +17,21 @@ pub type UserName = Text
 pub data Report { track: Track, updated_at: Moment }
 
 pub type State {
+  pub roadhouse_name: PlaceName = "The Roadhouse",
+  pub time_zone: TimeZone = :south_australia,
+
   // By user id. Show these to others, and not email addresses.
   pub names: store.Table<Text, UserName> = store.Table(),
   pub tracks: store.Table<Text, Report> = store.Table(),  // by id
 }
 
 pub State is store.Tables
+
+// The date at the roadhouse. Every rule about days goes by this.
+pub fn State.today(self, now: Moment) -> Date {
+  local_zone = tzdata.load(@time_zone.id) else panic("every TimeZone is in tzdata")
+  local_zone.to_local(now).date
+}
 
 pub const database = saved_state.Database<State>.new()
 
@@ -42,8 +54,11 @@ pub State is saved_state.Stored {
   // This runs after every change, whichever mutation, job or sign-up made it. If a rule is broken,
   // nothing is saved.
   fn rules(before: State, after: State, edit tx: saved_state.Tx) {
-    State { names, tracks } = after
+    State { roadhouse_name, time_zone, names, tracks } = after
     is_mechanic = tx.role >= Role.mechanic.rank()
+
+    same_setup = roadhouse_name == before.roadhouse_name and time_zone == before.time_zone
+    tx.guard_rule("only an admin sets up the roadhouse", same_setup or tx.role >= Role.admin.rank())
 
     only_own_name = names.all_changes(before.names, (member_id, _, _) => member_id == tx.user_id)
     tx.guard_rule("only a mechanic sets someone else's name", only_own_name or is_mechanic)

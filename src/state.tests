@@ -33,3 +33,8 @@ test "only a mechanic changes the tracks" {
   expect broken_rule("ann", db => db.tracks.put("other", birdsville))
     == "only a mechanic changes the tracks"
 }
+
+test "only an admin sets up the roadhouse" {
+  expect broken_rule(each("ann", "mick"), db => db.time_zone = :eucla)
+    == "only an admin sets up the roadhouse"
+}
