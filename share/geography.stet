@@ -15,3 +15,15 @@ pub data Track {
 }
 
 pub data ListedTrack { key id: Text, track: Track, updated_at: Moment }
+
+pub type Direction = to_first_end | to_second_end
+
+// Two drivers are going the same way only if their routes are equal.
+pub data Route { track_id: Text, direction: Direction }
+
+pub fn Track.destination(self, direction: Direction) -> Text {
+  match direction {
+    :to_first_end => @first_end
+    :to_second_end => @second_end
+  }
+}
