@@ -2,6 +2,9 @@
 import time { Date }
 import ./geography { Note, Route }
 
+// A last day that's further off than this is most likely a mistyped year.
+pub const max_days_ahead = 90
+
 // The days on which a driver can leave, including both of these.
 pub data Window { earliest: Date, latest: Date }
   where earliest <= latest, "Your last day can't be before your first."

@@ -12,6 +12,14 @@
 .eyebrow { color: var(--primary-text); font-size: .8rem; font-weight: 700; letter-spacing: .08em; text-transform: uppercase }
 .cards { display: grid; gap: 1rem; grid-template-columns: repeat(auto-fill, minmax(min(20rem, 100%), 1fr)) }
 .pair { display: grid; gap: 1rem; grid-template-columns: repeat(auto-fit, minmax(9rem, 1fr)); align-items: start }
+.facts { display: grid; gap: .75rem; margin: 0 }
+.facts > div { display: grid; gap: .1rem }
+.facts dt { color: var(--muted-foreground); font-size: .85rem }
+.facts dd { margin: 0; font-weight: 500 }
+.choices { border: 0; padding: 0; margin: 0 }
+.choices label { border: 1px solid var(--input); border-radius: var(--radius); padding: .7rem .9rem; cursor: pointer }
+.choices label:has(:checked) { border-color: var(--ring); background: var(--selected) }
+.trip-form h2:not(:first-of-type) { margin-top: 1rem }
 .account { text-decoration: none }
 
 /* Signing in */

@@ -7,6 +7,7 @@ import server/saved_state
 import server/store
 import ../share/days { TimeZone }
 import ../share/geography { PlaceName, Track }
+import ../share/plans { Plan }
 import ./roles { Role }
 
 // A form shows the message that follows each `where`.
@@ -16,13 +17,17 @@ pub type UserName = Text
 // A report of a track's conditions is only as good as its age.
 pub data Report { track: Track, updated_at: Moment }
 
+// A driver who has no place in a confirmed convoy.
+pub data Waiting { plan: Plan }
+
 pub type State {
   pub roadhouse_name: PlaceName = "The Roadhouse",
   pub time_zone: TimeZone = :south_australia,
 
   // By user id. Show these to others, and not email addresses.
   pub names: store.Table<Text, UserName> = store.Table(),
-  pub tracks: store.Table<Text, Report> = store.Table(),  // by id
+  pub tracks: store.Table<Text, Report> = store.Table(),    // by id
+  pub waiting: store.Table<Text, Waiting> = store.Table(),  // by driver id
 }
 
 pub State is store.Tables
@@ -32,6 +37,8 @@ pub fn State.today(self, now: Moment) -> Date {
   local_zone = tzdata.load(@time_zone.id) else panic("every TimeZone is in tzdata")
   local_zone.to_local(now).date
 }
+
+pub fn State.plan_of(self, driver_id: Str) -> Plan? { @waiting.get(driver_id)?.plan }
 
 pub const database = saved_state.Database<State>.new()
 
@@ -54,7 +61,7 @@ pub State is saved_state.Stored {
   // This runs after every change, whichever mutation, job or sign-up made it. If a rule is broken,
   // nothing is saved.
   fn rules(before: State, after: State, edit tx: saved_state.Tx) {
-    State { roadhouse_name, time_zone, names, tracks } = after
+    State { roadhouse_name, time_zone, names, tracks, waiting } = after
     is_mechanic = tx.role >= Role.mechanic.rank()
 
     same_setup = roadhouse_name == before.roadhouse_name and time_zone == before.time_zone
@@ -65,5 +72,9 @@ pub State is saved_state.Stored {
 
     same_tracks = tracks.all_changes(before.tracks, (_, _, _) => false)
     tx.guard_rule("only a mechanic changes the tracks", same_tracks or is_mechanic)
+
+    only_own_plan =
+      waiting.all_changes(before.waiting, (driver_id, _, _) => driver_id == tx.user_id)
+    tx.guard_rule("only its driver changes a trip", only_own_plan)
   }
 }

@@ -1,6 +1,8 @@
 // These tests break each rule on purpose. The mutations never do, so nothing else would notice if a
 // rule were weakened or removed.
 
+import ../share/plans { north, plan_for }
+
 const birdsville = Report {
   track: Track { name: "Birdsville Track", first_end: "Marree", second_end: "Birdsville" },
   updated_at: Moment.epoch(),
@@ -37,4 +39,11 @@ test "only a mechanic changes the tracks" {
 test "only an admin sets up the roadhouse" {
   expect broken_rule(each("ann", "mick"), db => db.time_zone = :eucla)
     == "only an admin sets up the roadhouse"
+}
+
+test "only its driver changes a trip" {
+  trip = Waiting { plan: plan_for(north, 1, 3) }
+  expect broken_rule("ann", db => db.waiting.put("ann", trip)) is none
+  expect broken_rule(each("bo", "mick"), db => db.waiting.put("ann", trip))
+    == "only its driver changes a trip"
 }

@@ -22,8 +22,16 @@ export mutation add(_: Staff, edit db: State, edit tx: Tx, track: Track) -> Text
 }
 
 export mutation update(_: Staff, edit db: State, now: Now, id: Text, change: Edit<Track>) -> Track {
-  track = change.over(find(db, id).track)
+  saved = find(db, id).track
+  track = change.over(saved)
   check_names(db, id, track)
+
+  // Drivers chose their direction by these names, so new ones could send them somewhere else.
+  if (track.name, track.first_end, track.second_end)
+      != (saved.name, saved.first_end, saved.second_end) {
+    check_unused(db, id)
+  }
+
   db.tracks.put(id, Report { track, updated_at: now })
   track
 }
@@ -31,11 +39,18 @@ export mutation update(_: Staff, edit db: State, now: Now, id: Text, change: Edi
 export mutation remove(_: Staff, edit db: State, seen: Seen<ListedTrack>) {
   id = seen.value.id
   seen.check_unchanged(listed(id, find(db, id)))
+  check_unused(db, id)
   db.tracks.remove(id)
 }
 
 pub fn find(db: State, id: Str) -> Report {
   db.tracks.get(id) else fail calls.invalid("That track is no longer listed.")
+}
+
+fn check_unused(db: State, id: Str) {
+  if db.waiting.all().values().any(it => it.plan.route.track_id == id) {
+    fail calls.invalid("Drivers have trips on this track, so it can't be renamed or removed yet.")
+  }
 }
 
 // Drivers on a track that was listed twice would never be gathered together.

@@ -6,6 +6,7 @@ import ./account_screen
 import ./people_screen
 import ./reset_screens
 import ./tracks_screen
+import ./trip_screen
 import ./welcome { Welcome }
 
 // The page's settings, which an ordinary app leaves as they are.

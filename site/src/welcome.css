@@ -9,6 +9,7 @@
 }
 
 .pitch { grid-column: 2; display: grid; gap: 1rem }
+.pitch > * { margin: 0 }
 .pitch h1 { font-size: clamp(2.2rem, 6vw, 3.6rem); line-height: 1.05 }
 .pitch h1 + p { font-size: 1.2rem }
 .pitch ol { display: grid; gap: .4rem; margin: 0; padding-inline-start: 1.4rem }

@@ -1,0 +1,58 @@
+// A driver's own trip, or else the form for entering one.
+import calls
+import widgets/dialog
+import ../../share/geography { ListedTrack }
+import ../../share/plans { Plan }
+import ../../share/wording { route_label, vehicle_label, window_label }
+import ../../src/roadhouse
+import ../../src/tracks
+import ../../src/trips
+import ./layout { Shell }
+import ./trip_forms { NewTripForm }
+
+view TripScreen() at "/trip" in Shell {
+  live plan = await Server.trips.my_plan()
+  live all_tracks = await Server.tracks.list()
+  live today = await Server.roadhouse.today()
+
+  <title>"My trip"</title>
+  <h1>"My trip"</h1>
+  if @plan is some(plan) {
+    <PlanCard plan={plan} all_tracks={@all_tracks}/>
+  } else if @all_tracks.is_empty() {
+    <p class="empty">"No tracks are listed yet. Ask the mechanic to add yours."</p>
+  } else {
+    <NewTripForm all_tracks={@all_tracks} today={@today}/>
+  }
+}
+
+view PlanCard(plan: Plan, all_tracks: List<ListedTrack>) {
+  live decision = calls.deciding_on(plan)
+
+  <article class="card stack plan">
+    <h2>"What you've put up"</h2>
+    <dl class="facts">
+      <div><dt>"Track"</dt><dd>{route_label(all_tracks, plan.route)}</dd></div>
+      <div><dt>"Can leave"</dt><dd>{window_label(plan.window)}</dd></div>
+      <div><dt>"Vehicle"</dt><dd>{vehicle_label(plan.vehicle)}</dd></div>
+      if not plan.note.is_blank() { <div><dt>"Note"</dt><dd>{plan.note}</dd></div> }
+    </dl>
+    <footer class="row">
+      <a class="button" href="/trip/edit">"Change my trip"</a>
+      <button
+        class="ghost"
+        on.click={
+          if await dialog.confirm(
+            "Take your trip off the board?",
+            accept: "Take me off",
+            is_destructive: true,
+          ) {
+            await Server.trips.withdraw(@decision.seen)
+          }
+        }
+      >
+        "Take me off the board"
+      </button>
+    </footer>
+  </article>
+}

@@ -1,0 +1,47 @@
+// A driver's own trip, which they enter, change and withdraw.
+import calls { Edit, Seen }
+import time { Date }
+import server/backend { Tx, User }
+import ../share/days { day_label, days_between }
+import ../share/plans { Plan, max_days_ahead }
+import ./state { State, Waiting }
+import ./tracks
+
+export query my_plan(user: User, db: State) -> Plan? { db.plan_of(user.id) }
+
+export mutation enter(edit db: State, edit tx: Tx, plan: Plan) {
+  if db.plan_of(tx.user_id) is not none {
+    fail calls.invalid("You already have a trip on the board. Change that one instead.")
+  }
+
+  check_plan(db, db.today(tx.now), plan)
+  db.waiting.insert(tx.user_id, Waiting { plan })
+}
+
+export mutation change(edit db: State, edit tx: Tx, change: Edit<Plan>) -> Plan {
+  plan = change.over(own_plan(db, tx))
+  check_plan(db, db.today(tx.now), plan)
+  db.waiting.put(tx.user_id, Waiting { plan })
+  plan
+}
+
+export mutation withdraw(edit db: State, edit tx: Tx, seen: Seen<Plan>) {
+  seen.check_unchanged(own_plan(db, tx))
+  db.waiting.remove(tx.user_id)
+}
+
+fn own_plan(db: State, tx: Tx) -> Plan {
+  db.plan_of(tx.user_id) else fail calls.invalid("Your trip is no longer on the board.")
+}
+
+fn check_plan(db: State, today: Date, plan: Plan) {
+  _ = tracks.find(db, plan.route.track_id)
+  latest = plan.window.latest
+  if latest < today {
+    fail calls.invalid("That day has passed. Today is {day_label(today)}.", field: "window.latest")
+  }
+
+  if days_between(today, latest) > max_days_ahead {
+    fail calls.invalid("The board only looks {max_days_ahead} days ahead.", field: "window.latest")
+  }
+}

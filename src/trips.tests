@@ -1,0 +1,118 @@
+import test_tabs { css }
+import server/scenarios { TestClient, wait }
+import ../share/days { march }
+import ../share/geography { Route, Track }
+import ../share/plans { plan_for }
+import ./account { joined }
+import ./main { play }
+import ./people { invited }
+import ./tracks { birdsville, tanami }
+
+with scenarios
+
+// A roadhouse with its mechanic and two tracks. `north` and `south` are both the Birdsville Track.
+pub data Scene { mick: TestClient, north: Route, south: Route, west: Route }
+
+pub fn set_scene() -> Scene {
+  (mick, _) = invited("Mick", :mechanic)
+  track_id = mick.send(Server.tracks.add(birdsville))
+  Scene {
+    north: Route { track_id, direction: :to_second_end },
+    south: Route { track_id, direction: :to_first_end },
+    west: Route { track_id: mick.send(Server.tracks.add(tanami)), direction: :to_second_end },
+    mick,
+  }
+}
+
+// Has someone join, and enter a trip between two days of March.
+pub fn driver(name: Str, route: Route, earliest: Int, latest: Int) -> TestClient {
+  client = joined(name)
+  client.send(Server.trips.enter(plan_for(route, earliest, latest)))
+  client
+}
+
+pub fn plan_of(client: TestClient) -> Plan {
+  client.send(Server.trips.my_plan()) else panic("they have no trip")
+}
+
+test "a driver enters a trip, changes it and withdraws it" with test_tabs {
+  play(() => {
+    scene = set_scene()
+    tab = joined("Ann").open_tab("/trip")
+    tab.type("Track", scene.north.track_id)
+    tab.click("To Birdsville")
+    tab.type("Earliest day", "2027-03-02")
+    tab.type("Latest day", "2027-03-05")
+    tab.type("Vehicle", "White Troopy")
+    tab.type("Kind", "towing")
+    tab.type("People aboard", "3")
+    tab.click("Put me on the board")
+    expect tab.texts(css(".plan dd")) == [
+      "Birdsville Track to Birdsville",
+      "Tue 2 Mar to Fri 5 Mar",
+      "White Troopy · 4WD, towing · 3 people",
+    ]
+
+    tab.click("Change my trip")
+    tab.click("To Marree")
+    tab.type("Latest day", "2027-03-02")
+    tab.click("Save my trip")
+    expect tab.texts(css(".plan dd"))[..2] == ["Birdsville Track to Marree", "Tue 2 Mar only"]
+
+    tab.click("Take me off the board")
+    tab.click("Take me off")
+    expect tab.is_visible("Put me on the board")
+  })
+}
+
+test "a mistake in the days is explained, and what was typed stays" with test_tabs {
+  play(() => {
+    scene = set_scene()
+    tab = joined("Ann").open_tab("/trip")
+    tab.type("Track", scene.north.track_id)
+    tab.click("To Birdsville")
+    tab.type("Vehicle", "White Troopy")
+    (earliest, latest, message) = each(
+      ("2027-03-05", "2027-03-04", "Your last day can't be before your first."),
+      ("2027-02-20", "2027-02-28", "That day has passed. Today is Mon 1 Mar."),
+      ("2027-03-05", "2027-05-31", "The board only looks 90 days ahead."),
+    )
+    tab.type("Earliest day", earliest)
+    tab.type("Latest day", latest)
+    tab.click("Put me on the board")
+    expect tab.is_visible(message) and tab.value("Vehicle") == "White Troopy"
+  })
+}
+
+test "a last day can be today, or 90 days from now" {
+  play(() => {
+    latest = each(1, 91)
+    expect plan_of(driver("Ann", set_scene().north, 1, latest)).window.latest == march(latest)
+  })
+}
+
+test "a driver has one trip at a time, on a track that's listed" {
+  play(() => {
+    scene = set_scene()
+    ann = driver("Ann", scene.north, 1, 3)
+    expect ann.send(Server.trips.enter(plan_for(scene.west, 1, 3))) fails e
+      and e.message.contains("You already have a trip")
+    nowhere = plan_for(Route { ..scene.north, track_id: "made-up" }, 1, 3)
+    expect ann.send(Server.trips.change(Edit.of(plan_of(ann), nowhere))) fails e
+      and e.message == "That track is no longer listed."
+  })
+}
+
+test "a track with a trip on it can be closed, but not renamed or removed" {
+  play(() => {
+    Scene { mick, north, .. } = set_scene()
+    _ = driver("Ann", north, 1, 3)
+    swapped = Track { ..birdsville, first_end: "Birdsville", second_end: "Marree" }
+    expect mick.send(Server.tracks.update(north.track_id, Edit.of(birdsville, swapped))) fails e
+      and e.message.contains("Drivers have trips on this track")
+    expect mick.send(Server.tracks.remove(Seen.of(mick.send(Server.tracks.list())[0]))) fails e
+      and e.message.contains("Drivers have trips on this track")
+    closed = Track { ..birdsville, is_closed: true }
+    expect mick.send(Server.tracks.update(north.track_id, Edit.of(birdsville, closed))).is_closed
+  })
+}
