@@ -1,6 +1,8 @@
 // Phrases that several screens and refusals use.
-import ./days { day_label }
+import time { Date }
+import ./days { day_label, days_between }
 import ./geography { ListedTrack, Route }
+import ./parties { Party }
 import ./plans { Vehicle, Window }
 
 pub fn route_label(tracks: [ListedTrack], route: Route) -> Text {
@@ -15,4 +17,20 @@ pub fn window_label(window: Window) -> Text {
 
 pub fn vehicle_label(vehicle: Vehicle) -> Text {
   "{vehicle.model} · {vehicle.kind.label} · {vehicle.people.with_noun("person", "people")}"
+}
+
+pub fn near_day_label(day: Date, today: Date) -> Text {
+  match days_between(today, day) {
+    0 => "today"
+    1 => "tomorrow"
+    else => day_label(day)
+  }
+}
+
+pub fn party_label(party: Party, today: Date) -> Text {
+  day = near_day_label(party.day, today)
+  match party.standing {
+    :alone => "Must leave by {day}"
+    :suggested => "{party.drivers.size} vehicles, {day}"
+  }
 }

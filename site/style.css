@@ -22,6 +22,15 @@
 .trip-form h2:not(:first-of-type) { margin-top: 1rem }
 .account { text-decoration: none }
 
+@media (max-width: 48rem) {
+  .brand { font-size: .9rem }
+}
+
+/* A party has the same color on every screen. */
+.tone-alone { --tone: var(--warning-mark); --tone-soft: var(--warning-soft); --tone-ink: var(--warning) }
+.tone-suggested { --tone: var(--ink-1); --tone-soft: var(--tint-1); --tone-ink: var(--ink-1) }
+.badge.standing { background: var(--tone-soft); color: var(--tone-ink) }
+
 /* Signing in */
 .sign-in { width: 100%; max-width: 24rem; margin-inline: auto }
 .signed-out { visibility: hidden }

@@ -1,9 +1,14 @@
+import calls { Edit, Seen }
 import server/access_test { Customer }
-import server/scenarios { anonymous }
+import server/scenarios { TestClient, anonymous }
 import server/two_worlds
+import ../share/geography { Route, Track }
+import ../share/plans { Plan, plan_for }
 import ./account { joined, signed_in }
 import ./main { play }
 import ./people { invited }
+import ./tracks { birdsville }
+import ./trips
 
 // This fails if a driver can see or change what's another's, or use what's only for mechanics. It
 // finds each export by itself, apart from those that are listed here as shared.
@@ -11,6 +16,7 @@ test "each route keeps users apart" with scenarios {
   set_time_limit(5m)
   access_test.run(play, set_up_users, [
     :shared("/_calls/account/join"),
+    :shared("/_calls/board/*"),
     :shared("/_calls/reset/*"),
     :shared("/_calls/roadhouse/*"),
     :shared("/_calls/tracks/*"),
@@ -39,13 +45,13 @@ const only_for_admins = """
   /_calls/people/set_disabled
   """
 
-// This is called for each of two users, on one server. If the test can't make an export work, it
-// prints a line to add here, and a release waits for that.
+// This is called for each of two drivers, on one server.
 fn set_up_users(name: Str) -> Customer {
   (user, signed_out, admin) = (joined(name), joined("old-{name}"), signed_in("admin"))
   expect signed_out.post("/_calls/sign_out", "").status() == 204
   ((clerk, _), (leaver, leaver_id)) =
     (invited("clerk-{name}", :mechanic), invited("left-{name}", :mechanic))
+  use_every_route(name, user, clerk)
   Customer {
     people: [user],
     staff: [copy admin, copy clerk],  // They may see every user's data.
@@ -57,4 +63,15 @@ fn set_up_users(name: Str) -> Customer {
     refused: [(signed_out, "/_calls/account/my_name"), (clerk, only_for_admins)],
     leavers: [(leaver, admin.new_call(Server.people.set_disabled(leaver_id, true)))],
   }
+}
+
+// Most routes only work in the right order, so this shows the test a good call of each.
+fn use_every_route(name: Str, user: TestClient, mechanic: TestClient) {
+  track_id = mechanic.send(Server.tracks.add(Track { ..birdsville, name: "Track {name.size}" }))
+  route = Route { track_id, direction: :to_first_end }
+  plan = Plan { ..plan_for(route, 1, 3), note: name }
+  user.send(Server.trips.enter(plan))
+  user.send(Server.trips.withdraw(Seen.of(plan)))
+  user.send(Server.trips.enter(plan))
+  _ = user.send(Server.trips.change(Edit.of(plan, plan)))
 }

@@ -5,7 +5,9 @@ import server/backend { Now, Staff, Tx, User }
 import ../share/geography { ListedTrack, Track }
 import ./state { Report, State }
 
-export query list(_: User, db: State) -> List<ListedTrack> {
+export query list(_: User, db: State) -> List<ListedTrack> { in_order(db) }
+
+pub fn in_order(db: State) -> List<ListedTrack> {
   all_tracks = db.tracks.all().map(row => listed(row.key(), row.value()))
   all_tracks.sorted_by(it => sort_key(it.track.name))
 }

@@ -35,6 +35,7 @@ pub view Shell(children: view()) in Layout {
     <header>
       <a class="brand" href="/"><Icon name={icons.route}/>"Company on the Track"</a>
       <nav>
+        <NavLink to="/" section=""><Icon name={icons.calendar_range}/>"Board"</NavLink>
         <NavLink to="/trip" section="trip"><Icon name={icons.car_front}/>"My trip"</NavLink>
         <NavLink to="/tracks" section="tracks"><Icon name={icons.signpost}/>"Tracks"</NavLink>
         if @is_mechanic {

@@ -9,9 +9,6 @@ import ../../src/account
 import ../../src/tracks
 import ./layout { Field, Shell }
 
-// The board will take this address.
-view Home() at "/" in Shell { <h1>"The board"</h1> }
-
 view TracksScreen() at "/tracks" in Shell {
   live listed = await Server.tracks.list()
   live is_mechanic = await Server.account.is_mechanic()

@@ -1,0 +1,22 @@
+// The board as the page is sent it. None of this is saved, and every signed-in user may see it.
+import time { Date }
+import ./geography { ListedTrack, Route }
+import ./plans { Plan }
+
+pub data Driver { key id: Text, name: Text, plan: Plan }
+
+pub type Standing = alone | suggested
+
+// Drivers who are to leave together, or one who has nobody to leave with.
+pub data Party { key id: Text, route: Route, day: Date, drivers: List<Driver>, standing: Standing }
+
+// The parties are in the order that they leave.
+pub data Board { today: Date, tracks: List<ListedTrack>, parties: List<Party> }
+
+pub fn Party.has(self, driver_id: Str) -> Bool { @drivers.any(driver => driver.id == driver_id) }
+
+// The class that colors a party, wherever it's shown.
+pub table Standing.tone(self) -> Literal {
+  :alone     => "tone-alone"
+  :suggested => "tone-suggested"
+}

@@ -1,0 +1,79 @@
+import test_tabs { BrowserTab, css }
+import server/scenarios { anonymous, becomes_true, wait }
+import ./account { joined }
+import ./main { play }
+import ./trips { driver, set_scene }
+
+with scenarios, test_tabs
+
+// The grid columns of the one element that matches, where today is 1.
+pub fn columns_of(tab: BrowserTab, selector: Str) -> Text {
+  style = tab.attribute(css(selector), "style") else ""
+  Text(style.replace("grid-column:", "").replace(";", "").trim())
+}
+
+test "the board gathers each route's drivers, and counts them" {
+  play(() => {
+    scene = set_scene()
+    _ = driver("Eve", scene.west, 1, 2)
+    _ = driver("Di", scene.north, 5, 9)
+    _ = driver("Cy", scene.north, 4, 6)
+    _ = driver("Bo", scene.north, 2, 8)
+    _ = driver("Flo", scene.south, 1, 3)
+    _ = driver("Gus", scene.north, 3, 3)
+    tab = driver("Ann", scene.north, 1, 3).open_tab("/")
+
+    expect tab.texts(css(".route h2")) == [
+      "Birdsville Track to Marree",
+      "Birdsville Track to Birdsville",
+      "Tanami Road to Halls Creek",
+    ]
+    expect tab.texts(css(".standing")) == ["Alone", "Suggested", "Suggested", "Alone"]
+    expect tab.texts(css(".party h3")) == [
+      "Must leave by Wed 3 Mar",
+      "3 vehicles, Wed 3 Mar",
+      "2 vehicles, Sat 6 Mar",
+      "Must leave by tomorrow",
+    ]
+    expect tab.texts(css(".who strong")) == ["Flo", "Bo", "Gus", "Ann", "Di", "Cy", "Eve"]
+    expect tab.texts(css(".stats dd")) == ["7", "2", "2"]
+  })
+}
+
+test "a bar covers a driver's days, and its dot is on the convoy's" {
+  play(() => {
+    scene = set_scene()
+    _ = driver("Ann", scene.north, 2, 4)
+    tab = driver("Bo", scene.north, 3, 17).open_tab("/")
+    (anns, bos) = ("[title='Tue 2 Mar to Thu 4 Mar']", "[title='Wed 3 Mar to Wed 17 Mar']")
+    expect tab.texts(css(".scale .today")) == ["Mo 1"]
+    expect columns_of(tab, "{anns} .bar") == "2 / 5" and columns_of(tab, "{anns} .dot") == "4"
+    expect columns_of(tab, "{bos} .bar") == "3 / 15" and columns_of(tab, "{bos} .dot") == "4"
+
+    tab.click("Later")
+    expect columns_of(tab, ".bar") == "1 / 11" and tab.count(css(".dot")) == 0
+    expect tab.is_visible("Tue 2 Mar to Thu 4 Mar") and tab.is_disabled("Later")
+  })
+}
+
+test "an open board shows a newcomer, and drops a trip once its last day is over" {
+  play(() => {
+    scene = set_scene()
+    tab = joined("Cy").open_tab("/")
+    expect tab.has_text(css(".empty"), "Nobody is waiting.")
+    _ = driver("Ann", scene.north, 1, 1)
+    _ = driver("Bo", scene.north, 1, 5)
+    expect becomes_true(3s, () => tab.texts(css(".party h3")) == ["2 vehicles, today"])
+
+    tab.hide()
+    wait(5h)
+    tab.show()
+    expect becomes_true(3s, () => tab.texts(css(".who strong")) == ["Bo"])
+  })
+}
+
+test "a visitor can't see the board" {
+  play(() => {
+    expect anonymous().send(Server.board.show()) fails e and e.kind is :signed_out
+  })
+}
