@@ -5,7 +5,10 @@ import ./plans { Plan }
 
 pub data Driver { key id: Text, name: Text, plan: Plan }
 
-pub type Standing = alone | suggested
+// How many days past their last a lone driver would have to wait for company.
+pub data Wait { days: Int, until: Date }
+
+pub type Standing = alone(Wait?) | suggested
 
 // Drivers who are to leave together, or one who has nobody to leave with.
 pub data Party { key id: Text, route: Route, day: Date, drivers: List<Driver>, standing: Standing }
@@ -17,6 +20,6 @@ pub fn Party.has(self, driver_id: Str) -> Bool { @drivers.any(driver => driver.i
 
 // The class that colors a party, wherever it's shown.
 pub table Standing.tone(self) -> Literal {
-  :alone     => "tone-alone"
+  :alone(_)  => "tone-alone"
   :suggested => "tone-suggested"
 }

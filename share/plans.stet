@@ -37,3 +37,8 @@ pub fn Plan.suits(self, route: Route, day: Date) -> Bool {
 
   @route == route and @window.earliest <= day <= @window.latest
 }
+
+// Moves the last day later, and never earlier.
+pub fn Plan.waiting_until(self, day: Date) -> Plan {
+  Plan { ..self, window: Window { ..@window, latest: max(@window.latest, day) } }
+}

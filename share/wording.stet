@@ -2,7 +2,7 @@
 import time { Date }
 import ./days { day_label, days_between }
 import ./geography { ListedTrack, Route }
-import ./parties { Party }
+import ./parties { Party, Wait }
 import ./plans { Vehicle, Window }
 
 pub fn route_label(tracks: [ListedTrack], route: Route) -> Text {
@@ -30,7 +30,14 @@ pub fn near_day_label(day: Date, today: Date) -> Text {
 pub fn party_label(party: Party, today: Date) -> Text {
   day = near_day_label(party.day, today)
   match party.standing {
-    :alone => "Must leave by {day}"
+    :alone(_) => "Must leave by {day}"
     :suggested => "{party.drivers.size} vehicles, {day}"
   }
+}
+
+pub fn days_label(days: Int) -> Text { days.with_noun("day", "days") }
+
+pub fn wait_label(wait: Wait?) -> Text {
+  Wait { days, until } = wait else return "No wait would bring company yet."
+  "Waiting {days_label(days)}, until {day_label(until)}, would bring company."
 }

@@ -1,9 +1,11 @@
 // The board. Suggestions aren't saved, but are worked out afresh from whoever is waiting.
 import time { Date }
 import server/backend { Now, User }
-import ../share/parties { Board, Driver, Party }
-import ../share/plans { Trip }
+import ../share/days { days_between }
+import ../share/parties { Board, Driver, Party, Wait }
+import ../share/plans { Plan, Trip }
 import ./account
+import ./company
 import ./grouping { Group }
 import ./state { State }
 import ./tracks
@@ -14,7 +16,8 @@ export query show(_: User, db: State, now: Now) -> Board {
 }
 
 pub fn parties_on(db: State, today: Date) -> List<Party> {
-  grouping.gather(waiting_trips(db, today)).map(group => group_party(db, group))
+  waiting = waiting_trips(db, today)
+  grouping.gather(waiting).map(group => group_party(db, group, waiting))
 }
 
 // Leaves out those whose last day has passed.
@@ -23,14 +26,23 @@ fn waiting_trips(db: State, today: Date) -> List<Trip> {
   all_trips.filter(trip => trip.plan.window.latest >= today)
 }
 
-fn group_party(db: State, group: Group) -> Party {
+fn group_party(db: State, group: Group, waiting: [Trip]) -> Party {
   Party {
     id: "{group.route.track_id}/{group.route.direction.name}/{group.day}",
     route: group.route,
     day: group.day,
     drivers: group.trips.map(trip => driver_of(db, trip)),
-    standing: if group.trips.size == 1 { :alone } else { :suggested },
+    standing: if group.trips is [loner] {
+      :alone(wait_for(loner.plan, waiting))
+    } else {
+      :suggested
+    },
   }
+}
+
+fn wait_for(loner: Plan, waiting: [Trip]) -> Wait? {
+  until = try company.first_day_with_company(loner, waiting)
+  Wait { days: days_between(loner.window.latest, until), until }
 }
 
 fn driver_of(db: State, trip: Trip) -> Driver {

@@ -51,6 +51,7 @@ test "a bar covers a driver's days, and its dot is on the convoy's" {
     expect columns_of(tab, "{bos} .bar") == "3 / 15" and columns_of(tab, "{bos} .dot") == "4"
 
     tab.click("Later")
+    tab.reload()
     expect columns_of(tab, ".bar") == "1 / 11" and tab.count(css(".dot")) == 0
     expect tab.is_visible("Tue 2 Mar to Thu 4 Mar") and tab.is_disabled("Later")
   })
@@ -75,5 +76,24 @@ test "an open board shows a newcomer, and drops a trip once its last day is over
 test "a visitor can't see the board" {
   play(() => {
     expect anonymous().send(Server.board.show()) fails e and e.kind is :signed_out
+  })
+}
+
+test "anyone who is alone is shown how many days of waiting would bring company" {
+  play(() => {
+    scene = set_scene()
+    _ = driver("Bo", scene.north, 5, 6)
+    _ = driver("Cy", scene.north, 7, 9)
+    _ = driver("Di", scene.south, 3, 3)
+    tab = driver("Ann", scene.north, 1, 2).open_tab("/")
+    expect tab.texts(css(".who strong")) == ["Di", "Ann", "Bo", "Cy"]
+    expect tab.texts(css(".advice")) == [
+      "No wait would bring company yet.",
+      "Waiting 3 days, until Fri 5 Mar, would bring company.",
+      "Waiting 1 day, until Sun 7 Mar, would bring company.",
+      "No wait would bring company yet.",
+    ]
+    expect tab.texts(css(".wait")) == ["+3", "+1"]
+    expect columns_of(tab, "[title='Mon 1 Mar to Tue 2 Mar'] .wait") == "3 / 6"
   })
 }

@@ -42,6 +42,11 @@ pub fn gather(waiting: [Trip]) -> List<Group> {
   groups
 }
 
+// The ids of the drivers who are left alone.
+pub fn loners(groups: [Group]) -> List<Text> {
+  groups.filter(group => group.trips.size == 1).map(group => group.trips[0].driver_id)
+}
+
 spec fn is_most_pressing_first(groups: [Group]) -> Bool {
   every later in 0..groups.size {
     every earlier in 0..later {

@@ -66,7 +66,7 @@ view Totals(shown: Board) {
     <div>
       <dt>"Suggested convoys"</dt><dd>{shown.parties.count(it => it.standing is :suggested)}</dd>
     </div>
-    <div><dt>"Still alone"</dt><dd>{shown.parties.count(it => it.standing is :alone)}</dd></div>
+    <div><dt>"Still alone"</dt><dd>{shown.parties.count(it => it.standing is :alone(_))}</dd></div>
   </dl>
 }
 

@@ -4,7 +4,7 @@ import ../../share/parties { Party }
 pub view StandingBadge(party: Party) {
   <span class="badge standing {party.standing.tone()}">
     match party.standing {
-      :alone => "Alone"
+      :alone(_) => "Alone"
       :suggested => "Suggested"
     }
   </span>

@@ -10,6 +10,8 @@
 .heading { padding: 0 1.25rem .5rem; --gap: .25rem .6rem }
 .heading h3 { font-size: 1rem }
 
+.advice { margin: 0; color: var(--tone-ink) }
+
 .who { padding-block: .3rem; min-width: 0; overflow-wrap: anywhere; line-height: 1.3 }
 .who p { display: flex; flex-wrap: wrap; gap: 0 .4rem; align-items: center; margin: 0 }
 .who strong { font-weight: 600 }
@@ -23,6 +25,7 @@
 .bar { height: 1.25rem; margin-inline: 3px; border-radius: 1rem; background: var(--tone-soft); border: 1.5px solid var(--tone) }
 .bar.began-earlier { margin-left: 0; border-left: 0; border-top-left-radius: 0; border-bottom-left-radius: 0 }
 .bar.goes-on { margin-right: 0; border-right: 0; border-top-right-radius: 0; border-bottom-right-radius: 0 }
+.bar.wait { display: grid; place-content: center; border-style: dashed; background: var(--card); color: var(--tone-ink); font-size: .7rem; font-weight: 700 }
 .dot { width: .75rem; height: .75rem; border-radius: 50%; justify-self: center; background: var(--tone) }
 .elsewhere { grid-column: 1 / -1; justify-self: center; padding-inline: .5rem; background: var(--card) }
 

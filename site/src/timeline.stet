@@ -3,7 +3,7 @@ import time { Date }
 import zone
 import ../../share/days { days_between }
 import ../../share/parties { Driver, Party }
-import ../../share/wording { party_label, vehicle_label, window_label }
+import ../../share/wording { party_label, vehicle_label, wait_label, window_label }
 import ./party_parts { StandingBadge }
 
 pub const days_shown = 14
@@ -24,6 +24,7 @@ pub view Timeline(going: List<Party>, first_day: Date, today: Date, my_id: Str) 
       <div class="row heading">
         <StandingBadge party={party}/>
         <h3>{party_label(party, today)}</h3>
+        if party.standing is :alone(wait) { <p class="advice">{wait_label(wait)}</p> }
       </div>
       for driver in party.drivers {
         <DriverLine driver={driver} party={party} first_day={first_day} is_me={driver.id == my_id}/>
@@ -59,7 +60,12 @@ view DriverLine(driver: Driver, party: Party, first_day: Date, is_me: Bool) {
       } else {
         <small class="elsewhere muted">{window_label(@window)}</small>
       }
-      if party.standing is not :alone
+      if party.standing is :alone(some(wait))
+          and @window.latest.plus_days(1) is some(next_day)
+          and columns(first_day, next_day, wait.until) is some((start, end)) {
+        <span class="bar wait" style.grid-column="{start} / {end}">"+{wait.days}"</span>
+      }
+      if party.standing is not :alone(_)
           and columns(first_day, party.day, party.day) is some((start, _)) {
         <span class="dot" style.grid-column="{start}"></span>
       }

@@ -1,0 +1,60 @@
+// What waiting longer would do for a driver who is left alone.
+import time { Date }
+import ../share/plans { Plan, Trip }
+import ./grouping { gather }
+
+// Returns the first day until which a lone driver could wait to be gathered with someone. Whoever
+// was ready by their last day has already left with a more pressing group, so only those who are
+// ready after it count.
+pub fn first_day_with_company(loner: Plan, waiting: [Trip]) -> Date? {
+  // Nobody is told to wait for a day on which there's no one to leave with.
+  claim if result is some(day) {
+    day > loner.window.latest and any trip in waiting { trip.plan.suits(loner.route, day) }
+  }
+
+  // Nobody is told to wait past someone who is coming sooner, or that no one is coming.
+  claim every trip in waiting {
+    if trip.plan.route == loner.route and trip.plan.window.earliest > loner.window.latest {
+      result is some(day) and day <= trip.plan.window.earliest
+    }
+  }
+
+  coming_later(loner, waiting).min_by(trip => trip.plan.window.earliest)?.plan.window.earliest
+}
+
+fn coming_later(loner: Plan, waiting: [Trip]) -> List<Trip> {
+  waiting.filter(trip => {
+    trip.plan.route == loner.route and trip.plan.window.earliest > loner.window.latest
+  })
+}
+
+// `stranded` is those who have company now, and would lose it.
+pub data Outcome { until: Date, companions: List<Text>, stranded: List<Text> }
+
+// Gives the shortest wait. If that would take somebody else's only company, it's followed by the
+// shortest that wouldn't, if there is one. `waiting` includes the loner.
+pub fn waits_worth_offering(loner: Trip, waiting: [Trip]) -> List<Outcome> {
+  shortest = try_waiting(loner, waiting, first_day_with_company(loner.plan, waiting) else return [])
+  if shortest.stranded.is_empty() { return [shortest] }
+
+  later_days =
+    Set.of(coming_later(loner.plan, waiting).map(trip => trip.plan.window.earliest).sorted())
+  for day in later_days {
+    outcome = try_waiting(loner, waiting, day)
+    if outcome.stranded.is_empty() { return [shortest, outcome] }
+  }
+
+  [shortest]
+}
+
+fn try_waiting(loner: Trip, waiting: [Trip], until: Date) -> Outcome {
+  patient = Trip { ..loner, plan: loner.plan.waiting_until(until) }
+  groups = gather(waiting.map(trip => if trip == loner { copy patient } else { copy trip }))
+  own_group = groups.first_where(group => group.trips.has(patient)) else panic("nobody is lost")
+  alone_already = grouping.loners(gather(waiting))
+  Outcome {
+    until,
+    companions: own_group.trips.map(trip => trip.driver_id).filter(id => id != loner.driver_id),
+    stranded: grouping.loners(groups).filter(id => not alone_already.has(id)),
+  }
+}
