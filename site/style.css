@@ -11,6 +11,7 @@
 
 .eyebrow { color: var(--primary-text); font-size: .8rem; font-weight: 700; letter-spacing: .08em; text-transform: uppercase }
 .cards { display: grid; gap: 1rem; grid-template-columns: repeat(auto-fill, minmax(min(20rem, 100%), 1fr)) }
+.main-and-side { display: grid; gap: 1rem; grid-template-columns: minmax(0, 3fr) minmax(0, 2fr); align-items: start }
 .pair { display: grid; gap: 1rem; grid-template-columns: repeat(auto-fit, minmax(9rem, 1fr)); align-items: start }
 .facts { display: grid; gap: .75rem; margin: 0 }
 .facts > div { display: grid; gap: .1rem }
@@ -19,16 +20,21 @@
 .choices { border: 0; padding: 0; margin: 0 }
 .choices label { border: 1px solid var(--input); border-radius: var(--radius); padding: .7rem .9rem; cursor: pointer }
 .choices label:has(:checked) { border-color: var(--ring); background: var(--selected) }
+.trip-form { max-width: 40rem }
+.trip-form [role=status]:empty { display: none }
 .trip-form h2:not(:first-of-type) { margin-top: 1rem }
 .account { text-decoration: none }
 
 @media (max-width: 48rem) {
+  .main-and-side { grid-template-columns: minmax(0, 1fr) }
   .brand { font-size: .9rem }
 }
 
 /* A party has the same color on every screen. */
 .tone-alone { --tone: var(--warning-mark); --tone-soft: var(--warning-soft); --tone-ink: var(--warning) }
 .tone-suggested { --tone: var(--ink-1); --tone-soft: var(--tint-1); --tone-ink: var(--ink-1) }
+.party-card { border-top: 4px solid var(--tone) }
+.party-card h2 { font-family: var(--font-heading); font-size: 1.35rem; line-height: 1.25 }
 .badge.standing { background: var(--tone-soft); color: var(--tone-ink) }
 
 /* Signing in */

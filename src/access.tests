@@ -17,9 +17,11 @@ test "each route keeps users apart" with scenarios {
   access_test.run(play, set_up_users, [
     :shared("/_calls/account/join"),
     :shared("/_calls/board/*"),
+    :shared("/_calls/outlook/*"),
     :shared("/_calls/reset/*"),
     :shared("/_calls/roadhouse/*"),
     :shared("/_calls/tracks/*"),
+    :shared_input("/_calls/trips/*", "track_id"),
   ])
 }
 
@@ -74,4 +76,5 @@ fn use_every_route(name: Str, user: TestClient, mechanic: TestClient) {
   user.send(Server.trips.withdraw(Seen.of(plan)))
   user.send(Server.trips.enter(plan))
   _ = user.send(Server.trips.change(Edit.of(plan, plan)))
+  user.send(Server.trips.wait_until(Seen.of(plan), plan.window.latest))
 }

@@ -16,12 +16,15 @@ export query show(_: User, db: State, now: Now) -> Board {
 }
 
 pub fn parties_on(db: State, today: Date) -> List<Party> {
-  waiting = waiting_trips(db, today)
+  parties_of(db, waiting_trips(db, today))
+}
+
+pub fn parties_of(db: State, waiting: [Trip]) -> List<Party> {
   grouping.gather(waiting).map(group => group_party(db, group, waiting))
 }
 
 // Leaves out those whose last day has passed.
-fn waiting_trips(db: State, today: Date) -> List<Trip> {
+pub fn waiting_trips(db: State, today: Date) -> List<Trip> {
   all_trips = db.waiting.all().map(row => Trip { driver_id: row.key(), plan: row.value().plan })
   all_trips.filter(trip => trip.plan.window.latest >= today)
 }

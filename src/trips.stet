@@ -20,9 +20,14 @@ export mutation enter(edit db: State, edit tx: Tx, plan: Plan) {
 
 export mutation change(edit db: State, edit tx: Tx, change: Edit<Plan>) -> Plan {
   plan = change.over(own_plan(db, tx))
-  check_plan(db, db.today(tx.now), plan)
-  db.waiting.put(tx.user_id, Waiting { plan })
+  save_plan(edit db, tx, plan)
   plan
+}
+
+export mutation wait_until(edit db: State, edit tx: Tx, seen: Seen<Plan>, day: Date) {
+  plan = own_plan(db, tx)
+  seen.check_unchanged(plan)
+  save_plan(edit db, tx, plan.waiting_until(day))
 }
 
 export mutation withdraw(edit db: State, edit tx: Tx, seen: Seen<Plan>) {
@@ -32,6 +37,11 @@ export mutation withdraw(edit db: State, edit tx: Tx, seen: Seen<Plan>) {
 
 fn own_plan(db: State, tx: Tx) -> Plan {
   db.plan_of(tx.user_id) else fail calls.invalid("Your trip is no longer on the board.")
+}
+
+fn save_plan(edit db: State, tx: Tx, plan: Plan) {
+  check_plan(db, db.today(tx.now), plan)
+  db.waiting.put(tx.user_id, Waiting { plan })
 }
 
 fn check_plan(db: State, today: Date, plan: Plan) {

@@ -1,5 +1,7 @@
 // Pieces that every screen uses to show a party.
-import ../../share/parties { Party }
+import avatar { Avatar }
+import ../../share/parties { Driver, Party }
+import ../../share/wording { vehicle_label, window_label }
 
 pub view StandingBadge(party: Party) {
   <span class="badge standing {party.standing.tone()}">
@@ -8,4 +10,24 @@ pub view StandingBadge(party: Party) {
       :suggested => "Suggested"
     }
   </span>
+}
+
+// `controls` is drawn at the end of each driver's row.
+pub view DriverList(party: Party, my_id: Str = "", controls: view(Driver) = view(_) {}) {
+  <ul class="drivers">
+    for driver in party.drivers {
+      <li>
+        <Avatar name={driver.name}/>
+        <div class="about">
+          <strong>
+            {driver.name} if driver.id == my_id { " (you)" }
+          </strong>
+          <small class="muted">{vehicle_label(driver.plan.vehicle)}</small>
+          <small class="muted">"Can leave {window_label(driver.plan.window)}"</small>
+          if not driver.plan.note.is_blank() { <small>"“{driver.plan.note}”"</small> }
+        </div>
+        controls(driver)
+      </li>
+    }
+  </ul>
 }

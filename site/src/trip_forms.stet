@@ -2,11 +2,14 @@
 import editing { Draft }
 import router
 import time { Date }
-import ../../share/geography { Direction, ListedTrack }
-import ../../share/plans { Plan, VehicleKind }
+import ../../share/geography { Direction, ListedTrack, Route }
+import ../../share/plans { Plan, VehicleKind, Window }
+import ../../src/account
+import ../../src/outlook
 import ../../src/tracks
 import ../../src/trips
 import ./layout { Field, Shell }
+import ./outlook_card { Preview }
 
 pub view NewTripForm(all_tracks: List<ListedTrack>, today: Date) {
   var draft = Draft<Plan>.blank().preset((edit new) => new.window.earliest.set(today))
@@ -87,6 +90,11 @@ view PlanFields(edit plan: Draft<Plan>, all_tracks: List<ListedTrack>) {
     <Field label="Earliest day" type="date" value={edit @plan.window.earliest} required/>
     <Field label="Latest day" type="date" value={edit @plan.window.latest} required/>
   </div>
+  <div role="status">
+    if @plan.route.value() is some(route) and @plan.window.value() is some(window) {
+      <LivePreview route={route} window={window}/>
+    }
+  </div>
 
   <h2>"What are you driving?"</h2>
   <Field label="Vehicle" value={edit @plan.vehicle.model} placeholder="White LandCruiser" required/>
@@ -104,4 +112,13 @@ view PlanFields(edit plan: Draft<Plan>, all_tracks: List<ListedTrack>) {
     value={edit @plan.note}
     placeholder="Slow on sand. Carrying a winch."
   />
+}
+
+view LivePreview(route: Route, window: Window) {
+  live ahead = Server.outlook.preview(route, window)
+  live my_id = Server.account.my_id()
+
+  if @ahead is some(some(ahead)) and @my_id is some(my_id) {
+    <Preview outlook={ahead} my_id={my_id}/>
+  }
 }

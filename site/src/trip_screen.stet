@@ -4,21 +4,36 @@ import widgets/dialog
 import ../../share/geography { ListedTrack }
 import ../../share/plans { Plan }
 import ../../share/wording { route_label, vehicle_label, window_label }
+import ../../src/account
+import ../../src/outlook
 import ../../src/roadhouse
 import ../../src/tracks
 import ../../src/trips
 import ./layout { Shell }
+import ./outlook_card { OutlookCard }
 import ./trip_forms { NewTripForm }
 
 view TripScreen() at "/trip" in Shell {
   live plan = await Server.trips.my_plan()
+  live ahead = await Server.outlook.mine()
+  live my_id = await Server.account.my_id()
   live all_tracks = await Server.tracks.list()
   live today = await Server.roadhouse.today()
 
   <title>"My trip"</title>
   <h1>"My trip"</h1>
   if @plan is some(plan) {
-    <PlanCard plan={plan} all_tracks={@all_tracks}/>
+    <div class="main-and-side">
+      if @ahead is some(ahead) {
+        <OutlookCard outlook={ahead} plan={plan} my_id={@my_id}/>
+      } else {
+        <article class="card stack">
+          <h2>"Your last day has passed"</h2>
+          <p class="muted">"Your trip is off the board. If you're still here, give it new days."</p>
+        </article>
+      }
+      <PlanCard plan={plan} all_tracks={@all_tracks}/>
+    </div>
   } else if @all_tracks.is_empty() {
     <p class="empty">"No tracks are listed yet. Ask the mechanic to add yours."</p>
   } else {

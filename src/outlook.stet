@@ -1,0 +1,48 @@
+// What lies ahead for one driver, either with their trip as it is or with one that they're typing.
+import time { Date }
+import server/backend { Now, User }
+import ../share/days { days_between }
+import ../share/geography { Route }
+import ../share/parties { Party, Wait }
+import ../share/plans { Plan, Trip, Vehicle, Window }
+import ./account
+import ./board
+import ./company
+import ./state { State }
+
+// A longer wait, with the names of those whom it would bring and of those whom it would strand.
+pub data Offer { wait: Wait, companions: List<Text>, stranded: List<Text> }
+
+// `offers` is empty unless the driver is alone.
+pub data Outlook { party: Party, offers: List<Offer> }
+
+// Gives none if they have no trip, or its last day has passed.
+export query mine(user: User, db: State, now: Now) -> Outlook? {
+  outlook_for(db, db.today(now), Trip { driver_id: user.id, plan: try db.plan_of(user.id) })
+}
+
+export query preview(user: User, db: State, now: Now, route: Route, window: Window) -> Outlook? {
+  plan = Plan { route, window, vehicle: Vehicle { model: "Your vehicle" } }
+  outlook_for(db, db.today(now), Trip { driver_id: user.id, plan })
+}
+
+fn outlook_for(db: State, today: Date, trip: Trip) -> Outlook? {
+  if trip.plan.window.latest < today { return none }
+  var waiting = board.waiting_trips(db, today)
+  waiting.retain(other => other.plan.route == trip.plan.route and other.driver_id != trip.driver_id)
+  waiting.push(trip)
+  party = try board.parties_of(db, waiting).first_where(it => it.has(trip.driver_id))
+  offers = if party.standing is :alone(_) { offers_for(db, trip, waiting) } else { [] }
+  Outlook { party, offers }
+}
+
+fn offers_for(db: State, loner: Trip, waiting: [Trip]) -> List<Offer> {
+  company.waits_worth_offering(loner, waiting).map(outcome => Offer {
+    wait: Wait {
+      days: days_between(loner.plan.window.latest, outcome.until),
+      until: outcome.until,
+    },
+    companions: outcome.companions.map(id => account.name_of(db, id)),
+    stranded: outcome.stranded.map(id => account.name_of(db, id)),
+  })
+}
