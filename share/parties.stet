@@ -1,12 +1,15 @@
-// The board as the page is sent it. None of this is saved, and every signed-in user may see it.
-import time { Date }
-import ./geography { ListedTrack, Route }
+// The board as the page is sent it. Every signed-in user may see all of this.
+import time { Date, TimeOfDay }
+import ./geography { ListedTrack, Note, Route }
 import ./plans { Plan }
 
 pub data Driver { key id: Text, name: Text, plan: Plan }
 
 // How many days past their last a lone driver would have to wait for company.
 pub data Wait { days: Int, until: Date }
+
+// What the mechanic settles when they confirm a convoy.
+pub data Arrangements { day: Date, time: TimeOfDay, note: Note = "" }
 
 pub type Standing = alone(Wait?) | suggested
 

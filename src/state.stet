@@ -8,7 +8,9 @@ import server/store
 import ../share/days { TimeZone }
 import ../share/geography { PlaceName, Track }
 import ../share/plans { Plan }
+import ./convoy { Convoy }
 import ./roles { Role }
+import ./rules { keeps_consent, touches_only_own_place }
 
 // A form shows the message that follows each `where`.
 pub type UserName = Text
@@ -20,14 +22,24 @@ pub data Report { track: Track, updated_at: Moment }
 // A driver who has no place in a confirmed convoy.
 pub data Waiting { plan: Plan }
 
+// The store refuses a change that would put a driver in two convoys.
+pub data ConvoyIndexes { driver: store.Index<Text> }
+
+pub ConvoyIndexes is store.Indexes<Text, Convoy> {
+  fn add_keys(edit self, _id: Text, convoy: Convoy) {
+    for member in convoy.members { @driver.add_unique(member.driver_id) }
+  }
+}
+
 pub type State {
   pub roadhouse_name: PlaceName = "The Roadhouse",
   pub time_zone: TimeZone = :south_australia,
 
   // By user id. Show these to others, and not email addresses.
   pub names: store.Table<Text, UserName> = store.Table(),
-  pub tracks: store.Table<Text, Report> = store.Table(),    // by id
+  pub tracks: store.Table<Text, Report> = store.Table(),  // by id
   pub waiting: store.Table<Text, Waiting> = store.Table(),  // by driver id
+  pub convoys: store.Table<Text, Convoy, store.InMemory, ConvoyIndexes> = store.Table(),  // by id
 }
 
 pub State is store.Tables
@@ -38,7 +50,16 @@ pub fn State.today(self, now: Moment) -> Date {
   local_zone.to_local(now).date
 }
 
-pub fn State.plan_of(self, driver_id: Str) -> Plan? { @waiting.get(driver_id)?.plan }
+// The id of the convoy that a driver has a place in.
+pub fn State.convoy_id_of(self, driver_id: Str) -> Text? {
+  @convoys.find(it => it.driver, driver_id).map(((id, _)) => id)
+}
+
+pub fn State.plan_of(self, driver_id: Str) -> Plan? {
+  if @waiting.get(driver_id) is some(waiting) { return waiting.plan }
+  (_, convoy) = try @convoys.find(it => it.driver, driver_id)
+  convoy.member(driver_id)?.plan
+}
 
 pub const database = saved_state.Database<State>.new()
 
@@ -61,7 +82,7 @@ pub State is saved_state.Stored {
   // This runs after every change, whichever mutation, job or sign-up made it. If a rule is broken,
   // nothing is saved.
   fn rules(before: State, after: State, edit tx: saved_state.Tx) {
-    State { roadhouse_name, time_zone, names, tracks, waiting } = after
+    State { roadhouse_name, time_zone, names, tracks, waiting, convoys } = after
     is_mechanic = tx.role >= Role.mechanic.rank()
 
     same_setup = roadhouse_name == before.roadhouse_name and time_zone == before.time_zone
@@ -73,8 +94,49 @@ pub State is saved_state.Stored {
     same_tracks = tracks.all_changes(before.tracks, (_, _, _) => false)
     tx.guard_rule("only a mechanic changes the tracks", same_tracks or is_mechanic)
 
-    only_own_plan =
-      waiting.all_changes(before.waiting, (driver_id, _, _) => driver_id == tx.user_id)
-    tx.guard_rule("only its driver changes a trip", only_own_plan)
+    only_own_place = convoys.all_changes(before.convoys, (_, was, now) => {
+      is_mechanic or touches_only_own_place(tx.user_id, was, now)
+    })
+
+    tx.guard_rule("only a mechanic confirms or regroups a convoy", only_own_place)
+
+    has_consent =
+      convoys.all_changes(before.convoys, (_, was, now) => keeps_consent(tx.user_id, was, now))
+    tx.guard_rule("only a driver accepts their place, and only for that day", has_consent)
+
+    // A trip moves between two tables, so this follows each driver whom either one mentions.
+    same_plans = waiting.all_changes(
+      before.waiting,
+      (id, _, _) => keeps_plan(before, after, tx, id),
+    )
+      and convoys.all_changes(before.convoys, (_, was, now) => {
+        ((was?.members else []) + (now?.members else [])).all(member => {
+          keeps_plan(before, after, tx, member.driver_id)
+        })
+      })
+
+    tx.guard_rule("only its driver changes a trip", same_plans)
   }
+
+  // These hold of all the rows, and a new release tests them on the rows that it starts with.
+  fn invariants(before: State, after: State, edit checks: saved_state.Checks) {
+    State { waiting, convoys, .. } = after
+    in_one_place = waiting.all_changes(before.waiting, (id, _, now) => {
+      now is none or after.convoy_id_of(id) is none
+    })
+      and convoys.all_new_values(
+        before.convoys,
+        convoy => convoy.members.map(member => member.driver_id),
+        ids => Set.of(ids).size == ids.size and not ids.any(id => waiting.has(id)),
+      )
+    checks.guard_rule("a driver is on the board once at most", in_one_place)
+  }
+}
+
+// A mechanic can take someone's trip off the board, but can't make one up or alter it.
+fn keeps_plan(before: State, after: State, tx: saved_state.Tx, driver_id: Str) -> Bool {
+  plan = after.plan_of(driver_id)
+  driver_id == tx.user_id
+    or plan == before.plan_of(driver_id)
+    or (plan is none and tx.role >= Role.mechanic.rank())
 }

@@ -2,16 +2,33 @@
 // rule were weakened or removed.
 
 import ../share/plans { north, plan_for }
+import ./convoy { Member, at_dawn, convoy_of }
 
 const birdsville = Report {
   track: Track { name: "Birdsville Track", first_end: "Marree", second_end: "Birdsville" },
   updated_at: Moment.epoch(),
 }
 
+// Ann and Bo are a convoy, and so are Cy, Di and Eve, who has accepted. Flo and Gus are waiting.
 fn sample_state() -> State {
   var sample = State {}
   sample.tracks.insert("birdsville", birdsville)
+  sample.convoys.insert("pair", convoy_of(["ann", "bo"]))
+  sample.convoys.insert("trio", convoy_of(["cy", "di", "eve"]).with_member(accepted("eve")))
+  for id in ["flo", "gus"] { put_waiting(edit sample, id) }
   sample
+}
+
+fn accepted(driver_id: Str) -> Member {
+  Member { driver_id, plan: plan_for(north, 1, 5), has_accepted: true }
+}
+
+fn put_waiting(edit db: State, driver_id: Str, latest: Int = 5) {
+  db.waiting.put(driver_id, Waiting { plan: plan_for(north, 1, latest) })
+}
+
+fn change_trio(edit db: State, change: fn(Convoy) -> Convoy?) {
+  db.convoys.put("trio", change(db.convoys.get("trio") else never) else never)
 }
 
 // Returns the name of the rule that stops `user_id` from making this edit. Mick is the mechanic.
@@ -41,9 +58,79 @@ test "only an admin sets up the roadhouse" {
     == "only an admin sets up the roadhouse"
 }
 
-test "only its driver changes a trip" {
-  trip = Waiting { plan: plan_for(north, 1, 3) }
-  expect broken_rule("ann", db => db.waiting.put("ann", trip)) is none
-  expect broken_rule(each("bo", "mick"), db => db.waiting.put("ann", trip))
-    == "only its driver changes a trip"
+const regroups = "only a mechanic confirms or regroups a convoy"
+const changes_trip = "only its driver changes a trip"
+
+fn confirm_flo_and_gus(edit db: State) {
+  db.convoys.put("new", convoy_of(["flo", "gus"]))
+  for id in ["flo", "gus"] { db.waiting.remove(id) }
+}
+
+fn take_di_out(edit db: State) {
+  change_trio(edit db, trio => trio.without("di"))
+  put_waiting(edit db, "di")
+}
+
+fn break_up(edit db: State, id: Str) {
+  for member in db.convoys.get(id)?.members else [] { put_waiting(edit db, member.driver_id) }
+  db.convoys.remove(id)
+}
+
+test "only a mechanic confirms a convoy" {
+  expect broken_rule("mick", confirm_flo_and_gus) is none
+  expect broken_rule("flo", confirm_flo_and_gus) == regroups
+}
+
+test "a driver can leave a convoy, but can't put anyone else out, join it or move it" {
+  expect broken_rule(each("di", "mick"), take_di_out) is none
+  expect broken_rule(each("cy", "flo"), take_di_out) == regroups
+  expect broken_rule("ann", db => db.convoys.put("pair", Convoy {
+    ..convoy_of(["ann", "bo"]),
+    arrangements: at_dawn(4),
+  })) == regroups
+
+  expect broken_rule("flo", db => {
+    db.waiting.remove("flo")
+    db.convoys.put("pair", convoy_of(["ann", "bo", "flo"]))
+  }) == regroups
+}
+
+test "a driver's leaving only ends a convoy of two" {
+  expect broken_rule("ann", db => break_up(edit db, "pair")) is none
+  expect broken_rule("cy", db => break_up(edit db, each("pair", "trio"))) == regroups
+}
+
+test "only a driver accepts their place, and only for that day" {
+  rule = "only a driver accepts their place, and only for that day"
+  expect broken_rule("di", db => change_trio(edit db, it => it.with_member(accepted("di")))) is none
+  expect broken_rule("mick", db => change_trio(edit db, it => it.with_member(accepted("di"))))
+    == rule
+  expect broken_rule("mick", db => change_trio(edit db, it => Convoy {
+    ..it,
+    arrangements: at_dawn(4),
+  })) == rule
+}
+
+test "only its driver changes a trip, though a mechanic can remove it" {
+  expect broken_rule("flo", db => put_waiting(edit db, "flo", latest: 9)) is none
+  expect broken_rule(each("bo", "mick"), db => put_waiting(edit db, each("flo", "hal"), latest: 9))
+    == changes_trip
+  expect broken_rule("mick", db => db.waiting.remove("flo")) is none
+  expect broken_rule("gus", db => db.waiting.remove("flo")) == changes_trip
+
+  stretched = Member { driver_id: "di", plan: plan_for(north, 1, 9) }
+  expect broken_rule("mick", db => change_trio(edit db, it => it.with_member(stretched)))
+    == changes_trip
+}
+
+test "the last driver of a convoy isn't dropped from the board" {
+  expect broken_rule("ann", db => db.convoys.remove("pair")) == changes_trip
+}
+
+test "a driver is on the board once at most" {
+  rule = "a driver is on the board once at most"
+  expect broken_rule("ann", db => put_waiting(edit db, "ann")) == rule
+  expect broken_rule("mick", db => db.convoys.put("pair", convoy_of([
+    "ann", "bo", each("flo", "bo"),
+  ]))) == rule
 }

@@ -1,0 +1,44 @@
+// A confirmed convoy. It holds its members' plans, so its type can say what makes it a convoy, and
+// one that breaks the brief's rules can't be built, saved or read back.
+import time { Date }
+import ../share/geography { Route }
+import ../share/parties { Arrangements }
+import ../share/plans { Plan }
+
+pub data Member { driver_id: Text, plan: Plan, has_accepted: Bool = false }
+
+pub data Convoy { route: Route, arrangements: Arrangements, members: List<Member> }
+  where can_travel_together(members, route, arrangements.day)
+
+pub fn can_travel_together(members: [Member], route: Route, day: Date) -> Bool {
+  claim result == (members.size >= 2 and every member in members { member.plan.suits(route, day) })
+
+  members.size >= 2 and members.all(member => member.plan.suits(route, day))
+}
+
+pub fn Convoy.member(self, driver_id: Str) -> Member? {
+  @members.first_where(member => member.driver_id == driver_id)
+}
+
+pub fn Convoy.members_besides(self, driver_id: Str) -> List<Member> {
+  @members.filter(member => member.driver_id != driver_id)
+}
+
+// Gives none if that leaves a single driver, who is no convoy.
+pub fn Convoy.without(self, driver_id: Str) -> Convoy? {
+  claim never panics
+  claim (result is none) == (@members_besides(driver_id).size < 2)
+
+  members = @members_besides(driver_id)
+  if members.size < 2 { none } else { Convoy { ..self, members } }
+}
+
+// Puts `changed` in the place of the member who has its id.
+pub fn Convoy.with_member(self, changed: Member) -> Convoy {
+  proved require changed.plan.suits(@route, @arrangements.day)
+  claim never panics
+
+  members =
+    @members.map(it => if it.driver_id == changed.driver_id { copy changed } else { copy it })
+  Convoy { ..self, members }
+}
