@@ -1,5 +1,5 @@
 // Counting days, and writing them as the roadhouse's blackboard would.
-import time { Date }
+import time { Date, TimeOfDay }
 import zone
 
 pub table TimeZone   | label: Str                            | id: Str {
@@ -18,3 +18,8 @@ pub fn day_label(day: Date) -> Text { zone.format("%a %-d %b", day.start_of_day(
 
 // Gives "Monday 1 March".
 pub fn long_day_label(day: Date) -> Text { zone.format("%A %-d %B", day.start_of_day()) }
+
+// Gives "6:30 am".
+pub fn time_label(of_day: TimeOfDay) -> Text {
+  zone.format("%-I:%M %P", time.date(Moment.epoch()).at(of_day))
+}

@@ -3,7 +3,7 @@ import time { Date, TimeOfDay }
 import ./geography { ListedTrack, Note, Route }
 import ./plans { Plan }
 
-pub data Driver { key id: Text, name: Text, plan: Plan }
+pub data Driver { key id: Text, name: Text, plan: Plan, has_accepted: Bool = false }
 
 // How many days past their last a lone driver would have to wait for company.
 pub data Wait { days: Int, until: Date }
@@ -11,7 +11,7 @@ pub data Wait { days: Int, until: Date }
 // What the mechanic settles when they confirm a convoy.
 pub data Arrangements { day: Date, time: TimeOfDay, note: Note = "" }
 
-pub type Standing = alone(Wait?) | suggested
+pub type Standing = alone(Wait?) | suggested | confirmed(Arrangements)
 
 // Drivers who are to leave together, or one who has nobody to leave with.
 pub data Party { key id: Text, route: Route, day: Date, drivers: List<Driver>, standing: Standing }
@@ -21,8 +21,22 @@ pub data Board { today: Date, tracks: List<ListedTrack>, parties: List<Party> }
 
 pub fn Party.has(self, driver_id: Str) -> Bool { @drivers.any(driver => driver.id == driver_id) }
 
+pub fn Party.names(self) -> Text { @drivers.map(driver => driver.name).join(", ") }
+
+// The days, from today on, on which all of them could leave.
+pub fn Party.days_in_common(self, today: Date) -> List<Date> {
+  last_day = @drivers.map(driver => driver.plan.window.latest).min() else return []
+  today.through(last_day).filter(day => @drivers.all(driver => driver.plan.suits(@route, day)))
+}
+
 // The class that colors a party, wherever it's shown.
 pub table Standing.tone(self) -> Literal {
-  :alone(_)  => "tone-alone"
-  :suggested => "tone-suggested"
+  :alone(_)     => "tone-alone"
+  :suggested    => "tone-suggested"
+  :confirmed(_) => "tone-confirmed"
 }
+
+pub type Reason = others_left | called_off | taken_out | left_behind
+
+// Why a driver who had a place in a convoy on `day` is waiting again.
+pub data Setback { day: Date, reason: Reason }

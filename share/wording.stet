@@ -1,6 +1,6 @@
 // Phrases that several screens and refusals use.
 import time { Date }
-import ./days { day_label, days_between }
+import ./days { day_label, days_between, time_label }
 import ./geography { ListedTrack, Route }
 import ./parties { Party, Wait }
 import ./plans { Vehicle, Window }
@@ -32,6 +32,7 @@ pub fn party_label(party: Party, today: Date) -> Text {
   match party.standing {
     :alone(_) => "Must leave by {day}"
     :suggested => "{party.drivers.size} vehicles, {day}"
+    :confirmed(it) => "{party.drivers.size} vehicles, {day} at {time_label(it.time)}"
   }
 }
 

@@ -11,6 +11,7 @@
 
 .eyebrow { color: var(--primary-text); font-size: .8rem; font-weight: 700; letter-spacing: .08em; text-transform: uppercase }
 .cards { display: grid; gap: 1rem; grid-template-columns: repeat(auto-fill, minmax(min(20rem, 100%), 1fr)) }
+.cards.roomy { grid-template-columns: repeat(auto-fill, minmax(min(28rem, 100%), 1fr)); align-items: start }
 .main-and-side { display: grid; gap: 1rem; grid-template-columns: minmax(0, 3fr) minmax(0, 2fr); align-items: start }
 .pair { display: grid; gap: 1rem; grid-template-columns: repeat(auto-fit, minmax(9rem, 1fr)); align-items: start }
 .facts { display: grid; gap: .75rem; margin: 0 }
@@ -33,8 +34,9 @@
 /* A party has the same color on every screen. */
 .tone-alone { --tone: var(--warning-mark); --tone-soft: var(--warning-soft); --tone-ink: var(--warning) }
 .tone-suggested { --tone: var(--ink-1); --tone-soft: var(--tint-1); --tone-ink: var(--ink-1) }
+.tone-confirmed { --tone: var(--success-mark); --tone-soft: var(--success-soft); --tone-ink: var(--success) }
 .party-card { border-top: 4px solid var(--tone) }
-.party-card h2 { font-family: var(--font-heading); font-size: 1.35rem; line-height: 1.25 }
+.party-card :is(h2, h3) { font-family: var(--font-heading); font-size: 1.35rem; line-height: 1.25 }
 .badge.standing { background: var(--tone-soft); color: var(--tone-ink) }
 
 /* Signing in */

@@ -1,4 +1,5 @@
-// The board. Suggestions aren't saved, but are worked out afresh from whoever is waiting.
+// The board. Suggestions aren't saved, but are worked out afresh from whoever is waiting, so the
+// grouping never sees a driver who is in a confirmed convoy.
 import time { Date }
 import server/backend { Now, User }
 import ../share/days { days_between }
@@ -6,17 +7,36 @@ import ../share/parties { Board, Driver, Party, Wait }
 import ../share/plans { Plan, Trip }
 import ./account
 import ./company
+import ./convoy { Convoy }
 import ./grouping { Group }
 import ./state { State }
 import ./tracks
 
-export query show(_: User, db: State, now: Now) -> Board {
+export query show(_: User, db: State, now: Now) -> Board { as_of(db, now) }
+
+pub fn as_of(db: State, now: Moment) -> Board {
   today = db.today(now)
   Board { today, tracks: tracks.in_order(db), parties: parties_on(db, today) }
 }
 
 pub fn parties_on(db: State, today: Date) -> List<Party> {
-  parties_of(db, waiting_trips(db, today))
+  confirmed = db.convoys.all().map(row => convoy_party(db, row.key(), row.value()))
+  (confirmed + parties_of(db, waiting_trips(db, today))).sorted_by(party => party.day)
+}
+
+pub fn convoy_party(db: State, id: Str, convoy: Convoy) -> Party {
+  Party {
+    id,
+    route: convoy.route,
+    day: convoy.arrangements.day,
+    drivers: convoy.members.map(member => Driver {
+      id: member.driver_id,
+      name: account.name_of(db, member.driver_id),
+      plan: member.plan,
+      has_accepted: member.has_accepted,
+    }),
+    standing: :confirmed(convoy.arrangements),
+  }
 }
 
 pub fn parties_of(db: State, waiting: [Trip]) -> List<Party> {

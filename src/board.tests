@@ -36,7 +36,7 @@ test "the board gathers each route's drivers, and counts them" {
       "Must leave by tomorrow",
     ]
     expect tab.texts(css(".who strong")) == ["Flo", "Bo", "Gus", "Ann", "Di", "Cy", "Eve"]
-    expect tab.texts(css(".stats dd")) == ["7", "2", "2"]
+    expect tab.texts(css(".stats dd")) == ["7", "0", "2", "2"]
   })
 }
 

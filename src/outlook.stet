@@ -18,6 +18,10 @@ pub data Outlook { party: Party, offers: List<Offer> }
 
 // Gives none if they have no trip, or its last day has passed.
 export query mine(user: User, db: State, now: Now) -> Outlook? {
+  if db.place_of(user.id) is some((id, convoy)) {
+    return Outlook { party: board.convoy_party(db, id, convoy), offers: [] }
+  }
+
   outlook_for(db, db.today(now), Trip { driver_id: user.id, plan: try db.plan_of(user.id) })
 }
 

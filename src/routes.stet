@@ -11,6 +11,7 @@ import ./roadhouse
 import ./state { database }
 import ./tracks
 import ./trips
+import ./workshop
 
 // To keep one user from filling the server, add `calls_per_tenant` (`stet doc OVERLOAD`).
 pub fn config() -> http.Config {
@@ -29,6 +30,7 @@ pub fn add(edit router: backend.Router) {
   roadhouse.add_routes(edit router)
   tracks.add_routes(edit router)
   trips.add_routes(edit router)
+  workshop.add_routes(edit router)
   backend.add_sign_out(edit router, database)
   router.background(() => account_mail.send_codes(database))
   router.background(() => account_mail.send_links(database))

@@ -7,6 +7,7 @@ import server/saved_state
 import server/store
 import ../share/days { TimeZone }
 import ../share/geography { PlaceName, Track }
+import ../share/parties { Setback }
 import ../share/plans { Plan }
 import ./convoy { Convoy }
 import ./roles { Role }
@@ -20,7 +21,7 @@ pub type UserName = Text
 pub data Report { track: Track, updated_at: Moment }
 
 // A driver who has no place in a confirmed convoy.
-pub data Waiting { plan: Plan }
+pub data Waiting { plan: Plan, setback: Setback? = none }
 
 // The store refuses a change that would put a driver in two convoys.
 pub data ConvoyIndexes { driver: store.Index<Text> }
@@ -50,14 +51,14 @@ pub fn State.today(self, now: Moment) -> Date {
   local_zone.to_local(now).date
 }
 
-// The id of the convoy that a driver has a place in.
-pub fn State.convoy_id_of(self, driver_id: Str) -> Text? {
-  @convoys.find(it => it.driver, driver_id).map(((id, _)) => id)
+// The convoy that a driver has a place in, and its id.
+pub fn State.place_of(self, driver_id: Str) -> (Text, Convoy)? {
+  @convoys.find(it => it.driver, driver_id)
 }
 
 pub fn State.plan_of(self, driver_id: Str) -> Plan? {
   if @waiting.get(driver_id) is some(waiting) { return waiting.plan }
-  (_, convoy) = try @convoys.find(it => it.driver, driver_id)
+  (_, convoy) = try @place_of(driver_id)
   convoy.member(driver_id)?.plan
 }
 
@@ -122,7 +123,7 @@ pub State is saved_state.Stored {
   fn invariants(before: State, after: State, edit checks: saved_state.Checks) {
     State { waiting, convoys, .. } = after
     in_one_place = waiting.all_changes(before.waiting, (id, _, now) => {
-      now is none or after.convoy_id_of(id) is none
+      now is none or after.place_of(id) is none
     })
       and convoys.all_new_values(
         before.convoys,

@@ -50,7 +50,8 @@ pub fn find(db: State, id: Str) -> Report {
 }
 
 fn check_unused(db: State, id: Str) {
-  if db.waiting.all().values().any(it => it.plan.route.track_id == id) {
+  if db.waiting.all().values().any(it => it.plan.route.track_id == id)
+      or db.convoys.all().values().any(it => it.route.track_id == id) {
     fail calls.invalid("Drivers have trips on this track, so it can't be renamed or removed yet.")
   }
 }

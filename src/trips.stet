@@ -4,6 +4,8 @@ import time { Date }
 import server/backend { Tx, User }
 import ../share/days { day_label, days_between }
 import ../share/plans { Plan, max_days_ahead }
+import ./convoy { Member }
+import ./moves
 import ./state { State, Waiting }
 import ./tracks
 
@@ -32,7 +34,7 @@ export mutation wait_until(edit db: State, edit tx: Tx, seen: Seen<Plan>, day: D
 
 export mutation withdraw(edit db: State, edit tx: Tx, seen: Seen<Plan>) {
   seen.check_unchanged(own_plan(db, tx))
-  db.waiting.remove(tx.user_id)
+  moves.remove_trip(edit db, tx.user_id)
 }
 
 fn own_plan(db: State, tx: Tx) -> Plan {
@@ -41,7 +43,16 @@ fn own_plan(db: State, tx: Tx) -> Plan {
 
 fn save_plan(edit db: State, tx: Tx, plan: Plan) {
   check_plan(db, db.today(tx.now), plan)
-  db.waiting.put(tx.user_id, Waiting { plan })
+  (id, convoy) = db.place_of(tx.user_id) else return db.waiting.put(tx.user_id, Waiting { plan })
+  day = convoy.arrangements.day
+  if not plan.suits(convoy.route, day) {
+    fail calls.invalid(
+      "That doesn't fit your convoy on {day_label(day)}. Give up your place first."
+    )
+  }
+
+  member = convoy.member(tx.user_id) else panic("it's their convoy")
+  db.convoys.put(id, convoy.with_member(Member { ..member, plan }))
 }
 
 fn check_plan(db: State, today: Date, plan: Plan) {

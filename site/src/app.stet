@@ -9,6 +9,7 @@ import ./reset_screens
 import ./tracks_screen
 import ./trip_screen
 import ./welcome { Welcome }
+import ./workshop_screen
 
 // The page's settings, which an ordinary app leaves as they are.
 const config = site.Config {}

@@ -37,6 +37,9 @@ pub view Shell(children: view()) in Layout {
       <nav>
         <NavLink to="/" section=""><Icon name={icons.calendar_range}/>"Board"</NavLink>
         <NavLink to="/trip" section="trip"><Icon name={icons.car_front}/>"My trip"</NavLink>
+        if @is_mechanic {
+          <NavLink to="/workshop" section="workshop"><Icon name={icons.wrench}/>"Workshop"</NavLink>
+        }
         <NavLink to="/tracks" section="tracks"><Icon name={icons.signpost}/>"Tracks"</NavLink>
         if @is_mechanic {
           <NavLink to="/people" section="people"><Icon name={icons.users}/>"People"</NavLink>

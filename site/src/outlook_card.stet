@@ -1,7 +1,7 @@
 // Tells a driver who they would leave with, or what waiting would bring.
 import calls
 import locale
-import ../../share/days { day_label, long_day_label }
+import ../../share/days { day_label, long_day_label, time_label }
 import ../../share/plans { Plan }
 import ../../share/wording { days_label }
 import ../../src/outlook { Offer, Outlook }
@@ -28,6 +28,12 @@ pub view OutlookCard(outlook: Outlook, plan: Plan, my_id: Str) {
         <p class="muted">
           "This can still change as drivers come and go, until the mechanic confirms it."
         </p>
+        <DriverList party={@party} my_id={my_id}/>
+      }
+      :confirmed(arrangements) => {
+        <h2>
+          "Your convoy leaves on {long_day_label(@party.day)} at {time_label(arrangements.time)}"
+        </h2>
         <DriverList party={@party} my_id={my_id}/>
       }
     }

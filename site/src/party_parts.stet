@@ -8,6 +8,7 @@ pub view StandingBadge(party: Party) {
     match party.standing {
       :alone(_) => "Alone"
       :suggested => "Suggested"
+      :confirmed(_) => "Confirmed"
     }
   </span>
 }

@@ -1,0 +1,46 @@
+// A party as the mechanic sees it, with the buttons that apply to it.
+import calls
+import ../../share/parties { Board, Party }
+import ../../share/wording { party_label, route_label, wait_label }
+import ./party_parts { DriverList, StandingBadge }
+import ./workshop_dialogs { ConfirmDialog }
+
+pub view PartyCard(party: Party, shown: Board) {
+  live label = party_label(party, shown.today)
+
+  <article class="card stack party-card {party.standing.tone()}">
+    <div class="row">
+      <p class="eyebrow">{route_label(shown.tracks, party.route)}</p>
+      <span class="end"><StandingBadge party={party}/></span>
+    </div>
+    <h3>{@label}</h3>
+    match party.standing {
+      :alone(wait) => {
+        <p class="muted">{wait_label(wait)}</p>
+        <DriverList party={party}/>
+      }
+      :suggested => <Suggestion party={party} shown={shown}/>
+      :confirmed(_) => <DriverList party={party}/>
+    }
+  </article>
+}
+
+view Suggestion(party: Party, shown: Board) {
+  live decision = calls.deciding_on(party)
+  var is_confirming = false
+
+  <DriverList party={party}/>
+  <footer class="row">
+    <button class="primary" aria-label="Confirm {party.names()}" on.click={@is_confirming = true}>
+      "Confirm…"
+    </button>
+  </footer>
+  if @is_confirming {
+    <ConfirmDialog
+      party={party}
+      seen={@decision.seen}
+      shown={shown}
+      on.close={@is_confirming = false}
+    />
+  }
+}

@@ -1,0 +1,44 @@
+// The mechanic's screen, which sorts the board's parties by what there is to do about them.
+import ../../share/days { long_day_label }
+import ../../share/parties { Board, Party }
+import ../../src/workshop
+import ./layout { Shell }
+import ./workshop_cards { PartyCard }
+
+view WorkshopScreen() at "/workshop" in Shell {
+  live shown = await Server.workshop.show()
+
+  <title>"Workshop"</title>
+  <header><hgroup><h1>"Workshop"</h1><p>{long_day_label(@shown.today)}</p></hgroup></header>
+  if @shown.parties.is_empty() {
+    <p class="empty">"Nobody is waiting, so there's nothing to confirm."</p>
+  }
+  for pile in Pile.all { <PileOfCards pile={pile} shown={@shown}/> }
+}
+
+table Pile   | title: Str {
+  to_confirm | "To confirm"
+  coming_up  | "Coming up"
+  alone      | "Still alone"
+}
+
+fn pile_for(party: Party) -> Pile {
+  match party.standing {
+    :confirmed(_) => :coming_up
+    :suggested => :to_confirm
+    :alone(_) => :alone
+  }
+}
+
+view PileOfCards(pile: Pile, shown: Board) {
+  live in_pile = shown.parties.filter(party => pile_for(party) == pile)
+
+  if not @in_pile.is_empty() {
+    <section class="pile-{pile.name}">
+      <h2>"{pile.title} " <span class="badge">"{@in_pile.size}"</span></h2>
+      <div class="cards roomy">
+        for party in @in_pile { <PartyCard party={party} shown={shown}/> }
+      </div>
+    </section>
+  }
+}

@@ -1,0 +1,60 @@
+// What the mechanic does with convoys. Each decision is about a party as their screen showed it.
+import calls { Seen }
+import time { Date }
+import server/backend { Now, Staff, Tx }
+import ../share/days { day_label }
+import ../share/geography { Route }
+import ../share/parties { Arrangements, Board, Party }
+import ./board
+import ./convoy { Convoy, Member, can_travel_together }
+import ./state { State }
+
+// This is the board that everyone sees, but asking for it here keeps drivers off the screen.
+export query show(_: Staff, db: State, now: Now) -> Board { board.as_of(db, now) }
+
+// `going` has the ids of the drivers to take. The rest stay waiting, and are grouped again.
+export mutation confirm(
+  _: Staff,
+  edit db: State,
+  edit tx: Tx,
+  seen: Seen<Party>,
+  going: List<Text>,
+  arrangements: Arrangements,
+) {
+  today = db.today(tx.now)
+  party = unchanged_party(db, today, seen)
+  if party.standing is :confirmed(_) { fail calls.invalid("That convoy is already confirmed.") }
+
+  chosen = party.drivers.filter(driver => going.has(driver.id))
+  if chosen.size < 2 { fail calls.invalid("A convoy takes at least two drivers.") }
+
+  members = chosen.map(driver => Member { driver_id: driver.id, plan: driver.plan })
+  db.convoys.insert(tx.new_id(), arranged(today, party.route, arrangements, members))
+  for member in members { db.waiting.remove(member.driver_id) }
+}
+
+// `seen` comes from the browser, so it's only compared with the party as it is now.
+pub fn unchanged_party(db: State, today: Date, seen: Seen<Party>) -> Party {
+  party = board.parties_on(db, today).first_where(it => it.id == seen.value.id)
+    else fail calls.invalid("That group is no longer on the board. Have another look.")
+  seen.check_unchanged(party)
+  party
+}
+
+fn arranged(
+  today: Date,
+  route: Route,
+  arrangements: Arrangements,
+  members: List<Member>,
+) -> Convoy {
+  day = arrangements.day
+  if day < today {
+    fail calls.invalid("{day_label(day)} has passed.", field: "day")
+  }
+
+  if not can_travel_together(members, route, day) {
+    fail calls.invalid("Not everyone can leave on {day_label(day)}.", field: "day")
+  }
+
+  Convoy { route, arrangements, members }
+}

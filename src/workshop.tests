@@ -1,0 +1,140 @@
+import calls { Edit }
+import test_tabs { css }
+import server/scenarios { TestClient, becomes_true }
+import ../share/plans { plan_for }
+import ./convoy { at_dawn }
+import ./main { play }
+import ./trips { driver, plan_of, set_scene }
+
+with scenarios
+
+pub fn party_of(client: TestClient, name: Str) -> Party {
+  all_parties = client.send(Server.board.show()).parties
+  all_parties.first_where(party => party.drivers.any(it => it.name == name)) else panic("not shown")
+}
+
+// Confirms the whole of someone's suggestion, for a day of March.
+pub fn confirm_for(mick: TestClient, name: Str, day: Int) {
+  party = party_of(mick, name)
+  mick.send(Server.workshop.confirm(Seen.of(party), party.drivers.map(it => it.id), at_dawn(day)))
+}
+
+// Gives each party on the board as in "confirmed 3: Ann, Bo".
+pub fn board_summary(client: TestClient) -> List<Text> {
+  client.send(Server.board.show()).parties
+    .map(it => "{it.standing.name} {it.day.day}: {it.names()}")
+}
+
+test "the mechanic confirms a suggestion, on any day that suits everyone" with test_tabs {
+  play(() => {
+    scene = set_scene()
+    _ = driver("Bo", scene.north, 2, 8)
+    anns_tab = driver("Ann", scene.north, 1, 4).open_tab("/")
+    tab = scene.mick.open_tab("/workshop")
+    tab.click("Confirm Bo, Ann")
+    expect tab.texts(css("option")) == ["Tuesday 2 March", "Wednesday 3 March", "Thursday 4 March"]
+    expect tab.value("Day") == "2027-03-04"
+    tab.type("Day", "2027-03-03")
+    tab.type("Time", "13:30")
+    tab.click("Confirm the convoy")
+    expect tab.texts(css(".pile-coming_up h3")) == ["2 vehicles, Wed 3 Mar at 1:30 pm"]
+    expect becomes_true(3s, () => anns_tab.texts(css(".standing")) == ["Confirmed"])
+    expect anns_tab.texts(css(".stats dd")) == ["2", "1", "0", "0"]
+  })
+}
+
+test "drivers whom the mechanic leaves out are grouped again" with test_tabs {
+  play(() => {
+    scene = set_scene()
+    for name in ["Ann", "Bo", "Cy", "Di"] {
+      _ = driver(name, scene.north, 1, if name == "Ann" { 3 } else { 6 })
+    }
+
+    tab = scene.mick.open_tab("/workshop")
+    tab.click("Confirm Ann, Bo, Cy, Di")
+    for name in ["Bo", "Cy", "Di"] { tab.click(name) }
+    tab.click("Confirm the convoy")
+    expect tab.is_visible("A convoy takes at least two drivers.")
+    tab.click("Cy")
+    tab.click("Confirm the convoy")
+    expect board_summary(scene.mick) == ["confirmed 3: Ann, Cy", "suggested 6: Bo, Di"]
+  })
+}
+
+test "a confirmed convoy stays as it is when a more pressing driver arrives" {
+  play(() => {
+    scene = set_scene()
+    _ = (driver("Ann", scene.north, 1, 5), driver("Bo", scene.north, 1, 6))
+    confirm_for(scene.mick, "Ann", 5)
+    _ = (driver("Cy", scene.north, 1, 2), driver("Di", scene.north, 4, 6))
+    expect board_summary(scene.mick) == ["alone 2: Cy", "confirmed 5: Ann, Bo", "alone 6: Di"]
+  })
+}
+
+test "a convoy isn't confirmed for a day that's past, or outside someone's window" {
+  play(() => {
+    scene = set_scene()
+    _ = (driver("Ann", scene.north, -3, 4), driver("Bo", scene.north, -3, 6))
+    expect confirm_for(scene.mick, "Ann", 0) fails e and e.message == "Sun 28 Feb has passed."
+    expect confirm_for(scene.mick, "Ann", 5) fails e
+      and e.message == "Not everyone can leave on Fri 5 Mar."
+  })
+}
+
+test "a suggestion that has changed, or was made up, isn't confirmed" {
+  play(() => {
+    scene = set_scene()
+    _ = (
+      driver("Ann", scene.north, 1, 3),
+      driver("Bo", scene.north, 1, 6),
+      driver("Cy", scene.south, 1, 3),
+    )
+    as_it_was = party_of(scene.mick, "Ann")
+    _ = driver("Di", scene.north, 1, 6)
+    made_up = Party { ..as_it_was, drivers: as_it_was.drivers + party_of(scene.mick, "Cy").drivers }
+    seen = each(copy as_it_was, made_up)
+    confirming = Server.workshop.confirm(Seen.of(seen), seen.drivers.map(it => it.id), at_dawn(3))
+    expect scene.mick.send(confirming) fails e and e.code == "changed_elsewhere"
+  })
+}
+
+test "a driver has no workshop, and can't confirm" with test_tabs {
+  play(() => {
+    scene = set_scene()
+    (ann, _) = (driver("Ann", scene.north, 1, 3), driver("Bo", scene.north, 1, 6))
+    expect not ann.open_tab("/").is_visible("Workshop")
+    expect ann.open_tab("/workshop").is_visible("Go to the board")
+    expect confirm_for(ann, "Ann", 3) fails e and e.kind is :forbidden
+  })
+}
+
+test "a driver in a convoy can only change their trip in ways that still fit it" {
+  play(() => {
+    scene = set_scene()
+    (ann, _) = (driver("Ann", scene.north, 1, 3), driver("Bo", scene.north, 1, 6))
+    confirm_for(scene.mick, "Ann", 3)
+    misfit =
+      each(plan_for(scene.north, 1, 2), plan_for(scene.north, 4, 5), plan_for(scene.south, 1, 3))
+    expect ann.send(Server.trips.change(Edit.of(plan_of(ann), misfit))) fails e
+      and e.message.contains("Give up your place first")
+    _ = ann.send(Server.trips.change(Edit.of(plan_of(ann), plan_for(scene.north, 3, 9))))
+    expect plan_of(ann) == plan_for(scene.north, 3, 9)
+    expect board_summary(ann) == ["confirmed 3: Ann, Bo"]
+  })
+}
+
+test "a convoy goes on without a driver who withdraws, until just one is left" {
+  play(() => {
+    scene = set_scene()
+    (ann, bo, cy) = (
+      driver("Ann", scene.north, 1, 3),
+      driver("Bo", scene.north, 1, 6),
+      driver("Cy", scene.north, 1, 7),
+    )
+    confirm_for(scene.mick, "Ann", 3)
+    ann.send(Server.trips.withdraw(Seen.of(plan_of(ann))))
+    expect board_summary(cy) == ["confirmed 3: Bo, Cy"]
+    bo.send(Server.trips.withdraw(Seen.of(plan_of(bo))))
+    expect board_summary(cy) == ["alone 7: Cy"]
+  })
+}
