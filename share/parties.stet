@@ -21,6 +21,11 @@ pub data Board { today: Date, tracks: List<ListedTrack>, parties: List<Party> }
 
 pub fn Party.has(self, driver_id: Str) -> Bool { @drivers.any(driver => driver.id == driver_id) }
 
+// Whether this driver has yet to accept.
+pub fn Party.is_waiting_on(self, driver_id: Str) -> Bool {
+  @standing is :confirmed(_) and @drivers.any(it => it.id == driver_id and not it.has_accepted)
+}
+
 pub fn Party.names(self) -> Text { @drivers.map(driver => driver.name).join(", ") }
 
 // The days, from today on, on which all of them could leave.

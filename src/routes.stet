@@ -6,6 +6,7 @@ import ./account_mail
 import ./board
 import ./outlook
 import ./people
+import ./places
 import ./reset
 import ./roadhouse
 import ./state { database }
@@ -26,6 +27,7 @@ pub fn add(edit router: backend.Router) {
   board.add_routes(edit router)
   outlook.add_routes(edit router)
   people.add_routes(edit router)
+  places.add_routes(edit router)
   reset.add_routes(edit router)
   roadhouse.add_routes(edit router)
   tracks.add_routes(edit router)

@@ -7,13 +7,18 @@ import ../../share/parties { Board, Party }
 import ../../share/plans { max_days_ahead }
 import ../../src/account
 import ../../src/board
+import ../../src/places
 import ./layout { Shell }
+import ./my_news { MyNews }
+import ./place_card { SetbackNotice }
 import ./timeline { Timeline, days_shown }
 
 // `week` is how many weeks ahead the timelines begin.
 view BoardScreen(edit week: Int = 0) at "/" in Shell {
   live shown = await Server.board.show()
   live my_id = await Server.account.my_id()
+  live setback = await Server.places.my_setback()
+  live my_party = @shown.parties.first_where(party => party.has(@my_id))
   live weeks_ahead = @week.clamp(0, max_days_ahead / 7)
   live first_day = @shown.today.plus_days(7 * @weeks_ahead) else @shown.today
   live has_later_days = @shown.parties.any(party => reaches_past(party, @first_day))
@@ -21,10 +26,14 @@ view BoardScreen(edit week: Int = 0) at "/" in Shell {
   <title>"The board"</title>
   <header>
     <hgroup><h1>"The board"</h1><p>{long_day_label(@shown.today)}</p></hgroup>
-    if not @shown.parties.any(party => party.has(@my_id)) {
+    if @my_party is none {
       <a class="button primary" href="/trip"><Icon name={icons.plus}/>"Put up my trip"</a>
     }
   </header>
+  if @setback is some(setback) { <SetbackNotice setback={setback}/> }
+  if @my_party is some(party) {
+    <MyNews party={party} my_id={@my_id} today={@shown.today}/>
+  }
   if @shown.parties.is_empty() {
     <p class="empty">
       "Nobody is waiting. Put up your trip, and the next driver through will see it."

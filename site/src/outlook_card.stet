@@ -1,14 +1,16 @@
 // Tells a driver who they would leave with, or what waiting would bring.
 import calls
 import locale
-import ../../share/days { day_label, long_day_label, time_label }
+import time { Date }
+import ../../share/days { day_label, long_day_label }
 import ../../share/plans { Plan }
 import ../../share/wording { days_label }
 import ../../src/outlook { Offer, Outlook }
 import ../../src/trips
 import ./party_parts { DriverList, StandingBadge }
+import ./place_card { PlaceDetails }
 
-pub view OutlookCard(outlook: Outlook, plan: Plan, my_id: Str) {
+pub view OutlookCard(outlook: Outlook, plan: Plan, my_id: Str, today: Date) {
   live party = outlook.party
 
   <article class="card stack party-card outlook {@party.standing.tone()}">
@@ -30,12 +32,7 @@ pub view OutlookCard(outlook: Outlook, plan: Plan, my_id: Str) {
         </p>
         <DriverList party={@party} my_id={my_id}/>
       }
-      :confirmed(arrangements) => {
-        <h2>
-          "Your convoy leaves on {long_day_label(@party.day)} at {time_label(arrangements.time)}"
-        </h2>
-        <DriverList party={@party} my_id={my_id}/>
-      }
+      :confirmed(it) => <PlaceDetails party={@party} arrangements={it} my_id={my_id} today={today}/>
     }
   </article>
 }

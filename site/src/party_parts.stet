@@ -13,6 +13,14 @@ pub view StandingBadge(party: Party) {
   </span>
 }
 
+pub view Answer(party: Party, driver: Driver) {
+  if party.standing is :confirmed(_) {
+    <span class="badge answer" class.success={driver.has_accepted}>
+      if driver.has_accepted { "Accepted" } else { "Yet to accept" }
+    </span>
+  }
+}
+
 // `controls` is drawn at the end of each driver's row.
 pub view DriverList(party: Party, my_id: Str = "", controls: view(Driver) = view(_) {}) {
   <ul class="drivers">
@@ -27,6 +35,7 @@ pub view DriverList(party: Party, my_id: Str = "", controls: view(Driver) = view
           <small class="muted">"Can leave {window_label(driver.plan.window)}"</small>
           if not driver.plan.note.is_blank() { <small>"“{driver.plan.note}”"</small> }
         </div>
+        <Answer party={party} driver={driver}/>
         controls(driver)
       </li>
     }

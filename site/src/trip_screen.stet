@@ -6,26 +6,30 @@ import ../../share/plans { Plan }
 import ../../share/wording { route_label, vehicle_label, window_label }
 import ../../src/account
 import ../../src/outlook
+import ../../src/places
 import ../../src/roadhouse
 import ../../src/tracks
 import ../../src/trips
 import ./layout { Shell }
 import ./outlook_card { OutlookCard }
+import ./place_card { SetbackNotice }
 import ./trip_forms { NewTripForm }
 
 view TripScreen() at "/trip" in Shell {
   live plan = await Server.trips.my_plan()
   live ahead = await Server.outlook.mine()
+  live setback = await Server.places.my_setback()
   live my_id = await Server.account.my_id()
   live all_tracks = await Server.tracks.list()
   live today = await Server.roadhouse.today()
 
   <title>"My trip"</title>
   <h1>"My trip"</h1>
+  if @setback is some(setback) { <SetbackNotice setback={setback}/> }
   if @plan is some(plan) {
     <div class="main-and-side">
       if @ahead is some(ahead) {
-        <OutlookCard outlook={ahead} plan={plan} my_id={@my_id}/>
+        <OutlookCard outlook={ahead} plan={plan} my_id={@my_id} today={@today}/>
       } else {
         <article class="card stack">
           <h2>"Your last day has passed"</h2>

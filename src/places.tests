@@ -1,0 +1,93 @@
+import test_tabs { css }
+import server/scenarios { TestClient, becomes_true, wait }
+import ./main { play }
+import ./trips { Scene, driver, set_scene }
+import ./workshop { board_summary, confirm_for }
+import ./outlook
+
+with scenarios
+
+pub fn place_of(client: TestClient) -> Seen<Place> {
+  party = client.send(Server.outlook.mine())?.party else panic("they have no trip")
+  :confirmed(arrangements) = party.standing else panic("they have no place")
+  Seen.of(Place { convoy_id: party.id, arrangements })
+}
+
+pub fn accept_place(client: TestClient) { client.send(Server.places.accept(place_of(client))) }
+
+// Confirms a convoy for Wed 3 March. Its drivers can all leave from the 1st to the 5th.
+pub fn confirmed_convoy(scene: Scene, names: [Str]) -> List<TestClient> {
+  drivers = names.map(name => driver(name, scene.north, 1, 5))
+  confirm_for(scene.mick, names[0], 3)
+  drivers
+}
+
+test "a driver is asked on the board to accept, and the others see that they have" with test_tabs {
+  play(() => {
+    [ann, bo] = confirmed_convoy(set_scene(), ["Ann", "Bo"]) else never
+    (tab, bos_tab) = (ann.open_tab("/"), bo.open_tab("/trip"))
+    expect tab.has_text(css(".my-news"), "A place is being held for you")
+    tab.click("Answer now")
+    expect tab.is_visible("Your convoy leaves on Wednesday 3 March at 6:30 am")
+    tab.click("Accept my place")
+    expect not tab.is_visible("Accept my place")
+    expect becomes_true(3s, () => bos_tab.texts(css(".answer")) == ["Accepted", "Yet to accept"])
+
+    // Ann's answer has changed Bo's screen, but not what Bo is agreeing to.
+    wait(1s)
+    bos_tab.click("Accept my place")
+    tab.click("Board")
+    expect tab.texts(css(".answer")) == ["Accepted", "Accepted"]
+  })
+}
+
+test "a convoy that drops to one driver is no longer shown, and they're told why" with test_tabs {
+  play(() => {
+    scene = set_scene()
+    [ann, bo, cy] = confirmed_convoy(scene, ["Ann", "Bo", "Cy"]) else never
+    ann.send(Server.places.give_up(place_of(ann)))
+    expect board_summary(cy) == ["confirmed 3: Bo, Cy", "alone 5: Ann"]
+    expect cy.send(Server.places.my_setback()) is none
+
+    tab = bo.open_tab("/trip")
+    tab.click("Give up my place")
+    expect tab.has_text(css("dialog"), "That ends the convoy.")
+    tab.click("Give it up")
+    expect tab.count(css(".setback")) == 0
+    expect board_summary(cy) == ["suggested 5: Ann, Bo, Cy"]
+    expect cy.open_tab(each("/", "/trip")).texts(css(".setback"))
+      == ["Everyone else has left your convoy for Wed 3 Mar, so you're waiting again."]
+  })
+}
+
+test "a place can't be accepted by a stranger, or once its convoy has ended" {
+  play(() => {
+    scene = set_scene()
+    [ann, bo] = confirmed_convoy(scene, ["Ann", "Bo"]) else never
+    seen = place_of(ann)
+    for stranger in [driver("Mal", scene.north, 1, 5), copy scene.mick] {
+      expect stranger.send(Server.places.accept(seen)) fails e and e.kind is :invalid
+      expect stranger.send(Server.places.give_up(seen)) fails e and e.kind is :invalid
+    }
+
+    bo.send(Server.places.give_up(seen))
+    expect ann.send(Server.places.accept(seen)) fails e
+      and e.message == "You no longer have a place in that convoy."
+
+    // An answer to the old convoy doesn't count for a new one on the same day.
+    confirm_for(scene.mick, "Ann", 3)
+    expect ann.send(Server.places.accept(seen)) fails e and e.code == "changed_elsewhere"
+  })
+}
+
+test "a place can be accepted on the convoy's day, but not after it" with test_tabs {
+  play(() => {
+    [ann, bo] = confirmed_convoy(set_scene(), ["Ann", "Bo"]) else never
+    wait(48h)
+    accept_place(ann)
+    wait(24h)
+    expect accept_place(bo) fails e and e.message.contains("was due to leave on Wed 3 Mar")
+    tab = bo.open_tab("/trip")
+    expect tab.is_visible("Give up my place") and not tab.is_visible("Accept my place")
+  })
+}
