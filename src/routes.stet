@@ -4,6 +4,7 @@ import server/http
 import ./account
 import ./account_mail
 import ./board
+import ./convoys
 import ./outlook
 import ./people
 import ./places
@@ -25,6 +26,7 @@ pub fn config() -> http.Config {
 pub fn add(edit router: backend.Router) {
   account.add_routes(edit router)
   board.add_routes(edit router)
+  convoys.add_routes(edit router)
   outlook.add_routes(edit router)
   people.add_routes(edit router)
   places.add_routes(edit router)

@@ -1,4 +1,4 @@
-// What the mechanic does with convoys. Each decision is about a party as their screen showed it.
+// The mechanic's view of the board, and the confirming of its suggestions.
 import calls { Seen }
 import time { Date }
 import server/backend { Now, Staff, Tx }
@@ -34,14 +34,14 @@ export mutation confirm(
 }
 
 // `seen` comes from the browser, so it's only compared with the party as it is now.
-pub fn unchanged_party(db: State, today: Date, seen: Seen<Party>) -> Party {
+fn unchanged_party(db: State, today: Date, seen: Seen<Party>) -> Party {
   party = board.parties_on(db, today).first_where(it => it.id == seen.value.id)
     else fail calls.invalid("That group is no longer on the board. Have another look.")
   seen.check_unchanged(party)
   party
 }
 
-fn arranged(
+pub fn arranged(
   today: Date,
   route: Route,
   arrangements: Arrangements,

@@ -2,6 +2,7 @@
 import calls
 import ../../share/parties { Board, Party }
 import ../../share/wording { party_label, route_label, wait_label }
+import ./convoy_controls { ConvoyControls }
 import ./party_parts { DriverList, StandingBadge }
 import ./workshop_dialogs { ConfirmDialog }
 
@@ -20,7 +21,7 @@ pub view PartyCard(party: Party, shown: Board) {
         <DriverList party={party}/>
       }
       :suggested => <Suggestion party={party} shown={shown}/>
-      :confirmed(_) => <DriverList party={party}/>
+      :confirmed(it) => <ConvoyControls party={party} arrangements={it} shown={shown}/>
     }
   </article>
 }

@@ -1,10 +1,12 @@
 // The dialogs in which the mechanic settles a convoy's day and time.
 import calls { Seen }
+import editing { Draft }
 import time { Date }
 import widgets/dialog
 import ../../share/days { long_day_label }
-import ../../share/parties { Board, Party }
+import ../../share/parties { Arrangements, Board, Party }
 import ../../share/wording { route_label }
+import ../../src/convoys
 import ../../src/workshop
 import ./layout { Field }
 
@@ -40,6 +42,45 @@ pub view ConfirmDialog(party: Party, seen: Seen<Party>, shown: Board, on.close) 
       <footer>
         <button type="button" on.click={on.close()}>"Cancel"</button>
         <button class="primary">"Confirm the convoy"</button>
+      </footer>
+    </form>
+  </dialog.Dialog>
+}
+
+pub view RearrangeDialog(party: Party, saved: Arrangements, shown: Board, on.close) {
+  var draft = Draft.of(saved)
+
+  <dialog.Dialog aria-label="Rearrange a convoy" on.close={on.close()}>
+    <h2>{route_label(shown.tracks, party.route)}</h2>
+    <form
+      edits={edit @draft}
+      key={party.id}
+      on.submit={
+        await Server.convoys.rearrange(party.id, form)
+        on.close()
+      }
+    >
+      <div class="pair">
+        <div>
+          <label>
+            "Day"
+            <select value={edit @draft.day}>
+              if saved.day < shown.today {
+                <option value="{saved.day}">"{long_day_label(saved.day)} (passed)"</option>
+              }
+              <DayOptions party={party} today={shown.today}/>
+            </select>
+          </label>
+        </div>
+        <Field label="Time" type="time" value={edit @draft.time} required/>
+      </div>
+      <Field label="Note for the drivers" value={edit @draft.note}/>
+      if @draft.day.value() != saved.day {
+        <p class="alert warning">"Everyone will be asked to accept the new day."</p>
+      }
+      <footer>
+        <button type="button" on.click={on.close()}>"Cancel"</button>
+        <button class="primary">"Save"</button>
       </footer>
     </form>
   </dialog.Dialog>

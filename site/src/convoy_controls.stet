@@ -1,0 +1,66 @@
+// The mechanic's buttons for a confirmed convoy.
+import calls
+import icons { Icon }
+import widgets/dialog
+import ../../share/parties { Arrangements, Board, Driver, Party }
+import ../../src/convoys
+import ./party_parts { DriverList }
+import ./workshop_dialogs { RearrangeDialog }
+
+pub view ConvoyControls(party: Party, arrangements: Arrangements, shown: Board) {
+  live decision = calls.deciding_on(party)
+  var is_rearranging = false
+
+  fn take_out(driver: Driver) {
+    effect = if party.drivers.size == 2 { "That ends the convoy, and both" } else { "They" }
+    if await dialog.confirm(
+      "Take {driver.name} out of this convoy?",
+      detail: "{effect} will go back to waiting.",
+      accept: "Take them out",
+      is_destructive: true,
+    ) {
+      await Server.convoys.take_out(@decision.seen, driver.id)
+    }
+  }
+
+  fn call_off() {
+    if await dialog.confirm(
+      "Call off this convoy?",
+      detail: "Its drivers will go back to waiting.",
+      accept: "Call it off",
+      is_destructive: true,
+    ) {
+      await Server.convoys.call_off(@decision.seen)
+    }
+  }
+
+  if not arrangements.note.is_blank() { <p class="muted">"“{arrangements.note}”"</p> }
+  <DriverList party={party}>
+    view controls(driver) {
+      <button
+        class="ghost icon small"
+        aria-label="Take {driver.name} out"
+        title="Take out"
+        on.click={await take_out(driver)}
+      >
+        <Icon name={icons.user_minus}/>
+      </button>
+    }
+  </DriverList>
+  <footer class="row">
+    <button class="ghost" aria-label="Call off {party.names()}" on.click={await call_off()}>
+      "Call off"
+    </button>
+    <button aria-label="Rearrange {party.names()}" on.click={@is_rearranging = true}>
+      "Rearrange…"
+    </button>
+  </footer>
+  if @is_rearranging {
+    <RearrangeDialog
+      party={party}
+      saved={arrangements}
+      shown={shown}
+      on.close={@is_rearranging = false}
+    />
+  }
+}

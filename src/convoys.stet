@@ -1,0 +1,55 @@
+// What the mechanic does with a convoy once it's confirmed.
+import calls { Edit, Seen }
+import server/backend { Now, Staff }
+import ../share/parties { Arrangements, Party }
+import ./board
+import ./convoy { Convoy, Member }
+import ./moves
+import ./state { State }
+import ./workshop
+
+export mutation rearrange(
+  _: Staff,
+  edit db: State,
+  now: Now,
+  id: Text,
+  change: Edit<Arrangements>,
+) -> Arrangements {
+  convoy = find(db, id)
+  arrangements = change.over(convoy.arrangements)
+
+  // Nobody is held to a day that they didn't accept.
+  members = if arrangements.day == convoy.arrangements.day {
+    convoy.members
+  } else {
+    convoy.members.map(member => Member { ..member, has_accepted: false })
+  }
+
+  db.convoys.put(id, workshop.arranged(db.today(now), convoy.route, arrangements, members))
+  arrangements
+}
+
+// The driver goes back to waiting.
+export mutation take_out(_: Staff, edit db: State, seen: Seen<Party>, driver_id: Text) {
+  convoy = unchanged_convoy(db, seen)
+  member = convoy.member(driver_id) else fail calls.invalid("They aren't in that convoy.")
+  moves.remove_trip(edit db, driver_id)
+  moves.send_back(edit db, convoy, [member], :taken_out)
+}
+
+export mutation call_off(_: Staff, edit db: State, seen: Seen<Party>) {
+  convoy = unchanged_convoy(db, seen)
+  db.convoys.remove(seen.value.id)
+  moves.send_back(edit db, convoy, convoy.members, :called_off)
+}
+
+pub fn unchanged_convoy(db: State, seen: Seen<Party>) -> Convoy {
+  id = seen.value.id
+  convoy = find(db, id)
+  seen.check_unchanged(board.convoy_party(db, id, convoy))
+  convoy
+}
+
+fn find(db: State, id: Str) -> Convoy {
+  db.convoys.get(id) else fail calls.invalid("That convoy is no longer on the board.")
+}

@@ -1,0 +1,88 @@
+import test_tabs { css }
+import server/scenarios { becomes_true, wait }
+import ./convoy { at_dawn }
+import ./main { play }
+import ./places { accept_place, confirmed_convoy }
+import ./trips { set_scene }
+import ./workshop { board_summary, party_of }
+
+with scenarios
+
+test "a new time keeps everyone's answers, and a new day asks them again" with test_tabs {
+  play(() => {
+    scene = set_scene()
+    [ann, _] = confirmed_convoy(scene, ["Ann", "Bo"]) else never
+    accept_place(ann)
+    tab = scene.mick.open_tab("/workshop")
+    tab.click("Rearrange Ann, Bo")
+    tab.type("Time", "08:15")
+    tab.type("Note for the drivers", "UHF 18")
+    tab.click("Save")
+    expect tab.texts(css(".answer")) == ["Accepted", "Yet to accept"]
+    expect ann.open_tab("/trip").is_visible("From the mechanic: “UHF 18”")
+
+    tab.click("Rearrange Ann, Bo")
+    tab.type("Day", "2027-03-05")
+    expect tab.is_visible("Everyone will be asked to accept the new day.")
+    tab.click("Save")
+    expect tab.texts(css(".party-card h3")) == ["2 vehicles, Fri 5 Mar at 8:15 am"]
+    expect tab.texts(css(".answer")) == ["Yet to accept", "Yet to accept"]
+  })
+}
+
+test "a convoy can't be moved outside anyone's window, or into the past" {
+  play(() => {
+    scene = set_scene()
+    _ = confirmed_convoy(scene, ["Ann", "Bo"])
+    wait(24h)
+    (day, message) = each((6, "Not everyone can leave on Sat 6 Mar."), (1, "Mon 1 Mar has passed."))
+    moving =
+      Server.convoys.rearrange(party_of(scene.mick, "Ann").id, Edit.of(at_dawn(3), at_dawn(day)))
+    expect scene.mick.send(moving) fails e and e.message == message
+  })
+}
+
+test "a driver who is looking at the old day doesn't accept the new one" with test_tabs {
+  play(() => {
+    scene = set_scene()
+    [ann, _] = confirmed_convoy(scene, ["Ann", "Bo"]) else never
+    tab = ann.open_tab("/trip")
+    tab.set_network(:late_request(2s))
+    tab.click("Accept my place")
+    id = party_of(scene.mick, "Ann").id
+    _ = scene.mick.send(Server.convoys.rearrange(id, Edit.of(at_dawn(3), at_dawn(4))))
+    expect becomes_true(10s, () => tab.has_text(css("body"), "changed since"))
+    expect not party_of(ann, "Ann").drivers[0].has_accepted
+  })
+}
+
+test "the mechanic takes a driver out, and then calls the convoy off" with test_tabs {
+  play(() => {
+    scene = set_scene()
+    [ann, bo, _] = confirmed_convoy(scene, ["Ann", "Bo", "Cy"]) else never
+    tab = scene.mick.open_tab("/workshop")
+    tab.click("Take Ann out")
+    tab.click("Take them out")
+    expect board_summary(ann) == ["confirmed 3: Bo, Cy", "alone 5: Ann"]
+    expect ann.open_tab("/trip")
+      .has_text(css(".setback"), "has taken you out of your convoy for Wed 3 Mar")
+
+    tab.click("Call off Bo, Cy")
+    tab.click("Call it off")
+    expect board_summary(ann) == ["suggested 5: Ann, Bo, Cy"]
+    expect bo.open_tab("/trip")
+      .has_text(css(".setback"), "has called off your convoy for Wed 3 Mar")
+  })
+}
+
+test "a driver can't rearrange their convoy, take anyone out or call it off" {
+  play(() => {
+    [ann, _] = confirmed_convoy(set_scene(), ["Ann", "Bo"]) else never
+    party = party_of(ann, "Ann")
+    expect ann.send(Server.convoys.rearrange(party.id, Edit.of(at_dawn(3), at_dawn(4)))) fails e
+      and e.kind is :forbidden
+    expect ann.send(Server.convoys.take_out(Seen.of(party), party.drivers[1].id)) fails e
+      and e.kind is :forbidden
+    expect ann.send(Server.convoys.call_off(Seen.of(party))) fails e and e.kind is :forbidden
+  })
+}
