@@ -5,8 +5,9 @@ import ./plans { Plan }
 
 pub data Driver { key id: Text, name: Text, plan: Plan, has_accepted: Bool = false }
 
-// How many days past their last a lone driver would have to wait for company.
-pub data Wait { days: Int, until: Date }
+// How many days past their last a lone driver would have to wait for company. That can be none at
+// all if the company is a confirmed convoy, which they can only join by asking the mechanic.
+pub data Wait { days: Int, until: Date, is_for_convoy: Bool = false }
 
 // What the mechanic settles when they confirm a convoy.
 pub data Arrangements { day: Date, time: TimeOfDay, note: Note = "" }

@@ -39,6 +39,11 @@ pub fn party_label(party: Party, today: Date) -> Text {
 pub fn days_label(days: Int) -> Text { days.with_noun("day", "days") }
 
 pub fn wait_label(wait: Wait?) -> Text {
-  Wait { days, until } = wait else return "No wait would bring company yet."
-  "Waiting {days_label(days)}, until {day_label(until)}, would bring company."
+  Wait { days, until, is_for_convoy } = wait else return "No wait would bring company yet."
+  if days == 0 {
+    return "No need to wait: the mechanic could find a place in the convoy on {day_label(until)}."
+  }
+
+  gain = if is_for_convoy { "a convoy that the mechanic could find a place in" } else { "company" }
+  "Waiting {days_label(days)}, until {day_label(until)}, would bring {gain}."
 }

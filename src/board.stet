@@ -2,9 +2,8 @@
 // grouping never sees a driver who is in a confirmed convoy.
 import time { Date }
 import server/backend { Now, User }
-import ../share/days { days_between }
-import ../share/parties { Board, Driver, Party, Wait }
-import ../share/plans { Plan, Trip }
+import ../share/parties { Board, Driver, Party, Standing }
+import ../share/plans { Trip }
 import ./account
 import ./company
 import ./convoy { Convoy }
@@ -21,7 +20,7 @@ pub fn as_of(db: State, now: Moment) -> Board {
 
 pub fn parties_on(db: State, today: Date) -> List<Party> {
   confirmed = db.convoys.all().map(row => convoy_party(db, row.key(), row.value()))
-  (confirmed + parties_of(db, waiting_trips(db, today))).sorted_by(party => party.day)
+  (confirmed + parties_of(db, today, waiting_trips(db, today))).sorted_by(party => party.day)
 }
 
 pub fn convoy_party(db: State, id: Str, convoy: Convoy) -> Party {
@@ -39,8 +38,12 @@ pub fn convoy_party(db: State, id: Str, convoy: Convoy) -> Party {
   }
 }
 
-pub fn parties_of(db: State, waiting: [Trip]) -> List<Party> {
-  grouping.gather(waiting).map(group => group_party(db, group, waiting))
+pub fn parties_of(db: State, today: Date, waiting: [Trip]) -> List<Party> {
+  convoys = db.convoys.all().values()
+  grouping.gather(waiting).map(group => {
+    [loner] = group.trips else return group_party(db, group, :suggested)
+    group_party(db, group, :alone(company.shortest_wait(loner.plan, waiting, convoys, today)))
+  })
 }
 
 // Leaves out those whose last day has passed.
@@ -49,23 +52,14 @@ pub fn waiting_trips(db: State, today: Date) -> List<Trip> {
   all_trips.filter(trip => trip.plan.window.latest >= today)
 }
 
-fn group_party(db: State, group: Group, waiting: [Trip]) -> Party {
+fn group_party(db: State, group: Group, standing: Standing) -> Party {
   Party {
     id: "{group.route.track_id}/{group.route.direction.name}/{group.day}",
     route: group.route,
     day: group.day,
     drivers: group.trips.map(trip => driver_of(db, trip)),
-    standing: if group.trips is [loner] {
-      :alone(wait_for(loner.plan, waiting))
-    } else {
-      :suggested
-    },
+    standing,
   }
-}
-
-fn wait_for(loner: Plan, waiting: [Trip]) -> Wait? {
-  until = try company.first_day_with_company(loner, waiting)
-  Wait { days: days_between(loner.window.latest, until), until }
 }
 
 fn driver_of(db: State, trip: Trip) -> Driver {

@@ -1,7 +1,28 @@
 // What waiting longer would do for a driver who is left alone.
 import time { Date }
+import ../share/days { days_between }
+import ../share/parties { Wait }
 import ../share/plans { Plan, Trip }
+import ./convoy { Convoy }
 import ./grouping { gather }
+
+// The fewest days that would bring a lone driver company, of either kind. If it's a tie, other
+// waiting drivers win, since one of them may be alone too.
+pub fn shortest_wait(loner: Plan, waiting: [Trip], convoys: [Convoy], today: Date) -> Wait? {
+  for_drivers = first_day_with_company(loner, waiting).map(day => wait_until(loner, day))
+  for_convoy = wait_until(loner, first_convoy_day(loner, convoys, today) else return for_drivers)
+  if for_drivers is some(wait) and wait.days <= for_convoy.days { return wait }
+  Wait { ..for_convoy, is_for_convoy: true }
+}
+
+pub fn wait_until(loner: Plan, until: Date) -> Wait {
+  Wait { days: max(0, days_between(loner.window.latest, until)), until }
+}
+
+fn first_convoy_day(loner: Plan, convoys: [Convoy], today: Date) -> Date? {
+  days = convoys.filter(it => it.route == loner.route).map(it => it.arrangements.day)
+  days.filter(day => day >= today and day >= loner.window.earliest).min()
+}
 
 // Returns the first day until which a lone driver could wait to be gathered with someone. Whoever
 // was ready by their last day has already left with a more pressing group, so only those who are

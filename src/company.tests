@@ -1,5 +1,6 @@
 import ../share/days { march }
 import ../share/plans { Window, south, trip_for }
+import ./convoy { at_dawn, convoy_of }
 import ./grouping { Drawn, drawn_trips, loners }
 
 const ann = trip_for("ann", 1, 2)
@@ -22,6 +23,26 @@ test "a wait that would strand someone is followed by one that wouldn't" {
     Outcome { until: march(4), companions: ["bo"], stranded: ["cy"] },
     Outcome { until: march(7), companions: ["bo", "cy"], stranded: [] },
   ]
+}
+
+fn convoy_on(day: Int) -> Convoy {
+  Convoy { ..convoy_of(["di", "eve"]), arrangements: at_dawn(day) }
+}
+
+test "a confirmed convoy counts as company, unless other drivers would come as soon" {
+  waiting = [copy ann, trip_for("bo", 4, 8)]
+  for_bo = Wait { days: 2, until: march(4) }
+  expect shortest_wait(ann.plan, waiting, [convoy_on(each(4, 5))], march(1)) == for_bo
+  expect shortest_wait(ann.plan, waiting, [convoy_on(5), convoy_on(3)], march(1))
+    == Wait { days: 1, until: march(3), is_for_convoy: true }
+  expect shortest_wait(ann.plan, waiting, [convoy_on(1)], march(1))
+    == Wait { days: 0, until: march(1), is_for_convoy: true }
+}
+
+test "a convoy is no company if it's overdue, goes too soon or goes another way" {
+  expect shortest_wait(ann.plan, [], [convoy_on(1)], march(2)) is none
+  other = each(trip_for("bo", 4, 8), trip_for("bo", 1, 8, route: south))
+  expect shortest_wait(other.plan, [], [convoy_on(3)], march(1)) is none
 }
 
 // Adds a day at a time to one driver's window, and gathers everyone again.

@@ -29,6 +29,18 @@ export mutation rearrange(
   arrangements
 }
 
+// The newcomer still has to accept.
+export mutation add_driver(_: Staff, edit db: State, now: Now, seen: Seen<Party>, driver_id: Text) {
+  convoy = unchanged_convoy(db, seen)
+  plan = db.waiting.get(driver_id)?.plan else fail calls.invalid("They're no longer waiting.")
+  members = convoy.members + [Member { driver_id, plan }]
+  db.convoys.put(
+    seen.value.id,
+    workshop.arranged(db.today(now), convoy.route, convoy.arrangements, members),
+  )
+  db.waiting.remove(driver_id)
+}
+
 // The driver goes back to waiting.
 export mutation take_out(_: Staff, edit db: State, seen: Seen<Party>, driver_id: Text) {
   convoy = unchanged_convoy(db, seen)

@@ -3,7 +3,7 @@ import server/scenarios { becomes_true, wait }
 import ./convoy { at_dawn }
 import ./main { play }
 import ./places { accept_place, confirmed_convoy }
-import ./trips { set_scene }
+import ./trips { driver, set_scene }
 import ./workshop { board_summary, party_of }
 
 with scenarios
@@ -75,13 +75,49 @@ test "the mechanic takes a driver out, and then calls the convoy off" with test_
   })
 }
 
-test "a driver can't rearrange their convoy, take anyone out or call it off" {
+test "a latecomer waits for a confirmed convoy, and the mechanic adds them" with test_tabs {
+  play(() => {
+    scene = set_scene()
+    _ = confirmed_convoy(scene, ["Ann", "Bo"])
+    (cy, _) = (driver("Cy", scene.north, 1, 2), driver("Di", scene.south, 1, 5))
+    expect scene.mick.open_tab("/workshop").count(css(".latecomer")) == 0
+
+    cys_tab = cy.open_tab("/trip")
+    expect cys_tab.has_text(css(".offer"), "Waiting 1 day, until Wed 3 Mar, would bring a convoy")
+    cys_tab.click("Wait 1 day")
+    expect cys_tab.has_text(css(".offer"), "No need to wait")
+    expect board_summary(cy) == ["confirmed 3: Ann, Bo", "alone 3: Cy", "alone 5: Di"]
+
+    tab = scene.mick.open_tab("/workshop")
+    expect tab.texts(css(".latecomer p")) == ["Cy is alone, and could join."]
+    tab.click("Add Cy to Ann, Bo")
+    expect board_summary(cy) == ["confirmed 3: Ann, Bo, Cy", "alone 5: Di"]
+    expect becomes_true(3s, () => cys_tab.is_visible("Accept my place"))
+  })
+}
+
+test "nobody is added to a convoy that doesn't suit them, or that they're already in" {
+  play(() => {
+    scene = set_scene()
+    _ = confirmed_convoy(scene, ["Ann", "Bo"])
+    _ = (driver("Cy", scene.north, 4, 5), driver("Di", scene.south, 1, 5))
+    seen = Seen.of(party_of(scene.mick, "Ann"))
+    for name in ["Cy", "Di", "Ann"] {
+      adding = Server.convoys.add_driver(seen, party_of(scene.mick, name).drivers[0].id)
+      expect scene.mick.send(adding) fails e and e.kind is :invalid
+    }
+  })
+}
+
+test "a driver can't rearrange their convoy, add or take out anyone, or call it off" {
   play(() => {
     [ann, _] = confirmed_convoy(set_scene(), ["Ann", "Bo"]) else never
     party = party_of(ann, "Ann")
     expect ann.send(Server.convoys.rearrange(party.id, Edit.of(at_dawn(3), at_dawn(4)))) fails e
       and e.kind is :forbidden
     expect ann.send(Server.convoys.take_out(Seen.of(party), party.drivers[1].id)) fails e
+      and e.kind is :forbidden
+    expect ann.send(Server.convoys.add_driver(Seen.of(party), "anyone")) fails e
       and e.kind is :forbidden
     expect ann.send(Server.convoys.call_off(Seen.of(party))) fails e and e.kind is :forbidden
   })

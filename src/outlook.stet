@@ -1,7 +1,6 @@
 // What lies ahead for one driver, either with their trip as it is or with one that they're typing.
 import time { Date }
 import server/backend { Now, User }
-import ../share/days { days_between }
 import ../share/geography { Route }
 import ../share/parties { Party, Wait }
 import ../share/plans { Plan, Trip, Vehicle, Window }
@@ -11,7 +10,7 @@ import ./company
 import ./state { State }
 
 // A longer wait, with the names of those whom it would bring and of those whom it would strand.
-pub data Offer { wait: Wait, companions: List<Text>, stranded: List<Text> }
+pub data Offer { wait: Wait, companions: List<Text> = [], stranded: List<Text> = [] }
 
 // `offers` is empty unless the driver is alone.
 pub data Outlook { party: Party, offers: List<Offer> }
@@ -35,18 +34,17 @@ fn outlook_for(db: State, today: Date, trip: Trip) -> Outlook? {
   var waiting = board.waiting_trips(db, today)
   waiting.retain(other => other.plan.route == trip.plan.route and other.driver_id != trip.driver_id)
   waiting.push(trip)
-  party = try board.parties_of(db, waiting).first_where(it => it.has(trip.driver_id))
-  offers = if party.standing is :alone(_) { offers_for(db, trip, waiting) } else { [] }
-  Outlook { party, offers }
+  party = try board.parties_of(db, today, waiting).first_where(it => it.has(trip.driver_id))
+  :alone(some(shortest)) = party.standing else return Outlook { party, offers: [] }
+  Outlook { party, offers: offers_for(db, trip, waiting, shortest) }
 }
 
-fn offers_for(db: State, loner: Trip, waiting: [Trip]) -> List<Offer> {
-  company.waits_worth_offering(loner, waiting).map(outcome => Offer {
-    wait: Wait {
-      days: days_between(loner.plan.window.latest, outcome.until),
-      until: outcome.until,
-    },
+fn offers_for(db: State, loner: Trip, waiting: [Trip], shortest: Wait) -> List<Offer> {
+  offers = company.waits_worth_offering(loner, waiting).map(outcome => Offer {
+    wait: company.wait_until(loner.plan, outcome.until),
     companions: outcome.companions.map(id => account.name_of(db, id)),
     stranded: outcome.stranded.map(id => account.name_of(db, id)),
   })
+
+  if shortest.is_for_convoy { [Offer { wait: shortest }] + offers } else { offers }
 }

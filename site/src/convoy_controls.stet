@@ -1,5 +1,5 @@
 // The mechanic's buttons for a confirmed convoy.
-import calls
+import calls { Seen }
 import icons { Icon }
 import widgets/dialog
 import ../../share/parties { Arrangements, Board, Driver, Party }
@@ -47,6 +47,9 @@ pub view ConvoyControls(party: Party, arrangements: Arrangements, shown: Board) 
       </button>
     }
   </DriverList>
+  if party.day >= shown.today {
+    <Latecomers convoy={party} seen={@decision.seen} shown={shown}/>
+  }
   <footer class="row">
     <button class="ghost" aria-label="Call off {party.names()}" on.click={await call_off()}>
       "Call off"
@@ -62,5 +65,30 @@ pub view ConvoyControls(party: Party, arrangements: Arrangements, shown: Board) 
       shown={shown}
       on.close={@is_rearranging = false}
     />
+  }
+}
+
+// The waiting drivers whom this convoy would suit.
+view Latecomers(convoy: Party, seen: Seen<Party>, shown: Board) {
+  for party in shown.parties if party.standing is not :confirmed(_) {
+    for driver in party.drivers if driver.plan.suits(convoy.route, convoy.day) {
+      <div class="latecomer {party.standing.tone()}">
+        <p>
+          <strong>{driver.name}</strong>
+          if party.standing is :alone(_) {
+            " is alone, and could join."
+          } else {
+            " has other company, but could join."
+          }
+        </p>
+        <button
+          class="small"
+          aria-label="Add {driver.name} to {convoy.names()}"
+          on.click={await Server.convoys.add_driver(seen, driver.id)}
+        >
+          "Add"
+        </button>
+      </div>
+    }
   }
 }

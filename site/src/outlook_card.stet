@@ -4,7 +4,7 @@ import locale
 import time { Date }
 import ../../share/days { day_label, long_day_label }
 import ../../share/plans { Plan }
-import ../../share/wording { days_label }
+import ../../share/wording { days_label, wait_label }
 import ../../src/outlook { Offer, Outlook }
 import ../../src/trips
 import ./party_parts { DriverList, StandingBadge }
@@ -42,20 +42,28 @@ view OfferRow(offer: Offer, plan: Plan) {
 
   <div class="offer">
     <OfferText offer={offer}/>
-    <button
-      class.primary={offer.stranded.is_empty()}
-      on.click={await Server.trips.wait_until(@decision.seen, offer.wait.until)}
-    >
-      "Wait {days_label(offer.wait.days)}"
-    </button>
+    if offer.wait.days > 0 {
+      <button
+        class.primary={offer.stranded.is_empty()}
+        on.click={await Server.trips.wait_until(@decision.seen, offer.wait.until)}
+      >
+        "Wait {days_label(offer.wait.days)}"
+      </button>
+    }
   </div>
 }
 
 view OfferText(offer: Offer) {
+  live wait = offer.wait
+
   <p>
-    <strong>"{days_label(offer.wait.days)} of waiting"</strong>
-    ", until {day_label(offer.wait.until)}, would bring {locale.list(offer.companions)}."
-    if not offer.stranded.is_empty() { " That would leave {locale.list(offer.stranded)} alone." }
+    if @wait.is_for_convoy {
+      "{wait_label(@wait)} Ask at the workshop."
+    } else {
+      <strong>"{days_label(@wait.days)} of waiting"</strong>
+      ", until {day_label(@wait.until)}, would bring {locale.list(offer.companions)}."
+      if not offer.stranded.is_empty() { " That would leave {locale.list(offer.stranded)} alone." }
+    }
   </p>
 }
 
