@@ -20,6 +20,10 @@ pub data Party { key id: Text, route: Route, day: Date, drivers: List<Driver>, s
 // The parties are in the order that they leave.
 pub data Board { today: Date, tracks: List<ListedTrack>, parties: List<Party> }
 
+pub fn Board.is_closed(self, route: Route) -> Bool {
+  @tracks.any(it => it.id == route.track_id and it.track.is_closed)
+}
+
 pub fn Party.has(self, driver_id: Str) -> Bool { @drivers.any(driver => driver.id == driver_id) }
 
 // Whether this driver has yet to accept.

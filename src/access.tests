@@ -3,12 +3,16 @@ import server/access_test { Customer }
 import server/scenarios { TestClient, anonymous }
 import server/two_worlds
 import ../share/geography { Route, Track }
-import ../share/plans { Plan, plan_for }
+import ../share/plans { plan_for }
 import ./account { joined, signed_in }
+import ./departures { send_off }
 import ./main { play }
 import ./people { invited }
+import ./places { accept_place, place_of }
 import ./tracks { birdsville }
-import ./trips
+import ./trips { driver }
+import ./workshop { confirm_for, party_of }
+import ./convoys
 
 // This fails if a driver can see or change what's another's, or use what's only for mechanics. It
 // finds each export by itself, apart from those that are listed here as shared.
@@ -58,7 +62,7 @@ fn set_up_users(name: Str) -> Customer {
     people: [user],
     staff: [copy admin, copy clerk],  // They may see every user's data.
     staff_only: [
-      "/_calls/people/* /_calls/workshop/* /_calls/convoys/*",
+      "/_calls/people/* /_calls/workshop/* /_calls/convoys/* /_calls/departures/mark",
       "/_calls/roadhouse/settings /_calls/roadhouse/update",
       "/_calls/tracks/* except /_calls/tracks/list",
     ],
@@ -71,10 +75,22 @@ fn set_up_users(name: Str) -> Customer {
 fn use_every_route(name: Str, user: TestClient, mechanic: TestClient) {
   track_id = mechanic.send(Server.tracks.add(Track { ..birdsville, name: "Track {name.size}" }))
   route = Route { track_id, direction: :to_first_end }
-  plan = Plan { ..plan_for(route, 1, 3), note: name }
+  plan = plan_for(route, 1, 3)
+  (mate, latecomer) = (driver("mate-{name}", route, 1, 3), joined("late-{name}"))
+  user.send(Server.trips.enter(plan))
+  confirm_for(mechanic, name, 1)
+  user.send(Server.places.give_up(place_of(user)))
+  confirm_for(mechanic, name, 1)
+  mechanic.send(Server.convoys.call_off(Seen.of(party_of(user, name))))
+  confirm_for(mechanic, name, 1)
+  for client in [copy user, mate] { accept_place(client) }
+  send_off(mechanic, name)
+
+  latecomer.send(Server.trips.enter(plan))
   user.send(Server.trips.enter(plan))
   user.send(Server.trips.withdraw(Seen.of(plan)))
   user.send(Server.trips.enter(plan))
   _ = user.send(Server.trips.change(Edit.of(plan, plan)))
   user.send(Server.trips.wait_until(Seen.of(plan), plan.window.latest))
+  confirm_for(mechanic, name, 1)
 }

@@ -33,6 +33,15 @@ pub fn Convoy.without(self, driver_id: Str) -> Convoy? {
   if members.size < 2 { none } else { Convoy { ..self, members } }
 }
 
+// The convoy that would really leave, or none if fewer than two have accepted.
+pub fn Convoy.with_only_accepted(self) -> Convoy? {
+  claim never panics
+  claim (result is none) == (@members.count(member => member.has_accepted) < 2)
+
+  members = @members.filter(member => member.has_accepted)
+  if members.size < 2 { none } else { Convoy { ..self, members } }
+}
+
 // Puts `changed` in the place of the member who has its id.
 pub fn Convoy.with_member(self, changed: Member) -> Convoy {
   proved require changed.plan.suits(@route, @arrangements.day)

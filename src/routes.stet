@@ -5,6 +5,7 @@ import ./account
 import ./account_mail
 import ./board
 import ./convoys
+import ./departures
 import ./outlook
 import ./people
 import ./places
@@ -27,6 +28,7 @@ pub fn add(edit router: backend.Router) {
   account.add_routes(edit router)
   board.add_routes(edit router)
   convoys.add_routes(edit router)
+  departures.add_routes(edit router)
   outlook.add_routes(edit router)
   people.add_routes(edit router)
   places.add_routes(edit router)

@@ -1,6 +1,7 @@
 // What `State.rules` asks of each change to a convoy. `was` is none for one that's being confirmed,
 // and `now` is none for one that's ending. No mutation calls these, so a slip in a mutation isn't
 // repeated here.
+import time { Date }
 import ./convoy { Convoy, Member }
 
 // A driver can only change or give up their own place, which ends a convoy of two.
@@ -27,4 +28,13 @@ fn had_accepted(member: Member, was: Convoy?, now: Convoy) -> Bool {
   was is some(old_convoy)
     and old_convoy.arrangements.day == now.arrangements.day
     and old_convoy.members.has(member)
+}
+
+// Nobody is logged as leaving unless they had accepted, or on a day that hasn't come.
+pub fn leaves_as_agreed(confirmed: Convoy?, logged: Convoy, today: Date) -> Bool {
+  confirmed is some(convoy)
+    and logged.route == convoy.route
+    and logged.arrangements == convoy.arrangements
+    and logged.arrangements.day <= today
+    and logged.members.all(member => member.has_accepted and convoy.members.has(member))
 }

@@ -11,7 +11,7 @@ import ../share/parties { Setback }
 import ../share/plans { Plan }
 import ./convoy { Convoy }
 import ./roles { Role }
-import ./rules { keeps_consent, touches_only_own_place }
+import ./rules { keeps_consent, leaves_as_agreed, touches_only_own_place }
 
 // A form shows the message that follows each `where`.
 pub type UserName = Text
@@ -32,6 +32,17 @@ pub ConvoyIndexes is store.Indexes<Text, Convoy> {
   }
 }
 
+// The track's names are copied, since it may later be renamed or removed.
+pub data Departure { convoy: Convoy, track_name: Text, destination: Text, marked_at: Moment }
+
+pub data DepartureIndexes { driver: store.Index<Text> }
+
+pub DepartureIndexes is store.Indexes<Text, Departure> {
+  fn add_keys(edit self, _id: Text, departure: Departure) {
+    for member in departure.convoy.members { @driver.add(member.driver_id) }
+  }
+}
+
 pub type State {
   pub roadhouse_name: PlaceName = "The Roadhouse",
   pub time_zone: TimeZone = :south_australia,
@@ -41,6 +52,9 @@ pub type State {
   pub tracks: store.Table<Text, Report> = store.Table(),  // by id
   pub waiting: store.Table<Text, Waiting> = store.Table(),  // by driver id
   pub convoys: store.Table<Text, Convoy, store.InMemory, ConvoyIndexes> = store.Table(),  // by id
+
+  // The logbook, by the id that each convoy had.
+  pub departures: store.Table<Text, Departure, store.InMemory, DepartureIndexes> = store.Table(),
 }
 
 pub State is store.Tables
@@ -83,7 +97,7 @@ pub State is saved_state.Stored {
   // This runs after every change, whichever mutation, job or sign-up made it. If a rule is broken,
   // nothing is saved.
   fn rules(before: State, after: State, edit tx: saved_state.Tx) {
-    State { roadhouse_name, time_zone, names, tracks, waiting, convoys } = after
+    State { roadhouse_name, time_zone, names, tracks, waiting, convoys, departures } = after
     is_mechanic = tx.role >= Role.mechanic.rank()
 
     same_setup = roadhouse_name == before.roadhouse_name and time_zone == before.time_zone
@@ -117,6 +131,16 @@ pub State is saved_state.Stored {
       })
 
     tx.guard_rule("only its driver changes a trip", same_plans)
+
+    left_as_agreed = departures.all_changes(before.departures, (id, was, now) => {
+      was is none
+        and now is some(departure)
+        and is_mechanic
+        and not convoys.has(id)
+        and leaves_as_agreed(before.convoys.get(id), departure.convoy, before.today(tx.now))
+    })
+
+    tx.guard_rule("only a mechanic logs a convoy, once, and as it was agreed", left_as_agreed)
   }
 
   // These hold of all the rows, and a new release tests them on the rows that it starts with.

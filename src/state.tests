@@ -1,6 +1,7 @@
 // These tests break each rule on purpose. The mutations never do, so nothing else would notice if a
 // rule were weakened or removed.
 
+import ../share/days { march }
 import ../share/plans { north, plan_for }
 import ./convoy { Member, at_dawn, convoy_of }
 
@@ -9,18 +10,33 @@ const birdsville = Report {
   updated_at: Moment.epoch(),
 }
 
-// Ann and Bo are a convoy, and so are Cy, Di and Eve, who has accepted. Flo and Gus are waiting.
+// Ann and Bo are a convoy, and so are Cy, Di and Eve. Cy and Eve have accepted.
+// Flo and Gus are waiting, and Hal and Ivy have left.
 fn sample_state() -> State {
   var sample = State {}
   sample.tracks.insert("birdsville", birdsville)
   sample.convoys.insert("pair", convoy_of(["ann", "bo"]))
-  sample.convoys.insert("trio", convoy_of(["cy", "di", "eve"]).with_member(accepted("eve")))
+  sample.convoys.insert(
+    "trio",
+    convoy_of(["cy", "di", "eve"]).with_member(accepted("cy")).with_member(accepted("eve")),
+  )
+  sample.departures.insert("gone", departure_of([accepted("hal"), accepted("ivy")]))
   for id in ["flo", "gus"] { put_waiting(edit sample, id) }
   sample
 }
 
 fn accepted(driver_id: Str) -> Member {
   Member { driver_id, plan: plan_for(north, 1, 5), has_accepted: true }
+}
+
+fn departure_of(members: List<Member>) -> Departure {
+  convoy = Convoy { route: north, arrangements: at_dawn(3), members }
+  Departure {
+    convoy,
+    track_name: "Birdsville Track",
+    destination: "Birdsville",
+    marked_at: Moment.epoch(),
+  }
 }
 
 fn put_waiting(edit db: State, driver_id: Str, latest: Int = 5) {
@@ -32,10 +48,10 @@ fn change_trio(edit db: State, change: fn(Convoy) -> Convoy?) {
 }
 
 // Returns the name of the rule that stops `user_id` from making this edit. Mick is the mechanic.
-fn broken_rule(user_id: Str, make_edit: fn(edit State)) -> Text? {
+fn broken_rule(user_id: Str, make_edit: fn(edit State), day: Int = 3) -> Text? {
   role: Role = if user_id == "mick" { :mechanic } else { :driver }
   before = sample_state()
-  var after = copy before, tx = saved_state.fake_tx(user_id, Moment.epoch(), role.rank())
+  var after = copy before, tx = saved_state.fake_tx(user_id, march(day).start_of_day(), role.rank())
   make_edit(edit after)
   saved_state.run_rules(before, after, edit tx)
   tx.broken_rule.map(error => "{error.text()}")
@@ -133,4 +149,24 @@ test "a driver is on the board once at most" {
   expect broken_rule("mick", db => db.convoys.put("pair", convoy_of([
     "ann", "bo", each("flo", "bo"),
   ]))) == rule
+}
+
+fn send_trio_off(edit db: State, members: List<Member>) {
+  db.convoys.remove("trio")
+  db.departures.insert("trio", departure_of(members))
+}
+
+test "only a mechanic logs a convoy, once, and as it was agreed" {
+  rule = "only a mechanic logs a convoy, once, and as it was agreed"
+  (cy, di, eve) = (accepted("cy"), accepted("di"), accepted("eve"))
+  expect broken_rule("mick", db => send_trio_off(edit db, [cy, eve])) is none
+  expect broken_rule("mick", db => send_trio_off(edit db, [cy, eve]), day: 2) == rule
+  expect broken_rule("mick", db => send_trio_off(edit db, [
+    cy,
+    each(copy di, Member { ..di, has_accepted: false }),
+  ])) == rule
+  expect broken_rule("mick", db => db.departures.put("trio", departure_of([cy, eve]))) == rule
+  expect broken_rule("mick", db => db.departures.put("gone", departure_of([cy, eve]))) == rule
+  expect broken_rule("mick", db => db.departures.remove("gone")) == rule
+  expect broken_rule("cy", db => send_trio_off(edit db, [cy, eve])) is not none
 }

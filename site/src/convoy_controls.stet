@@ -1,9 +1,12 @@
 // The mechanic's buttons for a confirmed convoy.
 import calls { Seen }
 import icons { Icon }
+import locale
 import widgets/dialog
+import ../../share/days { day_label }
 import ../../share/parties { Arrangements, Board, Driver, Party }
 import ../../src/convoys
+import ../../src/departures
 import ./party_parts { DriverList }
 import ./workshop_dialogs { RearrangeDialog }
 
@@ -50,6 +53,9 @@ pub view ConvoyControls(party: Party, arrangements: Arrangements, shown: Board) 
   if party.day >= shown.today {
     <Latecomers convoy={party} seen={@decision.seen} shown={shown}/>
   }
+  if party.day <= shown.today and hold_up(party, shown) is some(reason) {
+    <p class="alert warning">{reason}</p>
+  }
   <footer class="row">
     <button class="ghost" aria-label="Call off {party.names()}" on.click={await call_off()}>
       "Call off"
@@ -57,6 +63,9 @@ pub view ConvoyControls(party: Party, arrangements: Arrangements, shown: Board) 
     <button aria-label="Rearrange {party.names()}" on.click={@is_rearranging = true}>
       "Rearrange…"
     </button>
+    if party.day <= shown.today {
+      <DepartButton party={party} seen={@decision.seen} shown={shown}/>
+    }
   </footer>
   if @is_rearranging {
     <RearrangeDialog
@@ -91,4 +100,46 @@ view Latecomers(convoy: Party, seen: Seen<Party>, shown: Board) {
       </div>
     }
   }
+}
+
+// Why a convoy that's due can't be marked as departed. The server checks these too.
+fn hold_up(party: Party, shown: Board) -> Str? {
+  if party.day == shown.today and shown.is_closed(party.route) { return "The track is closed." }
+  if party.drivers.count(it => it.has_accepted) < 2 {
+    return "Fewer than two drivers have accepted."
+  }
+
+  none
+}
+
+view DepartButton(party: Party, seen: Seen<Party>, shown: Board) {
+  live staying = party.drivers.filter(it => not it.has_accepted).map(it => it.name)
+  live question = if party.day == shown.today {
+    "Has this convoy left?"
+  } else {
+    "Did this convoy leave on {day_label(party.day)}?"
+  }
+
+  live warning = if @staying.is_empty() {
+    ""
+  } else {
+    "{locale.list(@staying)} will stay behind, not having accepted. "
+  }
+
+  <button
+    class="primary"
+    aria-label="Mark {party.names()} as departed"
+    disabled={hold_up(party, shown) is not none}
+    on.click={
+      if await dialog.confirm(
+        @question,
+        detail: "{@warning}It goes in the logbook for good.",
+        accept: "They've left",
+      ) {
+        await Server.departures.mark(seen)
+      }
+    }
+  >
+    "Mark as departed"
+  </button>
 }

@@ -1,10 +1,12 @@
 // A driver's own trip, or else the form for entering one.
 import calls
 import widgets/dialog
+import ../../share/days { day_label }
 import ../../share/geography { ListedTrack }
 import ../../share/plans { Plan }
 import ../../share/wording { route_label, vehicle_label, window_label }
 import ../../src/account
+import ../../src/departures
 import ../../src/outlook
 import ../../src/places
 import ../../src/roadhouse
@@ -19,6 +21,7 @@ view TripScreen() at "/trip" in Shell {
   live plan = await Server.trips.my_plan()
   live ahead = await Server.outlook.mine()
   live setback = await Server.places.my_setback()
+  live last_trip = await Server.departures.my_last()
   live my_id = await Server.account.my_id()
   live all_tracks = await Server.tracks.list()
   live today = await Server.roadhouse.today()
@@ -41,6 +44,11 @@ view TripScreen() at "/trip" in Shell {
   } else if @all_tracks.is_empty() {
     <p class="empty">"No tracks are listed yet. Ask the mechanic to add yours."</p>
   } else {
+    if @last_trip is some(last) {
+      <p class="muted last-trip">
+        "Your last convoy left for {last.destination} on {day_label(last.day)}. Safe travels."
+      </p>
+    }
     <NewTripForm all_tracks={@all_tracks} today={@today}/>
   }
 }

@@ -1,4 +1,5 @@
 // The mechanic's screen, which sorts the board's parties by what there is to do about them.
+import time { Date }
 import ../../share/days { long_day_label }
 import ../../share/parties { Board, Party }
 import ../../src/workshop
@@ -17,21 +18,22 @@ view WorkshopScreen() at "/workshop" in Shell {
 }
 
 table Pile   | title: Str {
+  due        | "Due to leave"
   to_confirm | "To confirm"
   coming_up  | "Coming up"
   alone      | "Still alone"
 }
 
-fn pile_for(party: Party) -> Pile {
+fn pile_for(party: Party, today: Date) -> Pile {
   match party.standing {
-    :confirmed(_) => :coming_up
+    :confirmed(_) => if party.day <= today { :due } else { :coming_up }
     :suggested => :to_confirm
     :alone(_) => :alone
   }
 }
 
 view PileOfCards(pile: Pile, shown: Board) {
-  live in_pile = shown.parties.filter(party => pile_for(party) == pile)
+  live in_pile = shown.parties.filter(party => pile_for(party, shown.today) == pile)
 
   if not @in_pile.is_empty() {
     <section class="pile-{pile.name}">

@@ -1,0 +1,44 @@
+// Marking a convoy as departed, which moves it from the board to the logbook.
+import calls { Seen }
+import time { Date }
+import server/backend { Now, Staff, User }
+import ../share/days { day_label }
+import ../share/parties { Party }
+import ./convoys
+import ./moves
+import ./state { Departure, State }
+import ./tracks
+
+// It's recorded as leaving on its own day, even if it's marked later. One that leaves on another
+// day has to be moved first, which checks everyone's window.
+export mutation mark(_: Staff, edit db: State, now: Now, seen: Seen<Party>) {
+  convoy = convoys.unchanged_convoy(db, seen)
+  track = tracks.find(db, convoy.route.track_id).track
+  (day, today) = (convoy.arrangements.day, db.today(now))
+  if day > today {
+    fail calls.invalid("It isn't due until {day_label(day)}. To leave sooner, move its day first.")
+  }
+
+  // A convoy that left on an earlier day may have gone before the track closed.
+  if track.is_closed and day == today { fail calls.invalid("{track.name} is closed.") }
+
+  leaving = convoy.with_only_accepted()
+    else fail calls.invalid("At least two drivers have to accept before it can leave.")
+  db.convoys.remove(seen.value.id)
+  db.departures.insert(seen.value.id, Departure {
+    convoy: leaving,
+    track_name: track.name,
+    destination: track.destination(convoy.route.direction),
+    marked_at: now,
+  })
+
+  moves.send_back(edit db, convoy, convoy.members.filter(it => not it.has_accepted), :left_behind)
+}
+
+pub data LastTrip { day: Date, destination: Text }
+
+export query my_last(user: User, db: State) -> LastTrip? {
+  own = db.departures.all_with_key(it => it.driver, user.id).values()
+  last = try own.max_by(it => it.marked_at)
+  LastTrip { day: last.convoy.arrangements.day, destination: last.destination }
+}
