@@ -6,6 +6,7 @@ import ./account_mail
 import ./board
 import ./convoys
 import ./departures
+import ./logbook
 import ./outlook
 import ./people
 import ./places
@@ -29,6 +30,7 @@ pub fn add(edit router: backend.Router) {
   board.add_routes(edit router)
   convoys.add_routes(edit router)
   departures.add_routes(edit router)
+  logbook.add_routes(edit router)
   outlook.add_routes(edit router)
   people.add_routes(edit router)
   places.add_routes(edit router)

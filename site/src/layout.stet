@@ -39,6 +39,7 @@ pub view Shell(children: view()) in Layout {
         <NavLink to="/trip" section="trip"><Icon name={icons.car_front}/>"My trip"</NavLink>
         if @is_mechanic {
           <NavLink to="/workshop" section="workshop"><Icon name={icons.wrench}/>"Workshop"</NavLink>
+          <NavLink to="/logbook" section="logbook"><Icon name={icons.book_open}/>"Logbook"</NavLink>
         }
         <NavLink to="/tracks" section="tracks"><Icon name={icons.signpost}/>"Tracks"</NavLink>
         if @is_mechanic {

@@ -1,0 +1,44 @@
+import calls { Edit, Seen }
+import test_tabs { css }
+import server/scenarios { wait }
+import ./account { joined }
+import ./departures { send_off }
+import ./main { play }
+import ./places { accept_place, confirmed_convoy }
+import ./trips { driver, plan_of, set_scene }
+import ./workshop { confirm_for }
+import ./tracks
+
+with scenarios, test_tabs
+
+test "the logbook lists who really left, newest first, even once their track is gone" {
+  play(() => {
+    scene = set_scene()
+    [ann, bo, _] = confirmed_convoy(scene, ["Ann", "Bo", "Cy"]) else never
+    var with_family = plan_of(ann)
+    with_family.vehicle.people = 4
+    _ = ann.send(Server.trips.change(Edit.of(plan_of(ann), with_family)))
+    (di, eve) = (driver("Di", scene.west, 1, 2), driver("Eve", scene.west, 1, 2))
+    confirm_for(scene.mick, "Di", 2)
+    for client in [ann, bo, di, eve] { accept_place(client) }
+    wait(72h)
+    send_off(scene.mick, "Ann")
+    send_off(scene.mick, "Di")
+    scene.mick.send(Server.tracks.remove(Seen.of(scene.mick.send(Server.tracks.list())[1])))
+
+    tab = scene.mick.open_tab("/logbook")
+    newer: List<Text> = ["Wed 3 Mar 2027", "Birdsville Track to Birdsville", "Ann, Bo", "2", "5"]
+    older: List<Text> = ["Tue 2 Mar 2027", "Tanami Road to Halls Creek", "Di, Eve", "2", "2"]
+    expect tab.texts(css("tbody td")) == newer + older
+    tab.type("Search by driver or track", "eve")
+    wait(1s)
+    expect tab.texts(css("tbody td")) == older
+  })
+}
+
+test "the logbook starts empty, and drivers can't read it" {
+  play(() => {
+    expect set_scene().mick.open_tab("/logbook").is_visible("No convoy has left yet.")
+    expect joined("Ann").send(Server.logbook.list(Query {})) fails e and e.kind is :forbidden
+  })
+}
