@@ -1,8 +1,25 @@
-// Who may see and do what. Queries and mutations get their rows from these functions, and don't
-// test the user themselves. Whatever only a mechanic may do is an export that takes `Staff`.
+// Who may see and do what. Every signed-in user sees the whole board, and a driver's mutations only
+// look up their own id. Whatever only a mechanic may do is an export that takes `Staff`.
+import calls
+import server/backend { User }
+import server/private_rows
 import ./roles { Role }
+import ./state { Contact, State }
 
 // An admin can do all that a mechanic can.
 pub fn is_mechanic(rank: Int) -> Bool { rank >= Role.mechanic.rank() }
 
 pub fn is_admin(rank: Int) -> Bool { rank >= Role.admin.rank() }
+
+// This is the only function that can look inside a saved Contact, as main.stet claims.
+pub fn contact(db: State, user: User, driver_id: Str) -> Contact {
+  claim succeeds == (user.id == driver_id or user.role >= Role.mechanic.rank())
+
+  if user.id != driver_id and not is_mechanic(user.role) {
+    fail calls.forbidden("Only a mechanic can see another driver's details.")
+  }
+
+  stored = db.contacts.get(driver_id) else return Contact {}
+  stored.read(private_rows.read_as(driver_id))?.contact
+    else panic("it's saved under its owner's id")
+}

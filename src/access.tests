@@ -8,10 +8,12 @@ import ./account { joined, signed_in }
 import ./departures { send_off }
 import ./main { play }
 import ./people { invited }
-import ./places { accept_place, place_of }
+import ./places { accept_place, confirmed_convoy, place_of }
+import ./state { Contact }
 import ./tracks { birdsville }
-import ./trips { driver }
+import ./trips { driver, set_scene }
 import ./workshop { confirm_for, party_of }
+import ./contacts
 import ./convoys
 
 // This fails if a driver can see or change what's another's, or use what's only for mechanics. It
@@ -42,6 +44,21 @@ test "only staff can tell what a member's email address is" with scenarios {
       () => admin.post_call(Server.people.invite("Ann", "ann@example.com", :driver)),
       () => admin.post_call(Server.people.invite("Ann", "amy@example.com", :driver)),
     )
+  })
+}
+
+test "a driver's contact details make no difference to what another driver is sent" with scenarios {
+  set_time_limit(5m)
+  two_worlds.run(play, worlds => {
+    scene = set_scene()
+    [ann, bo] = confirmed_convoy(scene, ["Ann", "Bo"]) else never
+    secret = Contact { plate: "S123-ABC", phone: "0491 570 006", next_of_kin: "Joan" }
+    _ = worlds.secretly(
+      owner: ann,
+      outsiders: [copy bo, anonymous()],
+      () => ann.post_call(Server.contacts.update(Edit.of(Contact {}, secret))),
+    )
+    accept_place(bo)
   })
 }
 
@@ -87,6 +104,7 @@ fn use_every_route(name: Str, user: TestClient, mechanic: TestClient) {
   for client in [copy user, mate] { accept_place(client) }
   send_off(mechanic, name)
 
+  _ = user.send(Server.contacts.update(Edit.of(Contact {}, Contact { plate: "{name}-plate" })))
   latecomer.send(Server.trips.enter(plan))
   user.send(Server.trips.enter(plan))
   user.send(Server.trips.withdraw(Seen.of(plan)))

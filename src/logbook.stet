@@ -1,10 +1,13 @@
 // The convoys that have left. Only mechanics can read where people have been.
+import calls
 import fields
 import text_search
 import time { Date }
 import extra/data_table { Query, ServerPage }
 import server/backend { Staff }
+import ../share/parties { Driver }
 import ./account
+import ./board
 import ./state { Departure, State }
 
 pub data Entry { id: Text, day: Date, route: Text, drivers: Text, vehicles: Int, people: Int }
@@ -23,6 +26,14 @@ export query list(_: Staff, db: State, query: Query) -> ServerPage<Entry> {
 
   if order.is_descending { found.reverse() }
   query.page_of(found)
+}
+
+pub data Manifest { entry: Entry, drivers: List<Driver> }
+
+export query manifest(_: Staff, db: State, id: Text) -> Manifest {
+  departure = db.departures.get(id) else fail calls.not_found("That isn't in the logbook.")
+  drivers = board.convoy_party(db, id, departure.convoy).drivers
+  Manifest { entry: entry(db, id, departure), drivers }
 }
 
 fn entry(db: State, id: Str, departure: Departure) -> Entry {

@@ -4,6 +4,7 @@ import server/http
 import ./account
 import ./account_mail
 import ./board
+import ./contacts
 import ./convoys
 import ./departures
 import ./logbook
@@ -28,6 +29,7 @@ pub fn config() -> http.Config {
 pub fn add(edit router: backend.Router) {
   account.add_routes(edit router)
   board.add_routes(edit router)
+  contacts.add_routes(edit router)
   convoys.add_routes(edit router)
   departures.add_routes(edit router)
   logbook.add_routes(edit router)

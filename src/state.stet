@@ -3,6 +3,7 @@
 import time { Date }
 import tzdata
 import server/members
+import server/private_rows { Private }
 import server/saved_state
 import server/store
 import ../share/days { TimeZone }
@@ -19,6 +20,13 @@ pub type UserName = Text
 
 // A report of a track's conditions is only as good as its age.
 pub data Report { track: Track, updated_at: Moment }
+
+pub type Detail = Text where it.char_count() <= 120, "Keep it to 120 characters."
+
+pub data Contact { plate: Detail = "", phone: Detail = "", next_of_kin: Detail = "" }
+
+// What's kept about a driver from one trip to the next, out of the other drivers' sight.
+pub data DriverFile { contact: Contact }
 
 // A driver who has no place in a confirmed convoy.
 pub data Waiting { plan: Plan, setback: Setback? = none }
@@ -52,6 +60,7 @@ pub type State {
   pub tracks: store.Table<Text, Report> = store.Table(),  // by id
   pub waiting: store.Table<Text, Waiting> = store.Table(),  // by driver id
   pub convoys: store.Table<Text, Convoy, store.InMemory, ConvoyIndexes> = store.Table(),  // by id
+  pub contacts: store.Table<Text, Private<DriverFile>> = store.Table(),  // by driver id
 
   // The logbook, by the id that each convoy had.
   pub departures: store.Table<Text, Departure, store.InMemory, DepartureIndexes> = store.Table(),
@@ -97,7 +106,8 @@ pub State is saved_state.Stored {
   // This runs after every change, whichever mutation, job or sign-up made it. If a rule is broken,
   // nothing is saved.
   fn rules(before: State, after: State, edit tx: saved_state.Tx) {
-    State { roadhouse_name, time_zone, names, tracks, waiting, convoys, departures } = after
+    State { roadhouse_name, time_zone, names, tracks, waiting, convoys, contacts, departures } =
+      after
     is_mechanic = tx.role >= Role.mechanic.rank()
 
     same_setup = roadhouse_name == before.roadhouse_name and time_zone == before.time_zone
@@ -105,6 +115,12 @@ pub State is saved_state.Stored {
 
     only_own_name = names.all_changes(before.names, (member_id, _, _) => member_id == tx.user_id)
     tx.guard_rule("only a mechanic sets someone else's name", only_own_name or is_mechanic)
+
+    only_own_contact = contacts.all_changes(before.contacts, (id, _, now) => {
+      id == tx.user_id and (now is none or now?.owner == id)
+    })
+
+    tx.guard_rule("only a driver changes their contact details", only_own_contact)
 
     same_tracks = tracks.all_changes(before.tracks, (_, _, _) => false)
     tx.guard_rule("only a mechanic changes the tracks", same_tracks or is_mechanic)

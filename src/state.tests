@@ -170,3 +170,11 @@ test "only a mechanic logs a convoy, once, and as it was agreed" {
   expect broken_rule("mick", db => db.departures.remove("gone")) == rule
   expect broken_rule("cy", db => send_trio_off(edit db, [cy, eve])) is not none
 }
+
+test "only a driver changes their contact details" {
+  rule = "only a driver changes their contact details"
+  file = DriverFile { contact: Contact {} }
+  expect broken_rule("ann", db => db.contacts.put("ann", Private("ann", file))) is none
+  expect broken_rule("ann", db => db.contacts.put("ann", Private("bo", file))) == rule
+  expect broken_rule(each("bo", "mick"), db => db.contacts.put("ann", Private("ann", file))) == rule
+}

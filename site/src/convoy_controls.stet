@@ -7,6 +7,7 @@ import ../../share/days { day_label }
 import ../../share/parties { Arrangements, Board, Driver, Party }
 import ../../src/convoys
 import ../../src/departures
+import ./driver_details { DetailsButton }
 import ./party_parts { DriverList }
 import ./workshop_dialogs { RearrangeDialog }
 
@@ -40,6 +41,7 @@ pub view ConvoyControls(party: Party, arrangements: Arrangements, shown: Board) 
   if not arrangements.note.is_blank() { <p class="muted">"“{arrangements.note}”"</p> }
   <DriverList party={party}>
     view controls(driver) {
+      <DetailsButton driver={driver}/>
       <button
         class="ghost icon small"
         aria-label="Take {driver.name} out"

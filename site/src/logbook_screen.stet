@@ -1,7 +1,8 @@
 // The convoys that have left, newest first.
 import extra/data_table { Query }
-import ../../share/days { day_label }
+import ../../share/days { day_label, long_day_label }
 import ../../src/logbook
+import ./driver_details { DriverFacts }
 import ./layout { Shell }
 
 view LogbookScreen(
@@ -53,10 +54,33 @@ view LogbookScreen(
   <data_table.Table table={@table} label="Departures" empty="No convoy has left yet.">
     view cell(entry, field) {
       match field {
-        "day" => "{day_label(entry.day)} {entry.day.year}"
+        "day" => <a class="row-link" href="/logbook/{entry.id}">
+          "{day_label(entry.day)} {entry.day.year}"
+        </a>
         else => "{@table.cell_text(entry, field)}"
       }
     }
   </data_table.Table>
   <data_table.Footer table={@table}/>
+}
+
+view ManifestScreen(id: Text) at "/logbook/{id}" in Shell {
+  live manifest = await Server.logbook.manifest(id)
+  live entry = @manifest.entry
+
+  <title>{@entry.route}</title>
+  <header>
+    <hgroup>
+      <h1>{@entry.route}</h1>
+      <p>
+        "Left on {long_day_label(@entry.day)} {@entry.day.year}, with {@entry.people} people in {@entry.vehicles} vehicles."
+      </p>
+    </hgroup>
+    <a class="button" href="/logbook">"Back to the logbook"</a>
+  </header>
+  <div class="cards">
+    for driver in @manifest.drivers {
+      <article class="card stack"><DriverFacts driver={driver}/></article>
+    }
+  </div>
 }

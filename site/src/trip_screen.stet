@@ -6,12 +6,14 @@ import ../../share/geography { ListedTrack }
 import ../../share/plans { Plan }
 import ../../share/wording { route_label, vehicle_label, window_label }
 import ../../src/account
+import ../../src/contacts
 import ../../src/departures
 import ../../src/outlook
 import ../../src/places
 import ../../src/roadhouse
 import ../../src/tracks
 import ../../src/trips
+import ./contact_cards { ContactForm }
 import ./layout { Shell }
 import ./outlook_card { OutlookCard }
 import ./place_card { SetbackNotice }
@@ -22,6 +24,7 @@ view TripScreen() at "/trip" in Shell {
   live ahead = await Server.outlook.mine()
   live setback = await Server.places.my_setback()
   live last_trip = await Server.departures.my_last()
+  live contact = await Server.contacts.mine()
   live my_id = await Server.account.my_id()
   live all_tracks = await Server.tracks.list()
   live today = await Server.roadhouse.today()
@@ -39,7 +42,10 @@ view TripScreen() at "/trip" in Shell {
           <p class="muted">"Your trip is off the board. If you're still here, give it new days."</p>
         </article>
       }
-      <PlanCard plan={plan} all_tracks={@all_tracks}/>
+      <div class="stack">
+        <PlanCard plan={plan} all_tracks={@all_tracks}/>
+        <ContactForm saved={@contact}/>
+      </div>
     </div>
   } else if @all_tracks.is_empty() {
     <p class="empty">"No tracks are listed yet. Ask the mechanic to add yours."</p>
@@ -49,7 +55,10 @@ view TripScreen() at "/trip" in Shell {
         "Your last convoy left for {last.destination} on {day_label(last.day)}. Safe travels."
       </p>
     }
-    <NewTripForm all_tracks={@all_tracks} today={@today}/>
+    <div class="main-and-side">
+      <NewTripForm all_tracks={@all_tracks} today={@today}/>
+      <ContactForm saved={@contact}/>
+    </div>
   }
 }
 

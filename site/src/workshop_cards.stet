@@ -3,6 +3,7 @@ import calls
 import ../../share/parties { Board, Party }
 import ../../share/wording { party_label, route_label, wait_label }
 import ./convoy_controls { ConvoyControls }
+import ./driver_details { DetailsButton }
 import ./party_parts { DriverList, StandingBadge }
 import ./workshop_dialogs { ConfirmDialog }
 
@@ -18,7 +19,7 @@ pub view PartyCard(party: Party, shown: Board) {
     match party.standing {
       :alone(wait) => {
         <p class="muted">{wait_label(wait)}</p>
-        <DriverList party={party}/>
+        <WaitingDrivers party={party}/>
       }
       :suggested => <Suggestion party={party} shown={shown}/>
       :confirmed(it) => <ConvoyControls party={party} arrangements={it} shown={shown}/>
@@ -30,7 +31,7 @@ view Suggestion(party: Party, shown: Board) {
   live decision = calls.deciding_on(party)
   var is_confirming = false
 
-  <DriverList party={party}/>
+  <WaitingDrivers party={party}/>
   <footer class="row">
     <button class="primary" aria-label="Confirm {party.names()}" on.click={@is_confirming = true}>
       "Confirm…"
@@ -44,4 +45,10 @@ view Suggestion(party: Party, shown: Board) {
       on.close={@is_confirming = false}
     />
   }
+}
+
+view WaitingDrivers(party: Party) {
+  <DriverList party={party}>
+    view controls(driver) { <DetailsButton driver={driver}/> }
+  </DriverList>
 }
