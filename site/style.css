@@ -18,6 +18,7 @@
 .facts > div { display: grid; gap: .1rem }
 .facts dt { color: var(--muted-foreground); font-size: .85rem }
 .facts dd { margin: 0; font-weight: 500 }
+.drivers { display: grid; margin: 0; padding: 0; list-style: none }
 .choices { border: 0; padding: 0; margin: 0 }
 .choices label { border: 1px solid var(--input); border-radius: var(--radius); padding: .7rem .9rem; cursor: pointer }
 .choices label:has(:checked) { border-color: var(--ring); background: var(--selected) }

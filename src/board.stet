@@ -46,10 +46,16 @@ pub fn parties_of(db: State, today: Date, waiting: [Trip]) -> List<Party> {
   })
 }
 
-// Leaves out those whose last day has passed.
 pub fn waiting_trips(db: State, today: Date) -> List<Trip> {
-  all_trips = db.waiting.all().map(row => Trip { driver_id: row.key(), plan: row.value().plan })
-  all_trips.filter(trip => trip.plan.window.latest >= today)
+  unplaced_trips(db).filter(trip => trip.plan.window.latest >= today)
+}
+
+pub fn lapsed_trips(db: State, today: Date) -> List<Trip> {
+  unplaced_trips(db).filter(trip => trip.plan.window.latest < today)
+}
+
+fn unplaced_trips(db: State) -> List<Trip> {
+  db.waiting.all().map(row => Trip { driver_id: row.key(), plan: row.value().plan })
 }
 
 fn group_party(db: State, group: Group, standing: Standing) -> Party {
@@ -62,6 +68,6 @@ fn group_party(db: State, group: Group, standing: Standing) -> Party {
   }
 }
 
-fn driver_of(db: State, trip: Trip) -> Driver {
+pub fn driver_of(db: State, trip: Trip) -> Driver {
   Driver { id: trip.driver_id, name: account.name_of(db, trip.driver_id), plan: trip.plan }
 }

@@ -4,13 +4,27 @@ import time { Date }
 import server/backend { Now, Staff, Tx }
 import ../share/days { day_label }
 import ../share/geography { Route }
-import ../share/parties { Arrangements, Board, Party }
+import ../share/parties { Arrangements, Board, Driver, Party }
+import ../share/plans { Trip }
 import ./board
 import ./convoy { Convoy, Member, can_travel_together }
 import ./state { State }
 
 // This is the board that everyone sees, but asking for it here keeps drivers off the screen.
 export query show(_: Staff, db: State, now: Now) -> Board { board.as_of(db, now) }
+
+// The waiting drivers whose last day has passed, and who are therefore off the board.
+export query lapsed(_: Staff, db: State, now: Now) -> List<Driver> {
+  board.lapsed_trips(db, db.today(now)).map(trip => board.driver_of(db, trip))
+}
+
+// For a waiting driver who has gone without saying so.
+export mutation clear_trip(_: Staff, edit db: State, seen: Seen<Driver>) {
+  driver_id = seen.value.id
+  plan = db.waiting.get(driver_id)?.plan else fail calls.invalid("They're no longer waiting.")
+  seen.check_unchanged(board.driver_of(db, Trip { driver_id, plan }))
+  db.waiting.remove(driver_id)
+}
 
 // `going` has the ids of the drivers to take. The rest stay waiting, and are grouped again.
 export mutation confirm(

@@ -1,10 +1,11 @@
 import calls { Edit }
 import test_tabs { css }
-import server/scenarios { TestClient, becomes_true }
+import server/scenarios { TestClient, becomes_true, wait }
 import ../share/plans { plan_for }
 import ./convoy { at_dawn }
 import ./main { play }
 import ./trips { driver, plan_of, set_scene }
+import ./people
 
 with scenarios
 
@@ -136,5 +137,41 @@ test "a convoy goes on without a driver who withdraws, until just one is left" {
     expect board_summary(cy) == ["confirmed 3: Bo, Cy"]
     bo.send(Server.trips.withdraw(Seen.of(plan_of(bo))))
     expect board_summary(cy) == ["alone 7: Cy"]
+  })
+}
+
+test "the mechanic sees whose last day has passed, and clears their trip" with test_tabs {
+  play(() => {
+    scene = set_scene()
+    (ann, _) = (driver("Ann", scene.north, 1, 1), driver("Bo", scene.north, 1, 2))
+    wait(5h)
+    tab = scene.mick.open_tab("/workshop")
+    expect tab.texts(css(".lapsed strong")) == ["Ann"]
+      and tab.texts(css(".pile-alone strong")) == ["Bo"]
+    tab.click("Clear Ann's trip")
+    tab.click("Take it off")
+    expect tab.count(css(".lapsed")) == 0 and ann.send(Server.trips.my_plan()) is none
+  })
+}
+
+test "a trip isn't cleared by a driver, or after it has been given new days" {
+  play(() => {
+    scene = set_scene()
+    (ann, bo) = (driver("Ann", scene.north, 1, 1), driver("Bo", scene.north, 1, 2))
+    wait(5h)
+    clearing = Server.workshop.clear_trip(Seen.of(scene.mick.send(Server.workshop.lapsed())[0]))
+    expect bo.send(clearing) fails e and e.kind is :forbidden
+    _ = ann.send(Server.trips.change(Edit.of(plan_of(ann), plan_for(scene.north, 2, 4))))
+    expect scene.mick.send(clearing) fails e and e.code == "changed_elsewhere"
+  })
+}
+
+test "a disabled driver is no longer anyone's company" {
+  play(() => {
+    scene = set_scene()
+    _ = (driver("Ann", scene.north, 1, 3), driver("Bo", scene.north, 1, 6))
+    if each(true, false) { confirm_for(scene.mick, "Ann", 3) }
+    scene.mick.send(Server.people.set_disabled(party_of(scene.mick, "Ann").drivers[0].id, true))
+    expect board_summary(scene.mick) == ["alone 6: Bo"]
   })
 }

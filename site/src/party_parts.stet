@@ -25,19 +25,25 @@ pub view Answer(party: Party, driver: Driver) {
 pub view DriverList(party: Party, my_id: Str = "", controls: view(Driver) = view(_) {}) {
   <ul class="drivers">
     for driver in party.drivers {
-      <li>
-        <Avatar name={driver.name}/>
-        <div class="about">
-          <strong>
-            {driver.name} if driver.id == my_id { " (you)" }
-          </strong>
-          <small class="muted">{vehicle_label(driver.plan.vehicle)}</small>
-          <small class="muted">"Can leave {window_label(driver.plan.window)}"</small>
-          if not driver.plan.note.is_blank() { <small>"“{driver.plan.note}”"</small> }
-        </div>
+      <DriverRow driver={driver} is_me={driver.id == my_id}>
         <Answer party={party} driver={driver}/>
         controls(driver)
-      </li>
+      </DriverRow>
     }
   </ul>
+}
+
+pub view DriverRow(driver: Driver, is_me: Bool = false, children: view()) {
+  <li>
+    <Avatar name={driver.name}/>
+    <div class="about">
+      <strong>
+        {driver.name} if is_me { " (you)" }
+      </strong>
+      <small class="muted">{vehicle_label(driver.plan.vehicle)}</small>
+      <small class="muted">"Can leave {window_label(driver.plan.window)}"</small>
+      if not driver.plan.note.is_blank() { <small>"“{driver.plan.note}”"</small> }
+    </div>
+    <div class="controls">children()</div>
+  </li>
 }

@@ -1,7 +1,10 @@
 // A party as the mechanic sees it, with the buttons that apply to it.
 import calls
-import ../../share/parties { Board, Party }
+import icons { Icon }
+import widgets/dialog
+import ../../share/parties { Board, Driver, Party }
 import ../../share/wording { party_label, route_label, wait_label }
+import ../../src/workshop
 import ./convoy_controls { ConvoyControls }
 import ./driver_details { DetailsButton }
 import ./party_parts { DriverList, StandingBadge }
@@ -49,6 +52,28 @@ view Suggestion(party: Party, shown: Board) {
 
 view WaitingDrivers(party: Party) {
   <DriverList party={party}>
-    view controls(driver) { <DetailsButton driver={driver}/> }
+    view controls(driver) { <WaitingControls driver={driver}/> }
   </DriverList>
+}
+
+pub view WaitingControls(driver: Driver) {
+  live decision = calls.deciding_on(driver)
+
+  <DetailsButton driver={driver}/>
+  <button
+    class="ghost icon small"
+    aria-label="Clear {driver.name}'s trip"
+    title="Take off the board"
+    on.click={
+      if await dialog.confirm(
+        "Take {driver.name}'s trip off the board?",
+        accept: "Take it off",
+        is_destructive: true,
+      ) {
+        await Server.workshop.clear_trip(@decision.seen)
+      }
+    }
+  >
+    <Icon name={icons.trash_2}/>
+  </button>
 }

@@ -1,13 +1,15 @@
 // The mechanic's screen, which sorts the board's parties by what there is to do about them.
 import time { Date }
 import ../../share/days { long_day_label }
-import ../../share/parties { Board, Party }
+import ../../share/parties { Board, Driver, Party }
 import ../../src/workshop
 import ./layout { Shell }
-import ./workshop_cards { PartyCard }
+import ./party_parts { DriverRow }
+import ./workshop_cards { PartyCard, WaitingControls }
 
 view WorkshopScreen() at "/workshop" in Shell {
   live shown = await Server.workshop.show()
+  live lapsed = await Server.workshop.lapsed()
 
   <title>"Workshop"</title>
   <header><hgroup><h1>"Workshop"</h1><p>{long_day_label(@shown.today)}</p></hgroup></header>
@@ -15,6 +17,7 @@ view WorkshopScreen() at "/workshop" in Shell {
     <p class="empty">"Nobody is waiting, so there's nothing to confirm."</p>
   }
   for pile in Pile.all { <PileOfCards pile={pile} shown={@shown}/> }
+  if not @lapsed.is_empty() { <LapsedTrips lapsed={@lapsed}/> }
 }
 
 table Pile   | title: Str {
@@ -43,4 +46,16 @@ view PileOfCards(pile: Pile, shown: Board) {
       </div>
     </section>
   }
+}
+
+view LapsedTrips(lapsed: List<Driver>) {
+  <section class="lapsed">
+    <h2>"Past their last day " <span class="badge">"{lapsed.size}"</span></h2>
+    <p class="muted">"They may have gone on alone, or may just need new days."</p>
+    <ul class="drivers">
+      for driver in lapsed {
+        <DriverRow driver={driver}><WaitingControls driver={driver}/></DriverRow>
+      }
+    </ul>
+  </section>
 }
