@@ -32,6 +32,7 @@ pub fn party_label(party: Party, today: Date) -> Text {
   match party.standing {
     :alone(_) => "Must leave by {day}"
     :suggested => "{party.drivers.size} vehicles, {day}"
+    :confirmed(_) if party.day < today => "{party.drivers.size} vehicles, due to have left on {day}"
     :confirmed(it) => "{party.drivers.size} vehicles, {day} at {time_label(it.time)}"
   }
 }

@@ -11,21 +11,28 @@
 
 .eyebrow { color: var(--primary-text); font-size: .8rem; font-weight: 700; letter-spacing: .08em; text-transform: uppercase }
 .cards { display: grid; gap: 1rem; grid-template-columns: repeat(auto-fill, minmax(min(20rem, 100%), 1fr)) }
-.cards.roomy { grid-template-columns: repeat(auto-fill, minmax(min(28rem, 100%), 1fr)); align-items: start }
+.card p { margin-block: 0 }
+.party-card, .plan, .track { gap: .75rem }
 .main-and-side { display: grid; gap: 1rem; grid-template-columns: minmax(0, 3fr) minmax(0, 2fr); align-items: start }
 .pair { display: grid; gap: 1rem; grid-template-columns: repeat(auto-fit, minmax(9rem, 1fr)); align-items: start }
 .facts { display: grid; gap: .75rem; margin: 0 }
 .facts > div { display: grid; gap: .1rem }
 .facts dt { color: var(--muted-foreground); font-size: .85rem }
 .facts dd { margin: 0; font-weight: 500 }
+.track > header { margin: 0 }
 .drivers { display: grid; margin: 0; padding: 0; list-style: none }
 .choices { border: 0; padding: 0; margin: 0 }
 .choices label { border: 1px solid var(--input); border-radius: var(--radius); padding: .7rem .9rem; cursor: pointer }
 .choices label:has(:checked) { border-color: var(--ring); background: var(--selected) }
-.trip-form { max-width: 40rem }
+.trip-form { max-width: 44rem }
 .trip-form [role=status]:empty { display: none }
 .trip-form h2:not(:first-of-type) { margin-top: 1rem }
 .account { text-decoration: none }
+
+/* A mechanic's six links only fit across a tablet without the name and the icons. */
+@media (min-width: 40rem) and (max-width: 72rem) {
+  .shell:has([href="/workshop"]) > header :is(.brand span, nav svg) { display: none }
+}
 
 @media (max-width: 48rem) {
   .main-and-side { grid-template-columns: minmax(0, 1fr) }
@@ -37,7 +44,7 @@
 .tone-suggested { --tone: var(--ink-1); --tone-soft: var(--tint-1); --tone-ink: var(--ink-1) }
 .tone-confirmed { --tone: var(--success-mark); --tone-soft: var(--success-soft); --tone-ink: var(--success) }
 .party-card { border-top: 4px solid var(--tone) }
-.party-card :is(h2, h3) { font-family: var(--font-heading); font-size: 1.35rem; line-height: 1.25 }
+.party-card > :is(h2, h3) { font-family: var(--font-heading); font-size: 1.35rem; line-height: 1.25 }
 .badge.standing { background: var(--tone-soft); color: var(--tone-ink) }
 
 /* Signing in */

@@ -1,4 +1,4 @@
-// How to find a driver who goes missing. Only they and the mechanics see it.
+// How to reach a driver in an emergency. Only they and the mechanics see it.
 import calls { Edit }
 import server/backend { Tx, User }
 import server/private_rows { Private }

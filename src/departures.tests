@@ -69,11 +69,15 @@ test "no convoy is sent down a closed track, but one that has gone can be marked
     closing = Edit.of(birdsville, Track { ..birdsville, is_closed: true })
     _ = scene.mick.send(Server.tracks.update(scene.north.track_id, closing))
     wait(48h)
+    anns_tab = drivers[0].open_tab("/trip")
+    expect anns_tab.has_text(css(".alert"), "Birdsville Track is closed for now.")
+    anns_tab.close()
     var tab = scene.mick.open_tab("/workshop")
     expect tab.is_disabled("Mark Ann, Bo as departed")
     expect send_off(scene.mick, "Ann") fails e and e.message == "Birdsville Track is closed."
 
     tab = come_back_after(scene.mick, tab, 96h)
+    expect tab.texts(css(".pile-due h3")) == ["2 vehicles, due to have left on Wed 3 Mar"]
     tab.click("Mark Ann, Bo as departed")
     expect tab.is_visible("Did this convoy leave on Wed 3 Mar?")
     tab.click("They've left")

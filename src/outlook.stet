@@ -17,10 +17,6 @@ pub data Outlook { party: Party, offers: List<Offer> }
 
 // Gives none if they have no trip, or its last day has passed.
 export query mine(user: User, db: State, now: Now) -> Outlook? {
-  if db.place_of(user.id) is some((id, convoy)) {
-    return Outlook { party: board.convoy_party(db, id, convoy), offers: [] }
-  }
-
   outlook_for(db, db.today(now), Trip { driver_id: user.id, plan: try db.plan_of(user.id) })
 }
 
@@ -30,6 +26,12 @@ export query preview(user: User, db: State, now: Now, route: Route, window: Wind
 }
 
 fn outlook_for(db: State, today: Date, trip: Trip) -> Outlook? {
+  if db.place_of(trip.driver_id) is some((id, convoy)) {
+    // A driver who has a place isn't regrouped, so a trip that doesn't fit it has no outlook.
+    if not trip.plan.suits(convoy.route, convoy.arrangements.day) { return none }
+    return Outlook { party: board.convoy_party(db, id, convoy), offers: [] }
+  }
+
   if trip.plan.window.latest < today { return none }
   var waiting = board.waiting_trips(db, today)
   waiting.retain(other => other.plan.route == trip.plan.route and other.driver_id != trip.driver_id)

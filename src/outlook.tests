@@ -4,6 +4,7 @@ import server/scenarios { wait }
 import ../share/days { march }
 import ./account { joined }
 import ./main { play }
+import ./places { confirmed_convoy }
 import ./trips { driver, plan_of, set_scene }
 
 with scenarios, test_tabs
@@ -52,6 +53,18 @@ test "a driver who is changing their trip isn't company for themselves" {
     tab.type("Earliest day", "2027-03-01")
     tab.type("Latest day", "2027-03-02")
     expect tab.texts(css(".preview p")) == ["With these days you'd be alone, for now."]
+  })
+}
+
+test "the form doesn't offer other company to a driver who has a place" {
+  play(() => {
+    scene = set_scene()
+    [ann, _] = confirmed_convoy(scene, ["Ann", "Bo"]) else never
+    _ = driver("Cy", scene.north, 1, 2)
+    tab = ann.open_tab("/trip/edit")
+    expect tab.texts(css(".preview p")) == ["With these days you'd leave on Wed 3 Mar with Bo."]
+    tab.type("Latest day", "2027-03-02")
+    expect tab.count(css(".preview")) == 0
   })
 }
 

@@ -20,8 +20,10 @@ pub view ContactForm(saved: Contact) {
     }
   >
     <hgroup>
-      <h2 class="row"><Icon name={icons.lock}/>"In case you're overdue"</h2>
-      <p>"Only the roadhouse's mechanics and admins can see these."</p>
+      <h2 class="row"><Icon name={icons.lock}/>"For emergencies"</h2>
+      <p>
+        "Only the roadhouse's mechanics and admins can see these. The board doesn't watch for your arrival, so tell someone when to expect you."
+      </p>
     </hgroup>
     <div class="pair">
       <Field label="Number plate" value={edit @draft.plate}/>

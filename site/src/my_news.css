@@ -9,4 +9,4 @@
   background: var(--tone-soft);
 }
 
-p { flex: 1 1 16rem; margin: 0 }
+p { flex: 1 1 16rem; max-width: none; margin: 0 }

@@ -1,4 +1,4 @@
-.line { display: grid; grid-template-columns: 19rem minmax(0, 1fr); gap: 0 1rem; padding-inline: 1.25rem }
+.line { display: grid; grid-template-columns: 22rem minmax(0, 1fr); gap: 0 1rem; padding-inline: 1.25rem }
 .days { grid-column: -2; display: grid; grid-template-columns: repeat(14, minmax(0, 1fr)); align-items: center }
 
 .scale { margin: 0; padding-block: .35rem; background: var(--muted); border-top: 1px solid var(--border) }
@@ -29,7 +29,7 @@
 .dot { width: .75rem; height: .75rem; border-radius: 50%; justify-self: center; background: var(--tone) }
 .elsewhere { grid-column: 1 / -1; justify-self: center; padding-inline: .5rem; background: var(--card) }
 
-@media (max-width: 48rem) {
+@media (max-width: 56rem) {
   .line { grid-template-columns: minmax(0, 1fr); padding-inline: .9rem }
   .heading { padding-inline: .9rem }
 }

@@ -33,6 +33,9 @@ view TripScreen() at "/trip" in Shell {
   <h1>"My trip"</h1>
   if @setback is some(setback) { <SetbackNotice setback={setback}/> }
   if @plan is some(plan) {
+    for it in @all_tracks if it.id == plan.route.track_id and it.track.is_closed {
+      <p class="alert danger">"{it.track.name} is closed for now. {it.track.conditions}"</p>
+    }
     <div class="main-and-side">
       if @ahead is some(ahead) {
         <OutlookCard outlook={ahead} plan={plan} my_id={@my_id} today={@today}/>

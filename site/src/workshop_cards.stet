@@ -16,7 +16,10 @@ pub view PartyCard(party: Party, shown: Board) {
   <article class="card stack party-card {party.standing.tone()}">
     <div class="row">
       <p class="eyebrow">{route_label(shown.tracks, party.route)}</p>
-      <span class="end"><StandingBadge party={party}/></span>
+      <span class="row end">
+        if shown.is_closed(party.route) { <span class="badge danger">"Track closed"</span> }
+        <StandingBadge party={party}/>
+      </span>
     </div>
     <h3>{@label}</h3>
     match party.standing {

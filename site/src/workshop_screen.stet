@@ -13,18 +13,24 @@ view WorkshopScreen() at "/workshop" in Shell {
 
   <title>"Workshop"</title>
   <header><hgroup><h1>"Workshop"</h1><p>{long_day_label(@shown.today)}</p></hgroup></header>
-  if @shown.parties.is_empty() {
-    <p class="empty">"Nobody is waiting, so there's nothing to confirm."</p>
-  }
-  for pile in Pile.all { <PileOfCards pile={pile} shown={@shown}/> }
-  if not @lapsed.is_empty() { <LapsedTrips lapsed={@lapsed}/> }
+  <div class="bench">
+    <div>
+      <PileOfCards pile={:due} shown={@shown}/>
+      <PileOfCards pile={:to_confirm} shown={@shown}/>
+    </div>
+    <div>
+      <PileOfCards pile={:coming_up} shown={@shown}/>
+      <PileOfCards pile={:alone} shown={@shown}/>
+      if not @lapsed.is_empty() { <LapsedTrips lapsed={@lapsed}/> }
+    </div>
+  </div>
 }
 
-table Pile   | title: Str {
-  due        | "Due to leave"
-  to_confirm | "To confirm"
-  coming_up  | "Coming up"
-  alone      | "Still alone"
+table Pile   | title: Str     | if_empty: Str {
+  due        | "Due to leave" | "No convoy is due today."
+  to_confirm | "To confirm"   | "There's nothing to confirm."
+  coming_up  | "Coming up"    | "No convoy is confirmed for a later day."
+  alone      | "Still alone"  | "Nobody is waiting alone."
 }
 
 fn pile_for(party: Party, today: Date) -> Pile {
@@ -38,19 +44,16 @@ fn pile_for(party: Party, today: Date) -> Pile {
 view PileOfCards(pile: Pile, shown: Board) {
   live in_pile = shown.parties.filter(party => pile_for(party, shown.today) == pile)
 
-  if not @in_pile.is_empty() {
-    <section class="pile-{pile.name}">
-      <h2>"{pile.title} " <span class="badge">"{@in_pile.size}"</span></h2>
-      <div class="cards roomy">
-        for party in @in_pile { <PartyCard party={party} shown={shown}/> }
-      </div>
-    </section>
-  }
+  <section class="pile-{pile.name}">
+    <h2>{pile.title}</h2>
+    if @in_pile.is_empty() { <p class="muted">{pile.if_empty}</p> }
+    for party in @in_pile { <PartyCard party={party} shown={shown}/> }
+  </section>
 }
 
 view LapsedTrips(lapsed: List<Driver>) {
   <section class="lapsed">
-    <h2>"Past their last day " <span class="badge">"{lapsed.size}"</span></h2>
+    <h2>"Past their last day"</h2>
     <p class="muted">"They may have gone on alone, or may just need new days."</p>
     <ul class="drivers">
       for driver in lapsed {
