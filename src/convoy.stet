@@ -46,8 +46,14 @@ pub fn Convoy.with_only_accepted(self) -> Convoy? {
 pub fn Convoy.with_member(self, changed: Member) -> Convoy {
   proved require changed.plan.suits(@route, @arrangements.day)
   claim never panics
+  claim result.route == @route and result.arrangements == @arrangements
+  claim result.members_besides(changed.driver_id) == @members_besides(changed.driver_id)
+  claim every member in result.members { member == changed or @members.has(member) }
 
-  members =
-    @members.map(it => if it.driver_id == changed.driver_id { copy changed } else { copy it })
+  var members = List<Member>()
+  for member in @members {
+    members.push(if member.driver_id == changed.driver_id { changed } else { member })
+  }
+
   Convoy { ..self, members }
 }

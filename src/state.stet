@@ -104,49 +104,45 @@ pub State is saved_state.Stored {
   staff_role = Role.mechanic.rank()  // The lowest rank for an export that takes `Staff`.
 
   // This runs after every change, whichever mutation, job or sign-up made it. If a rule is broken,
-  // nothing is saved.
+  // nothing is saved. Each `proved require` also has `stet prove` show that none can break it.
   fn rules(before: State, after: State, edit tx: saved_state.Tx) {
     State { roadhouse_name, time_zone, names, tracks, waiting, convoys, contacts, departures } =
       after
     is_mechanic = tx.role >= Role.mechanic.rank()
+    is_admin = tx.role >= Role.admin.rank()
 
     same_setup = roadhouse_name == before.roadhouse_name and time_zone == before.time_zone
-    tx.guard_rule("only an admin sets up the roadhouse", same_setup or tx.role >= Role.admin.rank())
+    kept_setup = tx.keeps_rule("only an admin sets up the roadhouse", same_setup or is_admin)
+    proved require kept_setup
 
     only_own_name = names.all_changes(before.names, (member_id, _, _) => member_id == tx.user_id)
-    tx.guard_rule("only a mechanic sets someone else's name", only_own_name or is_mechanic)
+    kept_names =
+      tx.keeps_rule("only a mechanic sets someone else's name", only_own_name or is_mechanic)
+    proved require kept_names
 
     only_own_contact = contacts.all_changes(before.contacts, (id, _, now) => {
       id == tx.user_id and (now is none or now?.owner == id)
     })
 
-    tx.guard_rule("only a driver changes their contact details", only_own_contact)
+    kept_contacts = tx.keeps_rule("only a driver changes their contact details", only_own_contact)
+    proved require kept_contacts
 
     same_tracks = tracks.all_changes(before.tracks, (_, _, _) => false)
-    tx.guard_rule("only a mechanic changes the tracks", same_tracks or is_mechanic)
+    kept_tracks = tx.keeps_rule("only a mechanic changes the tracks", same_tracks or is_mechanic)
+    proved require kept_tracks
 
     only_own_place = convoys.all_changes(before.convoys, (_, was, now) => {
       is_mechanic or touches_only_own_place(tx.user_id, was, now)
     })
 
-    tx.guard_rule("only a mechanic confirms or regroups a convoy", only_own_place)
+    kept_convoys = tx.keeps_rule("only a mechanic confirms or regroups a convoy", only_own_place)
+    proved require kept_convoys
 
     has_consent =
       convoys.all_changes(before.convoys, (_, was, now) => keeps_consent(tx.user_id, was, now))
-    tx.guard_rule("only a driver accepts their place, and only for that day", has_consent)
-
-    // A trip moves between two tables, so this follows each driver whom either one mentions.
-    same_plans = waiting.all_changes(
-      before.waiting,
-      (id, _, _) => keeps_plan(before, after, tx, id),
-    )
-      and convoys.all_changes(before.convoys, (_, was, now) => {
-        ((was?.members else []) + (now?.members else [])).all(member => {
-          keeps_plan(before, after, tx, member.driver_id)
-        })
-      })
-
-    tx.guard_rule("only its driver changes a trip", same_plans)
+    kept_consent =
+      tx.keeps_rule("only a driver accepts their place, and only for that day", has_consent)
+    proved require kept_consent
 
     left_as_agreed = departures.all_changes(before.departures, (id, was, now) => {
       was is none
@@ -156,21 +152,34 @@ pub State is saved_state.Stored {
         and leaves_as_agreed(before.convoys.get(id), departure.convoy, before.today(tx.now))
     })
 
-    tx.guard_rule("only a mechanic logs a convoy, once, and as it was agreed", left_as_agreed)
+    kept_logbook =
+      tx.keeps_rule("only a mechanic logs a convoy, once, and as it was agreed", left_as_agreed)
+    proved require kept_logbook
+
+    // A trip moves between two tables, so this follows each driver whom either one mentions.
+    same_while_waiting =
+      waiting.all_changes(before.waiting, (id, _, _) => keeps_plan(before, after, tx, id))
+    same_in_convoys = convoys.all_changes(before.convoys, (_, was, now) => {
+      mentioned = (was?.members else []) + (now?.members else [])
+      mentioned.all(member => keeps_plan(before, after, tx, member.driver_id))
+    })
+
+    tx.guard_rule("only its driver changes a trip", same_while_waiting and same_in_convoys)
   }
 
-  // These hold of all the rows, and a new release tests them on the rows that it starts with.
+  // This holds of all the rows, and a new release tests it on the rows that it starts with.
   fn invariants(before: State, after: State, edit checks: saved_state.Checks) {
     State { waiting, convoys, .. } = after
-    in_one_place = waiting.all_changes(before.waiting, (id, _, now) => {
+    only_waiting = waiting.all_changes(before.waiting, (id, _, now) => {
       now is none or after.place_of(id) is none
     })
-      and convoys.all_new_values(
-        before.convoys,
-        convoy => convoy.members.map(member => member.driver_id),
-        ids => Set.of(ids).size == ids.size and not ids.any(id => waiting.has(id)),
-      )
-    checks.guard_rule("a driver is on the board once at most", in_one_place)
+
+    only_placed = convoys.all_new_values(
+      before.convoys,
+      convoy => convoy.members.map(member => member.driver_id),
+      ids => Set.of(ids).size == ids.size and not ids.any(id => waiting.has(id)),
+    )
+    checks.guard_rule("a driver is on the board once at most", only_waiting and only_placed)
   }
 }
 

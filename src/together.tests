@@ -3,12 +3,7 @@ import calls { Edit, Seen }
 import tasks
 import test_tabs { css }
 import server/scenarios { TestClient, becomes_true, kill, start, wait }
-import ../share/days { march }
-import ../share/parties { Board, Party }
-import ../share/plans { plan_for }
-import ./account { joined }
 import ./convoy { at_dawn }
-import ./convoys
 import ./departures { send_off }
 import ./main { play }
 import ./people { invited }

@@ -73,10 +73,12 @@ view Totals(shown: Board) {
   <dl class="stats">
     <div><dt>"Drivers"</dt><dd>{shown.parties.sum(party => party.drivers.size)}</dd></div>
     <div>
-      <dt>"Confirmed" <span class="wide-only">" convoys"</span></dt><dd>{shown.parties.count(it => it.standing is :confirmed(_))}</dd>
+      <dt>"Confirmed" <span class="wide-only">" convoys"</span></dt>
+      <dd>{shown.parties.count(it => it.standing is :confirmed(_))}</dd>
     </div>
     <div>
-      <dt>"Suggested" <span class="wide-only">" convoys"</span></dt><dd>{shown.parties.count(it => it.standing is :suggested)}</dd>
+      <dt>"Suggested" <span class="wide-only">" convoys"</span></dt>
+      <dd>{shown.parties.count(it => it.standing is :suggested)}</dd>
     </div>
     <div><dt>"Still alone"</dt><dd>{shown.parties.count(it => it.standing is :alone(_))}</dd></div>
   </dl>

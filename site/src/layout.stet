@@ -33,7 +33,9 @@ pub view Shell(children: view()) in Layout {
 
   <div class="shell">
     <header>
-      <a class="brand" href="/" aria-label="Company on the Track"><Icon name={icons.route}/><span>"Company on the Track"</span></a>
+      <a class="brand" href="/" aria-label="Company on the Track">
+        <Icon name={icons.route}/><span>"Company on the Track"</span>
+      </a>
       <nav>
         <NavLink to="/" section=""><Icon name={icons.calendar_range}/>"Board"</NavLink>
         <NavLink to="/trip" section="trip"><Icon name={icons.car_front}/>"My trip"</NavLink>
