@@ -1,4 +1,4 @@
-import test_tabs { open_tab }
+import test_tabs { css, open_tab }
 import server/scenarios { TestClient, anonymous, checkpoint }
 import ./account { mailed_code, signed_in }
 import ./main { play }
@@ -57,5 +57,14 @@ test "an admin can disable another, even the first, but not themselves" with sce
     ann.send(Server.people.set_disabled(id_of(ann, "admin"), true))
     expect first.send(Server.people.list()) fails e and e.kind is :signed_out
     expect ann.send(Server.people.set_disabled(ann_id, true)) fails e and e.kind is :forbidden
+  })
+}
+
+test "a mechanic finds one driver among many" with scenarios, test_tabs {
+  play(() => {
+    _ = (invited("Ann"), invited("Bo"))
+    tab = invited("Mick", :mechanic).0.open_tab("/people")
+    tab.type("Search", "BO@")
+    expect tab.texts(css("li small")) == ["bo@example.com, driver"]
   })
 }
