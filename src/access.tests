@@ -101,7 +101,7 @@ fn use_every_route(name: Str, user: TestClient, mechanic: TestClient) {
   confirm_for(mechanic, name, 1)
   mechanic.send(Server.convoys.call_off(Seen.of(party_of(user, name))))
   confirm_for(mechanic, name, 1)
-  for client in [copy user, mate] { accept_place(client) }
+  for client in [copy user, copy mate] { accept_place(client) }
   send_off(mechanic, name)
 
   _ = user.send(Server.contacts.update(Edit.of(Contact {}, Contact { plate: "{name}-plate" })))
@@ -112,4 +112,14 @@ fn use_every_route(name: Str, user: TestClient, mechanic: TestClient) {
   _ = user.send(Server.trips.change(Edit.of(plan, plan)))
   user.send(Server.trips.wait_until(Seen.of(plan), plan.window.latest))
   confirm_for(mechanic, name, 1)
+
+  mate.send(Server.trips.enter(plan))
+  mechanic.send(Server.workshop.clear_trip(Seen.of(party_of(user, "mate-{name}").drivers[0])))
+  mate.send(Server.trips.enter(plan))
+  mates_id = mate.send(Server.account.my_id())
+  mechanic.send(Server.convoys.add_driver(Seen.of(party_of(user, name)), mates_id))
+
+  mechanic.send(Server.people.invite("Guest", "guest-{name}@example.com", :driver))
+  guest = mechanic.send(Server.people.list()).last_where(it => it.is_invited) else never
+  mechanic.send(Server.people.withdraw(guest.id))
 }

@@ -24,9 +24,12 @@ pub fn gather(waiting: [Trip]) -> List<Group> {
   // No later group has a driver whose last day was more pressing, or who could have come along.
   claim is_most_pressing_first(result)
 
+  claim terminates
+
   var groups = List<Group>(), rest = List<Trip>()
   rest.extend(waiting)
   while rest.min_by(trip => trip.plan.window.latest) is some(pressing) {
+    decreases rest.size
     invariant is_permutation(groups.flat_map(group => group.trips) + rest, waiting)
     invariant every group in groups {
       every trip in rest { is_left_for_later(trip, group) }
