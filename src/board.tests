@@ -1,8 +1,13 @@
+import calls { Edit }
 import test_tabs { BrowserTab, css }
 import server/scenarios { anonymous, becomes_true, wait }
+import ../share/geography { Track }
 import ./account { joined }
 import ./main { play }
+import ./places { accept_place }
+import ./tracks { tanami }
 import ./trips { driver, set_scene }
+import ./workshop { confirm_for }
 
 with scenarios, test_tabs
 
@@ -70,6 +75,37 @@ test "an open board shows a newcomer, and drops a trip once its last day is over
     wait(5h)
     tab.show()
     expect becomes_true(3s, () => tab.texts(css(".who strong")) == ["Bo"])
+  })
+}
+
+test "the board opens with a line about the reader's own trip" {
+  play(() => {
+    scene = set_scene()
+    _ = driver("Cy", scene.south, 1, 1)
+    ann = driver("Ann", scene.north, 1, 2)
+    bo = driver("Bo", scene.north, 4, 6)
+    expect ann.open_tab("/").texts(css(".my-news p"))
+      == ["You're alone so far. Waiting 2 days, until Thu 4 Mar, would bring company."]
+    _ = driver("Di", scene.north, 5, 9)
+    expect bo.open_tab("/").texts(css(".my-news p"))
+      == ["You have company for Sat 6 Mar. The mechanic hasn't confirmed it yet."]
+    confirm_for(scene.mick, "Bo", 5)
+    accept_place(bo)
+    expect bo.open_tab("/").texts(css(".my-news p")) == ["Your convoy is confirmed for Fri 5 Mar."]
+    expect scene.mick.open_tab("/").count(css(".my-news")) == 0
+  })
+}
+
+test "only a closed track is marked as closed, on the board and in the workshop" {
+  play(() => {
+    scene = set_scene()
+    _ = (driver("Ann", scene.north, 1, 2), driver("Bo", scene.west, 1, 2))
+    closing = Edit.of(tanami, Track { ..tanami, is_closed: true })
+    _ = scene.mick.send(Server.tracks.update(scene.west.track_id, closing))
+    tab = scene.mick.open_tab("/")
+    expect tab.texts(css(".route:has(.danger) h2")) == ["Tanami Road to Halls Creek"]
+    tab.click("Workshop")
+    expect tab.texts(css(".party-card:has(.danger) strong")) == ["Bo"]
   })
 }
 

@@ -96,6 +96,19 @@ test "a latecomer waits for a confirmed convoy, and the mechanic adds them" with
   })
 }
 
+test "a latecomer can be added on the convoy's day, but not after it" with test_tabs {
+  play(() => {
+    scene = set_scene()
+    _ = (confirmed_convoy(scene, ["Ann", "Bo"]), driver("Cy", scene.north, 1, 9))
+    is_overdue = each(false, true)
+    wait(if is_overdue { 72h } else { 48h })
+    expect scene.mick.open_tab("/workshop").is_visible("Add Cy to Ann, Bo") != is_overdue
+    cys_id = party_of(scene.mick, "Cy").drivers[0].id
+    adding = Server.convoys.add_driver(Seen.of(party_of(scene.mick, "Ann")), cys_id)
+    expect (scene.mick.send(adding) fails _) == is_overdue
+  })
+}
+
 test "nobody is added to a convoy that doesn't suit them, or that they're already in" {
   play(() => {
     scene = set_scene()

@@ -3,11 +3,12 @@ import test_tabs { BrowserTab, css }
 import server/scenarios { TestClient, wait }
 import ../share/geography { Track }
 import ../share/plans { plan_for }
+import ./account { joined }
 import ./main { play }
 import ./places { accept_place, confirmed_convoy }
 import ./tracks { birdsville }
 import ./trips { set_scene }
-import ./workshop { board_summary, party_of }
+import ./workshop { board_summary, confirm_for, party_of }
 
 with scenarios
 
@@ -82,5 +83,20 @@ test "no convoy is sent down a closed track, but one that has gone can be marked
     expect tab.is_visible("Did this convoy leave on Wed 3 Mar?")
     tab.click("They've left")
     expect drivers[0].send(Server.departures.my_last())?.day.day == 3
+  })
+}
+
+test "a driver who has been through twice is reminded of the later trip" {
+  play(() => {
+    scene = set_scene()
+    drivers = [joined("Ann"), joined("Bo")]
+    for route in [copy scene.north, copy scene.west] {
+      for client in drivers { client.send(Server.trips.enter(plan_for(route, 1, 1))) }
+      confirm_for(scene.mick, "Ann", 1)
+      for client in drivers { accept_place(client) }
+      send_off(scene.mick, "Ann")
+    }
+
+    expect drivers[0].send(Server.departures.my_last())?.destination == "Halls Creek"
   })
 }

@@ -30,6 +30,9 @@ test "the logbook lists who really left, newest first, even once their track is 
     newer: List<Text> = ["Wed 3 Mar 2027", "Birdsville Track to Birdsville", "Ann, Bo", "2", "5"]
     older: List<Text> = ["Tue 2 Mar 2027", "Tanami Road to Halls Creek", "Di, Eve", "2", "2"]
     expect tab.texts(css("tbody td")) == newer + older
+    tab.click("Wed 3 Mar 2027")
+    expect tab.is_visible("Left on Wednesday 3 March 2027, with 5 people in 2 vehicles.")
+    tab.click("Back to the logbook")
     tab.type("Search by driver or track", "eve")
     wait(1s)
     expect tab.texts(css("tbody td")) == older

@@ -7,6 +7,7 @@ import ./account { joined }
 import ./main { play }
 import ./people { invited }
 import ./tracks { birdsville, tanami }
+import ./workshop { confirm_for }
 
 with scenarios
 
@@ -106,7 +107,8 @@ test "a driver has one trip at a time, on a track that's listed" {
 test "a track with a trip on it can be closed, but not renamed or removed" {
   play(() => {
     Scene { mick, north, .. } = set_scene()
-    _ = driver("Ann", north, 1, 3)
+    _ = (driver("Ann", north, 1, 3), driver("Bo", north, 1, 3))
+    if each(false, true) { confirm_for(mick, "Ann", 3) }
     swapped = Track { ..birdsville, first_end: "Birdsville", second_end: "Marree" }
     expect mick.send(Server.tracks.update(north.track_id, Edit.of(birdsville, swapped))) fails e
       and e.message.contains("Drivers have trips on this track")

@@ -1,4 +1,5 @@
-// The list of accounts, for mechanics and admins. For anyone else the query is refused, and they get the error page.
+// The list of accounts, for mechanics and admins. For anyone else the query is refused, and they
+// get the error page.
 import text_search
 import ../../src/account
 import ../../src/people { Person }
@@ -14,7 +15,12 @@ view PeopleScreen(edit search: Text = "") at "/people" in Shell {
   <h1>"People"</h1>
   <div class="main-and-side">
     <div class="card stack">
-      <input type="search" aria-label="Search" placeholder="Search by name or email" value={edit @search}/>
+      <input
+        type="search"
+        aria-label="Search"
+        placeholder="Search by name or email"
+        value={edit @search}
+      />
       if @found.is_empty() { <p class="muted">"Nobody matches that."</p> }
       <ul class="list">
         for person in @found { <PersonRow person={person} is_admin={@is_admin}/> }
