@@ -34,11 +34,14 @@ Drivers:
 - A last day can't be in the past, or more than 90 days ahead, which catches a mistyped year.
 - A waiting trip whose last day has passed leaves the board. Its driver can give it new days, and a mechanic can clear it.
 - The mechanic may pick any day from today on that suits the whole convoy. Moving the day asks everyone to accept again, and changing the time or the note doesn't.
-- A confirmed convoy counts as company for someone who is alone, but a mechanic has to add them.
+- A confirmed convoy counts as company for someone who is alone, but a mechanic has to add them. If other waiting drivers would come as soon, they're the ones who are mentioned.
 - A driver in a convoy can change their trip only in ways that still fit it. Otherwise they give up their place first.
 - Someone who gives up a place stays on the board, so the same company may be suggested again.
 - A convoy whose day has passed stays until a mechanic says that it left on that day, moves it or calls it off. Nobody can accept a place in it or be added to it.
 - Drivers who haven't accepted when their convoy leaves go back to waiting.
 - Drivers can gather for a closed track, but no convoy is sent down it.
 - A track can't be renamed or removed while anyone has a trip on it, since they chose their direction by its names.
+- A track is listed once, whatever its capitals and spaces, and its two ends have different names.
+- A driver's plate and contacts are optional, and are kept from one trip to the next. The logbook shows them as they are now. Nothing watches for a convoy's arrival.
+- News of a place, or of losing one, is shown on the board and isn't mailed.
 - Disabling an account takes its trip off the board.
