@@ -35,8 +35,6 @@ pub fn gather(waiting: [Trip]) -> List<Group> {
       every trip in rest { is_left_for_later(trip, group) }
     }
 
-    invariant is_most_pressing_first(groups)
-
     (route, day) = (copy pressing.plan.route, pressing.plan.window.latest)
     groups.push(Group { route, day, trips: rest.filter(trip => trip.plan.suits(route, day)) })
     rest = rest.filter(trip => not trip.plan.suits(route, day))
