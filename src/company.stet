@@ -28,9 +28,11 @@ fn first_convoy_day(loner: Plan, convoys: [Convoy], today: Date) -> Date? {
 // was ready by their last day has already left with a more pressing group, so only those who are
 // ready after it count.
 pub fn first_day_with_company(loner: Plan, waiting: [Trip]) -> Date? {
-  // Nobody is told to wait for a day on which there's no one to leave with.
+  // Nobody is told to wait for a day on which no one new is ready to leave with them.
   claim if result is some(day) {
-    day > loner.window.latest and any trip in waiting { trip.plan.suits(loner.route, day) }
+    day > loner.window.latest and any trip in waiting {
+      trip.plan.suits(loner.route, day) and trip.plan.window.earliest == day
+    }
   }
 
   // Nobody is told to wait past someone who is coming sooner, or that no one is coming.
