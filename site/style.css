@@ -27,6 +27,7 @@
 .trip-form { max-width: 44rem }
 .trip-form [role=status]:empty { display: none }
 .trip-form h2:not(:first-of-type) { margin-top: 1rem }
+.refusal { max-width: 36rem; margin: 3rem auto; padding-inline: 1rem }
 .account { text-decoration: none }
 
 /* A mechanic's six links only fit across a tablet without the name and the icons. */

@@ -126,7 +126,7 @@ view TrackFields(edit track: Draft<Track>, on.cancel) {
     <input type="checkbox" role="switch" checked={edit @track.is_closed}/> "Closed to traffic"
   </label>
   <footer>
-    <button class="primary">"Save"</button>
     <button type="button" on.click={on.cancel()}>"Cancel"</button>
+    <button class="primary">"Save"</button>
   </footer>
 }
