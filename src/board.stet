@@ -11,7 +11,25 @@ import ./grouping { Group }
 import ./state { State }
 import ./tracks
 
-export query show(_: User, db: State, now: Now) -> Board { as_of(db, now) }
+export query show(_: User, db: State, now: Now) -> Board {
+  claim if succeeds {
+    every party in result.parties { can_leave_as_shown(party) }
+  }
+
+  as_of(db, now)
+}
+
+// The brief's first rule, in the terms that the page is sent. A single driver is shown as alone,
+// and never as a convoy.
+pub spec fn can_leave_as_shown(party: Party) -> Bool {
+  has_right_size = match party.standing {
+    :alone(_) => party.drivers.size == 1
+    :suggested => party.drivers.size >= 2
+    :confirmed(arrangements) => party.drivers.size >= 2 and arrangements.day == party.day
+  }
+
+  has_right_size and every driver in party.drivers { driver.plan.suits(party.route, party.day) }
+}
 
 pub fn as_of(db: State, now: Moment) -> Board {
   today = db.today(now)
@@ -19,11 +37,15 @@ pub fn as_of(db: State, now: Moment) -> Board {
 }
 
 pub fn parties_on(db: State, today: Date) -> List<Party> {
+  claim every party in result { can_leave_as_shown(party) }
+
   confirmed = db.convoys.all().map(row => convoy_party(db, row.key(), row.value()))
   (confirmed + parties_of(db, today, waiting_trips(db, today))).sorted_by(party => party.day)
 }
 
 pub fn convoy_party(db: State, id: Str, convoy: Convoy) -> Party {
+  claim can_leave_as_shown(result)
+
   Party {
     id,
     route: convoy.route,
@@ -39,6 +61,8 @@ pub fn convoy_party(db: State, id: Str, convoy: Convoy) -> Party {
 }
 
 pub fn parties_of(db: State, today: Date, waiting: [Trip]) -> List<Party> {
+  claim every party in result { can_leave_as_shown(party) }
+
   convoys = db.convoys.all().values()
   grouping.gather(waiting).map(group => {
     [loner] = group.trips else return group_party(db, group, :suggested)

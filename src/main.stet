@@ -1,6 +1,10 @@
 // Starts the server, which embeds the built page. Its settings are HOST, PORT, HOSTS, DATA,
 // STET_BEHIND_PROXY, ADMIN_EMAIL, ADMIN_PASSWORD and those in mail_settings.stet.
 
+// In all the server's code, each `where` has to be proved, and so does each index and sum. So no
+// route can even try to make a Convoy that breaks the brief's first rule.
+must only panic explicitly
+
 import cores
 import settings
 import system

@@ -17,6 +17,8 @@ pub data Outlook { party: Party, offers: List<Offer> }
 
 // Gives none if they have no trip, or its last day has passed.
 export query mine(user: User, db: State, now: Now) -> Outlook? {
+  claim if succeeds and result is some(outlook) { board.can_leave_as_shown(outlook.party) }
+
   outlook_for(db, db.today(now), Trip { driver_id: user.id, plan: try db.plan_of(user.id) })
 }
 

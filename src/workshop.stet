@@ -11,7 +11,13 @@ import ./convoy { Convoy, Member, can_travel_together }
 import ./state { State }
 
 // This is the board that everyone sees, but asking for it here keeps drivers off the screen.
-export query show(_: Staff, db: State, now: Now) -> Board { board.as_of(db, now) }
+export query show(_: Staff, db: State, now: Now) -> Board {
+  claim if succeeds {
+    every party in result.parties { board.can_leave_as_shown(party) }
+  }
+
+  board.as_of(db, now)
+}
 
 // The waiting drivers whose last day has passed, and who are therefore off the board.
 export query lapsed(_: Staff, db: State, now: Now) -> List<Driver> {

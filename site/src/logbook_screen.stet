@@ -5,6 +5,7 @@ import ../../src/logbook
 import ./driver_details { DriverFacts }
 import ./layout { Shell }
 
+// allow(may-not-terminate): the stored calls are data_table's, and none that it's given calls it.
 view LogbookScreen(
   edit search: Text = "",
   edit filter: Text = "",
