@@ -31,6 +31,19 @@ pub spec fn can_leave_as_shown(party: Party) -> Bool {
   has_right_size and every driver in party.drivers { driver.plan.suits(party.route, party.day) }
 }
 
+// The party's drivers are all waiting with just these plans, and none of them is in it twice.
+pub spec fn is_made_of_waiting_drivers(db: State, party: Party) -> Bool {
+  every at, driver in party.drivers {
+    db.waiting.row(driver.id)?.plan == driver.plan
+      and every earlier in 0..at { party.drivers[earlier].id != driver.id }
+  }
+}
+
+spec fn are_waiting(db: State, trips: [Trip]) -> Bool {
+  grouping.has_nobody_twice(trips)
+    and every trip in trips { db.waiting.row(trip.driver_id)?.plan == trip.plan }
+}
+
 pub fn as_of(db: State, now: Moment) -> Board {
   today = db.today(now)
   Board { today, tracks: tracks.in_order(db), parties: parties_on(db, today) }
@@ -38,6 +51,9 @@ pub fn as_of(db: State, now: Moment) -> Board {
 
 pub fn parties_on(db: State, today: Date) -> List<Party> {
   claim every party in result { can_leave_as_shown(party) }
+  claim every party in result {
+    party.standing is :confirmed(_) or is_made_of_waiting_drivers(db, party)
+  }
 
   confirmed = db.convoys.all().map(row => convoy_party(db, row.key(), row.value()))
   (confirmed + parties_of(db, today, waiting_trips(db, today))).sorted_by(party => party.day)
@@ -62,6 +78,9 @@ pub fn convoy_party(db: State, id: Str, convoy: Convoy) -> Party {
 
 pub fn parties_of(db: State, today: Date, waiting: [Trip]) -> List<Party> {
   claim every party in result { can_leave_as_shown(party) }
+  claim if are_waiting(db, waiting) {
+    every party in result { is_made_of_waiting_drivers(db, party) }
+  }
 
   convoys = db.convoys.all().values()
   grouping.gather(waiting).map(group => {
@@ -71,6 +90,8 @@ pub fn parties_of(db: State, today: Date, waiting: [Trip]) -> List<Party> {
 }
 
 pub fn waiting_trips(db: State, today: Date) -> List<Trip> {
+  claim are_waiting(db, result)
+
   unplaced_trips(db).filter(trip => trip.plan.window.latest >= today)
 }
 
@@ -79,6 +100,8 @@ pub fn lapsed_trips(db: State, today: Date) -> List<Trip> {
 }
 
 fn unplaced_trips(db: State) -> List<Trip> {
+  claim are_waiting(db, result)
+
   db.waiting.all().map(row => Trip { driver_id: row.key(), plan: row.value().plan })
 }
 

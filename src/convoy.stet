@@ -16,6 +16,18 @@ pub fn can_travel_together(members: [Member], route: Route, day: Date) -> Bool {
   members.size >= 2 and members.all(member => member.plan.suits(route, day))
 }
 
+pub fn Convoy.has(self, driver_id: Str) -> Bool {
+  claim result == any member in @members { member.driver_id == driver_id }
+
+  @members.any(member => member.driver_id == driver_id)
+}
+
+pub spec fn Convoy.has_nobody_twice(self) -> Bool {
+  every later in 0..@members.size {
+    every earlier in 0..later { @members[earlier].driver_id != @members[later].driver_id }
+  }
+}
+
 pub fn Convoy.member(self, driver_id: Str) -> Member? {
   @members.first_where(member => member.driver_id == driver_id)
 }
@@ -49,6 +61,12 @@ pub fn Convoy.with_member(self, changed: Member) -> Convoy {
   claim result.route == @route and result.arrangements == @arrangements
   claim result.members_besides(changed.driver_id) == @members_besides(changed.driver_id)
   claim every member in result.members { member == changed or @members.has(member) }
+  claim result.members.size == @members.size and every i, member in @members {
+    result.members[i] == if member.driver_id == changed.driver_id { changed } else { member }
+  }
+
+  claim every driver_id: Text { result.has(driver_id) == @has(driver_id) }
+  claim if @has_nobody_twice() { result.has_nobody_twice() }
 
   var members = List<Member>()
   for member in @members {

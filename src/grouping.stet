@@ -24,6 +24,14 @@ pub fn gather(waiting: [Trip]) -> List<Group> {
   // No later group has a driver whose last day was more pressing, or who could have come along.
   claim is_most_pressing_first(result)
 
+  claim if has_nobody_twice(waiting) {
+    every group in result { has_nobody_twice(group.trips) }
+  }
+
+  claim every group in result {
+    every trip in group.trips { waiting.has(trip) }
+  }
+
   claim terminates
 
   var groups = List<Group>(), rest = List<Trip>()
@@ -31,6 +39,10 @@ pub fn gather(waiting: [Trip]) -> List<Group> {
   while rest.min_by(trip => trip.plan.window.latest) is some(pressing) {
     decreases rest.size
     invariant is_permutation(groups.flat_map(group => group.trips) + rest, waiting)
+    invariant if has_nobody_twice(waiting) {
+      has_nobody_twice(rest) and every group in groups { has_nobody_twice(group.trips) }
+    }
+
     invariant every group in groups {
       every trip in rest { is_left_for_later(trip, group) }
     }
@@ -46,6 +58,12 @@ pub fn gather(waiting: [Trip]) -> List<Group> {
 // The ids of the drivers who are left alone.
 pub fn loners(groups: [Group]) -> List<Text> {
   groups.filter(group => group.trips.size == 1).map(group => group.trips[0].driver_id)
+}
+
+pub spec fn has_nobody_twice(trips: [Trip]) -> Bool {
+  every later in 0..trips.size {
+    every earlier in 0..later { trips[earlier].driver_id != trips[later].driver_id }
+  }
 }
 
 spec fn is_most_pressing_first(groups: [Group]) -> Bool {

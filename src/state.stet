@@ -1,5 +1,7 @@
 // What the server saves, and the rules that it follows. Rows are held in memory, and each change is
 // synced to a log on disk before the reply is sent.
+part valid_state
+
 import time { Date }
 import tzdata
 import server/members
@@ -36,6 +38,10 @@ pub data ConvoyIndexes { driver: store.Index<Text> }
 
 pub ConvoyIndexes is store.Indexes<Text, Convoy> {
   fn add_keys(edit self, _id: Text, convoy: Convoy) {
+    claim every driver_id: Text {
+      @driver.has(driver_id) == ((old @driver).has(driver_id) or convoy.has(driver_id))
+    }
+
     for member in convoy.members { @driver.add_unique(member.driver_id) }
   }
 }
@@ -76,6 +82,11 @@ pub fn State.today(self, now: Moment) -> Date {
 
 // The convoy that a driver has a place in, and its id.
 pub fn State.place_of(self, driver_id: Str) -> (Text, Convoy)? {
+  claim if result is some((id, convoy)) { @convoys.row(id) == convoy and convoy.has(driver_id) }
+  claim every id: Text {
+    if @convoys.row(id) is some(convoy) and convoy.has(driver_id) { result?.0 == id }
+  }
+
   @convoys.find(it => it.driver, driver_id)
 }
 
@@ -110,6 +121,11 @@ pub State is saved_state.Stored {
       after
     is_mechanic = tx.role >= Role.mechanic.rank()
     is_admin = tx.role >= Role.admin.rank()
+
+    // No change even tries to put a driver on the board twice. `invariants` also guards that.
+    if not tx.skips_proof {
+      proved require if before.is_valid() { after.is_valid() }
+    }
 
     same_setup = roadhouse_name == before.roadhouse_name and time_zone == before.time_zone
     kept_setup = tx.keeps_rule("only an admin sets up the roadhouse", same_setup or is_admin)
@@ -180,6 +196,13 @@ pub State is saved_state.Stored {
       ids => Set.of(ids).size == ids.size and not ids.any(id => waiting.has(id)),
     )
     checks.guard_rule("a driver is on the board once at most", only_waiting and only_placed)
+
+    // At a start `before` is empty, and the proofs need to know that the saved rows are valid.
+    if before.convoys.size() == 0 {
+      checks.guard_rule("nobody was saved on the board twice", after.has_nobody_twice())
+    }
+
+    proved require if before.is_valid() and checks.have_passed() { after.is_valid() }
   }
 }
 

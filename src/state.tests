@@ -151,6 +151,17 @@ test "a driver is on the board once at most" {
   ]))) == rule
 }
 
+test "a start refuses rows that have a driver on the board twice" {
+  var db = sample_state()
+  expect db.has_nobody_twice()
+  db.convoys.put("pair", convoy_of(["ann", "bo", each("flo", "bo")]))
+  expect not db.has_nobody_twice()
+}
+
+test "the store refuses a driver a second convoy" {
+  expect sample_state().convoys.has_conflict("new", convoy_of(["ann", "flo"]))
+}
+
 fn send_trio_off(edit db: State, members: List<Member>) {
   db.convoys.remove("trio")
   db.departures.insert("trio", departure_of(members))

@@ -1,0 +1,45 @@
+// A driver is on the board once at most, either waiting or in one convoy. It's proved that every
+// change keeps this true, and that the server doesn't start on rows of which it's false.
+part of state
+
+pub spec fn State.is_valid(self) -> Bool {
+  every id: Text {
+    if @convoys.row(id) is some(convoy) { @is_their_only_place(id, convoy) }
+  }
+}
+
+spec fn State.is_their_only_place(self, id: Str, convoy: Convoy) -> Bool {
+  convoy.has_nobody_twice() and every driver_id: Text {
+    if convoy.has(driver_id) {
+      @waiting.row(driver_id) is none and every other_id: Text {
+        if @convoys.row(other_id) is some(other) and other.has(driver_id) { other_id == id }
+      }
+    }
+  }
+}
+
+pub proof fn new_state_is_valid() { claim State {}.is_valid() }
+
+// This reads every convoy, so it's only for a start.
+fn State.has_nobody_twice(self) -> Bool {
+  claim if result { @is_valid() }
+
+  for row in @convoys.all() {
+    if not @has_drivers_only_in(row.key(), row.value()) { return false }
+  }
+
+  true
+}
+
+fn State.has_drivers_only_in(self, id: Str, convoy: Convoy) -> Bool {
+  claim if result { @is_their_only_place(id, convoy) }
+
+  var seen = Set<Text>()
+  for member in convoy.members {
+    if seen.has(member.driver_id) or @waiting.has(member.driver_id) { return false }
+    if @place_of(member.driver_id)?.0 != id { return false }
+    seen.add(member.driver_id)
+  }
+
+  true
+}
