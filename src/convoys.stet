@@ -43,6 +43,8 @@ export mutation add_driver(_: Staff, edit db: State, now: Now, seen: Seen<Party>
 
 // The driver goes back to waiting.
 export mutation take_out(_: Staff, edit db: State, seen: Seen<Party>, driver_id: Text) {
+  claim if succeeds and (old db).is_valid() { db.has_same_trips(old db) }
+
   convoy = unchanged_convoy(db, seen)
   member = convoy.member(driver_id) else fail calls.invalid("They aren't in that convoy.")
   moves.remove_trip(edit db, driver_id)

@@ -24,6 +24,8 @@ export mutation accept(edit db: State, edit tx: Tx, seen: Seen<Place>) {
 
 // The driver stays on the board.
 export mutation give_up(edit db: State, edit tx: Tx, seen: Seen<Place>) {
+  claim if succeeds and (old db).is_valid() { db.has_same_trips(old db) }
+
   (_, _, member) = own_place(db, tx, seen)
   moves.remove_trip(edit db, tx.user_id)
   db.waiting.put(tx.user_id, Waiting { plan: member.plan })

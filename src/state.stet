@@ -91,9 +91,32 @@ pub fn State.place_of(self, driver_id: Str) -> (Text, Convoy)? {
 }
 
 pub fn State.plan_of(self, driver_id: Str) -> Plan? {
+  // The rules and the mutations both call this, so only these claims would notice a slip in it.
+  claim if result is some(plan) { @has_trip(driver_id, plan) }
+  claim if @is_valid() {
+    every plan: Plan {
+      if @has_trip(driver_id, plan) { result == plan }
+    }
+  }
+
   if @waiting.get(driver_id) is some(waiting) { return waiting.plan }
   (_, convoy) = try @place_of(driver_id)
   convoy.member(driver_id)?.plan
+}
+
+// Whether a driver is on the board with this plan, either waiting or in a convoy.
+pub spec fn State.has_trip(self, driver_id: Str, plan: Plan) -> Bool {
+  @waiting.row(driver_id)?.plan == plan or any id: Text {
+    @convoys.row(id) is some(convoy)
+      and any member in convoy.members { member.driver_id == driver_id and member.plan == plan }
+  }
+}
+
+// Nobody's trip has been dropped, made up or altered, though it may have moved.
+pub spec fn State.has_same_trips(self, earlier: State) -> Bool {
+  every id: Text {
+    every plan: Plan { @has_trip(id, plan) == earlier.has_trip(id, plan) }
+  }
 }
 
 pub const database = saved_state.Database<State>.new()
@@ -181,6 +204,10 @@ pub State is saved_state.Stored {
     })
 
     tx.guard_rule("only its driver changes a trip", same_while_waiting and same_in_convoys)
+    if not tx.skips_proof {
+      proved require if before.is_valid() { same_while_waiting }
+      proved require if before.is_valid() { same_in_convoys }
+    }
   }
 
   // This holds of all the rows, and a new release tests it on the rows that it starts with.
