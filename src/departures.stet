@@ -12,6 +12,21 @@ import ./tracks
 // It's recorded as leaving on its own day, even if it's marked later. One that leaves on another
 // day has to be moved first, which checks everyone's window.
 export mutation mark(_: Staff, edit db: State, now: Now, seen: Seen<Party>) {
+  spec id = seen.value.id
+
+  // Whoever had accepted is in the logbook and off the board, and everyone else is waiting again.
+  claim if succeeds and (old db).is_valid() {
+    (old db.convoys).row(id) is some(convoy)
+      and db.departures.row(id) is some(departure)
+      and every member in convoy.members {
+        if member.has_accepted {
+          departure.convoy.members.has(member) and not db.is_on_board(member.driver_id)
+        } else {
+          db.waiting.row(member.driver_id)?.plan == member.plan
+        }
+      }
+  }
+
   convoy = convoys.unchanged_convoy(db, seen)
   track = tracks.find(db, convoy.route.track_id).track
   (day, today) = (convoy.arrangements.day, db.today(now))

@@ -30,11 +30,11 @@ fn had_accepted(member: Member, was: Convoy?, now: Convoy) -> Bool {
     and old_convoy.members.has(member)
 }
 
-// Nobody is logged as leaving unless they had accepted, or on a day that hasn't come.
+// Those who are logged as leaving are exactly those who had accepted, and their day has come.
 pub fn leaves_as_agreed(confirmed: Convoy?, logged: Convoy, today: Date) -> Bool {
   confirmed is some(convoy)
     and logged.route == convoy.route
     and logged.arrangements == convoy.arrangements
     and logged.arrangements.day <= today
-    and logged.members.all(member => member.has_accepted and convoy.members.has(member))
+    and logged.members == convoy.members.filter(member => member.has_accepted)
 }

@@ -112,6 +112,10 @@ pub spec fn State.has_trip(self, driver_id: Str, plan: Plan) -> Bool {
   }
 }
 
+pub spec fn State.is_on_board(self, driver_id: Str) -> Bool {
+  any plan: Plan { @has_trip(driver_id, plan) }
+}
+
 // Nobody's trip has been dropped, made up or altered, though it may have moved.
 pub spec fn State.has_same_trips(self, earlier: State) -> Bool {
   every id: Text {
@@ -194,6 +198,16 @@ pub State is saved_state.Stored {
     kept_logbook =
       tx.keeps_rule("only a mechanic logs a convoy, once, and as it was agreed", left_as_agreed)
     proved require kept_logbook
+
+    // One that was due on an earlier day may have gone before its track closed.
+    left_by_open_track = departures.all_new_values(
+      before.departures,
+      departure => departure.convoy,
+      convoy => convoy.arrangements.day < before.today(tx.now)
+        or before.tracks.get(convoy.route.track_id)?.track.is_closed == false,
+    )
+    kept_closures = tx.keeps_rule("no convoy is sent down a closed track", left_by_open_track)
+    proved require kept_closures
 
     // A trip moves between two tables, so this follows each driver whom either one mentions.
     same_while_waiting =

@@ -48,9 +48,13 @@ fn change_trio(edit db: State, change: fn(Convoy) -> Convoy?) {
 }
 
 // Returns the name of the rule that stops `user_id` from making this edit. Mick is the mechanic.
-fn broken_rule(user_id: Str, make_edit: fn(edit State), day: Int = 3) -> Text? {
+fn broken_rule(
+  user_id: Str,
+  make_edit: fn(edit State),
+  day: Int = 3,
+  before: State = sample_state(),
+) -> Text? {
   role: Role = if user_id == "mick" { :mechanic } else { :driver }
-  before = sample_state()
   var after = copy before, tx = saved_state.fake_tx(user_id, march(day).start_of_day(), role.rank())
   make_edit(edit after)
   saved_state.run_rules(before, after, edit tx)
@@ -163,7 +167,8 @@ test "the store refuses a driver a second convoy" {
 }
 
 fn send_trio_off(edit db: State, members: List<Member>) {
-  db.convoys.remove("trio")
+  break_up(edit db, "trio")
+  for member in members { db.waiting.remove(member.driver_id) }
   db.departures.insert("trio", departure_of(members))
 }
 
@@ -180,6 +185,24 @@ test "only a mechanic logs a convoy, once, and as it was agreed" {
   expect broken_rule("mick", db => db.departures.put("gone", departure_of([cy, eve]))) == rule
   expect broken_rule("mick", db => db.departures.remove("gone")) == rule
   expect broken_rule("cy", db => send_trio_off(edit db, [cy, eve])) is not none
+}
+
+test "nobody who accepted is left out of the logbook" {
+  var before = sample_state()
+  change_trio(edit before, trio => trio.with_member(accepted("di")))
+  (cy, di, eve) = (accepted("cy"), accepted("di"), accepted("eve"))
+  expect broken_rule("mick", db => send_trio_off(edit db, [cy, di, eve]), before: before) is none
+  expect broken_rule("mick", db => send_trio_off(edit db, [cy, eve]), before: before)
+    == "only a mechanic logs a convoy, once, and as it was agreed"
+}
+
+test "no convoy is sent down a closed track, but one that has gone can be logged late" {
+  var before = sample_state()
+  _ = before.tracks.update("birdsville", report => { report.track.is_closed = true })
+  leaving: List<Member> = [accepted("cy"), accepted("eve")]
+  expect broken_rule("mick", db => send_trio_off(edit db, leaving), before: before)
+    == "no convoy is sent down a closed track"
+  expect broken_rule("mick", db => send_trio_off(edit db, leaving), day: 4, before: before) is none
 }
 
 test "only a driver changes their contact details" {
