@@ -15,6 +15,8 @@ export mutation rearrange(
   id: Text,
   change: Edit<Arrangements>,
 ) -> Arrangements {
+  claim if succeeds and (old db).is_valid() { db.has_same_trips(old db) }
+
   convoy = find(db, id)
   arrangements = change.over(convoy.arrangements)
 
@@ -31,6 +33,8 @@ export mutation rearrange(
 
 // The newcomer still has to accept.
 export mutation add_driver(_: Staff, edit db: State, now: Now, seen: Seen<Party>, driver_id: Text) {
+  claim if succeeds and (old db).is_valid() { db.has_same_trips(old db) }
+
   convoy = unchanged_convoy(db, seen)
   plan = db.waiting.get(driver_id)?.plan else fail calls.invalid("They're no longer waiting.")
   members = convoy.members + [Member { driver_id, plan }]
@@ -44,6 +48,7 @@ export mutation add_driver(_: Staff, edit db: State, now: Now, seen: Seen<Party>
 // The driver goes back to waiting.
 export mutation take_out(_: Staff, edit db: State, seen: Seen<Party>, driver_id: Text) {
   claim if succeeds and (old db).is_valid() { db.has_same_trips(old db) }
+  claim if succeeds { db.waiting.row(driver_id) is not none }
 
   convoy = unchanged_convoy(db, seen)
   member = convoy.member(driver_id) else fail calls.invalid("They aren't in that convoy.")
@@ -52,6 +57,12 @@ export mutation take_out(_: Staff, edit db: State, seen: Seen<Party>, driver_id:
 }
 
 export mutation call_off(_: Staff, edit db: State, seen: Seen<Party>) {
+  claim if succeeds and (old db).is_valid() { db.has_same_trips(old db) }
+  claim if succeeds and (old db).is_valid() {
+    (old db.convoys).row(seen.value.id) is some(convoy)
+      and every member in convoy.members { db.waiting.row(member.driver_id)?.plan == member.plan }
+  }
+
   convoy = unchanged_convoy(db, seen)
   db.convoys.remove(seen.value.id)
   moves.send_back(edit db, convoy, convoy.members, :called_off)

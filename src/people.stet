@@ -91,8 +91,9 @@ export mutation set_disabled(
 ) {
   if is_disabled {
     members.disable(edit tx, id, members.as_staff(staff), database)
-    moves.remove_trip(edit db, id)
   } else {
     members.enable(edit tx, id, members.as_staff(staff), database)
   }
+
+  if tx.members.get(id)?.disabled == true { moves.remove_trip(edit db, id) }
 }

@@ -11,6 +11,8 @@ import ./state { State, Waiting }
 pub data Place { convoy_id: Text, arrangements: Arrangements }
 
 export mutation accept(edit db: State, edit tx: Tx, seen: Seen<Place>) {
+  claim if succeeds and (old db).is_valid() { db.has_same_trips(old db) }
+
   (id, convoy, member) = own_place(db, tx, seen)
   day = convoy.arrangements.day
   if day < db.today(tx.now) {

@@ -222,6 +222,27 @@ pub State is saved_state.Stored {
       proved require if before.is_valid() { same_while_waiting }
       proved require if before.is_valid() { same_in_convoys }
     }
+
+    none_lost_waiting = waiting.all_changes(before.waiting, (id, _, _) => {
+      stays_unless_withdrawn(after, tx, id) or only_clears(before, after, id)
+    })
+
+    none_lost_from_convoys = convoys.all_changes(before.convoys, (id, was, _) => {
+      (was?.members else []).all(member => {
+        stays_unless_withdrawn(after, tx, member.driver_id)
+          or (not before.departures.has(id)
+            and departures.get(id)?.convoy.members.has(member) == true)
+      })
+    })
+
+    tx.guard_rule(
+      "a trip stays until it's withdrawn, cleared or logged",
+      none_lost_waiting and none_lost_from_convoys,
+    )
+    if not tx.skips_proof {
+      proved require if before.is_valid() { none_lost_waiting }
+      proved require if before.is_valid() { none_lost_from_convoys }
+    }
   }
 
   // This holds of all the rows, and a new release tests it on the rows that it starts with.
@@ -253,4 +274,17 @@ fn keeps_plan(before: State, after: State, tx: saved_state.Tx, driver_id: Str) -
   driver_id == tx.user_id
     or plan == before.plan_of(driver_id)
     or (plan is none and tx.role >= Role.mechanic.rank())
+}
+
+// A trip goes with its own driver's say, or with their account.
+fn stays_unless_withdrawn(after: State, tx: saved_state.Tx, driver_id: Str) -> Bool {
+  after.plan_of(driver_id) is not none
+    or driver_id == tx.user_id
+    or tx.members.get(driver_id)?.disabled == true
+}
+
+// Clearing a waiting driver's trip is a change of its own, and never part of another.
+fn only_clears(before: State, after: State, driver_id: Str) -> Bool {
+  after.waiting.all_changes(before.waiting, (id, _, _) => id == driver_id)
+    and after.convoys.all_changes(before.convoys, (_, _, _) => false)
 }

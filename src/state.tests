@@ -147,6 +147,33 @@ test "the last driver of a convoy isn't dropped from the board" {
   expect broken_rule("ann", db => db.convoys.remove("pair")) == changes_trip
 }
 
+const loses_trip = "a trip stays until it's withdrawn, cleared or logged"
+
+test "a mechanic who ends a convoy, or takes a driver out, sends them back to waiting" {
+  expect broken_rule("mick", db => break_up(edit db, "trio")) is none
+  expect broken_rule("mick", db => db.convoys.remove("trio")) == loses_trip
+  expect broken_rule("mick", db => change_trio(edit db, trio => trio.without("di"))) == loses_trip
+  expect broken_rule("mick", db => {
+    break_up(edit db, "trio")
+    db.waiting.remove(each("cy", "di"))
+  }) == loses_trip
+}
+
+test "a driver whose convoy leaves without them isn't dropped from the board" {
+  expect broken_rule("mick", db => {
+    send_trio_off(edit db, [accepted("cy"), accepted("eve")])
+    db.waiting.remove("di")
+  }) == loses_trip
+}
+
+test "a mechanic clears one waiting trip at a time, and not along with a change to a convoy" {
+  expect broken_rule("mick", db => for id in ["flo", "gus"] { db.waiting.remove(id) }) == loses_trip
+  expect broken_rule("mick", db => {
+    db.convoys.put("pair", Convoy { ..convoy_of(["ann", "bo"]), arrangements: at_dawn(4) })
+    db.waiting.remove("flo")
+  }) == loses_trip
+}
+
 test "a driver is on the board once at most" {
   rule = "a driver is on the board once at most"
   expect broken_rule("ann", db => put_waiting(edit db, "ann")) == rule

@@ -41,6 +41,8 @@ export mutation confirm(
   going: List<Text>,
   arrangements: Arrangements,
 ) {
+  claim if succeeds and (old db).is_valid() { db.has_same_trips(old db) }
+
   today = db.today(tx.now)
   party = unchanged_party(db, today, seen)
   if party.standing is :confirmed(_) { fail calls.invalid("That convoy is already confirmed.") }
