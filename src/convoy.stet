@@ -40,6 +40,10 @@ pub fn Convoy.members_besides(self, driver_id: Str) -> List<Member> {
 pub fn Convoy.without(self, driver_id: Str) -> Convoy? {
   claim never panics
   claim (result is none) == (@members_besides(driver_id).size < 2)
+  claim if result is some(smaller) {
+    smaller.arrangements == @arrangements
+      and smaller.members == @members.filter(member => member.driver_id != driver_id)
+  }
 
   members = @members_besides(driver_id)
   if members.size < 2 { none } else { Convoy { ..self, members } }

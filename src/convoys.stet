@@ -16,6 +16,15 @@ export mutation rearrange(
   change: Edit<Arrangements>,
 ) -> Arrangements {
   claim if succeeds and (old db).is_valid() { db.has_same_trips(old db) }
+  claim if succeeds { db.convoys.differs_only_at(old db.convoys, id) }
+
+  // It gets the new arrangements, and keeps its drivers.
+  claim if succeeds {
+    (old db.convoys).row(id) is some(was)
+      and db.convoys.row(id) is some(convoy)
+      and convoy.arrangements == result
+      and every driver_id: Text { convoy.has(driver_id) == was.has(driver_id) }
+  }
 
   convoy = find(db, id)
   arrangements = change.over(convoy.arrangements)
@@ -27,27 +36,37 @@ export mutation rearrange(
     convoy.members.map(member => Member { ..member, has_accepted: false })
   }
 
-  db.convoys.put(id, workshop.arranged(db.today(now), convoy.route, arrangements, members))
+  db.put_convoy(id, workshop.arranged(db.today(now), convoy.route, arrangements, members))
   arrangements
 }
 
 // The newcomer still has to accept.
 export mutation add_driver(_: Staff, edit db: State, now: Now, seen: Seen<Party>, driver_id: Text) {
   claim if succeeds and (old db).is_valid() { db.has_same_trips(old db) }
+  claim if succeeds { db.convoys.differs_only_at(old db.convoys, seen.value.id) }
+  claim if succeeds {
+    (old db.convoys).row(seen.value.id) is some(was)
+      and (old db.waiting).row(driver_id) is some(waiting)
+      and db.convoys.row(seen.value.id) is some(convoy)
+      and convoy.arrangements == was.arrangements
+      and convoy.members == was.members + [Member { driver_id, plan: waiting.plan }]
+  }
 
   convoy = unchanged_convoy(db, seen)
   plan = db.waiting.get(driver_id)?.plan else fail calls.invalid("They're no longer waiting.")
   members = convoy.members + [Member { driver_id, plan }]
-  db.convoys.put(
+  db.put_convoy(
     seen.value.id,
     workshop.arranged(db.today(now), convoy.route, convoy.arrangements, members),
   )
-  db.waiting.remove(driver_id)
+  db.remove_waiting(driver_id)
 }
 
 // The driver goes back to waiting.
 export mutation take_out(_: Staff, edit db: State, seen: Seen<Party>, driver_id: Text) {
   claim if succeeds and (old db).is_valid() { db.has_same_trips(old db) }
+  claim if succeeds { moves.only_takes_out(old db, db, driver_id) }
+  claim if succeeds { (old db.convoys).row(seen.value.id)?.has(driver_id) == true }
   claim if succeeds { db.waiting.row(driver_id) is not none }
 
   convoy = unchanged_convoy(db, seen)
@@ -58,13 +77,17 @@ export mutation take_out(_: Staff, edit db: State, seen: Seen<Party>, driver_id:
 
 export mutation call_off(_: Staff, edit db: State, seen: Seen<Party>) {
   claim if succeeds and (old db).is_valid() { db.has_same_trips(old db) }
+  claim if succeeds {
+    db.convoys.differs_only_at(old db.convoys, seen.value.id) and not db.convoys.has(seen.value.id)
+  }
+
   claim if succeeds and (old db).is_valid() {
     (old db.convoys).row(seen.value.id) is some(convoy)
       and every member in convoy.members { db.waiting.row(member.driver_id)?.plan == member.plan }
   }
 
   convoy = unchanged_convoy(db, seen)
-  db.convoys.remove(seen.value.id)
+  db.remove_convoy(seen.value.id)
   moves.send_back(edit db, convoy, convoy.members, :called_off)
 }
 

@@ -13,6 +13,7 @@ import ./tracks
 // day has to be moved first, which checks everyone's window.
 export mutation mark(_: Staff, edit db: State, now: Now, seen: Seen<Party>) {
   spec id = seen.value.id
+  claim if succeeds { db.convoys.differs_only_at(old db.convoys, id) }
 
   // Whoever had accepted is in the logbook and off the board, and everyone else is waiting again.
   claim if succeeds and (old db).is_valid() {
@@ -39,7 +40,7 @@ export mutation mark(_: Staff, edit db: State, now: Now, seen: Seen<Party>) {
 
   leaving = convoy.with_only_accepted()
     else fail calls.invalid("At least two drivers have to accept before it can leave.")
-  db.convoys.remove(seen.value.id)
+  db.remove_convoy(seen.value.id)
   db.departures.insert(seen.value.id, Departure {
     convoy: leaving,
     track_name: track.name,

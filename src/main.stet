@@ -17,12 +17,46 @@ import server/http
 import server/private_rows
 import server/saved_state
 import ./access
+import ./convoys
+import ./departures
+import ./moves
 import ./people
+import ./places
 import ./routes
-import ./state { database }
+import ./state { State, database }
+import ./trips
+import ./workshop
 
 // Only access.contact can look inside a driver's contact details.
 claim never uses private_rows.read_as except [access.contact]
+
+// Only these confirm, change or end a convoy, or drop a trip, so no job, sign-in or other route
+// does. Each of them claims what it does to the convoys.
+claim never uses State.add_convoy except [workshop.confirm]
+
+claim never uses State.put_convoy except [
+  convoys.add_driver,
+  convoys.rearrange,
+  moves.remove_trip,
+  places.accept,
+  trips.save_plan,
+]
+
+claim never uses State.remove_convoy except [convoys.call_off, departures.mark, moves.remove_trip]
+
+claim never uses State.remove_waiting except [
+  convoys.add_driver,
+  moves.remove_trip,
+  workshop.clear_trip,
+  workshop.confirm,
+]
+
+claim never uses moves.remove_trip except [
+  convoys.take_out,
+  people.set_disabled,
+  places.give_up,
+  trips.withdraw,
+]
 
 fn main() {
   system.private_file_modes()  // so that this machine's other users can't read what it saves

@@ -1,8 +1,30 @@
-// Moves drivers out of confirmed convoys. The callers have already checked who is asking.
+// Moves drivers in and out of confirmed convoys. The callers have already checked who is asking.
 import ../share/parties { Reason, Setback }
 import ../share/plans { Plan }
 import ./convoy { Convoy, Member }
 import ./state { State, Waiting }
+
+// Gives waiting drivers their places in a new convoy.
+pub fn start_convoy(edit db: State, id: Str, convoy: Convoy) {
+  proved require convoy.has_nobody_twice()
+  proved require every member in convoy.members {
+    db.waiting.row(member.driver_id)?.plan == member.plan
+  }
+
+  claim if (old db).is_valid() { db.is_valid() and db.has_same_trips(old db) }
+  claim (old db.convoys).row(id) is none and db.convoys.row(id) == convoy
+  claim db.convoys.differs_only_at(old db.convoys, id)
+  claim every driver_id: Text {
+    if convoy.has(driver_id) {
+      db.waiting.row(driver_id) is none
+    } else {
+      identical(db.waiting.row(driver_id), (old db.waiting).row(driver_id))
+    }
+  }
+
+  db.add_convoy(id, convoy)
+  for member in convoy.members { db.remove_waiting(member.driver_id) }
+}
 
 // Takes a trip off the board, wherever it is.
 pub fn remove_trip(edit db: State, driver_id: Str) {
@@ -17,24 +39,39 @@ pub fn remove_trip(edit db: State, driver_id: Str) {
     }
   }
 
-  // Their own convoy goes on without them, if it can, and no other is touched.
-  claim every id: Text {
-    if (old db.convoys).row(id) is some(convoy) and convoy.has(driver_id) {
-      db.convoys.row(id) == convoy.without(driver_id)
-    } else {
-      identical(db.convoys.row(id), (old db.convoys).row(id))
-    }
-  }
+  claim only_takes_out(old db, db, driver_id)
 
-  db.waiting.remove(driver_id)
+  db.remove_waiting(driver_id)
   (id, convoy) = db.place_of(driver_id) else return
   if convoy.without(driver_id) is some(smaller) {
-    db.convoys.put(id, smaller)
+    db.put_convoy(id, smaller)
     return
   }
 
-  db.convoys.remove(id)
+  db.remove_convoy(id)
   send_back(edit db, convoy, convoy.members_besides(driver_id), :others_left)
+}
+
+// The driver's own convoy goes on without them, if it can, and no other is touched.
+pub spec fn only_takes_out(before: State, after: State, driver_id: Str) -> Bool {
+  every id: Text {
+    if before.convoys.row(id) is some(convoy) and convoy.has(driver_id) {
+      after.convoys.row(id) == convoy.without(driver_id)
+    } else {
+      identical(after.convoys.row(id), before.convoys.row(id))
+    }
+  }
+}
+
+// No convoy's arrangements change, and nor does anyone else's place.
+pub spec fn only_changes_place_of(before: State, after: State, driver_id: Str) -> Bool {
+  every id: Text {
+    if before.convoys.row(id) is some(was) {
+      after.convoys.row(id) is some(convoy)
+        and convoy.arrangements == was.arrangements
+        and convoy.members_besides(driver_id) == was.members_besides(driver_id)
+    }
+  }
 }
 
 // Puts members back among the waiting drivers, with the reason to show them.
@@ -51,6 +88,6 @@ pub fn send_back(edit db: State, convoy: Convoy, members: [Member], reason: Reas
 
   setback = Setback { day: convoy.arrangements.day, reason }
   for member in members {
-    db.waiting.put(member.driver_id, Waiting { plan: member.plan, setback })
+    db.put_waiting(member.driver_id, Waiting { plan: member.plan, setback })
   }
 }

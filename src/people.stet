@@ -89,6 +89,8 @@ export mutation set_disabled(
   id: Text,
   is_disabled: Bool,
 ) {
+  claim identical(db.convoys, old db.convoys) or moves.only_takes_out(old db, db, id)
+
   if is_disabled {
     members.disable(edit tx, id, members.as_staff(staff), database)
   } else {

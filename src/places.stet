@@ -12,6 +12,7 @@ pub data Place { convoy_id: Text, arrangements: Arrangements }
 
 export mutation accept(edit db: State, edit tx: Tx, seen: Seen<Place>) {
   claim if succeeds and (old db).is_valid() { db.has_same_trips(old db) }
+  claim if succeeds { moves.only_changes_place_of(old db, db, tx.user_id) }
 
   (id, convoy, member) = own_place(db, tx, seen)
   day = convoy.arrangements.day
@@ -21,16 +22,17 @@ export mutation accept(edit db: State, edit tx: Tx, seen: Seen<Place>) {
     )
   }
 
-  db.convoys.put(id, convoy.with_member(Member { ..member, has_accepted: true }))
+  db.put_convoy(id, convoy.with_member(Member { ..member, has_accepted: true }))
 }
 
 // The driver stays on the board.
 export mutation give_up(edit db: State, edit tx: Tx, seen: Seen<Place>) {
   claim if succeeds and (old db).is_valid() { db.has_same_trips(old db) }
+  claim if succeeds { moves.only_takes_out(old db, db, tx.user_id) }
 
   (_, _, member) = own_place(db, tx, seen)
   moves.remove_trip(edit db, tx.user_id)
-  db.waiting.put(tx.user_id, Waiting { plan: member.plan })
+  db.put_waiting(tx.user_id, Waiting { plan: member.plan })
 }
 
 // This lasts until they change their trip or get another place.

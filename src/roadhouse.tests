@@ -4,6 +4,7 @@ import ../share/days { TimeZone, march }
 import ./account { joined, signed_in }
 import ./main { play }
 import ./people { invited }
+import ./state { empty_state }
 
 with scenarios
 
@@ -24,7 +25,8 @@ test "the day turns at the roadhouse's midnight, wherever the admin says that it
 }
 
 test "every time zone that's offered is known" (time_zone: TimeZone) {
-  db = State { time_zone }
+  var db = empty_state()
+  db.time_zone = time_zone
   expect db.today(march(1).start_of_day() + 20h) == march(2)
 }
 

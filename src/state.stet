@@ -63,9 +63,11 @@ pub type State {
 
   // By user id. Show these to others, and not email addresses.
   pub names: store.Table<Text, UserName> = store.Table(),
-  pub tracks: store.Table<Text, Report> = store.Table(),  // by id
-  pub waiting: store.Table<Text, Waiting> = store.Table(),  // by driver id
-  pub convoys: store.Table<Text, Convoy, store.InMemory, ConvoyIndexes> = store.Table(),  // by id
+  pub tracks: store.Table<Text, Report> = store.Table(),             // by id
+  pub readonly waiting: store.Table<Text, Waiting> = store.Table(),  // by driver id
+
+  // The confirmed convoys, by id.
+  pub readonly convoys: store.Table<Text, Convoy, store.InMemory, ConvoyIndexes> = store.Table(),
   pub contacts: store.Table<Text, Private<DriverFile>> = store.Table(),  // by driver id
 
   // The logbook, by the id that each convoy had.
@@ -103,6 +105,16 @@ pub fn State.plan_of(self, driver_id: Str) -> Plan? {
   (_, convoy) = try @place_of(driver_id)
   convoy.member(driver_id)?.plan
 }
+
+// Trips and convoys are only edited through these, so that main.stet can list who may use them.
+pub fn State.put_waiting(edit self, driver_id: Str, take waiting: Waiting) {
+  @waiting.put(driver_id, waiting)
+}
+
+pub fn State.remove_waiting(edit self, driver_id: Str) { @waiting.remove(driver_id) }
+pub fn State.add_convoy(edit self, id: Str, take convoy: Convoy) { @convoys.insert(id, convoy) }
+pub fn State.put_convoy(edit self, id: Str, take convoy: Convoy) { @convoys.put(id, convoy) }
+pub fn State.remove_convoy(edit self, id: Str) { @convoys.remove(id) }
 
 // Whether a driver is on the board with this plan, either waiting or in a convoy.
 pub spec fn State.has_trip(self, driver_id: Str, plan: Plan) -> Bool {
@@ -243,6 +255,26 @@ pub State is saved_state.Stored {
       proved require if before.is_valid() { none_lost_waiting }
       proved require if before.is_valid() { none_lost_from_convoys }
     }
+
+    one_at_a_time = convoys.all_changes(before.convoys, (id, was, now) => {
+      convoys.all_changes(before.convoys, (other_id, _, _) => other_id == id)
+        and waiting.all_changes(before.waiting, (driver_id, _, _) => {
+          was?.has(driver_id) == true or now?.has(driver_id) == true
+        })
+    })
+
+    tx.guard_rule("a change to a convoy touches no other, and no outsider's trip", one_at_a_time)
+    if not tx.skips_proof {
+      proved require if before.is_valid() { one_at_a_time }
+    }
+
+    same_board = waiting.all_changes(before.waiting, (_, _, _) => false)
+      and convoys.all_changes(before.convoys, (_, _, _) => false)
+    kept_board = tx.keeps_rule(
+      "a change to the tracks or the roadhouse leaves every trip and convoy alone",
+      same_board or (same_tracks and same_setup),
+    )
+    proved require kept_board
   }
 
   // This holds of all the rows, and a new release tests it on the rows that it starts with.

@@ -10,6 +10,8 @@ const birdsville = Report {
   updated_at: Moment.epoch(),
 }
 
+pub fn empty_state() -> State { State {} }
+
 // Ann and Bo are a convoy, and so are Cy, Di and Eve. Cy and Eve have accepted.
 // Flo and Gus are waiting, and Hal and Ivy have left.
 fn sample_state() -> State {
@@ -169,9 +171,36 @@ test "a driver whose convoy leaves without them isn't dropped from the board" {
 test "a mechanic clears one waiting trip at a time, and not along with a change to a convoy" {
   expect broken_rule("mick", db => for id in ["flo", "gus"] { db.waiting.remove(id) }) == loses_trip
   expect broken_rule("mick", db => {
-    db.convoys.put("pair", Convoy { ..convoy_of(["ann", "bo"]), arrangements: at_dawn(4) })
+    move_pair(edit db)
     db.waiting.remove("flo")
   }) == loses_trip
+}
+
+fn move_pair(edit db: State) {
+  db.convoys.put("pair", Convoy { ..convoy_of(["ann", "bo"]), arrangements: at_dawn(4) })
+}
+
+test "confirming one convoy doesn't regroup another" {
+  rule = "a change to a convoy touches no other, and no outsider's trip"
+  expect broken_rule("mick", move_pair) is none
+  for regroup in [move_pair, take_di_out] {
+    expect broken_rule("mick", db => {
+      confirm_flo_and_gus(edit db)
+      regroup(edit db)
+    }) == rule
+  }
+
+  expect broken_rule("mick", db => {
+    move_pair(edit db)
+    put_waiting(edit db, "mick")
+  }) == rule
+}
+
+test "closing a track doesn't regroup a convoy or drop a trip" {
+  expect broken_rule("mick", db => {
+    _ = db.tracks.update("birdsville", report => { report.track.is_closed = true })
+    if each(true, false) { break_up(edit db, "pair") } else { db.waiting.remove("flo") }
+  }) == "a change to the tracks or the roadhouse leaves every trip and convoy alone"
 }
 
 test "a driver is on the board once at most" {

@@ -17,7 +17,7 @@ export mutation enter(edit db: State, edit tx: Tx, plan: Plan) {
   }
 
   check_plan(db, db.today(tx.now), plan)
-  db.waiting.insert(tx.user_id, Waiting { plan })
+  db.put_waiting(tx.user_id, Waiting { plan })
 }
 
 export mutation change(edit db: State, edit tx: Tx, change: Edit<Plan>) -> Plan {
@@ -33,6 +33,8 @@ export mutation wait_until(edit db: State, edit tx: Tx, seen: Seen<Plan>, day: D
 }
 
 export mutation withdraw(edit db: State, edit tx: Tx, seen: Seen<Plan>) {
+  claim if succeeds { moves.only_takes_out(old db, db, tx.user_id) }
+
   seen.check_unchanged(own_plan(db, tx))
   moves.remove_trip(edit db, tx.user_id)
 }
@@ -42,8 +44,11 @@ fn own_plan(db: State, tx: Tx) -> Plan {
 }
 
 fn save_plan(edit db: State, tx: Tx, plan: Plan) {
+  claim if succeeds { moves.only_changes_place_of(old db, db, tx.user_id) }
+  claim if succeeds { db.has_trip(tx.user_id, plan) }
+
   check_plan(db, db.today(tx.now), plan)
-  (id, convoy) = db.place_of(tx.user_id) else return db.waiting.put(tx.user_id, Waiting { plan })
+  (id, convoy) = db.place_of(tx.user_id) else return db.put_waiting(tx.user_id, Waiting { plan })
   day = convoy.arrangements.day
   if not plan.suits(convoy.route, day) {
     fail calls.invalid(
@@ -52,7 +57,7 @@ fn save_plan(edit db: State, tx: Tx, plan: Plan) {
   }
 
   member = convoy.member(tx.user_id) else panic("it's their convoy")
-  db.convoys.put(id, convoy.with_member(Member { ..member, plan }))
+  db.put_convoy(id, convoy.with_member(Member { ..member, plan }))
 }
 
 fn check_plan(db: State, today: Date, plan: Plan) {

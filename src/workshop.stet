@@ -8,6 +8,7 @@ import ../share/parties { Arrangements, Board, Driver, Party }
 import ../share/plans { Trip }
 import ./board
 import ./convoy { Convoy, Member, can_travel_together }
+import ./moves
 import ./state { State }
 
 // This is the board that everyone sees, but asking for it here keeps drivers off the screen.
@@ -26,10 +27,13 @@ export query lapsed(_: Staff, db: State, now: Now) -> List<Driver> {
 
 // For a waiting driver who has gone without saying so.
 export mutation clear_trip(_: Staff, edit db: State, seen: Seen<Driver>) {
+  claim identical(db.convoys, old db.convoys)
+  claim if succeeds { db.waiting.differs_only_at(old db.waiting, seen.value.id) }
+
   driver_id = seen.value.id
   plan = db.waiting.get(driver_id)?.plan else fail calls.invalid("They're no longer waiting.")
   seen.check_unchanged(board.driver_of(db, Trip { driver_id, plan }))
-  db.waiting.remove(driver_id)
+  db.remove_waiting(driver_id)
 }
 
 // `going` has the ids of the drivers to take. The rest stay waiting, and are grouped again.
@@ -43,6 +47,13 @@ export mutation confirm(
 ) {
   claim if succeeds and (old db).is_valid() { db.has_same_trips(old db) }
 
+  // The convoys that were already confirmed stay as they are.
+  claim if succeeds {
+    every id: Text {
+      if (old db.convoys).row(id) is some(convoy) { db.convoys.row(id) == convoy }
+    }
+  }
+
   today = db.today(tx.now)
   party = unchanged_party(db, today, seen)
   if party.standing is :confirmed(_) { fail calls.invalid("That convoy is already confirmed.") }
@@ -51,8 +62,7 @@ export mutation confirm(
   if chosen.size < 2 { fail calls.invalid("A convoy takes at least two drivers.") }
 
   members = chosen.map(driver => Member { driver_id: driver.id, plan: driver.plan })
-  db.convoys.insert(tx.new_id(), arranged(today, party.route, arrangements, members))
-  for member in members { db.waiting.remove(member.driver_id) }
+  moves.start_convoy(edit db, tx.new_id(), arranged(today, party.route, arrangements, members))
 }
 
 // `seen` comes from the browser, so it's only compared with the party as it is now.
