@@ -9,10 +9,71 @@ import ./grouping { gather }
 // The fewest days that would bring a lone driver company, of either kind. If it's a tie, other
 // waiting drivers win, since one of them may be alone too.
 pub fn shortest_wait(loner: Plan, waiting: [Trip], convoys: [Convoy], today: Date) -> Wait? {
+  claim is_shortest_wait(result, loner, waiting, convoys, today)
+
+  // A driver who takes the wait can leave on its day, and isn't told to wait if they already can.
+  claim if result is some(wait) {
+    loner.waiting_until(wait.until).suits(loner.route, wait.until)
+      and (wait.days == 0) == loner.suits(loner.route, wait.until)
+  }
+
   for_drivers = first_day_with_company(loner, waiting).map(day => wait_until(loner, day))
   for_convoy = wait_until(loner, first_convoy_day(loner, convoys, today) else return for_drivers)
   if for_drivers is some(wait) and wait.days <= for_convoy.days { return wait }
   Wait { ..for_convoy, is_for_convoy: true }
+}
+
+// The wait ends when someone comes, its days are counted rightly, and nobody would come sooner.
+// It's none only if nobody is coming at all.
+pub spec fn is_shortest_wait(
+  shown: Wait?,
+  loner: Plan,
+  waiting: [Trip],
+  convoys: [Convoy],
+  today: Date,
+) -> Bool {
+  wait = shown
+    else return not (any trip in waiting { comes_later(trip, loner) })
+      and not (any convoy in convoys { could_join(convoy, loner, today) })
+
+  brings_someone = if wait.is_for_convoy {
+    any convoy in convoys {
+      could_join(convoy, loner, today) and convoy.arrangements.day == wait.until
+    }
+  } else {
+    any trip in waiting {
+      comes_later(trip, loner) and trip.plan.window.earliest == wait.until
+    }
+  }
+
+  none_sooner = every trip in waiting {
+    if comes_later(trip, loner) {
+      days = days_past_last(loner, trip.plan.window.earliest)
+      if wait.is_for_convoy { wait.days < days } else { wait.days <= days }
+    }
+  }
+
+  brings_someone
+    and wait.days == days_past_last(loner, wait.until)
+    and none_sooner
+    and every convoy in convoys {
+      if could_join(convoy, loner, today) {
+        wait.days <= days_past_last(loner, convoy.arrangements.day)
+      }
+    }
+}
+
+pub spec fn comes_later(trip: Trip, loner: Plan) -> Bool {
+  trip.plan.route == loner.route and trip.plan.window.earliest > loner.window.latest
+}
+
+spec fn could_join(convoy: Convoy, loner: Plan, today: Date) -> Bool {
+  day = convoy.arrangements.day
+  convoy.route == loner.route and not (day < today or day < loner.window.earliest)
+}
+
+spec fn days_past_last(loner: Plan, day: Date) -> Int {
+  if day <= loner.window.latest { 0 } else { day.day_number() - loner.window.latest.day_number() }
 }
 
 pub fn wait_until(loner: Plan, until: Date) -> Wait {

@@ -32,6 +32,10 @@ pub fn gather(waiting: [Trip]) -> List<Group> {
     every trip in group.trips { waiting.has(trip) }
   }
 
+  claim every trip in waiting {
+    any group in result { group.trips.has(trip) }
+  }
+
   claim terminates
 
   var groups = List<Group>(), rest = List<Trip>()
