@@ -24,7 +24,11 @@ pub fn Board.is_closed(self, route: Route) -> Bool {
   @tracks.any(it => it.id == route.track_id and it.track.is_closed)
 }
 
-pub fn Party.has(self, driver_id: Str) -> Bool { @drivers.any(driver => driver.id == driver_id) }
+pub fn Party.has(self, driver_id: Str) -> Bool {
+  claim result == any driver in @drivers { driver.id == driver_id }
+
+  @drivers.any(driver => driver.id == driver_id)
+}
 
 // Whether this driver has yet to accept.
 pub fn Party.is_waiting_on(self, driver_id: Str) -> Bool {

@@ -1,5 +1,7 @@
 // The board. Suggestions aren't saved, but are worked out afresh from whoever is waiting, so the
 // grouping never sees a driver who is in a confirmed convoy.
+part true_board
+
 import time { Date }
 import server/backend { Now, User }
 import ../share/parties { Board, Driver, Party, Standing }
@@ -12,69 +14,10 @@ import ./state { State }
 import ./tracks
 
 export query show(_: User, db: State, now: Now) -> Board {
-  claim if succeeds {
-    every party in result.parties { can_leave_as_shown(party) }
-  }
-
   claim if succeeds { result.today == db.today(now) }
-  claim if succeeds { shows_everyone(db, result.today, result.parties) }
-  claim if succeeds {
-    every party in result.parties { shows_shortest_wait(db, result.today, party) }
-  }
+  claim if succeeds { is_true_board(db, result.today, result.parties) }
 
   as_of(db, now)
-}
-
-// The brief's first rule, in the terms that the page is sent. A single driver is shown as alone,
-// and never as a convoy.
-pub spec fn can_leave_as_shown(party: Party) -> Bool {
-  has_right_size = match party.standing {
-    :alone(_) => party.drivers.size == 1
-    :suggested => party.drivers.size >= 2
-    :confirmed(arrangements) => party.drivers.size >= 2 and arrangements.day == party.day
-  }
-
-  has_right_size and every driver in party.drivers { driver.plan.suits(party.route, party.day) }
-}
-
-// Each confirmed convoy is shown as it's saved, and each driver whose last day hasn't passed is in
-// a party.
-spec fn shows_everyone(db: State, today: Date, parties: [Party]) -> Bool {
-  shows_convoys = every id: Text {
-    if db.convoys.row(id) is some(convoy) { parties.has(convoy_party(db, id, convoy)) }
-  }
-
-  shows_convoys and every id: Text {
-    if db.waiting.row(id) is some(waiting) and waiting.plan.window.latest >= today {
-      any party in parties { party.has(id) }
-    }
-  }
-}
-
-spec fn shows_shortest_wait(db: State, today: Date, party: Party) -> Bool {
-  :alone(wait) = party.standing else return true
-  every driver in party.drivers {
-    company.is_shortest_wait(
-      wait,
-      driver.plan,
-      waiting_trips(db, today),
-      db.convoys.all().values(),
-      today,
-    )
-  }
-}
-
-// The party's drivers are all waiting with just these plans, and none of them is in it twice.
-pub spec fn is_made_of_waiting_drivers(db: State, party: Party) -> Bool {
-  every at, driver in party.drivers {
-    db.waiting.row(driver.id)?.plan == driver.plan
-      and every earlier in 0..at { party.drivers[earlier].id != driver.id }
-  }
-}
-
-spec fn are_waiting(db: State, trips: [Trip]) -> Bool {
-  grouping.has_nobody_twice(trips)
-    and every trip in trips { db.waiting.row(trip.driver_id)?.plan == trip.plan }
 }
 
 pub fn as_of(db: State, now: Moment) -> Board {
@@ -83,13 +26,7 @@ pub fn as_of(db: State, now: Moment) -> Board {
 }
 
 pub fn parties_on(db: State, today: Date) -> List<Party> {
-  claim every party in result { can_leave_as_shown(party) }
-  claim every party in result {
-    party.standing is :confirmed(_) or is_made_of_waiting_drivers(db, party)
-  }
-
-  claim shows_everyone(db, today, result)
-  claim every party in result { shows_shortest_wait(db, today, party) }
+  claim is_true_board(db, today, result)
 
   confirmed = db.convoys.all().map(row => convoy_party(db, row.key(), row.value()))
   prove every id: Text {
@@ -135,6 +72,7 @@ pub fn parties_of(db: State, today: Date, waiting: [Trip]) -> List<Party> {
     }
   }
 
+  claim every party in result { is_a_group_of(waiting, party) }
   claim every trip in waiting {
     any party in result { party.has(trip.driver_id) }
   }

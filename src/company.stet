@@ -1,10 +1,13 @@
 // What waiting longer would do for a driver who is left alone.
+part waiting_works
+
 import time { Date }
 import ../share/days { days_between }
+import ../share/geography { Route }
 import ../share/parties { Wait }
 import ../share/plans { Plan, Trip }
 import ./convoy { Convoy }
-import ./grouping { gather }
+import ./grouping { Group, gather, is_grouping }
 
 // The fewest days that would bring a lone driver company, of either kind. If it's a tie, other
 // waiting drivers win, since one of them may be alone too.
@@ -118,6 +121,14 @@ pub data Outcome { until: Date, companions: List<Text>, stranded: List<Text> }
 // Gives the shortest wait. If that would take somebody else's only company, it's followed by the
 // shortest that wouldn't, if there is one. `waiting` includes the loner.
 pub fn waits_worth_offering(loner: Trip, waiting: [Trip]) -> List<Outcome> {
+  claim result.first()?.until == first_day_with_company(loner.plan, waiting)
+  claim result.size <= 2
+  claim if result is [shortest, longer] {
+    not shortest.stranded.is_empty()
+      and longer.stranded.is_empty()
+      and longer.until > shortest.until
+  }
+
   shortest = try_waiting(loner, waiting, first_day_with_company(loner.plan, waiting) else return [])
   if shortest.stranded.is_empty() { return [shortest] }
 

@@ -36,6 +36,7 @@ pub fn gather(waiting: [Trip]) -> List<Group> {
     any group in result { group.trips.has(trip) }
   }
 
+  claim is_grouping(result, waiting)
   claim terminates
 
   var groups = List<Group>(), rest = List<Trip>()
@@ -62,6 +63,28 @@ pub fn gather(waiting: [Trip]) -> List<Group> {
 // The ids of the drivers who are left alone.
 pub fn loners(groups: [Group]) -> List<Text> {
   groups.filter(group => group.trips.size == 1).map(group => group.trips[0].driver_id)
+}
+
+// The same rule from a driver's side: each leaves with the first group that suits them.
+pub spec fn is_grouping(groups: [Group], waiting: [Trip]) -> Bool {
+  (every trip in waiting {
+    any group in groups { group.trips.has(trip) }
+  })
+    and every group in groups {
+      (any trip in group.trips { trip.plan.window.latest == group.day })
+        and (every trip in group.trips {
+          waiting.has(trip) and is_first_chance(groups, group, trip)
+        })
+        and every trip in waiting {
+          if is_first_chance(groups, group, trip) { group.trips.has(trip) }
+        }
+    }
+}
+
+pub spec fn is_first_chance(groups: [Group], group: Group, trip: Trip) -> Bool {
+  trip.plan.suits(group.route, group.day) and every other in groups {
+    if trip.plan.suits(other.route, other.day) { group.day <= other.day }
+  }
 }
 
 pub spec fn has_nobody_twice(trips: [Trip]) -> Bool {

@@ -13,9 +13,7 @@ import ./state { State }
 
 // This is the board that everyone sees, but asking for it here keeps drivers off the screen.
 export query show(_: Staff, db: State, now: Now) -> Board {
-  claim if succeeds {
-    every party in result.parties { board.can_leave_as_shown(party) }
-  }
+  claim if succeeds { board.is_true_board(db, result.today, result.parties) }
 
   board.as_of(db, now)
 }
