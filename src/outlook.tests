@@ -1,10 +1,15 @@
 import calls { Seen }
+import random
 import test_tabs { css }
 import server/scenarios { wait }
 import ../share/days { march }
+import ../share/plans { north, plan_for, south }
 import ./account { joined }
+import ./convoy { Convoy, Member, at_dawn }
 import ./main { play }
 import ./places { confirmed_convoy }
+import ./plain_board { PlainBoard, PlainConvoy, PlainTrip, as_plain_outlook, as_plain_parties }
+import ./state { Waiting, empty_state }
 import ./trips { driver, plan_of, set_scene }
 
 with scenarios, test_tabs
@@ -91,4 +96,74 @@ test "a wait that's taken from an old screen doesn't undo a newer change" {
     expect ann.send(Server.trips.wait_until(Seen.of(plan_of(ann)), march(200))) fails e
       and e.message == "The board only looks 90 days ahead."
   })
+}
+
+// Up to nine waiting drivers and three convoys, some of them lapsed or overdue. It's drawn from a
+// seed, since generated lists are seldom crowded enough for a wait to strand anyone.
+fn drawn_board(seed: u64) -> PlainBoard {
+  var rng = random.new(seed)
+  var plain = PlainBoard { today: 24 + rng.below(4) }  // so that windows run into April
+  for i in 0..rng.below(10) {
+    (route, first) = (if rng.below(5) == 0 { south } else { north }, 23 + rng.below(12))
+    plain.waiting.push(PlainTrip { name: "driver {i}", route, first, last: first + rng.below(5) })
+  }
+
+  for i in 0..rng.below(4) {
+    (route, day) = (if rng.below(3) == 0 { south } else { north }, 23 + rng.below(14))
+    trips = ["a", "b"].map(it => PlainTrip { name: "{i}{it}", route, first: day, last: day + 1 })
+    plain.convoys.push(PlainConvoy { route, day, trips })
+  }
+
+  plain
+}
+
+fn saved_as_rows(plain: PlainBoard) -> State {
+  var db = empty_state()
+  for trip in plain.waiting + plain.convoys.flat_map(it => it.trips) {
+    db.names.put("id of {trip.name}", trip.name)
+  }
+
+  for it in plain.waiting {
+    db.put_waiting("id of {it.name}", Waiting { plan: plan_for(it.route, it.first, it.last) })
+  }
+
+  for i, convoy in plain.convoys {
+    members = convoy.trips.map(it => {
+      Member { driver_id: "id of {it.name}", plan: plan_for(it.route, it.first, it.last) }
+    })
+
+    db.add_convoy("{i}", Convoy { route: convoy.route, arrangements: at_dawn(convoy.day), members })
+  }
+
+  db
+}
+
+// Gives the offers that it compared.
+fn compare_with_plain(plain: PlainBoard) -> List<Offer> {
+  (db, today) = (saved_as_rows(plain), march(plain.today))
+  expect as_plain_parties(board.parties_on(db, today)) == plain.parties()
+  plain.waiting.flat_map(trip => {
+    plan = plan_for(trip.route, trip.first, trip.last)
+    outlook = outlook_for(db, today, Trip { driver_id: "id of {trip.name}", plan })
+    expect outlook.map(it => as_plain_outlook(it.party, it.offers)) == plain.outlook(trip.name)
+
+    // A trip that's only being typed has the outlook that it would have once it's saved.
+    var unsaved = copy db
+    unsaved.remove_waiting("id of {trip.name}")
+    expect outlook_for(unsaved, today, Trip { driver_id: "id of {trip.name}", plan }) == outlook
+    outlook?.offers else []
+  })
+}
+
+test "the board and each driver's offers are those of a plain version" (seed: u64) {
+  _ = compare_with_plain(drawn_board(seed))
+}
+
+test "the drawn boards have every kind of offer" {
+  offers =
+    List.filled_by(500, seed => compare_with_plain(drawn_board(u64(seed)))).flat_map(it => it)
+  expect offers.count(it => it.wait.is_for_convoy and it.wait.days == 0) >= 20
+  expect offers.count(it => it.wait.is_for_convoy and it.wait.days > 0) >= 20
+  expect offers.count(it => not it.stranded.is_empty()) >= 20
+  expect offers.count(it => it.companions.size >= 2) >= 20
 }
