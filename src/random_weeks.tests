@@ -1,22 +1,35 @@
-// Five drivers and a mechanic do whatever is drawn, and the brief's rules are checked on the board
-// after each step. A step may be refused, but never by `State.rules`, which would be a 500.
+// Five drivers and a mechanic do whatever is drawn, both to the server and to a plain version of
+// it. After each step, the two have to agree on whether it was refused and on all that's shown, and
+// the board has to keep the brief's rules.
 import calls { Edit, Seen }
+import random
+import extra/data_table { Query }
 import server/scenarios { Reply, TestClient, wait }
-import ../share/days { days_between, march }
+import ../share/days { march }
+import ../share/geography { Track }
 import ../share/parties { Board, Party }
 import ../share/plans { plan_for }
-import ./account { joined }
+import ./account { joined, signed_in }
 import ./convoy { at_dawn }
 import ./convoys
 import ./departures
+import ./logbook
 import ./main { play }
 import ./places { place_of }
-import ./trips { Scene, set_scene }
+import ./plain_board { PlainTrip, as_plain_outlook, as_plain_parties, of_march }
+import ./plain_roadhouse { PlainRoadhouse }
+import ./tracks { birdsville }
+import ./trips { Scene, plan_of, set_scene }
 import ./workshop
 import ./board
+import ./outlook
+import ./people
+
+with scenarios
 
 type Act =
   | put_up
+  | take_wait
   | withdraw
   | accept
   | give_up
@@ -26,9 +39,13 @@ type Act =
   | move
   | call_off
   | depart
+  | clear
+  | disable
+  | close_or_open
   | sleep
 
-// `who` is the driver who acts, or whose party the mechanic acts on.
+// `who` is the driver who acts, or whose party the mechanic acts on. `start` and `length` give a
+// trip's days, and settle any other choice that the step has.
 data Step {
   act: Act,
   who: Int where 0 <= it < 5,
@@ -36,37 +53,200 @@ data Step {
   length: Int where 0 <= it <= 3,
 }
 
-fn put_up(scene: Scene, client: TestClient, step: Step, today: Int) -> Reply {
-  route = if step.who == 4 and step.length == 0 { scene.south } else { scene.north }
-  plan = plan_for(route, today + step.start, today + step.start + step.length)
-  saved = client.send(Server.trips.my_plan()) else return client.post_call(Server.trips.enter(plan))
-  client.post_call(Server.trips.change(Edit.of(saved, plan)))
+const names: List<Text> = ["Ann", "Bo", "Cy", "Di", "Eve"]
+
+type Week {
+  scene: Scene,
+  drivers: List<TestClient>,
+  ids: List<Text>,
+  board: Board,
+  plain: PlainRoadhouse = PlainRoadhouse {},
 }
 
-// Gives none if there's nothing for the step to act on.
-fn take_step(scene: Scene, client: TestClient, step: Step, board: Board) -> Reply? {
-  today = days_between(march(0), board.today)
-  if step.act is :put_up { return put_up(scene, client, step, today) }
+// Starting with a convoy that's ready to leave lets a short run reach every kind of step.
+fn Week.new() -> Week {
+  scene = set_scene()
+  drivers = names.map(name => joined(name))
+  ids = drivers.map(client => client.send(Server.account.my_id()))
+  var week = Week { board: scene.mick.send(Server.board.show()), scene, drivers, ids }
+  for (act, who) in [
+    (Act.put_up, 0),
+    (:put_up, 1),
+    (:put_up, 2),
+    (:confirm, 0),
+    (:accept, 0),
+    (:accept, 1),
+    (:put_up, 3),
+  ] {
+    expect week.take_step(Step { act, who, start: 0, length: 2 })
+  }
 
-  id = client.send(Server.account.my_id())
-  party = try board.parties.first_where(it => it.has(id))
-  (mick, seen, arrangements) = (scene.mick, Seen.of(party), at_dawn(today + step.start))
+  week
+}
+
+// Returns whether the step did anything. It may be refused, but never by `State.rules`, which would
+// be a 500.
+fn Week.take_step(edit self, step: Step) -> Bool {
+  outcome = @try_step(step)
+  if outcome is some((reply, is_allowed)) {
+    expect reply.status() == if is_allowed { 200 } else { 400 }
+  }
+
+  before = replace(edit @board, @scene.mick.send(Server.board.show()))
+  check_board(@board)
+  @compare_with_plain(step.who)
+
+  // Neither time nor an outsider changes a confirmed convoy.
+  for party in confirmed(before) {
+    if step.act is :sleep | :close_or_open
+        or (step.act is not :add and not party.has(@ids[step.who])) {
+      expect @board.parties.has(party)
+    }
+  }
+
+  step.act is :sleep or outcome?.1 == true
+}
+
+// Gives the server's reply, and whether the plain version allowed the step. It's none if there's
+// nothing for the step to act on.
+fn Week.try_step(edit self, step: Step) -> (Reply, Bool)? {
+  match step.act {
+    :put_up => @put_up(step)
+    :take_wait => @take_wait(step)
+    :withdraw => @withdraw(step.who)
+    :clear => @clear(step.who)
+    :disable => @disable(step.who)
+    :close_or_open => @close_or_open()
+    :sleep => {
+      @sleep()
+      none
+    }
+    else => @act_on(copy (try @board.parties.first_where(it => it.has(@ids[step.who]))), step)
+  }
+}
+
+fn Week.sleep(edit self) {
+  wait(24h, jumps: 2)
+  @plain.board.today += 1
+
+  // A long run outlasts a session.
+  if @plain.board.today % 7 == 0 {
+    (@scene.mick, @drivers) = (signed_in("Mick"), names.map(name => signed_in(name)))
+  }
+}
+
+fn Week.put_up(edit self, step: Step) -> (Reply, Bool) {
+  client = @drivers[step.who]
+  route = if step.who >= 3 and step.length == 0 { @scene.south } else { @scene.north }
+  first = @plain.board.today + step.start
+  plan = plan_for(route, first, first + step.length)
+  reply = match client.send(Server.trips.my_plan()) {
+    some(saved) => client.post_call(Server.trips.change(Edit.of(saved, plan)))
+    none => client.post_call(Server.trips.enter(plan))
+  }
+
+  (
+    reply,
+    @plain.put_up(PlainTrip { name: names[step.who], route, first, last: first + step.length }),
+  )
+}
+
+// The driver presses one of the buttons on their screen, and has to get what it promised.
+fn Week.take_wait(edit self, step: Step) -> (Reply, Bool)? {
+  (client, name) = (@drivers[step.who], names[step.who])
+  offers = (try client.send(Server.outlook.mine())).offers.filter(it => it.wait.days > 0)
+  if offers.is_empty() { return none }
+  offer = offers[step.start % offers.size]
+  reply = client.post_call(Server.trips.wait_until(Seen.of(plan_of(client)), offer.wait.until))
+
+  party = client.send(Server.outlook.mine())?.party else never
+  expect party.drivers.map(it => it.name).filter(it => it != name) == offer.companions
+  if offer.wait.is_for_convoy {
+    expect party.standing is :alone(some(wait)) and wait.days == 0
+  }
+
+  trip = @plain.trip_of(name) else never
+  (reply, @plain.put_up(PlainTrip { ..trip, last: trip.last + offer.wait.days }))
+}
+
+fn Week.withdraw(edit self, who: Int) -> (Reply, Bool)? {
+  plan = try @drivers[who].send(Server.trips.my_plan())
+  @plain.withdraw(names[who])
+  (@drivers[who].post_call(Server.trips.withdraw(Seen.of(plan))), true)
+}
+
+fn Week.clear(edit self, who: Int) -> (Reply, Bool)? {
+  shown = @board.parties.flat_map(it => it.drivers) + @scene.mick.send(Server.workshop.lapsed())
+  driver = try shown.first_where(it => it.id == @ids[who])
+  (@scene.mick.post_call(Server.workshop.clear_trip(Seen.of(driver))), @plain.clear(names[who]))
+}
+
+// They're let back in at once, which doesn't bring their trip back.
+fn Week.disable(edit self, who: Int) -> (Reply, Bool) {
+  reply = @scene.mick.post_call(Server.people.set_disabled(@ids[who], true))
+  @plain.withdraw(names[who])
+  @scene.mick.send(Server.people.set_disabled(@ids[who], false))
+  @drivers[who] = signed_in(names[who])
+  (reply, true)
+}
+
+fn Week.close_or_open(edit self) -> (Reply, Bool) {
+  saved = Track { ..birdsville, is_closed: @plain.is_closed }
+  @plain.is_closed = not @plain.is_closed
+  change = Edit.of(saved, Track { ..saved, is_closed: @plain.is_closed })
+  (@scene.mick.post_call(Server.tracks.update(@scene.north.track_id, change)), true)
+}
+
+fn Week.act_on(edit self, party: Party, step: Step) -> (Reply, Bool)? {
+  (client, mick, id, name) = (@drivers[step.who], @scene.mick, @ids[step.who], names[step.who])
+  (seen, day) = (Seen.of(party), @plain.board.today + step.start)
   match (step.act, party.standing) {
-    (:withdraw, _) =>
-      client.post_call(Server.trips.withdraw(Seen.of(try client.send(Server.trips.my_plan()))))
-    (:accept, :confirmed(_)) => client.post_call(Server.places.accept(place_of(client)))
-    (:give_up, :confirmed(_)) => client.post_call(Server.places.give_up(place_of(client)))
-    (:confirm, _) =>
-      mick.post_call(Server.workshop.confirm(seen, party.drivers.map(it => it.id), arrangements))
-    (:add, _) =>
-      mick.post_call(Server.convoys.add_driver(Seen.of(try confirmed(board).first()), id))
-    (:take_out, _) => mick.post_call(Server.convoys.take_out(seen, id))
-    (:move, :confirmed(was)) =>
-      mick.post_call(Server.convoys.rearrange(party.id, Edit.of(was, arrangements)))
-    (:call_off, _) => mick.post_call(Server.convoys.call_off(seen))
-    (:depart, _) => mick.post_call(Server.departures.mark(seen))
+    (:accept, :confirmed(_)) =>
+      (client.post_call(Server.places.accept(place_of(client))), @plain.accept(name))
+    (:give_up, :confirmed(_)) =>
+      (client.post_call(Server.places.give_up(place_of(client))), @plain.take_out(name, none))
+    (:confirm, _) => {
+      going = party.drivers.filter(it => step.length > 0 or it.id != id)
+      confirming = Server.workshop.confirm(seen, going.map(it => it.id), at_dawn(day))
+      (mick.post_call(confirming), @plain.confirm(going.map(it => it.name), day))
+    }
+    (:add, _) => {
+      hosts = confirmed(@board)
+      host = try hosts.get(step.start % max(hosts.size, 1))
+      adding = Server.convoys.add_driver(Seen.of(host), id)
+      (mick.post_call(adding), @plain.add(name, host.drivers[0].name))
+    }
+    (:take_out, _) =>
+      (mick.post_call(Server.convoys.take_out(seen, id)), @plain.take_out(name, :taken_out))
+    (:move, :confirmed(was)) => {
+      moving = Server.convoys.rearrange(party.id, Edit.of(was, at_dawn(day)))
+      (mick.post_call(moving), @plain.move(name, day))
+    }
+    (:call_off, _) => (mick.post_call(Server.convoys.call_off(seen)), @plain.call_off(name))
+    (:depart, _) => (mick.post_call(Server.departures.mark(seen)), @plain.depart(name))
     else => none
   }
+}
+
+fn Week.compare_with_plain(self, who: Int) {
+  plain = @plain.board
+  expect @board.today == march(plain.today) and @board.is_closed(@scene.north) == @plain.is_closed
+  expect as_plain_parties(@board.parties) == plain.parties()
+  expect @scene.mick.send(Server.workshop.lapsed()).map(it => it.name).sorted()
+    == plain.waiting.filter(it => it.last < plain.today).map(it => it.name).sorted()
+
+  outlook = @drivers[who].send(Server.outlook.mine())
+  expect outlook.map(it => as_plain_outlook(it.party, it.offers)) == plain.outlook(names[who])
+  expect @drivers[who].send(Server.places.my_setback()) == @plain.setbacks.get(names[who])
+}
+
+// The logbook is never rewritten, so it's enough to read it at the end.
+fn Week.compare_logbook(self) {
+  logged = @scene.mick.send(Server.logbook.list(Query { page_size: 100 })).rows.map(
+    it => (of_march(it.day), it.drivers.split_text(", ").list().map(name => Text(name)).sorted())
+  )
+  expect logged.sorted()
+    == @plain.logbook.map(it => (it.day, it.trips.map(trip => trip.name).sorted())).sorted()
 }
 
 fn confirmed(board: Board) -> List<Party> {
@@ -85,41 +265,41 @@ fn check_board(board: Board) {
   }
 }
 
-test "whatever anyone does, the board keeps the brief's rules" (steps: List<Step>) with scenarios {
+test "whatever anyone does, the board keeps the brief's rules" (steps: List<Step>) {
   set_time_limit(2m)
   play(() => {
-    scene = set_scene()
-    drivers = ["Ann", "Bo", "Cy", "Di", "Eve"].map(name => joined(name))
+    var week = Week()
+    for step in steps[..min(steps.size, 25)] { _ = week.take_step(step) }
+    week.compare_logbook()
+  })
+}
 
-    // Starting with a convoy that's ready to leave lets a short run reach every kind of step.
-    opening = [
-      (Act.put_up, 0),
-      (:put_up, 1),
-      (:put_up, 2),
-      (:confirm, 0),
-      (:accept, 0),
-      (:accept, 1),
-      (:put_up, 3),
-    ].map(((act, who)) => Step { act, who, start: 0, length: 2 })
-    var board = scene.mick.send(Server.board.show())
-    for step in opening + steps[..min(steps.size, 25)] {
-      (before, client) = (copy board, drivers[step.who])
-      if step.act is :sleep {
-        wait(24h, jumps: 2)
-      } else if take_step(scene, client, step, before) is some(reply) {
-        expect reply.status() is 200 | 400
-      }
+// The chance, out of 100, that a drawn step is taken. Left to itself, a long run keeps the board
+// nearly empty, so this favors the steps that lead to a departure.
+fn Week.odds_of(self, step: Step) -> Int {
+  party = @plain.board.party_of(names[step.who])
+  match (step.act, party?.standing) {
+    (:put_up, none) => 50
+    (:take_wait, some(:alone(some(_)))) => 100
+    (:confirm, some(:suggested)) | (:add, some(:alone(_))) => 50
+    (:accept | :depart, some(:confirmed)) => 50
+    (:move, some(:confirmed)) => 15
+    (:put_up | :give_up | :take_out | :call_off, some(:confirmed)) | (:sleep, _) => 5
+    else => 2
+  }
+}
 
-      board = scene.mick.send(Server.board.show())
-      check_board(board)
-
-      // Neither time nor an outsider changes a confirmed convoy.
-      id = client.send(Server.account.my_id())
-      for party in confirmed(before) {
-        if step.act is :sleep or (step.act is not :add and not party.has(id)) {
-          expect board.parties.has(party)
-        }
-      }
+test "a long stretch of days has every kind of step, and goes as the plain version does" {
+  set_time_limit(2m)
+  play(() => {
+    var week = Week(), rng = random.new(each(1, 2, 3)), done = List<Act>()
+    while done.size < 300 {
+      act = Act.all[rng.below(Act.all.size)]
+      step = Step { act, who: rng.below(5), start: rng.below(3), length: rng.below(4) }
+      if rng.below(100) < week.odds_of(step) and week.take_step(step) { done.push(act) }
     }
+
+    week.compare_logbook()
+    expect Act.all.filter(act => not done.has(act)).is_empty()
   })
 }

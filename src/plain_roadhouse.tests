@@ -1,0 +1,135 @@
+// What each action should do to the plain board, written from NOTES.md. Each method returns false,
+// and changes nothing, if the action should be refused.
+import ../share/days { march }
+import ../share/parties { Reason, Setback }
+import ./plain_board { PlainBoard, PlainConvoy, PlainTrip }
+
+// It has one track, which can be closed.
+pub data PlainRoadhouse {
+  board: PlainBoard = PlainBoard {},
+  is_closed: Bool = false,
+  logbook: List<PlainConvoy> = [],
+  setbacks: Map<Text, Setback> = Map(),
+}
+
+pub fn PlainRoadhouse.trip_of(self, name: Str) -> PlainTrip? {
+  (@board.waiting + @board.convoys.flat_map(it => it.trips)).first_where(it => it.name == name)
+}
+
+pub fn PlainRoadhouse.convoy_of(self, name: Str) -> Size? {
+  @board.convoys.find_where(convoy => convoy.trips.any(it => it.name == name))
+}
+
+// Enters a trip or changes it.
+pub fn PlainRoadhouse.put_up(edit self, trip: PlainTrip) -> Bool {
+  at = @convoy_of(trip.name) else {
+    @withdraw(trip.name)
+    @board.waiting.push(trip)
+    return true
+  }
+
+  edit convoy = @board.convoys[at]
+  if not trip.can_leave(convoy.route, convoy.day) { return false }
+  for edit it in convoy.trips {
+    if it.name == trip.name { it = PlainTrip { ..trip, has_accepted: it.has_accepted } }
+  }
+
+  true
+}
+
+pub fn PlainRoadhouse.withdraw(edit self, name: Str) {
+  @board.waiting.retain(it => it.name != name)
+  _ = @setbacks.swap_remove(name)
+  at = @convoy_of(name) else return
+  @board.convoys[at].trips.retain(it => it.name != name)
+  if @board.convoys[at].trips.size == 1 { @break_up(at, :others_left) }
+}
+
+// The driver leaves their convoy and stays on the board. There's no reason if it's their own doing.
+pub fn PlainRoadhouse.take_out(edit self, name: Str, reason: Reason?) -> Bool {
+  day = @board.convoys[@convoy_of(name) else return false].day
+  trip = @trip_of(name) else never
+  @withdraw(name)
+  @send_back(trip, day, reason)
+  true
+}
+
+pub fn PlainRoadhouse.accept(edit self, name: Str) -> Bool {
+  edit convoy = @board.convoys[@convoy_of(name) else return false]
+  if convoy.day < @board.today { return false }
+  for edit it in convoy.trips {
+    if it.name == name { it.has_accepted = true }
+  }
+
+  true
+}
+
+pub fn PlainRoadhouse.confirm(edit self, names: [Text], day: Int) -> Bool {
+  trips = @board.waiting.filter(it => names.has(it.name))
+  if trips.size < 2 or day < @board.today { return false }
+  route = copy trips[0].route
+  if not trips.all(it => it.can_leave(route, day)) { return false }
+  for name in names { @withdraw(name) }
+  @board.convoys.push(PlainConvoy { route, day, trips })
+  true
+}
+
+// Adds a waiting driver to the convoy that `host` is in.
+pub fn PlainRoadhouse.add(edit self, name: Str, host: Str) -> Bool {
+  trip = copy @board.waiting.first_where(it => it.name == name) else return false
+  edit convoy = @board.convoys[@convoy_of(host) else return false]
+  if convoy.day < @board.today or not trip.can_leave(convoy.route, convoy.day) { return false }
+  convoy.trips.push(trip)
+  @board.waiting.retain(it => it.name != name)
+  _ = @setbacks.swap_remove(name)
+  true
+}
+
+pub fn PlainRoadhouse.move(edit self, name: Str, day: Int) -> Bool {
+  edit convoy = @board.convoys[@convoy_of(name) else return false]
+  if day < @board.today or not convoy.trips.all(it => it.can_leave(convoy.route, day)) {
+    return false
+  }
+
+  if day != convoy.day {
+    for edit it in convoy.trips { it.has_accepted = false }
+  }
+
+  convoy.day = day
+  true
+}
+
+pub fn PlainRoadhouse.call_off(edit self, name: Str) -> Bool {
+  @break_up(@convoy_of(name) else return false, :called_off)
+  true
+}
+
+pub fn PlainRoadhouse.depart(edit self, name: Str) -> Bool {
+  at = @convoy_of(name) else return false
+  convoy = copy @board.convoys[at]
+  leaving = convoy.trips.filter(it => it.has_accepted)
+  if leaving.size < 2 or convoy.day > @board.today { return false }
+  if @is_closed and convoy.day == @board.today { return false }
+  @logbook.push(PlainConvoy { ..convoy, trips: leaving })
+  @board.convoys[at].trips.retain(it => not it.has_accepted)
+  @break_up(at, :left_behind)
+  true
+}
+
+pub fn PlainRoadhouse.clear(edit self, name: Str) -> Bool {
+  if not @board.waiting.any(it => it.name == name) { return false }
+  @withdraw(name)
+  true
+}
+
+fn PlainRoadhouse.break_up(edit self, at: Size, reason: Reason) {
+  convoy = @board.convoys.remove(at)
+  for trip in convoy.trips { @send_back(trip, convoy.day, reason) }
+}
+
+fn PlainRoadhouse.send_back(edit self, trip: PlainTrip, day: Int, reason: Reason?) {
+  @board.waiting.push(PlainTrip { ..trip, has_accepted: false })
+  if reason is some(it) {
+    @setbacks[trip.name] = Setback { day: march(day), reason: it }
+  }
+}
