@@ -26,9 +26,12 @@ import ./routes
 import ./state { State, database }
 import ./trips
 import ./workshop
+import ./contacts
 
-// Only access.contact can look inside a driver's contact details.
+// Only access.contact can look inside a driver's contact details, and only the exports that
+// contacts.keeps_details_secret covers can call it.
 claim never uses private_rows.read_as except [access.contact]
+claim never uses access.contact except [contacts.mine, contacts.of_driver, contacts.update]
 
 // Only these confirm, change or end a convoy, or drop a trip, so no job, sign-in or other route
 // does. Each of them claims what it does to the convoys.
