@@ -26,6 +26,17 @@ export mutation rearrange(
       and every driver_id: Text { convoy.has(driver_id) == was.has(driver_id) }
   }
 
+  // A new day asks everyone again, even the mechanic who chose it. Otherwise their answers stand.
+  claim if succeeds
+      and (old db.convoys).row(id) is some(was)
+      and db.convoys.row(id) is some(convoy) {
+    if result.day == was.arrangements.day {
+      convoy.members == was.members
+    } else {
+      every member in convoy.members { not member.has_accepted }
+    }
+  }
+
   convoy = find(db, id)
   arrangements = change.over(convoy.arrangements)
 

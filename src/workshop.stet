@@ -52,6 +52,17 @@ export mutation confirm(
     }
   }
 
+  // The new one is as the mechanic asked, and nobody has accepted yet, not even the mechanic.
+  claim if succeeds {
+    every id: Text {
+      if (old db.convoys).row(id) is none and db.convoys.row(id) is some(convoy) {
+        convoy.arrangements == arrangements and every member in convoy.members {
+          going.has(member.driver_id) and not member.has_accepted
+        }
+      }
+    }
+  }
+
   today = db.today(tx.now)
   party = unchanged_party(db, today, seen)
   if party.standing is :confirmed(_) { fail calls.invalid("That convoy is already confirmed.") }
