@@ -5,6 +5,7 @@
 - **Which comes first, confirming or accepting?** Here the mechanic confirms, and then each driver accepts. A convoy leaves with those who have accepted, if there are at least two.
 - **What becomes of the last driver in a convoy?** Here the convoy ends, and they go back to waiting, are told why, and are grouped again.
 - **Should waiting count if it takes somebody else's company?** The fewest days that bring one driver company can leave another alone. The board shows the fewest days, as the brief asks. The driver's own screen also says who would be left, and offers a longer wait that leaves nobody, if there is one.
+- **Should an overdue convoy be frozen until the mechanic says whether it left?** Here it isn't. If it has really gone, and a driver then withdraws, gives up their place or is disabled before it's marked, they never reach the logbook. In a convoy of two, the other goes back to waiting and isn't logged either.
 
 ## Rules that always hold
 Who may do what:
@@ -17,17 +18,18 @@ Convoys:
 1. Every convoy leaves on a day inside all its members' windows, on the same track and in the same direction.
 2. Suggestions are made by taking the most pressing last day, gathering everyone who can leave then, and repeating with the rest.
 3. Anyone left alone is shown the fewest days of waiting that would bring company, or that no wait would.
-4. A confirmed convoy is never regrouped automatically. Only a mechanic adds someone to it, moves it or takes someone else out.
+4. A confirmed convoy is never regrouped automatically. Only a mechanic adds someone to it, moves it or takes someone else out, and only by an action that names that convoy or that driver.
 5. A convoy has at least two drivers. One that drops to a single driver stops being a convoy.
 6. Only a mechanic confirms a convoy or marks it as departed.
 7. Nobody accepts a place for someone else, and nobody is held to a day that they didn't accept.
-8. Nobody is recorded as departed unless they accepted, or on a day that hasn't come. The logbook is never rewritten.
+8. Nobody is recorded as departed unless they accepted, or on a day that hasn't come, and everyone who had accepted is recorded. The logbook is never rewritten.
 
 Drivers:
 
 9. A driver is on the board once at most, either waiting or in one convoy.
 10. Nobody but the driver changes their track, their days or their vehicle.
 11. A driver's number plate, phone and emergency contact are seen only by them, mechanics and admins.
+12. A trip is kept until its driver withdraws it, departs or is disabled, or a mechanic clears it. Anyone who loses their place in another way goes back to waiting.
 
 ## Other rules that a user would notice
 - "Today" is the date at the roadhouse, whatever a phone says. The time zone starts as South Australia's.
