@@ -29,6 +29,13 @@ export mutation accept(edit db: State, edit tx: Tx, seen: Seen<Place>) {
 export mutation give_up(edit db: State, edit tx: Tx, seen: Seen<Place>) {
   claim if succeeds and (old db).is_valid() { db.has_same_trips(old db) }
   claim if succeeds { moves.only_takes_out(old db, db, tx.user_id) }
+  claim if succeeds and (old db).is_valid() {
+    every id: Text {
+      every member in (old db.convoys).row(id)?.members else [] {
+        db.has_trip(member.driver_id, member.plan)
+      }
+    }
+  }
 
   (_, _, member) = own_place(db, tx, seen)
   moves.remove_trip(edit db, tx.user_id)

@@ -310,6 +310,8 @@ fn keeps_plan(before: State, after: State, tx: saved_state.Tx, driver_id: Str) -
 
 // A trip goes with its own driver's say, or with their account.
 fn stays_unless_withdrawn(after: State, tx: saved_state.Tx, driver_id: Str) -> Bool {
+  claim if after.is_valid() and after.is_on_board(driver_id) { result }
+
   after.plan_of(driver_id) is not none
     or driver_id == tx.user_id
     or tx.members.get(driver_id)?.disabled == true

@@ -46,6 +46,13 @@ fn own_plan(db: State, tx: Tx) -> Plan {
 fn save_plan(edit db: State, tx: Tx, plan: Plan) {
   claim if succeeds { moves.only_changes_place_of(old db, db, tx.user_id) }
   claim if succeeds { db.has_trip(tx.user_id, plan) }
+  claim if succeeds and (old db).is_valid() {
+    db.is_valid() and every id: Text {
+      every other: Plan {
+        id == tx.user_id or db.has_trip(id, other) == (old db).has_trip(id, other)
+      }
+    }
+  }
 
   check_plan(db, db.today(tx.now), plan)
   (id, convoy) = db.place_of(tx.user_id) else return db.put_waiting(tx.user_id, Waiting { plan })
