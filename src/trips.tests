@@ -85,6 +85,25 @@ test "a mistake in the days is explained, and what was typed stays" with test_ta
   })
 }
 
+test "a first day with last year's number is refused, in a new trip or a changed one"
+    with test_tabs {
+  play(() => {
+    scene = set_scene()
+    (ann, is_new) = (joined("Ann"), each(true, false))
+    if not is_new { ann.send(Server.trips.enter(plan_for(scene.north, 8, 9))) }
+    saved = ann.send(Server.trips.my_plan())
+    tab = ann.open_tab(if is_new { "/trip" } else { "/trip/edit" })
+    tab.type("Track", scene.north.track_id)
+    tab.click("To Birdsville")
+    tab.type("Vehicle", "White Troopy")
+    tab.type("Earliest day", "2026-03-10")
+    tab.type("Latest day", "2027-03-12")
+    tab.click(if is_new { "Put me on the board" } else { "Save my trip" })
+    expect ann.send(Server.trips.my_plan()) == saved
+    expect tab.is_visible("That's more than 90 days ago. Check the year.")
+  })
+}
+
 test "a last day can be today, or 90 days from now" {
   play(() => {
     latest = each(1, 91)
