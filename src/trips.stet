@@ -12,6 +12,10 @@ import ./tracks
 export query my_plan(user: User, db: State) -> Plan? { db.plan_of(user.id) }
 
 export mutation enter(edit db: State, edit tx: Tx, plan: Plan) {
+  claim if succeeds {
+    db.has_trip(tx.user_id, plan) and needs_no_year(plan, db.today(tx.now))
+  }
+
   if db.plan_of(tx.user_id) is not none {
     fail calls.invalid("You already have a trip on the board. Change that one instead.")
   }
@@ -21,6 +25,10 @@ export mutation enter(edit db: State, edit tx: Tx, plan: Plan) {
 }
 
 export mutation change(edit db: State, edit tx: Tx, change: Edit<Plan>) -> Plan {
+  claim if succeeds {
+    db.has_trip(tx.user_id, result) and needs_no_year(result, db.today(tx.now))
+  }
+
   plan = change.over(own_plan(db, tx))
   save_plan(edit db, tx, plan)
   plan
@@ -37,6 +45,13 @@ export mutation withdraw(edit db: State, edit tx: Tx, seen: Seen<Plan>) {
 
   seen.check_unchanged(own_plan(db, tx))
   moves.remove_trip(edit db, tx.user_id)
+}
+
+// A trip's days are shown without their year, so a reader takes each for the nearest such date.
+spec fn needs_no_year(plan: Plan, today: Date) -> Bool {
+  every day in [plan.window.earliest, plan.window.latest] {
+    -183 < day.day_number() - today.day_number() < 183
+  }
 }
 
 fn own_plan(db: State, tx: Tx) -> Plan {
