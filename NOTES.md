@@ -33,7 +33,7 @@ Drivers:
 
 ## Other rules that a user would notice
 - "Today" is the date at the roadhouse, whatever a phone says. The time zone starts as South Australia's.
-- A last day can't be in the past, or more than 90 days ahead, which catches a mistyped year.
+- A last day can't be in the past, and neither day in the trip form can be more than 90 days from today, which catches a mistyped year.
 - A waiting trip whose last day has passed leaves the board. Its driver can give it new days, and a mechanic can clear it.
 - The mechanic may pick any day from today on that suits the whole convoy. Moving the day asks everyone to accept again, and changing the time or the note doesn't.
 - A confirmed convoy counts as company for someone who is alone, but a mechanic has to add them. If other waiting drivers would come as soon, they're the ones who are mentioned.

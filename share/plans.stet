@@ -2,8 +2,9 @@
 import time { Date }
 import ./geography { Note, Route }
 
-// A last day that's further off than this is most likely a mistyped year.
+// A day that's further off than these is most likely a mistyped year.
 pub const max_days_ahead = 90
+pub const max_days_back = 90
 
 // The days on which a driver can leave, including both of these.
 pub data Window { earliest: Date, latest: Date }

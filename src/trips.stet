@@ -3,7 +3,7 @@ import calls { Edit, Seen }
 import time { Date }
 import server/backend { Tx, User }
 import ../share/days { day_label, days_between }
-import ../share/plans { Plan, max_days_ahead }
+import ../share/plans { Plan, max_days_ahead, max_days_back }
 import ./convoy { Member }
 import ./moves
 import ./state { State, Waiting }
@@ -20,7 +20,9 @@ export mutation enter(edit db: State, edit tx: Tx, plan: Plan) {
     fail calls.invalid("You already have a trip on the board. Change that one instead.")
   }
 
-  check_plan(db, db.today(tx.now), plan)
+  today = db.today(tx.now)
+  check_first_day(today, plan)
+  check_plan(db, today, plan)
   db.put_waiting(tx.user_id, Waiting { plan })
 }
 
@@ -30,6 +32,7 @@ export mutation change(edit db: State, edit tx: Tx, change: Edit<Plan>) -> Plan 
   }
 
   plan = change.over(own_plan(db, tx))
+  check_first_day(db.today(tx.now), plan)
   save_plan(edit db, tx, plan)
   plan
 }
@@ -80,6 +83,16 @@ fn save_plan(edit db: State, tx: Tx, plan: Plan) {
 
   member = convoy.member(tx.user_id) else panic("it's their convoy")
   db.put_convoy(id, convoy.with_member(Member { ..member, plan }))
+}
+
+// This is only for the form. A driver who takes a wait keeps their first day, however old it is.
+fn check_first_day(today: Date, plan: Plan) {
+  if days_between(plan.window.earliest, today) > max_days_back {
+    fail calls.invalid(
+      "That's more than {max_days_back} days ago. Check the year.",
+      field: "window.earliest",
+    )
+  }
 }
 
 fn check_plan(db: State, today: Date, plan: Plan) {

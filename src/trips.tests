@@ -111,6 +111,18 @@ test "a last day can be today, or 90 days from now" {
   })
 }
 
+test "a first day can be 90 days ago, and doesn't stop a wait once it's older" {
+  play(() => {
+    (north, ann) = (set_scene().north, joined("Ann"))
+    expect ann.send(Server.trips.enter(plan_for(north, -90, 3))) fails e
+      and e.message.contains("Check the year")
+    ann.send(Server.trips.enter(plan_for(north, -89, 3)))
+    wait(24h)
+    ann.send(Server.trips.wait_until(Seen.of(plan_of(ann)), march(5)))
+    expect plan_of(ann) == plan_for(north, -89, 5)
+  })
+}
+
 test "a driver has one trip at a time, on a track that's listed" {
   play(() => {
     scene = set_scene()
