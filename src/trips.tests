@@ -149,3 +149,36 @@ test "a track with a trip on it can be closed, but not renamed or removed" {
     expect mick.send(Server.tracks.update(north.track_id, Edit.of(birdsville, closed))).is_closed
   })
 }
+
+test "a driver isn't sent the other way if the track's ends are swapped while they type"
+    with test_tabs {
+  play(() => {
+    (scene, ann) = (set_scene(), joined("Ann"))
+    tab = ann.open_tab("/trip")
+    tab.type("Track", scene.north.track_id)
+    tab.click("To Birdsville")
+    tab.type("Latest day", "2027-03-05")
+    tab.type("Vehicle", "White Troopy")
+
+    // Her screen may have the news before she presses, or her trip may already be on its way.
+    is_on_its_way = each(false, true)
+    if is_on_its_way {
+      tab.set_network(:late_request(2s))
+      tab.click("Put me on the board")
+    }
+
+    swapped = Track { ..birdsville, first_end: "Birdsville", second_end: "Marree" }
+    _ = scene.mick.send(Server.tracks.update(scene.north.track_id, Edit.of(birdsville, swapped)))
+    wait(5s)
+    if not is_on_its_way { tab.click("Put me on the board") }
+    expect ann.send(Server.trips.my_plan()) is none
+
+    // Choosing the track again doesn't bring back a direction that she never chose.
+    tab.set_network(:ok)
+    tab.type("Track", ann.send(Server.tracks.list())[0].id)
+    expect not tab.is_checked("To Marree")
+    tab.click("To Birdsville")
+    tab.click("Put me on the board")
+    expect tab.texts(css(".plan dd")).first() == "Birdsville Track to Birdsville"
+  })
+}
