@@ -186,6 +186,14 @@ pub State is saved_state.Stored {
     kept_tracks = tx.keeps_rule("only a mechanic changes the tracks", same_tracks or is_mechanic)
     proved require kept_tracks
 
+    // A Route has only an id and an end, and may be in an open form as well as in a saved trip.
+    same_ways = tracks.all_changes(before.tracks, (_, was, now) => {
+      was is none or now is none or names_of(was) == names_of(now)
+    })
+
+    kept_ways = tx.keeps_rule("a route always leads to the same place", same_ways)
+    proved require kept_ways
+
     only_own_place = convoys.all_changes(before.convoys, (_, was, now) => {
       is_mechanic or touches_only_own_place(tx.user_id, was, now)
     })
@@ -298,6 +306,11 @@ pub State is saved_state.Stored {
 
     proved require if before.is_valid() and checks.have_passed() { after.is_valid() }
   }
+}
+
+fn names_of(report: Report?) -> (Text, Text, Text)? {
+  track = (try report).track
+  (track.name, track.first_end, track.second_end)
 }
 
 // A mechanic can take someone's trip off the board, but can't make one up or alter it.

@@ -75,6 +75,20 @@ test "only a mechanic changes the tracks" {
     == "only a mechanic changes the tracks"
 }
 
+test "a route always leads to the same place" {
+  expect broken_rule("mick", db => {
+    _ = db.tracks.update("birdsville", report => { report.track.conditions = "Sandy" })
+  }) is none
+
+  track = each(
+    Track { ..birdsville.track, name: "Strzelecki Track" },
+    Track { ..birdsville.track, first_end: "Lyndhurst" },
+    Track { ..birdsville.track, second_end: "Innamincka" },
+  )
+  expect broken_rule("mick", db => db.tracks.put("birdsville", Report { ..birdsville, track }))
+    == "a route always leads to the same place"
+}
+
 test "only an admin sets up the roadhouse" {
   expect broken_rule(each("ann", "mick"), db => db.time_zone = :eucla)
     == "only an admin sets up the roadhouse"
