@@ -42,7 +42,8 @@ Drivers:
 - A convoy whose day has passed stays until a mechanic says that it left on that day, moves it or calls it off. Nobody can accept a place in it or be added to it.
 - Drivers who haven't accepted when their convoy leaves go back to waiting.
 - Drivers can gather for a closed track, but no convoy is sent down it.
-- A track can't be renamed or removed while anyone has a trip on it, since they chose their direction by its names.
+- A track can't be renamed or removed while anyone has a trip on it, since they chose their direction by its names. A driver who had only chosen it in the form has to choose again.
+- Picking another track in the trip form clears the direction. A reload after that quotes what was typed, and doesn't put it back.
 - A track is listed once, whatever its capitals and spaces, and its two ends have different names.
 - A driver's plate and contacts are optional, and are kept from one trip to the next. The logbook shows them as they are now. Nothing watches for a convoy's arrival.
 - News of a place, or of losing one, is shown on the board and isn't mailed.

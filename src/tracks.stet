@@ -1,7 +1,7 @@
 // The list of tracks, which everyone reads and the mechanic looks after.
 import calls { Edit, Seen }
 import unicode
-import server/backend { Now, Staff, Tx, User }
+import server/backend { Staff, Tx, User }
 import ../share/geography { ListedTrack, Track }
 import ./state { Report, State }
 
@@ -23,18 +23,28 @@ export mutation add(_: Staff, edit db: State, edit tx: Tx, track: Track) -> Text
   id
 }
 
-export mutation update(_: Staff, edit db: State, now: Now, id: Text, change: Edit<Track>) -> Track {
+export mutation update(
+  _: Staff,
+  edit db: State,
+  edit tx: Tx,
+  id: Text,
+  change: Edit<Track>,
+) -> Track {
   saved = find(db, id).track
   track = change.over(saved)
-  check_names(db, id, track)
-
-  // Drivers chose their direction by these names, so new ones could send them somewhere else.
+  report = Report { track, updated_at: tx.now }
   if (track.name, track.first_end, track.second_end)
-      != (saved.name, saved.first_end, saved.second_end) {
-    check_unused(db, id)
+      == (saved.name, saved.first_end, saved.second_end) {
+    db.tracks.put(id, report)
+    return track
   }
 
-  db.tracks.put(id, Report { track, updated_at: now })
+  // Drivers choose their direction by these names, so new ones could send them somewhere else. No
+  // saved trip may have the track, and a new id stops one that's still in a form.
+  check_names(db, id, track)
+  check_unused(db, id)
+  db.tracks.insert(tx.new_id(), report)
+  db.tracks.remove(id)
   track
 }
 

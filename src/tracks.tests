@@ -18,7 +18,7 @@ pub const tanami = Track {
   second_end: "Halls Creek",
 }
 
-test "a mechanic adds a track, closes it and removes it" with test_tabs {
+test "a mechanic adds a track, closes it, renames it and removes it" with test_tabs {
   play(() => {
     tab = invited("Mick", :mechanic).0.open_tab("/tracks")
     tab.click("Add a track")
@@ -33,6 +33,12 @@ test "a mechanic adds a track, closes it and removes it" with test_tabs {
     tab.type("Conditions", "Flooded at Cooper Creek")
     tab.click("Save")
     expect tab.is_visible("Closed") and tab.is_visible("Flooded at Cooper Creek")
+
+    tab.click("Edit Birdsville Track")
+    tab.type("One end", "Hergott Springs")
+    tab.click("Save")
+    expect tab.texts(css(".track p")) == ["Hergott Springs ↔ Birdsville", "Flooded at Cooper Creek"]
+    expect tab.is_visible("Closed") and tab.count(css("dialog")) == 0
 
     tab.click("Remove Birdsville Track")
     tab.click("Remove it")

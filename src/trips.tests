@@ -182,3 +182,30 @@ test "a driver isn't sent the other way if the track's ends are swapped while th
     expect tab.texts(css(".plan dd")).first() == "Birdsville Track to Birdsville"
   })
 }
+
+test "a driver who picks another track is asked which way they're going on it" with test_tabs {
+  play(() => {
+    scene = set_scene()
+    ann = driver("Ann", scene.north, 1, 3)
+    tab = ann.open_tab("/trip/edit")
+    tab.type("Track", scene.west.track_id)
+    tab.click("Save my trip")
+    expect plan_of(ann).route == scene.north and tab.is_visible("This is required.")
+
+    tab.click("To Halls Creek")
+    tab.click("Save my trip")
+    expect plan_of(ann).route == scene.west
+  })
+}
+
+test "a new trip that's half typed is still there after a reload" with test_tabs {
+  play(() => {
+    scene = set_scene()
+    tab = joined("Ann").open_tab("/trip")
+    tab.type("Track", scene.north.track_id)
+    tab.click("To Birdsville")
+    tab.type("Vehicle", "White Troopy")
+    tab.reload()
+    expect tab.is_checked("To Birdsville") and tab.value("Vehicle") == "White Troopy"
+  })
+}

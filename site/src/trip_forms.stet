@@ -61,11 +61,19 @@ view EditTripForm(saved: Plan, all_tracks: List<ListedTrack>) {
 view PlanFields(edit plan: Draft<Plan>, all_tracks: List<ListedTrack>) {
   live chosen = all_tracks.first_where(it => it.id == @plan.route.track_id.text())?.track
 
+  // A direction that was chosen for one track means nothing on another. A blank one is left alone,
+  // since a form whose handler has changed the draft isn't filled in again after a reload.
+  fn forget_direction() {
+    if @plan.route.direction.value() is not none {
+      @plan.route.direction = Draft<Direction>.blank()
+    }
+  }
+
   <h2>"Where are you headed?"</h2>
   <div>
     <label>
       "Track"
-      <select value={edit @plan.route.track_id} required>
+      <select value={edit @plan.route.track_id} required on.change={forget_direction()}>
         <option value="">"Choose a track"</option>
         for it in all_tracks { <option value={it.id}>{it.track.name}</option> }
       </select>
