@@ -70,3 +70,13 @@ test "a track is listed once, and its ends differ" {
       and e.message == "The two ends need different names."
   })
 }
+
+test "a track isn't listed again by a name that was pasted with a no-break space" {
+  play(() => {
+    (mick, _) = invited("Mick", :mechanic)
+    _ = mick.send(Server.tracks.add(birdsville))
+    pasted = Track { ..birdsville, name: "Birdsville\u{a0}Track" }
+    expect mick.send(Server.tracks.add(pasted)) fails e
+      and e.message == "That track is already listed."
+  })
+}
