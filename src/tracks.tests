@@ -80,3 +80,13 @@ test "a track isn't listed again by a name that was pasted with a no-break space
       and e.message == "That track is already listed."
   })
 }
+
+const spaces: List<Text> = [" ", "  ", "\t", "\u{a0}", "\u{2009}", "\u{202f}", "\u{3000}"]
+const invisibles: List<Text> = ["", "\u{ad}", "\u{200b}", "\u{200e}", "\u{2060}", "\u{feff}"]
+
+test "names are the same if they only differ in spacing, or in what can't be seen" {
+  (space, hidden) = (spaces[each(0..spaces.size)], invisibles[each(0..invisibles.size)])
+  spaced = "{hidden}{space}Birds{hidden}ville{space}{hidden}{space}Track{space}{hidden}"
+  expect is_same_name(spaced, "Birdsville Track")
+  expect not is_same_name(spaced, "Birdsville Track 2")
+}
