@@ -44,7 +44,7 @@ Drivers:
 - Drivers can gather for a closed track, but no convoy is sent down it.
 - A track can't be renamed or removed while anyone has a trip on it, since they chose their direction by its names. A driver who had only chosen it in the form has to choose again.
 - Picking another track in the trip form clears the direction. A reload after that quotes what was typed, and doesn't put it back.
-- A track is listed once, whatever its capitals and spaces, and its two ends have different names.
+- A track is listed once, whatever its capitals, stray spaces and invisible characters, and its two ends have different names.
 - A driver's plate and contacts are optional, and are kept from one trip to the next. The logbook shows them as they are now. Nothing watches for a convoy's arrival.
 - News of a place, or of losing one, is shown on the board and isn't mailed.
 - Disabling an account takes its trip off the board.

@@ -81,5 +81,8 @@ fn check_names(db: State, id: Str, track: Track) {
 
 fn is_same_name(one: Str, other: Str) -> Bool { sort_key(one) == sort_key(other) }
 
-// Ignores capitals and stray spaces.
-fn sort_key(name: Str) -> Text { unicode.name_key(name).words().list().join(" ") }
+// Ignores capitals, stray spaces, and the invisible characters that come with pasted text.
+fn sort_key(name: Str) -> Text {
+  visible = unicode.split_where(name, unicode.is_default_ignorable).join("")
+  unicode.words(unicode.name_key(visible)).join(" ")
+}
