@@ -62,6 +62,20 @@ test "drivers whom the mechanic leaves out are grouped again" with test_tabs {
   })
 }
 
+test "the mechanic can pick a day that only a driver who is left out couldn't make" with test_tabs {
+  play(() => {
+    scene = set_scene()
+    _ = driver("Ann", scene.north, 2, 2)
+    _ = (driver("Bo", scene.north, 1, 6), driver("Cy", scene.north, 1, 6))
+    tab = scene.mick.open_tab("/workshop")
+    tab.click("Confirm Ann, Bo, Cy")
+    tab.click("Ann")
+    tab.type("Day", "2027-03-05")
+    tab.click("Confirm the convoy")
+    expect board_summary(scene.mick) == ["alone 2: Ann", "confirmed 5: Bo, Cy"]
+  })
+}
+
 test "a confirmed convoy stays as it is when a more pressing driver arrives" {
   play(() => {
     scene = set_scene()
