@@ -1,6 +1,7 @@
 import calls { Edit }
 import test_tabs { css }
 import server/scenarios { TestClient, becomes_true, wait }
+import ../share/days { march }
 import ../share/plans { plan_for }
 import ./convoy { at_dawn }
 import ./main { play }
@@ -73,6 +74,34 @@ test "the mechanic can pick a day that only a driver who is left out couldn't ma
     tab.type("Day", "2027-03-05")
     tab.click("Confirm the convoy")
     expect board_summary(scene.mick) == ["alone 2: Ann", "confirmed 5: Bo, Cy"]
+  })
+}
+
+test "whoever is ticked, the dialog confirms them on just the days that suit them" with test_tabs {
+  set_time_limit(2m)
+  play(() => {
+    scene = set_scene()
+
+    // All three can only leave on the 3rd, and each pair has different days in common.
+    windows: List<(Text, Int, Int)> = [("Ann", 1, 3), ("Bo", 3, 6), ("Cy", 2, 5)]
+    for (name, first, last) in windows { _ = driver(name, scene.north, first, last) }
+    tab = scene.mick.open_tab("/workshop")
+    tab.click("Confirm Ann, Bo, Cy")
+    for (name, _, _) in windows {
+      if each(false, true) { tab.click(name) }
+    }
+
+    going = windows.filter(((name, _, _)) => tab.is_checked(name))
+    day = each(1..=6)
+    if tab.count(css("option[value='{march(day)}']")) == 1 {
+      tab.type("Day", "{march(day)}")
+      tab.click("Confirm the convoy")
+    }
+
+    can_go = going.size >= 2 and going.all(((_, first, last)) => first <= day <= last)
+    names = going.map(((name, _, _)) => name).join(", ")
+    confirmed = board_summary(scene.mick).filter(it => it.starts_with("confirmed"))
+    expect confirmed == if can_go { ["confirmed {day}: {names}"] } else { [] }
   })
 }
 
