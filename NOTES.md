@@ -35,7 +35,7 @@ Drivers:
 - "Today" is the date at the roadhouse, whatever a phone says. The time zone starts as South Australia's.
 - A last day can't be in the past, and neither day in the trip form can be more than 90 days from today, which catches a mistyped year.
 - A waiting trip whose last day has passed leaves the board. Its driver can give it new days, and a mechanic can clear it.
-- The mechanic may pick any day from today on that suits the whole convoy. Moving the day asks everyone to accept again, and changing the time or the note doesn't.
+- The mechanic may pick any day from today on that suits the whole convoy. When confirming, each day says who would have to be left out. Moving the day asks everyone to accept again, and changing the time or the note doesn't.
 - A confirmed convoy counts as company for someone who is alone, but a mechanic has to add them. If other waiting drivers would come as soon, they're the ones who are mentioned.
 - A driver in a convoy can change their trip only in ways that still fit it. Otherwise they give up their place first.
 - Someone who gives up a place stays on the board, so the same company may be suggested again.

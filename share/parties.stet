@@ -37,10 +37,11 @@ pub fn Party.is_waiting_on(self, driver_id: Str) -> Bool {
 
 pub fn Party.names(self) -> Text { @drivers.map(driver => driver.name).join(", ") }
 
-// The days, from today on, on which all of them could leave.
-pub fn Party.days_in_common(self, today: Date) -> List<Date> {
-  last_day = @drivers.map(driver => driver.plan.window.latest).min() else return []
-  today.through(last_day).filter(day => @drivers.all(driver => driver.plan.suits(@route, day)))
+// The days, from today on, on which at least that many of them could leave.
+pub fn Party.days_that_suit(self, at_least: Int, today: Date) -> List<Date> {
+  last_day = @drivers.map(driver => driver.plan.window.latest).max() else return []
+  today.through(last_day)
+    .filter(day => @drivers.count(it => it.plan.suits(@route, day)) >= at_least)
 }
 
 // The class that colors a party, wherever it's shown.

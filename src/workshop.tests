@@ -70,8 +70,11 @@ test "the mechanic can pick a day that only a driver who is left out couldn't ma
     _ = (driver("Bo", scene.north, 1, 6), driver("Cy", scene.north, 1, 6))
     tab = scene.mick.open_tab("/workshop")
     tab.click("Confirm Ann, Bo, Cy")
-    tab.click("Ann")
+    expect tab.texts(css("option"))[..2] == ["Monday 1 March (not Ann)", "Tuesday 2 March"]
     tab.type("Day", "2027-03-05")
+    tab.click("Confirm the convoy")
+    expect tab.is_visible("Not everyone can leave on Fri 5 Mar.")
+    tab.click("Ann")
     tab.click("Confirm the convoy")
     expect board_summary(scene.mick) == ["alone 2: Ann", "confirmed 5: Bo, Cy"]
   })

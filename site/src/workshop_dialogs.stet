@@ -1,6 +1,7 @@
 // The dialogs in which the mechanic settles a convoy's day and time.
 import calls { Seen }
 import editing { Draft }
+import locale
 import time { Date }
 import widgets/dialog
 import ../../share/days { long_day_label }
@@ -32,7 +33,8 @@ pub view ConfirmDialog(party: Party, seen: Seen<Party>, shown: Board, on.close) 
           <label>
             "Day"
             <select name="day" value="{party.day}">
-              <DayOptions party={party} today={shown.today}/>
+              // Any two of them make a convoy, if the rest are unticked.
+              <DayOptions party={party} at_least={2} today={shown.today}/>
             </select>
           </label>
         </div>
@@ -68,7 +70,7 @@ pub view RearrangeDialog(party: Party, saved: Arrangements, shown: Board, on.clo
               if saved.day < shown.today {
                 <option value="{saved.day}">"{long_day_label(saved.day)} (passed)"</option>
               }
-              <DayOptions party={party} today={shown.today}/>
+              <DayOptions party={party} at_least={party.drivers.size} today={shown.today}/>
             </select>
           </label>
         </div>
@@ -86,8 +88,10 @@ pub view RearrangeDialog(party: Party, saved: Arrangements, shown: Board, on.clo
   </dialog.Dialog>
 }
 
-view DayOptions(party: Party, today: Date) {
-  for day in party.days_in_common(today) key day {
-    <option value="{day}">{long_day_label(day)}</option>
+view DayOptions(party: Party, at_least: Int, today: Date) {
+  for day in party.days_that_suit(at_least, today) key day {
+    missing = party.drivers.filter(it => not it.plan.suits(party.route, day)).map(it => it.name)
+    caveat = if missing.is_empty() { "" } else { " (not {locale.list(missing)})" }
+    <option value="{day}">"{long_day_label(day)}{caveat}"</option>
   }
 }
