@@ -5,7 +5,10 @@
 - **Which comes first, confirming or accepting?** Here the mechanic confirms, and then each driver accepts. A convoy leaves with those who have accepted, if there are at least two.
 - **What becomes of the last driver in a convoy?** Here the convoy ends, and they go back to waiting, are told why, and are grouped again.
 - **Should waiting count if it takes somebody else's company?** The fewest days that bring one driver company can leave another alone. The board shows the fewest days, as the brief asks. The driver's own screen also says who would be left, and offers a longer wait that leaves nobody, if there is one.
-- **Should an overdue convoy be frozen until the mechanic says whether it left?** Here it isn't. If it has really gone, and a driver then withdraws, gives up their place or is disabled before it's marked, they never reach the logbook. In a convoy of two, the other goes back to waiting and isn't logged either.
+- **Should an overdue convoy be frozen until the mechanic says whether it left?** Here it isn't. If it has really gone, and a driver then withdraws, gives up their place or is disabled before it's marked, they never reach the logbook. In a convoy of two, the other isn't logged either, and is offered as company though they've gone. A driver who enters their next trip is even told to give up their place first, with no warning. Freezing it would make a driver who didn't go ask the mechanic before they could leave the board.
+- **Should a convoy be logged if its track closed just after it left?** Here it can't be until the next day, so until then it's missing from the logbook and open to the loss above. From the next day on, the closure doesn't stop it. The mechanic could instead be asked whether it left before the closure.
+- **Should Disable ask first?** Here one press on People deletes the driver's trip, and ends their convoy if it's of two. Enable brings neither back.
+- **Should strangers see who is crossing alone?** Here anyone with an email address can join, and read each lone driver's name, vehicle, track and days. share/joining.stet can limit it to those who are invited.
 
 ## Rules that always hold
 Who may do what:
@@ -27,7 +30,7 @@ Convoys:
 Drivers:
 
 9. A driver is on the board once at most, either waiting or in one convoy.
-10. Nobody but the driver changes their track, their days or their vehicle.
+10. Nobody but the driver changes their track, their direction, their days or their vehicle, not even by renaming a track.
 11. A driver's number plate, phone and emergency contact are seen only by them, mechanics and admins.
 12. A trip is kept until its driver withdraws it, departs or is disabled, or a mechanic clears it. Anyone who loses their place in another way goes back to waiting.
 
