@@ -72,6 +72,19 @@ fn save_plan(edit db: State, tx: Tx, plan: Plan) {
     }
   }
 
+  // The same in the terms of `State.rules`, whose proofs need a long search without it.
+  claim if succeeds and (old db).is_valid() {
+    every id: Text { id == tx.user_id or db.plan_of(id) == (old db).plan_of(id) }
+  }
+
+  claim if succeeds and (old db).is_valid() {
+    every id: Text {
+      every member in (old db.convoys).row(id)?.members else [] {
+        db.plan_of(member.driver_id) is not none
+      }
+    }
+  }
+
   check_plan(db, db.today(tx.now), plan)
   (id, convoy) = db.place_of(tx.user_id) else return db.put_waiting(tx.user_id, Waiting { plan })
   day = convoy.arrangements.day
