@@ -1,14 +1,9 @@
 # Notes
 
 ## Open questions
-- **How small is "small"?** The brief gathers *everyone* who can leave on the pressing day, so a suggestion has no limit. The mechanic can split a large one by leaving drivers out, who are then grouped again.
-- **Which comes first, confirming or accepting?** Here the mechanic confirms, and then each driver accepts. A convoy leaves with those who have accepted, if there are at least two.
-- **What becomes of the last driver in a convoy?** Here the convoy ends, and they go back to waiting, are told why, and are grouped again.
-- **Should waiting count if it takes somebody else's company?** The fewest days that bring one driver company can leave another alone. The board shows the fewest days, as the brief asks. The driver's own screen also says who would be left, and offers a longer wait that leaves nobody, if there is one.
 - **Should an overdue convoy be frozen until the mechanic says whether it left?** Here it isn't. If it has really gone, and a driver then withdraws, gives up their place or is disabled before it's marked, they never reach the logbook. In a convoy of two, the other isn't logged either, and is offered as company though they've gone. A driver who enters their next trip is even told to give up their place first, with no warning. Freezing it would make a driver who didn't go ask the mechanic before they could leave the board.
 - **Should a convoy be logged if its track closed just after it left?** Here it can't be until the next day, so until then it's missing from the logbook and open to the loss above. From the next day on, the closure doesn't stop it. The mechanic could instead be asked whether it left before the closure.
 - **Should Disable ask first?** Here one press on People deletes the driver's trip, and ends their convoy if it's of two. Enable brings neither back.
-- **Should strangers see who is crossing alone?** Here anyone with an email address can join, and read each lone driver's name, vehicle, track and days. share/joining.stet can limit it to those who are invited.
 
 ## Rules that always hold
 Who may do what:
@@ -35,13 +30,18 @@ Drivers:
 12. A trip is kept until its driver withdraws it, departs or is disabled, or a mechanic clears it. Anyone who loses their place in another way goes back to waiting.
 
 ## Other rules that a user would notice
+- Anyone with an email address may join and see the board, with each lone driver's name, vehicle, track and days.
 - "Today" is the date at the roadhouse, whatever a phone says. The time zone starts as South Australia's.
 - A last day can't be in the past, and neither day in the trip form can be more than 90 days from today, which catches a mistyped year.
 - A waiting trip whose last day has passed leaves the board. Its driver can give it new days, and a mechanic can clear it.
+- A suggestion has no size limit. The mechanic can split a large one by leaving drivers out, who are then grouped again.
+- The board shows a lone driver the fewest days of waiting, even if that would take somebody else's company. Their own screen warns of who would be stranded, and offers a longer wait that strands nobody, if there is one.
+- The mechanic confirms a convoy before its drivers accept. It leaves with those who have accepted, if there are at least two.
 - The mechanic may pick any day from today on that suits the whole convoy. When confirming, each day says who would have to be left out. Moving the day asks everyone to accept again, and changing the time or the note doesn't.
 - A confirmed convoy counts as company for someone who is alone, but a mechanic has to add them. If other waiting drivers would come as soon, they're the ones who are mentioned.
 - A driver in a convoy can change their trip only in ways that still fit it. Otherwise they give up their place first.
 - Someone who gives up a place stays on the board, so the same company may be suggested again.
+- A convoy's last driver goes back to waiting, is told why, and is grouped again.
 - A convoy whose day has passed stays until a mechanic says that it left on that day, moves it or calls it off. Nobody can accept a place in it or be added to it.
 - Drivers who haven't accepted when their convoy leaves go back to waiting.
 - Drivers can gather for a closed track, but no convoy is sent down it.
