@@ -1,14 +1,20 @@
 import calls { Edit }
 import test_tabs { BrowserTab, css }
+import extra/data_table { Query }
 import server/scenarios { TestClient, wait }
+import ../share/days { march }
 import ../share/geography { Track }
-import ../share/plans { plan_for }
+import ../share/plans { Plan, Vehicle, plan_for }
 import ./account { joined }
+import ./convoy { at_dawn }
+import ./logbook
 import ./main { play }
-import ./places { accept_place, confirmed_convoy }
+import ./people
+import ./places { accept_place, confirmed_convoy, place_of }
 import ./tracks { birdsville }
-import ./trips { set_scene }
+import ./trips { Scene, driver, plan_of, set_scene }
 import ./workshop { board_summary, confirm_for, party_of }
+import ./outlook
 
 with scenarios
 
@@ -98,5 +104,119 @@ test "a driver who has been through twice is reminded of the later trip" {
     }
 
     expect drivers[0].send(Server.departures.my_last())?.destination == "Halls Creek"
+  })
+}
+
+// Confirms a convoy for Wed 3 March, in which the first few of the drivers have accepted.
+pub fn accepted_convoy(scene: Scene, names: [Str], accepting: Size = 2) -> List<TestClient> {
+  drivers = confirmed_convoy(scene, names)
+  for client in drivers[..accepting] { accept_place(client) }
+  drivers
+}
+
+// Gives each entry as in "Wed 3 Mar: Ann, Bo".
+pub fn logbook_summary(mick: TestClient) -> List<Text> {
+  mick.send(Server.logbook.list(Query {})).rows.map(it => "{day_label(it.day)}: {it.drivers}")
+}
+
+const held =
+  "The convoy was due to leave on Wed 3 Mar, so a mechanic must first say whether it left."
+
+test "a convoy that has left isn't lost before it's marked" {
+  play(() => {
+    scene = set_scene()
+    [ann, bo] = accepted_convoy(scene, ["Ann", "Bo"]) else never
+    wait(48h)
+    (plan, place, bos_id) = (plan_of(ann), place_of(ann), bo.send(Server.account.my_id()))
+    wait(24h)
+    cy = driver("Cy", scene.north, 4, 5)
+    repainted = Plan { ..plan, vehicle: Vehicle { model: "Red Hilux" } }
+    expect ann.send(Server.trips.withdraw(Seen.of(plan))) fails e and e.message == held
+    expect ann.send(Server.places.give_up(place)) fails e and e.message == held
+    expect ann.send(Server.trips.change(Edit.of(plan, repainted))) fails e and e.message == held
+    expect scene.mick.send(Server.people.set_disabled(bos_id, true)) fails e and e.message == held
+    expect board_summary(bo) == ["confirmed 3: Ann, Bo", "alone 5: Cy"]
+    expect cy.send(Server.outlook.mine())?.party.standing == :alone(none)
+
+    id = party_of(scene.mick, "Ann").id
+    send_off(scene.mick, "Ann")
+    expect logbook_summary(scene.mick) == ["Wed 3 Mar: Ann, Bo"]
+    expect scene.mick.send(Server.logbook.manifest(id)).drivers[0].plan == plan
+    ann.send(Server.trips.enter(plan_for(scene.south, 9, 12)))
+    scene.mick.send(Server.people.set_disabled(bos_id, true))
+    expect bo.send(Server.account.my_id()) fails e and e.kind is :signed_out
+  })
+}
+
+test "only those who accepted are held, until the mechanic takes them out" {
+  play(() => {
+    scene = set_scene()
+    [ann, _, cy, di] = accepted_convoy(scene, ["Ann", "Bo", "Cy", "Di"], accepting: 3) else never
+    wait(72h)
+    di.send(Server.trips.withdraw(Seen.of(plan_of(di))))
+    cys_id = cy.send(Server.account.my_id())
+    scene.mick.send(Server.convoys.take_out(Seen.of(party_of(cy, "Cy")), cys_id))
+    expect board_summary(cy) == ["confirmed 3: Ann, Bo", "alone 5: Cy"]
+    cy.send(Server.trips.withdraw(Seen.of(plan_of(cy))))
+    expect ann.send(Server.trips.withdraw(Seen.of(plan_of(ann)))) fails e and e.message == held
+    send_off(scene.mick, "Ann")
+    expect logbook_summary(scene.mick) == ["Wed 3 Mar: Ann, Bo"]
+  })
+}
+
+test "a place isn't held once its convoy is moved, on its own day, or if only one accepted" {
+  play(() => {
+    scene = set_scene()
+
+    // The 3rd lasts from 28½ to 52½ hours after a scene starts.
+    (accepting, time, is_moved) =
+      each((2, 72h, true), (2, 29h, false), (2, 52h, false), (1, 72h, false))
+    [ann, _] = accepted_convoy(scene, ["Ann", "Bo"], accepting: accepting) else never
+    wait(time)
+    if is_moved {
+      moving = Edit.of(at_dawn(3), at_dawn(5))
+      _ = scene.mick.send(Server.convoys.rearrange(party_of(ann, "Ann").id, moving))
+      expect party_of(ann, "Ann").drivers.map(it => it.has_accepted) == [false, false]
+    }
+
+    ann.send(Server.places.give_up(place_of(ann)))
+    expect board_summary(ann) == ["suggested 5: Ann, Bo"]
+  })
+}
+
+test "My trip says that a place is held, and offers no way out of it" with test_tabs {
+  play(() => {
+    drivers = accepted_convoy(set_scene(), ["Ann", "Bo", "Cy"])
+    (who, time, is_held) = each((0, 52h, false), (0, 53h, true), (2, 53h, false))
+    wait(time)
+    tab = drivers[who].open_tab("/trip")
+    expect tab.has_text(css(".outlook"), held) == is_held
+    for button in ["Give up my place", "Change my trip", "Take me off the board"] {
+      expect tab.is_visible(button) != is_held
+    }
+  })
+}
+
+test "a form that was opened on the convoy's day is refused the next day" with test_tabs {
+  play(() => {
+    [ann, _] = accepted_convoy(set_scene(), ["Ann", "Bo"]) else never
+    wait(52h + 25m)
+    (plan, tab) = (plan_of(ann), ann.open_tab("/trip/edit"))
+    tab.type("Vehicle", "Red Hilux")
+    wait(10m)
+    tab.click("Save my trip")
+    expect tab.is_visible(held) and plan_of(ann) == plan
+  })
+}
+
+test "a held driver who enters their next trip is sent to the mechanic" {
+  play(() => {
+    scene = set_scene()
+    [ann, _] = accepted_convoy(scene, ["Ann", "Bo"]) else never
+    wait(72h)
+    (plan, next) = (plan_of(ann), plan_for(scene.south, 9, 12))
+    expect ann.send(Server.trips.enter(next)) fails e and e.message == held
+    expect ann.send(Server.trips.change(Edit.of(plan, next))) fails e and e.message == held
+    expect ann.send(Server.trips.wait_until(Seen.of(plan), march(9))) fails e and e.message == held
   })
 }
