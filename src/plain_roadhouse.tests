@@ -20,10 +20,18 @@ pub fn PlainRoadhouse.convoy_of(self, name: Str) -> Size? {
   @board.convoys.find_where(convoy => convoy.trips.any(it => it.name == name))
 }
 
+// They may be out on the track, so only the mechanic can let them go.
+pub fn PlainRoadhouse.is_held(self, name: Str) -> Bool {
+  convoy = @board.convoys[@convoy_of(name) else return false]
+  accepted = convoy.trips.filter(it => it.has_accepted).map(it => it.name)
+  @board.today > convoy.day and accepted.size > 1 and accepted.has(name)
+}
+
 // Enters a trip or changes it.
 pub fn PlainRoadhouse.put_up(edit self, trip: PlainTrip) -> Bool {
+  if @is_held(trip.name) { return false }
   at = @convoy_of(trip.name) else {
-    @withdraw(trip.name)
+    @forget(trip.name)
     @board.waiting.push(trip)
     return true
   }
@@ -37,7 +45,14 @@ pub fn PlainRoadhouse.put_up(edit self, trip: PlainTrip) -> Bool {
   true
 }
 
-pub fn PlainRoadhouse.withdraw(edit self, name: Str) {
+// Disabling a driver does the same.
+pub fn PlainRoadhouse.withdraw(edit self, name: Str) -> Bool {
+  if @is_held(name) { return false }
+  @forget(name)
+  true
+}
+
+fn PlainRoadhouse.forget(edit self, name: Str) {
   @board.waiting.retain(it => it.name != name)
   _ = @setbacks.swap_remove(name)
   at = @convoy_of(name) else return
@@ -47,9 +62,10 @@ pub fn PlainRoadhouse.withdraw(edit self, name: Str) {
 
 // The driver leaves their convoy and stays on the board. There's no reason if it's their own doing.
 pub fn PlainRoadhouse.take_out(edit self, name: Str, reason: Reason?) -> Bool {
+  if reason is none and @is_held(name) { return false }
   day = @board.convoys[@convoy_of(name) else return false].day
   trip = @trip_of(name) else never
-  @withdraw(name)
+  @forget(name)
   @send_back(trip, day, reason)
   true
 }
@@ -69,7 +85,7 @@ pub fn PlainRoadhouse.confirm(edit self, names: [Text], day: Int) -> Bool {
   if trips.size < 2 or day < @board.today { return false }
   route = copy trips[0].route
   if not trips.all(it => it.can_leave(route, day)) { return false }
-  for name in names { @withdraw(name) }
+  for name in names { @forget(name) }
   @board.convoys.push(PlainConvoy { route, day, trips })
   true
 }
@@ -118,7 +134,7 @@ pub fn PlainRoadhouse.depart(edit self, name: Str) -> Bool {
 
 pub fn PlainRoadhouse.clear(edit self, name: Str) -> Bool {
   if not @board.waiting.any(it => it.name == name) { return false }
-  @withdraw(name)
+  @forget(name)
   true
 }
 

@@ -171,8 +171,7 @@ fn Week.take_wait(edit self, step: Step) -> (Reply, Bool)? {
 
 fn Week.withdraw(edit self, who: Int) -> (Reply, Bool)? {
   plan = try @drivers[who].send(Server.trips.my_plan())
-  @plain.withdraw(names[who])
-  (@drivers[who].post_call(Server.trips.withdraw(Seen.of(plan))), true)
+  (@drivers[who].post_call(Server.trips.withdraw(Seen.of(plan))), @plain.withdraw(names[who]))
 }
 
 fn Week.clear(edit self, who: Int) -> (Reply, Bool)? {
@@ -184,7 +183,7 @@ fn Week.clear(edit self, who: Int) -> (Reply, Bool)? {
 // They're let back in at once, which doesn't bring their trip back.
 fn Week.disable(edit self, who: Int) -> (Reply, Bool) {
   reply = @scene.mick.post_call(Server.people.set_disabled(@ids[who], true))
-  @plain.withdraw(names[who])
+  if not @plain.withdraw(names[who]) { return (reply, false) }
   @scene.mick.send(Server.people.set_disabled(@ids[who], false))
   @drivers[who] = signed_in(names[who])
   (reply, true)
@@ -270,6 +269,18 @@ test "whatever anyone does, the board keeps the brief's rules" (steps: List<Step
   play(() => {
     var week = Week()
     for step in steps[..min(steps.size, 25)] { _ = week.take_step(step) }
+    week.compare_logbook()
+  })
+}
+
+// Ann has accepted a place for yesterday, Cy has one but hasn't, and Di is waiting.
+test "each kind of step goes as the plain version does, once a convoy's day has passed" {
+  set_time_limit(2m)
+  play(() => {
+    var week = Week()
+    week.sleep()
+    _ = week.take_step(Step { act: each(Act.all), who: each(0, 2, 3), start: 0, length: 2 })
+    _ = week.take_step(Step { act: :depart, who: 1, start: 0, length: 0 })
     week.compare_logbook()
   })
 }

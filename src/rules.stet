@@ -38,3 +38,8 @@ pub fn leaves_as_agreed(confirmed: Convoy?, logged: Convoy, today: Date) -> Bool
     and logged.arrangements.day <= today
     and logged.members == convoy.members.filter(member => member.has_accepted)
 }
+
+// Its day has passed, and enough of its drivers had accepted for it to go.
+pub fn may_have_left(convoy: Convoy, today: Date) -> Bool {
+  convoy.arrangements.day < today and convoy.members.count(member => member.has_accepted) >= 2
+}

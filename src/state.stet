@@ -12,9 +12,9 @@ import ../share/days { TimeZone }
 import ../share/geography { PlaceName, Track }
 import ../share/parties { Setback }
 import ../share/plans { Plan }
-import ./convoy { Convoy }
+import ./convoy { Convoy, Member }
 import ./roles { Role }
-import ./rules { keeps_consent, leaves_as_agreed, touches_only_own_place }
+import ./rules { keeps_consent, leaves_as_agreed, may_have_left, touches_only_own_place }
 
 // A form shows the message that follows each `where`.
 pub type UserName = Text
@@ -264,6 +264,20 @@ pub State is saved_state.Stored {
       proved require if before.is_valid() { none_lost_from_convoys }
     }
 
+    none_lost_on_track = convoys.all_changes(before.convoys, (id, was, now) => {
+      convoy = was else return true
+      not may_have_left(convoy, before.today(tx.now)) or convoy.members.all(member => {
+        not member.has_accepted
+          or (now?.arrangements == convoy.arrangements and now?.members.has(member) == true)
+          or (is_mechanic and is_accounted_for(after, id, convoy, member))
+      })
+    })
+
+    tx.guard_rule("only a mechanic settles a convoy that may have left", none_lost_on_track)
+    if not tx.skips_proof {
+      proved require if before.is_valid() { none_lost_on_track }
+    }
+
     one_at_a_time = convoys.all_changes(before.convoys, (id, was, now) => {
       convoys.all_changes(before.convoys, (other_id, _, _) => other_id == id)
         and waiting.all_changes(before.waiting, (driver_id, _, _) => {
@@ -328,6 +342,16 @@ fn stays_unless_withdrawn(after: State, tx: saved_state.Tx, driver_id: Str) -> B
   after.plan_of(driver_id) is not none
     or driver_id == tx.user_id
     or tx.members.get(driver_id)?.disabled == true
+}
+
+// The driver is logged, moved to another day, or sent back to waiting. A mechanic who gives up
+// their own place has no setback, so that doesn't count.
+fn is_accounted_for(after: State, id: Str, was: Convoy, member: Member) -> Bool {
+  after.departures.get(id)?.convoy.members.has(member) == true
+    or (after.convoys.get(id) is some(now)
+      and now.has(member.driver_id)
+      and now.arrangements.day != was.arrangements.day)
+    or after.waiting.get(member.driver_id)?.setback is not none
 }
 
 // Clearing a waiting driver's trip is a change of its own, and never part of another.

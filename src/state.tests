@@ -182,6 +182,34 @@ test "a driver whose convoy leaves without them isn't dropped from the board" {
   }) == loses_trip
 }
 
+const loses_convoy = "only a mechanic settles a convoy that may have left"
+
+test "once a convoy's day has passed, a driver who accepted can't leave it or change their trip" {
+  stretched = Member { ..accepted("cy"), plan: plan_for(north, 1, 9) }
+  (day, way) = (each(3, 4), each(0..4))
+  expect broken_rule("cy", day: day, db => {
+    change_trio(edit db, trio => match way {
+      0 => trio.with_member(stretched)
+      1 => trio.with_member(Member { ..accepted("cy"), has_accepted: false })
+      else => trio.without("cy")
+    })
+
+    if way == 3 { put_waiting(edit db, "cy") }
+  }) == if day == 4 { some(loses_convoy) } else { none }
+
+  expect broken_rule("di", take_di_out, day: day) is none
+}
+
+test "a mechanic who has accepted can be taken out of an overdue convoy, but can't just leave it" {
+  var before = sample_state()
+  change_trio(edit before, trio => Convoy { ..trio, members: trio.members + [accepted("mick")] })
+  setback: Setback? = each(none, some(Setback { day: march(3), reason: :taken_out }))
+  expect broken_rule("mick", day: 4, before: before, db => {
+    change_trio(edit db, trio => trio.without("mick"))
+    db.waiting.put("mick", Waiting { plan: accepted("mick").plan, setback })
+  }) == if setback is none { some(loses_convoy) } else { none }
+}
+
 test "a mechanic clears one waiting trip at a time, and not along with a change to a convoy" {
   expect broken_rule("mick", db => for id in ["flo", "gus"] { db.waiting.remove(id) }) == loses_trip
   expect broken_rule("mick", db => {
