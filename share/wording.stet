@@ -48,3 +48,7 @@ pub fn wait_label(wait: Wait?) -> Text {
   gain = if is_for_convoy { "a convoy that the mechanic could find a place in" } else { "company" }
   "Waiting {days_label(days)}, until {day_label(until)}, would bring {gain}."
 }
+
+pub fn hold_label(day: Date) -> Text {
+  "The convoy was due to leave on {day_label(day)}, so a mechanic must first say whether it left."
+}

@@ -58,6 +58,13 @@ pub fn Convoy.with_only_accepted(self) -> Convoy? {
   if members.size < 2 { none } else { Convoy { ..self, members } }
 }
 
+// Once its day has passed, those who accepted may be out on the track, if there were enough to go.
+pub fn Convoy.holds(self, driver_id: Str, today: Date) -> Bool {
+  @arrangements.day < today
+    and @members.count(member => member.has_accepted) >= 2
+    and @members.any(member => member.driver_id == driver_id and member.has_accepted)
+}
+
 // Puts `changed` in the place of the member who has its id.
 pub fn Convoy.with_member(self, changed: Member) -> Convoy {
   proved require changed.plan.suits(@route, @arrangements.day)

@@ -1,6 +1,8 @@
 // Moves drivers in and out of confirmed convoys. The callers have already checked who is asking.
+import calls
 import ../share/parties { Reason, Setback }
 import ../share/plans { Plan }
+import ../share/wording { hold_label }
 import ./convoy { Convoy, Member }
 import ./state { State, Waiting }
 
@@ -26,6 +28,12 @@ pub fn start_convoy(edit db: State, id: Str, convoy: Convoy) {
   for member in convoy.members { db.remove_waiting(member.driver_id) }
 }
 
+// Whatever would drop or alter a trip starts with this, unless it's a mechanic's action on a
+// convoy.
+pub fn check_not_held(db: State, now: Moment, driver_id: Str) {
+  if db.hold_on(driver_id, db.today(now)) is some(day) { fail calls.invalid(hold_label(day)) }
+}
+
 // Takes a trip off the board, wherever it is.
 pub fn remove_trip(edit db: State, driver_id: Str) {
   claim if (old db).is_valid() { db.is_valid() }
@@ -40,6 +48,20 @@ pub fn remove_trip(edit db: State, driver_id: Str) {
   }
 
   claim only_takes_out(old db, db, driver_id)
+  claim every other_id: Text {
+    other_id == driver_id
+      or identical(db.waiting.row(other_id), (old db.waiting).row(other_id))
+      or ((old db).place_of(driver_id) is some((_, convoy)) and convoy.has(other_id))
+  }
+
+  // If that ends their convoy, the driver who is left is told why.
+  claim every id: Text {
+    if (old db.convoys).row(id) is some(convoy) and db.convoys.row(id) is none {
+      every member in convoy.members {
+        member.driver_id == driver_id or db.waiting.row(member.driver_id)?.setback is not none
+      }
+    }
+  }
 
   db.remove_waiting(driver_id)
   (id, convoy) = db.place_of(driver_id) else return
@@ -78,7 +100,7 @@ pub spec fn only_changes_place_of(before: State, after: State, driver_id: Str) -
 pub fn send_back(edit db: State, convoy: Convoy, members: [Member], reason: Reason) {
   claim every id: Text {
     if members.any(member => member.driver_id == id) {
-      any member in members {
+      db.waiting.row(id)?.setback is not none and any member in members {
         member.driver_id == id and db.waiting.row(id)?.plan == member.plan
       }
     } else {

@@ -97,5 +97,8 @@ export mutation set_disabled(
     members.enable(edit tx, id, members.as_staff(staff), database)
   }
 
-  if tx.members.get(id)?.disabled == true { moves.remove_trip(edit db, id) }
+  if tx.members.get(id)?.disabled == true {
+    moves.check_not_held(db, tx.now, id)
+    moves.remove_trip(edit db, id)
+  }
 }

@@ -1,6 +1,7 @@
 // A driver's place in a confirmed convoy, which they accept or give up.
 import calls { Seen }
-import server/backend { Tx, User }
+import time { Date }
+import server/backend { Now, Tx, User }
 import ../share/days { day_label }
 import ../share/parties { Arrangements, Setback }
 import ./convoy { Convoy, Member }
@@ -37,6 +38,7 @@ export mutation give_up(edit db: State, edit tx: Tx, seen: Seen<Place>) {
     }
   }
 
+  moves.check_not_held(db, tx.now, tx.user_id)
   (_, _, member) = own_place(db, tx, seen)
   moves.remove_trip(edit db, tx.user_id)
   db.put_waiting(tx.user_id, Waiting { plan: member.plan })
@@ -44,6 +46,10 @@ export mutation give_up(edit db: State, edit tx: Tx, seen: Seen<Place>) {
 
 // This lasts until they change their trip or get another place.
 export query my_setback(user: User, db: State) -> Setback? { db.waiting.get(user.id)?.setback }
+
+export query my_hold(user: User, db: State, now: Now) -> Date? {
+  db.hold_on(user.id, db.today(now))
+}
 
 fn own_place(db: State, tx: Tx, seen: Seen<Place>) -> (Text, Convoy, Member) {
   (id, convoy) =

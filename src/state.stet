@@ -92,6 +92,13 @@ pub fn State.place_of(self, driver_id: Str) -> (Text, Convoy)? {
   @convoys.find(it => it.driver, driver_id)
 }
 
+// The day that a driver's convoy was due, if their place is held until a mechanic says that it
+// left.
+pub fn State.hold_on(self, driver_id: Str, today: Date) -> Date? {
+  (_, convoy) = try @place_of(driver_id)
+  if convoy.holds(driver_id, today) { convoy.arrangements.day } else { none }
+}
+
 pub fn State.plan_of(self, driver_id: Str) -> Plan? {
   // The rules and the mutations both call this, so only these claims would notice a slip in it.
   claim if result is some(plan) { @has_trip(driver_id, plan) }

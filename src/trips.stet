@@ -16,6 +16,7 @@ export mutation enter(edit db: State, edit tx: Tx, plan: Plan) {
     db.has_trip(tx.user_id, plan) and needs_no_year(plan, db.today(tx.now))
   }
 
+  moves.check_not_held(db, tx.now, tx.user_id)
   if db.plan_of(tx.user_id) is not none {
     fail calls.invalid("You already have a trip on the board. Change that one instead.")
   }
@@ -31,6 +32,7 @@ export mutation change(edit db: State, edit tx: Tx, change: Edit<Plan>) -> Plan 
     db.has_trip(tx.user_id, result) and needs_no_year(result, db.today(tx.now))
   }
 
+  moves.check_not_held(db, tx.now, tx.user_id)
   plan = change.over(own_plan(db, tx))
   check_first_day(db.today(tx.now), plan)
   save_plan(edit db, tx, plan)
@@ -38,6 +40,7 @@ export mutation change(edit db: State, edit tx: Tx, change: Edit<Plan>) -> Plan 
 }
 
 export mutation wait_until(edit db: State, edit tx: Tx, seen: Seen<Plan>, day: Date) {
+  moves.check_not_held(db, tx.now, tx.user_id)
   plan = own_plan(db, tx)
   seen.check_unchanged(plan)
   save_plan(edit db, tx, plan.waiting_until(day))
@@ -46,6 +49,7 @@ export mutation wait_until(edit db: State, edit tx: Tx, seen: Seen<Plan>, day: D
 export mutation withdraw(edit db: State, edit tx: Tx, seen: Seen<Plan>) {
   claim if succeeds { moves.only_takes_out(old db, db, tx.user_id) }
 
+  moves.check_not_held(db, tx.now, tx.user_id)
   seen.check_unchanged(own_plan(db, tx))
   moves.remove_trip(edit db, tx.user_id)
 }

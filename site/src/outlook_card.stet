@@ -10,7 +10,7 @@ import ../../src/trips
 import ./party_parts { DriverList, StandingBadge }
 import ./place_card { PlaceDetails }
 
-pub view OutlookCard(outlook: Outlook, plan: Plan, my_id: Str, today: Date) {
+pub view OutlookCard(outlook: Outlook, plan: Plan, my_id: Str, today: Date, is_held: Bool) {
   live party = outlook.party
 
   <article class="card stack party-card outlook {@party.standing.tone()}">
@@ -32,7 +32,13 @@ pub view OutlookCard(outlook: Outlook, plan: Plan, my_id: Str, today: Date) {
         </p>
         <DriverList party={@party} my_id={my_id}/>
       }
-      :confirmed(it) => <PlaceDetails party={@party} arrangements={it} my_id={my_id} today={today}/>
+      :confirmed(it) => <PlaceDetails
+        party={@party}
+        arrangements={it}
+        my_id={my_id}
+        today={today}
+        is_held={is_held}
+      />
     }
   </article>
 }

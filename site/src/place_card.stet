@@ -4,10 +4,17 @@ import time { Date }
 import widgets/dialog
 import ../../share/days { day_label, long_day_label, time_label }
 import ../../share/parties { Arrangements, Party, Setback }
+import ../../share/wording { hold_label }
 import ../../src/places { Place }
 import ./party_parts { DriverList }
 
-pub view PlaceDetails(party: Party, arrangements: Arrangements, my_id: Str, today: Date) {
+pub view PlaceDetails(
+  party: Party,
+  arrangements: Arrangements,
+  my_id: Str,
+  today: Date,
+  is_held: Bool,
+) {
   live decision = calls.deciding_on(Place { convoy_id: party.id, arrangements })
   live is_overdue = party.day < today
   live verb = if @is_overdue { "was due to leave" } else { "leaves" }
@@ -15,7 +22,9 @@ pub view PlaceDetails(party: Party, arrangements: Arrangements, my_id: Str, toda
   <h2>"Your convoy {@verb} on {long_day_label(party.day)} at {time_label(arrangements.time)}"</h2>
   if not arrangements.note.is_blank() { <p>"From the mechanic: “{arrangements.note}”"</p> }
   <p class="muted">
-    if @is_overdue {
+    if is_held {
+      "{hold_label(party.day)} Until then, you can't give up your place, change your trip or leave the board."
+    } else if @is_overdue {
       "It hasn't been marked as departed. Ask the mechanic about it."
     } else if party.is_waiting_on(my_id) {
       "A place is being held for you. The convoy only takes those who have accepted."
@@ -23,27 +32,29 @@ pub view PlaceDetails(party: Party, arrangements: Arrangements, my_id: Str, toda
       "You've accepted. Call in at the workshop before you go."
     }
   </p>
-  <div class="row">
-    if party.is_waiting_on(my_id) and not @is_overdue {
-      <button class="primary" on.click={await Server.places.accept(@decision.seen)}>
-        "Accept my place"
-      </button>
-    }
-    <button
-      on.click={
-        if await dialog.confirm(
-          "Give up your place?",
-          detail: effect_of_leaving(party),
-          accept: "Give it up",
-          is_destructive: true,
-        ) {
-          await Server.places.give_up(@decision.seen)
-        }
+  if not is_held {
+    <div class="row">
+      if party.is_waiting_on(my_id) and not @is_overdue {
+        <button class="primary" on.click={await Server.places.accept(@decision.seen)}>
+          "Accept my place"
+        </button>
       }
-    >
-      "Give up my place"
-    </button>
-  </div>
+      <button
+        on.click={
+          if await dialog.confirm(
+            "Give up your place?",
+            detail: effect_of_leaving(party),
+            accept: "Give it up",
+            is_destructive: true,
+          ) {
+            await Server.places.give_up(@decision.seen)
+          }
+        }
+      >
+        "Give up my place"
+      </button>
+    </div>
+  }
   <DriverList party={party} my_id={my_id}/>
 }
 

@@ -23,6 +23,7 @@ view TripScreen() at "/trip" in Shell {
   live plan = await Server.trips.my_plan()
   live ahead = await Server.outlook.mine()
   live setback = await Server.places.my_setback()
+  live hold = await Server.places.my_hold()
   live last_trip = await Server.departures.my_last()
   live contact = await Server.contacts.mine()
   live my_id = await Server.account.my_id()
@@ -38,7 +39,13 @@ view TripScreen() at "/trip" in Shell {
     }
     <div class="main-and-side">
       if @ahead is some(ahead) {
-        <OutlookCard outlook={ahead} plan={plan} my_id={@my_id} today={@today}/>
+        <OutlookCard
+          outlook={ahead}
+          plan={plan}
+          my_id={@my_id}
+          today={@today}
+          is_held={@hold is not none}
+        />
       } else {
         <article class="card stack">
           <h2>"Your last day has passed"</h2>
@@ -46,7 +53,7 @@ view TripScreen() at "/trip" in Shell {
         </article>
       }
       <div class="stack">
-        <PlanCard plan={plan} all_tracks={@all_tracks}/>
+        <PlanCard plan={plan} all_tracks={@all_tracks} is_held={@hold is not none}/>
         <ContactForm saved={@contact}/>
       </div>
     </div>
@@ -65,7 +72,7 @@ view TripScreen() at "/trip" in Shell {
   }
 }
 
-view PlanCard(plan: Plan, all_tracks: List<ListedTrack>) {
+view PlanCard(plan: Plan, all_tracks: List<ListedTrack>, is_held: Bool) {
   live decision = calls.deciding_on(plan)
 
   <article class="card stack plan">
@@ -76,22 +83,24 @@ view PlanCard(plan: Plan, all_tracks: List<ListedTrack>) {
       <div><dt>"Vehicle"</dt><dd>{vehicle_label(plan.vehicle)}</dd></div>
       if not plan.note.is_blank() { <div><dt>"Note"</dt><dd>{plan.note}</dd></div> }
     </dl>
-    <footer class="row">
-      <a class="button" href="/trip/edit">"Change my trip"</a>
-      <button
-        class="ghost"
-        on.click={
-          if await dialog.confirm(
-            "Take your trip off the board?",
-            accept: "Take me off",
-            is_destructive: true,
-          ) {
-            await Server.trips.withdraw(@decision.seen)
+    if not is_held {
+      <footer class="row">
+        <a class="button" href="/trip/edit">"Change my trip"</a>
+        <button
+          class="ghost"
+          on.click={
+            if await dialog.confirm(
+              "Take your trip off the board?",
+              accept: "Take me off",
+              is_destructive: true,
+            ) {
+              await Server.trips.withdraw(@decision.seen)
+            }
           }
-        }
-      >
-        "Take me off the board"
-      </button>
-    </footer>
+        >
+          "Take me off the board"
+        </button>
+      </footer>
+    }
   </article>
 }
