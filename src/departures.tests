@@ -5,7 +5,7 @@ import server/scenarios { TestClient, wait }
 import ../share/days { march }
 import ../share/geography { Track }
 import ../share/plans { Plan, Vehicle, plan_for }
-import ./account { joined }
+import ./account { joined, signed_in }
 import ./convoy { at_dawn }
 import ./logbook
 import ./main { play }
@@ -15,6 +15,7 @@ import ./tracks { birdsville }
 import ./trips { Scene, driver, plan_of, set_scene }
 import ./workshop { board_summary, confirm_for, party_of }
 import ./outlook
+import ./board
 
 with scenarios
 
@@ -218,5 +219,45 @@ test "a held driver who enters their next trip is sent to the mechanic" {
     expect ann.send(Server.trips.enter(next)) fails e and e.message == held
     expect ann.send(Server.trips.change(Edit.of(plan, next))) fails e and e.message == held
     expect ann.send(Server.trips.wait_until(Seen.of(plan), march(9))) fails e and e.message == held
+  })
+}
+
+fn close_track(scene: Scene) {
+  closing = Edit.of(birdsville, Track { ..birdsville, is_closed: true })
+  _ = signed_in("admin").send(Server.tracks.update(scene.north.track_id, closing))
+}
+
+const closure_question = "Did this convoy leave before the track closed?"
+
+test "a convoy is logged on its own day if it left before its track closed" with test_tabs {
+  play(() => {
+    scene = set_scene()
+    _ = accepted_convoy(scene, ["Ann", "Bo"])
+    wait(48h)
+    tab = scene.mick.open_tab("/workshop")
+    tab.click("Mark Ann, Bo as departed")
+    expect tab.is_visible("Has this convoy left?")
+
+    // The screen may have the news before they answer, or their answer may already be on its way.
+    is_on_its_way = each(false, true)
+    if is_on_its_way {
+      tab.set_network(:late_request(2s))
+      tab.click("They've left")
+    }
+
+    close_track(scene)
+    wait(5s)
+    if not is_on_its_way { tab.click("They've left") }
+    expect tab.is_visible("Birdsville Track is closed.") and logbook_summary(scene.mick).is_empty()
+
+    tab.set_network(:ok)
+    tab.click("Mark Ann, Bo as departed")
+    expect tab.is_visible(closure_question) and not tab.is_visible("They've left")
+    tab.click("Cancel")
+    expect logbook_summary(scene.mick).is_empty()
+    tab.click("Mark Ann, Bo as departed")
+    tab.click("Yes, before it closed")
+    expect logbook_summary(scene.mick) == ["Wed 3 Mar: Ann, Bo"]
+    expect scene.mick.send(Server.board.show()).is_closed(scene.north)
   })
 }
