@@ -261,3 +261,24 @@ test "a convoy is logged on its own day if it left before its track closed" with
     expect scene.mick.send(Server.board.show()).is_closed(scene.north)
   })
 }
+
+test "the workshop can log every convoy that could have left, and no other" with test_tabs {
+  set_time_limit(2m)
+  play(() => {
+    scene = set_scene()
+    (day, accepting, is_closed) = (each(2, 3, 4), each(1, 2), each(false, true))
+    _ = accepted_convoy(scene, ["Ann", "Bo"], accepting: accepting)
+    wait(24h * (day - 1))
+    if is_closed { close_track(scene) }
+    (tab, button) = (scene.mick.open_tab("/workshop"), "Mark Ann, Bo as departed")
+    if tab.is_visible(button) and tab.is_enabled(button) {
+      tab.click(button)
+      is_about_closure = is_closed and day == 3
+      expect tab.is_visible(closure_question) == is_about_closure
+      tab.click(if is_about_closure { "Yes, before it closed" } else { "They've left" })
+    }
+
+    expect logbook_summary(scene.mick)
+      == if day >= 3 and accepting == 2 { ["Wed 3 Mar: Ann, Bo"] } else { [] }
+  })
+}
