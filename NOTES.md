@@ -1,7 +1,6 @@
 # Notes
 
 ## Open questions
-- **Should a convoy be logged if its track closed just after it left?** Here it can't be until the next day, so until then it's missing from the logbook and open to the loss above. From the next day on, the closure doesn't stop it. The mechanic could instead be asked whether it left before the closure.
 - **Should Disable ask first?** Here one press on People deletes the driver's trip, and ends their convoy if it's of two. Enable brings neither back.
 
 ## Rules that always hold
@@ -21,13 +20,14 @@ Convoys:
 7. Nobody accepts a place for someone else, and nobody is held to a day that they didn't accept.
 8. Nobody is recorded as departed unless they accepted, or on a day that hasn't come, and everyone who had accepted is recorded. The logbook is never rewritten.
 9. Once a convoy's day has passed with two or more drivers accepted, only a mechanic's action on that convoy can keep any of them out of the logbook.
+10. No convoy is logged on its own day on a closed track, unless a mechanic says that it left before the closure.
 
 Drivers:
 
-10. A driver is on the board once at most, either waiting or in one convoy.
-11. Nobody but the driver changes their track, their direction, their days or their vehicle, not even by renaming a track.
-12. A driver's number plate, phone and emergency contact are seen only by them, mechanics and admins.
-13. A trip is kept until its driver withdraws it, departs or is disabled, or a mechanic clears it. Anyone who loses their place in another way goes back to waiting.
+11. A driver is on the board once at most, either waiting or in one convoy.
+12. Nobody but the driver changes their track, their direction, their days or their vehicle, not even by renaming a track.
+13. A driver's number plate, phone and emergency contact are seen only by them, mechanics and admins.
+14. A trip is kept until its driver withdraws it, departs or is disabled, or a mechanic clears it. Anyone who loses their place in another way goes back to waiting.
 
 ## Other rules that a user would notice
 - Anyone with an email address may join and see the board, with each lone driver's name, vehicle, track and days.
@@ -45,7 +45,7 @@ Drivers:
 - A convoy whose day has passed stays until a mechanic says that it left on that day, moves it or calls it off. Nobody can accept a place in it or be added to it.
 - If two or more had accepted, their places are held until then, or until a mechanic takes them out. They can't give up their place, withdraw, change their trip or enter another, and nobody can disable them. Each refusal gives the convoy's day and says that a mechanic must first say whether it left, as does My trip, which offers none of those buttons. A driver who hadn't accepted is free, and so is everyone on the convoy's own day.
 - Drivers who haven't accepted when their convoy leaves go back to waiting.
-- Drivers can gather for a closed track, but no convoy is sent down it.
+- Drivers can gather for a closed track, but no convoy is sent down it. On a convoy's own day the mechanic is asked instead whether it left before the track closed, and only that answer logs it. "They've left" is refused, even if the track closed while that question was open. From the next day on, a closure doesn't matter.
 - A track can't be renamed or removed while anyone has a trip on it, since they chose their direction by its names. A driver who had only chosen it in the form has to choose again.
 - Picking another track in the trip form clears the direction. A reload after that quotes what was typed, and doesn't put it back.
 - A track is listed once, whatever its capitals, stray spaces and invisible characters, and its two ends have different names.

@@ -10,10 +10,22 @@ import ./state { Departure, State }
 import ./tracks
 
 // It's recorded as leaving on its own day, even if it's marked later. One that leaves on another
-// day has to be moved first, which checks everyone's window.
-export mutation mark(_: Staff, edit db: State, now: Now, seen: Seen<Party>) {
+// day has to be moved first, which checks everyone's window. `left_before_closure` is the
+// mechanic's answer to a question of its own, and "They've left" doesn't give it.
+export mutation mark(
+  _: Staff,
+  edit db: State,
+  now: Now,
+  seen: Seen<Party>,
+  left_before_closure: Bool = false,
+) {
   spec id = seen.value.id
   claim if succeeds { db.convoys.differs_only_at(old db.convoys, id) }
+
+  // `State.rules` takes this for the mechanic's word.
+  claim if succeeds {
+    db.departures.row(id)?.left_before_closure == left_before_closure
+  }
 
   // Whoever had accepted is in the logbook and off the board, and everyone else is waiting again.
   claim if succeeds and (old db).is_valid() {
@@ -36,7 +48,9 @@ export mutation mark(_: Staff, edit db: State, now: Now, seen: Seen<Party>) {
   }
 
   // A convoy that left on an earlier day may have gone before the track closed.
-  if track.is_closed and day == today { fail calls.invalid("{track.name} is closed.") }
+  if track.is_closed and day == today and not left_before_closure {
+    fail calls.invalid("{track.name} is closed.")
+  }
 
   leaving = convoy.with_only_accepted()
     else fail calls.invalid("At least two drivers have to accept before it can leave.")
@@ -46,6 +60,7 @@ export mutation mark(_: Staff, edit db: State, now: Now, seen: Seen<Party>) {
     track_name: track.name,
     destination: track.destination(convoy.route.direction),
     marked_at: now,
+    left_before_closure,
   })
 
   moves.send_back(edit db, convoy, convoy.members.filter(it => not it.has_accepted), :left_behind)

@@ -81,7 +81,7 @@ test "no convoy is sent down a closed track, but one that has gone can be marked
     expect anns_tab.has_text(css(".alert"), "Birdsville Track is closed for now.")
     anns_tab.close()
     var tab = scene.mick.open_tab("/workshop")
-    expect tab.is_disabled("Mark Ann, Bo as departed")
+    expect tab.is_visible("The track is closed.")
     expect send_off(scene.mick, "Ann") fails e and e.message == "Birdsville Track is closed."
 
     tab = come_back_after(scene.mick, tab, 96h)
@@ -281,4 +281,30 @@ test "the workshop can log every convoy that could have left, and no other" with
     expect logbook_summary(scene.mick)
       == if day >= 3 and accepting == 2 { ["Wed 3 Mar: Ann, Bo"] } else { [] }
   })
+}
+
+test "saying that it left before the closure lifts none of the other conditions" {
+  play(() => {
+    scene = set_scene()
+    [ann, bo] = accepted_convoy(scene, ["Ann", "Bo"], accepting: 1) else never
+    close_track(scene)
+    is_early = each(true, false)
+    wait(if is_early { 24h } else { 48h })
+    if not is_early {
+      expect say_it_left_first(scene.mick) fails e and e.message.contains("At least two drivers")
+    }
+
+    accept_place(bo)
+    expect say_it_left_first(ann) fails e and e.kind is :forbidden
+    if is_early {
+      expect say_it_left_first(scene.mick) fails e
+        and e.message.contains("isn't due until Wed 3 Mar")
+    }
+
+    expect logbook_summary(scene.mick).is_empty()
+  })
+}
+
+fn say_it_left_first(client: TestClient) {
+  client.send(Server.departures.mark(Seen.of(party_of(client, "Ann")), left_before_closure: true))
 }

@@ -120,12 +120,12 @@ pub fn PlainRoadhouse.call_off(edit self, name: Str) -> Bool {
   true
 }
 
-pub fn PlainRoadhouse.depart(edit self, name: Str) -> Bool {
+pub fn PlainRoadhouse.depart(edit self, name: Str, left_before_closure: Bool) -> Bool {
   at = @convoy_of(name) else return false
   convoy = copy @board.convoys[at]
   leaving = convoy.trips.filter(it => it.has_accepted)
   if leaving.size < 2 or convoy.day > @board.today { return false }
-  if @is_closed and convoy.day == @board.today { return false }
+  if @is_closed and convoy.day == @board.today and not left_before_closure { return false }
   @logbook.push(PlainConvoy { ..convoy, trips: leaving })
   @board.convoys[at].trips.retain(it => not it.has_accepted)
   @break_up(at, :left_behind)

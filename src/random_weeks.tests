@@ -222,7 +222,11 @@ fn Week.act_on(edit self, party: Party, step: Step) -> (Reply, Bool)? {
       (mick.post_call(moving), @plain.move(name, day))
     }
     (:call_off, _) => (mick.post_call(Server.convoys.call_off(seen)), @plain.call_off(name))
-    (:depart, _) => (mick.post_call(Server.departures.mark(seen)), @plain.depart(name))
+    (:depart, _) => {
+      left_before_closure = step.length >= 2
+      marking = Server.departures.mark(seen, left_before_closure)
+      (mick.post_call(marking), @plain.depart(name, left_before_closure))
+    }
     else => none
   }
 }

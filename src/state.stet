@@ -47,7 +47,13 @@ pub ConvoyIndexes is store.Indexes<Text, Convoy> {
 }
 
 // The track's names are copied, since it may later be renamed or removed.
-pub data Departure { convoy: Convoy, track_name: Text, destination: Text, marked_at: Moment }
+pub data Departure {
+  convoy: Convoy,
+  track_name: Text,
+  destination: Text,
+  marked_at: Moment,
+  left_before_closure: Bool = false,  // The mechanic said so, on being asked.
+}
 
 pub data DepartureIndexes { driver: store.Index<Text> }
 
@@ -229,8 +235,9 @@ pub State is saved_state.Stored {
     // One that was due on an earlier day may have gone before its track closed.
     left_by_open_track = departures.all_new_values(
       before.departures,
-      departure => departure.convoy,
-      convoy => convoy.arrangements.day < before.today(tx.now)
+      departure => (departure.convoy, departure.left_before_closure),
+      ((convoy, left_before_closure)) => left_before_closure
+        or convoy.arrangements.day < before.today(tx.now)
         or before.tracks.get(convoy.route.track_id)?.track.is_closed == false,
     )
     kept_closures = tx.keeps_rule("no convoy is sent down a closed track", left_by_open_track)

@@ -301,6 +301,10 @@ test "no convoy is sent down a closed track, but one that has gone can be logged
   expect broken_rule("mick", db => send_trio_off(edit db, leaving), before: before)
     == "no convoy is sent down a closed track"
   expect broken_rule("mick", db => send_trio_off(edit db, leaving), day: 4, before: before) is none
+  expect broken_rule("mick", before: before, db => {
+    send_trio_off(edit db, leaving)
+    _ = db.departures.update("trio", departure => { departure.left_before_closure = true })
+  }) is none
 }
 
 test "only a driver changes their contact details" {

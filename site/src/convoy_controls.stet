@@ -55,8 +55,9 @@ pub view ConvoyControls(party: Party, arrangements: Arrangements, shown: Board) 
   if party.day >= shown.today {
     <Latecomers convoy={party} seen={@decision.seen} shown={shown}/>
   }
-  if party.day <= shown.today and hold_up(party, shown) is some(reason) {
-    <p class="alert warning">{reason}</p>
+  if is_closed_on_its_day(party, shown) { <p class="alert warning">"The track is closed."</p> }
+  if party.day <= shown.today and has_too_few(party) {
+    <p class="alert warning">"Fewer than two drivers have accepted."</p>
   }
   <footer class="row">
     <button class="ghost" aria-label="Call off {party.names()}" on.click={await call_off()}>
@@ -104,19 +105,18 @@ view Latecomers(convoy: Party, seen: Seen<Party>, shown: Board) {
   }
 }
 
-// Why a convoy that's due can't be marked as departed. The server checks these too.
-fn hold_up(party: Party, shown: Board) -> Str? {
-  if party.day == shown.today and shown.is_closed(party.route) { return "The track is closed." }
-  if party.drivers.count(it => it.has_accepted) < 2 {
-    return "Fewer than two drivers have accepted."
-  }
+// The server checks these two as well, when a convoy is marked as departed.
+fn has_too_few(party: Party) -> Bool { party.drivers.count(it => it.has_accepted) < 2 }
 
-  none
+fn is_closed_on_its_day(party: Party, shown: Board) -> Bool {
+  party.day == shown.today and shown.is_closed(party.route)
 }
 
 view DepartButton(party: Party, seen: Seen<Party>, shown: Board) {
   live staying = party.drivers.filter(it => not it.has_accepted).map(it => it.name)
-  live question = if party.day == shown.today {
+  live question = if is_closed_on_its_day(party, shown) {
+    "Did this convoy leave before the track closed?"
+  } else if party.day == shown.today {
     "Has this convoy left?"
   } else {
     "Did this convoy leave on {day_label(party.day)}?"
@@ -131,14 +131,16 @@ view DepartButton(party: Party, seen: Seen<Party>, shown: Board) {
   <button
     class="primary"
     aria-label="Mark {party.names()} as departed"
-    disabled={hold_up(party, shown) is not none}
+    disabled={has_too_few(party)}
     on.click={
+      // The track may close while the question is open, which mustn't change what the answer means.
+      is_about_closure = is_closed_on_its_day(party, shown)
       if await dialog.confirm(
         @question,
         detail: "{@warning}It goes in the logbook for good.",
-        accept: "They've left",
+        accept: if is_about_closure { "Yes, before it closed" } else { "They've left" },
       ) {
-        await Server.departures.mark(seen)
+        await Server.departures.mark(seen, left_before_closure: is_about_closure)
       }
     }
   >
