@@ -1,10 +1,13 @@
 import test_tabs { css, open_tab }
 import server/scenarios { TestClient, anonymous, checkpoint }
-import ./account { mailed_code, signed_in }
+import ./account { joined, mailed_code, signed_in }
 import ./main { play }
 import ./people
+import ./places { confirmed_convoy }
 import ./reset
 import ./roles { Role }
+import ./trips { set_scene }
+import ./workshop { board_summary }
 
 // Returns someone whom the admin has invited, and their account's id.
 pub fn invited(name: Str, role: Role = :driver) -> (TestClient, Text) {
@@ -66,5 +69,29 @@ test "a mechanic finds one driver among many" with scenarios, test_tabs {
     tab = invited("Mick", :mechanic).0.open_tab("/people")
     tab.type("Search", "BO@")
     expect tab.texts(css("li small")) == ["bo@example.com, driver"]
+  })
+}
+
+test "Disable asks first, and says what would be lost" with scenarios, test_tabs {
+  play(() => {
+    scene = set_scene()
+    [ann, bo] = confirmed_convoy(scene, ["Ann", "Bo"]) else never
+    _ = joined("Eve")
+    tab = scene.mick.open_tab("/people")
+    tab.click("Disable ann@example.com")
+    expect tab.texts(css("dialog :is(h2, p)")) == [
+      "Disable Ann?",
+      "They'll be signed out. Their trip will be deleted for good, and Enable won't bring it back. Their convoy will end.",
+    ]
+
+    tab.click("Cancel")
+    expect board_summary(ann) == ["confirmed 3: Ann, Bo"]
+    tab.click("Disable ann@example.com")
+    tab.click("Disable them")
+    expect board_summary(ann) fails e and e.kind is :signed_out
+    expect board_summary(bo) == ["alone 5: Bo"]
+
+    tab.click("Disable eve@example.com")
+    expect tab.texts(css("dialog :is(h2, p)")) == ["Disable Eve?", "They'll be signed out."]
   })
 }
