@@ -1,12 +1,12 @@
 import test_tabs { css, open_tab }
-import server/scenarios { TestClient, anonymous, checkpoint }
+import server/scenarios { TestClient, anonymous, checkpoint, wait }
 import ./account { joined, mailed_code, signed_in }
 import ./main { play }
 import ./people
 import ./places { confirmed_convoy }
 import ./reset
 import ./roles { Role }
-import ./trips { set_scene }
+import ./trips { driver, set_scene }
 import ./workshop { board_summary }
 
 // Returns someone whom the admin has invited, and their account's id.
@@ -94,4 +94,64 @@ test "Disable asks first, and says what would be lost" with scenarios, test_tabs
     tab.click("Disable eve@example.com")
     expect tab.texts(css("dialog :is(h2, p)")) == ["Disable Eve?", "They'll be signed out."]
   })
+}
+
+test "Disable's question tells of just the losses that follow, wherever the driver stands"
+    with scenarios, test_tabs {
+  play(() => {
+    scene = set_scene()
+    _ = confirmed_convoy(scene, ["Ann", "Bo"])
+    _ = confirmed_convoy(scene, ["Cy", "Di", "Eve"])
+    _ = (driver("Flo", scene.north, 1, 5), driver("Gus", scene.north, 1, 5))
+    _ = (driver("Lapsed", scene.south, 1, 1), joined("Tripless"))
+    wait(24h)
+    (name, tab) = (each("ann", "cy", "flo", "lapsed", "tripless"), scene.mick.open_tab("/people"))
+    (trips_before, convoys_before) = count_trips_and_convoys(scene.mick)
+    tab.click("Disable {name}@example.com")
+    expect count_trips_and_convoys(scene.mick) == (trips_before, convoys_before)
+
+    (tells_of_trip, tells_of_convoy) =
+      (tab.has_text(css("dialog"), "trip"), tab.has_text(css("dialog"), "convoy"))
+    tab.click("Disable them")
+    (trips_after, convoys_after) = count_trips_and_convoys(scene.mick)
+    expect tab.is_visible("Enable {name}@example.com")
+    expect tells_of_trip == (trips_after < trips_before)
+    expect tells_of_convoy == (convoys_after < convoys_before)
+  })
+}
+
+test "no single press deletes a trip or ends a convoy" with scenarios, test_tabs {
+  set_time_limit(2m)
+  play(() => {
+    scene = set_scene()
+    [ann, _] = confirmed_convoy(scene, ["Ann", "Bo"]) else never
+    _ = driver("Cy", scene.south, 1, 5)
+    (client, address) = each(
+      (copy ann, "/trip"),
+      (copy scene.mick, "/workshop"),
+      (copy scene.mick, "/tracks"),
+      (copy scene.mick, "/people"),
+    )
+
+    // The Tab key reaches each control in turn, starting from the last one in the header.
+    tab = client.open_tab(address)
+    var place = 1
+    loop {
+      tab.visit(address)
+      tab.focus("Sign out")
+      for _ in 0..place { tab.press("tab") }
+      if tab.count(css("main :focus")) == 0 { break }
+      tab.press("enter")
+      expect count_trips_and_convoys(scene.mick) == (3, 1)
+      place += 1
+    }
+
+    expect place > 4
+  })
+}
+
+fn count_trips_and_convoys(mick: TestClient) -> (Int, Int) {
+  parties = mick.send(Server.workshop.show()).parties
+  trips = parties.sum(it => it.drivers.size) + mick.send(Server.workshop.lapsed()).size
+  (trips, parties.count(it => it.standing is :confirmed(_)))
 }
