@@ -1,7 +1,7 @@
 # Notes
 
 ## Open questions
-- **Should Disable ask first?** Here one press on People deletes the driver's trip, and ends their convoy if it's of two. Enable brings neither back.
+There are none.
 
 ## Rules that always hold
 Who may do what:
@@ -51,4 +51,4 @@ Drivers:
 - A track is listed once, whatever its capitals, stray spaces and invisible characters, and its two ends have different names.
 - A driver's plate and contacts are optional, and are kept from one trip to the next. The logbook shows them as they are now. Nothing watches for a convoy's arrival.
 - News of a place, or of losing one, is shown on the board and isn't mailed.
-- Disabling an account takes its trip off the board.
+- Disable asks first, naming the person. If they have a trip, it says that the trip will be deleted, that Enable won't bring it back, and whether that ends a confirmed convoy. If what would be lost changes while the question is open, nothing is done. For a driver whose place is held, it gives the refusal and doesn't ask.

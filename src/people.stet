@@ -4,7 +4,9 @@
 //
 // Nothing here sets a password or an address, since whoever can do that can sign in as anyone, and
 // read what's private to them. People choose their own passwords, by a link that's mailed to them.
-import server/backend { After, Staff, Tx }
+import calls
+import time { Date }
+import server/backend { After, Now, Staff, Tx }
 import server/members
 import server/password_reset
 import ./account
@@ -27,6 +29,14 @@ pub fn add_first_admin() {
   )
 }
 
+// What the board would lose if someone were disabled.
+pub type Loss = no_trip | trip | trip_and_convoy
+
+fn loss_of(db: State, id: Str) -> Loss {
+  (_, convoy) = db.place_of(id) else return if db.waiting.has(id) { :trip } else { :no_trip }
+  if convoy.without(id) is none { :trip_and_convoy } else { :trip }
+}
+
 pub data Person {
   key id: Text,
   name: Text,
@@ -35,9 +45,12 @@ pub data Person {
   is_invited: Bool,
   is_disabled: Bool,
   may_change: Bool,
+  loss: Loss,
+  hold: Date?,  // They can't be disabled until a mechanic says whether they left on this day.
 }
 
-export query list(staff: Staff) -> List<Person> {
+export query list(staff: Staff, now: Now) -> List<Person> {
+  today = database.state().today(now)
   database.members().list().items.map(member => Person {
     id: member.id,
     name: account.name_of(database.state(), member.id),
@@ -47,6 +60,8 @@ export query list(staff: Staff) -> List<Person> {
     is_disabled: member.disabled,
     may_change: member.role < staff.role
       or (member.role == staff.role and staff.role >= Role.admin.rank() and member.id != staff.id),
+    loss: loss_of(database.state(), member.id),
+    hold: database.state().hold_on(member.id, today),
   })
 }
 
@@ -81,15 +96,25 @@ export mutation set_role(staff: Staff, edit _db: State, edit tx: Tx, id: Text, r
 }
 
 // For someone who has left. They're signed out and can't sign in. Their trip goes, so that nobody
-// counts on their company, and their other rows stay.
+// counts on their company, and their other rows stay. `told` is the loss that whoever is disabling
+// them was warned of, so a call that names none can't delete a trip.
 export mutation set_disabled(
   staff: Staff,
   edit db: State,
   edit tx: Tx,
   id: Text,
   is_disabled: Bool,
+  told: Loss = :no_trip,
 ) {
   claim identical(db.convoys, old db.convoys) or moves.only_takes_out(old db, db, id)
+
+  // Nothing is lost that they weren't warned of.
+  claim if succeeds and (old db).is_valid() and told is :no_trip { db.has_same_trips(old db) }
+  claim if succeeds and told is not :trip_and_convoy {
+    every convoy_id: Text {
+      if (old db.convoys).row(convoy_id) is not none { db.convoys.row(convoy_id) is not none }
+    }
+  }
 
   if is_disabled {
     members.disable(edit tx, id, members.as_staff(staff), database)
@@ -99,6 +124,12 @@ export mutation set_disabled(
 
   if tx.members.get(id)?.disabled == true {
     moves.check_not_held(db, tx.now, id)
+    if loss_of(db, id) != told {
+      fail calls.invalid(
+        "Their trip or convoy has changed since you were asked. Have another look."
+      )
+    }
+
     moves.remove_trip(edit db, id)
   }
 }

@@ -1,13 +1,15 @@
 import test_tabs { css, open_tab }
 import server/scenarios { TestClient, anonymous, checkpoint, wait }
+import ../share/plans { plan_for }
 import ./account { joined, mailed_code, signed_in }
+import ./departures { accepted_convoy }
 import ./main { play }
 import ./people
 import ./places { confirmed_convoy }
 import ./reset
 import ./roles { Role }
 import ./trips { driver, set_scene }
-import ./workshop { board_summary }
+import ./workshop { board_summary, confirm_for }
 
 // Returns someone whom the admin has invited, and their account's id.
 pub fn invited(name: Str, role: Role = :driver) -> (TestClient, Text) {
@@ -39,6 +41,7 @@ test "an admin invites someone as a mechanic, demotes them, and disables them"
     office.click("Make ann@example.com driver")
     expect ann.send(Server.people.list()) fails e and e.kind is :forbidden
     office.click("Disable ann@example.com")
+    office.click("Disable them")
     expect ann.send(Server.people.list()) fails e and e.kind is :signed_out
   })
 }
@@ -117,6 +120,48 @@ test "Disable's question tells of just the losses that follow, wherever the driv
     expect tab.is_visible("Enable {name}@example.com")
     expect tells_of_trip == (trips_after < trips_before)
     expect tells_of_convoy == (convoys_after < convoys_before)
+  })
+}
+
+test "a trip or a convoy that comes while Disable's question is open isn't lost unseen"
+    with scenarios, test_tabs {
+  play(() => {
+    scene = set_scene()
+    (ann, _, had_trip) = (joined("Ann"), driver("Bo", scene.north, 1, 5), each(false, true))
+    entering = Server.trips.enter(plan_for(scene.north, 1, 5))
+    if had_trip { ann.send(entering) }
+    tab = scene.mick.open_tab("/people")
+    tab.click("Disable ann@example.com")
+    if had_trip { confirm_for(scene.mick, "Ann", 3) } else { ann.send(entering) }
+    board = board_summary(ann)
+    wait(5s)
+    tab.click("Disable them")
+    expect tab.has_text(css("body"), "changed since you were asked") and board_summary(ann) == board
+
+    tab.click("Disable ann@example.com")
+    expect tab.has_text(css("dialog"), if had_trip { "convoy will end" } else { "trip will be" })
+    tab.click("Disable them")
+    expect board_summary(scene.mick) == ["alone 5: Bo"]
+  })
+}
+
+test "People says why a driver whose place is held can't be disabled" with scenarios, test_tabs {
+  play(() => {
+    scene = set_scene()
+    [_, bo] = accepted_convoy(scene, ["Ann", "Bo"]) else never
+
+    // The convoy's day ends after 52½ hours, either before the question or while it's open.
+    is_asked_first = each(false, true)
+    wait(if is_asked_first { 52h + 25m } else { 72h })
+    tab = scene.mick.open_tab("/people")
+    tab.click("Disable bo@example.com")
+    if is_asked_first {
+      wait(10m)
+      tab.click("Disable them")
+    }
+
+    expect tab.has_text(css("body"), "due to leave on Wed 3 Mar, so a mechanic must first say")
+    expect tab.count(css("dialog")) == 0 and board_summary(bo) == ["confirmed 3: Ann, Bo"]
   })
 }
 

@@ -2,6 +2,7 @@
 // and changes nothing, if the action should be refused.
 import ../share/days { march }
 import ../share/parties { Reason, Setback }
+import ./people { Loss }
 import ./plain_board { PlainBoard, PlainConvoy, PlainTrip }
 
 // It has one track, which can be closed.
@@ -43,6 +44,12 @@ pub fn PlainRoadhouse.put_up(edit self, trip: PlainTrip) -> Bool {
   }
 
   true
+}
+
+// What the mechanic has to be told before disabling them.
+pub fn PlainRoadhouse.loss_of(self, name: Str) -> Loss {
+  if @convoy_of(name) is some(at) and @board.convoys[at].trips.size == 2 { return :trip_and_convoy }
+  if @trip_of(name) is none { :no_trip } else { :trip }
 }
 
 // Disabling a driver does the same.

@@ -182,7 +182,8 @@ fn Week.clear(edit self, who: Int) -> (Reply, Bool)? {
 
 // They're let back in at once, which doesn't bring their trip back.
 fn Week.disable(edit self, who: Int) -> (Reply, Bool) {
-  reply = @scene.mick.post_call(Server.people.set_disabled(@ids[who], true))
+  told = @plain.loss_of(names[who])
+  reply = @scene.mick.post_call(Server.people.set_disabled(@ids[who], true, told))
   if not @plain.withdraw(names[who]) { return (reply, false) }
   @scene.mick.send(Server.people.set_disabled(@ids[who], false))
   @drivers[who] = signed_in(names[who])

@@ -6,7 +6,7 @@ import ../share/plans { plan_for }
 import ./convoy { at_dawn }
 import ./main { play }
 import ./trips { driver, plan_of, set_scene }
-import ./people
+import ./people { Loss }
 
 with scenarios
 
@@ -216,8 +216,10 @@ test "a disabled driver is no longer anyone's company" {
   play(() => {
     scene = set_scene()
     _ = (driver("Ann", scene.north, 1, 3), driver("Bo", scene.north, 1, 6))
-    if each(true, false) { confirm_for(scene.mick, "Ann", 3) }
-    scene.mick.send(Server.people.set_disabled(party_of(scene.mick, "Ann").drivers[0].id, true))
+    told: Loss = each(:trip_and_convoy, :trip)
+    if told is :trip_and_convoy { confirm_for(scene.mick, "Ann", 3) }
+    anns_id = party_of(scene.mick, "Ann").drivers[0].id
+    scene.mick.send(Server.people.set_disabled(anns_id, true, told))
     expect board_summary(scene.mick) == ["alone 6: Bo"]
   })
 }

@@ -1,8 +1,11 @@
 // The list of accounts, for mechanics and admins. For anyone else the query is refused, and they
 // get the error page.
 import text_search
+import widgets/dialog
+import widgets/toasts
+import ../../share/wording { hold_label }
 import ../../src/account
-import ../../src/people { Person }
+import ../../src/people { Loss, Person }
 import ../../src/roles { Role }
 import ./layout { Field, Shell }
 
@@ -57,6 +60,21 @@ view InviteForm(is_admin: Bool) {
 }
 
 view PersonRow(person: Person, is_admin: Bool) {
+  fn disable() {
+    if person.hold is some(day) { return toasts.show(hold_label(day), kind: :error) }
+
+    // Their trip may change while the question is open, so the server is sent what it said.
+    told = person.loss
+    if await dialog.confirm(
+      "Disable {person.name}?",
+      detail: effect_of_disabling(told),
+      accept: "Disable them",
+      is_destructive: true,
+    ) {
+      await Server.people.set_disabled(person.id, true, told)
+    }
+  }
+
   <li tabindex="-1">
     <div>
       {person.name}
@@ -79,7 +97,13 @@ view PersonRow(person: Person, is_admin: Bool) {
       <button
         class="small"
         aria-label="{verb} {person.email}"
-        on.click={await Server.people.set_disabled(person.id, not person.is_disabled)}
+        on.click={
+          if person.is_disabled {
+            await Server.people.set_disabled(person.id, false)
+          } else {
+            await disable()
+          }
+        }
       >
         {verb}
       </button>
@@ -94,4 +118,13 @@ view PersonRow(person: Person, is_admin: Bool) {
       }
     }
   </li>
+}
+
+fn effect_of_disabling(loss: Loss) -> Text {
+  on_trip = " Their trip will be deleted for good, and Enable won't bring it back."
+  "They'll be signed out." + match loss {
+    :no_trip => ""
+    :trip => on_trip
+    :trip_and_convoy => "{on_trip} Their convoy will end."
+  }
 }
