@@ -11,6 +11,7 @@ import ./places { confirmed_convoy }
 import ./plain_board { PlainBoard, PlainConvoy, PlainTrip, as_plain_outlook, as_plain_parties }
 import ./state { Waiting, empty_state }
 import ./trips { driver, plan_of, set_scene }
+import ./workshop { board_summary }
 
 with scenarios, test_tabs
 
@@ -30,6 +31,16 @@ test "a lone driver is offered two waits, and takes the one that strands nobody"
     expect tab.is_visible("You could leave together on Sunday 7 March")
     expect tab.texts(css(".drivers strong")) == ["Bo", "Cy", "Ann (you)"]
     expect tab.has_text(css(".plan"), "Mon 1 Mar to Sun 7 Mar")
+  })
+}
+
+test "a driver whose only company is going with others isn't told that nobody can leave with them" {
+  play(() => {
+    route = set_scene().north
+    _ = (driver("Ann", route, 1, 3), driver("Bo", route, 2, 6), driver("Cy", route, 3, 3))
+    di = driver("Di", route, 4, 4)
+    expect board_summary(di) == ["suggested 3: Ann, Bo, Cy", "alone 4: Di"]
+    expect di.open_tab("/trip").texts(css(".outlook h2")) == ["You're alone so far"]
   })
 }
 
