@@ -2,7 +2,7 @@ import calls { Seen }
 import random
 import test_tabs { css }
 import server/scenarios { wait }
-import ../share/days { march }
+import ../share/days { long_day_label, march }
 import ../share/plans { north, plan_for, south }
 import ./account { joined }
 import ./convoy { Convoy, Member, at_dawn }
@@ -41,6 +41,32 @@ test "a driver whose only company is going with others isn't told that nobody ca
     di = driver("Di", route, 4, 4)
     expect board_summary(di) == ["suggested 3: Ann, Bo, Cy", "alone 4: Di"]
     expect di.open_tab("/trip").texts(css(".outlook h2")) == ["You're alone so far"]
+  })
+}
+
+test "whichever day a driver can leave, their card's heading says just how they're grouped" {
+  play(() => {
+    route = set_scene().north
+    windows: List<(Text, Int, Int)> = [("Ann", 1, 3), ("Bo", 2, 6), ("Cy", 3, 3)]
+    day = each(1..=7)
+    trips = (windows + [("Di", day, day)]).map(((name, first, last)) => PlainTrip {
+      name,
+      route,
+      first,
+      last,
+    })
+
+    drivers = trips.map(it => driver(it.name, route, it.first, it.last))
+    for i, trip in trips {
+      party = PlainBoard { waiting: trips }.party_of(trip.name) else never
+      heading = if party.trips.size == 1 {
+        "You're alone so far"
+      } else {
+        "You could leave together on {long_day_label(march(party.day))}"
+      }
+
+      expect drivers[i].open_tab("/trip").texts(css(".outlook h2")) == [heading]
+    }
   })
 }
 
