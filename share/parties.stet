@@ -14,7 +14,7 @@ pub data Arrangements { day: Date, time: TimeOfDay, note: Note = "" }
 
 pub type Standing = alone(Wait?) | suggested | confirmed(Arrangements)
 
-// Drivers who are to leave together, or one who has nobody to leave with.
+// Drivers who are to leave together, or one whom the grouping has left alone.
 pub data Party { key id: Text, route: Route, day: Date, drivers: List<Driver>, standing: Standing }
 
 // The parties are in the order that they leave.

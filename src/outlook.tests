@@ -119,7 +119,7 @@ test "a driver whose last day has passed is told, and comes back with new days" 
     tab.click("Change my trip")
     tab.type("Latest day", "2027-03-04")
     tab.click("Save my trip")
-    expect tab.is_visible("Nobody can leave with you yet")
+    expect tab.is_visible("You're alone so far")
   })
 }
 

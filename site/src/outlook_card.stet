@@ -17,7 +17,7 @@ pub view OutlookCard(outlook: Outlook, plan: Plan, my_id: Str, today: Date, is_h
     <div><StandingBadge party={@party}/></div>
     match @party.standing {
       :alone(_) => {
-        <h2>"Nobody can leave with you yet"</h2>
+        <h2>"You're alone so far"</h2>
         if outlook.offers.is_empty() {
           <p class="muted">
             "No wait would bring company yet. This changes as soon as someone comes through who's going your way."
