@@ -1,8 +1,10 @@
 import test_tabs { css }
 import server/scenarios
+import ../share/geography { Route }
 import ./account { joined }
 import ./main { play }
 import ./people { invited }
+import ./trips { driver }
 
 with scenarios
 
@@ -89,4 +91,19 @@ test "names are the same if they only differ in spacing, or in what can't be see
   spaced = "{hidden}{space}Birds{hidden}ville{space}{hidden}{space}Track{space}{hidden}"
   expect is_same_name(spaced, "Birdsville Track")
   expect not is_same_name(spaced, "Birdsville Track 2")
+}
+
+test "a track's name of 60 letters doesn't widen a phone's page" with test_tabs {
+  play(() => {
+    mick = invited("Mick", :mechanic).0
+    track_id = mick.send(Server.tracks.add(Track { ..birdsville, name: "W".repeat(60) }))
+    route = Route { track_id, direction: :to_second_end }
+    _ = (driver("Ann", route, 1, 3), driver("Bo", route, 2, 6), driver("Cy", route, 3, 3))
+    di = driver("Di", route, 4, 4)
+    address = each("/tracks", "/", "/trip", "/workshop")
+    tab = (if address == "/workshop" { mick } else { di }).open_tab(address)
+    tab.resize(390, 800)
+    expect tab.has_text(css("main"), "W".repeat(60))
+    expect not tab.overflows_horizontally(css("html"))
+  })
 }
