@@ -1,0 +1,120 @@
+// What people type may have no space to break it at. These fill every text with one long word, and
+// measure each screen and dialog that shows any of them.
+import calls { Edit, Seen }
+import test_tabs { BrowserTab, css }
+import server/scenarios { TestClient, anonymous }
+import ../share/geography { Route, Track }
+import ../share/parties { Arrangements }
+import ../share/plans { Plan, Vehicle, plan_for }
+import ./account { joined, signed_in }
+import ./contacts
+import ./convoy { at_dawn }
+import ./departures { send_off }
+import ./main { play }
+import ./places { accept_place }
+import ./roadhouse { Roadhouse }
+import ./state { Contact }
+import ./tracks
+import ./trips
+import ./workshop { party_of }
+
+with scenarios, test_tabs
+
+// It's as long as a track's name can be, and nearly all of the widest letter.
+fn word(last: Str) -> Text { "W".repeat(59) + last }
+
+// On a closed track, A and B have left, and B has no trip now. A and C are confirmed for today,
+// D and E are suggested, and F is alone. Gives the admin, A, B and F.
+fn fill_with_long_words() -> List<TestClient> {
+  admin = signed_in("admin")
+  saved = admin.send(Server.roadhouse.settings())
+  _ = admin.send(Server.roadhouse.update(Edit.of(saved, Roadhouse { ..saved, name: word("R") })))
+  track = Track {
+    name: word("T"),
+    first_end: word("X"),
+    second_end: word("Y"),
+    conditions: word("Z"),
+  }
+
+  route = Route { track_id: admin.send(Server.tracks.add(track)), direction: :to_second_end }
+  [a, b, c, d, e, f] = ["A", "B", "C", "D", "E", "F"].map(it => joined(word(it))) else never
+  contact = Contact { plate: word("P"), phone: word("P"), next_of_kin: word("P") }
+  _ = a.send(Server.contacts.update(Edit.of(Contact {}, contact)))
+
+  confirm_today(admin, [copy a, copy b], route)
+  send_off(admin, word("A"))
+  confirm_today(admin, [copy a, c], route)
+  for client in [d, e] { put_up(client, route, 4) }
+  put_up(f, route, 1)
+  closing = Edit.of(track, Track { ..track, is_closed: true })
+  _ = admin.send(Server.tracks.update(route.track_id, closing))
+  [admin, a, b, f]
+}
+
+fn put_up(client: TestClient, route: Route, day: Int) {
+  plan = Plan {
+    ..plan_for(route, day, day),
+    vehicle: Vehicle { model: word("V") },
+    note: word("N"),
+  }
+
+  client.send(Server.trips.enter(plan))
+}
+
+fn confirm_today(admin: TestClient, drivers: [TestClient], route: Route) {
+  for client in drivers { put_up(client, route, 1) }
+  (party, arrangements) =
+    (party_of(admin, word("A")), Arrangements { ..at_dawn(1), note: word("M") })
+  admin.send(Server.workshop.confirm(Seen.of(party), party.drivers.map(it => it.id), arrangements))
+  for client in drivers { accept_place(client) }
+}
+
+// The parts of the page that something spills out of, on a phone or on a laptop.
+fn spills(tab: BrowserTab) -> List<Text> {
+  expect tab.screen().contains("W".repeat(59))
+  [390, 1280].flat_map(width => {
+    tab.resize(width, 800)
+    parts: List<Text> = ["html", ".card", ".alert", "dialog", "label", "h1", "h2", "p", "li"]
+    parts
+      .filter(it => tab.count(css(it)) > 0 and tab.overflows_horizontally(css(it)))
+      .map(it => "{it} at {width}")
+  })
+}
+
+test "a long word wraps on every screen and in every dialog" {
+  set_time_limit(2m)
+  play(() => {
+    [admin, placed, tripless, alone] = fill_with_long_words() else never
+    (pair, suggested) = ("{word("A")}, {word("C")}", "{word("D")}, {word("E")}")
+    views: List<(TestClient, Text, Text?)> = [
+      (anonymous(), "/", none),
+      (copy placed, "/", none),
+      (copy placed, "/trip", none),
+      (copy placed, "/trip/edit", none),
+      (placed, "/account", none),
+      (tripless, "/trip", none),
+      (alone, "/trip", none),
+      (copy admin, "/tracks", none),
+      (copy admin, "/tracks", "Remove {word("T")}"),
+      (copy admin, "/workshop", none),
+      (copy admin, "/workshop", "Confirm {suggested}"),
+      (copy admin, "/workshop", "Rearrange {pair}"),
+      (copy admin, "/workshop", "About {word("A")}"),
+      (copy admin, "/workshop", "Take {word("A")} out"),
+      (copy admin, "/logbook", none),
+      (copy admin, "/logbook", "Mon 1 Mar 2027"),
+      (copy admin, "/people", none),
+      (admin, "/people", "Disable {word("A").lower_ascii()}@example.com"),
+    ]
+
+    found = views.flat_map(((client, address, button)) => {
+      tab = client.open_tab(address)
+      if button is some(label) { tab.click(label) }
+      here = spills(tab).map(it => "{address}: {it}")
+      tab.close()
+      here
+    })
+
+    expect found == []
+  })
+}
