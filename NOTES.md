@@ -50,5 +50,7 @@ Drivers:
 - Picking another track in the trip form clears the direction. A reload after that quotes what was typed, and doesn't put it back.
 - A track is listed once, whatever its capitals, stray spaces and invisible characters, and its two ends have different names.
 - A driver's plate and contacts are optional, and are kept from one trip to the next. The logbook shows them as they are now. Nothing watches for a convoy's arrival.
+- A lone driver's card is headed "You're alone so far", since someone who could leave with them may be going with others.
+- A name, or any other text that people type, wraps wherever it's shown, even if it has no spaces.
 - News of a place, or of losing one, is shown on the board and isn't mailed.
 - Disable asks first, naming the person. If they have a trip, it says that the trip will be deleted, that Enable won't bring it back, and whether that ends a confirmed convoy. If what would be lost changes while the question is open, nothing is done. For a driver whose place is held, it gives the refusal and doesn't ask.

@@ -9,6 +9,10 @@
   --font-size: 1rem;
 }
 
+/* Anything that people type may be one long word. */
+body { overflow-wrap: anywhere }
+td.wraps { white-space: normal }
+
 .eyebrow { color: var(--primary-text); font-size: .8rem; font-weight: 700; letter-spacing: .08em; text-transform: uppercase }
 .cards { display: grid; gap: 1rem; grid-template-columns: repeat(auto-fill, minmax(min(20rem, 100%), 1fr)) }
 .card p { margin-block: 0 }

@@ -74,7 +74,9 @@ fn spills(tab: BrowserTab) -> List<Text> {
   expect tab.screen().contains("W".repeat(59))
   [390, 1280].flat_map(width => {
     tab.resize(width, 800)
-    parts: List<Text> = ["html", ".card", ".alert", "dialog", "label", "h1", "h2", "p", "li"]
+    parts: List<Text> = [
+      "html", ".card", ".alert", "dialog", "label", "h1", "h2", "p", "li", ":has(> table)",
+    ]
     parts
       .filter(it => tab.count(css(it)) > 0 and tab.overflows_horizontally(css(it)))
       .map(it => "{it} at {width}")

@@ -31,8 +31,8 @@ view LogbookScreen(
 
   live columns = [
     data_table.column("day", "Left"),
-    data_table.column("route", "Track"),
-    data_table.column("drivers", "Drivers", sortable: false),
+    data_table.column("route", "Track", cell_class: "wraps"),
+    data_table.column("drivers", "Drivers", sortable: false, cell_class: "wraps"),
     data_table.column("vehicles", "Vehicles", sortable: false, numeric: true),
     data_table.column("people", "People", sortable: false, numeric: true),
   ]

@@ -12,7 +12,7 @@
 
 .advice { margin: 0; color: var(--tone-ink) }
 
-.who { padding-block: .3rem; min-width: 0; overflow-wrap: anywhere; line-height: 1.3 }
+.who { padding-block: .3rem; min-width: 0; line-height: 1.3 }
 .who p { display: flex; flex-wrap: wrap; gap: 0 .4rem; align-items: center; margin: 0 }
 .who strong { font-weight: 600 }
 
