@@ -27,6 +27,18 @@ export mutation mark(
     db.departures.row(id)?.left_before_closure == left_before_closure
   }
 
+  // A search would start from these names.
+  claim if succeeds {
+    (old db.convoys).row(id) is some(convoy)
+      and db.tracks.row(convoy.route.track_id)?.track is some(track)
+      and db.departures.row(id) is some(departure)
+      and departure.track_name == track.name
+      and departure.destination == match convoy.route.direction {
+        :to_first_end => track.first_end
+        :to_second_end => track.second_end
+      }
+  }
+
   // Whoever had accepted is in the logbook and off the board, and everyone else is waiting again.
   claim if succeeds and (old db).is_valid() {
     (old db.convoys).row(id) is some(convoy)

@@ -39,6 +39,21 @@ test "the logbook lists who really left, newest first, even once their track is 
   })
 }
 
+test "the logbook and My trip name the end that a convoy was heading for" {
+  play(() => {
+    scene = set_scene()
+    (route, end) = each((copy scene.south, "Marree"), (copy scene.north, "Birdsville"))
+    drivers = ["Ann", "Bo"].map(name => driver(name, route, 1, 5))
+    confirm_for(scene.mick, "Ann", 3)
+    for client in drivers { accept_place(client) }
+    wait(48h)
+    send_off(scene.mick, "Ann")
+    expect scene.mick.open_tab("/logbook").texts(css("tbody td"))[1] == "Birdsville Track to {end}"
+    expect drivers[0].open_tab("/trip").texts(css(".last-trip"))
+      == ["Your last convoy left for {end} on Wed 3 Mar. Safe travels."]
+  })
+}
+
 test "the logbook starts empty, and drivers can't read it" {
   play(() => {
     expect set_scene().mick.open_tab("/logbook").is_visible("No convoy has left yet.")
