@@ -63,6 +63,15 @@ export mutation confirm(
     }
   }
 
+  // Of the drivers whom the mechanic was shown, just those who were ticked have a place in it.
+  claim if succeeds {
+    any id: Text {
+      (old db.convoys).row(id) is none
+        and db.convoys.row(id) is some(convoy)
+        and every driver in seen.value.drivers { convoy.has(driver.id) == going.has(driver.id) }
+    }
+  }
+
   today = db.today(tx.now)
   party = unchanged_party(db, today, seen)
   if party.standing is :confirmed(_) { fail calls.invalid("That convoy is already confirmed.") }

@@ -63,6 +63,22 @@ test "drivers whom the mechanic leaves out are grouped again" with test_tabs {
   })
 }
 
+test "seven of eight drivers are confirmed, whichever is unticked" with test_tabs {
+  play(() => {
+    scene = set_scene()
+    names: List<Text> = ["Ann", "Bo", "Cy", "Di", "Eve", "Flo", "Gus", "Hal"]
+    for name in names { _ = driver(name, scene.north, 1, 5) }
+    (tab, unticked) = (scene.mick.open_tab("/workshop"), each("Ann", "Di", "Hal"))
+    tab.click("Confirm {names.join(", ")}")
+    tab.click(unticked)
+    tab.type("Day", "2027-03-03")
+    tab.click("Confirm the convoy")
+    going = names.filter(it => it != unticked)
+    expect board_summary(scene.mick) == ["confirmed 3: {going.join(", ")}", "alone 5: {unticked}"]
+    expect tab.texts(css(".answer")) == List<Text>.filled(7, "Yet to accept")
+  })
+}
+
 test "the mechanic can pick a day that only a driver who is left out couldn't make" with test_tabs {
   play(() => {
     scene = set_scene()
