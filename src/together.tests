@@ -4,11 +4,11 @@ import tasks
 import test_tabs { css }
 import server/scenarios { TestClient, becomes_true, kill, start, wait }
 import ./convoy { at_dawn }
-import ./departures { send_off }
+import ./departures { accepted_convoy, logbook_summary, send_off }
 import ./main { play }
 import ./people { invited }
 import ./places { accept_place, confirmed_convoy, place_of }
-import ./trips { Scene, driver, set_scene }
+import ./trips { Scene, driver, plan_of, set_scene }
 import ./workshop { board_summary, confirm_for, party_of }
 import ./board
 
@@ -57,6 +57,25 @@ test "a driver gives up their place just as it's marked departed, and only one o
       expect has_left != has_stayed
       expect (bo.send(Server.departures.my_last()) is not none) == has_left
       expect board_summary(bo).is_empty() == has_left
+    })
+  })
+}
+
+test "whatever races with the marking of an overdue convoy, both of its drivers are logged" {
+  play(() => {
+    scene = set_scene()
+    [ann, bo] = accepted_convoy(scene, ["Ann", "Bo"]) else never
+    wait(72h)
+    party = party_of(ann, "Ann")
+    racing = [
+      ann.new_call(Server.trips.withdraw(Seen.of(plan_of(ann)))),
+      bo.new_call(Server.places.give_up(place_of(bo))),
+      scene.mick.new_call(Server.people.set_disabled(party.drivers[1].id, true, :trip_and_convoy)),
+      scene.mick.new_call(Server.departures.mark(Seen.of(party))),
+    ]
+    simulate(only: [], () => {
+      expect tasks.map_index(4, i => racing[i].send().status()) == [400, 400, 400, 200]
+      expect logbook_summary(scene.mick) == ["Wed 3 Mar: Ann, Bo"]
     })
   })
 }
