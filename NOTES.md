@@ -1,7 +1,7 @@
 # Notes
 
 ## Open questions
-There are none.
+- **Should a change of time zone be able to lift a hold?** "Today" follows the roadhouse's zone at once. If an admin moves it west just after midnight, it's a convoy's own day again for up to three hours, and its drivers are free until that day ends.
 
 ## Rules that always hold
 Who may do what:
@@ -39,11 +39,11 @@ Drivers:
 - The mechanic confirms a convoy before its drivers accept. It leaves with those who have accepted, if there are at least two.
 - The mechanic may pick any day from today on that suits the whole convoy. When confirming, each day says who would have to be left out. Moving the day asks everyone to accept again, and changing the time or the note doesn't.
 - A confirmed convoy counts as company for someone who is alone, but a mechanic has to add them. If other waiting drivers would come as soon, they're the ones who are mentioned.
-- A driver in a convoy can change their trip only in ways that still fit it. Otherwise they give up their place first.
+- A driver in a convoy whose place isn't held can change their trip, but only in ways that still fit it. Otherwise they give up their place first.
 - Someone who gives up a place stays on the board, so the same company may be suggested again.
 - A convoy's last driver goes back to waiting, is told why, and is grouped again.
 - A convoy whose day has passed stays until a mechanic says that it left on that day, moves it or calls it off. Nobody can accept a place in it or be added to it.
-- If two or more had accepted, their places are held until then, or until a mechanic takes them out. They can't give up their place, withdraw, change their trip or enter another, and nobody can disable them. Each refusal gives the convoy's day and says that a mechanic must first say whether it left, as does My trip, which offers none of those buttons. A driver who hadn't accepted is free, and so is everyone on the convoy's own day.
+- If two or more had accepted a place in such a convoy, their places are held until then, or until a mechanic takes them out. They can't give up their place, withdraw, change their trip or enter another, and nobody can disable them. Each refusal gives the convoy's day and says that a mechanic must first say whether it left, as does My trip, which offers none of those buttons. A driver who hadn't accepted is free, and so is everyone on the convoy's own day.
 - Drivers who haven't accepted when their convoy leaves go back to waiting.
 - Drivers can gather for a closed track, but no convoy is sent down it. On a convoy's own day the mechanic is asked instead whether it left before the track closed, and only that answer logs it. "They've left" is refused, even if the track closed while that question was open. From the next day on, a closure doesn't matter.
 - A track can't be renamed or removed while anyone has a trip on it, since they chose their direction by its names. A driver who had only chosen it in the form has to choose again.
