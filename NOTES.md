@@ -1,13 +1,13 @@
 # Notes
 
 ## Open questions
-- **Should a change of time zone be able to lift a hold?** "Today" follows the roadhouse's zone at once. If an admin moves it west just after midnight, it's a convoy's own day again for up to three hours, and its drivers are free until that day ends.
+- **Should a driver who is overdue for only a few minutes be mailed about?** The server looks every five minutes. Someone who is reported in, or given a new due day, before its next look causes no mail. A mail that it has already queued is sent whatever happens to the driver.
 
 ## Rules that always hold
 Who may do what:
 - A **visitor** sees only the roadhouse's name and the sign-in form. Anyone can join, as a driver.
-- A **driver** sees the board and the tracks. They enter, change and withdraw their own trip, and accept or give up their own place.
-- A **mechanic** can also confirm, rearrange, call off and send off convoys, take a trip off the board, look after the tracks, read the logbook, and invite or disable drivers.
+- A **driver** sees the board and the tracks. They enter, change and withdraw their own trip, accept or give up their own place, say that they'll go alone, and report themselves in. Of the watch, they see only their own standing.
+- A **mechanic** can also confirm, rearrange, call off and send off convoys, take a trip off the board, look after the tracks, read the logbook and the watch, log a driver who goes alone, report anyone in, undo a report, give a new due day, and invite or disable drivers.
 - An **admin** can also give out roles, and set the roadhouse's name and time zone.
 
 Convoys:
@@ -18,9 +18,9 @@ Convoys:
 5. A convoy has at least two drivers. One that drops to a single driver stops being a convoy.
 6. Only a mechanic confirms a convoy or marks it as departed.
 7. Nobody accepts a place for someone else, and nobody is held to a day that they didn't accept.
-8. Nobody is recorded as departed unless they accepted, or on a day that hasn't come, and everyone who had accepted is recorded. The logbook is never rewritten.
+8. Nobody is recorded as departed in a convoy unless they accepted, and everyone who had accepted is recorded. Nobody is recorded for a day that hasn't come. The logbook is only ever added to.
 9. Once a convoy's day has passed with two or more drivers accepted, only a mechanic's action on that convoy can keep any of them out of the logbook.
-10. No convoy is logged on its own day on a closed track, unless a mechanic says that it left before the closure.
+10. No convoy or lone driver is logged on their own day on a closed track, unless a mechanic says that they left before the closure.
 
 Drivers:
 
@@ -29,11 +29,23 @@ Drivers:
 13. A driver's number plate, phone and emergency contact are seen only by them, mechanics and admins.
 14. A trip is kept until its driver withdraws it, departs or is disabled, or a mechanic clears it. Anyone who loses their place in another way goes back to waiting.
 
+The watch:
+
+15. Every logged driver stays on the watch until they or a mechanic report them in. Nothing else removes them. Only departures from before there was a watch are left out.
+16. Nobody is out twice, or both out and on the board.
+17. Each report, undoing and new due day is added to the logbook, with who and when.
+18. An overdue driver is mailed about once for each departure and due day, with no plate or contacts. A crash may repeat a mail, but never lose one.
+
+Going alone:
+
+19. Nobody is logged as going alone except for a day that they chose themselves.
+20. Once that day has passed, the driver's trip stays as it is until a mechanic logs them or says that they didn't go.
+
 ## Other rules that a user would notice
 - Anyone with an email address may join and see the board, with each lone driver's name, vehicle, track and days.
-- "Today" is the date at the roadhouse, whatever a phone says. The time zone starts as South Australia's.
+- "Today" is the date at the roadhouse, whatever a phone says. The time zone starts as South Australia's. "Today" follows a change of zone at once, for holds and for being overdue.
 - A last day can't be in the past, and neither day in the trip form can be more than 90 days from today, which catches a mistyped year.
-- A waiting trip whose last day has passed leaves the board. Its driver can give it new days, and a mechanic can clear it.
+- A waiting trip whose last day has passed leaves the board. Its driver can give it new days, and a mechanic can clear it, unless they're held.
 - A suggestion has no size limit. The mechanic can split a large one by leaving drivers out, who are then grouped again.
 - The board shows a lone driver the fewest days of waiting, even if that would take somebody else's company. Their own screen warns of who would be stranded, and offers a longer wait that strands nobody, if there is one.
 - The mechanic confirms a convoy before its drivers accept. It leaves with those who have accepted, if there are at least two.
@@ -49,8 +61,16 @@ Drivers:
 - A track can't be renamed or removed while anyone has a trip on it, since they chose their direction by its names. A driver who had only chosen it in the form has to choose again.
 - Picking another track in the trip form clears the direction. A reload after that quotes what was typed, and doesn't put it back.
 - A track is listed once, whatever its capitals, stray spaces and invisible characters, and its two ends have different names.
-- A driver's plate and contacts are optional, and are kept from one trip to the next. The logbook shows them as they are now. Nothing watches for a convoy's arrival.
+- A driver's plate and contacts are optional, and are kept from one trip to the next. The logbook shows them as they are now.
 - A lone driver's card is headed "You're alone so far", since someone who could leave with them may be going with others.
 - A name, or any other text that people type, wraps wherever it's shown, even if it has no spaces.
 - News of a place, or of losing one, is shown on the board and isn't mailed.
-- Disable asks first, naming the person. If they have a trip, it says that the trip will be deleted, that Enable won't bring it back, and whether that ends a confirmed convoy. If what would be lost changes while the question is open, nothing is done. For a driver whose place is held, it gives the refusal and doesn't ask.
+- Disable asks first, naming the person. If they have a trip, it says that the trip will be deleted, that Enable won't bring it back, and whether that ends a confirmed convoy. If they're out, it says that they'll stay on the watch. If any of that changes while the question is open, nothing is done. For a driver whose place is held, it gives the refusal and doesn't ask.
+- Logging a departure needs a due day, from its leaving day to 30 days after. The form suggests none. A driver is overdue from the day after theirs. Departures from before there was a watch read "Not watched".
+- A driver who is out can't enter a trip. A report, that they arrived or turned back, asks first and covers that driver alone.
+- Undoing a report restores the due day that it ended. It's refused if the driver has left again or has a trip, even one whose last day has passed, which a mechanic can clear first.
+- A new due day is for one driver who is out, is from today to 30 days ahead, and needs a reason. Like a note, that's up to 300 characters.
+- The watch lists the earliest due day first, and then by name, whatever its capitals. A driver's companions are all those who left with them, even any who have reported in. The logbook gives times by the roadhouse's clock.
+- Within an hour of a driver becoming overdue, or of the server coming back, every mechanic and admin is mailed, unless they're disabled or have yet to accept their invitation. A mail that can't be sent is tried until it is, unless its reader is disabled or demoted meanwhile. Undoing a report doesn't repeat a mail for the same due day. Nobody calls for help automatically.
+- A waiting driver can choose a day to go alone, in their window and from today on, and is still grouped. Only they and Workshop are shown it. They can take it back. Saving their trip again, taking a wait or getting a place cancels it, and losing that place doesn't bring it back.
+- From that day a mechanic can log them. From the next they're held as a convoy's drivers are, even past their last day, and aren't shown on the board, offered as company, given a place or cleared. Only then can a mechanic say that they didn't go, which leaves them waiting.
