@@ -2,8 +2,9 @@
 import calls { Seen }
 import time { Date }
 import server/backend { Now, Staff, User }
-import ../share/days { day_label }
+import ../share/days { day_label, days_between }
 import ../share/parties { Party }
+import ../share/progress { max_days_due }
 import ./convoys
 import ./moves
 import ./state { Departure, State }
@@ -17,6 +18,7 @@ export mutation mark(
   edit db: State,
   now: Now,
   seen: Seen<Party>,
+  due: Date,
   left_before_closure: Bool = false,
 ) {
   spec id = seen.value.id
@@ -66,6 +68,7 @@ export mutation mark(
 
   leaving = convoy.with_only_accepted()
     else fail calls.invalid("At least two drivers have to accept before it can leave.")
+  check_due_day(day, due)
   db.remove_convoy(seen.value.id)
   db.departures.insert(seen.value.id, Departure {
     convoy: leaving,
@@ -73,9 +76,19 @@ export mutation mark(
     destination: track.destination(convoy.route.direction),
     marked_at: now,
     left_before_closure,
+    due,
   })
 
   moves.send_back(edit db, convoy, convoy.members.filter(it => not it.has_accepted), :left_behind)
+}
+
+pub fn check_due_day(earliest: Date, due: Date) {
+  if not (0 <= days_between(earliest, due) <= max_days_due) {
+    fail calls.invalid(
+      "Choose a day from {day_label(earliest)} to {max_days_due} days after it.",
+      field: "due",
+    )
+  }
 }
 
 pub data LastTrip { day: Date, destination: Text }

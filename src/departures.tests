@@ -19,8 +19,8 @@ import ./board
 
 with scenarios
 
-pub fn send_off(mick: TestClient, name: Str) {
-  mick.send(Server.departures.mark(Seen.of(party_of(mick, name))))
+pub fn send_off(mick: TestClient, name: Str, due: Int = 5) {
+  mick.send(Server.departures.mark(Seen.of(party_of(mick, name)), march(due)))
 }
 
 // An open tab would ask for news all through the wait, which makes a scene slow.
@@ -43,6 +43,7 @@ test "a convoy leaves with those who accepted, and the rest go back to waiting" 
     expect tab.texts(css(".pile-due h3")) == ["3 vehicles, today at 6:30 am"]
     tab.click("Mark Ann, Bo, Cy as departed")
     expect tab.has_text(css("dialog"), "Bo will stay behind")
+    tab.type("Due at the far end", "2027-03-05")
     tab.click("They've left")
     expect board_summary(bo) == ["alone 5: Bo"]
     expect bo.open_tab("/trip").has_text(css(".setback"), "left without you")
@@ -88,6 +89,7 @@ test "no convoy is sent down a closed track, but one that has gone can be marked
     expect tab.texts(css(".pile-due h3")) == ["2 vehicles, due to have left on Wed 3 Mar"]
     tab.click("Mark Ann, Bo as departed")
     expect tab.is_visible("Did this convoy leave on Wed 3 Mar?")
+    tab.type("Due at the far end", "2027-03-05")
     tab.click("They've left")
     expect drivers[0].send(Server.departures.my_last())?.day.day == 3
   })
@@ -237,6 +239,7 @@ test "a convoy is logged on its own day if it left before its track closed" with
     tab = scene.mick.open_tab("/workshop")
     tab.click("Mark Ann, Bo as departed")
     expect tab.is_visible("Has this convoy left?")
+    tab.type("Due at the far end", "2027-03-05")
 
     // The screen may have the news before they answer, or their answer may already be on its way.
     is_on_its_way = each(false, true)
@@ -251,11 +254,13 @@ test "a convoy is logged on its own day if it left before its track closed" with
     expect tab.is_visible("Birdsville Track is closed.") and logbook_summary(scene.mick).is_empty()
 
     tab.set_network(:ok)
+    tab.click("Cancel")
     tab.click("Mark Ann, Bo as departed")
     expect tab.is_visible(closure_question) and not tab.is_visible("They've left")
     tab.click("Cancel")
     expect logbook_summary(scene.mick).is_empty()
     tab.click("Mark Ann, Bo as departed")
+    tab.type("Due at the far end", "2027-03-05")
     tab.click("Yes, before it closed")
     expect logbook_summary(scene.mick) == ["Wed 3 Mar: Ann, Bo"]
     expect scene.mick.send(Server.board.show()).is_closed(scene.north)
@@ -275,6 +280,7 @@ test "the workshop can log every convoy that could have left, and no other" with
       tab.click(button)
       is_about_closure = is_closed and day == 3
       expect tab.is_visible(closure_question) == is_about_closure
+      tab.type("Due at the far end", "2027-03-05")
       tab.click(if is_about_closure { "Yes, before it closed" } else { "They've left" })
     }
 
@@ -306,5 +312,32 @@ test "saying that it left before the closure lifts none of the other conditions"
 }
 
 fn say_it_left_first(client: TestClient) {
-  client.send(Server.departures.mark(Seen.of(party_of(client, "Ann")), left_before_closure: true))
+  client.send(
+    Server.departures.mark(Seen.of(party_of(client, "Ann")), march(5), left_before_closure: true)
+  )
+}
+
+test "a departure needs a due day, from its leaving day to 30 days after" with test_tabs {
+  play(() => {
+    scene = set_scene()
+    _ = accepted_convoy(scene, ["Ann", "Bo", "Cy"])
+
+    // The days are counted from the 3rd even if it's marked on the 7th.
+    wait(each(48h, 144h))
+    (board, tab) = (scene.mick.send(Server.board.show()), scene.mick.open_tab("/workshop"))
+    tab.click("Mark Ann, Bo, Cy as departed")
+    for due in ["", "2027-03-02", "2027-04-03"] {
+      tab.type("Due at the far end", due)
+      tab.click("They've left")
+      expect tab.is_visible("Choose a day from Wed 3 Mar to 30 days after it.") == (due != "")
+      expect scene.mick.send(Server.board.show()) == board and logbook_summary(scene.mick) == []
+    }
+
+    (typed, shown) = each(("2027-03-03", "Wednesday 3 March"), ("2027-04-02", "Friday 2 April"))
+    tab.type("Due at the far end", typed)
+    tab.click("They've left")
+    tab.click("Logbook")
+    tab.click("Wed 3 Mar 2027")
+    expect tab.is_visible("First due on {shown}.")
+  })
 }

@@ -28,12 +28,12 @@ export query list(_: Staff, db: State, query: Query) -> ServerPage<Entry> {
   query.page_of(found)
 }
 
-pub data Manifest { entry: Entry, drivers: List<Driver> }
+pub data Manifest { entry: Entry, first_due: Date?, drivers: List<Driver> }
 
 export query manifest(_: Staff, db: State, id: Text) -> Manifest {
   departure = db.departures.get(id) else fail calls.not_found("That isn't in the logbook.")
   drivers = board.convoy_party(db, id, departure.convoy).drivers
-  Manifest { entry: entry(db, id, departure), drivers }
+  Manifest { entry: entry(db, id, departure), first_due: departure.due, drivers }
 }
 
 fn entry(db: State, id: Str, departure: Departure) -> Entry {

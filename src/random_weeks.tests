@@ -225,7 +225,7 @@ fn Week.act_on(edit self, party: Party, step: Step) -> (Reply, Bool)? {
     (:call_off, _) => (mick.post_call(Server.convoys.call_off(seen)), @plain.call_off(name))
     (:depart, _) => {
       left_before_closure = step.length >= 2
-      marking = Server.departures.mark(seen, left_before_closure)
+      marking = Server.departures.mark(seen, party.day, left_before_closure)
       (mick.post_call(marking), @plain.depart(name, left_before_closure))
     }
     else => none

@@ -53,6 +53,7 @@ pub data Departure {
   destination: Text,
   marked_at: Moment,
   left_before_closure: Bool = false,  // The mechanic said so, on being asked.
+  due: Date? = none,  // As it was first given. It's none if they left before there was a watch.
 }
 
 pub data DepartureIndexes { driver: store.Index<Text> }

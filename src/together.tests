@@ -3,6 +3,7 @@ import calls { Edit, Seen }
 import tasks
 import test_tabs { css }
 import server/scenarios { TestClient, becomes_true, kill, start, wait }
+import ../share/days { march }
 import ./convoy { at_dawn }
 import ./departures { accepted_convoy, logbook_summary, send_off }
 import ./main { play }
@@ -50,7 +51,7 @@ test "a driver gives up their place just as it's marked departed, and only one o
       confirm_for(scene.mick, "Ann", 1)
       for client in [copy ann, copy bo] { accept_place(client) }
       racing = [
-        scene.mick.new_call(Server.departures.mark(Seen.of(party_of(ann, "Ann")))),
+        scene.mick.new_call(Server.departures.mark(Seen.of(party_of(ann, "Ann")), march(5))),
         ann.new_call(Server.places.give_up(place_of(ann))),
       ]
       [has_left, has_stayed] = tasks.map_index(2, i => racing[i].send().status() == 200) else never
@@ -71,7 +72,7 @@ test "whatever races with the marking of an overdue convoy, both of its drivers 
       ann.new_call(Server.trips.withdraw(Seen.of(plan_of(ann)))),
       bo.new_call(Server.places.give_up(place_of(bo))),
       scene.mick.new_call(Server.people.set_disabled(party.drivers[1].id, true, :trip_and_convoy)),
-      scene.mick.new_call(Server.departures.mark(Seen.of(party))),
+      scene.mick.new_call(Server.departures.mark(Seen.of(party), march(5))),
     ]
     simulate(only: [], () => {
       expect tasks.map_index(4, i => racing[i].send().status()) == [400, 400, 400, 200]
@@ -107,6 +108,7 @@ test "a driver who accepts while the mechanic is being asked isn't logged unseen
     tab.click("Mark Ann, Bo, Cy as departed")
     accept_place(cy)
     wait(5s)
+    tab.type("Due at the far end", "2027-03-05")
     tab.click("They've left")
     expect tab.has_text(css("body"), "changed since")
     expect board_summary(ann) == ["confirmed 3: Ann, Bo, Cy"]

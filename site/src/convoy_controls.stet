@@ -3,10 +3,10 @@ import calls { Seen }
 import icons { Icon }
 import locale
 import widgets/dialog
-import ../../share/days { day_label }
 import ../../share/parties { Arrangements, Board, Driver, Party }
 import ../../src/convoys
 import ../../src/departures
+import ./depart_button { DepartButton, is_closed_on }
 import ./driver_details { DetailsButton }
 import ./party_parts { DriverList }
 import ./workshop_dialogs { RearrangeDialog }
@@ -55,7 +55,9 @@ pub view ConvoyControls(party: Party, arrangements: Arrangements, shown: Board) 
   if party.day >= shown.today {
     <Latecomers convoy={party} seen={@decision.seen} shown={shown}/>
   }
-  if is_closed_on_its_day(party, shown) { <p class="alert warning">"The track is closed."</p> }
+  if is_closed_on(party.day, party.route, shown) {
+    <p class="alert warning">"The track is closed."</p>
+  }
   if party.day <= shown.today and has_too_few(party) {
     <p class="alert warning">"Fewer than two drivers have accepted."</p>
   }
@@ -67,7 +69,18 @@ pub view ConvoyControls(party: Party, arrangements: Arrangements, shown: Board) 
       "Rearrange…"
     </button>
     if party.day <= shown.today {
-      <DepartButton party={party} seen={@decision.seen} shown={shown}/>
+      <DepartButton
+        who="this convoy"
+        day={party.day}
+        route={party.route}
+        shown={shown}
+        warning={who_stays(party)}
+        aria-label="Mark {party.names()} as departed"
+        disabled={has_too_few(party)}
+        on.answer={
+          await Server.departures.mark(@decision.seen, value.due, value.left_before_closure)
+        }
+      />
     }
   </footer>
   if @is_rearranging {
@@ -105,45 +118,14 @@ view Latecomers(convoy: Party, seen: Seen<Party>, shown: Board) {
   }
 }
 
-// The server checks these two as well, when a convoy is marked as departed.
+// The server checks this as well, when a convoy is marked as departed.
 fn has_too_few(party: Party) -> Bool { party.drivers.count(it => it.has_accepted) < 2 }
 
-fn is_closed_on_its_day(party: Party, shown: Board) -> Bool {
-  party.day == shown.today and shown.is_closed(party.route)
-}
-
-view DepartButton(party: Party, seen: Seen<Party>, shown: Board) {
-  live staying = party.drivers.filter(it => not it.has_accepted).map(it => it.name)
-  live question = if is_closed_on_its_day(party, shown) {
-    "Did this convoy leave before the track closed?"
-  } else if party.day == shown.today {
-    "Has this convoy left?"
-  } else {
-    "Did this convoy leave on {day_label(party.day)}?"
-  }
-
-  live warning = if @staying.is_empty() {
+fn who_stays(party: Party) -> Text {
+  staying = party.drivers.filter(it => not it.has_accepted).map(it => it.name)
+  if staying.is_empty() {
     ""
   } else {
-    "{locale.list(@staying)} will stay behind, not having accepted. "
+    "{locale.list(staying)} will stay behind, not having accepted. "
   }
-
-  <button
-    class="primary"
-    aria-label="Mark {party.names()} as departed"
-    disabled={has_too_few(party)}
-    on.click={
-      // The track may close while the question is open, which mustn't change what the answer means.
-      is_about_closure = is_closed_on_its_day(party, shown)
-      if await dialog.confirm(
-        @question,
-        detail: "{@warning}It goes in the logbook for good.",
-        accept: if is_about_closure { "Yes, before it closed" } else { "They've left" },
-      ) {
-        await Server.departures.mark(seen, left_before_closure: is_about_closure)
-      }
-    }
-  >
-    "Mark as departed"
-  </button>
 }

@@ -76,6 +76,7 @@ view ManifestScreen(id: Text) at "/logbook/{id}" in Shell {
       <p>
         "Left on {long_day_label(@entry.day)} {@entry.day.year}, with {@entry.people} people in {@entry.vehicles} vehicles."
       </p>
+      if @manifest.first_due is some(due) { <p>"First due on {long_day_label(due)}."</p> }
     </hgroup>
     <a class="button" href="/logbook">"Back to the logbook"</a>
   </header>
