@@ -1,4 +1,28 @@
 // How a driver stands once they've left.
+import time { Date }
+import ./days { days_between }
 
 // The furthest that a due day can be from the leaving day, or a new one from the day it's given.
 pub const max_days_due = 30
+
+pub table Ending | label: Str {
+  arrived        | "arrived"
+  turned_back    | "turned back"
+}
+
+pub data Progress { due: Date, ending: Ending? = none }
+
+pub fn Progress.is_out(self) -> Bool { @ending is none }
+
+pub fn Progress.days_overdue(self, today: Date) -> Int {
+  if @is_out() and today > @due { days_between(@due, today) } else { 0 }
+}
+
+// What can be added to a logbook entry about one of its drivers.
+pub type News = reported(Ending)
+
+pub fn Progress.after(self, news: News) -> Progress {
+  match news {
+    :reported(ending) => Progress { ..self, ending }
+  }
+}

@@ -4,6 +4,7 @@ import ./days { day_label, days_between, time_label }
 import ./geography { ListedTrack, Route }
 import ./parties { Party, Wait }
 import ./plans { Vehicle, Window }
+import ./progress { Progress }
 
 pub fn route_label(tracks: [ListedTrack], route: Route) -> Text {
   listed = tracks.first_where(it => it.id == route.track_id) else return "A track that's gone"
@@ -51,4 +52,14 @@ pub fn wait_label(wait: Wait?) -> Text {
 
 pub fn hold_label(day: Date) -> Text {
   "The convoy was due to leave on {day_label(day)}, so a mechanic must first say whether it left."
+}
+
+pub fn progress_label(progress: Progress?, today: Date) -> Text {
+  watched = progress else return "Not watched"
+  match (watched.ending, watched.days_overdue(today)) {
+    (some(:arrived), _) => "Arrived"
+    (some(:turned_back), _) => "Turned back"
+    (none, 0) => "Out"
+    (none, days) => "{days_label(days)} overdue"
+  }
 }

@@ -11,6 +11,12 @@ pub fn is_mechanic(rank: Int) -> Bool { rank >= Role.mechanic.rank() }
 
 pub fn is_admin(rank: Int) -> Bool { rank >= Role.admin.rank() }
 
+pub fn check_may_report(user_id: Str, rank: Int, driver_id: Str) {
+  if user_id != driver_id and not is_mechanic(rank) {
+    fail calls.forbidden("Only a mechanic can report for another driver.")
+  }
+}
+
 // This is the only function that can look inside a saved Contact, as main.stet claims.
 pub fn contact(db: State, user: User, driver_id: Str) -> Contact {
   claim succeeds == (user.id == driver_id or user.role >= Role.mechanic.rank())

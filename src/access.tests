@@ -9,6 +9,7 @@ import ./departures { send_off }
 import ./main { play }
 import ./people { invited }
 import ./places { accept_place, confirmed_convoy, place_of }
+import ./reports { report_in }
 import ./state { Contact }
 import ./tracks { birdsville }
 import ./trips { driver, set_scene }
@@ -103,6 +104,7 @@ fn use_every_route(name: Str, user: TestClient, mechanic: TestClient) {
   confirm_for(mechanic, name, 1)
   for client in [copy user, copy mate] { accept_place(client) }
   send_off(mechanic, name)
+  for client in [copy user, copy mate] { report_in(client) }
 
   _ = user.send(Server.contacts.update(Edit.of(Contact {}, Contact { plate: "{name}-plate" })))
   latecomer.send(Server.trips.enter(plan))

@@ -1,13 +1,13 @@
-// Marking a convoy as departed, which moves it from the board to the logbook.
+// Marking a convoy as departed, which moves it from the board to the logbook and the watch.
 import calls { Seen }
 import time { Date }
 import server/backend { Now, Staff, User }
 import ../share/days { day_label, days_between }
 import ../share/parties { Party }
-import ../share/progress { max_days_due }
+import ../share/progress { Progress, max_days_due }
 import ./convoys
 import ./moves
-import ./state { Departure, State }
+import ./state { Crossing, Departure, State }
 import ./tracks
 
 // It's recorded as leaving on its own day, even if it's marked later. One that leaves on another
@@ -79,6 +79,13 @@ export mutation mark(
     due,
   })
 
+  for member in leaving.members {
+    db.crossings.put(member.driver_id, Crossing {
+      departure_id: seen.value.id,
+      progress: Progress { due },
+    })
+  }
+
   moves.send_back(edit db, convoy, convoy.members.filter(it => not it.has_accepted), :left_behind)
 }
 
@@ -91,10 +98,28 @@ pub fn check_due_day(earliest: Date, due: Date) {
   }
 }
 
-pub data LastTrip { day: Date, destination: Text }
+pub fn logged(db: State, id: Str) -> Departure {
+  db.departures.get(id) else panic("nothing leaves the logbook")
+}
+
+// `progress` is none if they left before there was a watch.
+pub data LastTrip { departure_id: Text, day: Date, destination: Text, progress: Progress? }
 
 export query my_last(user: User, db: State) -> LastTrip? {
-  own = db.departures.all_with_key(it => it.driver, user.id).values()
-  last = try own.max_by(it => it.marked_at)
-  LastTrip { day: last.convoy.arrangements.day, destination: last.destination }
+  crossing = db.crossings.get(user.id)
+  departure_id = crossing?.departure_id else try last_unwatched(db, user.id)
+  last = logged(db, departure_id)
+  LastTrip {
+    departure_id,
+    day: last.day(),
+    destination: last.destination,
+    progress: crossing?.progress,
+  }
+}
+
+fn last_unwatched(db: State, driver_id: Str) -> Text? {
+  db.departures
+    .all_with_key(it => it.driver, driver_id)
+    .keys()
+    .max_by(id => logged(db, id).marked_at)
 }

@@ -11,6 +11,7 @@ import ./logbook
 import ./main { play }
 import ./people
 import ./places { accept_place, confirmed_convoy, place_of }
+import ./reports { report_in }
 import ./tracks { birdsville }
 import ./trips { Scene, driver, plan_of, set_scene }
 import ./workshop { board_summary, confirm_for, party_of }
@@ -48,6 +49,7 @@ test "a convoy leaves with those who accepted, and the rest go back to waiting" 
     expect board_summary(bo) == ["alone 5: Bo"]
     expect bo.open_tab("/trip").has_text(css(".setback"), "left without you")
     expect bo.send(Server.departures.my_last()) is none
+    report_in(ann)
     expect ann.open_tab("/trip").has_text(css(".last-trip"), "left for Birdsville on Wed 3 Mar")
     ann.send(Server.trips.enter(plan_for(scene.south, 9, 12)))
   })
@@ -104,6 +106,7 @@ test "a driver who has been through twice is reminded of the later trip" {
       confirm_for(scene.mick, "Ann", 1)
       for client in drivers { accept_place(client) }
       send_off(scene.mick, "Ann")
+      for client in drivers { report_in(client) }
     }
 
     expect drivers[0].send(Server.departures.my_last())?.destination == "Halls Creek"
@@ -145,6 +148,7 @@ test "a convoy that has left isn't lost before it's marked" {
     send_off(scene.mick, "Ann")
     expect logbook_summary(scene.mick) == ["Wed 3 Mar: Ann, Bo"]
     expect scene.mick.send(Server.logbook.manifest(id)).drivers[0].plan == plan
+    for client in [copy ann, copy bo] { report_in(client) }
     ann.send(Server.trips.enter(plan_for(scene.south, 9, 12)))
     scene.mick.send(Server.people.set_disabled(bos_id, true))
     expect bo.send(Server.account.my_id()) fails e and e.kind is :signed_out

@@ -5,6 +5,7 @@ import ./account { joined }
 import ./departures { send_off }
 import ./main { play }
 import ./places { accept_place, confirmed_convoy }
+import ./reports { report_in }
 import ./trips { driver, plan_of, set_scene }
 import ./workshop { confirm_for }
 import ./tracks
@@ -49,8 +50,10 @@ test "the logbook and My trip name the end that a convoy was heading for" {
     wait(48h)
     send_off(scene.mick, "Ann")
     expect scene.mick.open_tab("/logbook").texts(css("tbody td"))[1] == "Birdsville Track to {end}"
+    expect drivers[0].open_tab("/trip").texts(css(".out dd"))[0] == end
+    report_in(drivers[0])
     expect drivers[0].open_tab("/trip").texts(css(".last-trip"))
-      == ["Your last convoy left for {end} on Wed 3 Mar. Safe travels."]
+      == ["Your last convoy left for {end} on Wed 3 Mar. The roadhouse has heard that you arrived."]
   })
 }
 

@@ -12,6 +12,7 @@ import ./convoy { at_dawn }
 import ./departures { send_off }
 import ./main { play }
 import ./places { accept_place }
+import ./reports { report_in }
 import ./roadhouse { Roadhouse }
 import ./state { Contact }
 import ./tracks
@@ -43,6 +44,7 @@ fn fill_with_long_words() -> List<TestClient> {
 
   confirm_today(admin, [copy a, copy b], route)
   send_off(admin, word("A"))
+  for client in [copy a, copy b] { report_in(client) }
   confirm_today(admin, [copy a, c], route)
   for client in [d, e] { put_up(client, route, 4) }
   put_up(f, route, 1)

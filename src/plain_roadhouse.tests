@@ -2,8 +2,12 @@
 // and changes nothing, if the action should be refused.
 import ../share/days { march }
 import ../share/parties { Reason, Setback }
+import ../share/progress { Ending }
 import ./people { Loss }
 import ./plain_board { PlainBoard, PlainConvoy, PlainTrip }
+
+// One driver's part in one departure.
+pub data PlainCrossing { name: Text, day: Int, due: Int, ending: Ending? = none }
 
 // It has one track, which can be closed.
 pub data PlainRoadhouse {
@@ -11,6 +15,7 @@ pub data PlainRoadhouse {
   is_closed: Bool = false,
   logbook: List<PlainConvoy> = [],
   setbacks: Map<Text, Setback> = Map(),
+  crossings: List<PlainCrossing> = [],
 }
 
 pub fn PlainRoadhouse.trip_of(self, name: Str) -> PlainTrip? {
@@ -30,7 +35,7 @@ pub fn PlainRoadhouse.is_held(self, name: Str) -> Bool {
 
 // Enters a trip or changes it.
 pub fn PlainRoadhouse.put_up(edit self, trip: PlainTrip) -> Bool {
-  if @is_held(trip.name) { return false }
+  if @is_held(trip.name) or @is_out(trip.name) { return false }
   at = @convoy_of(trip.name) else {
     @forget(trip.name)
     @board.waiting.push(trip)
@@ -127,15 +132,31 @@ pub fn PlainRoadhouse.call_off(edit self, name: Str) -> Bool {
   true
 }
 
-pub fn PlainRoadhouse.depart(edit self, name: Str, left_before_closure: Bool) -> Bool {
+pub fn PlainRoadhouse.depart(edit self, name: Str, due: Int, left_before_closure: Bool) -> Bool {
   at = @convoy_of(name) else return false
   convoy = copy @board.convoys[at]
   leaving = convoy.trips.filter(it => it.has_accepted)
   if leaving.size < 2 or convoy.day > @board.today { return false }
   if @is_closed and convoy.day == @board.today and not left_before_closure { return false }
+  if due < convoy.day or due > convoy.day + 30 { return false }
   @logbook.push(PlainConvoy { ..convoy, trips: leaving })
+  for it in leaving {
+    @crossings.push(PlainCrossing { name: it.name, day: convoy.day, due })
+  }
+
   @board.convoys[at].trips.retain(it => not it.has_accepted)
   @break_up(at, :left_behind)
+  true
+}
+
+pub fn PlainRoadhouse.is_out(self, name: Str) -> Bool {
+  @crossings.any(it => it.name == name and it.ending is none)
+}
+
+// `at` is a place in `crossings`.
+pub fn PlainRoadhouse.report(edit self, at: Size, ending: Ending) -> Bool {
+  if @crossings[at].ending is not none { return false }
+  @crossings[at].ending = ending
   true
 }
 

@@ -9,6 +9,7 @@ import ../share/days { march }
 import ../share/geography { Track }
 import ../share/parties { Board, Party }
 import ../share/plans { plan_for }
+import ../share/progress { Ending, Progress }
 import ./account { joined, signed_in }
 import ./convoy { at_dawn }
 import ./convoys
@@ -18,6 +19,7 @@ import ./main { play }
 import ./places { place_of }
 import ./plain_board { PlainTrip, as_plain_outlook, as_plain_parties, of_march }
 import ./plain_roadhouse { PlainRoadhouse }
+import ./reports { departure_of }
 import ./tracks { birdsville }
 import ./trips { Scene, plan_of, set_scene }
 import ./workshop
@@ -39,6 +41,7 @@ type Act =
   | move
   | call_off
   | depart
+  | report
   | clear
   | disable
   | close_or_open
@@ -61,6 +64,7 @@ type Week {
   ids: List<Text>,
   board: Board,
   plain: PlainRoadhouse = PlainRoadhouse {},
+  departure_ids: List<Text> = [],  // one for each of the plain version's crossings
 }
 
 // Starting with a convoy that's ready to leave lets a short run reach every kind of step.
@@ -92,6 +96,10 @@ fn Week.take_step(edit self, step: Step) -> Bool {
     expect reply.status() == if is_allowed { 200 } else { 400 }
   }
 
+  for it in @plain.crossings[@departure_ids.size..] {
+    @departure_ids.push(departure_of(@drivers[names.find(it.name) else never]))
+  }
+
   before = replace(edit @board, @scene.mick.send(Server.board.show()))
   check_board(@board)
   @compare_with_plain(step.who)
@@ -114,6 +122,7 @@ fn Week.try_step(edit self, step: Step) -> (Reply, Bool)? {
     :put_up => @put_up(step)
     :take_wait => @take_wait(step)
     :withdraw => @withdraw(step.who)
+    :report => @report(step)
     :clear => @clear(step.who)
     :disable => @disable(step.who)
     :close_or_open => @close_or_open()
@@ -174,6 +183,20 @@ fn Week.withdraw(edit self, who: Int) -> (Reply, Bool)? {
   (@drivers[who].post_call(Server.trips.withdraw(Seen.of(plan))), @plain.withdraw(names[who]))
 }
 
+// It's mostly the driver's latest crossing, and now and then their first.
+fn Week.crossing_for(self, step: Step) -> Size? {
+  name = names[step.who]
+  if step.length == 0 { return @plain.crossings.find_where(it => it.name == name) }
+  @plain.crossings.find_last_where(it => it.name == name)
+}
+
+fn Week.report(edit self, step: Step) -> (Reply, Bool)? {
+  (at, ending) = (try @crossing_for(step), Ending.all[step.length % 2])
+  reporter = if step.start == 0 { @scene.mick } else { @drivers[step.who] }
+  reporting = Server.reports.report(@departure_ids[at], @ids[step.who], ending)
+  (reporter.post_call(reporting), @plain.report(at, ending))
+}
+
 fn Week.clear(edit self, who: Int) -> (Reply, Bool)? {
   shown = @board.parties.flat_map(it => it.drivers) + @scene.mick.send(Server.workshop.lapsed())
   driver = try shown.first_where(it => it.id == @ids[who])
@@ -225,8 +248,9 @@ fn Week.act_on(edit self, party: Party, step: Step) -> (Reply, Bool)? {
     (:call_off, _) => (mick.post_call(Server.convoys.call_off(seen)), @plain.call_off(name))
     (:depart, _) => {
       left_before_closure = step.length >= 2
-      marking = Server.departures.mark(seen, party.day, left_before_closure)
-      (mick.post_call(marking), @plain.depart(name, left_before_closure))
+      due = of_march(party.day) + [1, 0, 30, -1, 2, 31][step.start + step.length]
+      marking = Server.departures.mark(seen, march(due), left_before_closure)
+      (mick.post_call(marking), @plain.depart(name, due, left_before_closure))
     }
     else => none
   }
@@ -242,6 +266,11 @@ fn Week.compare_with_plain(self, who: Int) {
   outlook = @drivers[who].send(Server.outlook.mine())
   expect outlook.map(it => as_plain_outlook(it.party, it.offers)) == plain.outlook(names[who])
   expect @drivers[who].send(Server.places.my_setback()) == @plain.setbacks.get(names[who])
+
+  last = @drivers[who].send(Server.departures.my_last())
+  crossing = @plain.crossings.last_where(it => it.name == names[who])
+  expect last?.day == crossing.map(it => march(it.day))
+  expect last?.progress == crossing.map(it => Progress { due: march(it.due), ending: it.ending })
 }
 
 // The logbook is never rewritten, so it's enough to read it at the end.
@@ -295,7 +324,8 @@ test "each kind of step goes as the plain version does, once a convoy's day has 
 fn Week.odds_of(self, step: Step) -> Int {
   party = @plain.board.party_of(names[step.who])
   match (step.act, party?.standing) {
-    (:put_up, none) => 50
+    (:put_up, none) => if @plain.is_out(names[step.who]) { 5 } else { 50 }
+    (:report, none) => 25
     (:take_wait, some(:alone(some(_)))) => 100
     (:confirm, some(:suggested)) | (:add, some(:alone(_))) => 50
     (:accept | :depart, some(:confirmed)) => 50

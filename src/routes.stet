@@ -11,6 +11,7 @@ import ./logbook
 import ./outlook
 import ./people
 import ./places
+import ./reports
 import ./reset
 import ./roadhouse
 import ./state { database }
@@ -36,6 +37,7 @@ pub fn add(edit router: backend.Router) {
   outlook.add_routes(edit router)
   people.add_routes(edit router)
   places.add_routes(edit router)
+  reports.add_routes(edit router)
   reset.add_routes(edit router)
   roadhouse.add_routes(edit router)
   tracks.add_routes(edit router)

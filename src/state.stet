@@ -1,17 +1,20 @@
 // What the server saves, and the rules that it follows. Rows are held in memory, and each change is
 // synced to a log on disk before the reply is sent.
 part valid_state
+part watch_rules
 
 import time { Date }
 import tzdata
+import zone { LocalTime }
 import server/members
 import server/private_rows { Private }
 import server/saved_state
 import server/store
-import ../share/days { TimeZone }
+import ../share/days { TimeZone, days_between }
 import ../share/geography { PlaceName, Track }
 import ../share/parties { Setback }
-import ../share/plans { Plan }
+import ../share/plans { Plan, Trip }
+import ../share/progress { News, Progress }
 import ./convoy { Convoy, Member }
 import ./roles { Role }
 import ./rules { keeps_consent, leaves_as_agreed, may_have_left, touches_only_own_place }
@@ -56,6 +59,12 @@ pub data Departure {
   due: Date? = none,  // As it was first given. It's none if they left before there was a watch.
 }
 
+pub fn Departure.day(self) -> Date { @convoy.arrangements.day }
+
+pub fn Departure.trips(self) -> List<Trip> {
+  @convoy.members.map(member => Trip { driver_id: member.driver_id, plan: member.plan })
+}
+
 pub data DepartureIndexes { driver: store.Index<Text> }
 
 pub DepartureIndexes is store.Indexes<Text, Departure> {
@@ -63,6 +72,11 @@ pub DepartureIndexes is store.Indexes<Text, Departure> {
     for member in departure.convoy.members { @driver.add(member.driver_id) }
   }
 }
+
+// How a driver stands after their latest departure. It outlasts their report, which may be undone.
+pub data Crossing { departure_id: Text, progress: Progress }
+
+pub data Update { news: News, author_id: Text, at: Moment }
 
 pub type State {
   pub roadhouse_name: PlaceName = "The Roadhouse",
@@ -79,14 +93,26 @@ pub type State {
 
   // The logbook, by the id that each convoy had.
   pub departures: store.Table<Text, Departure, store.InMemory, DepartureIndexes> = store.Table(),
+
+  // What has been added to the logbook since, oldest first, by departure id and driver id.
+  pub updates: store.Table<(Text, Text), List<Update>> = store.Table(),
+
+  // By driver id, so that nobody can be out twice.
+  pub crossings: store.Table<Text, Crossing> = store.Table(),
 }
 
 pub State is store.Tables
 
 // The date at the roadhouse. Every rule about days goes by this.
-pub fn State.today(self, now: Moment) -> Date {
+pub fn State.today(self, now: Moment) -> Date { @local_time(now).date }
+
+pub fn State.local_time(self, at: Moment) -> LocalTime {
   local_zone = tzdata.load(@time_zone.id) else panic("every TimeZone is in tzdata")
-  local_zone.to_local(now).date
+  local_zone.to_local(at)
+}
+
+pub fn State.is_out(self, driver_id: Str) -> Bool {
+  @crossings.get(driver_id) is some(crossing) and crossing.progress.is_out()
 }
 
 // The convoy that a driver has a place in, and its id.
@@ -170,8 +196,19 @@ pub State is saved_state.Stored {
   // This runs after every change, whichever mutation, job or sign-up made it. If a rule is broken,
   // nothing is saved. Each `proved require` also has `stet prove` show that none can break it.
   fn rules(before: State, after: State, edit tx: saved_state.Tx) {
-    State { roadhouse_name, time_zone, names, tracks, waiting, convoys, contacts, departures } =
-      after
+    State {
+      roadhouse_name,
+      time_zone,
+      names,
+      tracks,
+      waiting,
+      convoys,
+      contacts,
+      departures,
+      updates,
+      crossings,
+    } = after
+
     is_mechanic = tx.role >= Role.mechanic.rank()
     is_admin = tx.role >= Role.admin.rank()
 
@@ -312,11 +349,29 @@ pub State is saved_state.Stored {
       same_board or (same_tracks and same_setup),
     )
     proved require kept_board
+
+    all_watched = departures.all_changes(before.departures, (id, _, now) => {
+      now is some(departure) and starts_watch(after, id, departure)
+    })
+
+    tx.guard_rule("everyone who is logged is watched", all_watched)
+
+    none_dropped = crossings.all_changes(before.crossings, (driver_id, was, now) => {
+      now is some(crossing) and follows_logbook(before, after, driver_id, was, crossing)
+    })
+
+    tx.guard_rule("the watch only changes as the logbook says", none_dropped)
+
+    only_added = updates.all_changes(before.updates, (key, was, now) => {
+      adds_one_update(before, after, tx, key, was else [], now else [])
+    })
+
+    tx.guard_rule("an update is only added, by someone who may", only_added)
   }
 
   // This holds of all the rows, and a new release tests it on the rows that it starts with.
   fn invariants(before: State, after: State, edit checks: saved_state.Checks) {
-    State { waiting, convoys, .. } = after
+    State { waiting, convoys, crossings, .. } = after
     only_waiting = waiting.all_changes(before.waiting, (id, _, now) => {
       now is none or after.place_of(id) is none
     })
@@ -327,6 +382,21 @@ pub State is saved_state.Stored {
       ids => Set.of(ids).size == ids.size and not ids.any(id => waiting.has(id)),
     )
     checks.guard_rule("a driver is on the board once at most", only_waiting and only_placed)
+
+    waiting_are_in =
+      waiting.all_changes(before.waiting, (id, _, now) => now is none or not after.is_out(id))
+    placed_are_in = convoys.all_changes(before.convoys, (_, _, now) => {
+      (now?.members else []).all(member => not after.is_out(member.driver_id))
+    })
+
+    out_have_no_trip = crossings.all_changes(before.crossings, (id, _, _) => {
+      not after.is_out(id) or (not waiting.has(id) and after.place_of(id) is none)
+    })
+
+    checks.guard_rule(
+      "nobody is both out and on the board",
+      waiting_are_in and placed_are_in and out_have_no_trip,
+    )
 
     // At a start `before` is empty, and the proofs need to know that the saved rows are valid.
     if before.convoys.size() == 0 {

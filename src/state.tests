@@ -13,7 +13,7 @@ const birdsville = Report {
 pub fn empty_state() -> State { State {} }
 
 // Ann and Bo are a convoy, and so are Cy, Di and Eve. Cy and Eve have accepted.
-// Flo and Gus are waiting, and Hal and Ivy have left.
+// Flo and Gus are waiting, and Hal and Ivy have left. Hal is out, and Ivy has arrived.
 fn sample_state() -> State {
   var sample = State {}
   sample.tracks.insert("birdsville", birdsville)
@@ -23,6 +23,8 @@ fn sample_state() -> State {
     convoy_of(["cy", "di", "eve"]).with_member(accepted("cy")).with_member(accepted("eve")),
   )
   sample.departures.insert("gone", departure_of([accepted("hal"), accepted("ivy")]))
+  for id in ["hal", "ivy"] { sample.crossings.insert(id, out_from("gone")) }
+  add_update(edit sample, "ivy", :reported(:arrived), "ivy")
   for id in ["flo", "gus"] { put_waiting(edit sample, id) }
   sample
 }
@@ -38,6 +40,7 @@ fn departure_of(members: List<Member>) -> Departure {
     track_name: "Birdsville Track",
     destination: "Birdsville",
     marked_at: Moment.epoch(),
+    due: march(5),
   }
 }
 
@@ -268,6 +271,7 @@ fn send_trio_off(edit db: State, members: List<Member>) {
   break_up(edit db, "trio")
   for member in members { db.waiting.remove(member.driver_id) }
   db.departures.insert("trio", departure_of(members))
+  for member in members { db.crossings.put(member.driver_id, out_from("trio")) }
 }
 
 test "only a mechanic logs a convoy, once, and as it was agreed" {
@@ -313,4 +317,62 @@ test "only a driver changes their contact details" {
   expect broken_rule("ann", db => db.contacts.put("ann", Private("ann", file))) is none
   expect broken_rule("ann", db => db.contacts.put("ann", Private("bo", file))) == rule
   expect broken_rule(each("bo", "mick"), db => db.contacts.put("ann", Private("ann", file))) == rule
+}
+
+fn out_from(departure_id: Str, due: Int = 5) -> Crossing {
+  Crossing { departure_id, progress: Progress { due: march(due) } }
+}
+
+fn add_update(edit db: State, driver_id: Text, news: News, author_id: Str, day: Int = 3) {
+  update = Update { news, author_id, at: march(day).start_of_day() }
+  db.updates.put(("gone", driver_id), (db.updates.get(("gone", driver_id)) else []) + [update])
+  _ = db.crossings.update(driver_id, it => { it.progress = it.progress.after(news) })
+}
+
+test "everyone who is logged is watched" {
+  slip = each(0..5)
+  expect broken_rule("mick", db => {
+    send_trio_off(edit db, [accepted("cy"), accepted("eve")])
+    match slip {
+      0 => db.crossings.remove("eve")
+      1 => db.crossings.put("eve", out_from("trio", due: 6))
+      2 => _ = db.departures.update("trio", it => { it.due = none })
+      else => {
+        due = if slip == 3 { 2 } else { 34 }
+        _ = db.departures.update("trio", it => { it.due = march(due) })
+        for id in ["cy", "eve"] { db.crossings.put(id, out_from("trio", due: due)) }
+      }
+    }
+  }) == "everyone who is logged is watched"
+}
+
+test "the watch only changes as the logbook says" {
+  slip = each(0..5)
+  expect broken_rule(each("mick", "hal"), db => {
+    match slip {
+      0 => db.crossings.remove("hal")
+      1 => _ = db.crossings.update("hal", it => { it.progress.ending = :arrived })
+      2 => db.crossings.put("hal", out_from("gone", due: 6))
+      3 => db.crossings.put("hal", out_from("other"))
+      else => db.crossings.put("jo", out_from("gone"))
+    }
+  }) == "the watch only changes as the logbook says"
+}
+
+const bad_update = "an update is only added, by someone who may"
+
+test "only a driver or a mechanic reports them in, once, under their own name" {
+  (who, arrived) = (each("hal", "mick"), News.reported(:arrived))
+  expect broken_rule(who, db => add_update(edit db, "hal", arrived, who)) is none
+  expect broken_rule("ivy", db => add_update(edit db, "hal", arrived, "ivy")) == bad_update
+  expect broken_rule(who, db => add_update(edit db, "hal", arrived, "ivy")) == bad_update
+  expect broken_rule(who, db => add_update(edit db, "hal", arrived, who, day: 2)) == bad_update
+  expect broken_rule("mick", db => add_update(edit db, "ivy", arrived, "mick")) == bad_update
+  expect broken_rule("mick", db => db.updates.remove(("gone", "ivy"))) == bad_update
+}
+
+test "nobody is both out and on the board" {
+  expect broken_rule("ivy", db => put_waiting(edit db, "ivy")) is none
+  expect broken_rule("hal", db => put_waiting(edit db, "hal"))
+    == "nobody is both out and on the board"
 }

@@ -17,6 +17,12 @@ export mutation enter(edit db: State, edit tx: Tx, plan: Plan) {
   }
 
   moves.check_not_held(db, tx.now, tx.user_id)
+  if db.is_out(tx.user_id) {
+    fail calls.invalid(
+      "You're still out on the track. Report that you arrived or turned back first."
+    )
+  }
+
   if db.plan_of(tx.user_id) is not none {
     fail calls.invalid("You already have a trip on the board. Change that one instead.")
   }

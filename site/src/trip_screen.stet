@@ -15,6 +15,7 @@ import ../../src/tracks
 import ../../src/trips
 import ./contact_cards { ContactForm }
 import ./layout { Shell }
+import ./out_card { OutCard }
 import ./outlook_card { OutlookCard }
 import ./place_card { SetbackNotice }
 import ./trip_forms { NewTripForm }
@@ -27,6 +28,7 @@ view TripScreen() at "/trip" in Shell {
   live last_trip = await Server.departures.my_last()
   live contact = await Server.contacts.mine()
   live my_id = await Server.account.my_id()
+  live my_name = await Server.account.my_name()
   live all_tracks = await Server.tracks.list()
   live today = await Server.roadhouse.today()
 
@@ -57,12 +59,22 @@ view TripScreen() at "/trip" in Shell {
         <ContactForm saved={@contact}/>
       </div>
     </div>
+  } else if @last_trip is some(last) and last.progress is some(progress) and progress.is_out() {
+    <div class="main-and-side">
+      <OutCard trip={last} progress={progress} my_id={@my_id} my_name={@my_name} today={@today}/>
+      <ContactForm saved={@contact}/>
+    </div>
   } else if @all_tracks.is_empty() {
     <p class="empty">"No tracks are listed yet. Ask the mechanic to add yours."</p>
   } else {
     if @last_trip is some(last) {
       <p class="muted last-trip">
-        "Your last convoy left for {last.destination} on {day_label(last.day)}. Safe travels."
+        "Your last convoy left for {last.destination} on {day_label(last.day)}. "
+        if last.progress?.ending is some(ending) {
+          "The roadhouse has heard that you {ending.label}."
+        } else {
+          "Safe travels."
+        }
       </p>
     }
     <div class="main-and-side">

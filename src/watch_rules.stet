@@ -1,0 +1,61 @@
+// What `State.rules` asks of each change to the watch. No mutation calls these.
+part of state
+
+fn starts_watch(after: State, id: Str, departure: Departure) -> Bool {
+  due = departure.due else return false
+  0 <= days_between(departure.day(), due) <= 30 and departure.trips().all(trip => {
+    after.crossings.get(trip.driver_id) == Crossing { departure_id: id, progress: Progress { due } }
+  })
+}
+
+// A crossing starts with a departure, and only an update changes its standing. The next can't take
+// its place while its driver is out.
+fn follows_logbook(
+  before: State,
+  after: State,
+  driver_id: Text,
+  was: Crossing?,
+  now: Crossing,
+) -> Bool {
+  id = now.departure_id
+  if was is some(earlier) {
+    if earlier.departure_id == id {
+      return now.progress == earlier.progress
+        or after.updates.get((id, driver_id)) != before.updates.get((id, driver_id))
+    }
+
+    if earlier.progress.ending is none { return false }
+  }
+
+  not before.departures.has(id)
+    and after.departures.get(id) is some(departure)
+    and departure.trips().any(trip => trip.driver_id == driver_id)
+}
+
+// The earlier updates stay. The new one names its author and its time, and is acted on.
+fn adds_one_update(
+  before: State,
+  after: State,
+  tx: saved_state.Tx,
+  key: (Text, Text),
+  was: [Update],
+  now: [Update],
+) -> Bool {
+  (id, driver_id) = key
+  update = now.last() else return false
+  now[..now.size - 1] == was
+    and update.author_id == tx.user_id
+    and update.at == tx.now
+    and (tx.role >= Role.mechanic.rank() or driver_id == tx.user_id)
+    and before.crossings.get(driver_id) is some(earlier)
+    and after.crossings.get(driver_id) is some(later)
+    and earlier.departure_id == id
+    and later.departure_id == id
+    and has_its_effect(update.news, earlier.progress, later.progress)
+}
+
+fn has_its_effect(news: News, was: Progress, now: Progress) -> Bool {
+  match news {
+    :reported(ending) => was.ending is none and now.ending == ending and now.due == was.due
+  }
+}
