@@ -147,7 +147,7 @@ test "a convoy that has left isn't lost before it's marked" {
     id = party_of(scene.mick, "Ann").id
     send_off(scene.mick, "Ann")
     expect logbook_summary(scene.mick) == ["Wed 3 Mar: Ann, Bo"]
-    expect scene.mick.send(Server.logbook.manifest(id)).drivers[0].plan == plan
+    expect scene.mick.send(Server.logbook.manifest(id)).drivers[0].driver.plan == plan
     for client in [copy ann, copy bo] { report_in(client) }
     ann.send(Server.trips.enter(plan_for(scene.south, 9, 12)))
     scene.mick.send(Server.people.set_disabled(bos_id, true))

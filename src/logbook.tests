@@ -5,7 +5,7 @@ import ./account { joined }
 import ./departures { send_off }
 import ./main { play }
 import ./places { accept_place, confirmed_convoy }
-import ./reports { report_in }
+import ./reports { convoy_out, departure_of, leave_again, report_for, report_in }
 import ./trips { driver, plan_of, set_scene }
 import ./workshop { confirm_for }
 import ./tracks
@@ -28,8 +28,22 @@ test "the logbook lists who really left, newest first, even once their track is 
     scene.mick.send(Server.tracks.remove(Seen.of(scene.mick.send(Server.tracks.list())[1])))
 
     tab = scene.mick.open_tab("/logbook")
-    newer: List<Text> = ["Wed 3 Mar 2027", "Birdsville Track to Birdsville", "Ann, Bo", "2", "5"]
-    older: List<Text> = ["Tue 2 Mar 2027", "Tanami Road to Halls Creek", "Di, Eve", "2", "2"]
+    newer: List<Text> = [
+      "Wed 3 Mar 2027",
+      "Birdsville Track to Birdsville",
+      "Ann, Bo",
+      "2",
+      "5",
+      "2 out",
+    ]
+    older: List<Text> = [
+      "Tue 2 Mar 2027",
+      "Tanami Road to Halls Creek",
+      "Di, Eve",
+      "2",
+      "2",
+      "2 out",
+    ]
     expect tab.texts(css("tbody td")) == newer + older
     tab.click("Wed 3 Mar 2027")
     expect tab.is_visible("Left on Wednesday 3 March 2027, with 5 people in 2 vehicles.")
@@ -61,5 +75,34 @@ test "the logbook starts empty, and drivers can't read it" {
   play(() => {
     expect set_scene().mick.open_tab("/logbook").is_visible("No convoy has left yet.")
     expect joined("Ann").send(Server.logbook.list(Query {})) fails e and e.kind is :forbidden
+  })
+}
+
+test "an entry shows how each driver stands, and who said so and when" {
+  play(() => {
+    scene = set_scene()
+    (ann, _) = convoy_out(scene)
+    wait(30h)
+    report_for(scene.mick, ann, :turned_back)
+    wait(48h)
+    tab = scene.mick.open_tab("/logbook")
+    expect tab.texts(css("tbody td")).last() == "1 overdue, 1 turned back"
+    tab.click("Wed 3 Mar 2027")
+    expect tab.texts(css(".progress")) == ["Turned back", "2 days overdue"]
+    expect tab.texts(css(".updates :is(p, small)"))
+      == ["Reported that they turned back", "Mick, Fri 5 Mar 2027 at 1:30 am"]
+  })
+}
+
+test "an entry keeps its own reports once its drivers have left again" {
+  play(() => {
+    scene = set_scene()
+    (ann, bo) = convoy_out(scene)
+    first = departure_of(ann)
+    for client in [copy ann, copy bo] { report_in(client) }
+    leave_again(scene, [copy ann, bo])
+    expect scene.mick.open_tab("/logbook/{first}").texts(css(".progress")) == ["Arrived", "Arrived"]
+    tab = scene.mick.open_tab("/logbook/{departure_of(ann)}")
+    expect tab.texts(css(".progress")) == ["Out", "Out"] and tab.count(css(".updates")) == 0
   })
 }

@@ -29,9 +29,8 @@ fn still_out(db: State, departure_id: Str, driver_id: Str) -> Crossing {
 }
 
 fn record(edit db: State, tx: Tx, driver_id: Text, crossing: Crossing, news: News) {
-  key = (crossing.departure_id, driver_id)
-  var updates = db.updates.get(key) else []
+  var updates = db.updates_on(crossing.departure_id, driver_id)
   updates.push(Update { news, author_id: tx.user_id, at: tx.now })
-  db.updates.put(key, updates)
+  db.updates.put((crossing.departure_id, driver_id), updates)
   db.crossings.put(driver_id, Crossing { ..crossing, progress: crossing.progress.after(news) })
 }

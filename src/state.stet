@@ -61,6 +61,8 @@ pub data Departure {
 
 pub fn Departure.day(self) -> Date { @convoy.arrangements.day }
 
+pub fn Departure.route_label(self) -> Text { "{@track_name} to {@destination}" }
+
 pub fn Departure.trips(self) -> List<Trip> {
   @convoy.members.map(member => Trip { driver_id: member.driver_id, plan: member.plan })
 }
@@ -113,6 +115,10 @@ pub fn State.local_time(self, at: Moment) -> LocalTime {
 
 pub fn State.is_out(self, driver_id: Str) -> Bool {
   @crossings.get(driver_id) is some(crossing) and crossing.progress.is_out()
+}
+
+pub fn State.updates_on(self, departure_id: Str, driver_id: Str) -> List<Update> {
+  @updates.get((Text(departure_id), Text(driver_id))) else []
 }
 
 // The convoy that a driver has a place in, and its id.

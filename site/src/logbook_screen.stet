@@ -2,8 +2,8 @@
 import extra/data_table { Query }
 import ../../share/days { day_label, long_day_label }
 import ../../src/logbook
-import ./driver_details { DriverFacts }
 import ./layout { Shell }
+import ./logged_driver { LoggedDriverCard }
 
 // allow(may-not-terminate): the stored calls are data_table's, and none that it's given calls it.
 view LogbookScreen(
@@ -35,6 +35,7 @@ view LogbookScreen(
     data_table.column("drivers", "Drivers", sortable: false, cell_class: "wraps"),
     data_table.column("vehicles", "Vehicles", sortable: false, numeric: true),
     data_table.column("people", "People", sortable: false, numeric: true),
+    data_table.column("standing", "Standing", sortable: false, cell_class: "wraps"),
   ]
   live table = data_table.table(
     @found.rows,
@@ -81,8 +82,8 @@ view ManifestScreen(id: Text) at "/logbook/{id}" in Shell {
     <a class="button" href="/logbook">"Back to the logbook"</a>
   </header>
   <div class="cards">
-    for driver in @manifest.drivers {
-      <article class="card stack"><DriverFacts driver={driver}/></article>
+    for logged in @manifest.drivers key logged.driver.id {
+      <LoggedDriverCard logged={logged} today={@manifest.today}/>
     }
   </div>
 }
