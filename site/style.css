@@ -11,7 +11,12 @@
 
 /* Anything that people type may be one long word. */
 body { overflow-wrap: anywhere }
-td.wraps { white-space: normal }
+td.wraps, td dialog { white-space: normal }
+
+tr:has(.overdue) { --row-background: var(--destructive-soft) }
+.progress.danger { background: var(--destructive); color: var(--background); font-weight: 700 }
+.overdue-count { max-width: none; margin-bottom: 1.25rem; font-weight: 700 }
+.overdue-count a { color: inherit }
 
 .eyebrow { color: var(--primary-text); font-size: .8rem; font-weight: 700; letter-spacing: .08em; text-transform: uppercase }
 .cards { display: grid; gap: 1rem; grid-template-columns: repeat(auto-fill, minmax(min(20rem, 100%), 1fr)) }

@@ -17,6 +17,7 @@ import ./roadhouse
 import ./state { database }
 import ./tracks
 import ./trips
+import ./watch
 import ./workshop
 
 // To keep one user from filling the server, add `calls_per_tenant` (`stet doc OVERLOAD`).
@@ -42,6 +43,7 @@ pub fn add(edit router: backend.Router) {
   roadhouse.add_routes(edit router)
   tracks.add_routes(edit router)
   trips.add_routes(edit router)
+  watch.add_routes(edit router)
   workshop.add_routes(edit router)
   backend.add_sign_out(edit router, database)
   router.background(() => account_mail.send_codes(database))

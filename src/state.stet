@@ -67,6 +67,10 @@ pub fn Departure.trips(self) -> List<Trip> {
   @convoy.members.map(member => Trip { driver_id: member.driver_id, plan: member.plan })
 }
 
+pub fn Departure.trip_of(self, driver_id: Str) -> Trip {
+  @trips().first_where(it => it.driver_id == driver_id) else panic("only its drivers are watched")
+}
+
 pub data DepartureIndexes { driver: store.Index<Text> }
 
 pub DepartureIndexes is store.Indexes<Text, Departure> {
@@ -77,6 +81,15 @@ pub DepartureIndexes is store.Indexes<Text, Departure> {
 
 // How a driver stands after their latest departure. It outlasts their report, which may be undone.
 pub data Crossing { departure_id: Text, progress: Progress }
+
+// Has just the drivers who are out.
+pub data CrossingIndexes { due: store.Index<Date> }
+
+pub CrossingIndexes is store.Indexes<Text, Crossing> {
+  fn add_keys(edit self, _driver_id: Text, crossing: Crossing) {
+    if crossing.progress.is_out() { @due.add(crossing.progress.due) }
+  }
+}
 
 pub data Update { news: News, author_id: Text, at: Moment }
 
@@ -100,7 +113,7 @@ pub type State {
   pub updates: store.Table<(Text, Text), List<Update>> = store.Table(),
 
   // By driver id, so that nobody can be out twice.
-  pub crossings: store.Table<Text, Crossing> = store.Table(),
+  pub crossings: store.Table<Text, Crossing, store.InMemory, CrossingIndexes> = store.Table(),
 }
 
 pub State is store.Tables

@@ -5,6 +5,7 @@ import router
 import widgets/dialog
 import widgets/toasts
 import ../../src/account
+import ../../src/watch
 import ./sign_in { SignInAgain }
 
 // Goes around every screen.
@@ -53,8 +54,21 @@ pub view Shell(children: view()) in Layout {
         <button class="ghost small" on.click={Server.sign_out("/")}>"Sign out"</button>
       </div>
     </header>
-    <main class="flow">children()</main>
+    <main class="flow">
+      if @is_mechanic { <OverdueAlert/> }
+      children()
+    </main>
   </div>
+}
+
+view OverdueAlert() {
+  live overdue = Server.watch.overdue_count()
+
+  if @overdue is some(count) and count > 0 {
+    <p class="alert danger overdue-count" role="status">
+      <a href="/workshop">"{count.with_noun("driver is", "drivers are")} overdue"</a>
+    </p>
+  }
 }
 
 view NavLink(to: Href, section: Str, children: view()) {

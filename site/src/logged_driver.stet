@@ -18,7 +18,9 @@ pub view LoggedDriverCard(logged: LoggedDriver, today: Date) {
         for i, line in logged.lines key i {
           <li>
             <p>{news_label(line.news)}</p>
-            <small class="muted">"{line.author}, {day_label(line.day)} {line.day.year} at {time_label(line.time)}"</small>
+            <small class="muted">
+              "{line.author}, {day_label(line.day)} {line.day.year} at {time_label(line.time)}"
+            </small>
           </li>
         }
       </ol>

@@ -2,17 +2,21 @@
 import time { Date }
 import ../../share/days { long_day_label }
 import ../../share/parties { Board, Driver, Party }
+import ../../src/watch
 import ../../src/workshop
 import ./layout { Shell }
 import ./party_parts { DriverRow }
+import ./watch_list { WatchList }
 import ./workshop_cards { PartyCard, WaitingControls }
 
 view WorkshopScreen() at "/workshop" in Shell {
   live shown = await Server.workshop.show()
   live lapsed = await Server.workshop.lapsed()
+  live out = await Server.watch.list()
 
   <title>"Workshop"</title>
   <header><hgroup><h1>"Workshop"</h1><p>{long_day_label(@shown.today)}</p></hgroup></header>
+  <WatchList out={@out} today={@shown.today}/>
   <div class="bench">
     <div>
       <PileOfCards pile={:due} shown={@shown}/>

@@ -1,0 +1,8 @@
+.watch { display: grid; grid-template-columns: minmax(0, 1fr); gap: .75rem; margin-bottom: 2rem; padding-top: .75rem; border-top: 2px solid var(--foreground) }
+.watch > * { margin: 0 }
+.who, .buttons { display: flex; gap: .25rem; align-items: center }
+.who > div { flex: 1; display: grid; min-width: 0 }
+.who small { font-weight: 400 }
+.buttons { flex-wrap: wrap }
+.who { padding-inline-start: .5rem; border-inline-start: 4px solid transparent }
+.who.overdue { border-color: var(--destructive) }

@@ -1,0 +1,44 @@
+// The drivers who are out on the track, as the mechanics see them.
+import fields
+import time { Date }
+import unicode
+import server/backend { Now, Staff }
+import ../share/parties { Driver }
+import ../share/progress { Progress }
+import ./account
+import ./board
+import ./departures
+import ./state { Crossing, State }
+
+pub data OutDriver {
+  driver: Driver,
+  departure_id: Text,
+  route: Text,
+  left: Date,
+  progress: Progress,
+  companions: List<Text>,
+}
+
+pub OutDriver is fields.Fields
+
+export query list(_: Staff, db: State) -> List<OutDriver> {
+  out = db.crossings.all_by(it => it.due).map(row => out_driver(db, row.key(), row.value()))
+  out.sorted_by(it => (it.progress.due, unicode.name_key(it.driver.name)))
+}
+
+export query overdue_count(_: Staff, db: State, now: Now) -> Int {
+  db.crossings.all_by(it => it.due).before(db.today(now)).count()
+}
+
+fn out_driver(db: State, driver_id: Str, crossing: Crossing) -> OutDriver {
+  departure = departures.logged(db, crossing.departure_id)
+  others = departure.trips().filter(it => it.driver_id != driver_id)
+  OutDriver {
+    driver: board.driver_of(db, departure.trip_of(driver_id)),
+    departure_id: crossing.departure_id,
+    route: departure.route_label(),
+    left: departure.day(),
+    progress: crossing.progress,
+    companions: others.map(it => account.name_of(db, it.driver_id)),
+  }
+}

@@ -1,0 +1,94 @@
+import calls { Edit }
+import test_tabs { css }
+import server/scenarios { TestClient, wait }
+import ./account { signed_in }
+import ./departures { accepted_convoy, send_off }
+import ./main { play }
+import ./reports { convoy_out, report_in, standing_of }
+import ./roadhouse { Roadhouse }
+import ./trips { set_scene }
+
+with scenarios
+
+// Gives each driver who is out as in "Ann, due 5".
+pub fn watch_summary(client: TestClient) -> List<Text> {
+  client.send(Server.watch.list()).map(it => "{it.driver.name}, due {it.progress.due.day}")
+}
+
+test "Workshop begins with the watch, and every screen counts the overdue" with test_tabs {
+  play(() => {
+    scene = set_scene()
+    [ann, bo, cy] = accepted_convoy(scene, ["Ann", "Bo", "Cy"]) else never
+    wait(48h)
+    send_off(scene.mick, "Ann")
+    wait(48h)
+    var tab = scene.mick.open_tab("/workshop")
+    expect tab.texts(css("h2"))[0] == "Out on the track"
+    expect tab.texts(css(".watch .progress")) == ["Out", "Out"]
+    expect tab.count(css(".overdue, .overdue-count")) == 0
+    tab.close()
+    report_in(ann)
+
+    wait(24h)
+    tab = scene.mick.open_tab("/workshop")
+    expect tab.texts(css(".overdue :is(strong, small)")) == ["Bo", "White Troopy · 4WD · 1 person"]
+    expect tab.count(css(".watch tbody tr")) == 1
+    expect tab.texts(css(".watch td"))[1..6]
+      == ["1 day overdue", "Birdsville Track to Birdsville", "Wed 3 Mar", "Fri 5 Mar", "Ann"]
+    for address in ["/tracks", "/", "/trip", "/logbook", "/people", "/account", "/workshop"] {
+      tab.visit(address)
+      expect tab.texts(css(".overdue-count")) == ["1 driver is overdue"]
+    }
+
+    for client in [ann, copy bo, cy] {
+      expect watch_summary(client) fails e and e.kind is :forbidden
+      expect client.open_tab("/tracks").count(css(".overdue-count")) == 0
+    }
+
+    tab.click("Bo turned back")
+    expect tab.is_visible("Report that Bo turned back?")
+    tab.click("Report it")
+    expect tab.is_visible("Nobody is out.") and tab.count(css(".overdue-count")) == 0
+    expect standing_of(bo) == "Turned back"
+  })
+}
+
+test "the watch has the earliest due day first, and then goes by name" {
+  play(() => {
+    scene = set_scene()
+    _ = (
+      accepted_convoy(scene, ["Cy", "Ann"]),
+      accepted_convoy(scene, ["Zed", "Eve"]),
+      accepted_convoy(scene, ["Di", "bo"]),
+    )
+    wait(48h)
+    for (name, due) in [("Ann", 6), ("Zed", 4), ("Di", 6)] { send_off(scene.mick, name, due: due) }
+    expect watch_summary(scene.mick)
+      == ["Eve, due 4", "Zed, due 4", "Ann, due 6", "bo, due 6", "Cy, due 6", "Di, due 6"]
+    wait(72h)
+    expect scene.mick.send(Server.watch.overdue_count()) == 2
+  })
+}
+
+pub fn move_west() {
+  admin = signed_in("admin")
+  saved = admin.send(Server.roadhouse.settings())
+  _ = admin.send(Server.roadhouse.update(Edit.of(saved, Roadhouse {
+    ..saved,
+    time_zone: :western_australia,
+  })))
+}
+
+test "a driver is overdue from midnight at the roadhouse, which follows its zone at once" {
+  play(() => {
+    scene = set_scene()
+    (ann, _) = convoy_out(scene)
+    wait(52h + 25m)
+    expect standing_of(ann) == "Out" and scene.mick.send(Server.watch.overdue_count()) == 0
+    wait(10m)
+    expect standing_of(ann) == "1 day overdue"
+      and scene.mick.send(Server.watch.overdue_count()) == 2
+    move_west()
+    expect standing_of(ann) == "Out" and scene.mick.send(Server.watch.overdue_count()) == 0
+  })
+}
