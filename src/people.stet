@@ -29,10 +29,12 @@ pub fn add_first_admin() {
   )
 }
 
-// What the board would lose if someone were disabled.
-pub type Loss = no_trip | trip | trip_and_convoy
+// What would be lost if someone were disabled. A driver who is out stays on the watch, but can no
+// longer make their `own_report`.
+pub type Loss = no_trip | trip | trip_and_convoy | own_report
 
 fn loss_of(db: State, id: Str) -> Loss {
+  if db.is_out(id) { return :own_report }
   (_, convoy) = db.place_of(id) else return if db.waiting.has(id) { :trip } else { :no_trip }
   if convoy.without(id) is none { :trip_and_convoy } else { :trip }
 }

@@ -53,6 +53,7 @@ pub fn PlainRoadhouse.put_up(edit self, trip: PlainTrip) -> Bool {
 
 // What the mechanic has to be told before disabling them.
 pub fn PlainRoadhouse.loss_of(self, name: Str) -> Loss {
+  if @is_out(name) { return :own_report }
   if @convoy_of(name) is some(at) and @board.convoys[at].trips.size == 2 { return :trip_and_convoy }
   if @trip_of(name) is none { :no_trip } else { :trip }
 }

@@ -1,11 +1,15 @@
-import calls { Edit }
+import calls { Edit, Seen }
 import test_tabs { css }
-import server/scenarios { TestClient, wait }
+import server/scenarios { TestClient, kill, start, wait }
+import ../share/geography { Track }
 import ./account { signed_in }
+import ./contacts
 import ./departures { accepted_convoy, send_off }
 import ./main { play }
 import ./reports { convoy_out, report_in, standing_of }
 import ./roadhouse { Roadhouse }
+import ./state { Contact }
+import ./tracks { birdsville }
 import ./trips { set_scene }
 
 with scenarios
@@ -90,5 +94,54 @@ test "a driver is overdue from midnight at the roadhouse, which follows its zone
       and scene.mick.send(Server.watch.overdue_count()) == 2
     move_west()
     expect standing_of(ann) == "Out" and scene.mick.send(Server.watch.overdue_count()) == 0
+  })
+}
+
+pub const bos_contact = Contact {
+  plate: "S123-ABC",
+  phone: "0491 570 006",
+  next_of_kin: "Joan Smith",
+}
+
+test "a driver stays on the watch if they're disabled, their track goes and the server restarts"
+    with test_tabs {
+  play(() => {
+    scene = set_scene()
+    (mick, (_, bo)) = (copy scene.mick, convoy_out(scene))
+    _ = bo.send(Server.contacts.update(Edit.of(Contact {}, bos_contact)))
+    wait(24h)
+    var tab = mick.open_tab("/people")
+    tab.click("Disable bo@example.com")
+    expect tab.has_text(css("dialog"), "They're out on the track, and will stay on the watch")
+    tab.click("Disable them")
+    tab.close()
+    expect standing_of(bo) fails e and e.kind is :signed_out
+
+    closed = Track { ..birdsville, is_closed: true }
+    for change in [
+      Edit.of(birdsville, closed),
+      Edit.of(closed, Track { ..closed, name: "Old Track" }),
+    ] {
+      _ = mick.send(Server.tracks.update(scene.north.track_id, change))
+    }
+
+    for listed in mick.send(Server.tracks.list()) {
+      mick.send(Server.tracks.remove(Seen.of(listed)))
+    }
+
+    kill()
+    start([])
+    wait(48h)
+    expect signed_in("Ann").open_tab("/trip").is_visible("Ann arrived")
+    tab = mick.open_tab("/workshop")
+    expect tab.texts(css(".overdue strong")) == ["Ann", "Bo"]
+    expect tab.texts(css(".progress")) == ["1 day overdue", "1 day overdue"]
+    expect tab.count(css("td", text: "Birdsville Track to Birdsville")) == 2
+    tab.click("About Bo")
+    expect tab.texts(css("dialog dd"))[1..] == ["S123-ABC", "0491 570 006", "Joan Smith"]
+    tab.click("Close")
+    tab.click("Bo arrived")
+    tab.click("Report it")
+    expect watch_summary(mick) == ["Ann, due 5"]
   })
 }

@@ -126,5 +126,7 @@ fn effect_of_disabling(loss: Loss) -> Text {
     :no_trip => ""
     :trip => on_trip
     :trip_and_convoy => "{on_trip} Their convoy will end."
+    :own_report =>
+      " They're out on the track, and will stay on the watch until a mechanic reports them in."
   }
 }
