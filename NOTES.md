@@ -69,7 +69,7 @@ Going alone:
 - Logging a departure needs a due day, from its leaving day to 30 days after. The form suggests none. A driver is overdue from the day after theirs. Departures from before there was a watch read "Not watched".
 - A driver who is out can't enter a trip. A report, that they arrived or turned back, asks first and covers that driver alone.
 - Undoing a report restores the due day that it ended. It's refused if the driver has left again or has a trip, even one whose last day has passed, which a mechanic can clear first.
-- A new due day is for one driver who is out, is from today to 30 days ahead, and needs a reason. Like a note, that's up to 300 characters.
+- A new due day is for one driver who is out, is from today to 30 days ahead, and needs a reason.
 - The watch lists the earliest due day first, and then by name, whatever its capitals. A driver's companions are all those who left with them, even any who have reported in. The logbook gives times by the roadhouse's clock.
 - Within an hour of a driver becoming overdue, or of the server coming back, every mechanic and admin is mailed, unless they're disabled or have yet to accept their invitation. A mail that can't be sent is tried until it is, unless its reader is disabled or demoted meanwhile. Undoing a report doesn't repeat a mail for the same due day. Nobody calls for help automatically.
 - A waiting driver can choose a day to go alone, in their window and from today on, and is still grouped. Only they and Workshop are shown it. They can take it back. Saving their trip again, taking a wait or getting a place cancels it, and losing that place doesn't bring it back.

@@ -9,7 +9,7 @@ import ./departures { send_off }
 import ./main { play }
 import ./people { invited }
 import ./places { accept_place, confirmed_convoy, place_of }
-import ./reports { report_in }
+import ./reports { news_of, report_in }
 import ./state { Contact }
 import ./tracks { birdsville }
 import ./trips { driver, set_scene }
@@ -82,6 +82,7 @@ fn set_up_users(name: Str) -> Customer {
     staff_only: [
       "/_calls/people/* /_calls/workshop/* /_calls/convoys/* /_calls/departures/mark",
       "/_calls/logbook/* /_calls/watch/*",
+      "/_calls/reports/* except /_calls/reports/report",
       "/_calls/roadhouse/settings /_calls/roadhouse/update",
       "/_calls/tracks/* except /_calls/tracks/list",
     ],
@@ -104,6 +105,9 @@ fn use_every_route(name: Str, user: TestClient, mechanic: TestClient) {
   confirm_for(mechanic, name, 1)
   for client in [copy user, copy mate] { accept_place(client) }
   send_off(mechanic, name)
+  mechanic.send(Server.reports.set_due(news_of(mechanic, user), plan.window.latest, "{name} rang"))
+  report_in(user)
+  mechanic.send(Server.reports.undo(news_of(mechanic, user)))
   for client in [copy user, copy mate] { report_in(client) }
 
   _ = user.send(Server.contacts.update(Edit.of(Contact {}, Contact { plate: "{name}-plate" })))

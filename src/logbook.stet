@@ -9,6 +9,7 @@ import ../share/parties { Driver }
 import ../share/progress { News, Progress }
 import ./account
 import ./board
+import ./reports { Revision, revision_of }
 import ./state { Departure, State, Update }
 
 pub data Entry {
@@ -41,14 +42,14 @@ export query list(_: Staff, db: State, now: Now, query: Query) -> ServerPage<Ent
 pub data Line { news: News, author: Text, day: Date, time: TimeOfDay }
 
 // `progress` is none if they left before there was a watch.
-pub data LoggedDriver { departure_id: Text, driver: Driver, progress: Progress?, lines: List<Line> }
+pub data LoggedDriver { revision: Revision, driver: Driver, progress: Progress?, lines: List<Line> }
 
 pub data Manifest { entry: Entry, today: Date, first_due: Date?, drivers: List<LoggedDriver> }
 
 export query manifest(_: Staff, db: State, now: Now, id: Text) -> Manifest {
   departure = db.departures.get(id) else fail calls.not_found("That isn't in the logbook.")
   drivers = departure.trips().map(trip => LoggedDriver {
-    departure_id: id,
+    revision: revision_of(db, id, trip.driver_id),
     driver: board.driver_of(db, trip),
     progress: progress_of(db, id, departure, trip.driver_id),
     lines: db.updates_on(id, trip.driver_id).map(update => line_for(db, update)),

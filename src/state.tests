@@ -371,6 +371,32 @@ test "only a driver or a mechanic reports them in, once, under their own name" {
   expect broken_rule("mick", db => db.updates.remove(("gone", "ivy"))) == bad_update
 }
 
+test "only a mechanic undoes a report or gives a new due day, and no update is replaced" {
+  (who, news) = each(("ivy", News.undone), ("hal", News.new_due(march(8), "Bogged")))
+  expect broken_rule("mick", db => add_update(edit db, who, news, "mick")) is none
+  expect broken_rule(who, db => add_update(edit db, who, news, who)) == bad_update
+  expect broken_rule(
+    "mick",
+    db => add_update(edit db, "hal", :new_due(march(each(2, 34)), "Bogged"), "mick"),
+  ) == bad_update
+  expect broken_rule("mick", db => {
+    db.updates.remove(("gone", "ivy"))
+    add_update(edit db, "ivy", :undone, "mick")
+  }) == bad_update
+}
+
+test "a report isn't undone for a driver who is on the board" {
+  var before = sample_state()
+  if each(false, true) {
+    put_waiting(edit before, "ivy")
+  } else {
+    before.convoys.put("pair", convoy_of(["ann", "ivy"]))
+  }
+
+  expect broken_rule("mick", db => add_update(edit db, "ivy", :undone, "mick"), before: before)
+    == "nobody is both out and on the board"
+}
+
 test "nobody is both out and on the board" {
   expect broken_rule("ivy", db => put_waiting(edit db, "ivy")) is none
   expect broken_rule("hal", db => put_waiting(edit db, "hal"))

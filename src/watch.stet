@@ -8,11 +8,12 @@ import ../share/progress { Progress }
 import ./account
 import ./board
 import ./departures
+import ./reports { Revision, revision_of }
 import ./state { Crossing, State }
 
 pub data OutDriver {
   driver: Driver,
-  departure_id: Text,
+  revision: Revision,
   route: Text,
   left: Date,
   progress: Progress,
@@ -35,7 +36,7 @@ fn out_driver(db: State, driver_id: Str, crossing: Crossing) -> OutDriver {
   others = departure.trips().filter(it => it.driver_id != driver_id)
   OutDriver {
     driver: board.driver_of(db, departure.trip_of(driver_id)),
-    departure_id: crossing.departure_id,
+    revision: revision_of(db, crossing.departure_id, driver_id),
     route: departure.route_label(),
     left: departure.day(),
     progress: crossing.progress,

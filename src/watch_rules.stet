@@ -46,16 +46,22 @@ fn adds_one_update(
   now[..now.size - 1] == was
     and update.author_id == tx.user_id
     and update.at == tx.now
-    and (tx.role >= Role.mechanic.rank() or driver_id == tx.user_id)
+    and (tx.role >= Role.mechanic.rank()
+      or (driver_id == tx.user_id and update.news is :reported(_)))
     and before.crossings.get(driver_id) is some(earlier)
     and after.crossings.get(driver_id) is some(later)
     and earlier.departure_id == id
     and later.departure_id == id
-    and has_its_effect(update.news, earlier.progress, later.progress)
+    and has_its_effect(update.news, earlier.progress, later.progress, before.today(tx.now))
 }
 
-fn has_its_effect(news: News, was: Progress, now: Progress) -> Bool {
+fn has_its_effect(news: News, was: Progress, now: Progress, today: Date) -> Bool {
   match news {
     :reported(ending) => was.ending is none and now.ending == ending and now.due == was.due
+    :undone => was.ending is not none and now.ending is none and now.due == was.due
+    :new_due(due, _) => was.ending is none
+      and now.ending is none
+      and now.due == due
+      and 0 <= days_between(today, due) <= 30
   }
 }

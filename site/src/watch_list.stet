@@ -1,11 +1,15 @@
 // The watch, with which Workshop begins.
+import calls
 import locale
 import time { Date }
 import extra/data_table
+import widgets/dialog
 import ../../share/days { day_label }
 import ../../share/wording { vehicle_label }
+import ../../src/reports
 import ../../src/watch { OutDriver }
 import ./driver_details { DetailsButton }
+import ./layout { Field }
 import ./out_card { ProgressBadge }
 import ./report_buttons { ReportButtons }
 
@@ -54,11 +58,44 @@ view Cell(out: OutDriver, field: Str, today: Date) {
     "company" => "{locale.list(out.companions)}"
     else => <div class="buttons">
       <ReportButtons
-        departure_id={out.departure_id}
+        departure_id={out.revision.departure_id}
         driver_id={@driver.id}
         name={@driver.name}
         is_small
       />
+      <NewDueButton out={out}/>
     </div>
+  }
+}
+
+view NewDueButton(out: OutDriver) {
+  live decision = calls.deciding_on(out.revision)
+  var is_asking = false
+
+  <button
+    class="small ghost"
+    aria-label="New due day for {out.driver.name}"
+    on.click={@is_asking = true}
+  >
+    "New due day…"
+  </button>
+  if @is_asking {
+    <dialog.Dialog aria-label="Give a new due day" on.close={@is_asking = false}>
+      <h2>"When is {out.driver.name} due now?"</h2>
+      <form
+        on.submit={
+          await Server.reports.set_due(@decision.seen, form)
+          @is_asking = false
+        }
+      >
+        <p>"Their due day is {day_label(out.progress.due)}. This changes nobody else's."</p>
+        <Field label="New due day" name="due" type="date" required/>
+        <Field label="Reason" name="reason" required/>
+        <footer>
+          <button type="button" on.click={@is_asking = false}>"Cancel"</button>
+          <button class="primary">"Save"</button>
+        </footer>
+      </form>
+    </dialog.Dialog>
   }
 }
