@@ -2,6 +2,7 @@
 // look up their own id. Whatever only a mechanic may do is an export that takes `Staff`.
 import calls
 import server/backend { User }
+import server/members { Member }
 import server/private_rows
 import ./roles { Role }
 import ./state { Contact, State }
@@ -15,6 +16,11 @@ pub fn check_may_report(user_id: Str, rank: Int, driver_id: Str) {
   if user_id != driver_id and not is_mechanic(rank) {
     fail calls.forbidden("Only a mechanic can report for another driver.")
   }
+}
+
+// Someone who is only invited has no password yet.
+pub fn hears_of_overdue(member: Member) -> Bool {
+  is_mechanic(member.role) and not member.disabled and not member.invited
 }
 
 // This is the only function that can look inside a saved Contact, as main.stet claims.

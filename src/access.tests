@@ -124,6 +124,8 @@ fn use_every_route(name: Str, user: TestClient, mechanic: TestClient) {
   mate.send(Server.trips.enter(plan))
   mates_id = mate.send(Server.account.my_id())
   mechanic.send(Server.convoys.add_driver(Seen.of(party_of(user, name)), mates_id))
+  mechanic.send(Server.convoys.take_out(Seen.of(party_of(user, name)), mates_id))
+  mechanic.send(Server.convoys.add_driver(Seen.of(party_of(user, name)), mates_id))
 
   mechanic.send(Server.people.invite("Guest", "guest-{name}@example.com", :driver))
   guest = mechanic.send(Server.people.list()).last_where(it => it.is_invited) else never

@@ -58,6 +58,8 @@ test "a driver is out until they report in, which covers them alone" with test_t
     (tab, ending) = (ann.open_tab("/trip"), each("arrived", "turned back"))
     expect tab.texts(css(".out dd")) == ["Birdsville", "Wed 3 Mar", "Fri 5 Mar"]
     expect not tab.is_visible("Put me on the board")
+    expect tab.screen()
+      .contains("hears of overdue drivers, but nobody calls for help automatically")
     tab.click("Ann {ending}")
     expect tab.is_visible("Report that Ann {ending}?")
     tab.click("Cancel")

@@ -9,6 +9,7 @@ import ./convoys
 import ./departures
 import ./logbook
 import ./outlook
+import ./overdue_mail
 import ./people
 import ./places
 import ./reports
@@ -48,6 +49,8 @@ pub fn add(edit router: backend.Router) {
   backend.add_sign_out(edit router, database)
   router.background(() => account_mail.send_codes(database))
   router.background(() => account_mail.send_links(database))
+  router.background(() => overdue_mail.keep_looking())
+  router.background(() => overdue_mail.keep_sending())
 }
 
 // Says who sent each request.

@@ -80,7 +80,11 @@ pub DepartureIndexes is store.Indexes<Text, Departure> {
 }
 
 // How a driver stands after their latest departure. It outlasts their report, which may be undone.
-pub data Crossing { departure_id: Text, progress: Progress }
+pub data Crossing {
+  departure_id: Text,
+  progress: Progress,
+  mailed: List<Date> = [],  // The due days that mail has been queued for.
+}
 
 // Has just the drivers who are out.
 pub data CrossingIndexes { due: store.Index<Date> }

@@ -22,7 +22,7 @@ pub view ContactForm(saved: Contact) {
     <hgroup>
       <h2 class="row"><Icon name={icons.lock}/>"For emergencies"</h2>
       <p>
-        "Only the roadhouse's mechanics and admins can see these. The board doesn't watch for your arrival, so tell someone when to expect you."
+        "Only the roadhouse's mechanics and admins can see these. The roadhouse hears of overdue drivers, but nobody calls for help automatically, so tell someone when to expect you."
       </p>
     </hgroup>
     <div class="pair">
