@@ -6,6 +6,7 @@ import ../share/geography { Route, Track }
 import ../share/plans { plan_for }
 import ./account { joined, signed_in }
 import ./departures { send_off }
+import ./going_alone { go_alone }
 import ./main { play }
 import ./people { invited }
 import ./places { accept_place, confirmed_convoy, place_of }
@@ -82,6 +83,7 @@ fn set_up_users(name: Str) -> Customer {
     staff_only: [
       "/_calls/people/* /_calls/workshop/* /_calls/convoys/* /_calls/departures/mark",
       "/_calls/logbook/* /_calls/watch/*",
+      "/_calls/going_alone/list",
       "/_calls/reports/* except /_calls/reports/report",
       "/_calls/roadhouse/settings /_calls/roadhouse/update",
       "/_calls/tracks/* except /_calls/tracks/list",
@@ -113,6 +115,8 @@ fn use_every_route(name: Str, user: TestClient, mechanic: TestClient) {
   _ = user.send(Server.contacts.update(Edit.of(Contact {}, Contact { plate: "{name}-plate" })))
   latecomer.send(Server.trips.enter(plan))
   user.send(Server.trips.enter(plan))
+  go_alone(user, 3)
+  user.send(Server.going_alone.take_back(Seen.of(plan.window.latest)))
   user.send(Server.trips.withdraw(Seen.of(plan)))
   user.send(Server.trips.enter(plan))
   _ = user.send(Server.trips.change(Edit.of(plan, plan)))

@@ -7,6 +7,7 @@ import ./board
 import ./contacts
 import ./convoys
 import ./departures
+import ./going_alone
 import ./logbook
 import ./outlook
 import ./overdue_mail
@@ -35,6 +36,7 @@ pub fn add(edit router: backend.Router) {
   contacts.add_routes(edit router)
   convoys.add_routes(edit router)
   departures.add_routes(edit router)
+  going_alone.add_routes(edit router)
   logbook.add_routes(edit router)
   outlook.add_routes(edit router)
   people.add_routes(edit router)

@@ -33,8 +33,8 @@ pub data Contact { plate: Detail = "", phone: Detail = "", next_of_kin: Detail =
 // What's kept about a driver from one trip to the next, out of the other drivers' sight.
 pub data DriverFile { contact: Contact }
 
-// A driver who has no place in a confirmed convoy.
-pub data Waiting { plan: Plan, setback: Setback? = none }
+// A driver who has no place in a confirmed convoy. `alone_on` is the day when they'll go anyway.
+pub data Waiting { plan: Plan, setback: Setback? = none, alone_on: Date? = none }
 
 // The store refuses a change that would put a driver in two convoys.
 pub data ConvoyIndexes { driver: store.Index<Text> }
@@ -372,6 +372,17 @@ pub State is saved_state.Stored {
       same_board or (same_tracks and same_setup),
     )
     proved require kept_board
+
+    own_choice = waiting.all_changes(before.waiting, (id, was, now) => {
+      row = now else return true
+      day = row.alone_on else return true
+      (was?.alone_on == day and was?.plan == row.plan)
+        or (id == tx.user_id
+          and before.today(tx.now) <= day
+          and row.plan.window.earliest <= day <= row.plan.window.latest)
+    })
+
+    tx.guard_rule("only a driver chooses their day to go alone", own_choice)
 
     all_watched = departures.all_changes(before.departures, (id, _, now) => {
       now is some(departure) and starts_watch(after, id, departure)

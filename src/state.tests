@@ -402,3 +402,14 @@ test "nobody is both out and on the board" {
   expect broken_rule("hal", db => put_waiting(edit db, "hal"))
     == "nobody is both out and on the board"
 }
+
+fn set_alone(edit db: State, day: Int?, latest: Int = 5) {
+  db.waiting.put("flo", Waiting { plan: plan_for(north, 1, latest), alone_on: day.map(march) })
+}
+
+test "only a driver chooses their day to go alone" {
+  rule = "only a driver chooses their day to go alone"
+  expect broken_rule("flo", db => set_alone(edit db, each(3, 5))) is none
+  expect broken_rule("flo", db => set_alone(edit db, each(2, 6))) == rule
+  expect broken_rule(each("gus", "mick"), db => set_alone(edit db, 3)) == rule
+}

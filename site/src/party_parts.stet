@@ -21,11 +21,16 @@ pub view Answer(party: Party, driver: Driver) {
   }
 }
 
-// `controls` is drawn at the end of each driver's row.
-pub view DriverList(party: Party, my_id: Str = "", controls: view(Driver) = view(_) {}) {
+// `tag` is drawn beside each driver's name, and `controls` at the end of their row.
+pub view DriverList(
+  party: Party,
+  my_id: Str = "",
+  tag: view(Driver) = view(_) {},
+  controls: view(Driver) = view(_) {},
+) {
   <ul class="drivers">
     for driver in party.drivers {
-      <DriverRow driver={driver} is_me={driver.id == my_id}>
+      <DriverRow driver={driver} is_me={driver.id == my_id} tag={tag}>
         <Answer party={party} driver={driver}/>
         controls(driver)
       </DriverRow>
@@ -33,12 +38,18 @@ pub view DriverList(party: Party, my_id: Str = "", controls: view(Driver) = view
   </ul>
 }
 
-pub view DriverRow(driver: Driver, is_me: Bool = false, children: view()) {
+pub view DriverRow(
+  driver: Driver,
+  is_me: Bool = false,
+  tag: view(Driver) = view(_) {},
+  children: view(),
+) {
   <li>
     <Avatar name={driver.name}/>
     <div class="about">
       <strong>
         {driver.name} if is_me { " (you)" }
+        tag(driver)
       </strong>
       <small class="muted">{vehicle_label(driver.plan.vehicle)}</small>
       <small class="muted">"Can leave {window_label(driver.plan.window)}"</small>

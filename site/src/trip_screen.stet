@@ -8,11 +8,13 @@ import ../../share/wording { route_label, vehicle_label, window_label }
 import ../../src/account
 import ../../src/contacts
 import ../../src/departures
+import ../../src/going_alone
 import ../../src/outlook
 import ../../src/places
 import ../../src/roadhouse
 import ../../src/tracks
 import ../../src/trips
+import ./alone_card { AloneCard, GoAloneForm }
 import ./contact_cards { ContactForm }
 import ./layout { Shell }
 import ./out_card { OutCard }
@@ -25,6 +27,7 @@ view TripScreen() at "/trip" in Shell {
   live ahead = await Server.outlook.mine()
   live setback = await Server.places.my_setback()
   live hold = await Server.places.my_hold()
+  live alone_on = await Server.going_alone.my_day()
   live last_trip = await Server.departures.my_last()
   live contact = await Server.contacts.mine()
   live my_id = await Server.account.my_id()
@@ -41,13 +44,20 @@ view TripScreen() at "/trip" in Shell {
     }
     <div class="main-and-side">
       if @ahead is some(ahead) {
-        <OutlookCard
-          outlook={ahead}
-          plan={plan}
-          my_id={@my_id}
-          today={@today}
-          is_held={@hold is not none}
-        />
+        <div class="stack">
+          <OutlookCard
+            outlook={ahead}
+            plan={plan}
+            my_id={@my_id}
+            today={@today}
+            is_held={@hold is not none}
+          />
+          if @alone_on is some(day) {
+            <AloneCard day={day}/>
+          } else if ahead.party.standing is not :confirmed(_) {
+            <GoAloneForm plan={plan} today={@today}/>
+          }
+        </div>
       } else {
         <article class="card stack">
           <h2>"Your last day has passed"</h2>

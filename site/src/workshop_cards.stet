@@ -2,15 +2,17 @@
 import calls
 import icons { Icon }
 import widgets/dialog
+import ../../share/days { day_label }
 import ../../share/parties { Board, Driver, Party }
 import ../../share/wording { party_label, route_label, wait_label }
+import ../../src/going_alone { LoneDriver }
 import ../../src/workshop
 import ./convoy_controls { ConvoyControls }
 import ./driver_details { DetailsButton }
 import ./party_parts { DriverList, StandingBadge }
 import ./workshop_dialogs { ConfirmDialog }
 
-pub view PartyCard(party: Party, shown: Board) {
+pub view PartyCard(party: Party, shown: Board, lone: List<LoneDriver>) {
   live label = party_label(party, shown.today)
 
   <article class="card stack party-card {party.standing.tone()}">
@@ -25,19 +27,19 @@ pub view PartyCard(party: Party, shown: Board) {
     match party.standing {
       :alone(wait) => {
         <p class="muted">{wait_label(wait)}</p>
-        <WaitingDrivers party={party}/>
+        <WaitingDrivers party={party} lone={lone}/>
       }
-      :suggested => <Suggestion party={party} shown={shown}/>
+      :suggested => <Suggestion party={party} shown={shown} lone={lone}/>
       :confirmed(it) => <ConvoyControls party={party} arrangements={it} shown={shown}/>
     }
   </article>
 }
 
-view Suggestion(party: Party, shown: Board) {
+view Suggestion(party: Party, shown: Board, lone: List<LoneDriver>) {
   live decision = calls.deciding_on(party)
   var is_confirming = false
 
-  <WaitingDrivers party={party}/>
+  <WaitingDrivers party={party} lone={lone}/>
   <footer class="row">
     <button class="primary" aria-label="Confirm {party.names()}" on.click={@is_confirming = true}>
       "Confirm…"
@@ -53,8 +55,13 @@ view Suggestion(party: Party, shown: Board) {
   }
 }
 
-view WaitingDrivers(party: Party) {
+view WaitingDrivers(party: Party, lone: List<LoneDriver>) {
   <DriverList party={party}>
+    view tag(driver) {
+      if lone.first_where(it => it.driver.id == driver.id) is some(it) {
+        " " <span class="badge warning">"Going alone on {day_label(it.day)}"</span>
+      }
+    }
     view controls(driver) { <WaitingControls driver={driver}/> }
   </DriverList>
 }

@@ -2,6 +2,7 @@
 import time { Date }
 import ../../share/days { long_day_label }
 import ../../share/parties { Board, Driver, Party }
+import ../../src/going_alone { LoneDriver }
 import ../../src/watch
 import ../../src/workshop
 import ./layout { Shell }
@@ -12,6 +13,7 @@ import ./workshop_cards { PartyCard, WaitingControls }
 view WorkshopScreen() at "/workshop" in Shell {
   live shown = await Server.workshop.show()
   live lapsed = await Server.workshop.lapsed()
+  live lone = await Server.going_alone.list()
   live out = await Server.watch.list()
 
   <title>"Workshop"</title>
@@ -19,12 +21,12 @@ view WorkshopScreen() at "/workshop" in Shell {
   <WatchList out={@out} today={@shown.today}/>
   <div class="bench">
     <div>
-      <PileOfCards pile={:due} shown={@shown}/>
-      <PileOfCards pile={:to_confirm} shown={@shown}/>
+      <PileOfCards pile={:due} shown={@shown} lone={@lone}/>
+      <PileOfCards pile={:to_confirm} shown={@shown} lone={@lone}/>
     </div>
     <div>
-      <PileOfCards pile={:coming_up} shown={@shown}/>
-      <PileOfCards pile={:alone} shown={@shown}/>
+      <PileOfCards pile={:coming_up} shown={@shown} lone={@lone}/>
+      <PileOfCards pile={:alone} shown={@shown} lone={@lone}/>
       if not @lapsed.is_empty() { <LapsedTrips lapsed={@lapsed}/> }
     </div>
   </div>
@@ -45,13 +47,13 @@ fn pile_for(party: Party, today: Date) -> Pile {
   }
 }
 
-view PileOfCards(pile: Pile, shown: Board) {
+view PileOfCards(pile: Pile, shown: Board, lone: List<LoneDriver>) {
   live in_pile = shown.parties.filter(party => pile_for(party, shown.today) == pile)
 
   <section class="pile-{pile.name}">
     <h2>{pile.title}</h2>
     if @in_pile.is_empty() { <p class="muted">{pile.if_empty}</p> }
-    for party in @in_pile { <PartyCard party={party} shown={shown}/> }
+    for party in @in_pile { <PartyCard party={party} shown={shown} lone={lone}/> }
   </section>
 }
 
