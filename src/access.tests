@@ -6,7 +6,7 @@ import ../share/geography { Route, Track }
 import ../share/plans { plan_for }
 import ./account { joined, signed_in }
 import ./departures { send_off }
-import ./going_alone { go_alone }
+import ./going_alone { as_lone, go_alone }
 import ./main { play }
 import ./people { invited }
 import ./places { accept_place, confirmed_convoy, place_of }
@@ -83,7 +83,7 @@ fn set_up_users(name: Str) -> Customer {
     staff_only: [
       "/_calls/people/* /_calls/workshop/* /_calls/convoys/* /_calls/departures/mark",
       "/_calls/logbook/* /_calls/watch/*",
-      "/_calls/going_alone/list",
+      "/_calls/going_alone/list /_calls/departures/mark_alone",
       "/_calls/reports/* except /_calls/reports/report",
       "/_calls/roadhouse/settings /_calls/roadhouse/update",
       "/_calls/tracks/* except /_calls/tracks/list",
@@ -111,6 +111,11 @@ fn use_every_route(name: Str, user: TestClient, mechanic: TestClient) {
   report_in(user)
   mechanic.send(Server.reports.undo(news_of(mechanic, user)))
   for client in [copy user, copy mate] { report_in(client) }
+
+  user.send(Server.trips.enter(plan))
+  go_alone(user, 1)
+  mechanic.send(Server.departures.mark_alone(as_lone(user, 1), plan.window.latest))
+  report_in(user)
 
   _ = user.send(Server.contacts.update(Edit.of(Contact {}, Contact { plate: "{name}-plate" })))
   latecomer.send(Server.trips.enter(plan))

@@ -1,11 +1,15 @@
-// Marking a convoy as departed, which moves it from the board to the logbook and the watch.
+// Marking a convoy or a lone driver as departed, which moves them from the board to the logbook and
+// the watch.
 import calls { Seen }
 import time { Date }
-import server/backend { Now, Staff, User }
+import server/backend { Now, Staff, Tx, User }
 import ../share/days { day_label, days_between }
+import ../share/geography { Route, Track }
 import ../share/parties { Party }
+import ../share/plans { Trip }
 import ../share/progress { Progress, max_days_due }
 import ./convoys
+import ./going_alone { LoneDriver }
 import ./moves
 import ./state { Crossing, Departure, State }
 import ./tracks
@@ -47,7 +51,9 @@ export mutation mark(
       and db.departures.row(id) is some(departure)
       and every member in convoy.members {
         if member.has_accepted {
-          departure.convoy.members.has(member) and not db.is_on_board(member.driver_id)
+          departure.travellers is :convoy(left)
+            and left.members.has(member)
+            and not db.is_on_board(member.driver_id)
         } else {
           db.waiting.row(member.driver_id)?.plan == member.plan
         }
@@ -55,23 +61,18 @@ export mutation mark(
   }
 
   convoy = convoys.unchanged_convoy(db, seen)
-  track = tracks.find(db, convoy.route.track_id).track
   (day, today) = (convoy.arrangements.day, db.today(now))
   if day > today {
     fail calls.invalid("It isn't due until {day_label(day)}. To leave sooner, move its day first.")
   }
 
-  // A convoy that left on an earlier day may have gone before the track closed.
-  if track.is_closed and day == today and not left_before_closure {
-    fail calls.invalid("{track.name} is closed.")
-  }
-
+  track = track_taken(db, convoy.route, day == today, left_before_closure)
   leaving = convoy.with_only_accepted()
     else fail calls.invalid("At least two drivers have to accept before it can leave.")
   check_due_day(day, due)
   db.remove_convoy(seen.value.id)
   db.departures.insert(seen.value.id, Departure {
-    convoy: leaving,
+    travellers: :convoy(leaving),
     track_name: track.name,
     destination: track.destination(convoy.route.direction),
     marked_at: now,
@@ -80,13 +81,55 @@ export mutation mark(
   })
 
   for member in leaving.members {
-    db.crossings.put(member.driver_id, Crossing {
-      departure_id: seen.value.id,
-      progress: Progress { due },
-    })
+    start_watching(edit db, member.driver_id, seen.value.id, due)
   }
 
   moves.send_back(edit db, convoy, convoy.members.filter(it => not it.has_accepted), :left_behind)
+}
+
+// They're recorded as leaving on the day that they chose, even if they're marked later.
+export mutation mark_alone(
+  _: Staff,
+  edit db: State,
+  edit tx: Tx,
+  seen: Seen<LoneDriver>,
+  due: Date,
+  left_before_closure: Bool = false,
+) {
+  (driver_id, day, today) = (seen.value.driver.id, seen.value.day, db.today(tx.now))
+  plan = going_alone.unchanged(db, seen).plan
+  if day > today {
+    fail calls.invalid("They aren't going until {day_label(day)}.")
+  }
+
+  track = track_taken(db, plan.route, day == today, left_before_closure)
+  check_due_day(day, due)
+  id = tx.new_id()
+  db.remove_waiting(driver_id)
+  db.departures.insert(id, Departure {
+    travellers: :alone(Trip { driver_id, plan }, day),
+    track_name: track.name,
+    destination: track.destination(plan.route.direction),
+    marked_at: tx.now,
+    left_before_closure,
+    due,
+  })
+
+  start_watching(edit db, driver_id, id, due)
+}
+
+// Whoever left on an earlier day may have gone before the track closed.
+fn track_taken(db: State, route: Route, left_today: Bool, left_before_closure: Bool) -> Track {
+  track = tracks.find(db, route.track_id).track
+  if track.is_closed and left_today and not left_before_closure {
+    fail calls.invalid("{track.name} is closed.")
+  }
+
+  track
+}
+
+fn start_watching(edit db: State, driver_id: Str, departure_id: Str, due: Date) {
+  db.crossings.put(driver_id, Crossing { departure_id, progress: Progress { due } })
 }
 
 pub fn check_due_day(earliest: Date, due: Date) {
@@ -103,7 +146,13 @@ pub fn logged(db: State, id: Str) -> Departure {
 }
 
 // `progress` is none if they left before there was a watch.
-pub data LastTrip { departure_id: Text, day: Date, destination: Text, progress: Progress? }
+pub data LastTrip {
+  departure_id: Text,
+  day: Date,
+  destination: Text,
+  went_alone: Bool,
+  progress: Progress?,
+}
 
 export query my_last(user: User, db: State) -> LastTrip? {
   crossing = db.crossings.get(user.id)
@@ -113,6 +162,7 @@ export query my_last(user: User, db: State) -> LastTrip? {
     departure_id,
     day: last.day(),
     destination: last.destination,
+    went_alone: last.travellers is :alone(_, _),
     progress: crossing?.progress,
   }
 }

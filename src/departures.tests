@@ -228,7 +228,7 @@ test "a held driver who enters their next trip is sent to the mechanic" {
   })
 }
 
-fn close_track(scene: Scene) {
+pub fn close_track(scene: Scene) {
   closing = Edit.of(birdsville, Track { ..birdsville, is_closed: true })
   _ = signed_in("admin").send(Server.tracks.update(scene.north.track_id, closing))
 }

@@ -53,3 +53,12 @@ fn lone_driver(db: State, driver_id: Str, waiting: Waiting) -> LoneDriver? {
   day = try waiting.alone_on
   LoneDriver { driver: board.driver_of(db, Trip { driver_id, plan: waiting.plan }), day }
 }
+
+pub fn unchanged(db: State, seen: Seen<LoneDriver>) -> Waiting {
+  driver_id = seen.value.driver.id
+  waiting = db.waiting.get(driver_id) else fail calls.invalid("They're no longer waiting.")
+  seen.check_unchanged(
+    lone_driver(db, driver_id, waiting) else fail calls.invalid("They aren't going alone.")
+  )
+  waiting
+}

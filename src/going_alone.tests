@@ -5,8 +5,10 @@ import ../share/days { march }
 import ../share/plans { plan_for }
 import ./account
 import ./convoys
+import ./departures { close_track, logbook_summary }
 import ./main { play }
 import ./places { confirmed_convoy }
+import ./reports { report_in }
 import ./trips { driver, plan_of, set_scene }
 import ./workshop { board_summary, confirm_for, party_of }
 
@@ -76,5 +78,82 @@ test "changing a trip, taking a wait or getting a place cancels going alone" {
     }
 
     expect scene.mick.send(Server.going_alone.list()) == []
+  })
+}
+
+// What a mechanic would have seen if the driver had chosen that day.
+pub fn as_lone(client: TestClient, day: Int) -> Seen<LoneDriver> {
+  (id, name) = (client.send(Server.account.my_id()), client.send(Server.account.my_name()))
+  Seen.of(LoneDriver { driver: Driver { id, name, plan: plan_of(client) }, day: march(day) })
+}
+
+test "a lone driver is logged for the day that they chose, and never as a convoy" with test_tabs {
+  play(() => {
+    scene = set_scene()
+    (mick, di) = (copy scene.mick, driver("Di", scene.north, 1, 5))
+    expect mick.send(Server.departures.mark_alone(as_lone(di, 1), march(4))) fails e
+      and e.message == "They aren't going alone."
+    go_alone(di, 3)
+    marking = Server.departures.mark_alone(as_lone(di, 3), march(4))
+    wait(24h)
+    expect mick.send(marking) fails e and e.message == "They aren't going until Wed 3 Mar."
+    expect mick.send(Server.departures.mark_alone(as_lone(di, 2), march(4))) fails e
+      and e.message.contains("changed")
+    var tab = mick.open_tab("/workshop")
+    expect not tab.is_visible("Mark Di as departed")
+    tab.close()
+
+    wait(24h)
+    close_track(scene)
+    expect di.send(marking) fails e and e.kind is :forbidden
+    expect mick.send(marking) fails e and e.message == "Birdsville Track is closed."
+    tab = mick.open_tab("/workshop")
+    expect tab.texts(css(".pile-due h3")) == ["Going alone today"]
+    tab.click("Mark Di as departed")
+    expect tab.is_visible("Did Di leave before the track closed?")
+    for due in ["2027-03-02", "2027-04-03", "2027-03-04"] {
+      expect logbook_summary(mick) == []
+      tab.type("Due at the far end", due)
+      tab.click("Yes, before it closed")
+    }
+
+    expect board_summary(di) == [] and logbook_summary(mick) == ["Wed 3 Mar: Di (went alone)"]
+    expect tab.texts(css(".watch td"))[1..6]
+      == ["Out", "Birdsville Track to Birdsville", "Wed 3 Mar", "Thu 4 Mar", "Went alone"]
+    dis_tab = di.open_tab("/trip")
+    var screens: List<Text> = [dis_tab.screen()]
+    for link in ["Logbook", "Wed 3 Mar 2027"] {
+      tab.click(link)
+      screens.push(tab.screen())
+    }
+
+    report_in(di)
+    dis_tab.reload()
+    screens.push(dis_tab.screen())
+    for text in screens.map(it => it.lower_ascii()) {
+      expect text.contains("went alone") and not text.contains("convoy")
+    }
+  })
+}
+
+test "a driver whose convoy is called off has to say again that they'll go alone" {
+  play(() => {
+    scene = set_scene()
+    (mick, di) = (copy scene.mick, driver("Di", scene.north, 1, 5))
+    go_alone(di, 3)
+    wait(24h)
+    _ = driver("Eve", scene.north, 2, 5)
+    expect board_summary(di) == ["suggested 5: Di, Eve"]
+    confirm_for(mick, "Di", 5)
+    mick.send(Server.convoys.call_off(Seen.of(party_of(mick, "Di"))))
+    expect board_summary(di) == ["suggested 5: Di, Eve"]
+      and di.send(Server.going_alone.my_day()) is none
+
+    wait(24h)
+    marking = Server.departures.mark_alone(as_lone(di, 3), march(5))
+    expect mick.send(marking) fails e and e.message == "They aren't going alone."
+    go_alone(di, 3)
+    mick.send(marking)
+    expect board_summary(di) == ["alone 5: Eve"]
   })
 }

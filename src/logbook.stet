@@ -1,4 +1,4 @@
-// The convoys that have left. Only mechanics can read where people have been.
+// The convoys and lone drivers that have left. Only mechanics can read where people have been.
 import calls
 import fields
 import text_search
@@ -78,11 +78,12 @@ fn progress_of(db: State, id: Str, departure: Departure, driver_id: Str) -> Prog
 
 fn entry(db: State, today: Date, id: Str, departure: Departure) -> Entry {
   trips = departure.trips()
+  names = trips.map(trip => account.name_of(db, trip.driver_id)).join(", ")
   Entry {
     id,
     day: departure.day(),
     route: departure.route_label(),
-    drivers: trips.map(trip => account.name_of(db, trip.driver_id)).join(", "),
+    drivers: if departure.travellers is :alone(_, _) { "{names} (went alone)" } else { names },
     vehicles: trips.size,
     people: trips.sum(trip => Int(trip.plan.vehicle.people)),
     standing: tally(

@@ -73,7 +73,7 @@ test "the logbook and My trip name the end that a convoy was heading for" {
 
 test "the logbook starts empty, and drivers can't read it" {
   play(() => {
-    expect set_scene().mick.open_tab("/logbook").is_visible("No convoy has left yet.")
+    expect set_scene().mick.open_tab("/logbook").is_visible("Nobody has left yet.")
     expect joined("Ann").send(Server.logbook.list(Query {})) fails e and e.kind is :forbidden
   })
 }

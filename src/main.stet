@@ -49,6 +49,7 @@ claim never uses State.remove_convoy except [convoys.call_off, departures.mark, 
 
 claim never uses State.remove_waiting except [
   convoys.add_driver,
+  departures.mark_alone,
   moves.remove_trip,
   workshop.clear_trip,
   workshop.confirm,

@@ -49,22 +49,58 @@ pub ConvoyIndexes is store.Indexes<Text, Convoy> {
   }
 }
 
+pub type Travellers = convoy(Convoy) | alone(trip: Trip, day: Date)
+
 // The track's names are copied, since it may later be renamed or removed.
 pub data Departure {
-  convoy: Convoy,
+  travellers: Travellers,
   track_name: Text,
   destination: Text,
   marked_at: Moment,
   left_before_closure: Bool = false,  // The mechanic said so, on being asked.
-  due: Date? = none,  // As it was first given. It's none if they left before there was a watch.
+  due: Date?,  // As it was first given. It's none if they left before there was a watch.
 }
 
-pub fn Departure.day(self) -> Date { @convoy.arrangements.day }
+pub Departure is store.Row {
+  version = 2
+
+  fn upgrade(take old: DepartureV1) -> Departure {
+    Departure {
+      travellers: :convoy(old.convoy),
+      track_name: old.track_name,
+      destination: old.destination,
+      marked_at: old.marked_at,
+      left_before_closure: old.left_before_closure,
+      due: none,
+    }
+  }
+}
+
+// A Departure as it was saved before there was a watch.
+data DepartureV1 {
+  convoy: Convoy,
+  track_name: Text,
+  destination: Text,
+  marked_at: Moment,
+  left_before_closure: Bool = false,
+}
+
+pub DepartureV1 is store.Row
+
+pub fn Departure.day(self) -> Date {
+  match @travellers {
+    :convoy(convoy) => convoy.arrangements.day
+    :alone(_, day) => day
+  }
+}
 
 pub fn Departure.route_label(self) -> Text { "{@track_name} to {@destination}" }
 
 pub fn Departure.trips(self) -> List<Trip> {
-  @convoy.members.map(member => Trip { driver_id: member.driver_id, plan: member.plan })
+  match @travellers {
+    :convoy(convoy) => convoy.members.map(it => Trip { driver_id: it.driver_id, plan: it.plan })
+    :alone(trip, _) => [trip]
+  }
 }
 
 pub fn Departure.trip_of(self, driver_id: Str) -> Trip {
@@ -75,7 +111,7 @@ pub data DepartureIndexes { driver: store.Index<Text> }
 
 pub DepartureIndexes is store.Indexes<Text, Departure> {
   fn add_keys(edit self, _id: Text, departure: Departure) {
-    for member in departure.convoy.members { @driver.add(member.driver_id) }
+    for trip in departure.trips() { @driver.add(trip.driver_id) }
   }
 }
 
@@ -110,7 +146,7 @@ pub type State {
   pub readonly convoys: store.Table<Text, Convoy, store.InMemory, ConvoyIndexes> = store.Table(),
   pub contacts: store.Table<Text, Private<DriverFile>> = store.Table(),  // by driver id
 
-  // The logbook, by the id that each convoy had.
+  // The logbook, by id. A convoy keeps the one that it had.
   pub departures: store.Table<Text, Departure, store.InMemory, DepartureIndexes> = store.Table(),
 
   // What has been added to the logbook since, oldest first, by departure id and driver id.
@@ -282,26 +318,25 @@ pub State is saved_state.Stored {
     proved require kept_consent
 
     left_as_agreed = departures.all_changes(before.departures, (id, was, now) => {
-      was is none
-        and now is some(departure)
-        and is_mechanic
-        and not convoys.has(id)
-        and leaves_as_agreed(before.convoys.get(id), departure.convoy, before.today(tx.now))
+      was is none and now is some(departure) and is_mechanic and match departure.travellers {
+        :convoy(convoy) => not convoys.has(id)
+          and leaves_as_agreed(before.convoys.get(id), convoy, before.today(tx.now))
+        :alone(trip, day) =>
+          leaves_as_chosen(before.waiting.get(trip.driver_id), trip, day, before.today(tx.now))
+      }
     })
 
     kept_logbook =
-      tx.keeps_rule("only a mechanic logs a convoy, once, and as it was agreed", left_as_agreed)
+      tx.keeps_rule("only a mechanic logs a departure, once, and as it was agreed", left_as_agreed)
     proved require kept_logbook
 
-    // One that was due on an earlier day may have gone before its track closed.
-    left_by_open_track = departures.all_new_values(
-      before.departures,
-      departure => (departure.convoy, departure.left_before_closure),
-      ((convoy, left_before_closure)) => left_before_closure
-        or convoy.arrangements.day < before.today(tx.now)
-        or before.tracks.get(convoy.route.track_id)?.track.is_closed == false,
-    )
-    kept_closures = tx.keeps_rule("no convoy is sent down a closed track", left_by_open_track)
+    left_by_open_track = departures.all_changes(before.departures, (_, _, now) => {
+      departure = now else return true
+      departure.left_before_closure
+        or had_open_track(before, before.today(tx.now), departure.travellers)
+    })
+
+    kept_closures = tx.keeps_rule("nobody is sent down a closed track", left_by_open_track)
     proved require kept_closures
 
     // A trip moves between two tables, so this follows each driver whom either one mentions.
@@ -325,8 +360,7 @@ pub State is saved_state.Stored {
     none_lost_from_convoys = convoys.all_changes(before.convoys, (id, was, _) => {
       (was?.members else []).all(member => {
         stays_unless_withdrawn(after, tx, member.driver_id)
-          or (not before.departures.has(id)
-            and departures.get(id)?.convoy.members.has(member) == true)
+          or (not before.departures.has(id) and is_logged(after, id, member))
       })
     })
 
@@ -466,14 +500,33 @@ fn stays_unless_withdrawn(after: State, tx: saved_state.Tx, driver_id: Str) -> B
 // The driver is logged, moved to another day, or sent back to waiting. A mechanic who gives up
 // their own place has no setback, so that doesn't count.
 fn is_accounted_for(after: State, id: Str, was: Convoy, member: Member) -> Bool {
-  after.departures.get(id)?.convoy.members.has(member) == true
+  is_logged(after, id, member)
     or (after.convoys.get(id) is some(now)
       and now.has(member.driver_id)
       and now.arrangements.day != was.arrangements.day)
     or after.waiting.get(member.driver_id)?.setback is not none
 }
 
-// Clearing a waiting driver's trip is a change of its own, and never part of another.
+fn is_logged(after: State, id: Str, member: Member) -> Bool {
+  after.departures.get(id)?.travellers is some(:convoy(convoy)) and convoy.members.has(member)
+}
+
+// It's the trip that they had, on the day that they chose, which has come.
+fn leaves_as_chosen(was: Waiting?, trip: Trip, day: Date, today: Date) -> Bool {
+  was is some(waiting) and waiting.plan == trip.plan and waiting.alone_on == day and day <= today
+}
+
+// Whoever left on an earlier day may have gone before their track closed.
+fn had_open_track(before: State, today: Date, travellers: Travellers) -> Bool {
+  (route, day) = match travellers {
+    :convoy(convoy) => (convoy.route, convoy.arrangements.day)
+    :alone(trip, chosen) => (trip.plan.route, chosen)
+  }
+
+  day < today or before.tracks.get(route.track_id)?.track.is_closed == false
+}
+
+// Clearing or logging a waiting driver's trip is a change of its own, and never part of another.
 fn only_clears(before: State, after: State, driver_id: Str) -> Bool {
   after.waiting.all_changes(before.waiting, (id, _, _) => id == driver_id)
     and after.convoys.all_changes(before.convoys, (_, _, _) => false)

@@ -36,7 +36,7 @@ fn accepted(driver_id: Str) -> Member {
 fn departure_of(members: List<Member>) -> Departure {
   convoy = Convoy { route: north, arrangements: at_dawn(3), members }
   Departure {
-    convoy,
+    travellers: :convoy(convoy),
     track_name: "Birdsville Track",
     destination: "Birdsville",
     marked_at: Moment.epoch(),
@@ -274,8 +274,8 @@ fn send_trio_off(edit db: State, members: List<Member>) {
   for member in members { db.crossings.put(member.driver_id, out_from("trio")) }
 }
 
-test "only a mechanic logs a convoy, once, and as it was agreed" {
-  rule = "only a mechanic logs a convoy, once, and as it was agreed"
+test "only a mechanic logs a departure, once, and as it was agreed" {
+  rule = "only a mechanic logs a departure, once, and as it was agreed"
   (cy, di, eve) = (accepted("cy"), accepted("di"), accepted("eve"))
   expect broken_rule("mick", db => send_trio_off(edit db, [cy, eve])) is none
   expect broken_rule("mick", db => send_trio_off(edit db, [cy, eve]), day: 2) == rule
@@ -295,7 +295,7 @@ test "nobody who accepted is left out of the logbook" {
   (cy, di, eve) = (accepted("cy"), accepted("di"), accepted("eve"))
   expect broken_rule("mick", db => send_trio_off(edit db, [cy, di, eve]), before: before) is none
   expect broken_rule("mick", db => send_trio_off(edit db, [cy, eve]), before: before)
-    == "only a mechanic logs a convoy, once, and as it was agreed"
+    == "only a mechanic logs a departure, once, and as it was agreed"
 }
 
 test "no convoy is sent down a closed track, but one that has gone can be logged late" {
@@ -303,7 +303,7 @@ test "no convoy is sent down a closed track, but one that has gone can be logged
   _ = before.tracks.update("birdsville", report => { report.track.is_closed = true })
   leaving: List<Member> = [accepted("cy"), accepted("eve")]
   expect broken_rule("mick", db => send_trio_off(edit db, leaving), before: before)
-    == "no convoy is sent down a closed track"
+    == "nobody is sent down a closed track"
   expect broken_rule("mick", db => send_trio_off(edit db, leaving), day: 4, before: before) is none
   expect broken_rule("mick", before: before, db => {
     send_trio_off(edit db, leaving)
@@ -412,4 +412,27 @@ test "only a driver chooses their day to go alone" {
   expect broken_rule("flo", db => set_alone(edit db, each(3, 5))) is none
   expect broken_rule("flo", db => set_alone(edit db, each(2, 6))) == rule
   expect broken_rule(each("gus", "mick"), db => set_alone(edit db, 3)) == rule
+}
+
+fn send_flo_off(edit db: State, day: Int, latest: Int = 5) {
+  travellers =
+    Travellers.alone(Trip { driver_id: "flo", plan: plan_for(north, 1, latest) }, march(day))
+  db.waiting.remove("flo")
+  db.departures.insert("solo", Departure { ..db.departures.get("gone") else never, travellers })
+  db.crossings.put("flo", out_from("solo"))
+}
+
+test "a driver is only logged as going alone on the day that they chose, by an open track" {
+  rule = "only a mechanic logs a departure, once, and as it was agreed"
+  expect broken_rule("mick", db => send_flo_off(edit db, 3)) == rule
+  var before = sample_state()
+  set_alone(edit before, 3)
+  expect broken_rule("mick", db => send_flo_off(edit db, 3), before: before) is none
+  expect broken_rule("flo", db => send_flo_off(edit db, 3), before: before) == rule
+  expect broken_rule("mick", db => send_flo_off(edit db, 2), before: before) == rule
+  expect broken_rule("mick", db => send_flo_off(edit db, 3, latest: 9), before: before) == rule
+  expect broken_rule("mick", db => send_flo_off(edit db, 3), day: 2, before: before) == rule
+  _ = before.tracks.update("birdsville", report => { report.track.is_closed = true })
+  expect broken_rule("mick", db => send_flo_off(edit db, 3), before: before)
+    == "nobody is sent down a closed track"
 }

@@ -1,4 +1,4 @@
-// The convoys that have left, newest first.
+// The convoys and lone drivers that have left, newest first.
 import extra/data_table { Query }
 import ../../share/days { day_label, long_day_label }
 import ../../src/logbook
@@ -50,10 +50,10 @@ view LogbookScreen(
 
   <title>"Logbook"</title>
   <header>
-    <hgroup><h1>"Logbook"</h1><p>"Every convoy that has left, and who was in it."</p></hgroup>
+    <hgroup><h1>"Logbook"</h1><p>"Everyone who has left, and how they stand."</p></hgroup>
     <data_table.Search table={@table} label="Search by driver or track"/>
   </header>
-  <data_table.Table table={@table} label="Departures" empty="No convoy has left yet.">
+  <data_table.Table table={@table} label="Departures" empty="Nobody has left yet.">
     view cell(entry, field) {
       match field {
         "day" => <a class="row-link" href="/logbook/{entry.id}">
@@ -69,13 +69,18 @@ view LogbookScreen(
 view ManifestScreen(id: Text) at "/logbook/{id}" in Shell {
   live manifest = await Server.logbook.manifest(id)
   live entry = @manifest.entry
+  live day = "{long_day_label(@entry.day)} {@entry.day.year}"
 
   <title>{@entry.route}</title>
   <header>
     <hgroup>
       <h1>{@entry.route}</h1>
       <p>
-        "Left on {long_day_label(@entry.day)} {@entry.day.year}, with {@entry.people} people in {@entry.vehicles} vehicles."
+        if @entry.vehicles == 1 {
+          "Went alone on {@day}, with {@entry.people.with_noun("person", "people")} aboard."
+        } else {
+          "Left on {@day}, with {@entry.people} people in {@entry.vehicles} vehicles."
+        }
       </p>
       if @manifest.first_due is some(due) { <p>"First due on {long_day_label(due)}."</p> }
     </hgroup>

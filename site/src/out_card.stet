@@ -22,7 +22,12 @@ pub view OutCard(trip: LastTrip, progress: Progress, my_id: Str, my_name: Str, t
     <h2>"You're out on the track"</h2>
     <dl class="facts">
       <div><dt>"Heading for"</dt><dd>{trip.destination}</dd></div>
-      <div><dt>"Left"</dt><dd>{day_label(trip.day)}</dd></div>
+      <div>
+        <dt>
+          {if trip.went_alone { "Went alone" } else { "Left" }}
+        </dt>
+        <dd>{day_label(trip.day)}</dd>
+      </div>
       <div><dt>"Due"</dt><dd>{day_label(progress.due)}</dd></div>
     </dl>
     <p class="muted">"Report in as soon as you can. Until then, you can't enter another trip."</p>

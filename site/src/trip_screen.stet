@@ -79,7 +79,8 @@ view TripScreen() at "/trip" in Shell {
   } else {
     if @last_trip is some(last) {
       <p class="muted last-trip">
-        "Your last convoy left for {last.destination} on {day_label(last.day)}. "
+        if last.went_alone { "You went alone towards" } else { "Your last convoy left for" }
+        " {last.destination} on {day_label(last.day)}. "
         if last.progress?.ending is some(ending) {
           "The roadhouse has heard that you {ending.label}."
         } else {

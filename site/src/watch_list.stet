@@ -55,6 +55,7 @@ view Cell(out: OutDriver, field: Str, today: Date) {
     "route" => "{out.route}"
     "left" => "{day_label(out.left)}"
     "due" => "{day_label(out.progress.due)}"
+    "company" if out.companions.is_empty() => "Went alone"
     "company" => "{locale.list(out.companions)}"
     else => <div class="buttons">
       <ReportButtons

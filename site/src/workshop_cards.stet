@@ -5,11 +5,13 @@ import widgets/dialog
 import ../../share/days { day_label }
 import ../../share/parties { Board, Driver, Party }
 import ../../share/wording { party_label, route_label, wait_label }
+import ../../src/departures
 import ../../src/going_alone { LoneDriver }
 import ../../src/workshop
 import ./convoy_controls { ConvoyControls }
+import ./depart_button { DepartButton }
 import ./driver_details { DetailsButton }
-import ./party_parts { DriverList, StandingBadge }
+import ./party_parts { DriverList, DriverRow, StandingBadge }
 import ./workshop_dialogs { ConfirmDialog }
 
 pub view PartyCard(party: Party, shown: Board, lone: List<LoneDriver>) {
@@ -32,6 +34,43 @@ pub view PartyCard(party: Party, shown: Board, lone: List<LoneDriver>) {
       :suggested => <Suggestion party={party} shown={shown} lone={lone}/>
       :confirmed(it) => <ConvoyControls party={party} arrangements={it} shown={shown}/>
     }
+  </article>
+}
+
+// A driver whose day to go alone has come.
+pub view LoneDriverCard(lone: LoneDriver, shown: Board) {
+  live decision = calls.deciding_on(lone)
+  live driver = lone.driver
+
+  <article class="card stack party-card tone-alone">
+    <div class="row">
+      <p class="eyebrow">{route_label(shown.tracks, @driver.plan.route)}</p>
+      if shown.is_closed(@driver.plan.route) {
+        <span class="badge danger end">"Track closed"</span>
+      }
+    </div>
+    <h3>
+      if lone.day == shown.today {
+        "Going alone today"
+      } else {
+        "Due to have gone alone on {day_label(lone.day)}"
+      }
+    </h3>
+    <ul class="drivers">
+      <DriverRow driver={@driver}><DetailsButton driver={@driver}/></DriverRow>
+    </ul>
+    <footer class="row">
+      <DepartButton
+        who={@driver.name}
+        day={lone.day}
+        route={@driver.plan.route}
+        shown={shown}
+        aria-label="Mark {@driver.name} as departed"
+        on.answer={
+          await Server.departures.mark_alone(@decision.seen, value.due, value.left_before_closure)
+        }
+      />
+    </footer>
   </article>
 }
 

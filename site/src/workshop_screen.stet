@@ -8,7 +8,7 @@ import ../../src/workshop
 import ./layout { Shell }
 import ./party_parts { DriverRow }
 import ./watch_list { WatchList }
-import ./workshop_cards { PartyCard, WaitingControls }
+import ./workshop_cards { LoneDriverCard, PartyCard, WaitingControls }
 
 view WorkshopScreen() at "/workshop" in Shell {
   live shown = await Server.workshop.show()
@@ -33,7 +33,7 @@ view WorkshopScreen() at "/workshop" in Shell {
 }
 
 table Pile   | title: Str     | if_empty: Str {
-  due        | "Due to leave" | "No convoy is due today."
+  due        | "Due to leave" | "Nobody is due to leave today."
   to_confirm | "To confirm"   | "There's nothing to confirm."
   coming_up  | "Coming up"    | "No convoy is confirmed for a later day."
   alone      | "Still alone"  | "Nobody is waiting alone."
@@ -49,10 +49,12 @@ fn pile_for(party: Party, today: Date) -> Pile {
 
 view PileOfCards(pile: Pile, shown: Board, lone: List<LoneDriver>) {
   live in_pile = shown.parties.filter(party => pile_for(party, shown.today) == pile)
+  live leaving_alone = lone.filter(it => pile is :due and it.day <= shown.today)
 
   <section class="pile-{pile.name}">
     <h2>{pile.title}</h2>
-    if @in_pile.is_empty() { <p class="muted">{pile.if_empty}</p> }
+    if @in_pile.is_empty() and @leaving_alone.is_empty() { <p class="muted">{pile.if_empty}</p> }
+    for it in @leaving_alone key it.driver.id { <LoneDriverCard lone={it} shown={shown}/> }
     for party in @in_pile { <PartyCard party={party} shown={shown} lone={lone}/> }
   </section>
 }
