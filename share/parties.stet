@@ -55,3 +55,6 @@ pub type Reason = others_left | called_off | taken_out | left_behind
 
 // Why a driver who had a place in a convoy on `day` is waiting again.
 pub data Setback { day: Date, reason: Reason }
+
+// Why a driver's trip has to stay as it is: they may have left on this day, and aren't yet logged.
+pub type Hold = in_convoy(Date) | alone(Date)

@@ -2,7 +2,7 @@
 import time { Date }
 import ./days { day_label, days_between, time_label }
 import ./geography { ListedTrack, Route }
-import ./parties { Party, Wait }
+import ./parties { Hold, Party, Wait }
 import ./plans { Vehicle, Window }
 import ./progress { Progress }
 
@@ -50,8 +50,11 @@ pub fn wait_label(wait: Wait?) -> Text {
   "Waiting {days_label(days)}, until {day_label(until)}, would bring {gain}."
 }
 
-pub fn hold_label(day: Date) -> Text {
-  "The convoy was due to leave on {day_label(day)}, so a mechanic must first say whether it left."
+pub fn hold_label(hold: Hold) -> Text {
+  match hold {
+    :in_convoy(day) => "The convoy was due to leave on {day_label(day)}, so a mechanic must first say whether it left."
+    :alone(day) => "This trip was to be made alone on {day_label(day)}, so a mechanic must first say whether it went ahead."
+  }
 }
 
 pub fn progress_label(progress: Progress?, today: Date) -> Text {

@@ -1,6 +1,6 @@
 import calls { Edit, Seen }
 import server/access_test { Customer }
-import server/scenarios { TestClient, anonymous }
+import server/scenarios { TestClient, anonymous, move_clock }
 import server/two_worlds
 import ../share/geography { Route, Track }
 import ../share/plans { plan_for }
@@ -83,7 +83,7 @@ fn set_up_users(name: Str) -> Customer {
     staff_only: [
       "/_calls/people/* /_calls/workshop/* /_calls/convoys/* /_calls/departures/mark",
       "/_calls/logbook/* /_calls/watch/*",
-      "/_calls/going_alone/list /_calls/departures/mark_alone",
+      "/_calls/going_alone/list /_calls/going_alone/mark_stayed /_calls/departures/mark_alone",
       "/_calls/reports/* except /_calls/reports/report",
       "/_calls/roadhouse/settings /_calls/roadhouse/update",
       "/_calls/tracks/* except /_calls/tracks/list",
@@ -113,6 +113,10 @@ fn use_every_route(name: Str, user: TestClient, mechanic: TestClient) {
   for client in [copy user, copy mate] { report_in(client) }
 
   user.send(Server.trips.enter(plan))
+  go_alone(user, 1)
+  move_clock(24h)
+  mechanic.send(Server.going_alone.mark_stayed(as_lone(user, 1)))
+  move_clock(-24h)  // so that both drivers are set up on the same day
   go_alone(user, 1)
   mechanic.send(Server.departures.mark_alone(as_lone(user, 1), plan.window.latest))
   report_in(user)

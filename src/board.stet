@@ -10,7 +10,7 @@ import ./account
 import ./company
 import ./convoy { Convoy }
 import ./grouping { Group }
-import ./state { State }
+import ./state { State, Waiting }
 import ./tracks
 
 export query show(_: User, db: State, now: Now) -> Board {
@@ -88,27 +88,29 @@ pub fn waiting_trips(db: State, today: Date) -> List<Trip> {
   claim are_waiting(db, result)
   claim every trip in result { trip.plan.window.latest >= today }
   claim every id: Text {
-    if db.waiting.row(id) is some(waiting) and waiting.plan.window.latest >= today {
+    if db.waiting.row(id) is some(waiting) and is_still_here(waiting, today) {
       any trip in result { trip.driver_id == id }
     }
   }
 
-  unplaced_trips(db).filter(trip => trip.plan.window.latest >= today)
+  free_trips(db, today).filter(trip => trip.plan.window.latest >= today)
 }
 
 pub fn lapsed_trips(db: State, today: Date) -> List<Trip> {
-  unplaced_trips(db).filter(trip => trip.plan.window.latest < today)
+  free_trips(db, today).filter(trip => trip.plan.window.latest < today)
 }
 
-fn unplaced_trips(db: State) -> List<Trip> {
+// The trips of those who have no place, and aren't held.
+fn free_trips(db: State, today: Date) -> List<Trip> {
   claim are_waiting(db, result)
   claim every id: Text {
-    if db.waiting.row(id) is not none {
+    if db.waiting.row(id) is some(waiting) and not waiting.is_held(today) {
       any trip in result { trip.driver_id == id }
     }
   }
 
-  db.waiting.all().map(row => Trip { driver_id: row.key(), plan: row.value().plan })
+  free = db.waiting.all().to_list().filter(((_, waiting)) => not waiting.is_held(today))
+  free.map(((driver_id, waiting)) => Trip { driver_id, plan: waiting.plan })
 }
 
 fn group_party(db: State, group: Group, standing: Standing) -> Party {

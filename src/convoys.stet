@@ -64,6 +64,7 @@ export mutation add_driver(_: Staff, edit db: State, now: Now, seen: Seen<Party>
   }
 
   convoy = unchanged_convoy(db, seen)
+  moves.check_not_held(db, now, driver_id)
   plan = db.waiting.get(driver_id)?.plan else fail calls.invalid("They're no longer waiting.")
   members = convoy.members + [Member { driver_id, plan }]
   db.put_convoy(

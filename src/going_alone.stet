@@ -1,7 +1,7 @@
 // A waiting driver's word that they'll go on a certain day, even if no company turns up.
 import calls { Seen }
 import time { Date }
-import server/backend { Staff, Tx, User }
+import server/backend { Now, Staff, Tx, User }
 import ../share/days { day_label }
 import ../share/parties { Driver }
 import ../share/plans { Plan, Trip }
@@ -47,6 +47,16 @@ export query list(_: Staff, db: State) -> List<LoneDriver> {
   }
 
   found.sorted_by(it => it.day)
+}
+
+// Ends a hold. Until their day is over, nobody can know that they won't go.
+export mutation mark_stayed(_: Staff, edit db: State, now: Now, seen: Seen<LoneDriver>) {
+  waiting = unchanged(db, seen)
+  if not waiting.is_held(db.today(now)) {
+    fail calls.invalid("They may still go on {day_label(seen.value.day)}.")
+  }
+
+  db.put_waiting(seen.value.driver.id, Waiting { ..waiting, alone_on: none })
 }
 
 fn lone_driver(db: State, driver_id: Str, waiting: Waiting) -> LoneDriver? {

@@ -1,4 +1,5 @@
 import calls { Edit }
+import tasks
 import test_tabs { css }
 import server/scenarios { TestClient, wait }
 import ../share/days { march }
@@ -7,9 +8,12 @@ import ./account
 import ./convoys
 import ./departures { close_track, logbook_summary }
 import ./main { play }
+import ./outlook
+import ./people
 import ./places { confirmed_convoy }
-import ./reports { report_in }
-import ./trips { driver, plan_of, set_scene }
+import ./reports { report_in, standing_of }
+import ./trips { Scene, driver, plan_of, set_scene }
+import ./watch { watch_summary }
 import ./workshop { board_summary, confirm_for, party_of }
 
 with scenarios
@@ -155,5 +159,97 @@ test "a driver whose convoy is called off has to say again that they'll go alone
     go_alone(di, 3)
     mick.send(marking)
     expect board_summary(di) == ["alone 5: Eve"]
+  })
+}
+
+// Di chose Wed 3 March, and it's now the 4th.
+fn held_driver(scene: Scene) -> TestClient {
+  di = driver("Di", scene.north, 1, 5)
+  go_alone(di, 3)
+  wait(72h)
+  di
+}
+
+const held =
+  "This trip was to be made alone on Wed 3 Mar, so a mechanic must first say whether it went ahead."
+
+test "a driver who may have gone alone is held, until a mechanic says that they didn't"
+    with test_tabs {
+  play(() => {
+    scene = set_scene()
+    (mick, di) = (copy scene.mick, held_driver(scene))
+    eve = driver("Eve", scene.north, 4, 5)
+    expect board_summary(eve) == ["alone 5: Eve"]
+    expect eve.send(Server.outlook.mine())?.party.standing == :alone(none)
+
+    (plan, shown) = (plan_of(di), as_lone(di, 3).value.driver)
+    expect di.send(Server.trips.withdraw(Seen.of(plan))) fails e and e.message == held
+    expect di.send(Server.trips.change(Edit.of(plan, plan_for(scene.north, 4, 9)))) fails e
+      and e.message == held
+    expect di.send(Server.trips.wait_until(Seen.of(plan), march(9))) fails e and e.message == held
+    expect di.send(Server.going_alone.take_back(Seen.of(march(3)))) fails e and e.message == held
+    expect go_alone(di, 5) fails e and e.message == held
+    expect mick.send(Server.people.set_disabled(shown.id, true, :trip)) fails e
+      and e.message == held
+    expect mick.send(Server.workshop.clear_trip(Seen.of(shown))) fails e and e.message == held
+    expect di.send(Server.going_alone.mark_stayed(as_lone(di, 3))) fails e and e.kind is :forbidden
+    dis_tab = di.open_tab("/trip")
+    expect dis_tab.has_text(css(".held"), held)
+    expect dis_tab.texts(css("main :is(a, button)")) == ["Save my details"]
+
+    tab = mick.open_tab("/workshop")
+    tab.click("Di didn't go")
+    tab.click("They didn't go")
+    expect board_summary(di) == ["suggested 5: Di, Eve"] and logbook_summary(mick) == []
+    expect mick.send(Server.going_alone.list()) == []
+  })
+}
+
+test "a driver who may have gone alone isn't given a place" {
+  play(() => {
+    scene = set_scene()
+    di = held_driver(scene)
+    for name in ["Eve", "Flo"] { _ = driver(name, scene.north, 4, 5) }
+    confirm_for(scene.mick, "Eve", 5)
+    adding =
+      Server.convoys.add_driver(Seen.of(party_of(di, "Eve")), di.send(Server.account.my_id()))
+    expect scene.mick.send(adding) fails e and e.message == held
+    expect board_summary(di) == ["confirmed 5: Eve, Flo"]
+  })
+}
+
+test "a held driver is still due to leave after their last day, and is logged for their own day"
+    with test_tabs {
+  play(() => {
+    scene = set_scene()
+    di = held_driver(scene)
+    wait(72h)
+    tab = scene.mick.open_tab("/workshop")
+    expect tab.texts(css(".pile-due h3")) == ["Due to have gone alone on Wed 3 Mar"]
+    expect tab.count(css(".lapsed")) == 0
+    tab.click("Mark Di as departed")
+    expect tab.is_visible("Did Di leave on Wed 3 Mar?")
+    tab.type("Due at the far end", "2027-03-05")
+    tab.click("They've left")
+    expect logbook_summary(scene.mick) == ["Wed 3 Mar: Di (went alone)"]
+    expect standing_of(di) == "2 days overdue"
+  })
+}
+
+test "a driver takes back going alone just as they're logged, and only one of those happens" {
+  play(() => {
+    scene = set_scene()
+    di = driver("Di", scene.north, 1, 5)
+    go_alone(di, 1)
+    racing = [
+      scene.mick.new_call(Server.departures.mark_alone(as_lone(di, 1), march(2))),
+      di.new_call(Server.going_alone.take_back(Seen.of(march(1)))),
+    ]
+    simulate(only: [], () => {
+      [has_left, has_stayed] = tasks.map_index(2, i => racing[i].send().status() == 200) else never
+      expect has_left != has_stayed
+      expect (watch_summary(scene.mick).size, board_summary(di).size)
+        == if has_left { (1, 0) } else { (0, 1) }
+    })
   })
 }

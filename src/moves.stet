@@ -28,10 +28,10 @@ pub fn start_convoy(edit db: State, id: Str, convoy: Convoy) {
   for member in convoy.members { db.remove_waiting(member.driver_id) }
 }
 
-// Whatever would drop or alter a trip starts with this, unless it's a mechanic's action on a
-// convoy.
+// Whatever would drop or alter a trip starts with this, unless it's one of a mechanic's ways to
+// end a hold.
 pub fn check_not_held(db: State, now: Moment, driver_id: Str) {
-  if db.hold_on(driver_id, db.today(now)) is some(day) { fail calls.invalid(hold_label(day)) }
+  if db.hold_on(driver_id, db.today(now)) is some(hold) { fail calls.invalid(hold_label(hold)) }
 }
 
 // Takes a trip off the board, wherever it is.

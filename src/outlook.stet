@@ -15,7 +15,7 @@ pub data Offer { wait: Wait, companions: List<Text> = [], stranded: List<Text> =
 // `offers` is empty unless the driver is alone.
 pub data Outlook { party: Party, offers: List<Offer> }
 
-// Gives none if they have no trip, or its last day has passed.
+// Gives none if they have no trip, if its last day has passed, or if they may have gone alone.
 export query mine(user: User, db: State, now: Now) -> Outlook? {
   claim if succeeds and result is some(outlook) { board.can_leave_as_shown(outlook.party) }
 
@@ -34,7 +34,10 @@ fn outlook_for(db: State, today: Date, trip: Trip) -> Outlook? {
     return Outlook { party: board.convoy_party(db, id, convoy), offers: [] }
   }
 
-  if trip.plan.window.latest < today { return none }
+  if trip.plan.window.latest < today or db.hold_on(trip.driver_id, today) is not none {
+    return none
+  }
+
   var waiting = board.waiting_trips(db, today)
   waiting.retain(other => other.plan.route == trip.plan.route and other.driver_id != trip.driver_id)
   waiting.push(trip)

@@ -5,10 +5,10 @@
 // Nothing here sets a password or an address, since whoever can do that can sign in as anyone, and
 // read what's private to them. People choose their own passwords, by a link that's mailed to them.
 import calls
-import time { Date }
 import server/backend { After, Now, Staff, Tx }
 import server/members
 import server/password_reset
+import ../share/parties { Hold }
 import ./account
 import ./account { UserName }
 import ./account_mail
@@ -48,7 +48,7 @@ pub data Person {
   is_disabled: Bool,
   may_change: Bool,
   loss: Loss,
-  hold: Date?,  // They can't be disabled until a mechanic says whether they left on this day.
+  hold: Hold?,  // They can't be disabled until a mechanic says whether they left.
 }
 
 export query list(staff: Staff, now: Now) -> List<Person> {

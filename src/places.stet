@@ -1,9 +1,8 @@
 // A driver's place in a confirmed convoy, which they accept or give up.
 import calls { Seen }
-import time { Date }
 import server/backend { Now, Tx, User }
 import ../share/days { day_label }
-import ../share/parties { Arrangements, Setback }
+import ../share/parties { Arrangements, Hold, Setback }
 import ./convoy { Convoy, Member }
 import ./moves
 import ./state { State, Waiting }
@@ -47,7 +46,7 @@ export mutation give_up(edit db: State, edit tx: Tx, seen: Seen<Place>) {
 // This lasts until they change their trip or get another place.
 export query my_setback(user: User, db: State) -> Setback? { db.waiting.get(user.id)?.setback }
 
-export query my_hold(user: User, db: State, now: Now) -> Date? {
+export query my_hold(user: User, db: State, now: Now) -> Hold? {
   db.hold_on(user.id, db.today(now))
 }
 

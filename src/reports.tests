@@ -76,7 +76,10 @@ test "a driver is out until they report in, which covers them alone" with test_t
     }
 
     wait(24h)
-    expect bo.open_tab("/trip").texts(css(".progress")) == ["1 day overdue"]
+    bos_tab = bo.open_tab("/")
+    expect not bos_tab.is_visible("Put up my trip")
+    bos_tab.click("See my trip")
+    expect bos_tab.texts(css(".progress")) == ["1 day overdue"]
     report_for(scene.mick, bo)
     expect standing_of(bo) == "Arrived"
   })

@@ -12,7 +12,7 @@ import server/saved_state
 import server/store
 import ../share/days { TimeZone, days_between }
 import ../share/geography { PlaceName, Track }
-import ../share/parties { Setback }
+import ../share/parties { Hold, Setback }
 import ../share/plans { Plan, Trip }
 import ../share/progress { News, Progress }
 import ./convoy { Convoy, Member }
@@ -35,6 +35,9 @@ pub data DriverFile { contact: Contact }
 
 // A driver who has no place in a confirmed convoy. `alone_on` is the day when they'll go anyway.
 pub data Waiting { plan: Plan, setback: Setback? = none, alone_on: Date? = none }
+
+// Once that day has passed, they may be out on the track.
+pub fn Waiting.is_held(self, today: Date) -> Bool { @alone_on is some(day) and day < today }
 
 // The store refuses a change that would put a driver in two convoys.
 pub data ConvoyIndexes { driver: store.Index<Text> }
@@ -184,11 +187,13 @@ pub fn State.place_of(self, driver_id: Str) -> (Text, Convoy)? {
   @convoys.find(it => it.driver, driver_id)
 }
 
-// The day that a driver's convoy was due, if their place is held until a mechanic says that it
-// left.
-pub fn State.hold_on(self, driver_id: Str, today: Date) -> Date? {
+pub fn State.hold_on(self, driver_id: Str, today: Date) -> Hold? {
+  if @waiting.get(driver_id) is some(waiting) and waiting.is_held(today) {
+    return :alone(try waiting.alone_on)
+  }
+
   (_, convoy) = try @place_of(driver_id)
-  if convoy.holds(driver_id, today) { convoy.arrangements.day } else { none }
+  if convoy.holds(driver_id, today) { :in_convoy(convoy.arrangements.day) } else { none }
 }
 
 pub fn State.plan_of(self, driver_id: Str) -> Plan? {
@@ -417,6 +422,17 @@ pub State is saved_state.Stored {
     })
 
     tx.guard_rule("only a driver chooses their day to go alone", own_choice)
+
+    none_lost_alone = waiting.all_changes(before.waiting, (id, was, now) => {
+      row = was else return true
+      day = row.alone_on else return true
+      day >= before.today(tx.now)
+        or now == was
+        or (is_mechanic
+          and (now == Waiting { ..row, alone_on: none } or (now is none and after.is_out(id))))
+    })
+
+    tx.guard_rule("only a mechanic settles a driver who may have gone alone", none_lost_alone)
 
     all_watched = departures.all_changes(before.departures, (id, _, now) => {
       now is some(departure) and starts_watch(after, id, departure)

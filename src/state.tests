@@ -436,3 +436,26 @@ test "a driver is only logged as going alone on the day that they chose, by an o
   expect broken_rule("mick", db => send_flo_off(edit db, 3), before: before)
     == "nobody is sent down a closed track"
 }
+
+test "only a mechanic settles a driver who may have gone alone" {
+  var before = sample_state()
+  set_alone(edit before, 3)
+  (day, (who, way)) =
+    (each(3, 4), each(("flo", 0), ("flo", 1), ("flo", 2), ("mick", 2), ("mick", 3)))
+  expect broken_rule(who, day: day, before: before, db => {
+    match way {
+      0 => set_alone(edit db, none)
+      1 => set_alone(edit db, 5)
+      2 => db.waiting.remove("flo")
+      else => confirm_flo_and_gus(edit db)
+    }
+  })
+    == if day == 4 {
+      some("only a mechanic settles a driver who may have gone alone")
+    } else {
+      none
+    }
+
+  expect broken_rule("mick", db => set_alone(edit db, none), day: 4, before: before) is none
+  expect broken_rule("mick", db => send_flo_off(edit db, 3), day: 4, before: before) is none
+}

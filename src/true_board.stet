@@ -23,18 +23,22 @@ pub spec fn can_leave_as_shown(party: Party) -> Bool {
   has_right_size and every driver in party.drivers { driver.plan.suits(party.route, party.day) }
 }
 
-// Each confirmed convoy is shown as it's saved, and each driver whose last day hasn't passed is in
-// a party.
+// Each confirmed convoy is shown as it's saved, and each driver who is still here is in a party.
 spec fn shows_everyone(db: State, today: Date, parties: [Party]) -> Bool {
   shows_convoys = every id: Text {
     if db.convoys.row(id) is some(convoy) { parties.has(convoy_party(db, id, convoy)) }
   }
 
   shows_convoys and every id: Text {
-    if db.waiting.row(id) is some(waiting) and waiting.plan.window.latest >= today {
+    if db.waiting.row(id) is some(waiting) and is_still_here(waiting, today) {
       any party in parties { party.has(id) }
     }
   }
+}
+
+// Neither their last day nor a day that they chose to go alone has passed.
+spec fn is_still_here(waiting: Waiting, today: Date) -> Bool {
+  waiting.plan.window.latest >= today and (waiting.alone_on else today) >= today
 }
 
 spec fn is_a_group_of(waiting: [Trip], party: Party) -> Bool {

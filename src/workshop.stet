@@ -24,11 +24,12 @@ export query lapsed(_: Staff, db: State, now: Now) -> List<Driver> {
 }
 
 // For a waiting driver who has gone without saying so.
-export mutation clear_trip(_: Staff, edit db: State, seen: Seen<Driver>) {
+export mutation clear_trip(_: Staff, edit db: State, now: Now, seen: Seen<Driver>) {
   claim identical(db.convoys, old db.convoys)
   claim if succeeds { db.waiting.differs_only_at(old db.waiting, seen.value.id) }
 
   driver_id = seen.value.id
+  moves.check_not_held(db, now, driver_id)
   plan = db.waiting.get(driver_id)?.plan else fail calls.invalid("They're no longer waiting.")
   seen.check_unchanged(board.driver_of(db, Trip { driver_id, plan }))
   db.remove_waiting(driver_id)

@@ -7,6 +7,7 @@ import ../../share/parties { Board, Party }
 import ../../share/plans { max_days_ahead }
 import ../../src/account
 import ../../src/board
+import ../../src/departures
 import ../../src/places
 import ./layout { Shell }
 import ./my_news { MyNews }
@@ -18,6 +19,9 @@ view BoardScreen(edit week: Int = 0) at "/" in Shell {
   live shown = await Server.board.show()
   live my_id = await Server.account.my_id()
   live setback = await Server.places.my_setback()
+  live hold = await Server.places.my_hold()
+  live last_trip = await Server.departures.my_last()
+  live is_away = @hold is not none or @last_trip?.progress?.is_out() == true
   live my_party = @shown.parties.first_where(party => party.has(@my_id))
   live weeks_ahead = @week.clamp(0, max_days_ahead / 7)
   live first_day = @shown.today.plus_days(7 * @weeks_ahead) else @shown.today
@@ -26,7 +30,9 @@ view BoardScreen(edit week: Int = 0) at "/" in Shell {
   <title>"The board"</title>
   <header>
     <hgroup><h1>"The board"</h1><p>{long_day_label(@shown.today)}</p></hgroup>
-    if @my_party is none {
+    if @my_party is none and @is_away {
+      <a class="button" href="/trip">"See my trip"</a>
+    } else if @my_party is none {
       <a class="button primary" href="/trip"><Icon name={icons.plus}/>"Put up my trip"</a>
     }
   </header>

@@ -61,7 +61,7 @@ view InviteForm(is_admin: Bool) {
 
 view PersonRow(person: Person, is_admin: Bool) {
   fn disable() {
-    if person.hold is some(day) { return toasts.show(hold_label(day), kind: :error) }
+    if person.hold is some(hold) { return toasts.show(hold_label(hold), kind: :error) }
 
     // Their trip may change while the question is open, so the server is sent what it said.
     told = person.loss

@@ -23,7 +23,7 @@ pub view PlaceDetails(
   if not arrangements.note.is_blank() { <p>"From the mechanic: “{arrangements.note}”"</p> }
   <p class="muted">
     if is_held {
-      "{hold_label(party.day)} Until then, you can't give up your place, change your trip or leave the board."
+      "{hold_label(:in_convoy(party.day))} Until then, you can't give up your place, change your trip or leave the board."
     } else if @is_overdue {
       "It hasn't been marked as departed. Ask the mechanic about it."
     } else if party.is_waiting_on(my_id) {

@@ -4,7 +4,7 @@ import widgets/dialog
 import ../../share/days { day_label }
 import ../../share/geography { ListedTrack }
 import ../../share/plans { Plan }
-import ../../share/wording { route_label, vehicle_label, window_label }
+import ../../share/wording { hold_label, route_label, vehicle_label, window_label }
 import ../../src/account
 import ../../src/contacts
 import ../../src/departures
@@ -58,6 +58,13 @@ view TripScreen() at "/trip" in Shell {
             <GoAloneForm plan={plan} today={@today}/>
           }
         </div>
+      } else if @hold is some(hold) {
+        <article class="card stack held">
+          <h2>"You may be out on the track"</h2>
+          <p class="muted">
+            "{hold_label(hold)} Until then, you can't change your trip, withdraw it or take back going alone."
+          </p>
+        </article>
       } else {
         <article class="card stack">
           <h2>"Your last day has passed"</h2>

@@ -42,6 +42,16 @@ pub view LoneDriverCard(lone: LoneDriver, shown: Board) {
   live decision = calls.deciding_on(lone)
   live driver = lone.driver
 
+  fn mark_stayed() {
+    if await dialog.confirm(
+      "Did {@driver.name} stay behind on {day_label(lone.day)}?",
+      detail: "They'll go back to waiting, and nobody will watch for them.",
+      accept: "They didn't go",
+    ) {
+      await Server.going_alone.mark_stayed(@decision.seen)
+    }
+  }
+
   <article class="card stack party-card tone-alone">
     <div class="row">
       <p class="eyebrow">{route_label(shown.tracks, @driver.plan.route)}</p>
@@ -60,6 +70,11 @@ pub view LoneDriverCard(lone: LoneDriver, shown: Board) {
       <DriverRow driver={@driver}><DetailsButton driver={@driver}/></DriverRow>
     </ul>
     <footer class="row">
+      if lone.day < shown.today {
+        <button aria-label="{@driver.name} didn't go" on.click={await mark_stayed()}>
+          "Didn't go"
+        </button>
+      }
       <DepartButton
         who={@driver.name}
         day={lone.day}
