@@ -1,0 +1,2 @@
+
+1961398659 11162 6 4 9982
