@@ -3,6 +3,7 @@
 import calls { Edit, Seen }
 import test_tabs { BrowserTab, css }
 import server/scenarios { TestClient, anonymous }
+import ../share/days { march }
 import ../share/geography { Route, Track }
 import ../share/parties { Arrangements }
 import ../share/plans { Plan, Vehicle, plan_for }
@@ -10,9 +11,10 @@ import ./account { joined, signed_in }
 import ./contacts
 import ./convoy { at_dawn }
 import ./departures { send_off }
+import ./going_alone { as_lone, go_alone }
 import ./main { play }
 import ./places { accept_place }
-import ./reports { report_in }
+import ./reports { departure_of, news_of, report_in }
 import ./roadhouse { Roadhouse }
 import ./state { Contact }
 import ./tracks
@@ -85,6 +87,17 @@ fn spills(tab: BrowserTab) -> List<Text> {
   })
 }
 
+// Each view is who is looking, at which address, and any button that they press there.
+fn spills_in(views: [(TestClient, Text, Text?)]) -> List<Text> {
+  views.flat_map(((client, address, button)) => {
+    tab = client.open_tab(address)
+    if button is some(label) { tab.click(label) }
+    here = spills(tab).map(it => "{address}: {it}")
+    tab.close()
+    here
+  })
+}
+
 test "a long word wraps on every screen and in every dialog" {
   set_time_limit(2m)
   play(() => {
@@ -111,14 +124,32 @@ test "a long word wraps on every screen and in every dialog" {
       (admin, "/people", "Disable {word("A").lower_ascii()}@example.com"),
     ]
 
-    found = views.flat_map(((client, address, button)) => {
-      tab = client.open_tab(address)
-      if button is some(label) { tab.click(label) }
-      here = spills(tab).map(it => "{address}: {it}")
-      tab.close()
-      here
-    })
+    expect spills_in(views) == []
+  })
+}
 
-    expect found == []
+test "a long word wraps wherever a driver is out or going alone" {
+  set_time_limit(2m)
+  play(() => {
+    [admin, out, _, alone] = fill_with_long_words() else never
+    admin.send(
+      Server.departures.mark(
+        Seen.of(party_of(admin, word("A"))),
+        march(5),
+        left_before_closure: true,
+      )
+    )
+    admin.send(Server.reports.set_due(news_of(admin, out), march(6), word("Q")))
+    go_alone(alone, 1)
+    views: List<(TestClient, Text, Text?)> = [
+      (copy out, "/trip", "{word("A")} arrived"),
+      (copy admin, "/workshop", none),
+      (copy admin, "/workshop", "About {word("A")}"),
+      (copy admin, "/workshop", "New due day for {word("A")}"),
+      (copy admin, "/workshop", "Mark {word("F")} as departed"),
+      (admin, "/logbook/{departure_of(out)}", none),
+    ]
+
+    expect spills_in(views) == []
   })
 }

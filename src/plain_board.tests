@@ -13,6 +13,7 @@ pub data PlainBoard {
   today: Int = 1,
   waiting: List<PlainTrip> = [],
   convoys: List<PlainConvoy> = [],
+  going_alone: Map<Text, Int> = Map(),
 }
 
 pub type PlainStanding = alone(Wait?) | suggested | confirmed
@@ -24,7 +25,13 @@ pub fn PlainTrip.can_leave(self, route: Route, day: Int) -> Bool {
   @route == route and @first <= day <= @last
 }
 
-fn PlainBoard.still_waiting(self) -> List<PlainTrip> { @waiting.filter(it => it.last >= @today) }
+pub fn PlainBoard.may_have_gone(self, name: Str) -> Bool {
+  @going_alone.get(name) is some(day) and @today > day
+}
+
+fn PlainBoard.still_waiting(self) -> List<PlainTrip> {
+  @waiting.filter(it => it.last >= @today and not @may_have_gone(it.name))
+}
 
 // Lives through the days. Whenever someone can wait no longer, everyone who can leave goes too.
 fn groups_of(trips: [PlainTrip]) -> List<PlainConvoy> {

@@ -28,6 +28,7 @@ pub fn PlainRoadhouse.convoy_of(self, name: Str) -> Size? {
 
 // They may be out on the track, so only the mechanic can let them go.
 pub fn PlainRoadhouse.is_held(self, name: Str) -> Bool {
+  if @board.may_have_gone(name) { return true }
   convoy = @board.convoys[@convoy_of(name) else return false]
   accepted = convoy.trips.filter(it => it.has_accepted).map(it => it.name)
   @board.today > convoy.day and accepted.size > 1 and accepted.has(name)
@@ -68,6 +69,7 @@ pub fn PlainRoadhouse.withdraw(edit self, name: Str) -> Bool {
 fn PlainRoadhouse.forget(edit self, name: Str) {
   @board.waiting.retain(it => it.name != name)
   _ = @setbacks.swap_remove(name)
+  _ = @board.going_alone.swap_remove(name)
   at = @convoy_of(name) else return
   @board.convoys[at].trips.retain(it => it.name != name)
   if @board.convoys[at].trips.size == 1 { @break_up(at, :others_left) }
@@ -105,12 +107,14 @@ pub fn PlainRoadhouse.confirm(edit self, names: [Text], day: Int) -> Bool {
 
 // Adds a waiting driver to the convoy that `host` is in.
 pub fn PlainRoadhouse.add(edit self, name: Str, host: Str) -> Bool {
+  if @is_held(name) { return false }
   trip = copy @board.waiting.first_where(it => it.name == name) else return false
   edit convoy = @board.convoys[@convoy_of(host) else return false]
   if convoy.day < @board.today or not trip.can_leave(convoy.route, convoy.day) { return false }
   convoy.trips.push(trip)
   @board.waiting.retain(it => it.name != name)
   _ = @setbacks.swap_remove(name)
+  _ = @board.going_alone.swap_remove(name)
   true
 }
 
@@ -161,8 +165,58 @@ pub fn PlainRoadhouse.report(edit self, at: Size, ending: Ending) -> Bool {
   true
 }
 
+pub fn PlainRoadhouse.undo(edit self, at: Size) -> Bool {
+  name = copy @crossings[at].name
+  has_left_again = @crossings[at + 1..].any(it => it.name == name)
+  if @crossings[at].ending is none or has_left_again or @trip_of(name) is not none { return false }
+  @crossings[at].ending = none
+  true
+}
+
+pub fn PlainRoadhouse.set_due(edit self, at: Size, due: Int) -> Bool {
+  if @crossings[at].ending is not none or due < @board.today or due > @board.today + 30 {
+    return false
+  }
+
+  @crossings[at].due = due
+  true
+}
+
+pub fn PlainRoadhouse.go_alone(edit self, name: Str, day: Int) -> Bool {
+  trip = @board.waiting.first_where(it => it.name == name) else return false
+  if @is_held(name) or day < @board.today or day < trip.first or day > trip.last { return false }
+  @board.going_alone[name] = day
+  true
+}
+
+pub fn PlainRoadhouse.take_back(edit self, name: Str) -> Bool {
+  if @is_held(name) { return false }
+  @board.going_alone.swap_remove(name) is not none
+}
+
+pub fn PlainRoadhouse.mark_stayed(edit self, name: Str) -> Bool {
+  if not @board.may_have_gone(name) { return false }
+  @board.going_alone.swap_remove(name) is not none
+}
+
+pub fn PlainRoadhouse.depart_alone(
+  edit self,
+  name: Str,
+  due: Int,
+  left_before_closure: Bool,
+) -> Bool {
+  day = copy @board.going_alone.get(name) else return false
+  if day > @board.today or due < day or due > day + 30 { return false }
+  if @is_closed and day == @board.today and not left_before_closure { return false }
+  trip = @trip_of(name) else never
+  @forget(name)
+  @logbook.push(PlainConvoy { route: trip.route, day, trips: [trip] })
+  @crossings.push(PlainCrossing { name, day, due })
+  true
+}
+
 pub fn PlainRoadhouse.clear(edit self, name: Str) -> Bool {
-  if not @board.waiting.any(it => it.name == name) { return false }
+  if @is_held(name) or not @board.waiting.any(it => it.name == name) { return false }
   @forget(name)
   true
 }

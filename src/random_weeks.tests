@@ -14,6 +14,7 @@ import ./account { joined, signed_in }
 import ./convoy { at_dawn }
 import ./convoys
 import ./departures
+import ./going_alone { as_lone }
 import ./logbook
 import ./main { play }
 import ./places { place_of }
@@ -22,6 +23,7 @@ import ./plain_roadhouse { PlainRoadhouse }
 import ./reports { departure_of }
 import ./tracks { birdsville }
 import ./trips { Scene, plan_of, set_scene }
+import ./watch
 import ./workshop
 import ./board
 import ./outlook
@@ -41,7 +43,13 @@ type Act =
   | move
   | call_off
   | depart
+  | go_alone
+  | take_back
+  | depart_alone
+  | mark_stayed
   | report
+  | undo
+  | set_due
   | clear
   | disable
   | close_or_open
@@ -55,6 +63,8 @@ data Step {
   start: Int where 0 <= it <= 2,
   length: Int where 0 <= it <= 3,
 }
+
+fn Step.days_until_due(self) -> Int { [1, 0, 30, -1, 2, 31][@start + @length] }
 
 const names: List<Text> = ["Ann", "Bo", "Cy", "Di", "Eve"]
 
@@ -122,7 +132,9 @@ fn Week.try_step(edit self, step: Step) -> (Reply, Bool)? {
     :put_up => @put_up(step)
     :take_wait => @take_wait(step)
     :withdraw => @withdraw(step.who)
+    :go_alone | :take_back | :depart_alone | :mark_stayed => @act_alone(step)
     :report => @report(step)
+    :undo | :set_due => @revise(step)
     :clear => @clear(step.who)
     :disable => @disable(step.who)
     :close_or_open => @close_or_open()
@@ -197,6 +209,47 @@ fn Week.report(edit self, step: Step) -> (Reply, Bool)? {
   (reporter.post_call(reporting), @plain.report(at, ending))
 }
 
+fn Week.revise(edit self, step: Step) -> (Reply, Bool)? {
+  (at, mick) = (try @crossing_for(step), @scene.mick)
+  logged = mick.send(Server.logbook.manifest(@departure_ids[at])).drivers
+  seen = Seen.of(logged.first_where(it => it.driver.id == @ids[step.who])?.revision else never)
+  if step.act is :undo {
+    return (mick.post_call(Server.reports.undo(seen)), @plain.undo(at))
+  }
+
+  due = @plain.board.today + step.days_until_due()
+  (mick.post_call(Server.reports.set_due(seen, march(due), "Rang")), @plain.set_due(at, due))
+}
+
+fn Week.act_alone(edit self, step: Step) -> (Reply, Bool)? {
+  (client, mick, name) = (@drivers[step.who], @scene.mick, names[step.who])
+  plan = try client.send(Server.trips.my_plan())
+  chosen = copy @plain.board.going_alone.get(name) else @plain.board.today
+  match step.act {
+    :go_alone => {
+      day = @plain.board.today + if step.length == 3 { -1 } else { step.start }
+      (
+        client.post_call(Server.going_alone.choose(Seen.of(plan), march(day))),
+        @plain.go_alone(name, day),
+      )
+    }
+    :take_back => (
+      client.post_call(Server.going_alone.take_back(Seen.of(march(chosen)))),
+      @plain.take_back(name),
+    )
+    :mark_stayed => (
+      mick.post_call(Server.going_alone.mark_stayed(as_lone(client, chosen))),
+      @plain.mark_stayed(name),
+    )
+    else => {
+      (due, left_before_closure) = (chosen + step.days_until_due(), step.length >= 2)
+      marking =
+        Server.departures.mark_alone(as_lone(client, chosen), march(due), left_before_closure)
+      (mick.post_call(marking), @plain.depart_alone(name, due, left_before_closure))
+    }
+  }
+}
+
 fn Week.clear(edit self, who: Int) -> (Reply, Bool)? {
   shown = @board.parties.flat_map(it => it.drivers) + @scene.mick.send(Server.workshop.lapsed())
   driver = try shown.first_where(it => it.id == @ids[who])
@@ -248,7 +301,7 @@ fn Week.act_on(edit self, party: Party, step: Step) -> (Reply, Bool)? {
     (:call_off, _) => (mick.post_call(Server.convoys.call_off(seen)), @plain.call_off(name))
     (:depart, _) => {
       left_before_closure = step.length >= 2
-      due = of_march(party.day) + [1, 0, 30, -1, 2, 31][step.start + step.length]
+      due = of_march(party.day) + step.days_until_due()
       marking = Server.departures.mark(seen, march(due), left_before_closure)
       (mick.post_call(marking), @plain.depart(name, due, left_before_closure))
     }
@@ -261,11 +314,24 @@ fn Week.compare_with_plain(self, who: Int) {
   expect @board.today == march(plain.today) and @board.is_closed(@scene.north) == @plain.is_closed
   expect as_plain_parties(@board.parties) == plain.parties()
   expect @scene.mick.send(Server.workshop.lapsed()).map(it => it.name).sorted()
-    == plain.waiting.filter(it => it.last < plain.today).map(it => it.name).sorted()
+    == plain.waiting
+      .filter(it => it.last < plain.today and not plain.may_have_gone(it.name))
+      .map(it => it.name)
+      .sorted()
 
   outlook = @drivers[who].send(Server.outlook.mine())
   expect outlook.map(it => as_plain_outlook(it.party, it.offers)) == plain.outlook(names[who])
   expect @drivers[who].send(Server.places.my_setback()) == @plain.setbacks.get(names[who])
+
+  expect @scene.mick.send(Server.going_alone.list())
+      .map(it => (it.driver.name, of_march(it.day)))
+      .sorted()
+    == plain.going_alone.map((name, day) => (copy name, day)).sorted()
+  out = @plain.crossings.filter(it => it.ending is none)
+  expect @scene.mick.send(Server.watch.list())
+      .map(it => (of_march(it.progress.due), it.driver.name, of_march(it.left)))
+    == out.map(it => (it.due, it.name, it.day)).sorted()
+  expect @scene.mick.send(Server.watch.overdue_count()) == out.count(it => it.due < plain.today)
 
   last = @drivers[who].send(Server.departures.my_last())
   crossing = @plain.crossings.last_where(it => it.name == names[who])
@@ -273,13 +339,22 @@ fn Week.compare_with_plain(self, who: Int) {
   expect last?.progress == crossing.map(it => Progress { due: march(it.due), ending: it.ending })
 }
 
-// The logbook is never rewritten, so it's enough to read it at the end.
+// The logbook is only added to, so it's enough to read it at the end.
 fn Week.compare_logbook(self) {
+  for at, crossing in @plain.crossings {
+    shown = @scene.mick.send(Server.logbook.manifest(@departure_ids[at])).drivers
+    expect shown.first_where(it => it.driver.name == crossing.name)?.progress
+      == Progress { due: march(crossing.due), ending: crossing.ending }
+  }
+
   logged = @scene.mick.send(Server.logbook.list(Query { page_size: 100 })).rows.map(
     it => (of_march(it.day), it.drivers.split_text(", ").list().map(name => Text(name)).sorted())
   )
-  expect logged.sorted()
-    == @plain.logbook.map(it => (it.day, it.trips.map(trip => trip.name).sorted())).sorted()
+  expect logged.sorted() == @plain.logbook.map(it => (it.day, logged_names(it.trips))).sorted()
+}
+
+fn logged_names(trips: [PlainTrip]) -> List<Text> {
+  if trips is [lone] { ["{lone.name} (went alone)"] } else { trips.map(it => it.name).sorted() }
 }
 
 fn confirmed(board: Board) -> List<Party> {
@@ -319,6 +394,21 @@ test "each kind of step goes as the plain version does, once a convoy's day has 
   })
 }
 
+// Di was to go alone yesterday, Bo is out, and Ann has reported in.
+test "each kind of step goes as the plain version does, once drivers have left" {
+  set_time_limit(2m)
+  play(() => {
+    var week = Week()
+    for (act, who) in [(Act.go_alone, 3), (:depart, 0), (:report, 0), (:sleep, 0)] {
+      expect week.take_step(Step { act, who, start: 0, length: 1 })
+    }
+
+    _ = week.take_step(Step { act: each(Act.all), who: each(0, 1, 3), start: 0, length: 2 })
+    _ = week.take_step(Step { act: :depart_alone, who: 3, start: 0, length: 0 })
+    week.compare_logbook()
+  })
+}
+
 // The chance, out of 100, that a drawn step is taken. Left to itself, a long run keeps the board
 // nearly empty, so this favors the steps that lead to a departure.
 fn Week.odds_of(self, step: Step) -> Int {
@@ -326,6 +416,9 @@ fn Week.odds_of(self, step: Step) -> Int {
   match (step.act, party?.standing) {
     (:put_up, none) => if @plain.is_out(names[step.who]) { 5 } else { 50 }
     (:report, none) => 25
+    (:go_alone, some(:alone(_) | :suggested)) => 25
+    (:depart_alone | :undo | :set_due, _) => 8
+    (:take_back | :mark_stayed, _) => 12
     (:take_wait, some(:alone(some(_)))) => 100
     (:confirm, some(:suggested)) | (:add, some(:alone(_))) => 50
     (:accept | :depart, some(:confirmed)) => 50
@@ -339,7 +432,7 @@ test "a long stretch of days has every kind of step, and goes as the plain versi
   set_time_limit(2m)
   play(() => {
     var week = Week(), rng = random.new(each(1, 2, 3)), done = List<Act>()
-    while done.size < 300 {
+    while done.size < 300 or (done.size < 900 and not Act.all.all(it => done.has(it))) {
       act = Act.all[rng.below(Act.all.size)]
       step = Step { act, who: rng.below(5), start: rng.below(3), length: rng.below(4) }
       if rng.below(100) < week.odds_of(step) and week.take_step(step) { done.push(act) }

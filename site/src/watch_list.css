@@ -6,3 +6,15 @@
 .buttons { flex-wrap: wrap }
 .who { padding-inline-start: .5rem; border-inline-start: 4px solid transparent }
 .who.overdue { border-color: var(--destructive) }
+
+/* On a tablet, the days and the badge give way, so that names aren't broken into letters. */
+@media (width > 48rem) {
+  .who { min-width: 9rem }
+  .watch :global(td.wraps) { min-width: 5.5rem }
+}
+
+@media (48rem < width <= 64rem) {
+  .watch :global(:is(td, th)) { padding-inline: .4rem }
+  .watch :global(:is(td:not(.wraps), .progress)) { white-space: normal; overflow-wrap: normal }
+  .watch :global(dialog) { overflow-wrap: anywhere }
+}
