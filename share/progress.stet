@@ -16,6 +16,8 @@ pub data Progress { due: Date, ending: Ending? = none }
 pub fn Progress.is_out(self) -> Bool { @ending is none }
 
 pub fn Progress.days_overdue(self, today: Date) -> Int {
+  claim result == if @ending is none { max(0, today.day_number() - @due.day_number()) } else { 0 }
+
   if @is_out() and today > @due { days_between(@due, today) } else { 0 }
 }
 

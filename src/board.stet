@@ -73,6 +73,12 @@ pub fn parties_of(db: State, today: Date, waiting: [Trip]) -> List<Party> {
   }
 
   claim every party in result { is_a_group_of(waiting, party) }
+  claim every party in result {
+    every driver in party.drivers {
+      any trip in waiting { trip.driver_id == driver.id }
+    }
+  }
+
   claim every trip in waiting {
     any party in result { party.has(trip.driver_id) }
   }
@@ -87,6 +93,10 @@ pub fn parties_of(db: State, today: Date, waiting: [Trip]) -> List<Party> {
 pub fn waiting_trips(db: State, today: Date) -> List<Trip> {
   claim are_waiting(db, result)
   claim every trip in result { trip.plan.window.latest >= today }
+  claim every trip in result {
+    db.waiting.row(trip.driver_id) is some(waiting) and is_still_here(waiting, today)
+  }
+
   claim every id: Text {
     if db.waiting.row(id) is some(waiting) and is_still_here(waiting, today) {
       any trip in result { trip.driver_id == id }
@@ -102,6 +112,10 @@ pub fn lapsed_trips(db: State, today: Date) -> List<Trip> {
 
 // The trips of those who have no place, and aren't held.
 fn free_trips(db: State, today: Date) -> List<Trip> {
+  claim every trip in result {
+    db.waiting.row(trip.driver_id) is some(waiting) and not waiting.is_held(today)
+  }
+
   claim are_waiting(db, result)
   claim every id: Text {
     if db.waiting.row(id) is some(waiting) and not waiting.is_held(today) {

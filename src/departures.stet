@@ -6,7 +6,7 @@ import server/backend { Now, Staff, Tx, User }
 import ../share/days { day_label, days_between }
 import ../share/geography { Route, Track }
 import ../share/parties { Party }
-import ../share/plans { Trip }
+import ../share/plans { Plan, Trip }
 import ../share/progress { Progress, max_days_due }
 import ./convoys
 import ./going_alone { LoneDriver }
@@ -31,6 +31,46 @@ export mutation mark(
   // `State.rules` takes this for the mechanic's word.
   claim if succeeds {
     db.departures.row(id)?.left_before_closure == left_before_closure
+  }
+
+  claim if succeeds { db.departures.row(id)?.due == due }
+
+  // These are in the terms of `State.rules`, whose proofs need them.
+  claim if succeeds { db.departures.differs_only_at(old db.departures, id) }
+  claim if succeeds {
+    (old db.departures).row(id) is none
+      and db.convoys.row(id) is none
+      and (old db.convoys).row(id) is some(convoy)
+      and db.departures.row(id)?.travellers is some(:convoy(left))
+      and left.route == convoy.route
+      and left.arrangements == convoy.arrangements
+      and left.arrangements.day <= db.today(now)
+      and left.members == convoy.members.filter(member => member.has_accepted)
+  }
+
+  claim if succeeds {
+    every driver_id: Text {
+      identical(db.crossings.row(driver_id), (old db.crossings).row(driver_id))
+        or (db.crossings.row(driver_id)?.departure_id == id
+          and db.departures.row(id)?.has(driver_id) == true
+          and (old db.convoys).row(id)?.has(driver_id) == true)
+    }
+  }
+
+  claim if succeeds and (old db).is_valid() { db.is_valid() }
+  claim if succeeds and (old db).is_valid() {
+    every driver_id: Text {
+      every plan: Plan {
+        if db.has_trip(driver_id, plan) { (old db).has_trip(driver_id, plan) }
+      }
+    }
+  }
+
+  claim if succeeds and (old db).is_valid() {
+    every driver_id: Text {
+      identical(db.crossings.row(driver_id), (old db.crossings).row(driver_id))
+        or ((old db.convoys).row(id)?.has(driver_id) == true and db.waiting.row(driver_id) is none)
+    }
   }
 
   // A search would start from these names.
@@ -71,7 +111,7 @@ export mutation mark(
     else fail calls.invalid("At least two drivers have to accept before it can leave.")
   check_due_day(day, due)
   db.remove_convoy(seen.value.id)
-  db.departures.insert(seen.value.id, Departure {
+  log(edit db, seen.value.id, Departure {
     travellers: :convoy(leaving),
     track_name: track.name,
     destination: track.destination(convoy.route.direction),
@@ -79,10 +119,6 @@ export mutation mark(
     left_before_closure,
     due,
   })
-
-  for member in leaving.members {
-    start_watching(edit db, member.driver_id, seen.value.id, due)
-  }
 
   moves.send_back(edit db, convoy, convoy.members.filter(it => not it.has_accepted), :left_behind)
 }
@@ -96,6 +132,24 @@ export mutation mark_alone(
   due: Date,
   left_before_closure: Bool = false,
 ) {
+  claim identical(db.convoys, old db.convoys)
+
+  // They're off the board and on the watch. A search would start from what's logged.
+  claim if succeeds {
+    db.waiting.row(seen.value.driver.id) is none
+      and db.crossings.row(seen.value.driver.id) is some(crossing)
+      and crossing.progress == Progress { due }
+      and db.departures.row(crossing.departure_id) is some(departure)
+      and departure.left_before_closure == left_before_closure
+      and (old db.waiting).row(seen.value.driver.id)?.plan.route is some(route)
+      and db.tracks.row(route.track_id)?.track is some(track)
+      and departure.track_name == track.name
+      and departure.destination == match route.direction {
+        :to_first_end => track.first_end
+        :to_second_end => track.second_end
+      }
+  }
+
   (driver_id, day, today) = (seen.value.driver.id, seen.value.day, db.today(tx.now))
   plan = going_alone.unchanged(db, seen).plan
   if day > today {
@@ -104,9 +158,8 @@ export mutation mark_alone(
 
   track = track_taken(db, plan.route, day == today, left_before_closure)
   check_due_day(day, due)
-  id = tx.new_id()
   db.remove_waiting(driver_id)
-  db.departures.insert(id, Departure {
+  log(edit db, tx.new_id(), Departure {
     travellers: :alone(Trip { driver_id, plan }, day),
     track_name: track.name,
     destination: track.destination(plan.route.direction),
@@ -114,8 +167,6 @@ export mutation mark_alone(
     left_before_closure,
     due,
   })
-
-  start_watching(edit db, driver_id, id, due)
 }
 
 // Whoever left on an earlier day may have gone before the track closed.
@@ -128,8 +179,23 @@ fn track_taken(db: State, route: Route, left_today: Bool, left_before_closure: B
   track
 }
 
-fn start_watching(edit db: State, driver_id: Str, departure_id: Str, due: Date) {
-  db.crossings.put(driver_id, Crossing { departure_id, progress: Progress { due } })
+// Adds a departure to the logbook, and its drivers to the watch.
+fn log(edit db: State, id: Str, departure: Departure) {
+  claim (old db.departures).row(id) is none and db.departures.row(id) == departure
+  claim db.departures.differs_only_at(old db.departures, id)
+  claim departure.due is some(due) and every driver_id: Text {
+    if departure.has(driver_id) {
+      db.crossings.row(driver_id) == Crossing { departure_id: id, progress: Progress { due } }
+    } else {
+      identical(db.crossings.row(driver_id), (old db.crossings).row(driver_id))
+    }
+  }
+
+  progress = Progress { due: departure.due else panic("a new departure has a due day") }
+  db.departures.insert(id, departure)
+  for trip in departure.trips() {
+    db.crossings.put(trip.driver_id, Crossing { departure_id: id, progress })
+  }
 }
 
 pub fn check_due_day(earliest: Date, due: Date) {

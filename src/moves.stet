@@ -54,6 +54,10 @@ pub fn remove_trip(edit db: State, driver_id: Str) {
       or ((old db).place_of(driver_id) is some((_, convoy)) and convoy.has(other_id))
   }
 
+  claim every id: Text {
+    db.waiting.row(id)?.alone_on is none or identical(db.waiting.row(id), (old db.waiting).row(id))
+  }
+
   // If that ends their convoy, the driver who is left is told why.
   claim every id: Text {
     if (old db.convoys).row(id) is some(convoy) and db.convoys.row(id) is none {
@@ -100,9 +104,11 @@ pub spec fn only_changes_place_of(before: State, after: State, driver_id: Str) -
 pub fn send_back(edit db: State, convoy: Convoy, members: [Member], reason: Reason) {
   claim every id: Text {
     if members.any(member => member.driver_id == id) {
-      db.waiting.row(id)?.setback is not none and any member in members {
-        member.driver_id == id and db.waiting.row(id)?.plan == member.plan
-      }
+      db.waiting.row(id)?.setback is not none
+        and db.waiting.row(id)?.alone_on is none
+        and any member in members {
+          member.driver_id == id and db.waiting.row(id)?.plan == member.plan
+        }
     } else {
       identical(db.waiting.row(id), (old db.waiting).row(id))
     }

@@ -34,8 +34,11 @@ pub fn add_first_admin() {
 pub type Loss = no_trip | trip | trip_and_convoy | own_report
 
 fn loss_of(db: State, id: Str) -> Loss {
-  if db.is_out(id) { return :own_report }
-  (_, convoy) = db.place_of(id) else return if db.waiting.has(id) { :trip } else { :no_trip }
+  (_, convoy) = db.place_of(id) else {
+    if db.waiting.has(id) { return :trip }
+    return if db.is_out(id) { :own_report } else { :no_trip }
+  }
+
   if convoy.without(id) is none { :trip_and_convoy } else { :trip }
 }
 

@@ -106,6 +106,16 @@ pub fn Departure.trips(self) -> List<Trip> {
   }
 }
 
+pub fn Departure.has(self, driver_id: Str) -> Bool {
+  // The rules and the mutations both call `trips`, so only this would notice a slip in it.
+  claim result == match @travellers {
+    :convoy(convoy) => convoy.has(driver_id)
+    :alone(trip, _) => trip.driver_id == driver_id
+  }
+
+  @trips().any(trip => trip.driver_id == driver_id)
+}
+
 pub fn Departure.trip_of(self, driver_id: Str) -> Trip {
   @trips().first_where(it => it.driver_id == driver_id) else panic("only its drivers are watched")
 }
@@ -276,9 +286,13 @@ pub State is saved_state.Stored {
     is_mechanic = tx.role >= Role.mechanic.rank()
     is_admin = tx.role >= Role.admin.rank()
 
-    // No change even tries to put a driver on the board twice. `invariants` also guards that.
+    // No change even tries to put a driver on the board twice, or while they're out. `invariants`
+    // also guards that.
     if not tx.skips_proof {
       proved require if before.is_valid() { after.is_valid() }
+      proved require if before.is_valid() and before.has_nobody_out_on_board() {
+        after.has_nobody_out_on_board()
+      }
     }
 
     same_setup = roadhouse_name == before.roadhouse_name and time_zone == before.time_zone
@@ -421,7 +435,8 @@ pub State is saved_state.Stored {
           and row.plan.window.earliest <= day <= row.plan.window.latest)
     })
 
-    tx.guard_rule("only a driver chooses their day to go alone", own_choice)
+    kept_choice = tx.keeps_rule("only a driver chooses their day to go alone", own_choice)
+    proved require kept_choice
 
     none_lost_alone = waiting.all_changes(before.waiting, (id, was, now) => {
       row = was else return true
@@ -433,24 +448,32 @@ pub State is saved_state.Stored {
     })
 
     tx.guard_rule("only a mechanic settles a driver who may have gone alone", none_lost_alone)
+    if not tx.skips_proof {
+      proved require if before.is_valid() { none_lost_alone }
+    }
 
     all_watched = departures.all_changes(before.departures, (id, _, now) => {
       now is some(departure) and starts_watch(after, id, departure)
     })
 
-    tx.guard_rule("everyone who is logged is watched", all_watched)
+    kept_watched = tx.keeps_rule("everyone who is logged is watched", all_watched)
+    proved require kept_watched
 
     none_dropped = crossings.all_changes(before.crossings, (driver_id, was, now) => {
       now is some(crossing) and follows_logbook(before, after, driver_id, was, crossing)
     })
 
     tx.guard_rule("the watch only changes as the logbook says", none_dropped)
+    if not tx.skips_proof {
+      proved require if before.has_nobody_out_on_board() { none_dropped }
+    }
 
     only_added = updates.all_changes(before.updates, (key, was, now) => {
       adds_one_update(before, after, tx, key, was else [], now else [])
     })
 
-    tx.guard_rule("an update is only added, by someone who may", only_added)
+    kept_updates = tx.keeps_rule("an update is only added, by someone who may", only_added)
+    proved require kept_updates
   }
 
   // This holds of all the rows, and a new release tests it on the rows that it starts with.
@@ -488,6 +511,11 @@ pub State is saved_state.Stored {
     }
 
     proved require if before.is_valid() and checks.have_passed() { after.is_valid() }
+    proved require if before.is_valid()
+        and before.has_nobody_out_on_board()
+        and checks.have_passed() {
+      after.has_nobody_out_on_board()
+    }
   }
 }
 

@@ -6,6 +6,7 @@ pub spec fn is_true_board(db: State, today: Date, parties: [Party]) -> Bool {
     can_leave_as_shown(party)
       and (party.standing is :confirmed(_)
         or (is_made_of_waiting_drivers(db, party)
+          and has_nobody_gone(db, today, party)
           and is_a_group_of(waiting_trips(db, today), party)
           and shows_shortest_wait(db, today, party)))
   }
@@ -39,6 +40,13 @@ spec fn shows_everyone(db: State, today: Date, parties: [Party]) -> Bool {
 // Neither their last day nor a day that they chose to go alone has passed.
 spec fn is_still_here(waiting: Waiting, today: Date) -> Bool {
   waiting.plan.window.latest >= today and (waiting.alone_on else today) >= today
+}
+
+// Nobody is told to count on a driver who may already have left.
+spec fn has_nobody_gone(db: State, today: Date, party: Party) -> Bool {
+  every driver in party.drivers {
+    db.waiting.row(driver.id) is some(waiting) and is_still_here(waiting, today)
+  }
 }
 
 spec fn is_a_group_of(waiting: [Trip], party: Party) -> Bool {

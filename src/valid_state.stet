@@ -1,5 +1,6 @@
-// A driver is on the board once at most, either waiting or in one convoy. It's proved that every
-// change keeps this true, and that the server doesn't start on rows of which it's false.
+// A driver is on the board once at most, either waiting or in one convoy, and never while they're
+// out. It's proved that every change keeps this true, and that the server doesn't start on rows of
+// which it's false.
 part of state
 
 pub spec fn State.is_valid(self) -> Bool {
@@ -18,7 +19,19 @@ spec fn State.is_their_only_place(self, id: Str, convoy: Convoy) -> Bool {
   }
 }
 
-pub proof fn new_state_is_valid() { claim State {}.is_valid() }
+pub spec fn State.has_nobody_out_on_board(self) -> Bool {
+  every driver_id: Text {
+    if @crossings.row(driver_id) is some(crossing) and crossing.progress.ending is none {
+      @waiting.row(driver_id) is none and every id: Text {
+        if @convoys.row(id) is some(convoy) { not convoy.has(driver_id) }
+      }
+    }
+  }
+}
+
+pub proof fn new_state_is_valid() {
+  claim State {}.is_valid() and State {}.has_nobody_out_on_board()
+}
 
 // This reads every convoy, so it's only for a start.
 fn State.has_nobody_twice(self) -> Bool {

@@ -23,7 +23,25 @@ pub data OutDriver {
 pub OutDriver is fields.Fields
 
 export query list(_: Staff, db: State) -> List<OutDriver> {
-  out = db.crossings.all_by(it => it.due).map(row => out_driver(db, row.key(), row.value()))
+  // It has everyone who is out, with their due day, and nobody else.
+  claim succeeds and every id: Text {
+    if db.crossings.row(id) is some(crossing) and crossing.progress.ending is none {
+      any shown in result { shown.driver.id == id }
+    }
+  }
+
+  claim succeeds and every shown in result {
+    shown.progress.ending is none and db.crossings.row(shown.driver.id)?.progress == shown.progress
+  }
+
+  rows = db.crossings.all_by(it => it.due).to_list()
+  out = rows.map(((driver_id, crossing)) => out_driver(db, driver_id, crossing))
+  prove every id: Text {
+    if db.is_out(id) {
+      any shown in out { shown.driver.id == id }
+    }
+  }
+
   out.sorted_by(it => (it.progress.due, unicode.name_key(it.driver.name)))
 }
 
@@ -32,6 +50,8 @@ export query overdue_count(_: Staff, db: State, now: Now) -> Int {
 }
 
 fn out_driver(db: State, driver_id: Str, crossing: Crossing) -> OutDriver {
+  claim result.driver.id == driver_id and result.progress == crossing.progress
+
   departure = departures.logged(db, crossing.departure_id)
   others = departure.trips().filter(it => it.driver_id != driver_id)
   OutDriver {

@@ -18,18 +18,14 @@ fn follows_logbook(
   now: Crossing,
 ) -> Bool {
   id = now.departure_id
-  if was is some(earlier) {
-    if earlier.departure_id == id {
-      return now.progress == earlier.progress
-        or after.updates.get((id, driver_id)) != before.updates.get((id, driver_id))
-    }
-
-    if earlier.progress.ending is none { return false }
+  if not before.departures.has(id) and after.departures.get(id) is some(departure) {
+    return (was is none or was?.progress.ending is not none) and departure.has(driver_id)
   }
 
-  not before.departures.has(id)
-    and after.departures.get(id) is some(departure)
-    and departure.trips().any(trip => trip.driver_id == driver_id)
+  was is some(earlier)
+    and earlier.departure_id == id
+    and (now.progress == earlier.progress
+      or after.updates.get((id, driver_id)) != before.updates.get((id, driver_id)))
 }
 
 // The earlier updates stay. The new one names its author and its time, and is acted on.
