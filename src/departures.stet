@@ -73,6 +73,14 @@ export mutation mark(
     }
   }
 
+  // Whoever was already waiting is left as they were.
+  claim if succeeds and (old db).is_valid() {
+    every driver_id: Text {
+      (old db.waiting).row(driver_id) is none
+        or identical(db.waiting.row(driver_id), (old db.waiting).row(driver_id))
+    }
+  }
+
   // A search would start from these names.
   claim if succeeds {
     (old db.convoys).row(id) is some(convoy)
