@@ -1,13 +1,14 @@
 # Notes
 
 ## Open questions
-- **Should a driver who is overdue for only a few minutes be mailed about?** The server looks every five minutes. Someone who is reported in, or given a new due day, before its next look causes no mail. A mail that it has already queued is sent whatever happens to the driver.
+- **What should putting off do with a convoy that has a driver who can't leave on the new day?** The ticket moves every convoy, but rule 1 keeps a convoy's day inside all its members' windows, and rule 12 leaves their days to them. So that convoy stays as it is, and the rest move. The list names the driver, and the mechanic is reminded of the convoy afterwards.
+- **Should putting off move a convoy that may already have left?** One whose day has passed is due to leave before the new day, so it's listed and moved. That ends its drivers' hold, as Rearrange does, and counts as a mechanic's action on that convoy under rule 9. If it had really left, nobody would be watching for them, so the list warns the mechanic to log it first.
 
 ## Rules that always hold
 Who may do what:
 - A **visitor** sees only the roadhouse's name and the sign-in form. Anyone can join, as a driver.
 - A **driver** sees the board and the tracks. They enter, change and withdraw their own trip, accept or give up their own place, say that they'll go alone, and report themselves in. Of the watch, they see only their own standing.
-- A **mechanic** can also confirm, rearrange, call off and send off convoys, take a trip off the board, look after the tracks, read the logbook and the watch, log a driver who goes alone, report anyone in, undo a report, give a new due day, and invite or disable drivers.
+- A **mechanic** can also confirm, rearrange, put off, call off and send off convoys, take a trip off the board, look after the tracks, read the logbook and the watch, log a driver who goes alone, report anyone in, undo a report, give a new due day, and invite or disable drivers.
 - An **admin** can also give out roles, and set the roadhouse's name and time zone.
 
 Convoys:
@@ -41,6 +42,11 @@ Going alone:
 19. Nobody is logged as going alone except for a day that they chose themselves.
 20. Once that day has passed, the driver's trip stays as it is until a mechanic logs them or says that they didn't go.
 
+Putting off:
+
+21. Only a mechanic or an admin can put convoys off.
+22. Putting off never brings a convoy forward, and never touches one on another track.
+
 ## Other rules that a user would notice
 - Anyone with an email address may join and see the board, with each lone driver's name, vehicle, track and days.
 - "Today" is the date at the roadhouse, whatever a phone says. The time zone starts as South Australia's. "Today" follows a change of zone at once, for holds and for being overdue.
@@ -50,6 +56,8 @@ Going alone:
 - The board shows a lone driver the fewest days of waiting, even if that would take somebody else's company. Their own screen warns of who would be stranded, and offers a longer wait that strands nobody, if there is one.
 - The mechanic confirms a convoy before its drivers accept. It leaves with those who have accepted, if there are at least two.
 - The mechanic may pick any day from today on that suits the whole convoy. When confirming, each day says who would have to be left out. Moving the day asks everyone to accept again, and changing the time or the note doesn't.
+- Under Tracks, a mechanic can put off an open or closed track's convoys to a day from tomorrow to 90 days ahead. Those in either direction that are due to leave before it are listed first, by day and then time. Each stays separate, keeps its drivers, time and note, and is asked to accept again. The track and the waiting drivers stay as they were.
+- That list doesn't change while it's open. Saving moves just the convoys that it said would move, if they're still on the day that it showed and all their drivers can still leave on the new one. A new time, note, acceptance or driver doesn't stop a move. The mechanic is told how many were moved, and which of the list weren't. If none can move, there's nothing to save.
 - A confirmed convoy counts as company for someone who is alone, but a mechanic has to add them. If other waiting drivers would come as soon, they're the ones who are mentioned.
 - A driver in a convoy whose place isn't held can change their trip, but only in ways that still fit it. Otherwise they give up their place first.
 - Someone who gives up a place stays on the board, so the same company may be suggested again.
@@ -71,6 +79,6 @@ Going alone:
 - Undoing a report restores the due day that it ended. It's refused if the driver has left again or has a trip, even one whose last day has passed, which a mechanic can clear first.
 - A new due day is for one driver who is out, is from today to 30 days ahead, and needs a reason.
 - The watch lists the earliest due day first, and then by name, whatever its capitals. A driver's companions are all those who left with them, even any who have reported in. The logbook gives times by the roadhouse's clock.
-- Within an hour of a driver becoming overdue, or of the server coming back, every mechanic and admin is mailed, unless they're disabled or have yet to accept their invitation. A mail that can't be sent is tried until it is, unless its reader is disabled or demoted meanwhile. Undoing a report doesn't repeat a mail for the same due day. Nobody calls for help automatically.
+- Within an hour of a driver becoming overdue, or of the server coming back, every mechanic and admin is mailed, unless they're disabled or have yet to accept their invitation. The server looks every five minutes, and a driver who is reported in, or given a new due day, before its next look causes no mail. A mail that's already queued is sent whatever happens to the driver. One that can't be sent is tried until it is, unless its reader is disabled or demoted meanwhile. Undoing a report doesn't repeat a mail for the same due day. Nobody calls for help automatically.
 - A waiting driver can choose a day to go alone, in their window and from today on, and is still grouped. Only they and Workshop are shown it. They can take it back. Saving their trip again, taking a wait or getting a place cancels it, and losing that place doesn't bring it back.
 - From that day a mechanic can log them. From the next they're held as a convoy's drivers are, even past their last day, and aren't shown on the board, offered as company, given a place or cleared. Only then can a mechanic say that they didn't go, which leaves them waiting.
