@@ -88,6 +88,25 @@ test "a convoy that's logged after its due day is overdue at once" {
   })
 }
 
+test "a driver who is heard from before the server's next look causes no mail" {
+  play(() => {
+    scene = set_scene()
+    [ann, _] = accepted_convoy(scene, ["Ann", "Bo"]) else never
+    wait(144h + 2m)
+    since = checkpoint()
+    send_off(scene.mick, "Ann")
+    expect standing_of(ann) == "2 days overdue"
+    if each(true, false) {
+      report_in(ann)
+    } else {
+      scene.mick.send(Server.reports.set_due(news_of(scene.mick, ann), march(9), "Rang"))
+    }
+
+    wait(1h)
+    expect mails(since) == ["Bo is overdue"]
+  })
+}
+
 test "a server that was down mails once it's back" {
   play(() => {
     _ = convoy_out(set_scene())
