@@ -10,6 +10,7 @@ import ./going_alone { as_lone, go_alone }
 import ./main { play }
 import ./people { invited }
 import ./places { accept_place, confirmed_convoy, place_of }
+import ./putting_off { as_listed }
 import ./reports { news_of, report_in }
 import ./state { Contact }
 import ./tracks { birdsville }
@@ -82,7 +83,7 @@ fn set_up_users(name: Str) -> Customer {
     staff: [copy admin, copy clerk],  // They may see every user's data.
     staff_only: [
       "/_calls/people/* /_calls/workshop/* /_calls/convoys/* /_calls/departures/mark",
-      "/_calls/logbook/* /_calls/watch/*",
+      "/_calls/logbook/* /_calls/watch/* /_calls/putting_off/*",
       "/_calls/going_alone/list /_calls/going_alone/mark_stayed /_calls/departures/mark_alone",
       "/_calls/reports/* except /_calls/reports/report",
       "/_calls/roadhouse/settings /_calls/roadhouse/update",
@@ -139,6 +140,7 @@ fn use_every_route(name: Str, user: TestClient, mechanic: TestClient) {
   mechanic.send(Server.convoys.add_driver(Seen.of(party_of(user, name)), mates_id))
   mechanic.send(Server.convoys.take_out(Seen.of(party_of(user, name)), mates_id))
   mechanic.send(Server.convoys.add_driver(Seen.of(party_of(user, name)), mates_id))
+  _ = mechanic.send(Server.putting_off.save(track_id, plan.window.latest, as_listed(user, [name])))
 
   mechanic.send(Server.people.invite("Guest", "guest-{name}@example.com", :driver))
   guest = mechanic.send(Server.people.list()).last_where(it => it.is_invited) else never

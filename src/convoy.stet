@@ -65,6 +65,18 @@ pub fn Convoy.holds(self, driver_id: Str, today: Date) -> Bool {
     and @members.any(member => member.driver_id == driver_id and member.has_accepted)
 }
 
+// It may be going either way along the track.
+pub fn Convoy.is_due_before(self, track_id: Str, day: Date) -> Bool {
+  @route.track_id == track_id and @arrangements.day < day
+}
+
+// Everyone has to accept again. Gives none if any of them can't leave on that day.
+pub fn Convoy.moved_to(self, day: Date) -> Convoy? {
+  members = @members.map(member => Member { ..member, has_accepted: false })
+  if not can_travel_together(members, @route, day) { return none }
+  Convoy { route: @route, arrangements: Arrangements { ..@arrangements, day }, members }
+}
+
 // Puts `changed` in the place of the member who has its id.
 pub fn Convoy.with_member(self, changed: Member) -> Convoy {
   proved require changed.plan.suits(@route, @arrangements.day)

@@ -22,6 +22,7 @@ import ./departures
 import ./moves
 import ./people
 import ./places
+import ./putting_off
 import ./routes
 import ./state { State, database }
 import ./trips
@@ -42,6 +43,7 @@ claim never uses State.put_convoy except [
   convoys.rearrange,
   moves.remove_trip,
   places.accept,
+  putting_off.save,
   trips.save_plan,
 ]
 

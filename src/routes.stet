@@ -13,6 +13,7 @@ import ./outlook
 import ./overdue_mail
 import ./people
 import ./places
+import ./putting_off
 import ./reports
 import ./reset
 import ./roadhouse
@@ -41,6 +42,7 @@ pub fn add(edit router: backend.Router) {
   outlook.add_routes(edit router)
   people.add_routes(edit router)
   places.add_routes(edit router)
+  putting_off.add_routes(edit router)
   reports.add_routes(edit router)
   reset.add_routes(edit router)
   roadhouse.add_routes(edit router)

@@ -2,6 +2,7 @@
 // and `now` is none for one that's ending. No mutation calls these, so a slip in a mutation isn't
 // repeated here.
 import time { Date }
+import ../share/parties { Arrangements }
 import ./convoy { Convoy, Member }
 
 // A driver can only change or give up their own place, which ends a convoy of two.
@@ -28,6 +29,16 @@ fn had_accepted(member: Member, was: Convoy?, now: Convoy) -> Bool {
   was is some(old_convoy)
     and old_convoy.arrangements.day == now.arrangements.day
     and old_convoy.members.has(member)
+}
+
+// It has a later day, for which nobody has accepted, and is otherwise as it was.
+pub fn is_only_put_off(was: Convoy?, now: Convoy?) -> Bool {
+  was is some(old_convoy)
+    and now is some(new_convoy)
+    and new_convoy.route == old_convoy.route
+    and new_convoy.arrangements.day > old_convoy.arrangements.day
+    and new_convoy.arrangements == Arrangements { ..old_convoy.arrangements, day: new_convoy.arrangements.day }
+    and new_convoy.members == old_convoy.members.map(it => Member { ..it, has_accepted: false })
 }
 
 // Those who are logged as leaving are exactly those who had accepted, and their day has come.

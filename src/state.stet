@@ -17,7 +17,9 @@ import ../share/plans { Plan, Trip }
 import ../share/progress { News, Progress }
 import ./convoy { Convoy, Member }
 import ./roles { Role }
-import ./rules { keeps_consent, leaves_as_agreed, may_have_left, touches_only_own_place }
+import ./rules {
+  is_only_put_off, keeps_consent, leaves_as_agreed, may_have_left, touches_only_own_place,
+}
 
 // A form shows the message that follows each `where`.
 pub type UserName = Text
@@ -413,13 +415,18 @@ pub State is saved_state.Stored {
         })
     })
 
-    tx.guard_rule("a change to a convoy touches no other, and no outsider's trip", one_at_a_time)
+    same_waiting = waiting.all_changes(before.waiting, (_, _, _) => false)
+    only_put_off = same_waiting
+      and convoys.all_changes(before.convoys, (_, was, now) => is_only_put_off(was, now))
+    tx.guard_rule(
+      "a change to a convoy touches no outsider's trip, and no other convoy unless both are put off",
+      one_at_a_time or only_put_off,
+    )
     if not tx.skips_proof {
-      proved require if before.is_valid() { one_at_a_time }
+      proved require if before.is_valid() { one_at_a_time or only_put_off }
     }
 
-    same_board = waiting.all_changes(before.waiting, (_, _, _) => false)
-      and convoys.all_changes(before.convoys, (_, _, _) => false)
+    same_board = same_waiting and convoys.all_changes(before.convoys, (_, _, _) => false)
     kept_board = tx.keeps_rule(
       "a change to the tracks or the roadhouse leaves every trip and convoy alone",
       same_board or (same_tracks and same_setup),

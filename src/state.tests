@@ -225,20 +225,43 @@ fn move_pair(edit db: State) {
   db.convoys.put("pair", Convoy { ..convoy_of(["ann", "bo"]), arrangements: at_dawn(4) })
 }
 
+const touches_others =
+  "a change to a convoy touches no outsider's trip, and no other convoy unless both are put off"
+
 test "confirming one convoy doesn't regroup another" {
-  rule = "a change to a convoy touches no other, and no outsider's trip"
   expect broken_rule("mick", move_pair) is none
   for regroup in [move_pair, take_di_out] {
     expect broken_rule("mick", db => {
       confirm_flo_and_gus(edit db)
       regroup(edit db)
-    }) == rule
+    }) == touches_others
   }
 
   expect broken_rule("mick", db => {
     move_pair(edit db)
     put_waiting(edit db, "mick")
-  }) == rule
+  }) == touches_others
+}
+
+fn put_both_off(edit db: State) {
+  move_pair(edit db)
+  change_trio(edit db, trio => trio.moved_to(march(4)))
+}
+
+test "convoys only change together if a mechanic puts each of them off, and does nothing else" {
+  expect broken_rule("mick", put_both_off) is none
+  expect broken_rule("ann", put_both_off) == regroups
+  slip = each(0..5)
+  expect broken_rule("mick", db => {
+    put_both_off(edit db)
+    match slip {
+      0 => change_trio(edit db, trio => trio.moved_to(march(2)))
+      1 => change_trio(edit db, trio => trio.moved_to(march(3)))
+      2 => _ = db.convoys.update("trio", trio => { trio.arrangements.note = "UHF 18" })
+      3 => take_di_out(edit db)
+      else => put_waiting(edit db, "mick")
+    }
+  }) == touches_others
 }
 
 test "closing a track doesn't regroup a convoy or drop a trip" {
