@@ -140,6 +140,7 @@ fn use_every_route(name: Str, user: TestClient, mechanic: TestClient) {
   mechanic.send(Server.convoys.add_driver(Seen.of(party_of(user, name)), mates_id))
   mechanic.send(Server.convoys.take_out(Seen.of(party_of(user, name)), mates_id))
   mechanic.send(Server.convoys.add_driver(Seen.of(party_of(user, name)), mates_id))
+  _ = mechanic.send(Server.putting_off.list(track_id, plan.window.latest))
   _ = mechanic.send(Server.putting_off.save(track_id, plan.window.latest, as_listed(user, [name])))
 
   mechanic.send(Server.people.invite("Guest", "guest-{name}@example.com", :driver))

@@ -1,16 +1,19 @@
 import calls { Edit, Seen }
 import tasks
+import test_tabs { BrowserTab, css }
 import time { TimeOfDay }
-import server/scenarios { TestClient, wait }
+import server/scenarios { TestClient, becomes_true, kill, start, wait }
 import ../share/days { day_label, march, time_label }
-import ../share/geography { Route }
+import ../share/geography { Route, Track }
 import ../share/parties { Arrangements }
 import ../share/plans { plan_for }
 import ./account { signed_in }
 import ./convoys
-import ./departures { send_off }
+import ./departures { close_track, logbook_summary, send_off }
+import ./going_alone { go_alone }
 import ./main { play }
 import ./places { accept_place, place_of }
+import ./tracks { birdsville }
 import ./trips { Scene, driver, plan_of, set_scene }
 import ./workshop { party_of }
 import ./board
@@ -178,5 +181,251 @@ test "a crash moves both convoys or neither" {
     _ = simulate(() => scene.mick.post_call(saving))
     after = convoys_of(ann)
     expect after == at_first or after == [ann_put_off, cy_put_off, eve_at_first, gus_at_first]
+  })
+}
+
+// Opens the Birdsville Track's dialog, and chooses a day of March.
+fn choose_day(staff: TestClient, day: Int?) -> BrowserTab {
+  tab = staff.open_tab("/tracks")
+  tab.click("Put off its convoys: Birdsville Track")
+  if day is some(it) { tab.type("Put off until", "{march(it)}") }
+  tab.click("List the convoys")
+  tab
+}
+
+fn rows(tab: BrowserTab) -> List<Text> { tab.texts(css("dialog li :is(strong, small, p)")) }
+
+test "case 1: two convoys are listed and moved, and their drivers are asked again" with test_tabs {
+  play(() => {
+    scene = set_scene()
+    ann = four_convoys(scene)[0]
+    (anns_tab, tab) = (ann.open_tab("/trip"), choose_day(scene.mick, 6))
+    expect rows(tab)
+      == ["Ann and Bo", "To Birdsville on Tue 2 Mar", "Cy and Di", "To Marree on Thu 4 Mar"]
+    expect convoys_of(ann) == at_first and not anns_tab.is_visible("Accept my place")
+
+    tab.click("Put off 2 convoys")
+    expect tab.texts(css("dialog p")) == ["2 convoys were moved."]
+    expect becomes_true(3s, () => anns_tab.is_visible("Accept my place"))
+    expect anns_tab.is_visible("Your convoy leaves on Saturday 6 March at 6:30 am")
+    tab.click("Done")
+    expect tab.count(css("dialog")) == 0
+
+    if each(false, true) {
+      kill()
+      start([])
+    }
+
+    expect convoys_of(ann) == [ann_put_off, cy_put_off, eve_at_first, gus_at_first]
+    expect not ann.send(Server.board.show()).is_closed(scene.north)
+  })
+}
+
+test "case 2: a convoy on the chosen day isn't listed, and there may be nothing to put off"
+    with test_tabs {
+  play(() => {
+    scene = set_scene()
+    _ = four_convoys(scene)
+    tab = choose_day(signed_in("admin"), 2)
+    expect tab.is_visible("There's nothing to put off. No convoy is due to leave before Tue 2 Mar.")
+    expect tab.texts(css("dialog button")) == ["Another day", "Cancel"]
+
+    tab.click("Another day")
+    tab.type("Put off until", "2027-03-04")
+    tab.click("List the convoys")
+    expect rows(tab) == ["Ann and Bo", "To Birdsville on Tue 2 Mar"]
+    tab.click("Put off 1 convoy")
+    expect tab.is_visible("1 convoy was moved.")
+    expect convoys_of(scene.mick)
+      == ["Ann Bo: Thu 4 Mar 6:30 am UHF 18", cy_at_first, eve_at_first, gus_at_first]
+  })
+}
+
+test "case 3: a closed track's convoys are put off, and one leaves on its new day" with test_tabs {
+  play(() => {
+    scene = set_scene()
+    drivers = four_convoys(scene)
+    wait(10h)
+    close_track(scene)
+    tab = choose_day(scene.mick, 5)
+    expect tab.count(css("dialog .alert")) == 0
+    tab.click("Put off 2 convoys")
+    expect convoys_of(scene.mick)[..2]
+      == ["Ann Bo: Fri 5 Mar 6:30 am UHF 18", "Cy Di: Fri 5 Mar 8:00 am"]
+    expect scene.mick.send(Server.board.show()).is_closed(scene.north)
+    tab.visit("/workshop")
+    expect tab.texts(css(".pile-due .about strong")) == ["Gus", "Hal"]
+    tab.close()
+
+    for client in drivers[..2] { accept_place(client) }
+    wait(72h)
+    opening = Edit.of(Track { ..birdsville, is_closed: true }, birdsville)
+    _ = scene.mick.send(Server.tracks.update(scene.north.track_id, opening))
+    send_off(scene.mick, "Ann", due: 8)
+    expect logbook_summary(scene.mick) == ["Fri 5 Mar: Ann, Bo"]
+  })
+}
+
+test "case 4: a bad day, a cancel or a driver moves nothing, and 90 days ahead moves all"
+    with test_tabs {
+  play(() => {
+    scene = set_scene()
+    ann = four_convoys(scene, latest: 91)[0]
+    expect choose_day(scene.mick, none).is_visible("This is required.")
+    for day in [1, 92] {
+      expect choose_day(scene.mick, day).is_visible("Choose a day from tomorrow to 90 days ahead.")
+    }
+
+    canceled = choose_day(scene.mick, 6)
+    canceled.click("Cancel")
+    expect canceled.count(css("dialog")) == 0 and convoys_of(ann) == at_first
+    expect not ann.open_tab("/tracks").has_text(css("main"), "Put off")
+    expect ann.send(Server.putting_off.list(scene.north.track_id, march(6))) fails e
+      and e.kind is :forbidden
+
+    tab = choose_day(scene.mick, 91)
+    tab.resize(390, 800)
+    expect not tab.overflows_horizontally(css("html"))
+      and not tab.overflows_horizontally(css("dialog"))
+    tab.click("Put off 3 convoys")
+    expect tab.is_visible("3 convoys were moved.")
+    expect convoys_of(ann) == [
+      "Ann Bo: Sun 30 May 6:30 am UHF 18",
+      "Cy Di: Sun 30 May 8:00 am",
+      "Eve Fay: Sun 30 May 7:00 am",
+      gus_at_first,
+    ]
+  })
+}
+
+test "case 5: a waiting driver keeps her trip and her day alone, and is shown a new wait"
+    with test_tabs {
+  play(() => {
+    scene = set_scene()
+    _ = four_convoys(scene)
+    ivy = driver("Ivy", scene.north, 1, 3)
+    go_alone(ivy, 3)
+    ivys_tab = ivy.open_tab("/")
+    expect ivys_tab.has_text(css(".advice"), "No need to wait")
+    choose_day(scene.mick, 6).click("Put off 2 convoys")
+    expect becomes_true(
+      3s,
+      () => ivys_tab.has_text(css(".advice"), "Waiting 3 days, until Sat 6 Mar"),
+    )
+    expect plan_of(ivy) == plan_for(scene.north, 1, 3)
+    expect ivy.send(Server.going_alone.my_day()) == march(3)
+  })
+}
+
+test "case 6: others work while the list is open, or while its save is on the way" with test_tabs {
+  play(() => {
+    scene = set_scene()
+    [ann, _, cy, _] = four_convoys(scene) else never
+    (admin, tab, is_on_its_way) = (signed_in("admin"), choose_day(scene.mick, 6), each(true, false))
+    if is_on_its_way {
+      tab.set_network(:late_request(5s))
+      tab.click("Put off 2 convoys")
+    }
+
+    rearrange_for(admin, cy, leaving(5, 8))
+    rearrange_for(admin, ann, leaving(2, 7, minute: 15, note: "UHF 18"))
+    _ = confirm_new(admin, ["Jo", "Kit"], scene.north, leaving(3, 7))
+    wait(15s)
+    if not is_on_its_way { tab.click("Put off 2 convoys") }
+    expect tab.texts(css("dialog p"))
+      == ["1 convoy was moved.", "Cy and Di weren't put off. Check on them in Workshop."]
+    expect convoys_of(ann) == [
+      "Ann Bo: Sat 6 Mar 7:15 am UHF 18",
+      "Cy Di: Fri 5 Mar 8:00 am",
+      eve_at_first,
+      gus_at_first,
+      "Jo Kit: Wed 3 Mar 7:00 am",
+    ]
+  })
+}
+
+test "case 7: a save that's sent again after a lost reply keeps a new acceptance" with test_tabs {
+  play(() => {
+    scene = set_scene()
+    ann = four_convoys(scene)[0]
+    (listed, tab) = (as_listed(ann, ["Ann", "Cy"]), choose_day(scene.mick, 6))
+    tab.set_network(:lost_reply(1))
+    tab.click("Put off 2 convoys")
+    expect becomes_true(1s, () => party_of(ann, "Ann").day == march(6))
+    accept_place(ann)
+    expect not tab.is_visible("2 convoys were moved.")
+    expect becomes_true(45s, () => tab.is_visible("2 convoys were moved."))
+
+    // Nor does it matter if the server can't tell that it's the same request.
+    expect save_list(scene, 6, listed) == []
+    expect convoys_of(ann)
+      == ["Ann✓ Bo: Sat 6 Mar 6:30 am UHF 18", cy_put_off, eve_at_first, gus_at_first]
+  })
+}
+
+test "a convoy with a driver who can't wait is listed as staying, and the rest move"
+    with test_tabs {
+  play(() => {
+    scene = set_scene()
+    bo = four_convoys(scene)[1]
+    _ = bo.send(Server.trips.change(Edit.of(plan_of(bo), plan_for(scene.north, 1, 3))))
+    stuck = choose_day(scene.mick, 4)
+    expect rows(stuck).size == 3 and stuck.texts(css("dialog button")) == ["Another day", "Cancel"]
+
+    tab = choose_day(scene.mick, 6)
+    expect rows(tab) == [
+      "Ann and Bo",
+      "To Birdsville on Tue 2 Mar",
+      "This won't be moved, since Bo can't leave on Sat 6 Mar.",
+      "Cy and Di",
+      "To Marree on Thu 4 Mar",
+    ]
+
+    // The mechanic was told that it would stay, so it does even if Bo has since found the time.
+    if each(false, true) {
+      bo.send(Server.trips.wait_until(Seen.of(plan_of(bo)), march(6)))
+    }
+
+    tab.click("Put off 1 convoy")
+    expect tab.texts(css("dialog p"))
+      == ["1 convoy was moved.", "Ann and Bo weren't put off. Check on them in Workshop."]
+    expect convoys_of(bo) == [ann_at_first, cy_put_off, eve_at_first, gus_at_first]
+  })
+}
+
+test "a convoy whose day has passed is moved, with a warning if it may have left" with test_tabs {
+  play(() => {
+    scene = set_scene()
+    ann = four_convoys(scene)[0]
+    _ = confirm_new(scene.mick, ["Jo", "Kit"], scene.north, leaving(2, 5))
+    wait(82h)
+    tab = choose_day(scene.mick, 6)
+    expect rows(tab) == [
+      "Jo and Kit",
+      "To Birdsville on Tue 2 Mar",
+      "Ann and Bo",
+      "To Birdsville on Tue 2 Mar",
+      "This may already have left. If it has, mark it as departed first, or nobody will watch for its drivers.",
+      "Cy and Di",
+      "To Marree on Thu 4 Mar",
+    ]
+
+    expect tab.is_focused(css("dialog form > p"))
+    tab.click("Put off 3 convoys")
+    expect convoys_of(ann)[..2] == [ann_put_off, cy_put_off]
+    expect ann.send(Server.places.my_hold()) is none
+  })
+}
+
+test "a list that's left open until the chosen day moves nothing" with test_tabs {
+  play(() => {
+    scene = set_scene()
+    _ = confirm_new(scene.mick, ["Ann", "Bo"], scene.north, leaving(1, 21))
+    wait(4h + 25m)
+    tab = choose_day(scene.mick, 2)
+    wait(10m)
+    tab.click("Put off 1 convoy")
+    expect tab.has_text(css("dialog"), "Choose a day from tomorrow to 90 days ahead.")
+    expect convoys_of(scene.mick) == ["Ann Bo: Mon 1 Mar 9:00 pm"]
   })
 }

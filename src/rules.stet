@@ -37,7 +37,8 @@ pub fn is_only_put_off(was: Convoy?, now: Convoy?) -> Bool {
     and now is some(new_convoy)
     and new_convoy.route == old_convoy.route
     and new_convoy.arrangements.day > old_convoy.arrangements.day
-    and new_convoy.arrangements == Arrangements { ..old_convoy.arrangements, day: new_convoy.arrangements.day }
+    and new_convoy.arrangements
+      == Arrangements { ..old_convoy.arrangements, day: new_convoy.arrangements.day }
     and new_convoy.members == old_convoy.members.map(it => Member { ..it, has_accepted: false })
 }
 

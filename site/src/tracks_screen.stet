@@ -1,4 +1,5 @@
-// The tracks and their conditions. A mechanic can also add, edit and remove them.
+// The tracks and their conditions. A mechanic can also add, edit and remove them, and put off their
+// convoys.
 import calls
 import editing { Draft }
 import icons { Icon }
@@ -8,6 +9,7 @@ import ../../share/geography { ListedTrack, Track }
 import ../../src/account
 import ../../src/tracks
 import ./layout { Field, Shell }
+import ./put_off_dialog { PutOffDialog }
 
 view TracksScreen() at "/tracks" in Shell {
   live listed = await Server.tracks.list()
@@ -38,6 +40,7 @@ view TrackCard(listed: ListedTrack, may_edit: Bool) {
   live track = listed.track
   live decision = calls.deciding_on(listed)
   var is_editing = false
+  var is_putting_off = false
 
   <article class="card stack track">
     <header class="row">
@@ -55,6 +58,13 @@ view TrackCard(listed: ListedTrack, may_edit: Bool) {
       <footer class="row">
         <button class="small" aria-label="Edit {@track.name}" on.click={@is_editing = true}>
           "Edit"
+        </button>
+        <button
+          class="small"
+          aria-label="Put off its convoys: {@track.name}"
+          on.click={@is_putting_off = true}
+        >
+          "Put off its convoys…"
         </button>
         <button
           class="small ghost"
@@ -75,6 +85,9 @@ view TrackCard(listed: ListedTrack, may_edit: Bool) {
     }
     if @is_editing {
       <EditTrackDialog listed={listed} on.close={@is_editing = false}/>
+    }
+    if @is_putting_off {
+      <PutOffDialog listed={listed} on.close={@is_putting_off = false}/>
     }
   </article>
 }

@@ -1,0 +1,2 @@
+p:focus { outline: none }
+li .alert { margin-top: .4rem }
