@@ -153,3 +153,14 @@ test "a long word wraps wherever a driver is out or going alone" {
     expect spills_in(views) == []
   })
 }
+
+test "a long word wraps as convoys are put off" {
+  play(() => {
+    tab = fill_with_long_words()[0].open_tab("/tracks")
+    tab.click("Put off its convoys: {word("T")}")
+    expect spills(tab) == []
+    tab.type("Put off until", "2027-03-02")
+    tab.click("List the convoys")
+    expect tab.has_text(css("dialog .alert"), word("C")) and spills(tab) == []
+  })
+}

@@ -132,6 +132,18 @@ pub fn PlainRoadhouse.move(edit self, name: Str, day: Int) -> Bool {
   true
 }
 
+// A convoy stays where it is if any of its drivers can't wait that long.
+pub fn PlainRoadhouse.put_off(edit self, day: Int) -> Bool {
+  if day <= @board.today or day > @board.today + 90 { return false }
+  for edit convoy in @board.convoys {
+    if convoy.day >= day or convoy.trips.any(it => it.last < day) { continue }
+    convoy.day = day
+    for edit it in convoy.trips { it.has_accepted = false }
+  }
+
+  true
+}
+
 pub fn PlainRoadhouse.call_off(edit self, name: Str) -> Bool {
   @break_up(@convoy_of(name) else return false, :called_off)
   true

@@ -20,6 +20,7 @@ import ./main { play }
 import ./places { place_of }
 import ./plain_board { PlainTrip, as_plain_outlook, as_plain_parties, of_march }
 import ./plain_roadhouse { PlainRoadhouse }
+import ./putting_off { Listed }
 import ./reports { departure_of }
 import ./tracks { birdsville }
 import ./trips { Scene, plan_of, set_scene }
@@ -41,6 +42,7 @@ type Act =
   | add
   | take_out
   | move
+  | put_off
   | call_off
   | depart
   | go_alone
@@ -65,6 +67,7 @@ data Step {
 }
 
 fn Step.days_until_due(self) -> Int { [1, 0, 30, -1, 2, 31][@start + @length] }
+fn Step.day_put_off_to(self, today: Int) -> Int { today + [0, 1, 1, 2, 3, 91][@start + @length] }
 
 const names: List<Text> = ["Ann", "Bo", "Cy", "Di", "Eve"]
 
@@ -114,8 +117,12 @@ fn Week.take_step(edit self, step: Step) -> Bool {
   check_board(@board)
   @compare_with_plain(step.who)
 
-  // Neither time nor an outsider changes a confirmed convoy.
+  // Neither time nor an outsider changes a confirmed convoy, unless it's one of those put off.
   for party in confirmed(before) {
+    if step.act is :put_off and party.day < march(step.day_put_off_to(@plain.board.today)) {
+      continue
+    }
+
     if step.act is :sleep | :close_or_open
         or (step.act is not :add and not party.has(@ids[step.who])) {
       expect @board.parties.has(party)
@@ -135,6 +142,7 @@ fn Week.try_step(edit self, step: Step) -> (Reply, Bool)? {
     :go_alone | :take_back | :depart_alone | :mark_stayed => @act_alone(step)
     :report => @report(step)
     :undo | :set_due => @revise(step)
+    :put_off => @put_off(step.day_put_off_to(@plain.board.today))
     :clear => @clear(step.who)
     :disable => @disable(step.who)
     :close_or_open => @close_or_open()
@@ -248,6 +256,32 @@ fn Week.act_alone(edit self, step: Step) -> (Reply, Bool)? {
       (mick.post_call(marking), @plain.depart_alone(name, due, left_before_closure))
     }
   }
+}
+
+// Every convoy is sent, and not just those that were listed, so the server has to choose too.
+fn Week.put_off(edit self, day: Int) -> (Reply, Bool) {
+  (mick, track_id) = (@scene.mick, @scene.north.track_id)
+  if @plain.board.today < day <= @plain.board.today + 90 {
+    expect mick.send(Server.putting_off.list(track_id, march(day)))
+        .map(
+          it => (of_march(it.day), it.drivers.sorted(), it.cannot_wait.sorted(), it.may_have_left)
+        )
+        .sorted()
+      == @plain.board.convoys
+        .filter(it => it.day < day)
+        .map(
+          convoy => (
+            convoy.day,
+            convoy.trips.map(it => it.name).sorted(),
+            convoy.trips.filter(it => it.last < day).map(it => it.name).sorted(),
+            convoy.trips.any(it => @plain.is_held(it.name)),
+          )
+        )
+        .sorted()
+  }
+
+  listed = confirmed(@board).map(it => Listed { id: it.id, day: it.day })
+  (mick.post_call(Server.putting_off.save(track_id, march(day), listed)), @plain.put_off(day))
 }
 
 fn Week.clear(edit self, who: Int) -> (Reply, Bool)? {
@@ -422,7 +456,7 @@ fn Week.odds_of(self, step: Step) -> Int {
     (:take_wait, some(:alone(some(_)))) => 100
     (:confirm, some(:suggested)) | (:add, some(:alone(_))) => 50
     (:accept | :depart, some(:confirmed)) => 50
-    (:move, some(:confirmed)) => 15
+    (:move | :put_off, some(:confirmed)) => 15
     (:put_up | :give_up | :take_out | :call_off, some(:confirmed)) | (:sleep, _) => 5
     else => 2
   }
