@@ -67,11 +67,28 @@ pub fn Convoy.holds(self, driver_id: Str, today: Date) -> Bool {
 
 // It may be going either way along the track.
 pub fn Convoy.is_due_before(self, track_id: Str, day: Date) -> Bool {
+  // The list and its claims both call this.
+  claim result
+    == (@route.track_id == track_id and day.day_number() > @arrangements.day.day_number())
+
   @route.track_id == track_id and @arrangements.day < day
 }
 
 // Everyone has to accept again. Gives none if any of them can't leave on that day.
 pub fn Convoy.moved_to(self, day: Date) -> Convoy? {
+  claim (result is none) == any member in @members { not member.plan.suits(@route, day) }
+  claim if result is some(moved) {
+    moved.route == @route
+      and moved.arrangements == Arrangements { ..@arrangements, day }
+      and moved.members == @members.map(member => Member { ..member, has_accepted: false })
+  }
+
+  claim if result is some(moved) {
+    every driver_id: Text { moved.has(driver_id) == @has(driver_id) }
+  }
+
+  claim if result is some(moved) and @has_nobody_twice() { moved.has_nobody_twice() }
+
   members = @members.map(member => Member { ..member, has_accepted: false })
   if not can_travel_together(members, @route, day) { return none }
   Convoy { route: @route, arrangements: Arrangements { ..@arrangements, day }, members }

@@ -5,7 +5,7 @@ import server/backend { Now, Staff }
 import ../share/days { days_between }
 import ../share/plans { max_days_ahead }
 import ./account
-import ./convoy { Member }
+import ./convoy { Convoy, Member }
 import ./state { State }
 import ./tracks
 
@@ -20,20 +20,44 @@ pub data DueConvoy {
 
 // The track's convoys that are due to leave before `day`, earliest first.
 export query list(_: Staff, db: State, now: Now, track_id: Text, day: Date) -> List<DueConvoy> {
+  claim if succeeds {
+    every id: Text {
+      if db.convoys.row(id) is some(convoy) and convoy.is_due_before(track_id, day) {
+        any it in result { it.id == id }
+      }
+    }
+  }
+
+  claim if succeeds {
+    every it in result {
+      db.convoys.row(it.id) is some(convoy)
+        and convoy.is_due_before(track_id, day)
+        and it.day == convoy.arrangements.day
+    }
+  }
+
   today = db.today(now)
   check_day(today, day)
   track = tracks.find(db, track_id).track
+  due_before(db, track_id, day).map(((id, convoy)) => DueConvoy {
+    id,
+    day: convoy.arrangements.day,
+    destination: track.destination(convoy.route.direction),
+    drivers: names_of(db, convoy.members),
+    cannot_wait: names_of(db, convoy.members.filter(it => not it.plan.suits(convoy.route, day))),
+    may_have_left: convoy.members.any(it => convoy.holds(it.driver_id, today)),
+  })
+}
+
+fn due_before(db: State, track_id: Str, day: Date) -> List<(Text, Convoy)> {
+  claim every id: Text {
+    if db.convoys.row(id) is some(convoy) and convoy.is_due_before(track_id, day) {
+      any row in result { row.0 == id }
+    }
+  }
+
   due = db.convoys.all().to_list().filter(((_, convoy)) => convoy.is_due_before(track_id, day))
-  due
-    .sorted_by(((_, it)) => (it.arrangements.day, it.arrangements.time))
-    .map(((id, convoy)) => DueConvoy {
-      id,
-      day: convoy.arrangements.day,
-      destination: track.destination(convoy.route.direction),
-      drivers: names_of(db, convoy.members),
-      cannot_wait: names_of(db, convoy.members.filter(it => not it.plan.suits(convoy.route, day))),
-      may_have_left: convoy.members.any(it => convoy.holds(it.driver_id, today)),
-    })
+  due.sorted_by(((_, it)) => (it.arrangements.day, it.arrangements.time))
 }
 
 fn names_of(db: State, members: [Member]) -> List<Text> {
@@ -53,6 +77,30 @@ export mutation save(
   day: Date,
   listed: List<Listed>,
 ) -> List<Text> {
+  claim succeeds == (1 <= day.day_number() - (old db).today(now).day_number() <= 90)
+  claim identical(db.waiting, old db.waiting) and identical(db.tracks, old db.tracks)
+  claim if succeeds and (old db).is_valid() { db.has_same_trips(old db) }
+
+  // No convoy is brought forward, and none on another track is touched.
+  claim every id: Text {
+    if (old db.convoys).row(id) is some(was) {
+      db.convoys.row(id) is some(convoy)
+        and convoy.arrangements.day >= was.arrangements.day
+        and (was.route.track_id == track_id or convoy == was)
+    }
+  }
+
+  // It moves each listed convoy that it can, and leaves every other as it is.
+  claim if succeeds {
+    every id: Text {
+      if (old db.convoys).row(id) is some(was) and is_to_move(id, was, track_id, day, listed) {
+        result.has(id) and db.convoys.row(id) == was.moved_to(day)
+      } else {
+        not result.has(id) and identical(db.convoys.row(id), (old db.convoys).row(id))
+      }
+    }
+  }
+
   check_day(db.today(now), day)
   var moved = List<Text>()
   for it in listed {
@@ -63,6 +111,13 @@ export mutation save(
   }
 
   moved
+}
+
+spec fn is_to_move(id: Text, convoy: Convoy, track_id: Text, day: Date, listed: [Listed]) -> Bool {
+  listed.has(Listed { id, day: convoy.arrangements.day })
+    and convoy.route.track_id == track_id
+    and convoy.arrangements.day < day
+    and every member in convoy.members { day <= member.plan.window.latest }
 }
 
 fn check_day(today: Date, day: Date) {
