@@ -26,3 +26,30 @@ Four slips were planted together in a copy, and `stet prove` still passed. The c
 - A track is renamed while drivers have trips on it.
 - Disable deletes a trip after saying only that the driver is out on the track. The tests of People, the watch and the random weeks don't catch this one either.
 - Saving a driver's contact details copies their phone number into their name.
+
+## 9 January 2027, a second look
+**One small bug was found.** This review went where the one above didn't.
+
+What was tried:
+- My trip: both of its forms filled in at once, a trip changed from two devices, and Back, a link or a reload after picking another track.
+- Chromium with real keys and clicks, against the built server: from joining to a new due day, a row of the watch that moves under its dialog, typing before the script has come over a slow link, and Back after signing out.
+- Other screens: odd addresses for the logbook and the board, a convoy a week after it was confirmed, a track that's closed while someone edits it or renamed with a lost reply, two admins who demote each other, a session that ends under a dialog, and Workshop in dark mode at 320 pixels.
+- Size: a convoy of 150 was confirmed, logged and watched. A logbook of 10,000 departures was listed in 16 ms, and the server restarted on it in 0.1 s.
+- The server: a kill, a second server on the same data, a data file that's cut short (it refuses to start), an ADMIN_EMAIL that's a driver's or isn't an address, and the night that daylight saving ends.
+- Overdue mail, in scenes: a full disk at midnight, a relay that stalls before a power cut, and a clock that's 20 days ahead and then put right. No mail was lost.
+
+### Bugs
+1. **"Put me on the board" wipes the emergency details that were typed beside it.**
+   - Input: Ann joins and opens My trip, which shows the trip form and "For emergencies" side by side. She fills in both, with the plate "S123-ABC", the phone "0491 570 156" and the contact "Joan, 0491 570 006". Then she presses "Put me on the board".
+   - Right answer: her details are saved, or are still in their fields for "Save my details". That form is still on her screen, she didn't cancel it, and it's what the roadhouse would use if she went missing.
+   - What it did: the trip was saved, the three fields were emptied, and the server had none of them. A notice said "This page has changed, and your text may not have been saved", and quoted them in one piece. So she's warned, but has to enter them all again. This was seen in scenes and on the built server.
+   - It's easier to miss on a later trip. If she types "Sam, 0491 570 157" over Joan, the field goes back to Joan, and so still looks filled in. Her typing is also wiped, with the same notice, if the mechanic marks her convoy as departed meanwhile.
+
+### For the owner to decide
+Each of these was seen, and isn't ruled out by NOTES.md or README.md. The worst is first. Each starts on an empty board on Mon 1 March.
+
+1. **Should "Past their last day" say which track each driver chose?** Ann is for the Birdsville Track and Bo for the Tanami Road, both on 1 March only. On the 2nd, Workshop lists them and says "They may have gone on alone". But neither that list, their details nor any other of the mechanic's screens says where they were going, so nobody would know where to look. Removing the Tanami Road is also refused, since "Drivers have trips on this track", and the mechanic can't tell whose trip to clear.
+2. **Should someone count as company for a day after they've said that they'll go alone?** Ivy can leave from 1 to 8 March, and says that she'll go alone on the 2nd. Jo can leave from the 5th to the 8th. Jo is told "You could leave together on Monday 8 March", with only Ivy, who means to be gone before Jo is ready. Nothing tells Jo that.
+3. **Should the wait that strands nobody count confirmed convoys?** Eve and Fay are confirmed for the 6th. Ann can leave from 1 to 3 March, Bo from the 5th to the 20th, and Cy from the 15th to the 20th. Ann is offered 2 days, which "would leave Cy alone", or else 12 days. She isn't told that 3 days would bring Eve and Fay's convoy, in which the mechanic could find her a place.
+4. **Should "Take me off the board" say that it ends a convoy?** Ann and Bo have both accepted. Ann is only asked "Take your trip off the board?", and Bo is then alone. "Give up my place" and Disable both warn of that.
+5. **Should the usual way of logging a convoy be refused once?** The mechanic has Workshop open while Ann and Bo accept for today. A quarter of an hour later they press "Mark as departed", give a due day and press "They've left". The answer is "That wasn't saved, because this has changed since you opened it", though nothing changed after the dialog opened. A second press works, but until then nobody is watched.
