@@ -13,8 +13,10 @@ import ./departures { close_track, logbook_summary, send_off }
 import ./going_alone { go_alone }
 import ./main { play }
 import ./places { accept_place, place_of }
+import ./roadhouse { wait_for_clock }
 import ./tracks { birdsville }
 import ./trips { Scene, driver, plan_of, set_scene }
+import ./watch
 import ./workshop { party_of }
 import ./board
 
@@ -427,5 +429,101 @@ test "a list that's left open until the chosen day moves nothing" with test_tabs
     tab.click("Put off 1 convoy")
     expect tab.has_text(css("dialog"), "Choose a day from tomorrow to 90 days ahead.")
     expect convoys_of(scene.mick) == ["Ann Bo: Mon 1 Mar 9:00 pm"]
+  })
+}
+
+const stays =
+  "This will stay as it is, since it may already have left. Log it or rearrange it in Workshop."
+
+const ann_not_put_off = "Ann and Bo weren't put off. Check on them in Workshop."
+
+// Ann and Bo have accepted for Tue 2 March at 6:30 am.
+fn dawn_convoy(scene: Scene) -> List<TestClient> {
+  drivers =
+    confirm_new(scene.mick, ["Ann", "Bo"], scene.north, leaving(2, 6, minute: 30, note: "UHF 18"))
+  for client in drivers { accept_place(client) }
+  drivers
+}
+
+test "a convoy that left this morning stays to be logged, and the rest move" with test_tabs {
+  play(() => {
+    scene = set_scene()
+    _ = dawn_convoy(scene)
+    accept_place(confirm_new(scene.mick, ["Cy", "Di"], scene.north, leaving(2, 7))[0])
+    for client in confirm_new(scene.mick, ["Eve", "Fay"], scene.north, leaving(2, 16)) {
+      accept_place(client)
+    }
+
+    wait_for_clock(2, 15)
+    close_track(scene)
+    tab = choose_day(scene.mick, 5)
+    today = "To Birdsville on Tue 2 Mar"
+    expect rows(tab) == ["Ann and Bo", today, stays, "Cy and Di", today, "Eve and Fay", today]
+    tab.click("Put off 2 convoys")
+    expect tab.texts(css("dialog p")) == ["2 convoys were moved.", ann_not_put_off]
+    expect convoys_of(scene.mick)
+      == [ann_at_first, "Cy Di: Fri 5 Mar 7:00 am", "Eve Fay: Fri 5 Mar 4:00 pm"]
+
+    tab.visit("/workshop")
+    tab.click("Mark Ann, Bo as departed")
+    tab.type("Due at the far end", "2027-03-04")
+    tab.click("Yes, before it closed")
+    expect logbook_summary(scene.mick) == ["Tue 2 Mar: Ann, Bo"]
+    expect scene.mick.send(Server.watch.list()).map(it => it.driver.name) == ["Ann", "Bo"]
+  })
+}
+
+test "whether a convoy may have left is judged as the list is saved" with test_tabs {
+  play(() => {
+    scene = set_scene()
+    _ = dawn_convoy(scene)
+    wait_for_clock(2, 6, minute: 29)
+    (tab, has_time_come) = (choose_day(scene.mick, 5), each(false, true))
+    if has_time_come { wait_for_clock(2, 6, minute: 30) }
+    tab.click("Put off 1 convoy")
+    if has_time_come {
+      expect convoys_of(scene.mick) == [ann_at_first]
+      expect tab.texts(css("dialog p")) == ["0 convoys were moved.", ann_not_put_off]
+    } else {
+      expect convoys_of(scene.mick) == ["Ann Bo: Fri 5 Mar 6:30 am UHF 18"]
+    }
+  })
+}
+
+test "putting off doesn't end a hold, though Rearrange does" with test_tabs {
+  play(() => {
+    scene = set_scene()
+    drivers = dawn_convoy(scene)
+    wait_for_clock(3, 9)
+    tab = choose_day(scene.mick, 5)
+    expect rows(tab) == ["Ann and Bo", "To Birdsville on Tue 2 Mar", stays]
+    expect tab.texts(css("dialog button")) == ["Another day", "Cancel"]
+    expect save_list(scene, 5, as_listed(scene.mick, ["Ann"])) == []
+    for client in drivers {
+      expect client.send(Server.places.my_hold()) == :in_convoy(march(2))
+    }
+
+    tab.visit("/workshop")
+    tab.click("Rearrange Ann, Bo")
+    tab.type("Day", "2027-03-05")
+    tab.click("Save")
+    expect convoys_of(scene.mick) == ["Ann Bo: Fri 5 Mar 6:30 am UHF 18"]
+  })
+}
+
+test "a list that's opened before midnight and saved after it doesn't end a hold" with test_tabs {
+  play(() => {
+    scene = set_scene()
+    drivers = confirm_new(scene.mick, ["Ann", "Bo"], scene.north, leaving(1, 23, minute: 58))
+    for client in drivers { accept_place(client) }
+    wait_for_clock(1, 23, minute: 55)
+    tab = choose_day(scene.mick, 5)
+    wait_for_clock(2, 0, minute: 5)
+    tab.click("Put off 1 convoy")
+    for client in drivers {
+      expect client.send(Server.places.my_hold()) == :in_convoy(march(1))
+    }
+
+    expect tab.texts(css("dialog p")) == ["0 convoys were moved.", ann_not_put_off]
   })
 }
