@@ -1,6 +1,7 @@
 // A confirmed convoy. It holds its members' plans, so its type can say what makes it a convoy, and
 // one that breaks the brief's rules can't be built, saved or read back.
 import time { Date }
+import zone { LocalTime }
 import ../share/geography { Route }
 import ../share/parties { Arrangements }
 import ../share/plans { Plan }
@@ -63,6 +64,18 @@ pub fn Convoy.holds(self, driver_id: Str, today: Date) -> Bool {
   @arrangements.day < today
     and @members.count(member => member.has_accepted) >= 2
     and @members.any(member => member.driver_id == driver_id and member.has_accepted)
+}
+
+// Enough have accepted for it to go, and the roadhouse's clock has reached its day and time.
+pub fn Convoy.may_have_left(self, clock: LocalTime) -> Bool {
+  // Putting off and its claims both call this.
+  spec days_ago = clock.date.day_number() - @arrangements.day.day_number()
+  claim result
+    == (@with_only_accepted() is not none
+      and (days_ago > 0 or (days_ago == 0 and not (clock.time < @arrangements.time))))
+
+  @members.count(member => member.has_accepted) >= 2
+    and (@arrangements.day, @arrangements.time) <= (clock.date, clock.time)
 }
 
 // It may be going either way along the track.

@@ -132,10 +132,17 @@ pub fn PlainRoadhouse.move(edit self, name: Str, day: Int) -> Bool {
   true
 }
 
-// A convoy stays where it is if any of its drivers can't wait that long.
+// The weeks' convoys leave at dawn, and their steps are taken in the evening.
+pub fn PlainRoadhouse.may_have_left(self, convoy: PlainConvoy) -> Bool {
+  convoy.day <= @board.today and convoy.trips.count(it => it.has_accepted) > 1
+}
+
+// A convoy stays where it is if it may have left, or if any of its drivers can't wait that long.
 pub fn PlainRoadhouse.put_off(edit self, day: Int) -> Bool {
   if day <= @board.today or day > @board.today + 90 { return false }
-  for edit convoy in @board.convoys {
+  for at in 0..@board.convoys.size {
+    if @may_have_left(@board.convoys[at]) { continue }
+    edit convoy = @board.convoys[at]
     if convoy.day >= day or convoy.trips.any(it => it.last < day) { continue }
     convoy.day = day
     for edit it in convoy.trips { it.has_accepted = false }

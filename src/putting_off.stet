@@ -33,6 +33,7 @@ export query list(_: Staff, db: State, now: Now, track_id: Text, day: Date) -> L
       db.convoys.row(it.id) is some(convoy)
         and convoy.is_due_before(track_id, day)
         and it.day == convoy.arrangements.day
+        and it.may_have_left == convoy.may_have_left(db.local_time(now))
     }
   }
 
@@ -77,7 +78,9 @@ export mutation save(
   day: Date,
   listed: List<Listed>,
 ) -> List<Text> {
-  claim succeeds == (1 <= day.day_number() - (old db).today(now).day_number() <= 90)
+  spec today = (old db).today(now)
+  spec clock = (old db).local_time(now)
+  claim succeeds == (1 <= day.day_number() - today.day_number() <= 90)
   claim identical(db.waiting, old db.waiting) and identical(db.tracks, old db.tracks)
   claim if succeeds and (old db).is_valid() { db.has_same_trips(old db) }
 
@@ -90,10 +93,27 @@ export mutation save(
     }
   }
 
+  // Whoever may be out on the track can still be logged afterwards, and nobody's hold ends.
+  claim every id: Text {
+    if (old db.convoys).row(id) is some(was) and was.may_have_left(clock) {
+      db.convoys.row(id) == was
+    }
+  }
+
+  claim every id: Text {
+    every driver_id: Text {
+      if (old db.convoys).row(id)?.holds(driver_id, today) == true {
+        db.convoys.row(id)?.holds(driver_id, today) == true
+      }
+    }
+  }
+
   // It moves each listed convoy that it can, and leaves every other as it is.
   claim if succeeds {
     every id: Text {
-      if (old db.convoys).row(id) is some(was) and is_to_move(id, was, track_id, day, listed) {
+      if (old db.convoys).row(id) is some(was)
+          and is_to_move(id, was, track_id, day, listed)
+          and not was.may_have_left(clock) {
         result.has(id) and db.convoys.row(id) == was.moved_to(day)
       } else {
         not result.has(id) and identical(db.convoys.row(id), (old db.convoys).row(id))

@@ -274,7 +274,7 @@ fn Week.put_off(edit self, day: Int) -> (Reply, Bool) {
             convoy.day,
             convoy.trips.map(it => it.name).sorted(),
             convoy.trips.filter(it => it.last < day).map(it => it.name).sorted(),
-            convoy.trips.any(it => @plain.is_held(it.name)),
+            @plain.may_have_left(convoy),
           )
         )
         .sorted()
