@@ -1,8 +1,7 @@
 # Notes
 
 ## Open questions
-- **What should putting off do with a convoy that has a driver who can't leave on the new day?** The ticket moves every convoy, but rule 1 keeps a convoy's day inside all its members' windows, and rule 12 leaves their days to them. So that convoy stays as it is, and the rest move. The list names the driver, and the mechanic is reminded of the convoy afterwards.
-- **Should putting off move a convoy that may already have left?** One whose day has passed is due to leave before the new day, so it's listed and moved. That ends its drivers' hold, as Rearrange does, and counts as a mechanic's action on that convoy under rule 9. If it had really left, nobody would be watching for them, so the list warns the mechanic to log it first.
+None.
 
 ## Rules that always hold
 Who may do what:
@@ -46,6 +45,7 @@ Putting off:
 
 21. Only a mechanic or an admin can put convoys off.
 22. Putting off never brings a convoy forward, and never touches one on another track.
+23. Putting off never moves a convoy that may have left: one in which two or more have accepted, and whose day and time have come by the roadhouse's clock.
 
 ## Other rules that a user would notice
 - Anyone with an email address may join and see the board, with each lone driver's name, vehicle, track and days.
@@ -57,7 +57,8 @@ Putting off:
 - The mechanic confirms a convoy before its drivers accept. It leaves with those who have accepted, if there are at least two.
 - The mechanic may pick any day from today on that suits the whole convoy. When confirming, each day says who would have to be left out. Moving the day asks everyone to accept again, and changing the time or the note doesn't.
 - Under Tracks, a mechanic can put off an open or closed track's convoys to a day from tomorrow to 90 days ahead. Those in either direction that are due to leave before it are listed first, by day and then time. Each stays separate, keeps its drivers, time and note, and is asked to accept again. The track and the waiting drivers stay as they were.
-- That list doesn't change while it's open. Saving moves just the convoys that it said would move, if they're still on the day that it showed and all their drivers can still leave on the new one. A new time, note, acceptance or driver doesn't stop a move. The mechanic is told how many were moved, and which of the list weren't. If none can move, there's nothing to save.
+- A convoy is listed as staying if it may have left, or if one of its drivers can't leave on the new day. The list gives each reason that applies, and the rest still move.
+- That list doesn't change while it's open. Saving moves just the convoys that it said would move, if they're still on the day that it showed and neither reason to stay applies at that moment. Otherwise a new time, note, acceptance or driver doesn't stop a move. The mechanic is told how many were moved, and which of the list weren't. If none can move, there's nothing to save.
 - A confirmed convoy counts as company for someone who is alone, but a mechanic has to add them. If other waiting drivers would come as soon, they're the ones who are mentioned.
 - A driver in a convoy whose place isn't held can change their trip, but only in ways that still fit it. Otherwise they give up their place first.
 - Someone who gives up a place stays on the board, so the same company may be suggested again.

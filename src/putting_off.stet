@@ -37,8 +37,8 @@ export query list(_: Staff, db: State, now: Now, track_id: Text, day: Date) -> L
     }
   }
 
-  today = db.today(now)
-  check_day(today, day)
+  clock = db.local_time(now)
+  check_day(clock.date, day)
   track = tracks.find(db, track_id).track
   due_before(db, track_id, day).map(((id, convoy)) => DueConvoy {
     id,
@@ -46,7 +46,7 @@ export query list(_: Staff, db: State, now: Now, track_id: Text, day: Date) -> L
     destination: track.destination(convoy.route.direction),
     drivers: names_of(db, convoy.members),
     cannot_wait: names_of(db, convoy.members.filter(it => not it.plan.suits(convoy.route, day))),
-    may_have_left: convoy.members.any(it => convoy.holds(it.driver_id, today)),
+    may_have_left: convoy.may_have_left(clock),
   })
 }
 
@@ -122,10 +122,12 @@ export mutation save(
   }
 
   check_day(db.today(now), day)
+  saved_at = db.local_time(now)
   var moved = List<Text>()
   for it in listed {
     convoy = db.convoys.get(it.id) else continue
     if convoy.arrangements.day != it.day or not convoy.is_due_before(track_id, day) { continue }
+    if convoy.may_have_left(saved_at) { continue }
     db.put_convoy(it.id, convoy.moved_to(day) else continue)
     moved.push(it.id)
   }

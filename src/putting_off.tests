@@ -395,7 +395,7 @@ test "a convoy with a driver who can't wait is listed as staying, and the rest m
   })
 }
 
-test "a convoy whose day has passed is moved, with a warning if it may have left" with test_tabs {
+test "a convoy whose day has passed is moved, unless it may have left" with test_tabs {
   play(() => {
     scene = set_scene()
     ann = four_convoys(scene)[0]
@@ -407,15 +407,16 @@ test "a convoy whose day has passed is moved, with a warning if it may have left
       "To Birdsville on Tue 2 Mar",
       "Ann and Bo",
       "To Birdsville on Tue 2 Mar",
-      "This may already have left. If it has, mark it as departed first, or nobody will watch for its drivers.",
+      stays,
       "Cy and Di",
       "To Marree on Thu 4 Mar",
     ]
 
     expect tab.is_focused(css("dialog form > p"))
-    tab.click("Put off 3 convoys")
-    expect convoys_of(ann)[..2] == [ann_put_off, cy_put_off]
-    expect ann.send(Server.places.my_hold()) is none
+    tab.click("Put off 2 convoys")
+    expect convoys_of(ann)
+      == [ann_at_first, cy_put_off, eve_at_first, gus_at_first, "Jo Kit: Sat 6 Mar 5:00 am"]
+    expect ann.send(Server.places.my_hold()) == :in_convoy(march(2))
   })
 }
 
@@ -525,5 +526,29 @@ test "a list that's opened before midnight and saved after it doesn't end a hold
     }
 
     expect tab.texts(css("dialog p")) == ["0 convoys were moved.", ann_not_put_off]
+  })
+}
+
+test "a convoy that may have left says so, even if a driver couldn't wait anyway" with test_tabs {
+  play(() => {
+    scene = set_scene()
+    _ = dawn_convoy(scene)
+    wait_for_clock(2, 15)
+    expect rows(choose_day(scene.mick, 13))[2..]
+      == [stays, "This won't be moved, since Ann and Bo can't leave on Sat 13 Mar."]
+  })
+}
+
+test "an acceptance or an earlier time that comes after the list can stop a move" {
+  play(() => {
+    scene = set_scene()
+    [ann, bo] = confirm_new(scene.mick, ["Ann", "Bo"], scene.north, leaving(2, 16)) else never
+    accept_place(ann)
+    wait_for_clock(2, 15)
+    listed = as_listed(ann, ["Ann"])
+    (is_accepted, is_earlier) = (each(false, true), each(false, true))
+    if is_accepted { accept_place(bo) }
+    if is_earlier { rearrange_for(scene.mick, ann, leaving(2, 14)) }
+    expect save_list(scene, 5, listed).is_empty() == (is_accepted and is_earlier)
   })
 }

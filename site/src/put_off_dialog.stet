@@ -58,7 +58,7 @@ pub view PutOffDialog(listed: ListedTrack, on.close) {
   </dialog.Dialog>
 }
 
-fn can_move(convoy: DueConvoy) -> Bool { convoy.cannot_wait.is_empty() }
+fn can_move(convoy: DueConvoy) -> Bool { convoy.cannot_wait.is_empty() and not convoy.may_have_left }
 
 // The focus goes to the first line, so that a long list is read from its top.
 view DueList(day: Date, due: List<DueConvoy>) {
@@ -79,13 +79,14 @@ view DueList(day: Date, due: List<DueConvoy>) {
         <div>
           <strong>{locale.list(convoy.drivers)}</strong>
           <small>"To {convoy.destination} on {day_label(convoy.day)}"</small>
-          if not can_move(convoy) {
+          if convoy.may_have_left {
+            <p class="alert danger">
+              "This will stay as it is, since it may already have left. Log it or rearrange it in Workshop."
+            </p>
+          }
+          if not convoy.cannot_wait.is_empty() {
             <p class="alert warning">
               "This won't be moved, since {locale.list(convoy.cannot_wait)} can't leave on {day_label(day)}."
-            </p>
-          } else if convoy.may_have_left {
-            <p class="alert danger">
-              "This may already have left. If it has, mark it as departed first, or nobody will watch for its drivers."
             </p>
           }
         </div>
