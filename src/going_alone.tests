@@ -1,6 +1,6 @@
 import calls { Edit }
 import tasks
-import test_tabs { css }
+import test_tabs { BrowserTab, css }
 import server/scenarios { TestClient, wait }
 import ../share/days { march }
 import ../share/plans { plan_for }
@@ -12,6 +12,7 @@ import ./outlook
 import ./people
 import ./places { confirmed_convoy }
 import ./reports { report_in, standing_of }
+import ./roadhouse { wait_for_clock }
 import ./trips { Scene, driver, plan_of, set_scene }
 import ./watch { watch_summary }
 import ./workshop { board_summary, confirm_for, party_of }
@@ -251,5 +252,92 @@ test "a driver takes back going alone just as they're logged, and only one of th
       expect (watch_summary(scene.mick).size, board_summary(di).size)
         == if has_left { (1, 0) } else { (0, 1) }
     })
+  })
+}
+
+// Eve and Fay are confirmed for Sat 6 March. Gives Ivy, who can leave from the 1st to the 8th.
+fn latecomer(scene: Scene) -> TestClient {
+  for name in ["Eve", "Fay"] { _ = driver(name, scene.north, 1, 12) }
+  confirm_for(scene.mick, "Eve", 6)
+  driver("Ivy", scene.north, 1, 8)
+}
+
+fn due_to_leave(tab: BrowserTab) -> List<Text> { tab.texts(css(".pile-due .about strong")) }
+
+const ivy_may_have_left = "Ivy was to go alone today, and may already have left."
+
+test "Add asks about a driver on their day to go alone" with test_tabs {
+  play(() => {
+    scene = set_scene()
+    ivy = latecomer(scene)
+    go_alone(ivy, 2)
+    wait_for_clock(2, 15)
+    tab = scene.mick.open_tab("/workshop")
+    tab.click("Add Ivy to Eve, Fay")
+    expect due_to_leave(tab) == ["Ivy"] and tab.has_text(css("dialog"), ivy_may_have_left)
+    tab.click("Cancel")
+    expect due_to_leave(tab) == ["Ivy"] and ivy.send(Server.going_alone.my_day()) == march(2)
+
+    tab.click("Add Ivy to Eve, Fay")
+    tab.click("They're still here")
+    expect board_summary(ivy) == ["confirmed 6: Eve, Fay, Ivy"]
+    expect due_to_leave(tab) == [] and ivy.send(Server.going_alone.my_day()) is none
+  })
+}
+
+test "Add asks nothing before a driver's day to go alone" with test_tabs {
+  play(() => {
+    scene = set_scene()
+    go_alone(latecomer(scene), 2)
+    scene.mick.open_tab("/workshop").click("Add Ivy to Eve, Fay")
+    expect board_summary(scene.mick) == ["confirmed 6: Eve, Fay, Ivy"]
+  })
+}
+
+test "Confirm asks about a driver on their day to go alone, unless they're unticked"
+    with test_tabs {
+  play(() => {
+    scene = set_scene()
+    go_alone(driver("Ivy", scene.north, 1, 8), 2)
+    for name in ["Jo", "Kit"] { _ = driver(name, scene.north, 5, 8) }
+    wait_for_clock(2, 15)
+    tab = scene.mick.open_tab("/workshop")
+    tab.click("Confirm Ivy, Jo, Kit")
+    tab.type("Note for the drivers", "UHF 18")
+    tab.click("Confirm the convoy")
+    expect board_summary(scene.mick) == ["suggested 8: Ivy, Jo, Kit"]
+    expect tab.has_text(css("body"), ivy_may_have_left)
+    tab.press("escape")
+    expect board_summary(scene.mick) == ["suggested 8: Ivy, Jo, Kit"]
+
+    is_ticked = each(true, false)
+    if not is_ticked { tab.click("Ivy") }
+    tab.click("Confirm the convoy")
+    if is_ticked {
+      tab.click("They're still here")
+      expect board_summary(scene.mick) == ["confirmed 8: Ivy, Jo, Kit"] and due_to_leave(tab) == []
+    } else {
+      expect board_summary(scene.mick) == ["confirmed 8: Jo, Kit", "alone 8: Ivy"]
+      expect due_to_leave(tab) == ["Ivy"]
+    }
+
+    expect tab.count(css("dialog")) == 0 and tab.is_visible("“UHF 18”")
+    expect tab.texts(css("#notices *")) == []
+  })
+}
+
+test "a driver who chooses today while Add is on its way keeps their day" with test_tabs {
+  play(() => {
+    scene = set_scene()
+    ivy = latecomer(scene)
+    wait_for_clock(2, 15)
+    tab = scene.mick.open_tab("/workshop")
+    tab.set_network(:late_request(5s))
+    tab.click("Add Ivy to Eve, Fay")
+    go_alone(ivy, 2)
+    wait(10s)
+    expect ivy.send(Server.going_alone.my_day()) == march(2)
+    expect board_summary(ivy) == ["confirmed 6: Eve, Fay", "alone 8: Ivy"]
+    expect tab.has_text(css("body"), ivy_may_have_left) and due_to_leave(tab) == ["Ivy"]
   })
 }
