@@ -51,9 +51,10 @@ export mutation rearrange(
   arrangements
 }
 
-// The newcomer still has to accept.
-export mutation add_driver(_: Staff, edit db: State, now: Now, seen: Seen<Party>, driver_id: Text) {
+// The newcomer still has to accept. `still_here` is as in `workshop.confirm`.
+export mutation add_driver(_: Staff, edit db: State, now: Now, seen: Seen<Party>, driver_id: Text, still_here: List<Text> = []) {
   claim if succeeds and (old db).is_valid() { db.has_same_trips(old db) }
+  claim if succeeds { moves.keeps_lone_drivers(old db, db, (old db).today(now), still_here) }
   claim if succeeds { db.convoys.differs_only_at(old db.convoys, seen.value.id) }
   claim if succeeds {
     (old db.convoys).row(seen.value.id) is some(was)

@@ -1,5 +1,6 @@
 // Moves drivers in and out of confirmed convoys. The callers have already checked who is asking.
 import calls
+import time { Date }
 import ../share/parties { Reason, Setback }
 import ../share/plans { Plan }
 import ../share/wording { hold_label }
@@ -32,6 +33,16 @@ pub fn start_convoy(edit db: State, id: Str, convoy: Convoy) {
 // end a hold.
 pub fn check_not_held(db: State, now: Moment, driver_id: Str) {
   if db.hold_on(driver_id, db.today(now)) is some(hold) { fail calls.invalid(hold_label(hold)) }
+}
+
+// Whoever may have gone alone is still waiting, with their day, and so can still be logged. The
+// exceptions are those who a mechanic has said are still here.
+pub spec fn keeps_lone_drivers(before: State, after: State, today: Date, still_here: [Text]) -> Bool {
+  every id: Text {
+    if before.waiting.row(id)?.alone_on is some(day) and day <= today and not still_here.has(id) {
+      after.waiting.row(id) == before.waiting.row(id)
+    }
+  }
 }
 
 // Takes a trip off the board, wherever it is.

@@ -95,7 +95,12 @@ pub fn PlainRoadhouse.accept(edit self, name: Str) -> Bool {
   true
 }
 
-pub fn PlainRoadhouse.confirm(edit self, names: [Text], day: Int) -> Bool {
+fn PlainRoadhouse.is_unaccounted_for(self, name: Str, still_here: [Text]) -> Bool {
+  @board.going_alone.get(name) == @board.today and not still_here.has(name)
+}
+
+pub fn PlainRoadhouse.confirm(edit self, names: [Text], day: Int, still_here: [Text]) -> Bool {
+  if names.any(name => @is_unaccounted_for(name, still_here)) { return false }
   trips = @board.waiting.filter(it => names.has(it.name))
   if trips.size < 2 or day < @board.today { return false }
   route = copy trips[0].route
@@ -106,8 +111,8 @@ pub fn PlainRoadhouse.confirm(edit self, names: [Text], day: Int) -> Bool {
 }
 
 // Adds a waiting driver to the convoy that `host` is in.
-pub fn PlainRoadhouse.add(edit self, name: Str, host: Str) -> Bool {
-  if @is_held(name) { return false }
+pub fn PlainRoadhouse.add(edit self, name: Str, host: Str, still_here: [Text]) -> Bool {
+  if @is_held(name) or @is_unaccounted_for(name, still_here) { return false }
   trip = copy @board.waiting.first_where(it => it.name == name) else return false
   edit convoy = @board.convoys[@convoy_of(host) else return false]
   if convoy.day < @board.today or not trip.can_leave(convoy.route, convoy.day) { return false }

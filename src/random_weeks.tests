@@ -69,6 +69,11 @@ data Step {
 fn Step.days_until_due(self) -> Int { [1, 0, 30, -1, 2, 31][@start + @length] }
 fn Step.day_put_off_to(self, today: Int) -> Int { today + [0, 1, 1, 2, 3, 91][@start + @length] }
 
+// The drivers who the mechanic says are still here, whether or not they were to go alone.
+fn Step.still_here(self) -> List<Int> {
+  [0, 1, 2, 3, 4].filter(it => @length == 3 or (@length == 1 and it == @who))
+}
+
 const names: List<Text> = ["Ann", "Bo", "Cy", "Di", "Eve"]
 
 type Week {
@@ -310,6 +315,8 @@ fn Week.close_or_open(edit self) -> (Reply, Bool) {
 fn Week.act_on(edit self, party: Party, step: Step) -> (Reply, Bool)? {
   (client, mick, id, name) = (@drivers[step.who], @scene.mick, @ids[step.who], names[step.who])
   (seen, day) = (Seen.of(party), @plain.board.today + step.start)
+  (here_ids, here_names) =
+    (step.still_here().map(i => @ids[i]), step.still_here().map(i => names[i]))
   match (step.act, party.standing) {
     (:accept, :confirmed(_)) =>
       (client.post_call(Server.places.accept(place_of(client))), @plain.accept(name))
@@ -317,14 +324,14 @@ fn Week.act_on(edit self, party: Party, step: Step) -> (Reply, Bool)? {
       (client.post_call(Server.places.give_up(place_of(client))), @plain.take_out(name, none))
     (:confirm, _) => {
       going = party.drivers.filter(it => step.length > 0 or it.id != id)
-      confirming = Server.workshop.confirm(seen, going.map(it => it.id), at_dawn(day))
-      (mick.post_call(confirming), @plain.confirm(going.map(it => it.name), day))
+      confirming = Server.workshop.confirm(seen, going.map(it => it.id), at_dawn(day), here_ids)
+      (mick.post_call(confirming), @plain.confirm(going.map(it => it.name), day, here_names))
     }
     (:add, _) => {
       hosts = confirmed(@board)
       host = try hosts.get(step.start % max(hosts.size, 1))
-      adding = Server.convoys.add_driver(Seen.of(host), id)
-      (mick.post_call(adding), @plain.add(name, host.drivers[0].name))
+      adding = Server.convoys.add_driver(Seen.of(host), id, here_ids)
+      (mick.post_call(adding), @plain.add(name, host.drivers[0].name, here_names))
     }
     (:take_out, _) =>
       (mick.post_call(Server.convoys.take_out(seen, id)), @plain.take_out(name, :taken_out))
@@ -440,6 +447,22 @@ test "each kind of step goes as the plain version does, once drivers have left" 
     _ = week.take_step(Step { act: each(Act.all), who: each(0, 1, 3), start: 0, length: 2 })
     _ = week.take_step(Step { act: :depart_alone, who: 3, start: 0, length: 0 })
     week.compare_logbook()
+  })
+}
+
+// Di and Eve are suggested together. Each may have said that they'll go alone, today or tomorrow.
+test "a place is given as the plain version gives it, whoever is going alone and is said to be here" {
+  set_time_limit(2m)
+  play(() => {
+    var week = Week()
+    expect week.take_step(Step { act: :put_up, who: 4, start: 0, length: 2 })
+    for who in [3, 4] {
+      if each(none, some(0), some(1)) is some(start) {
+        expect week.take_step(Step { act: :go_alone, who, start, length: 0 })
+      }
+    }
+
+    _ = week.take_step(Step { act: each(:add, :confirm), who: 3, start: 0, length: each(1, 2, 3) })
   })
 }
 

@@ -36,6 +36,7 @@ export mutation clear_trip(_: Staff, edit db: State, now: Now, seen: Seen<Driver
 }
 
 // `going` has the ids of the drivers to take. The rest stay waiting, and are grouped again.
+// `still_here` has those who were to go alone today, and who the mechanic says haven't left.
 export mutation confirm(
   _: Staff,
   edit db: State,
@@ -43,8 +44,10 @@ export mutation confirm(
   seen: Seen<Party>,
   going: List<Text>,
   arrangements: Arrangements,
+  still_here: List<Text> = [],
 ) {
   claim if succeeds and (old db).is_valid() { db.has_same_trips(old db) }
+  claim if succeeds { moves.keeps_lone_drivers(old db, db, (old db).today(tx.now), still_here) }
 
   // The convoys that were already confirmed stay as they are.
   claim if succeeds {
