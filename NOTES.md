@@ -40,12 +40,13 @@ Going alone:
 
 19. Nobody is logged as going alone except for a day that they chose themselves.
 20. Once that day has passed, the driver's trip stays as it is until a mechanic logs them or says that they didn't go.
+21. Nobody is given a place on their day to go alone, unless a mechanic says that they're still here.
 
 Putting off:
 
-21. Only a mechanic or an admin can put convoys off.
-22. Putting off never brings a convoy forward, and never touches one on another track.
-23. Putting off never moves a convoy that may have left: one in which two or more have accepted, and whose day and time have come by the roadhouse's clock.
+22. Only a mechanic or an admin can put convoys off.
+23. Putting off never brings a convoy forward, and never touches one on another track.
+24. Putting off never moves a convoy that may have left: one in which two or more have accepted, and whose day and time have come by the roadhouse's clock.
 
 ## Other rules that a user would notice
 - Anyone with an email address may join and see the board, with each lone driver's name, vehicle, track and days.
@@ -82,4 +83,5 @@ Putting off:
 - The watch lists the earliest due day first, and then by name, whatever its capitals. A driver's companions are all those who left with them, even any who have reported in. The logbook gives times by the roadhouse's clock.
 - Within an hour of a driver becoming overdue, or of the server coming back, every mechanic and admin is mailed, unless they're disabled or have yet to accept their invitation. The server looks every five minutes, and a driver who is reported in, or given a new due day, before its next look causes no mail. A mail that's already queued is sent whatever happens to the driver. One that can't be sent is tried until it is, unless its reader is disabled or demoted meanwhile. Undoing a report doesn't repeat a mail for the same due day. Nobody calls for help automatically.
 - A waiting driver can choose a day to go alone, in their window and from today on, and is still grouped. Only they and Workshop are shown it. They can take it back. Saving their trip again, taking a wait or getting a place cancels it, and losing that place doesn't bring it back.
+- On that day, Add and Confirm first say by name that they may already have left, and ask whether they're still here. Confirm asks once, about all those who are ticked. An answer covers only the drivers whom it named. If anyone else being given a place has chosen today, even after the mechanic pressed, the whole request is refused. Before that day, nothing is asked.
 - From that day a mechanic can log them. From the next they're held as a convoy's drivers are, even past their last day, and aren't shown on the board, offered as company, given a place or cleared. Only then can a mechanic say that they didn't go, which leaves them waiting.

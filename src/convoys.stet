@@ -52,9 +52,19 @@ export mutation rearrange(
 }
 
 // The newcomer still has to accept. `still_here` is as in `workshop.confirm`.
-export mutation add_driver(_: Staff, edit db: State, now: Now, seen: Seen<Party>, driver_id: Text, still_here: List<Text> = []) {
+export mutation add_driver(
+  _: Staff,
+  edit db: State,
+  now: Now,
+  seen: Seen<Party>,
+  driver_id: Text,
+  still_here: List<Text> = [],
+) {
   claim if succeeds and (old db).is_valid() { db.has_same_trips(old db) }
-  claim if succeeds { moves.keeps_lone_drivers(old db, db, (old db).today(now), still_here) }
+  claim if succeeds {
+    moves.keeps_lone_drivers(old db, db, (old db).today(now), still_here)
+  }
+
   claim if succeeds { db.convoys.differs_only_at(old db.convoys, seen.value.id) }
   claim if succeeds {
     (old db.convoys).row(seen.value.id) is some(was)
@@ -65,7 +75,7 @@ export mutation add_driver(_: Staff, edit db: State, now: Now, seen: Seen<Party>
   }
 
   convoy = unchanged_convoy(db, seen)
-  moves.check_not_held(db, now, driver_id)
+  moves.check_not_gone(db, now, [copy driver_id], still_here)
   plan = db.waiting.get(driver_id)?.plan else fail calls.invalid("They're no longer waiting.")
   members = convoy.members + [Member { driver_id, plan }]
   db.put_convoy(

@@ -341,3 +341,72 @@ test "a driver who chooses today while Add is on its way keeps their day" with t
     expect tab.has_text(css("body"), ivy_may_have_left) and due_to_leave(tab) == ["Ivy"]
   })
 }
+
+test "a Workshop that was opened the day before gives no place without asking" with test_tabs {
+  play(() => {
+    scene = set_scene()
+    go_alone(latecomer(scene), 2)
+    wait_for_clock(1, 23, minute: 59)
+    tab = scene.mick.open_tab("/workshop")
+    wait(2m)
+    tab.click("Add Ivy to Eve, Fay")
+    expect tab.has_text(css("body"), ivy_may_have_left) and due_to_leave(tab) == ["Ivy"]
+    tab.click("They're still here")
+    expect board_summary(scene.mick) == ["confirmed 6: Eve, Fay, Ivy"]
+  })
+}
+
+test "an answer covers just the drivers whom the question named" with test_tabs {
+  play(() => {
+    scene = set_scene()
+    [ivy, jo, _] = ["Ivy", "Jo", "Kit"].map(name => driver(name, scene.north, 1, 8)) else never
+    go_alone(ivy, 1)
+    tab = scene.mick.open_tab("/workshop")
+    tab.click("Confirm Ivy, Jo, Kit")
+    tab.click("Confirm the convoy")
+    go_alone(jo, 1)
+    wait(5s)
+    tab.click("They're still here")
+    expect tab.has_text(css("dialog"), "Jo was to go alone today")
+    expect due_to_leave(tab) == ["Ivy", "Jo"]
+
+    tab.click("Confirm the convoy")
+    expect tab.is_visible("Are Ivy and Jo still here?")
+    tab.click("They're still here")
+    expect board_summary(ivy) == ["confirmed 8: Ivy, Jo, Kit"]
+  })
+}
+
+test "a suggestion that changes behind the question isn't confirmed" with test_tabs {
+  play(() => {
+    scene = set_scene()
+    [ivy, _] = ["Ivy", "Jo"].map(name => driver(name, scene.north, 1, 8)) else never
+    go_alone(ivy, 1)
+    tab = scene.mick.open_tab("/workshop")
+    tab.click("Confirm Ivy, Jo")
+    tab.click("Confirm the convoy")
+    _ = driver("Kit", scene.north, 1, 8)
+    wait(5s)
+    tab.click("They're still here")
+    expect tab.has_text(css("body"), "changed since")
+    expect board_summary(ivy) == ["suggested 8: Ivy, Jo, Kit"]
+  })
+}
+
+test "a driver chooses today just as they're added, and only one of those happens" {
+  play(() => {
+    scene = set_scene()
+    ivy = latecomer(scene)
+    adding =
+      Server.convoys.add_driver(Seen.of(party_of(ivy, "Eve")), ivy.send(Server.account.my_id()))
+    racing = [
+      scene.mick.new_call(adding),
+      ivy.new_call(Server.going_alone.choose(Seen.of(plan_of(ivy)), march(1))),
+    ]
+    simulate(only: [], () => {
+      [is_placed, is_alone] = tasks.map_index(2, i => racing[i].send().status() == 200) else never
+      expect is_placed != is_alone
+      expect (ivy.send(Server.going_alone.my_day()) == march(1)) == is_alone
+    })
+  })
+}

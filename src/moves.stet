@@ -4,6 +4,7 @@ import time { Date }
 import ../share/parties { Reason, Setback }
 import ../share/plans { Plan }
 import ../share/wording { hold_label }
+import ./account
 import ./convoy { Convoy, Member }
 import ./state { State, Waiting }
 
@@ -35,9 +36,33 @@ pub fn check_not_held(db: State, now: Moment, driver_id: Str) {
   if db.hold_on(driver_id, db.today(now)) is some(hold) { fail calls.invalid(hold_label(hold)) }
 }
 
+// Giving drivers a place starts with this, since it cancels their day to go alone.
+pub fn check_not_gone(db: State, now: Moment, driver_ids: [Text], still_here: [Text]) {
+  claim if succeeds {
+    every id in driver_ids {
+      if db.waiting.row(id)?.alone_on is some(day) and day <= db.today(now) { still_here.has(id) }
+    }
+  }
+
+  today = db.today(now)
+  for id in driver_ids {
+    check_not_held(db, now, id)
+    if db.waiting.get(id)?.alone_on == today and not still_here.has(id) {
+      fail calls.invalid(
+        "{account.name_of(db, id)} was to go alone today, and may already have left. Try again if they're still here."
+      )
+    }
+  }
+}
+
 // Whoever may have gone alone is still waiting, with their day, and so can still be logged. The
 // exceptions are those who a mechanic has said are still here.
-pub spec fn keeps_lone_drivers(before: State, after: State, today: Date, still_here: [Text]) -> Bool {
+pub spec fn keeps_lone_drivers(
+  before: State,
+  after: State,
+  today: Date,
+  still_here: [Text],
+) -> Bool {
   every id: Text {
     if before.waiting.row(id)?.alone_on is some(day) and day <= today and not still_here.has(id) {
       after.waiting.row(id) == before.waiting.row(id)

@@ -47,7 +47,9 @@ export mutation confirm(
   still_here: List<Text> = [],
 ) {
   claim if succeeds and (old db).is_valid() { db.has_same_trips(old db) }
-  claim if succeeds { moves.keeps_lone_drivers(old db, db, (old db).today(tx.now), still_here) }
+  claim if succeeds {
+    moves.keeps_lone_drivers(old db, db, (old db).today(tx.now), still_here)
+  }
 
   // The convoys that were already confirmed stay as they are.
   claim if succeeds {
@@ -82,6 +84,7 @@ export mutation confirm(
 
   chosen = party.drivers.filter(driver => going.has(driver.id))
   if chosen.size < 2 { fail calls.invalid("A convoy takes at least two drivers.") }
+  moves.check_not_gone(db, tx.now, chosen.map(driver => driver.id), still_here)
 
   members = chosen.map(driver => Member { driver_id: driver.id, plan: driver.plan })
   moves.start_convoy(edit db, tx.new_id(), arranged(today, party.route, arrangements, members))

@@ -6,12 +6,19 @@ import widgets/dialog
 import ../../share/parties { Arrangements, Board, Driver, Party }
 import ../../src/convoys
 import ../../src/departures
+import ../../src/going_alone { LoneDriver }
 import ./depart_button { DepartButton, is_closed_on }
 import ./driver_details { DetailsButton }
 import ./party_parts { DriverList }
+import ./still_here { ask_if_still_here }
 import ./workshop_dialogs { RearrangeDialog }
 
-pub view ConvoyControls(party: Party, arrangements: Arrangements, shown: Board) {
+pub view ConvoyControls(
+  party: Party,
+  arrangements: Arrangements,
+  shown: Board,
+  lone: List<LoneDriver>,
+) {
   live decision = calls.deciding_on(party)
   var is_rearranging = false
 
@@ -53,7 +60,7 @@ pub view ConvoyControls(party: Party, arrangements: Arrangements, shown: Board) 
     }
   </DriverList>
   if party.day >= shown.today {
-    <Latecomers convoy={party} seen={@decision.seen} shown={shown}/>
+    <Latecomers convoy={party} seen={@decision.seen} shown={shown} lone={lone}/>
   }
   if is_closed_on(party.day, party.route, shown) {
     <p class="alert warning">"The track is closed."</p>
@@ -94,7 +101,12 @@ pub view ConvoyControls(party: Party, arrangements: Arrangements, shown: Board) 
 }
 
 // The waiting drivers whom this convoy would suit.
-view Latecomers(convoy: Party, seen: Seen<Party>, shown: Board) {
+view Latecomers(convoy: Party, seen: Seen<Party>, shown: Board, lone: List<LoneDriver>) {
+  fn add(driver_id: Text) {
+    still_here = await ask_if_still_here([copy driver_id], lone, shown.today) else return
+    await Server.convoys.add_driver(seen, driver_id, still_here)
+  }
+
   for party in shown.parties if party.standing is not :confirmed(_) {
     for driver in party.drivers if driver.plan.suits(convoy.route, convoy.day) {
       <div class="latecomer {party.standing.tone()}">
@@ -109,7 +121,7 @@ view Latecomers(convoy: Party, seen: Seen<Party>, shown: Board) {
         <button
           class="small"
           aria-label="Add {driver.name} to {convoy.names()}"
-          on.click={await Server.convoys.add_driver(seen, driver.id)}
+          on.click={await add(driver.id)}
         >
           "Add"
         </button>

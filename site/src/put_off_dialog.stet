@@ -58,7 +58,9 @@ pub view PutOffDialog(listed: ListedTrack, on.close) {
   </dialog.Dialog>
 }
 
-fn can_move(convoy: DueConvoy) -> Bool { convoy.cannot_wait.is_empty() and not convoy.may_have_left }
+fn can_move(convoy: DueConvoy) -> Bool {
+  convoy.cannot_wait.is_empty() and not convoy.may_have_left
+}
 
 // The focus goes to the first line, so that a long list is read from its top.
 view DueList(day: Date, due: List<DueConvoy>) {

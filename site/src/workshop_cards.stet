@@ -32,7 +32,7 @@ pub view PartyCard(party: Party, shown: Board, lone: List<LoneDriver>) {
         <WaitingDrivers party={party} lone={lone}/>
       }
       :suggested => <Suggestion party={party} shown={shown} lone={lone}/>
-      :confirmed(it) => <ConvoyControls party={party} arrangements={it} shown={shown}/>
+      :confirmed(it) => <ConvoyControls party={party} arrangements={it} shown={shown} lone={lone}/>
     }
   </article>
 }
@@ -104,6 +104,7 @@ view Suggestion(party: Party, shown: Board, lone: List<LoneDriver>) {
       party={party}
       seen={@decision.seen}
       shown={shown}
+      lone={lone}
       on.close={@is_confirming = false}
     />
   }

@@ -8,18 +8,28 @@ import ../../share/days { long_day_label }
 import ../../share/parties { Arrangements, Board, Party }
 import ../../share/wording { route_label }
 import ../../src/convoys
+import ../../src/going_alone { LoneDriver }
 import ../../src/workshop
 import ./layout { Field }
+import ./still_here { ask_if_still_here }
 
-pub view ConfirmDialog(party: Party, seen: Seen<Party>, shown: Board, on.close) {
+pub view ConfirmDialog(
+  party: Party,
+  seen: Seen<Party>,
+  shown: Board,
+  lone: List<LoneDriver>,
+  on.close,
+) {
+  fn confirm(going: List<Text>, arrangements: Arrangements) {
+    still_here = await ask_if_still_here(going, lone, shown.today) else return
+    await Server.workshop.confirm(seen, going, arrangements, still_here)
+    await on.close()
+  }
+
   <dialog.Dialog aria-label="Confirm a convoy" on.close={on.close()}>
     <h2>{route_label(shown.tracks, party.route)}</h2>
-    <form
-      on.submit={
-        await Server.workshop.confirm(seen, form)
-        on.close()
-      }
-    >
+    // allow(unchecked-edit): the day and time are only suggestions, and replace nothing.
+    <form on.submit={await confirm(form)}>
       <fieldset name="going">
         <legend>"Who's going"</legend>
         for driver in party.drivers {
