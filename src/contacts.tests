@@ -1,10 +1,11 @@
-import test_tabs { css }
+import test_tabs { BrowserTab, css }
 import server/scenarios { wait }
+import ./account { joined }
 import ./departures { send_off }
 import ./main { play }
 import ./places { accept_place, confirmed_convoy }
 import ./trips { driver, set_scene }
-import ./workshop { party_of }
+import ./workshop { confirm_for, party_of }
 
 with scenarios
 
@@ -50,5 +51,67 @@ test "another driver is refused, whether or not there's anything to see" {
 
     anns_id = party_of(bo, "Ann").drivers[0].id
     expect bo.send(Server.contacts.of_driver(anns_id)) fails e and e.kind is :forbidden
+  })
+}
+
+const not_saved = "Not saved yet."
+
+const anns_details = Contact {
+  plate: "S123-ABC",
+  phone: "0491 570 156",
+  next_of_kin: "Joan, 0491 570 006",
+}
+
+fn type_details(tab: BrowserTab, contact: Contact) {
+  tab.type("Number plate", contact.plate)
+  tab.type("Mobile or sat phone", contact.phone)
+  tab.type("Emergency contact", contact.next_of_kin)
+}
+
+fn in_fields(tab: BrowserTab) -> List<Text> {
+  ["Number plate", "Mobile or sat phone", "Emergency contact"].map(label => tab.value(label))
+}
+
+test "details that are typed stay, marked as not saved, as a trip comes and goes" with test_tabs {
+  play(() => {
+    (scene, ann) = (set_scene(), joined("Ann"))
+    tab = ann.open_tab("/trip")
+    expect not tab.is_visible(not_saved)
+    tab.type("Track", scene.north.track_id)
+    tab.click("To Birdsville")
+    tab.type("Latest day", "2027-03-12")
+    tab.type("Vehicle", "White Troopy")
+    type_details(tab, anns_details)
+    tab.click("Put me on the board")
+    typed: List<Text> = ["S123-ABC", "0491 570 156", "Joan, 0491 570 006"]
+    expect tab.is_visible("What you've put up") and in_fields(tab) == typed
+    expect tab.is_visible(not_saved) and ann.send(Server.contacts.mine()) == Contact {}
+
+    tab.click("Save my details")
+    expect not tab.is_visible(not_saved)
+    bench = scene.mick.open_tab("/workshop")
+    bench.click("About Ann")
+    expect bench.texts(css("dialog dd"))[1..] == typed
+    bench.close()
+
+    tab.type("Emergency contact", "Sam, 0491 570 157")
+    if each(true, false) {
+      bo = driver("Bo", scene.north, 1, 12)
+      confirm_for(scene.mick, "Ann", 1)
+      for client in [copy ann, bo] { accept_place(client) }
+      send_off(scene.mick, "Ann")
+      wait(5s)
+      expect tab.is_visible("You're out on the track")
+    } else {
+      tab.click("Take me off the board")
+      tab.click("Take me off")
+      expect tab.is_visible("Put me on the board")
+    }
+
+    expect tab.value("Emergency contact") == "Sam, 0491 570 157" and tab.is_visible(not_saved)
+    tab.click("Save my details")
+    expect not tab.is_visible(not_saved)
+    expect ann.send(Server.contacts.mine())
+      == Contact { ..anns_details, next_of_kin: "Sam, 0491 570 157" }
   })
 }
