@@ -54,22 +54,26 @@ test "another driver is refused, whether or not there's anything to see" {
   })
 }
 
-const not_saved = "Not saved yet."
+pub const not_saved = "Not saved yet."
 
-const anns_details = Contact {
+pub const anns_details = Contact {
   plate: "S123-ABC",
   phone: "0491 570 156",
   next_of_kin: "Joan, 0491 570 006",
 }
 
-fn type_details(tab: BrowserTab, contact: Contact) {
+pub fn type_details(tab: BrowserTab, contact: Contact) {
   tab.type("Number plate", contact.plate)
   tab.type("Mobile or sat phone", contact.phone)
   tab.type("Emergency contact", contact.next_of_kin)
 }
 
-fn in_fields(tab: BrowserTab) -> List<Text> {
-  ["Number plate", "Mobile or sat phone", "Emergency contact"].map(label => tab.value(label))
+pub fn in_fields(tab: BrowserTab) -> Contact {
+  Contact {
+    plate: tab.value("Number plate"),
+    phone: tab.value("Mobile or sat phone"),
+    next_of_kin: tab.value("Emergency contact"),
+  }
 }
 
 test "details that are typed stay, marked as not saved, as a trip comes and goes" with test_tabs {
@@ -83,15 +87,14 @@ test "details that are typed stay, marked as not saved, as a trip comes and goes
     tab.type("Vehicle", "White Troopy")
     type_details(tab, anns_details)
     tab.click("Put me on the board")
-    typed: List<Text> = ["S123-ABC", "0491 570 156", "Joan, 0491 570 006"]
-    expect tab.is_visible("What you've put up") and in_fields(tab) == typed
+    expect tab.is_visible("What you've put up") and in_fields(tab) == anns_details
     expect tab.is_visible(not_saved) and ann.send(Server.contacts.mine()) == Contact {}
 
     tab.click("Save my details")
     expect not tab.is_visible(not_saved)
     bench = scene.mick.open_tab("/workshop")
     bench.click("About Ann")
-    expect bench.texts(css("dialog dd"))[1..] == typed
+    expect bench.texts(css("dialog dd"))[1..] == ["S123-ABC", "0491 570 156", "Joan, 0491 570 006"]
     bench.close()
 
     tab.type("Emergency contact", "Sam, 0491 570 157")
