@@ -72,6 +72,7 @@ Putting off:
 - Picking another track in the trip form clears the direction. A reload after that quotes what was typed, and doesn't put it back.
 - A track is listed once, whatever its capitals, stray spaces and invisible characters, and its two ends have different names.
 - A driver's plate and contacts are optional, and are kept from one trip to the next. The logbook shows them as they are now.
+- What's typed under "For emergencies" stays in its fields whatever else changes on My trip, and on "Change my trip", which shows the same form. Only "Save my details" saves it, and the form says "Not saved yet" while it differs from what's saved. It isn't kept on the device, so a reload loses it, and going to any other screen may too.
 - A lone driver's card is headed "You're alone so far", since someone who could leave with them may be going with others.
 - A name, or any other text that people type, wraps wherever it's shown, even if it has no spaces.
 - News of a place, or of losing one, is shown on the board and isn't mailed.

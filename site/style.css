@@ -23,6 +23,11 @@ tr:has(.overdue) { --row-background: var(--destructive-soft) }
 .card p { margin-block: 0 }
 .party-card, .plan, .track { gap: .75rem }
 .main-and-side { display: grid; gap: 1rem; grid-template-columns: minmax(0, 3fr) minmax(0, 2fr); align-items: start }
+.trip { display: grid; column-gap: 1rem; grid-template: "top top" auto "main plan" auto "main details" 1fr / minmax(0, 3fr) minmax(0, 2fr); align-items: start }
+.trip > * { grid-area: main; margin-block: 0 1rem }
+.trip > .top { grid-area: top }
+.trip > .plan { grid-area: plan }
+.trip > .details { grid-area: details }
 .pair { display: grid; gap: 1rem; grid-template-columns: repeat(auto-fit, minmax(9rem, 1fr)); align-items: start }
 .facts { display: grid; gap: .75rem; margin: 0 }
 .facts > div { display: grid; gap: .1rem }
@@ -46,6 +51,7 @@ tr:has(.overdue) { --row-background: var(--destructive-soft) }
 
 @media (max-width: 48rem) {
   .main-and-side { grid-template-columns: minmax(0, 1fr) }
+  .trip { grid-template: "top" "main" "plan" "details" / minmax(0, 1fr) }
   .brand { font-size: .9rem }
 }
 

@@ -87,6 +87,7 @@ fn Visit.bring_about(edit self, happening: Happening) {
 
   wait(3s)
   expect in_fields(@tab) == anns_details and @tab.is_visible(not_saved)
+  expect not @tab.screen().contains("may not have been saved")
 }
 
 fn Visit.save_details(self) {

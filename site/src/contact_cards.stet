@@ -10,7 +10,7 @@ pub view ContactForm(saved: Contact) {
   var draft = Draft.of(saved)
 
   <form
-    class="card"
+    class="card details"
     edits={edit @draft}
     key={1}
     data-never-store=""
@@ -30,7 +30,12 @@ pub view ContactForm(saved: Contact) {
       <Field label="Mobile or sat phone" type="tel" value={edit @draft.phone}/>
     </div>
     <Field label="Emergency contact" value={edit @draft.next_of_kin} placeholder="Name and number"/>
-    <footer><button>"Save my details"</button></footer>
+    <footer>
+      <p class="row" role="status">
+        if @draft.value() != saved { <span class="badge warning">"Not saved yet."</span> }
+      </p>
+      <button>"Save my details"</button>
+    </footer>
   </form>
 }
 

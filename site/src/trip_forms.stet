@@ -8,8 +8,9 @@ import ../../src/account
 import ../../src/outlook
 import ../../src/tracks
 import ../../src/trips
-import ./layout { Field, Shell }
+import ./layout { Field }
 import ./outlook_card { Preview }
+import ./trip_layout { TripLayout }
 
 pub view NewTripForm(all_tracks: List<ListedTrack>, today: Date) {
   var draft = Draft<Plan>.blank().preset((edit new) => new.window.earliest.set(today))
@@ -25,12 +26,12 @@ pub view NewTripForm(all_tracks: List<ListedTrack>, today: Date) {
   </form>
 }
 
-view EditTripScreen() at "/trip/edit" in Shell {
+view EditTripScreen() at "/trip/edit" in TripLayout {
   live plan = await Server.trips.my_plan()
   live all_tracks = await Server.tracks.list()
 
   <title>"Change my trip"</title>
-  <h1>"Change my trip"</h1>
+  <h1 class="top">"Change my trip"</h1>
   if @plan is some(plan) {
     <EditTripForm saved={plan} all_tracks={@all_tracks}/>
   } else {

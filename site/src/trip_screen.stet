@@ -6,7 +6,6 @@ import ../../share/geography { ListedTrack }
 import ../../share/plans { Plan }
 import ../../share/wording { hold_label, route_label, vehicle_label, window_label }
 import ../../src/account
-import ../../src/contacts
 import ../../src/departures
 import ../../src/going_alone
 import ../../src/outlook
@@ -15,76 +14,32 @@ import ../../src/roadhouse
 import ../../src/tracks
 import ../../src/trips
 import ./alone_card { AloneCard, GoAloneForm }
-import ./contact_cards { ContactForm }
-import ./layout { Shell }
 import ./out_card { OutCard }
 import ./outlook_card { OutlookCard }
 import ./place_card { SetbackNotice }
 import ./trip_forms { NewTripForm }
+import ./trip_layout { TripLayout }
 
-view TripScreen() at "/trip" in Shell {
+view TripScreen() at "/trip" in TripLayout {
   live plan = await Server.trips.my_plan()
   live ahead = await Server.outlook.mine()
   live setback = await Server.places.my_setback()
   live hold = await Server.places.my_hold()
   live alone_on = await Server.going_alone.my_day()
   live last_trip = await Server.departures.my_last()
-  live contact = await Server.contacts.mine()
   live my_id = await Server.account.my_id()
   live my_name = await Server.account.my_name()
   live all_tracks = await Server.tracks.list()
   live today = await Server.roadhouse.today()
 
   <title>"My trip"</title>
-  <h1>"My trip"</h1>
-  if @setback is some(setback) { <SetbackNotice setback={setback}/> }
-  if @plan is some(plan) {
-    for it in @all_tracks if it.id == plan.route.track_id and it.track.is_closed {
+  <div class="top stack">
+    <h1>"My trip"</h1>
+    if @setback is some(setback) { <SetbackNotice setback={setback}/> }
+    for it in @all_tracks if it.id == @plan?.route.track_id and it.track.is_closed {
       <p class="alert danger">"{it.track.name} is closed for now. {it.track.conditions}"</p>
     }
-    <div class="main-and-side">
-      if @ahead is some(ahead) {
-        <div class="stack">
-          <OutlookCard
-            outlook={ahead}
-            plan={plan}
-            my_id={@my_id}
-            today={@today}
-            is_held={@hold is not none}
-          />
-          if @alone_on is some(day) {
-            <AloneCard day={day}/>
-          } else if ahead.party.standing is not :confirmed(_) {
-            <GoAloneForm plan={plan} today={@today}/>
-          }
-        </div>
-      } else if @hold is some(hold) {
-        <article class="card stack held">
-          <h2>"You may be out on the track"</h2>
-          <p class="muted">
-            "{hold_label(hold)} Until then, you can't change your trip, withdraw it or take back going alone."
-          </p>
-        </article>
-      } else {
-        <article class="card stack">
-          <h2>"Your last day has passed"</h2>
-          <p class="muted">"Your trip is off the board. If you're still here, give it new days."</p>
-        </article>
-      }
-      <div class="stack">
-        <PlanCard plan={plan} all_tracks={@all_tracks} is_held={@hold is not none}/>
-        <ContactForm saved={@contact}/>
-      </div>
-    </div>
-  } else if @last_trip is some(last) and last.progress is some(progress) and progress.is_out() {
-    <div class="main-and-side">
-      <OutCard trip={last} progress={progress} my_id={@my_id} my_name={@my_name} today={@today}/>
-      <ContactForm saved={@contact}/>
-    </div>
-  } else if @all_tracks.is_empty() {
-    <p class="empty">"No tracks are listed yet. Ask the mechanic to add yours."</p>
-  } else {
-    if @last_trip is some(last) {
+    if @plan is none and @last_trip is some(last) and last.progress?.is_out() != true {
       <p class="muted last-trip">
         if last.went_alone { "You went alone towards" } else { "Your last convoy left for" }
         " {last.destination} on {day_label(last.day)}. "
@@ -95,10 +50,43 @@ view TripScreen() at "/trip" in Shell {
         }
       </p>
     }
-    <div class="main-and-side">
-      <NewTripForm all_tracks={@all_tracks} today={@today}/>
-      <ContactForm saved={@contact}/>
-    </div>
+  </div>
+  if @plan is some(plan) {
+    if @ahead is some(ahead) {
+      <div class="stack">
+        <OutlookCard
+          outlook={ahead}
+          plan={plan}
+          my_id={@my_id}
+          today={@today}
+          is_held={@hold is not none}
+        />
+        if @alone_on is some(day) {
+          <AloneCard day={day}/>
+        } else if ahead.party.standing is not :confirmed(_) {
+          <GoAloneForm plan={plan} today={@today}/>
+        }
+      </div>
+    } else if @hold is some(hold) {
+      <article class="card stack held">
+        <h2>"You may be out on the track"</h2>
+        <p class="muted">
+          "{hold_label(hold)} Until then, you can't change your trip, withdraw it or take back going alone."
+        </p>
+      </article>
+    } else {
+      <article class="card stack">
+        <h2>"Your last day has passed"</h2>
+        <p class="muted">"Your trip is off the board. If you're still here, give it new days."</p>
+      </article>
+    }
+    <PlanCard plan={plan} all_tracks={@all_tracks} is_held={@hold is not none}/>
+  } else if @last_trip is some(last) and last.progress is some(progress) and progress.is_out() {
+    <OutCard trip={last} progress={progress} my_id={@my_id} my_name={@my_name} today={@today}/>
+  } else if @all_tracks.is_empty() {
+    <p class="empty">"No tracks are listed yet. Ask the mechanic to add yours."</p>
+  } else {
+    <NewTripForm all_tracks={@all_tracks} today={@today}/>
   }
 }
 
