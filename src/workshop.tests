@@ -239,3 +239,17 @@ test "a disabled driver is no longer anyone's company" {
     expect board_summary(scene.mick) == ["alone 6: Bo"]
   })
 }
+
+test "\"Past their last day\" says where each driver was going, even on a phone" with test_tabs {
+  play(() => {
+    scene = set_scene()
+    _ = (driver("Ann", scene.north, 1, 1), driver("Bo", scene.west, 1, 1))
+    wait(5h)
+    tab = scene.mick.open_tab("/workshop")
+    expect tab.texts(css(".lapsed :is(.eyebrow, strong)"))
+      == ["Birdsville Track to Birdsville", "Ann", "Tanami Road to Halls Creek", "Bo"]
+    tab.resize(390, 800)
+    expect not tab.overflows_horizontally(css("html"))
+      and not tab.overflows_horizontally(css(".lapsed li"))
+  })
+}
