@@ -4,7 +4,10 @@ import server/scenarios { TestClient, becomes_true, wait }
 import ../share/days { march }
 import ../share/plans { plan_for }
 import ./convoy { at_dawn }
+import ./departures { send_off }
+import ./going_alone { go_alone }
 import ./main { play }
+import ./places { accept_place }
 import ./trips { driver, plan_of, set_scene }
 import ./people { Loss }
 
@@ -251,5 +254,43 @@ test "\"Past their last day\" says where each driver was going, even on a phone"
     tab.resize(390, 800)
     expect not tab.overflows_horizontally(css("html"))
       and not tab.overflows_horizontally(css(".lapsed li"))
+  })
+}
+
+type Stage = alone | going_alone | suggested | confirmed | accepted | out
+
+// Each stage is tried before, on and after the drivers' only day.
+test "wherever Workshop lists a driver, it gives their track and destination" with test_tabs {
+  set_time_limit(2m)
+  play(() => {
+    scene = set_scene()
+    (stage, days_later) = (each(Stage.all), each(0..3))
+    routes = [
+      (copy scene.north, "Birdsville Track to Birdsville"),
+      (copy scene.south, "Birdsville Track to Marree"),
+      (copy scene.west, "Tanami Road to Halls Creek"),
+    ]
+
+    for i, (route, _) in routes {
+      first = driver("Driver{i}", route, 2, 2)
+      if stage is :going_alone { go_alone(first, 2) }
+      if stage is :alone | :going_alone { continue }
+      second = driver("Mate{i}", route, 2, 2)
+      if stage is :suggested { continue }
+      confirm_for(scene.mick, "Driver{i}", 2)
+      if stage is :confirmed { continue }
+      for client in [first, second] { accept_place(client) }
+    }
+
+    wait(24h * days_later)
+    if stage is :out and days_later > 0 {
+      for i in 0..routes.size { send_off(scene.mick, "Driver{i}") }
+    }
+
+    entries = scene.mick.open_tab("/workshop").texts(css("article, tbody tr, section > ul > li"))
+    for i, (_, label) in routes {
+      theirs = entries.filter(it => it.contains("Driver{i}"))
+      expect not theirs.is_empty() and theirs.all(it => it.contains(label))
+    }
   })
 }
