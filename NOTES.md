@@ -52,7 +52,7 @@ Putting off:
 - Anyone with an email address may join and see the board, with each lone driver's name, vehicle, track and days.
 - "Today" is the date at the roadhouse, whatever a phone says. The time zone starts as South Australia's. "Today" follows a change of zone at once, for holds and for being overdue.
 - A last day can't be in the past, and neither day in the trip form can be more than 90 days from today, which catches a mistyped year.
-- A waiting trip whose last day has passed leaves the board. Its driver can give it new days, and a mechanic can clear it, unless they're held.
+- A waiting trip whose last day has passed leaves the board. Workshop lists it under "Past their last day", with its track and destination. Its driver can give it new days, and a mechanic can clear it, unless they're held.
 - A suggestion has no size limit. The mechanic can split a large one by leaving drivers out, who are then grouped again.
 - The board shows a lone driver the fewest days of waiting, even if that would take somebody else's company. Their own screen warns of who would be stranded, and offers a longer wait that strands nobody, if there is one.
 - The mechanic confirms a convoy before its drivers accept. It leaves with those who have accepted, if there are at least two.

@@ -38,8 +38,10 @@ pub view DriverList(
   </ul>
 }
 
+// `route` is for a row that isn't in a card, which would give it.
 pub view DriverRow(
   driver: Driver,
+  route: Str = "",
   is_me: Bool = false,
   tag: view(Driver) = view(_) {},
   children: view(),
@@ -47,6 +49,7 @@ pub view DriverRow(
   <li>
     <Avatar name={driver.name}/>
     <div class="about">
+      if not route.is_empty() { <span class="eyebrow">{route}</span> }
       <strong>
         {driver.name} if is_me { " (you)" }
         tag(driver)

@@ -2,6 +2,7 @@
 import time { Date }
 import ../../share/days { long_day_label }
 import ../../share/parties { Board, Driver, Party }
+import ../../share/wording { route_label }
 import ../../src/going_alone { LoneDriver }
 import ../../src/watch
 import ../../src/workshop
@@ -27,7 +28,7 @@ view WorkshopScreen() at "/workshop" in Shell {
     <div>
       <PileOfCards pile={:coming_up} shown={@shown} lone={@lone}/>
       <PileOfCards pile={:alone} shown={@shown} lone={@lone}/>
-      if not @lapsed.is_empty() { <LapsedTrips lapsed={@lapsed}/> }
+      if not @lapsed.is_empty() { <LapsedTrips lapsed={@lapsed} shown={@shown}/> }
     </div>
   </div>
 }
@@ -59,13 +60,15 @@ view PileOfCards(pile: Pile, shown: Board, lone: List<LoneDriver>) {
   </section>
 }
 
-view LapsedTrips(lapsed: List<Driver>) {
+view LapsedTrips(lapsed: List<Driver>, shown: Board) {
   <section class="lapsed">
     <h2>"Past their last day"</h2>
     <p class="muted">"They may have gone on alone, or may just need new days."</p>
     <ul class="drivers">
       for driver in lapsed {
-        <DriverRow driver={driver}><WaitingControls driver={driver}/></DriverRow>
+        <DriverRow driver={driver} route={route_label(shown.tracks, driver.plan.route)}>
+          <WaitingControls driver={driver}/>
+        </DriverRow>
       }
     </ul>
   </section>
