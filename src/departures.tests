@@ -345,3 +345,36 @@ test "a departure needs a due day, from its leaving day to 30 days after" with t
     expect tab.is_visible("First due on {shown}.")
   })
 }
+
+test "drivers who accepted while Workshop was open are named, and logged at the first press"
+    with test_tabs {
+  play(() => {
+    scene = set_scene()
+    [ann, bo, cy] = ["Ann", "Bo", "Cy"].map(name => driver(name, scene.north, 1, 12)) else never
+    confirm_for(scene.mick, "Ann", 1)
+    tab = scene.mick.open_tab("/workshop")
+    for client in [ann, bo] { accept_place(client) }
+    wait(15m)
+    tab.click("Mark Ann, Bo, Cy as departed")
+    question = tab.texts(css("dialog p"))
+    tab.type("Due at the far end", "2027-03-04")
+
+    is_cy_late = each(false, true)
+    if is_cy_late {
+      accept_place(cy)
+      wait(5s)
+      tab.click("They've left")
+      expect tab.has_text(css("dialog"), "changed since") and logbook_summary(scene.mick) == []
+      expect tab.is_visible(
+        "Ann, Bo, and Cy will be logged as leaving. It goes in the logbook for good."
+      )
+    }
+
+    tab.click("They've left")
+    expect logbook_summary(scene.mick)
+      == if is_cy_late { ["Mon 1 Mar: Ann, Bo, Cy"] } else { ["Mon 1 Mar: Ann, Bo"] }
+    expect question == [
+      "Ann and Bo will be logged as leaving. Cy will stay behind, not having accepted. It goes in the logbook for good.",
+    ]
+  })
+}
