@@ -35,6 +35,14 @@ export mutation mark(
 
   claim if succeeds { db.departures.row(id)?.due == due }
 
+  // Those who are logged are just those whom the mechanic was shown as having accepted.
+  claim if succeeds {
+    db.departures.row(id) is some(departure) and every driver_id: Text {
+      departure.has(driver_id)
+        == any driver in seen.value.drivers { driver.id == driver_id and driver.has_accepted }
+    }
+  }
+
   // These are in the terms of `State.rules`, whose proofs need them.
   claim if succeeds { db.departures.differs_only_at(old db.departures, id) }
   claim if succeeds {

@@ -4,6 +4,7 @@ import extra/data_table { Query }
 import server/scenarios { TestClient, wait }
 import ../share/days { march }
 import ../share/geography { Track }
+import ../share/parties { Arrangements }
 import ../share/plans { Plan, Vehicle, plan_for }
 import ./account { joined, signed_in }
 import ./convoy { at_dawn }
@@ -376,5 +377,73 @@ test "drivers who accepted while Workshop was open are named, and logged at the 
     expect question == [
       "Ann and Bo will be logged as leaving. Cy will stay behind, not having accepted. It goes in the logbook for good.",
     ]
+  })
+}
+
+type Change = accepts | gives_up | is_taken_out | is_added | has_new_vehicle | has_new_time
+type Timing = before_question | unheard_of | during_question | after_answer
+
+// Ann, Bo and Cy have accepted, Di hasn't, and Eve is waiting. Returns who would now leave.
+fn make(change: Change, mick: TestClient, drivers: [TestClient]) -> List<Text> {
+  [_, _, cy, di, eve] = drivers else never
+  party = party_of(mick, "Ann")
+  match change {
+    :accepts => accept_place(di)
+    :gives_up => cy.send(Server.places.give_up(place_of(cy)))
+    :is_taken_out => mick.send(Server.convoys.take_out(Seen.of(party), party.drivers[3].id))
+    :is_added =>
+      mick.send(Server.convoys.add_driver(Seen.of(party), eve.send(Server.account.my_id())))
+    :has_new_vehicle => {
+      repainted = Plan { ..plan_of(cy), vehicle: Vehicle { model: "Red Hilux" } }
+      _ = cy.send(Server.trips.change(Edit.of(plan_of(cy), repainted)))
+    }
+    :has_new_time => {
+      later = Arrangements { ..at_dawn(3), time: at_dawn(3).time.plus(1h) }
+      _ = mick.send(Server.convoys.rearrange(party.id, Edit.of(at_dawn(3), later)))
+    }
+  }
+
+  party_of(mick, "Ann").drivers.filter(it => it.has_accepted).map(it => it.name)
+}
+
+test "only a change that the question didn't show stops its answer, and it names who is logged"
+    with test_tabs {
+  set_time_limit(2m)
+  play(() => {
+    scene = set_scene()
+    names: [Str] = ["Ann", "Bo", "Cy", "Di", "Eve"]
+    drivers = accepted_convoy(scene, names[..4], accepting: 3) + [driver("Eve", scene.north, 1, 5)]
+    wait(48h)
+    (change, timing, admin) = (each(Change.all), each(Timing.all), signed_in("admin"))
+    tab = scene.mick.open_tab("/workshop")
+    var leaving = List<Text>()
+    if timing is :unheard_of { tab.set_network(:offline) }
+    if timing is :before_question | :unheard_of {
+      leaving = make(change, admin, drivers)
+      wait(5s)
+    }
+
+    tab.click(css("button", text: "Mark as departed"))
+    tab.type("Due at the far end", "2027-03-05")
+    if timing is :during_question {
+      leaving = make(change, admin, drivers)
+      wait(5s)
+    }
+
+    tab.set_network(if timing is :after_answer { :late_request(2s) } else { :ok })
+    var question = tab.texts(css("dialog p"))[0]
+    tab.click("They've left")
+    if timing is :after_answer { leaving = make(change, admin, drivers) }
+    wait(5s)
+    expect logbook_summary(admin).is_empty() == (timing is not :before_question)
+    if timing is not :before_question {
+      expect tab.has_text(css("dialog"), "changed since")
+      question = tab.texts(css("dialog p"))[0]
+      tab.click("They've left")
+    }
+
+    expect logbook_summary(admin) == ["Wed 3 Mar: {leaving.join(", ")}"]
+    expect names.filter(it => question.cut_text("will be logged").0.contains(it)).join(", ")
+      == leaving.join(", ")
   })
 }
