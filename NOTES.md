@@ -18,7 +18,7 @@ Convoys:
 5. A convoy has at least two drivers. One that drops to a single driver stops being a convoy.
 6. Only a mechanic confirms a convoy or marks it as departed.
 7. Nobody accepts a place for someone else, and nobody is held to a day that they didn't accept.
-8. Nobody is recorded as departed in a convoy unless they accepted, and everyone who had accepted is recorded. Nobody is recorded for a day that hasn't come. The logbook is only ever added to.
+8. Nobody is recorded as departed in a convoy unless they accepted, and everyone who had accepted is recorded. They're just the drivers whom the mechanic's question named. Nobody is recorded for a day that hasn't come. The logbook is only ever added to.
 9. Once a convoy's day has passed with two or more drivers accepted, only a mechanic's action on that convoy can keep any of them out of the logbook.
 10. No convoy or lone driver is logged on their own day on a closed track, unless a mechanic says that they left before the closure.
 
@@ -77,6 +77,7 @@ Putting off:
 - A name, or any other text that people type, wraps wherever it's shown, even if it has no spaces.
 - News of a place, or of losing one, is shown on the board and isn't mailed.
 - Disable asks first, naming the person. If they have a trip, it says that the trip will be deleted, that Enable won't bring it back, and whether that ends a confirmed convoy. If they're out, it says that they'll stay on the watch. If any of that changes while the question is open, nothing is done. For a driver whose place is held, it gives the refusal and doesn't ask.
+- The question that logs a convoy names who will be logged and who will stay behind. A change from before it opened doesn't stop the answer, if the page had shown it. Any other change does, once, and the question then names the drivers as they now are.
 - Logging a departure needs a due day, from its leaving day to 30 days after. The form suggests none. A driver is overdue from the day after theirs. Departures from before there was a watch read "Not watched".
 - A driver who is out can't enter a trip. A report, that they arrived or turned back, asks first and covers that driver alone.
 - Undoing a report restores the due day that it ended. It's refused if the driver has left again or has a trip, even one whose last day has passed, which a mechanic can clear first.

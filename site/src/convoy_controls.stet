@@ -77,16 +77,15 @@ pub view ConvoyControls(
     </button>
     if party.day <= shown.today {
       <DepartButton
+        subject={party}
         who="this convoy"
         day={party.day}
         route={party.route}
         shown={shown}
-        warning={who_stays(party)}
+        detail={who_leaves(party)}
         aria-label="Mark {party.names()} as departed"
         disabled={has_too_few(party)}
-        on.answer={
-          await Server.departures.mark(@decision.seen, value.due, value.left_before_closure)
-        }
+        on.answer={await Server.departures.mark(value.seen, value.due, value.left_before_closure)}
       />
     }
   </footer>
@@ -133,11 +132,17 @@ view Latecomers(convoy: Party, seen: Seen<Party>, shown: Board, lone: List<LoneD
 // The server checks this as well, when a convoy is marked as departed.
 fn has_too_few(party: Party) -> Bool { party.drivers.count(it => it.has_accepted) < 2 }
 
-fn who_stays(party: Party) -> Text {
-  staying = party.drivers.filter(it => not it.has_accepted).map(it => it.name)
-  if staying.is_empty() {
-    ""
-  } else {
-    "{locale.list(staying)} will stay behind, not having accepted. "
+fn who_leaves(party: Party) -> Text {
+  if has_too_few(party) {
+    return "Nobody can be logged until two drivers have accepted. "
   }
+
+  leaving = party.drivers.filter(it => it.has_accepted).map(it => it.name)
+  staying = party.drivers.filter(it => not it.has_accepted).map(it => it.name)
+  var text = "{locale.list(leaving)} will be logged as leaving. "
+  if not staying.is_empty() {
+    text.add("{locale.list(staying)} will stay behind, not having accepted. ")
+  }
+
+  text
 }

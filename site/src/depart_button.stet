@@ -1,4 +1,5 @@
 // Asks the mechanic whether someone has left, and when they're due at the far end.
+import calls { Seen }
 import time { Date }
 import widgets/dialog
 import ../../share/days { day_label }
@@ -6,60 +7,81 @@ import ../../share/geography { Route }
 import ../../share/parties { Board }
 import ./layout { Field }
 
-pub data Answer { due: Date, left_before_closure: Bool }
+pub data Answer<T> { seen: Seen<T>, due: Date, left_before_closure: Bool }
 
 // A closure only matters on the leaving day itself. The server checks this as well.
 pub fn is_closed_on(day: Date, route: Route, shown: Board) -> Bool {
   day == shown.today and shown.is_closed(route)
 }
 
-pub view DepartButton(
+// `subject` is the convoy or the lone driver, as it's shown now.
+pub view DepartButton<T: Owned + Copy + Equal>(
+  subject: T,
   who: Str,
   day: Date,
   route: Route,
   shown: Board,
-  warning: Str = "",
-  on.answer: Answer,
+  detail: Str = "",
+  on.answer: Answer<T>,
   ...button,
 ) {
   var is_asking = false
 
+  <button class="primary" on.click={@is_asking = true} ...>"Mark as departed"</button>
+  if @is_asking {
+    <Question
+      subject={subject}
+      who={who}
+      day={day}
+      route={route}
+      shown={shown}
+      detail={detail}
+      on.answer={await on.answer(value)}
+      on.close={@is_asking = false}
+    />
+  }
+}
+
+view Question<T: Owned + Copy + Equal>(
+  subject: T,
+  who: Str,
+  day: Date,
+  route: Route,
+  shown: Board,
+  detail: Str,
+  on.answer: Answer<T>,
+  on.close,
+) {
+  // The question says who will be logged, so only a change since it opened should stop the answer.
+  live decision = calls.deciding_on(subject)
+
   // The track may close while the question is open, which mustn't change what the answer means.
-  var is_about_closure = false
+  var is_about_closure = is_closed_on(day, route, shown)
 
   fn send(due: Date) {
-    await on.answer(Answer { due, left_before_closure: @is_about_closure })
-    @is_asking = false
+    await on.answer(Answer { seen: @decision.seen, due, left_before_closure: @is_about_closure })
+    await on.close()
   }
 
-  <button
-    class="primary"
-    on.click={(@is_asking, @is_about_closure) = (true, is_closed_on(day, route, shown))}
-    ...
-  >
-    "Mark as departed"
-  </button>
-  if @is_asking {
-    <dialog.Dialog aria-label="Log a departure" on.close={@is_asking = false}>
-      <h2>
-        if @is_about_closure {
-          "Did {who} leave before the track closed?"
-        } else if day == shown.today {
-          "Has {who} left?"
-        } else {
-          "Did {who} leave on {day_label(day)}?"
-        }
-      </h2>
-      <form on.submit={await send(form)}>
-        <p>"{warning}It goes in the logbook for good."</p>
-        <Field label="Due at the far end" name="due" type="date" required/>
-        <footer>
-          <button type="button" on.click={@is_asking = false}>"Cancel"</button>
-          <button class="primary">
-            if @is_about_closure { "Yes, before it closed" } else { "They've left" }
-          </button>
-        </footer>
-      </form>
-    </dialog.Dialog>
-  }
+  <dialog.Dialog aria-label="Log a departure" on.close={on.close()}>
+    <h2>
+      if @is_about_closure {
+        "Did {who} leave before the track closed?"
+      } else if day == shown.today {
+        "Has {who} left?"
+      } else {
+        "Did {who} leave on {day_label(day)}?"
+      }
+    </h2>
+    <form on.submit={await send(form)}>
+      <p>"{detail}It goes in the logbook for good."</p>
+      <Field label="Due at the far end" name="due" type="date" required/>
+      <footer>
+        <button type="button" on.click={on.close()}>"Cancel"</button>
+        <button class="primary">
+          if @is_about_closure { "Yes, before it closed" } else { "They've left" }
+        </button>
+      </footer>
+    </form>
+  </dialog.Dialog>
 }

@@ -76,13 +76,14 @@ pub view LoneDriverCard(lone: LoneDriver, shown: Board) {
         </button>
       }
       <DepartButton
+        subject={lone}
         who={@driver.name}
         day={lone.day}
         route={@driver.plan.route}
         shown={shown}
         aria-label="Mark {@driver.name} as departed"
         on.answer={
-          await Server.departures.mark_alone(@decision.seen, value.due, value.left_before_closure)
+          await Server.departures.mark_alone(value.seen, value.due, value.left_before_closure)
         }
       />
     </footer>
