@@ -98,6 +98,21 @@ test "the mechanic is stopped once if a suggestion changes while they're confirm
   })
 }
 
+test "a suggestion that changed before Confirm was pressed is confirmed as its dialog shows it"
+    with test_tabs {
+  play(() => {
+    scene = set_scene()
+    _ = (driver("Ann", scene.north, 1, 3), driver("Bo", scene.north, 1, 6))
+    tab = scene.mick.open_tab("/workshop")
+    _ = driver("Cy", scene.north, 2, 6)
+    wait(5s)
+    tab.click("Confirm Ann, Bo, Cy")
+    expect tab.is_checked("Cy")
+    tab.click("Confirm the convoy")
+    expect board_summary(scene.mick) == ["confirmed 3: Ann, Bo, Cy"]
+  })
+}
+
 test "a driver who accepts while the mechanic is being asked isn't logged unseen" with test_tabs {
   play(() => {
     scene = set_scene()
