@@ -91,7 +91,6 @@ pub view LoneDriverCard(lone: LoneDriver, shown: Board) {
 }
 
 view Suggestion(party: Party, shown: Board, lone: List<LoneDriver>) {
-  live decision = calls.deciding_on(party)
   var is_confirming = false
 
   <WaitingDrivers party={party} lone={lone}/>
@@ -101,13 +100,7 @@ view Suggestion(party: Party, shown: Board, lone: List<LoneDriver>) {
     </button>
   </footer>
   if @is_confirming {
-    <ConfirmDialog
-      party={party}
-      seen={@decision.seen}
-      shown={shown}
-      lone={lone}
-      on.close={@is_confirming = false}
-    />
+    <ConfirmDialog party={party} shown={shown} lone={lone} on.close={@is_confirming = false}/>
   }
 }
 

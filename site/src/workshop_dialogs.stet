@@ -1,5 +1,5 @@
 // The dialogs in which the mechanic settles a convoy's day and time.
-import calls { Seen }
+import calls
 import editing { Draft }
 import locale
 import time { Date }
@@ -13,16 +13,13 @@ import ../../src/workshop
 import ./layout { Field }
 import ./still_here { ask_if_still_here }
 
-pub view ConfirmDialog(
-  party: Party,
-  seen: Seen<Party>,
-  shown: Board,
-  lone: List<LoneDriver>,
-  on.close,
-) {
+pub view ConfirmDialog(party: Party, shown: Board, lone: List<LoneDriver>, on.close) {
+  // This lists who would go, so only a change since it opened should stop the answer.
+  live decision = calls.deciding_on(party)
+
   fn confirm(going: List<Text>, arrangements: Arrangements) {
     still_here = await ask_if_still_here(going, lone, shown.today) else return
-    await Server.workshop.confirm(seen, going, arrangements, still_here)
+    await Server.workshop.confirm(@decision.seen, going, arrangements, still_here)
     await on.close()
   }
 
