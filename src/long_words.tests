@@ -2,7 +2,7 @@
 // measure each screen and dialog that shows any of them.
 import calls { Edit, Seen }
 import test_tabs { BrowserTab, css }
-import server/scenarios { TestClient, anonymous }
+import server/scenarios { TestClient, anonymous, wait }
 import ../share/days { march }
 import ../share/geography { Route, Track }
 import ../share/parties { Arrangements }
@@ -162,5 +162,23 @@ test "a long word wraps as convoys are put off" {
     tab.type("Put off until", "2027-03-02")
     tab.click("List the convoys")
     expect tab.has_text(css("dialog .alert"), word("C")) and spills(tab) == []
+  })
+}
+
+test "a long word wraps wherever the mechanic is told who may have left" {
+  set_time_limit(2m)
+  play(() => {
+    [admin, _, _, alone] = fill_with_long_words() else never
+    go_alone(alone, 1)
+    pair = "{word("A")}, {word("C")}"
+    views: List<(TestClient, Text, Text?)> = [
+      (copy admin, "/workshop", "Mark {pair} as departed"),
+      (copy admin, "/workshop", "Add {word("F")} to {pair}"),
+    ]
+
+    expect spills_in(views) == []
+    wait(96h)
+    tab = admin.open_tab("/workshop")
+    expect tab.has_text(css(".lapsed"), word("D")) and spills(tab) == []
   })
 }
