@@ -125,6 +125,11 @@ export mutation mark(
   track = track_taken(db, convoy.route, day == today, left_before_closure)
   leaving = convoy.with_only_accepted()
     else fail calls.invalid("At least two drivers have to accept before it can leave.")
+  prove every driver_id: Text {
+    leaving.has(driver_id)
+      == any driver in seen.value.drivers { driver.id == driver_id and driver.has_accepted }
+  }
+
   check_due_day(day, due)
   db.remove_convoy(seen.value.id)
   log(edit db, seen.value.id, Departure {

@@ -40,7 +40,9 @@ pub fn check_not_held(db: State, now: Moment, driver_id: Str) {
 pub fn check_not_gone(db: State, now: Moment, driver_ids: [Text], still_here: [Text]) {
   claim if succeeds {
     every id in driver_ids {
-      if db.waiting.row(id)?.alone_on is some(day) and day <= db.today(now) { still_here.has(id) }
+      if db.waiting.row(id)?.alone_on is some(day) and day <= db.today(now) {
+        day == db.today(now) and still_here.has(id)
+      }
     }
   }
 
@@ -56,7 +58,7 @@ pub fn check_not_gone(db: State, now: Moment, driver_ids: [Text], still_here: [T
 }
 
 // Whoever may have gone alone is still waiting, with their day, and so can still be logged. The
-// exceptions are those who a mechanic has said are still here.
+// exceptions are those whose day is today, and who a mechanic has said are still here.
 pub spec fn keeps_lone_drivers(
   before: State,
   after: State,
@@ -64,7 +66,8 @@ pub spec fn keeps_lone_drivers(
   still_here: [Text],
 ) -> Bool {
   every id: Text {
-    if before.waiting.row(id)?.alone_on is some(day) and day <= today and not still_here.has(id) {
+    if before.waiting.row(id)?.alone_on is some(day)
+        and (day < today or (day == today and not still_here.has(id))) {
       after.waiting.row(id) == before.waiting.row(id)
     }
   }
