@@ -58,7 +58,7 @@ Putting off:
 - The mechanic confirms a convoy before its drivers accept. It leaves with those who have accepted, if there are at least two.
 - The mechanic may pick any day from today on that suits the whole convoy. When confirming, each day says who would have to be left out, and only a change that the dialog didn't open with stops the answer. Moving the day asks everyone to accept again, and changing the time or the note doesn't.
 - Under Tracks, a mechanic can put off an open or closed track's convoys to a day from tomorrow to 90 days ahead. Those in either direction that are due to leave before it are listed first, by day and then time. Each stays separate, keeps its drivers, time and note, and is asked to accept again. The track and the waiting drivers stay as they were.
-- A convoy is listed as staying if it may have left, or if one of its drivers can't leave on the new day. The list gives each reason that applies, and the rest still move.
+- A convoy is listed as staying if it may have left, or if one of its drivers can't leave on the new day. The list gives each reason that applies, and the rest still move. Whether its time has come goes by what the clock shows, even in the hour that's repeated when daylight saving ends.
 - That list doesn't change while it's open. Saving moves just the convoys that it said would move, if they're still on the day that it showed and neither reason to stay applies at that moment. Otherwise a new time, note, acceptance or driver doesn't stop a move. The mechanic is told how many were moved, and which of the list weren't. If none can move, there's nothing to save.
 - A confirmed convoy counts as company for someone who is alone, but a mechanic has to add them. If other waiting drivers would come as soon, they're the ones who are mentioned.
 - A driver in a convoy whose place isn't held can change their trip, but only in ways that still fit it. Otherwise they give up their place first.

@@ -52,6 +52,6 @@ pub fn leaves_as_agreed(confirmed: Convoy?, logged: Convoy, today: Date) -> Bool
 }
 
 // Its day has passed, and enough of its drivers had accepted for it to go.
-pub fn may_have_left(convoy: Convoy, today: Date) -> Bool {
+pub fn holds_places(convoy: Convoy, today: Date) -> Bool {
   convoy.arrangements.day < today and convoy.members.count(member => member.has_accepted) >= 2
 }

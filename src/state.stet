@@ -18,7 +18,7 @@ import ../share/progress { News, Progress }
 import ./convoy { Convoy, Member }
 import ./roles { Role }
 import ./rules {
-  is_only_put_off, keeps_consent, leaves_as_agreed, may_have_left, touches_only_own_place,
+  is_only_put_off, keeps_consent, leaves_as_agreed, holds_places, touches_only_own_place,
 }
 
 // A form shows the message that follows each `where`.
@@ -396,7 +396,7 @@ pub State is saved_state.Stored {
 
     none_lost_on_track = convoys.all_changes(before.convoys, (id, was, now) => {
       convoy = was else return true
-      not may_have_left(convoy, before.today(tx.now)) or convoy.members.all(member => {
+      not holds_places(convoy, before.today(tx.now)) or convoy.members.all(member => {
         not member.has_accepted
           or (now?.arrangements == convoy.arrangements and now?.members.has(member) == true)
           or (is_mechanic and is_accounted_for(after, id, convoy, member))
