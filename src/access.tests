@@ -5,17 +5,21 @@ import server/two_worlds
 import ../share/geography { Route, Track }
 import ../share/plans { plan_for }
 import ./account { joined, signed_in }
-import ./departures { send_off }
-import ./going_alone { as_lone, go_alone }
+import ./departures
+import ./going_alone
 import ./main { play }
 import ./people { invited }
-import ./places { accept_place, confirmed_convoy, place_of }
-import ./putting_off { as_listed }
-import ./reports { news_of, report_in }
+import ./places
+import ./putting_off
+import ./reports
+import ./scenes {
+  accept_place, as_listed, as_lone, birdsville, confirm_for, confirmed_convoy, driver, go_alone,
+  news_of, party_of, place_of, report_in, send_off, set_scene,
+}
 import ./state { Contact }
-import ./tracks { birdsville }
-import ./trips { driver, set_scene }
-import ./workshop { confirm_for, party_of }
+import ./tracks
+import ./trips
+import ./workshop
 import ./contacts
 import ./convoys
 

@@ -4,10 +4,8 @@ import server/scenarios { anonymous, becomes_true, wait }
 import ../share/geography { Track }
 import ./account { joined }
 import ./main { play }
-import ./places { accept_place }
-import ./tracks { tanami }
-import ./trips { driver, set_scene }
-import ./workshop { confirm_for }
+import ./scenes { accept_place, confirm_for, driver, set_scene, tanami }
+import ./tracks
 
 with scenarios, test_tabs
 

@@ -1,11 +1,11 @@
 import test_tabs { BrowserTab, css }
 import server/scenarios { wait }
 import ./account { joined }
-import ./departures { send_off }
 import ./main { play }
-import ./places { accept_place, confirmed_convoy }
-import ./trips { driver, set_scene }
-import ./workshop { confirm_for, party_of }
+import ./scenes {
+  accept_place, anns_details, confirm_for, confirmed_convoy, driver, in_fields, not_saved, party_of,
+  send_off, set_scene, type_details,
+}
 
 with scenarios
 
@@ -52,28 +52,6 @@ test "another driver is refused, whether or not there's anything to see" {
     anns_id = party_of(bo, "Ann").drivers[0].id
     expect bo.send(Server.contacts.of_driver(anns_id)) fails e and e.kind is :forbidden
   })
-}
-
-pub const not_saved = "Not saved yet."
-
-pub const anns_details = Contact {
-  plate: "S123-ABC",
-  phone: "0491 570 156",
-  next_of_kin: "Joan, 0491 570 006",
-}
-
-pub fn type_details(tab: BrowserTab, contact: Contact) {
-  tab.type("Number plate", contact.plate)
-  tab.type("Mobile or sat phone", contact.phone)
-  tab.type("Emergency contact", contact.next_of_kin)
-}
-
-pub fn in_fields(tab: BrowserTab) -> Contact {
-  Contact {
-    plate: tab.value("Number plate"),
-    phone: tab.value("Mobile or sat phone"),
-    next_of_kin: tab.value("Emergency contact"),
-  }
 }
 
 test "details that are typed stay, marked as not saved, as a trip comes and goes" with test_tabs {

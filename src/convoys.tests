@@ -2,9 +2,7 @@ import test_tabs { css }
 import server/scenarios { becomes_true, wait }
 import ./convoy { at_dawn }
 import ./main { play }
-import ./places { accept_place, confirmed_convoy }
-import ./trips { driver, set_scene }
-import ./workshop { board_summary, party_of }
+import ./scenes { accept_place, board_summary, confirmed_convoy, driver, party_of, set_scene }
 
 with scenarios
 

@@ -1,6 +1,5 @@
 import calls { Edit }
 import test_tabs { BrowserTab, css }
-import extra/data_table { Query }
 import server/scenarios { TestClient, wait }
 import ../share/days { march }
 import ../share/geography { Track }
@@ -11,19 +10,18 @@ import ./convoy { at_dawn }
 import ./logbook
 import ./main { play }
 import ./people
-import ./places { accept_place, confirmed_convoy, place_of }
-import ./reports { report_in }
-import ./tracks { birdsville }
-import ./trips { Scene, driver, plan_of, set_scene }
-import ./workshop { board_summary, confirm_for, party_of }
+import ./places
+import ./scenes {
+  accept_place, accepted_convoy, birdsville, board_summary, close_track, confirm_for,
+  confirmed_convoy, driver, logbook_summary, party_of, place_of, plan_of, report_in, send_off,
+  set_scene,
+}
+import ./tracks
+import ./trips
 import ./outlook
 import ./board
 
 with scenarios
-
-pub fn send_off(mick: TestClient, name: Str, due: Int = 5) {
-  mick.send(Server.departures.mark(Seen.of(party_of(mick, name)), march(due)))
-}
 
 // An open tab would ask for news all through the wait, which makes a scene slow.
 fn come_back_after(mick: TestClient, tab: BrowserTab, time: Duration) -> BrowserTab {
@@ -112,18 +110,6 @@ test "a driver who has been through twice is reminded of the later trip" {
 
     expect drivers[0].send(Server.departures.my_last())?.destination == "Halls Creek"
   })
-}
-
-// Confirms a convoy for Wed 3 March, in which the first few of the drivers have accepted.
-pub fn accepted_convoy(scene: Scene, names: [Str], accepting: Size = 2) -> List<TestClient> {
-  drivers = confirmed_convoy(scene, names)
-  for client in drivers[..accepting] { accept_place(client) }
-  drivers
-}
-
-// Gives each entry as in "Wed 3 Mar: Ann, Bo".
-pub fn logbook_summary(mick: TestClient) -> List<Text> {
-  mick.send(Server.logbook.list(Query {})).rows.map(it => "{day_label(it.day)}: {it.drivers}")
 }
 
 const held =
@@ -227,11 +213,6 @@ test "a held driver who enters their next trip is sent to the mechanic" {
     expect ann.send(Server.trips.change(Edit.of(plan, next))) fails e and e.message == held
     expect ann.send(Server.trips.wait_until(Seen.of(plan), march(9))) fails e and e.message == held
   })
-}
-
-pub fn close_track(scene: Scene) {
-  closing = Edit.of(birdsville, Track { ..birdsville, is_closed: true })
-  _ = signed_in("admin").send(Server.tracks.update(scene.north.track_id, closing))
 }
 
 const closure_question = "Did this convoy leave before the track closed?"

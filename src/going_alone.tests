@@ -6,22 +6,19 @@ import ../share/days { march }
 import ../share/plans { plan_for }
 import ./account
 import ./convoys
-import ./departures { close_track, logbook_summary }
+import ./departures
 import ./main { play }
 import ./outlook
 import ./people
-import ./places { confirmed_convoy }
-import ./reports { report_in, standing_of }
-import ./roadhouse { wait_for_clock }
-import ./trips { Scene, driver, plan_of, set_scene }
-import ./watch { watch_summary }
-import ./workshop { board_summary, confirm_for, party_of }
+import ./scenes {
+  Scene, as_lone, board_summary, close_track, confirm_for, confirmed_convoy, driver, go_alone,
+  logbook_summary, party_of, plan_of, report_in, set_scene, standing_of, wait_for_clock,
+  watch_summary,
+}
+import ./trips
+import ./workshop
 
 with scenarios
-
-pub fn go_alone(client: TestClient, day: Int) {
-  client.send(Server.going_alone.choose(Seen.of(plan_of(client)), march(day)))
-}
 
 test "a driver says that they'll go alone, is still grouped, and takes it back" with test_tabs {
   play(() => {
@@ -84,12 +81,6 @@ test "changing a trip, taking a wait or getting a place cancels going alone" {
 
     expect scene.mick.send(Server.going_alone.list()) == []
   })
-}
-
-// What a mechanic would have seen if the driver had chosen that day.
-pub fn as_lone(client: TestClient, day: Int) -> Seen<LoneDriver> {
-  (id, name) = (client.send(Server.account.my_id()), client.send(Server.account.my_name()))
-  Seen.of(LoneDriver { driver: Driver { id, name, plan: plan_of(client) }, day: march(day) })
 }
 
 test "a lone driver is logged for the day that they chose, and never as a convoy" with test_tabs {

@@ -2,12 +2,12 @@ import calls { Edit, Seen }
 import test_tabs { css }
 import server/scenarios { wait }
 import ./account { joined }
-import ./departures { send_off }
 import ./main { play }
-import ./places { accept_place, confirmed_convoy }
-import ./reports { convoy_out, departure_of, leave_again, report_for, report_in }
-import ./trips { driver, plan_of, set_scene }
-import ./workshop { confirm_for }
+import ./scenes {
+  accept_place, confirm_for, confirmed_convoy, convoy_out, departure_of, driver, leave_again,
+  plan_of, report_for, report_in, send_off, set_scene,
+}
+import ./trips
 import ./tracks
 
 with scenarios, test_tabs

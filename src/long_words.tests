@@ -10,16 +10,15 @@ import ../share/plans { Plan, Vehicle, plan_for }
 import ./account { joined, signed_in }
 import ./contacts
 import ./convoy { at_dawn }
-import ./departures { send_off }
-import ./going_alone { as_lone, go_alone }
+import ./departures
 import ./main { play }
-import ./places { accept_place }
-import ./reports { departure_of, news_of, report_in }
+import ./reports
 import ./roadhouse { Roadhouse }
+import ./scenes { accept_place, departure_of, go_alone, news_of, party_of, report_in, send_off }
 import ./state { Contact }
 import ./tracks
 import ./trips
-import ./workshop { party_of }
+import ./workshop
 
 with scenarios, test_tabs
 

@@ -5,11 +5,10 @@ import server/scenarios { checkpoint, wait }
 import ../share/plans { plan_for }
 import ./account { signed_in }
 import ./departures
-import ./going_alone { as_lone, go_alone }
 import ./main { play_on }
-import ./reports { news_of, report_in, standing_of }
-import ./trips { plan_of }
-import ./watch { watch_summary }
+import ./reports
+import ./scenes { as_lone, go_alone, news_of, plan_of, report_in, standing_of, watch_summary }
+import ./trips
 
 with scenarios, test_tabs
 

@@ -7,11 +7,10 @@ import ../share/plans { north, plan_for, south }
 import ./account { joined }
 import ./convoy { Convoy, Member, at_dawn }
 import ./main { play }
-import ./places { confirmed_convoy }
 import ./plain_board { PlainBoard, PlainConvoy, PlainTrip, as_plain_outlook, as_plain_parties }
+import ./scenes { board_summary, confirmed_convoy, driver, plan_of, set_scene }
 import ./state { Waiting, empty_state }
-import ./trips { driver, plan_of, set_scene }
-import ./workshop { board_summary }
+import ./trips
 
 with scenarios, test_tabs
 

@@ -7,16 +7,16 @@ import ../share/days { march }
 import ../share/plans { Plan, Vehicle, plan_for }
 import ./account { mailed_code, signed_in }
 import ./contacts
-import ./departures { accepted_convoy, send_off }
 import ./main { play }
 import ./people { invited }
-import ./places { accept_place }
-import ./reports { convoy_out, leave_again, news_of, report_for, report_in, standing_of }
+import ./reports
 import ./reset
+import ./scenes {
+  accept_place, accepted_convoy, bos_contact, confirm_for, convoy_out, driver, move_west, news_of,
+  report_for, report_in, send_off, set_scene, standing_of,
+}
 import ./state { Contact }
-import ./trips { driver, set_scene }
-import ./watch { bos_contact, move_west }
-import ./workshop { confirm_for }
+import ./trips
 
 with scenarios
 

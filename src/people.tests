@@ -2,14 +2,13 @@ import test_tabs { css, open_tab }
 import server/scenarios { TestClient, anonymous, checkpoint, wait }
 import ../share/plans { plan_for }
 import ./account { joined, mailed_code, signed_in }
-import ./departures { accepted_convoy }
 import ./main { play }
 import ./people
-import ./places { confirmed_convoy }
 import ./reset
 import ./roles { Role }
-import ./trips { driver, set_scene }
-import ./workshop { board_summary, confirm_for }
+import ./scenes { accepted_convoy, board_summary, confirm_for, confirmed_convoy, driver, set_scene }
+import ./trips
+import ./workshop
 
 // Returns someone whom the admin has invited, and their account's id.
 pub fn invited(name: Str, role: Role = :driver) -> (TestClient, Text) {

@@ -1,26 +1,11 @@
 import test_tabs { css }
 import server/scenarios { TestClient, becomes_true, wait }
 import ./main { play }
-import ./trips { Scene, driver, set_scene }
-import ./workshop { board_summary, confirm_for }
-import ./outlook
+import ./scenes {
+  accept_place, board_summary, confirm_for, confirmed_convoy, driver, place_of, set_scene,
+}
 
 with scenarios
-
-pub fn place_of(client: TestClient) -> Seen<Place> {
-  party = client.send(Server.outlook.mine())?.party else panic("they have no trip")
-  :confirmed(arrangements) = party.standing else panic("they have no place")
-  Seen.of(Place { convoy_id: party.id, arrangements })
-}
-
-pub fn accept_place(client: TestClient) { client.send(Server.places.accept(place_of(client))) }
-
-// Confirms a convoy for Wed 3 March. Its drivers can all leave from the 1st to the 5th.
-pub fn confirmed_convoy(scene: Scene, names: [Str]) -> List<TestClient> {
-  drivers = names.map(name => driver(name, scene.north, 1, 5))
-  confirm_for(scene.mick, names[0], 3)
-  drivers
-}
 
 test "a driver is asked on the board to accept, and the others see that they have" with test_tabs {
   play(() => {

@@ -9,15 +9,17 @@ import ../share/parties { Arrangements }
 import ../share/plans { plan_for }
 import ./account { signed_in }
 import ./convoys
-import ./departures { close_track, logbook_summary, send_off }
-import ./going_alone { go_alone }
+import ./going_alone
 import ./main { play }
-import ./places { accept_place, place_of }
-import ./roadhouse { wait_for_clock }
-import ./tracks { birdsville }
-import ./trips { Scene, driver, plan_of, set_scene }
+import ./places
+import ./scenes {
+  Scene, accept_place, as_listed, birdsville, close_track, driver, go_alone, logbook_summary,
+  party_of, place_of, plan_of, send_off, set_scene, wait_for_clock,
+}
+import ./tracks
+import ./trips
 import ./watch
-import ./workshop { party_of }
+import ./workshop
 import ./board
 
 with scenarios
@@ -76,11 +78,6 @@ const gus_at_first = "Gus✓ Hal✓: Tue 2 Mar 7:00 am"
 const ann_put_off = "Ann Bo: Sat 6 Mar 6:30 am UHF 18"
 const cy_put_off = "Cy Di: Sat 6 Mar 8:00 am"
 const at_first: List<Text> = [ann_at_first, cy_at_first, eve_at_first, gus_at_first]
-
-// These drivers' convoys, as they are now.
-pub fn as_listed(client: TestClient, names: [Str]) -> List<Listed> {
-  names.map(name => party_of(client, name)).map(party => Listed { id: party.id, day: party.day })
-}
 
 fn save_list(scene: Scene, day: Int, listed: List<Listed>) -> List<Text> {
   scene.mick.send(Server.putting_off.save(scene.north.track_id, march(day), listed))

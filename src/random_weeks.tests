@@ -14,16 +14,17 @@ import ./account { joined, signed_in }
 import ./convoy { at_dawn }
 import ./convoys
 import ./departures
-import ./going_alone { as_lone }
+import ./going_alone
 import ./logbook
 import ./main { play }
-import ./places { place_of }
+import ./places
 import ./plain_board { PlainTrip, as_plain_outlook, as_plain_parties, of_march }
 import ./plain_roadhouse { PlainRoadhouse }
 import ./putting_off { Listed }
-import ./reports { departure_of }
-import ./tracks { birdsville }
-import ./trips { Scene, plan_of, set_scene }
+import ./reports
+import ./scenes { Scene, as_lone, birdsville, departure_of, place_of, plan_of, set_scene }
+import ./tracks
+import ./trips
 import ./watch
 import ./workshop
 import ./board

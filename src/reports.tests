@@ -3,45 +3,16 @@ import test_tabs { css }
 import server/scenarios { TestClient, wait }
 import ../share/days { march }
 import ../share/plans { plan_for }
-import ../share/wording { progress_label }
 import ./account
-import ./departures { accepted_convoy, send_off }
-import ./logbook { LoggedDriver }
+import ./departures
 import ./main { play }
-import ./places { accept_place }
-import ./roadhouse
-import ./trips { Scene, plan_of, set_scene }
-import ./watch { watch_summary }
-import ./workshop { board_summary, confirm_for }
+import ./scenes {
+  accepted_convoy, board_summary, convoy_out, departure_of, leave_again, logged, news_of, plan_of,
+  report_for, report_in, send_off, set_scene, standing_of, watch_summary,
+}
+import ./trips
 
 with scenarios
-
-// Logs Ann and Bo at 7:30 pm on Wed 3 March, as due on the 5th.
-pub fn convoy_out(scene: Scene) -> (TestClient, TestClient) {
-  [ann, bo] = accepted_convoy(scene, ["Ann", "Bo"]) else never
-  wait(48h)
-  send_off(scene.mick, "Ann")
-  (ann, bo)
-}
-
-pub fn departure_of(driver: TestClient) -> Text {
-  driver.send(Server.departures.my_last())?.departure_id else panic("they haven't left")
-}
-
-pub fn report_for(reporter: TestClient, driver: TestClient, ending: Ending = :arrived) {
-  reporter.send(
-    Server.reports.report(departure_of(driver), driver.send(Server.account.my_id()), ending)
-  )
-}
-
-pub fn report_in(driver: TestClient) { report_for(driver, driver) }
-
-pub fn standing_of(driver: TestClient) -> Text {
-  progress_label(
-    driver.send(Server.departures.my_last())?.progress,
-    driver.send(Server.roadhouse.today()),
-  )
-}
 
 test "a driver is out until they report in, which covers them alone" with test_tabs {
   play(() => {
@@ -85,14 +56,6 @@ test "a driver is out until they report in, which covers them alone" with test_t
   })
 }
 
-// Has two drivers who are in leave again on the 3rd, as due on the 5th.
-pub fn leave_again(scene: Scene, drivers: [TestClient]) {
-  for client in drivers { client.send(Server.trips.enter(plan_for(scene.north, 3, 3))) }
-  confirm_for(scene.mick, "Ann", 3)
-  for client in drivers { accept_place(client) }
-  send_off(scene.mick, "Ann")
-}
-
 test "a report that comes late doesn't end the driver's next trip" {
   play(() => {
     scene = set_scene()
@@ -104,18 +67,6 @@ test "a report that comes late doesn't end the driver's next trip" {
     expect scene.mick.send(late) fails e and e.message == "That trip has already been reported."
     expect standing_of(ann) == "Out"
   })
-}
-
-// The driver's part of their latest entry in the logbook.
-fn logged(mick: TestClient, driver: TestClient) -> LoggedDriver {
-  id = driver.send(Server.account.my_id())
-  mick.send(Server.logbook.manifest(departure_of(driver))).drivers
-      .first_where(it => it.driver.id == id)
-    else never
-}
-
-pub fn news_of(mick: TestClient, driver: TestClient) -> Seen<Revision> {
-  Seen.of(logged(mick, driver).revision)
 }
 
 test "a mechanic undoes a report, unless the driver has a trip" with test_tabs {

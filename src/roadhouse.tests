@@ -10,11 +10,6 @@ with scenarios
 
 const at_first = Roadhouse { name: "The Roadhouse", time_zone: :south_australia }
 
-// Waits until the roadhouse's clock shows this, on a day of March. It's 10½ hours ahead of UTC.
-pub fn wait_for_clock(day: Int, hour: Int, minute: Int = 0) {
-  wait(march(day).start_of_day() + 1h * (hour - 10) + 1m * (minute - 30) - Clock.now())
-}
-
 test "the day turns at the roadhouse's midnight, wherever the admin says that it is" {
   play(() => {
     ann = joined("Ann")

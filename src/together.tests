@@ -5,12 +5,16 @@ import test_tabs { css }
 import server/scenarios { TestClient, becomes_true, kill, start, wait }
 import ../share/days { march }
 import ./convoy { at_dawn }
-import ./departures { accepted_convoy, logbook_summary, send_off }
+import ./departures
 import ./main { play }
 import ./people { invited }
-import ./places { accept_place, confirmed_convoy, place_of }
-import ./trips { Scene, driver, plan_of, set_scene }
-import ./workshop { board_summary, confirm_for, party_of }
+import ./places
+import ./scenes {
+  accept_place, accepted_convoy, board_summary, confirm_for, confirmed_convoy, driver,
+  logbook_summary, party_of, place_of, plan_of, set_scene,
+}
+import ./trips
+import ./workshop
 import ./board
 
 with scenarios

@@ -4,21 +4,9 @@ import ../share/geography { Route }
 import ./account { joined }
 import ./main { play }
 import ./people { invited }
-import ./trips { driver }
+import ./scenes { birdsville, driver, tanami }
 
 with scenarios
-
-pub const birdsville = Track {
-  name: "Birdsville Track",
-  first_end: "Marree",
-  second_end: "Birdsville",
-}
-
-pub const tanami = Track {
-  name: "Tanami Road",
-  first_end: "Alice Springs",
-  second_end: "Halls Creek",
-}
 
 test "a mechanic adds a track, closes it, renames it and removes it" with test_tabs {
   play(() => {

@@ -5,36 +5,10 @@ import ../share/geography { Route, Track }
 import ../share/plans { plan_for }
 import ./account { joined }
 import ./main { play }
-import ./people { invited }
-import ./tracks { birdsville, tanami }
-import ./workshop { confirm_for }
+import ./scenes { Scene, birdsville, confirm_for, driver, plan_of, set_scene }
+import ./tracks
 
 with scenarios
-
-// A roadhouse with its mechanic and two tracks. `north` and `south` are both the Birdsville Track.
-pub data Scene { mick: TestClient, north: Route, south: Route, west: Route }
-
-pub fn set_scene() -> Scene {
-  (mick, _) = invited("Mick", :mechanic)
-  track_id = mick.send(Server.tracks.add(birdsville))
-  Scene {
-    north: Route { track_id, direction: :to_second_end },
-    south: Route { track_id, direction: :to_first_end },
-    west: Route { track_id: mick.send(Server.tracks.add(tanami)), direction: :to_second_end },
-    mick,
-  }
-}
-
-// Has someone join, and enter a trip between two days of March.
-pub fn driver(name: Str, route: Route, earliest: Int, latest: Int) -> TestClient {
-  client = joined(name)
-  client.send(Server.trips.enter(plan_for(route, earliest, latest)))
-  client
-}
-
-pub fn plan_of(client: TestClient) -> Plan {
-  client.send(Server.trips.my_plan()) else panic("they have no trip")
-}
 
 test "a driver enters a trip, changes it and withdraws it" with test_tabs {
   play(() => {

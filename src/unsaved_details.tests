@@ -7,15 +7,17 @@ import ../share/days { march }
 import ../share/geography { Route }
 import ../share/plans { plan_for }
 import ./account { joined, signed_in }
-import ./contacts { anns_details, in_fields, not_saved, type_details }
+import ./contacts
 import ./convoy { at_dawn }
 import ./departures
-import ./going_alone { as_lone }
+import ./going_alone
 import ./main { play }
-import ./reports { report_in }
-import ./tracks { birdsville }
+import ./scenes {
+  anns_details, as_lone, birdsville, in_fields, not_saved, party_of, report_in, type_details,
+}
+import ./tracks
 import ./trips
-import ./workshop { party_of }
+import ./workshop
 import ./outlook
 
 with scenarios, test_tabs

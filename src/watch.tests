@@ -4,20 +4,15 @@ import server/scenarios { TestClient, kill, start, wait }
 import ../share/geography { Track }
 import ./account { signed_in }
 import ./contacts
-import ./departures { accepted_convoy, send_off }
 import ./main { play }
-import ./reports { convoy_out, report_in, standing_of }
-import ./roadhouse { Roadhouse }
+import ./scenes {
+  accepted_convoy, birdsville, bos_contact, convoy_out, move_west, report_in, send_off, set_scene,
+  standing_of, watch_summary,
+}
 import ./state { Contact }
-import ./tracks { birdsville }
-import ./trips { set_scene }
+import ./tracks
 
 with scenarios
-
-// Gives each driver who is out as in "Ann, due 5".
-pub fn watch_summary(client: TestClient) -> List<Text> {
-  client.send(Server.watch.list()).map(it => "{it.driver.name}, due {it.progress.due.day}")
-}
 
 test "Workshop begins with the watch, and every screen counts the overdue" with test_tabs {
   play(() => {
@@ -74,15 +69,6 @@ test "the watch has the earliest due day first, and then goes by name" {
   })
 }
 
-pub fn move_west() {
-  admin = signed_in("admin")
-  saved = admin.send(Server.roadhouse.settings())
-  _ = admin.send(Server.roadhouse.update(Edit.of(saved, Roadhouse {
-    ..saved,
-    time_zone: :western_australia,
-  })))
-}
-
 test "a driver is overdue from midnight at the roadhouse, which follows its zone at once" {
   play(() => {
     scene = set_scene()
@@ -95,12 +81,6 @@ test "a driver is overdue from midnight at the roadhouse, which follows its zone
     move_west()
     expect standing_of(ann) == "Out" and scene.mick.send(Server.watch.overdue_count()) == 0
   })
-}
-
-pub const bos_contact = Contact {
-  plate: "S123-ABC",
-  phone: "0491 570 006",
-  next_of_kin: "Joan Smith",
 }
 
 test "a driver stays on the watch if they're disabled, their track goes and the server restarts"

@@ -4,31 +4,15 @@ import server/scenarios { TestClient, becomes_true, wait }
 import ../share/days { march }
 import ../share/plans { plan_for }
 import ./convoy { at_dawn }
-import ./departures { send_off }
-import ./going_alone { go_alone }
 import ./main { play }
-import ./places { accept_place }
-import ./trips { driver, plan_of, set_scene }
+import ./scenes {
+  accept_place, board_summary, confirm_for, driver, go_alone, party_of, plan_of, send_off,
+  set_scene,
+}
+import ./trips
 import ./people { Loss }
 
 with scenarios
-
-pub fn party_of(client: TestClient, name: Str) -> Party {
-  all_parties = client.send(Server.board.show()).parties
-  all_parties.first_where(party => party.drivers.any(it => it.name == name)) else panic("not shown")
-}
-
-// Confirms the whole of someone's suggestion, for a day of March.
-pub fn confirm_for(mick: TestClient, name: Str, day: Int) {
-  party = party_of(mick, name)
-  mick.send(Server.workshop.confirm(Seen.of(party), party.drivers.map(it => it.id), at_dawn(day)))
-}
-
-// Gives each party on the board as in "confirmed 3: Ann, Bo".
-pub fn board_summary(client: TestClient) -> List<Text> {
-  client.send(Server.board.show()).parties
-    .map(it => "{it.standing.name} {it.day.day}: {it.names()}")
-}
 
 test "the mechanic confirms a suggestion, on any day that suits everyone" with test_tabs {
   play(() => {
