@@ -3,6 +3,7 @@ import server/access_test { Customer }
 import server/scenarios { TestClient, anonymous, move_clock }
 import server/two_worlds
 import ../share/geography { Route, Track }
+import ../share/parties { at_dawn }
 import ../share/plans { plan_for }
 import ./account { joined, signed_in }
 import ./departures
@@ -105,11 +106,11 @@ fn use_every_route(name: Str, user: TestClient, mechanic: TestClient) {
   plan = plan_for(route, 1, 3)
   (mate, latecomer) = (driver("mate-{name}", route, 1, 3), joined("late-{name}"))
   user.send(Server.trips.enter(plan))
-  confirm_for(mechanic, name, 1)
+  confirm_for(mechanic, name, at_dawn(1))
   user.send(Server.places.give_up(place_of(user)))
-  confirm_for(mechanic, name, 1)
+  confirm_for(mechanic, name, at_dawn(1))
   mechanic.send(Server.convoys.call_off(Seen.of(party_of(user, name))))
-  confirm_for(mechanic, name, 1)
+  confirm_for(mechanic, name, at_dawn(1))
   for client in [copy user, copy mate] { accept_place(client) }
   send_off(mechanic, name)
   mechanic.send(Server.reports.set_due(news_of(mechanic, user), plan.window.latest, "{name} rang"))
@@ -135,7 +136,7 @@ fn use_every_route(name: Str, user: TestClient, mechanic: TestClient) {
   user.send(Server.trips.enter(plan))
   _ = user.send(Server.trips.change(Edit.of(plan, plan)))
   user.send(Server.trips.wait_until(Seen.of(plan), plan.window.latest))
-  confirm_for(mechanic, name, 1)
+  confirm_for(mechanic, name, at_dawn(1))
 
   mate.send(Server.trips.enter(plan))
   mechanic.send(Server.workshop.clear_trip(Seen.of(party_of(user, "mate-{name}").drivers[0])))

@@ -2,6 +2,7 @@ import calls { Edit }
 import test_tabs { BrowserTab, css }
 import server/scenarios { anonymous, becomes_true, wait }
 import ../share/geography { Track }
+import ../share/parties { at_dawn }
 import ./account { joined }
 import ./main { play }
 import ./scenes { accept_place, confirm_for, driver, set_scene, tanami }
@@ -87,7 +88,7 @@ test "the board opens with a line about the reader's own trip" {
     _ = driver("Di", scene.north, 5, 9)
     expect bo.open_tab("/").texts(css(".my-news p"))
       == ["You have company for Sat 6 Mar. The mechanic hasn't confirmed it yet."]
-    confirm_for(scene.mick, "Bo", 5)
+    confirm_for(scene.mick, "Bo", at_dawn(5))
     accept_place(bo)
     expect bo.open_tab("/").texts(css(".my-news p")) == ["Your convoy is confirmed for Fri 5 Mar."]
     expect scene.mick.open_tab("/").count(css(".my-news")) == 0

@@ -1,6 +1,7 @@
 import ../share/days { march }
+import ../share/parties { at_dawn }
 import ../share/plans { Window, south, trip_for }
-import ./convoy { at_dawn, convoy_of }
+import ./convoy { convoy_of }
 import ./grouping { Drawn, drawn_trips, loners }
 
 const ann = trip_for("ann", 1, 2)

@@ -1,5 +1,6 @@
 import test_tabs { BrowserTab, css }
 import server/scenarios { wait }
+import ../share/parties { at_dawn }
 import ./account { joined }
 import ./main { play }
 import ./scenes {
@@ -78,7 +79,7 @@ test "details that are typed stay, marked as not saved, as a trip comes and goes
     tab.type("Emergency contact", "Sam, 0491 570 157")
     if each(true, false) {
       bo = driver("Bo", scene.north, 1, 12)
-      confirm_for(scene.mick, "Ann", 1)
+      confirm_for(scene.mick, "Ann", at_dawn(1))
       for client in [copy ann, bo] { accept_place(client) }
       send_off(scene.mick, "Ann")
       wait(5s)

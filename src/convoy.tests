@@ -1,10 +1,6 @@
-import time { TimeOfDay }
 import ../share/days { march }
+import ../share/parties { at_dawn }
 import ../share/plans { north, plan_for, south }
-
-pub fn at_dawn(day: Int) -> Arrangements {
-  Arrangements { day: march(day), time: TimeOfDay.of(6, 30, 0) else panic("that's a time") }
-}
 
 // Its drivers can all leave from the 1st to the 5th, and it leaves on the 3rd.
 pub fn convoy_of(driver_ids: [Str]) -> Convoy {

@@ -1,6 +1,6 @@
 import test_tabs { css }
 import server/scenarios { becomes_true, wait }
-import ./convoy { at_dawn }
+import ../share/parties { at_dawn }
 import ./main { play }
 import ./scenes { accept_place, board_summary, confirmed_convoy, driver, party_of, set_scene }
 

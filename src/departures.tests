@@ -3,18 +3,16 @@ import test_tabs { BrowserTab, css }
 import server/scenarios { TestClient, wait }
 import ../share/days { march }
 import ../share/geography { Track }
-import ../share/parties { Arrangements }
+import ../share/parties { Arrangements, at_dawn }
 import ../share/plans { Plan, Vehicle, plan_for }
 import ./account { joined, signed_in }
-import ./convoy { at_dawn }
 import ./logbook
 import ./main { play }
 import ./people
 import ./places
 import ./scenes {
-  accept_place, accepted_convoy, birdsville, board_summary, close_track, confirm_for,
-  confirmed_convoy, driver, logbook_summary, party_of, place_of, plan_of, report_in, send_off,
-  set_scene,
+  accept_place, birdsville, board_summary, close_track, confirm_for, confirmed_convoy, driver,
+  logbook_summary, party_of, place_of, plan_of, report_in, send_off, set_scene,
 }
 import ./tracks
 import ./trips
@@ -102,7 +100,7 @@ test "a driver who has been through twice is reminded of the later trip" {
     drivers = [joined("Ann"), joined("Bo")]
     for route in [copy scene.north, copy scene.west] {
       for client in drivers { client.send(Server.trips.enter(plan_for(route, 1, 1))) }
-      confirm_for(scene.mick, "Ann", 1)
+      confirm_for(scene.mick, "Ann", at_dawn(1))
       for client in drivers { accept_place(client) }
       send_off(scene.mick, "Ann")
       for client in drivers { report_in(client) }
@@ -118,7 +116,7 @@ const held =
 test "a convoy that has left isn't lost before it's marked" {
   play(() => {
     scene = set_scene()
-    [ann, bo] = accepted_convoy(scene, ["Ann", "Bo"]) else never
+    [ann, bo] = confirmed_convoy(scene, ["Ann", "Bo"], accepting: 2) else never
     wait(48h)
     (plan, place, bos_id) = (plan_of(ann), place_of(ann), bo.send(Server.account.my_id()))
     wait(24h)
@@ -145,7 +143,7 @@ test "a convoy that has left isn't lost before it's marked" {
 test "only those who accepted are held, until the mechanic takes them out" {
   play(() => {
     scene = set_scene()
-    [ann, _, cy, di] = accepted_convoy(scene, ["Ann", "Bo", "Cy", "Di"], accepting: 3) else never
+    [ann, _, cy, di] = confirmed_convoy(scene, ["Ann", "Bo", "Cy", "Di"], accepting: 3) else never
     wait(72h)
     di.send(Server.trips.withdraw(Seen.of(plan_of(di))))
     cys_id = cy.send(Server.account.my_id())
@@ -165,7 +163,7 @@ test "a place isn't held once its convoy is moved, on its own day, or if only on
     // The 3rd lasts from 28½ to 52½ hours after a scene starts.
     (accepting, time, is_moved) =
       each((2, 72h, true), (2, 29h, false), (2, 52h, false), (1, 72h, false))
-    [ann, _] = accepted_convoy(scene, ["Ann", "Bo"], accepting: accepting) else never
+    [ann, _] = confirmed_convoy(scene, ["Ann", "Bo"], accepting: accepting) else never
     wait(time)
     if is_moved {
       moving = Edit.of(at_dawn(3), at_dawn(5))
@@ -180,7 +178,7 @@ test "a place isn't held once its convoy is moved, on its own day, or if only on
 
 test "My trip says that a place is held, and offers no way out of it" with test_tabs {
   play(() => {
-    drivers = accepted_convoy(set_scene(), ["Ann", "Bo", "Cy"])
+    drivers = confirmed_convoy(set_scene(), ["Ann", "Bo", "Cy"], accepting: 2)
     (who, time, is_held) = each((0, 52h, false), (0, 53h, true), (2, 53h, false))
     wait(time)
     tab = drivers[who].open_tab("/trip")
@@ -193,7 +191,7 @@ test "My trip says that a place is held, and offers no way out of it" with test_
 
 test "a form that was opened on the convoy's day is refused the next day" with test_tabs {
   play(() => {
-    [ann, _] = accepted_convoy(set_scene(), ["Ann", "Bo"]) else never
+    [ann, _] = confirmed_convoy(set_scene(), ["Ann", "Bo"], accepting: 2) else never
     wait(52h + 25m)
     (plan, tab) = (plan_of(ann), ann.open_tab("/trip/edit"))
     tab.type("Vehicle", "Red Hilux")
@@ -206,7 +204,7 @@ test "a form that was opened on the convoy's day is refused the next day" with t
 test "a held driver who enters their next trip is sent to the mechanic" {
   play(() => {
     scene = set_scene()
-    [ann, _] = accepted_convoy(scene, ["Ann", "Bo"]) else never
+    [ann, _] = confirmed_convoy(scene, ["Ann", "Bo"], accepting: 2) else never
     wait(72h)
     (plan, next) = (plan_of(ann), plan_for(scene.south, 9, 12))
     expect ann.send(Server.trips.enter(next)) fails e and e.message == held
@@ -220,7 +218,7 @@ const closure_question = "Did this convoy leave before the track closed?"
 test "a convoy is logged on its own day if it left before its track closed" with test_tabs {
   play(() => {
     scene = set_scene()
-    _ = accepted_convoy(scene, ["Ann", "Bo"])
+    _ = confirmed_convoy(scene, ["Ann", "Bo"], accepting: 2)
     wait(48h)
     tab = scene.mick.open_tab("/workshop")
     tab.click("Mark Ann, Bo as departed")
@@ -258,7 +256,7 @@ test "the workshop can log every convoy that could have left, and no other" with
   play(() => {
     scene = set_scene()
     (day, accepting, is_closed) = (each(2, 3, 4), each(1, 2), each(false, true))
-    _ = accepted_convoy(scene, ["Ann", "Bo"], accepting: accepting)
+    _ = confirmed_convoy(scene, ["Ann", "Bo"], accepting: accepting)
     wait(24h * (day - 1))
     if is_closed { close_track(scene) }
     (tab, button) = (scene.mick.open_tab("/workshop"), "Mark Ann, Bo as departed")
@@ -278,7 +276,7 @@ test "the workshop can log every convoy that could have left, and no other" with
 test "saying that it left before the closure lifts none of the other conditions" {
   play(() => {
     scene = set_scene()
-    [ann, bo] = accepted_convoy(scene, ["Ann", "Bo"], accepting: 1) else never
+    [ann, bo] = confirmed_convoy(scene, ["Ann", "Bo"], accepting: 1) else never
     close_track(scene)
     is_early = each(true, false)
     wait(if is_early { 24h } else { 48h })
@@ -306,7 +304,7 @@ fn say_it_left_first(client: TestClient) {
 test "a departure needs a due day, from its leaving day to 30 days after" with test_tabs {
   play(() => {
     scene = set_scene()
-    _ = accepted_convoy(scene, ["Ann", "Bo", "Cy"])
+    _ = confirmed_convoy(scene, ["Ann", "Bo", "Cy"], accepting: 2)
 
     // The days are counted from the 3rd even if it's marked on the 7th.
     wait(each(48h, 144h))
@@ -333,7 +331,7 @@ test "drivers who accepted while Workshop was open are named, and logged at the 
   play(() => {
     scene = set_scene()
     [ann, bo, cy] = ["Ann", "Bo", "Cy"].map(name => driver(name, scene.north, 1, 12)) else never
-    confirm_for(scene.mick, "Ann", 1)
+    confirm_for(scene.mick, "Ann", at_dawn(1))
     tab = scene.mick.open_tab("/workshop")
     for client in [ann, bo] { accept_place(client) }
     wait(15m)
@@ -393,7 +391,7 @@ test "only a change that the question didn't show stops its answer, and it names
   play(() => {
     scene = set_scene()
     names: [Str] = ["Ann", "Bo", "Cy", "Di", "Eve"]
-    drivers = accepted_convoy(scene, names[..4], accepting: 3) + [driver("Eve", scene.north, 1, 5)]
+    drivers = confirmed_convoy(scene, names[..4], accepting: 3) + [driver("Eve", scene.north, 1, 5)]
     wait(48h)
     (change, timing, admin) = (each(Change.all), each(Timing.all), signed_in("admin"))
     tab = scene.mick.open_tab("/workshop")

@@ -3,6 +3,7 @@ import tasks
 import test_tabs { BrowserTab, css }
 import server/scenarios { TestClient, wait }
 import ../share/days { march }
+import ../share/parties { at_dawn }
 import ../share/plans { plan_for }
 import ./account
 import ./convoys
@@ -140,7 +141,7 @@ test "a driver whose convoy is called off has to say again that they'll go alone
     wait(24h)
     _ = driver("Eve", scene.north, 2, 5)
     expect board_summary(di) == ["suggested 5: Di, Eve"]
-    confirm_for(mick, "Di", 5)
+    confirm_for(mick, "Di", at_dawn(5))
     mick.send(Server.convoys.call_off(Seen.of(party_of(mick, "Di"))))
     expect board_summary(di) == ["suggested 5: Di, Eve"]
       and di.send(Server.going_alone.my_day()) is none
@@ -202,7 +203,7 @@ test "a driver who may have gone alone isn't given a place" {
     scene = set_scene()
     di = held_driver(scene)
     for name in ["Eve", "Flo"] { _ = driver(name, scene.north, 4, 5) }
-    confirm_for(scene.mick, "Eve", 5)
+    confirm_for(scene.mick, "Eve", at_dawn(5))
     adding =
       Server.convoys.add_driver(Seen.of(party_of(di, "Eve")), di.send(Server.account.my_id()))
     expect scene.mick.send(adding) fails e and e.message == held
@@ -249,7 +250,7 @@ test "a driver takes back going alone just as they're logged, and only one of th
 // Eve and Fay are confirmed for Sat 6 March. Gives Ivy, who can leave from the 1st to the 8th.
 fn latecomer(scene: Scene) -> TestClient {
   for name in ["Eve", "Fay"] { _ = driver(name, scene.north, 1, 12) }
-  confirm_for(scene.mick, "Eve", 6)
+  confirm_for(scene.mick, "Eve", at_dawn(6))
   driver("Ivy", scene.north, 1, 8)
 }
 

@@ -1,6 +1,7 @@
 import calls { Edit, Seen }
 import test_tabs { css }
 import server/scenarios { wait }
+import ../share/parties { at_dawn }
 import ./account { joined }
 import ./main { play }
 import ./scenes {
@@ -20,7 +21,7 @@ test "the logbook lists who really left, newest first, even once their track is 
     with_family.vehicle.people = 4
     _ = ann.send(Server.trips.change(Edit.of(plan_of(ann), with_family)))
     (di, eve) = (driver("Di", scene.west, 1, 2), driver("Eve", scene.west, 1, 2))
-    confirm_for(scene.mick, "Di", 2)
+    confirm_for(scene.mick, "Di", at_dawn(2))
     for client in [ann, bo, di, eve] { accept_place(client) }
     wait(72h)
     send_off(scene.mick, "Ann")
@@ -59,7 +60,7 @@ test "the logbook and My trip name the end that a convoy was heading for" {
     scene = set_scene()
     (route, end) = each((copy scene.south, "Marree"), (copy scene.north, "Birdsville"))
     drivers = ["Ann", "Bo"].map(name => driver(name, route, 1, 5))
-    confirm_for(scene.mick, "Ann", 3)
+    confirm_for(scene.mick, "Ann", at_dawn(3))
     for client in drivers { accept_place(client) }
     wait(48h)
     send_off(scene.mick, "Ann")

@@ -5,20 +5,20 @@ import test_tabs { BrowserTab, css }
 import server/scenarios { TestClient, anonymous, wait }
 import ../share/days { march }
 import ../share/geography { Route, Track }
-import ../share/parties { Arrangements }
+import ../share/parties { Arrangements, at_dawn }
 import ../share/plans { Plan, Vehicle, plan_for }
 import ./account { joined, signed_in }
 import ./contacts
-import ./convoy { at_dawn }
 import ./departures
 import ./main { play }
 import ./reports
 import ./roadhouse { Roadhouse }
-import ./scenes { accept_place, departure_of, go_alone, news_of, party_of, report_in, send_off }
+import ./scenes {
+  accept_place, confirm_for, departure_of, go_alone, news_of, party_of, report_in, send_off,
+}
 import ./state { Contact }
 import ./tracks
 import ./trips
-import ./workshop
 
 with scenarios, test_tabs
 
@@ -43,10 +43,10 @@ fn fill_with_long_words() -> List<TestClient> {
   contact = Contact { plate: word("P"), phone: word("P"), next_of_kin: word("P") }
   _ = a.send(Server.contacts.update(Edit.of(Contact {}, contact)))
 
-  confirm_today(admin, [copy a, copy b], route)
+  get_ready_to_leave(admin, [copy a, copy b], route)
   send_off(admin, word("A"))
   for client in [copy a, copy b] { report_in(client) }
-  confirm_today(admin, [copy a, c], route)
+  get_ready_to_leave(admin, [copy a, c], route)
   for client in [d, e] { put_up(client, route, 4) }
   put_up(f, route, 1)
   closing = Edit.of(track, Track { ..track, is_closed: true })
@@ -64,11 +64,9 @@ fn put_up(client: TestClient, route: Route, day: Int) {
   client.send(Server.trips.enter(plan))
 }
 
-fn confirm_today(admin: TestClient, drivers: [TestClient], route: Route) {
+fn get_ready_to_leave(admin: TestClient, drivers: [TestClient], route: Route) {
   for client in drivers { put_up(client, route, 1) }
-  (party, arrangements) =
-    (party_of(admin, word("A")), Arrangements { ..at_dawn(1), note: word("M") })
-  admin.send(Server.workshop.confirm(Seen.of(party), party.drivers.map(it => it.id), arrangements))
+  confirm_for(admin, word("A"), at_dawn(1, note: word("M")))
   for client in drivers { accept_place(client) }
 }
 

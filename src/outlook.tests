@@ -3,9 +3,10 @@ import random
 import test_tabs { css }
 import server/scenarios { wait }
 import ../share/days { long_day_label, march }
+import ../share/parties { at_dawn }
 import ../share/plans { north, plan_for, south }
 import ./account { joined }
-import ./convoy { Convoy, Member, at_dawn }
+import ./convoy { Convoy, Member }
 import ./main { play }
 import ./plain_board { PlainBoard, PlainConvoy, PlainTrip, as_plain_outlook, as_plain_parties }
 import ./scenes { board_summary, confirmed_convoy, driver, plan_of, set_scene }

@@ -4,6 +4,7 @@ import server/scenarios {
   Checkpoint, anonymous, as_user, checkpoint, kill, last_as_reply, set_peer, start, wait,
 }
 import ../share/days { march }
+import ../share/parties { at_dawn }
 import ../share/plans { Plan, Vehicle, plan_for }
 import ./account { mailed_code, signed_in }
 import ./contacts
@@ -12,7 +13,7 @@ import ./people { invited }
 import ./reports
 import ./reset
 import ./scenes {
-  accept_place, accepted_convoy, bos_contact, confirm_for, convoy_out, driver, move_west, news_of,
+  accept_place, bos_contact, confirm_for, confirmed_convoy, convoy_out, driver, move_west, news_of,
   report_for, report_in, send_off, set_scene, standing_of,
 }
 import ./state { Contact }
@@ -78,7 +79,7 @@ test "staff who can sign in are mailed once for each due day, with no plate or c
 test "a convoy that's logged after its due day is overdue at once" {
   play(() => {
     scene = set_scene()
-    drivers = accepted_convoy(scene, ["Ann", "Bo"])
+    drivers = confirmed_convoy(scene, ["Ann", "Bo"], accepting: 2)
     wait(144h)
     since = checkpoint()
     send_off(scene.mick, "Ann")
@@ -91,7 +92,7 @@ test "a convoy that's logged after its due day is overdue at once" {
 test "a driver who is heard from before the server's next look causes no mail" {
   play(() => {
     scene = set_scene()
-    [ann, _] = accepted_convoy(scene, ["Ann", "Bo"]) else never
+    [ann, _] = confirmed_convoy(scene, ["Ann", "Bo"], accepting: 2) else never
     wait(144h + 2m)
     since = checkpoint()
     send_off(scene.mick, "Ann")
@@ -189,7 +190,7 @@ test "nothing that a driver types can stop the mail about them" {
       vehicle: Vehicle { model: odd },
     }))
 
-    confirm_for(scene.mick, "Ann", 1)
+    confirm_for(scene.mick, "Ann", at_dawn(1))
     for client in drivers { accept_place(client) }
     send_off(scene.mick, "Ann", due: 1)
     left = checkpoint()

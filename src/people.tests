@@ -1,12 +1,13 @@
 import test_tabs { css, open_tab }
 import server/scenarios { TestClient, anonymous, checkpoint, wait }
+import ../share/parties { at_dawn }
 import ../share/plans { plan_for }
 import ./account { joined, mailed_code, signed_in }
 import ./main { play }
 import ./people
 import ./reset
 import ./roles { Role }
-import ./scenes { accepted_convoy, board_summary, confirm_for, confirmed_convoy, driver, set_scene }
+import ./scenes { board_summary, confirm_for, confirmed_convoy, driver, set_scene }
 import ./trips
 import ./workshop
 
@@ -131,7 +132,7 @@ test "a trip or a convoy that comes while Disable's question is open isn't lost 
     if had_trip { ann.send(entering) }
     tab = scene.mick.open_tab("/people")
     tab.click("Disable ann@example.com")
-    if had_trip { confirm_for(scene.mick, "Ann", 3) } else { ann.send(entering) }
+    if had_trip { confirm_for(scene.mick, "Ann", at_dawn(3)) } else { ann.send(entering) }
     board = board_summary(ann)
     wait(5s)
     tab.click("Disable them")
@@ -147,7 +148,7 @@ test "a trip or a convoy that comes while Disable's question is open isn't lost 
 test "People says why a driver whose place is held can't be disabled" with scenarios, test_tabs {
   play(() => {
     scene = set_scene()
-    [_, bo] = accepted_convoy(scene, ["Ann", "Bo"]) else never
+    [_, bo] = confirmed_convoy(scene, ["Ann", "Bo"], accepting: 2) else never
 
     // The convoy's day ends after 52½ hours, either before the question or while it's open.
     is_asked_first = each(false, true)

@@ -1,5 +1,6 @@
 import test_tabs { css }
 import server/scenarios { TestClient, becomes_true, wait }
+import ../share/parties { at_dawn }
 import ./main { play }
 import ./scenes {
   accept_place, board_summary, confirm_for, confirmed_convoy, driver, place_of, set_scene,
@@ -60,7 +61,7 @@ test "a place can't be accepted by a stranger, or once its convoy has ended" {
       and e.message == "You no longer have a place in that convoy."
 
     // An answer to the old convoy doesn't count for a new one on the same day.
-    confirm_for(scene.mick, "Ann", 3)
+    confirm_for(scene.mick, "Ann", at_dawn(3))
     expect ann.send(Server.places.accept(seen)) fails e and e.code == "changed_elsewhere"
   })
 }

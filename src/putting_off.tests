@@ -1,11 +1,10 @@
 import calls { Edit, Seen }
 import tasks
 import test_tabs { BrowserTab, css }
-import time { TimeOfDay }
 import server/scenarios { TestClient, becomes_true, kill, start, wait }
 import ../share/days { day_label, march, time_label }
 import ../share/geography { Route, Track }
-import ../share/parties { Arrangements }
+import ../share/parties { Arrangements, at_dawn, leaving_at }
 import ../share/plans { plan_for }
 import ./account { signed_in }
 import ./convoys
@@ -13,51 +12,38 @@ import ./going_alone
 import ./main { play }
 import ./places
 import ./scenes {
-  Scene, accept_place, as_listed, birdsville, close_track, driver, go_alone, logbook_summary,
-  party_of, place_of, plan_of, send_off, set_scene, wait_for_clock,
+  Scene, accept_place, as_listed, birdsville, close_track, confirm_for, confirmed_convoy, driver,
+  go_alone, logbook_summary, party_of, place_of, plan_of, send_off, set_scene, wait_for_clock,
 }
 import ./tracks
 import ./trips
 import ./watch
-import ./workshop
 import ./board
 
 with scenarios
 
-fn leaving(day: Int, hour: Int, minute: Int = 0, note: Str = "") -> Arrangements {
-  Arrangements { day: march(day), time: TimeOfDay.of(hour, minute, 0) else never, note }
-}
-
-// Confirms a convoy of new drivers, who can all leave from 1 March until `latest`.
-fn confirm_new(
-  mick: TestClient,
-  names: [Str],
-  route: Route,
-  arrangements: Arrangements,
-  latest: Int = 12,
-) -> List<TestClient> {
-  drivers = names.map(name => driver(name, route, 1, latest))
-  party = party_of(mick, names[0])
-  mick.send(Server.workshop.confirm(Seen.of(party), party.drivers.map(it => it.id), arrangements))
-  drivers
-}
-
-// Confirms the four convoys that the ticket's cases start with, and gives Ann, Bo, Cy and Di. The
-// later ones come first, so that the order of their ids isn't that of their days.
+// Confirms the convoys of `at_first`, and gives Ann, Bo, Cy and Di. The later ones come first, so
+// that the order of their ids isn't that of their days.
 fn four_convoys(scene: Scene, latest: Int = 12) -> List<TestClient> {
-  Scene { mick, north, south, west } = scene
-  others = confirm_new(mick, ["Gus", "Hal"], west, leaving(2, 7), latest: latest)
-    + confirm_new(mick, ["Eve", "Fay"], north, leaving(6, 7), latest: latest)
-  second = confirm_new(mick, ["Cy", "Di"], south, leaving(4, 8), latest: latest)
-  first = confirm_new(
-    mick,
-    ["Ann", "Bo"],
-    north,
-    leaving(2, 6, minute: 30, note: "UHF 18"),
-    latest: latest,
-  )
-  for client in others + first + second[..1] { accept_place(client) }
-  first + second
+  var drivers = List<TestClient>()
+  for (first, second, accepting, arranged, route) in [
+    ("Gus", "Hal", 2, leaving_at(2, 7), scene.west),
+    ("Eve", "Fay", 2, leaving_at(6, 7), scene.north),
+    ("Cy", "Di", 1, leaving_at(4, 8), scene.south),
+    ("Ann", "Bo", 2, anns_start, scene.north),
+  ] {
+    pair = confirmed_convoy(
+      scene,
+      [first, second],
+      accepting: accepting,
+      arranged: arranged,
+      route: route,
+      latest: latest,
+    )
+    drivers = pair + drivers
+  }
+
+  drivers[..4]
 }
 
 // Gives each confirmed convoy in order of name, with a tick for each driver who has accepted.
@@ -71,6 +57,7 @@ fn convoys_of(client: TestClient) -> List<Text> {
     .sorted()
 }
 
+const anns_start = at_dawn(2, note: "UHF 18")
 const ann_at_first = "Ann✓ Bo✓: Tue 2 Mar 6:30 am UHF 18"
 const cy_at_first = "Cy✓ Di: Thu 4 Mar 8:00 am"
 const eve_at_first = "Eve✓ Fay✓: Sat 6 Mar 7:00 am"
@@ -125,8 +112,8 @@ test "a convoy that has since been moved, logged, called off or tied to its days
     listed = as_listed(ann, ["Ann", "Cy"])
     wait(10h)
     match each(0..5) {
-      0 => rearrange_for(scene.mick, ann, leaving(3, 7))
-      1 => rearrange_for(scene.mick, ann, leaving(9, 7))
+      0 => rearrange_for(scene.mick, ann, leaving_at(3, 7))
+      1 => rearrange_for(scene.mick, ann, leaving_at(9, 7))
       2 => send_off(scene.mick, "Ann")
       3 => scene.mick.send(Server.convoys.call_off(Seen.of(party_of(ann, "Ann"))))
       else => _ = bo.send(Server.trips.change(Edit.of(plan_of(bo), plan_for(scene.north, 1, 5))))
@@ -142,7 +129,7 @@ test "a new time, note, acceptance or driver doesn't stop a move, and the rest i
     scene = set_scene()
     [ann, _, _, di] = four_convoys(scene) else never
     listed = as_listed(ann, ["Ann", "Cy"])
-    rearrange_for(scene.mick, ann, leaving(2, 9, note: "UHF 40"))
+    rearrange_for(scene.mick, ann, leaving_at(2, 9, note: "UHF 40"))
     accept_place(di)
     jos_id = driver("Jo", scene.south, 4, 6).send(Server.account.my_id())
     scene.mick.send(Server.convoys.add_driver(Seen.of(party_of(di, "Di")), jos_id))
@@ -326,9 +313,10 @@ test "case 6: others work while the list is open, or while its save is on the wa
       tab.click("Put off 2 convoys")
     }
 
-    rearrange_for(admin, cy, leaving(5, 8))
-    rearrange_for(admin, ann, leaving(2, 7, minute: 15, note: "UHF 18"))
-    _ = confirm_new(admin, ["Jo", "Kit"], scene.north, leaving(3, 7))
+    rearrange_for(admin, cy, leaving_at(5, 8))
+    rearrange_for(admin, ann, leaving_at(2, 7, minute: 15, note: "UHF 18"))
+    for name in ["Jo", "Kit"] { _ = driver(name, scene.north, 1, 12) }
+    confirm_for(admin, "Jo", leaving_at(3, 7))
     wait(15s)
     if not is_on_its_way { tab.click("Put off 2 convoys") }
     expect tab.texts(css("dialog p"))
@@ -396,7 +384,7 @@ test "a convoy whose day has passed is moved, unless it may have left" with test
   play(() => {
     scene = set_scene()
     ann = four_convoys(scene)[0]
-    _ = confirm_new(scene.mick, ["Jo", "Kit"], scene.north, leaving(2, 5))
+    _ = confirmed_convoy(scene, ["Jo", "Kit"], arranged: leaving_at(2, 5), latest: 12)
     wait(82h)
     tab = choose_day(scene.mick, 6)
     expect rows(tab) == [
@@ -420,7 +408,7 @@ test "a convoy whose day has passed is moved, unless it may have left" with test
 test "a list that's left open until the chosen day moves nothing" with test_tabs {
   play(() => {
     scene = set_scene()
-    _ = confirm_new(scene.mick, ["Ann", "Bo"], scene.north, leaving(1, 21))
+    _ = confirmed_convoy(scene, ["Ann", "Bo"], arranged: leaving_at(1, 21), latest: 12)
     wait(4h + 25m)
     tab = choose_day(scene.mick, 2)
     wait(10m)
@@ -435,22 +423,18 @@ const stays =
 
 const ann_not_put_off = "Ann and Bo weren't put off. Check on them in Workshop."
 
-// Ann and Bo have accepted for Tue 2 March at 6:30 am.
-fn dawn_convoy(scene: Scene) -> List<TestClient> {
-  drivers =
-    confirm_new(scene.mick, ["Ann", "Bo"], scene.north, leaving(2, 6, minute: 30, note: "UHF 18"))
-  for client in drivers { accept_place(client) }
-  drivers
-}
-
 test "a convoy that left this morning stays to be logged, and the rest move" with test_tabs {
   play(() => {
     scene = set_scene()
-    _ = dawn_convoy(scene)
-    accept_place(confirm_new(scene.mick, ["Cy", "Di"], scene.north, leaving(2, 7))[0])
-    for client in confirm_new(scene.mick, ["Eve", "Fay"], scene.north, leaving(2, 16)) {
-      accept_place(client)
-    }
+    _ = confirmed_convoy(scene, ["Ann", "Bo"], accepting: 2, arranged: anns_start, latest: 12)
+    _ = confirmed_convoy(scene, ["Cy", "Di"], accepting: 1, arranged: leaving_at(2, 7), latest: 12)
+    _ = confirmed_convoy(
+      scene,
+      ["Eve", "Fay"],
+      accepting: 2,
+      arranged: leaving_at(2, 16),
+      latest: 12,
+    )
 
     wait_for_clock(2, 15)
     close_track(scene)
@@ -474,7 +458,7 @@ test "a convoy that left this morning stays to be logged, and the rest move" wit
 test "whether a convoy may have left is judged as the list is saved" with test_tabs {
   play(() => {
     scene = set_scene()
-    _ = dawn_convoy(scene)
+    _ = confirmed_convoy(scene, ["Ann", "Bo"], accepting: 2, arranged: anns_start, latest: 12)
     wait_for_clock(2, 6, minute: 29)
     (tab, has_time_come) = (choose_day(scene.mick, 5), each(false, true))
     if has_time_come { wait_for_clock(2, 6, minute: 30) }
@@ -491,7 +475,7 @@ test "whether a convoy may have left is judged as the list is saved" with test_t
 test "putting off doesn't end a hold, though Rearrange does" with test_tabs {
   play(() => {
     scene = set_scene()
-    drivers = dawn_convoy(scene)
+    drivers = confirmed_convoy(scene, ["Ann", "Bo"], accepting: 2, arranged: anns_start, latest: 12)
     wait_for_clock(3, 9)
     tab = choose_day(scene.mick, 5)
     expect rows(tab) == ["Ann and Bo", "To Birdsville on Tue 2 Mar", stays]
@@ -512,8 +496,9 @@ test "putting off doesn't end a hold, though Rearrange does" with test_tabs {
 test "a list that's opened before midnight and saved after it doesn't end a hold" with test_tabs {
   play(() => {
     scene = set_scene()
-    drivers = confirm_new(scene.mick, ["Ann", "Bo"], scene.north, leaving(1, 23, minute: 58))
-    for client in drivers { accept_place(client) }
+    late_tonight = leaving_at(1, 23, minute: 58)
+    drivers =
+      confirmed_convoy(scene, ["Ann", "Bo"], accepting: 2, arranged: late_tonight, latest: 12)
     wait_for_clock(1, 23, minute: 55)
     tab = choose_day(scene.mick, 5)
     wait_for_clock(2, 0, minute: 5)
@@ -529,7 +514,7 @@ test "a list that's opened before midnight and saved after it doesn't end a hold
 test "a convoy that may have left says so, even if a driver couldn't wait anyway" with test_tabs {
   play(() => {
     scene = set_scene()
-    _ = dawn_convoy(scene)
+    _ = confirmed_convoy(scene, ["Ann", "Bo"], accepting: 2, arranged: anns_start, latest: 12)
     wait_for_clock(2, 15)
     expect rows(choose_day(scene.mick, 13))[2..]
       == [stays, "This won't be moved, since Ann and Bo can't leave on Sat 13 Mar."]
@@ -539,13 +524,14 @@ test "a convoy that may have left says so, even if a driver couldn't wait anyway
 test "an acceptance or an earlier time that comes after the list can stop a move" {
   play(() => {
     scene = set_scene()
-    [ann, bo] = confirm_new(scene.mick, ["Ann", "Bo"], scene.north, leaving(2, 16)) else never
+    [ann, bo] =
+      confirmed_convoy(scene, ["Ann", "Bo"], arranged: leaving_at(2, 16), latest: 12) else never
     accept_place(ann)
     wait_for_clock(2, 15)
     listed = as_listed(ann, ["Ann"])
     (is_accepted, is_earlier) = (each(false, true), each(false, true))
     if is_accepted { accept_place(bo) }
-    if is_earlier { rearrange_for(scene.mick, ann, leaving(2, 14)) }
+    if is_earlier { rearrange_for(scene.mick, ann, leaving_at(2, 14)) }
     expect save_list(scene, 5, listed).is_empty() == (is_accepted and is_earlier)
   })
 }

@@ -7,11 +7,10 @@ import extra/data_table { Query }
 import server/scenarios { Reply, TestClient, wait }
 import ../share/days { march }
 import ../share/geography { Track }
-import ../share/parties { Board, Party }
+import ../share/parties { Board, Party, at_dawn }
 import ../share/plans { plan_for }
 import ../share/progress { Ending, Progress }
 import ./account { joined, signed_in }
-import ./convoy { at_dawn }
 import ./convoys
 import ./departures
 import ./going_alone

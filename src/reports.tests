@@ -7,7 +7,7 @@ import ./account
 import ./departures
 import ./main { play }
 import ./scenes {
-  accepted_convoy, board_summary, convoy_out, departure_of, leave_again, logged, news_of, plan_of,
+  board_summary, confirmed_convoy, convoy_out, departure_of, leave_again, logged, news_of, plan_of,
   report_for, report_in, send_off, set_scene, standing_of, watch_summary,
 }
 import ./trips
@@ -17,7 +17,7 @@ with scenarios
 test "a driver is out until they report in, which covers them alone" with test_tabs {
   play(() => {
     scene = set_scene()
-    [ann, bo, cy] = accepted_convoy(scene, ["Ann", "Bo", "Cy"]) else never
+    [ann, bo, cy] = confirmed_convoy(scene, ["Ann", "Bo", "Cy"], accepting: 2) else never
     wait(48h)
     send_off(scene.mick, "Ann")
     expect board_summary(cy) == ["alone 5: Cy"] and cy.send(Server.departures.my_last()) is none
@@ -198,7 +198,7 @@ test "a mechanic gives one driver a new due day, with a reason" with test_tabs {
 test "a question stays with its driver if the watch changes under it" with test_tabs {
   play(() => {
     scene = set_scene()
-    [ann, _, _] = accepted_convoy(scene, ["Ann", "Bo", "Cy"], accepting: 3) else never
+    [ann, _, _] = confirmed_convoy(scene, ["Ann", "Bo", "Cy"], accepting: 3) else never
     wait(48h)
     send_off(scene.mick, "Ann")
     (tab, is_report) = (scene.mick.open_tab("/workshop"), each(false, true))

@@ -6,13 +6,12 @@ import extra/data_table { Query }
 import server/scenarios { TestClient, wait }
 import ../share/days { day_label, march }
 import ../share/geography { Route, Track }
-import ../share/parties { Driver, Party }
+import ../share/parties { Arrangements, Driver, Party, at_dawn }
 import ../share/plans { Plan, plan_for }
 import ../share/progress { Ending }
 import ../share/wording { progress_label }
 import ./account { joined, signed_in }
 import ./board
-import ./convoy { at_dawn }
 import ./departures
 import ./going_alone { LoneDriver }
 import ./logbook { LoggedDriver }
@@ -111,22 +110,24 @@ pub fn board_summary(client: TestClient) -> List<Text> {
 
 // Convoys
 
-// Confirms the whole of someone's suggestion, for a day of March.
-pub fn confirm_for(mick: TestClient, name: Str, day: Int) {
-  party = party_of(mick, name)
-  mick.send(Server.workshop.confirm(Seen.of(party), party.drivers.map(it => it.id), at_dawn(day)))
+// Confirms the whole of someone's suggestion.
+pub fn confirm_for(staff: TestClient, name: Str, arranged: Arrangements) {
+  party = party_of(staff, name)
+  staff.send(Server.workshop.confirm(Seen.of(party), party.drivers.map(it => it.id), arranged))
 }
 
-// Confirms a convoy for Wed 3 March. Its drivers can all leave from the 1st to the 5th.
-pub fn confirmed_convoy(scene: Scene, names: [Str]) -> List<TestClient> {
-  drivers = names.map(name => driver(name, scene.north, 1, 5))
-  confirm_for(scene.mick, names[0], 3)
-  drivers
-}
-
-// Confirms a convoy for Wed 3 March, in which the first few of the drivers have accepted.
-pub fn accepted_convoy(scene: Scene, names: [Str], accepting: Size = 2) -> List<TestClient> {
-  drivers = confirmed_convoy(scene, names)
+// Confirms a convoy of new drivers, of whom the first `accepting` then accept. They can all leave
+// from 1 March until `latest`, and are going north unless they're given a route.
+pub fn confirmed_convoy(
+  scene: Scene,
+  names: [Str],
+  accepting: Size = 0,
+  arranged: Arrangements = at_dawn(3),
+  route: Route? = none,
+  latest: Int = 5,
+) -> List<TestClient> {
+  drivers = names.map(name => driver(name, route else scene.north, 1, latest))
+  confirm_for(scene.mick, names[0], arranged)
   for client in drivers[..accepting] { accept_place(client) }
   drivers
 }
@@ -152,7 +153,7 @@ pub fn send_off(mick: TestClient, name: Str, due: Int = 5) {
 
 // Logs Ann and Bo at 7:30 pm on Wed 3 March, as due on the 5th.
 pub fn convoy_out(scene: Scene) -> (TestClient, TestClient) {
-  [ann, bo] = accepted_convoy(scene, ["Ann", "Bo"]) else never
+  [ann, bo] = confirmed_convoy(scene, ["Ann", "Bo"], accepting: 2) else never
   wait(48h)
   send_off(scene.mick, "Ann")
   (ann, bo)
@@ -161,7 +162,7 @@ pub fn convoy_out(scene: Scene) -> (TestClient, TestClient) {
 // Has two drivers who are in leave again on the 3rd, as due on the 5th.
 pub fn leave_again(scene: Scene, drivers: [TestClient]) {
   for client in drivers { client.send(Server.trips.enter(plan_for(scene.north, 3, 3))) }
-  confirm_for(scene.mick, "Ann", 3)
+  confirm_for(scene.mick, "Ann", at_dawn(3))
   for client in drivers { accept_place(client) }
   send_off(scene.mick, "Ann")
 }

@@ -2,8 +2,9 @@
 // rule were weakened or removed.
 
 import ../share/days { march }
+import ../share/parties { at_dawn }
 import ../share/plans { north, plan_for }
-import ./convoy { Member, at_dawn, convoy_of }
+import ./convoy { Member, convoy_of }
 
 const birdsville = Report {
   track: Track { name: "Birdsville Track", first_end: "Marree", second_end: "Birdsville" },

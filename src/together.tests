@@ -4,14 +4,14 @@ import tasks
 import test_tabs { css }
 import server/scenarios { TestClient, becomes_true, kill, start, wait }
 import ../share/days { march }
-import ./convoy { at_dawn }
+import ../share/parties { at_dawn }
 import ./departures
 import ./main { play }
 import ./people { invited }
 import ./places
 import ./scenes {
-  accept_place, accepted_convoy, board_summary, confirm_for, confirmed_convoy, driver,
-  logbook_summary, party_of, place_of, plan_of, set_scene,
+  accept_place, board_summary, confirm_for, confirmed_convoy, driver, logbook_summary, party_of,
+  place_of, plan_of, set_scene,
 }
 import ./trips
 import ./workshop
@@ -52,7 +52,7 @@ test "a driver gives up their place just as it's marked departed, and only one o
     simulate(only: [], () => {
       scene = set_scene()
       (ann, bo) = (driver("Ann", scene.north, 1, 1), driver("Bo", scene.north, 1, 1))
-      confirm_for(scene.mick, "Ann", 1)
+      confirm_for(scene.mick, "Ann", at_dawn(1))
       for client in [copy ann, copy bo] { accept_place(client) }
       racing = [
         scene.mick.new_call(Server.departures.mark(Seen.of(party_of(ann, "Ann")), march(5))),
@@ -69,7 +69,7 @@ test "a driver gives up their place just as it's marked departed, and only one o
 test "whatever races with the marking of an overdue convoy, both of its drivers are logged" {
   play(() => {
     scene = set_scene()
-    [ann, bo] = accepted_convoy(scene, ["Ann", "Bo"]) else never
+    [ann, bo] = confirmed_convoy(scene, ["Ann", "Bo"], accepting: 2) else never
     wait(72h)
     party = party_of(ann, "Ann")
     racing = [

@@ -2,6 +2,7 @@ import test_tabs { css }
 import server/scenarios { TestClient, wait }
 import ../share/days { march }
 import ../share/geography { Route, Track }
+import ../share/parties { at_dawn }
 import ../share/plans { plan_for }
 import ./account { joined }
 import ./main { play }
@@ -113,7 +114,7 @@ test "a track with a trip on it can be closed, but not renamed or removed" {
   play(() => {
     Scene { mick, north, .. } = set_scene()
     _ = (driver("Ann", north, 1, 3), driver("Bo", north, 1, 3))
-    if each(false, true) { confirm_for(mick, "Ann", 3) }
+    if each(false, true) { confirm_for(mick, "Ann", at_dawn(3)) }
     swapped = Track { ..birdsville, first_end: "Birdsville", second_end: "Marree" }
     expect mick.send(Server.tracks.update(north.track_id, Edit.of(birdsville, swapped))) fails e
       and e.message.contains("Drivers have trips on this track")

@@ -5,10 +5,10 @@ import test_tabs { BrowserTab, css }
 import server/scenarios { TestClient, move_clock, wait }
 import ../share/days { march }
 import ../share/geography { Route }
+import ../share/parties { at_dawn }
 import ../share/plans { plan_for }
 import ./account { joined, signed_in }
 import ./contacts
-import ./convoy { at_dawn }
 import ./departures
 import ./going_alone
 import ./main { play }

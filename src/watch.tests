@@ -6,7 +6,7 @@ import ./account { signed_in }
 import ./contacts
 import ./main { play }
 import ./scenes {
-  accepted_convoy, birdsville, bos_contact, convoy_out, move_west, report_in, send_off, set_scene,
+  birdsville, bos_contact, confirmed_convoy, convoy_out, move_west, report_in, send_off, set_scene,
   standing_of, watch_summary,
 }
 import ./state { Contact }
@@ -17,7 +17,7 @@ with scenarios
 test "Workshop begins with the watch, and every screen counts the overdue" with test_tabs {
   play(() => {
     scene = set_scene()
-    [ann, bo, cy] = accepted_convoy(scene, ["Ann", "Bo", "Cy"]) else never
+    [ann, bo, cy] = confirmed_convoy(scene, ["Ann", "Bo", "Cy"], accepting: 2) else never
     wait(48h)
     send_off(scene.mick, "Ann")
     wait(48h)
@@ -56,9 +56,9 @@ test "the watch has the earliest due day first, and then goes by name" {
   play(() => {
     scene = set_scene()
     _ = (
-      accepted_convoy(scene, ["Cy", "Ann"]),
-      accepted_convoy(scene, ["Zed", "Eve"]),
-      accepted_convoy(scene, ["Di", "bo"]),
+      confirmed_convoy(scene, ["Cy", "Ann"], accepting: 2),
+      confirmed_convoy(scene, ["Zed", "Eve"], accepting: 2),
+      confirmed_convoy(scene, ["Di", "bo"], accepting: 2),
     )
     wait(48h)
     for (name, due) in [("Ann", 6), ("Zed", 4), ("Di", 6)] { send_off(scene.mick, name, due: due) }

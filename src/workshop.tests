@@ -2,8 +2,8 @@ import calls { Edit }
 import test_tabs { css }
 import server/scenarios { TestClient, becomes_true, wait }
 import ../share/days { march }
+import ../share/parties { at_dawn }
 import ../share/plans { plan_for }
-import ./convoy { at_dawn }
 import ./main { play }
 import ./scenes {
   accept_place, board_summary, confirm_for, driver, go_alone, party_of, plan_of, send_off,
@@ -115,7 +115,7 @@ test "a confirmed convoy stays as it is when a more pressing driver arrives" {
   play(() => {
     scene = set_scene()
     _ = (driver("Ann", scene.north, 1, 5), driver("Bo", scene.north, 1, 6))
-    confirm_for(scene.mick, "Ann", 5)
+    confirm_for(scene.mick, "Ann", at_dawn(5))
     _ = (driver("Cy", scene.north, 1, 2), driver("Di", scene.north, 4, 6))
     expect board_summary(scene.mick) == ["alone 2: Cy", "confirmed 5: Ann, Bo", "alone 6: Di"]
   })
@@ -125,8 +125,9 @@ test "a convoy isn't confirmed for a day that's past, or outside someone's windo
   play(() => {
     scene = set_scene()
     _ = (driver("Ann", scene.north, -3, 4), driver("Bo", scene.north, -3, 6))
-    expect confirm_for(scene.mick, "Ann", 0) fails e and e.message == "Sun 28 Feb has passed."
-    expect confirm_for(scene.mick, "Ann", 5) fails e
+    expect confirm_for(scene.mick, "Ann", at_dawn(0)) fails e
+      and e.message == "Sun 28 Feb has passed."
+    expect confirm_for(scene.mick, "Ann", at_dawn(5)) fails e
       and e.message == "Not everyone can leave on Fri 5 Mar."
   })
 }
@@ -154,7 +155,7 @@ test "a driver has no workshop, and can't confirm" with test_tabs {
     (ann, _) = (driver("Ann", scene.north, 1, 3), driver("Bo", scene.north, 1, 6))
     expect not ann.open_tab("/").is_visible("Workshop")
     expect ann.open_tab("/workshop").is_visible("Go to the board")
-    expect confirm_for(ann, "Ann", 3) fails e and e.kind is :forbidden
+    expect confirm_for(ann, "Ann", at_dawn(3)) fails e and e.kind is :forbidden
   })
 }
 
@@ -162,7 +163,7 @@ test "a driver in a convoy can only change their trip in ways that still fit it"
   play(() => {
     scene = set_scene()
     (ann, _) = (driver("Ann", scene.north, 1, 3), driver("Bo", scene.north, 1, 6))
-    confirm_for(scene.mick, "Ann", 3)
+    confirm_for(scene.mick, "Ann", at_dawn(3))
     misfit =
       each(plan_for(scene.north, 1, 2), plan_for(scene.north, 4, 5), plan_for(scene.south, 1, 3))
     expect ann.send(Server.trips.change(Edit.of(plan_of(ann), misfit))) fails e
@@ -181,7 +182,7 @@ test "a convoy goes on without a driver who withdraws, until just one is left" {
       driver("Bo", scene.north, 1, 6),
       driver("Cy", scene.north, 1, 7),
     )
-    confirm_for(scene.mick, "Ann", 3)
+    confirm_for(scene.mick, "Ann", at_dawn(3))
     ann.send(Server.trips.withdraw(Seen.of(plan_of(ann))))
     expect board_summary(cy) == ["confirmed 3: Bo, Cy"]
     bo.send(Server.trips.withdraw(Seen.of(plan_of(bo))))
@@ -220,7 +221,7 @@ test "a disabled driver is no longer anyone's company" {
     scene = set_scene()
     _ = (driver("Ann", scene.north, 1, 3), driver("Bo", scene.north, 1, 6))
     told: Loss = each(:trip_and_convoy, :trip)
-    if told is :trip_and_convoy { confirm_for(scene.mick, "Ann", 3) }
+    if told is :trip_and_convoy { confirm_for(scene.mick, "Ann", at_dawn(3)) }
     anns_id = party_of(scene.mick, "Ann").drivers[0].id
     scene.mick.send(Server.people.set_disabled(anns_id, true, told))
     expect board_summary(scene.mick) == ["alone 6: Bo"]
@@ -261,7 +262,7 @@ test "wherever Workshop lists a driver, it gives their track and destination" wi
       if stage is :alone | :going_alone { continue }
       second = driver("Mate{i}", route, 2, 2)
       if stage is :suggested { continue }
-      confirm_for(scene.mick, "Driver{i}", 2)
+      confirm_for(scene.mick, "Driver{i}", at_dawn(2))
       if stage is :confirmed { continue }
       for client in [first, second] { accept_place(client) }
     }
