@@ -5,7 +5,7 @@ import ../share/geography { Track }
 import ../share/parties { at_dawn }
 import ./account { joined }
 import ./main { play }
-import ./scenes { accept_place, confirm_for, driver, set_scene, tanami }
+import ./scenes { accept_place, confirm_for, driver, set_scene, tanami, wait_for_clock }
 import ./tracks
 
 with scenarios, test_tabs
@@ -71,7 +71,7 @@ test "an open board shows a newcomer, and drops a trip once its last day is over
     expect becomes_true(3s, () => tab.texts(css(".party h3")) == ["2 vehicles, today"])
 
     tab.hide()
-    wait(5h)
+    wait_for_clock(2, 0, minute: 30)
     tab.show()
     expect becomes_true(3s, () => tab.texts(css(".who strong")) == ["Bo"])
   })

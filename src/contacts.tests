@@ -5,7 +5,7 @@ import ./account { joined }
 import ./main { play }
 import ./scenes {
   accept_place, anns_details, confirm_for, confirmed_convoy, driver, in_fields, not_saved, party_of,
-  send_off, set_scene, type_details,
+  send_off, set_scene, type_details, wait_for_evening,
 }
 
 with scenarios
@@ -32,7 +32,7 @@ test "a driver's details reach the mechanic, before and after they leave" with t
     bench.close()
 
     for client in [ann, bo] { accept_place(client) }
-    wait(48h)
+    wait_for_evening(3)
     send_off(scene.mick, "Ann")
     office = scene.mick.open_tab("/logbook")
     office.click("Wed 3 Mar 2027")

@@ -2,7 +2,9 @@ import test_tabs { css }
 import server/scenarios { becomes_true, wait }
 import ../share/parties { at_dawn }
 import ./main { play }
-import ./scenes { accept_place, board_summary, confirmed_convoy, driver, party_of, set_scene }
+import ./scenes {
+  accept_place, board_summary, confirmed_convoy, driver, party_of, set_scene, wait_for_evening,
+}
 
 with scenarios
 
@@ -32,7 +34,7 @@ test "a convoy can't be moved outside anyone's window, or into the past" {
   play(() => {
     scene = set_scene()
     _ = confirmed_convoy(scene, ["Ann", "Bo"])
-    wait(24h)
+    wait_for_evening(2)
     (day, message) = each((6, "Not everyone can leave on Sat 6 Mar."), (1, "Mon 1 Mar has passed."))
     moving =
       Server.convoys.rearrange(party_of(scene.mick, "Ann").id, Edit.of(at_dawn(3), at_dawn(day)))
@@ -99,7 +101,7 @@ test "a latecomer can be added on the convoy's day, but not after it" with test_
     scene = set_scene()
     _ = (confirmed_convoy(scene, ["Ann", "Bo"]), driver("Cy", scene.north, 1, 9))
     is_overdue = each(false, true)
-    wait(if is_overdue { 72h } else { 48h })
+    wait_for_evening(if is_overdue { 4 } else { 3 })
     expect scene.mick.open_tab("/workshop").is_visible("Add Cy to Ann, Bo") != is_overdue
     cys_id = party_of(scene.mick, "Cy").drivers[0].id
     adding = Server.convoys.add_driver(Seen.of(party_of(scene.mick, "Ann")), cys_id)

@@ -12,7 +12,8 @@ import ./people
 import ./places
 import ./scenes {
   accept_place, birdsville, board_summary, close_track, confirm_for, confirmed_convoy, driver,
-  logbook_summary, party_of, place_of, plan_of, report_in, send_off, set_scene,
+  logbook_summary, party_of, place_of, plan_of, report_in, send_off, set_scene, wait_for_clock,
+  wait_for_evening,
 }
 import ./tracks
 import ./trips
@@ -22,9 +23,9 @@ import ./board
 with scenarios
 
 // An open tab would ask for news all through the wait, which makes a scene slow.
-fn come_back_after(mick: TestClient, tab: BrowserTab, time: Duration) -> BrowserTab {
+fn come_back_on(mick: TestClient, tab: BrowserTab, day: Int) -> BrowserTab {
   tab.close()
-  wait(time)
+  wait_for_evening(day)
   mick.open_tab("/workshop")
 }
 
@@ -37,7 +38,7 @@ test "a convoy leaves with those who accepted, and the rest go back to waiting" 
     var tab = scene.mick.open_tab("/workshop")
     expect not tab.is_visible("Mark Ann, Bo, Cy as departed")
 
-    tab = come_back_after(scene.mick, tab, 48h)
+    tab = come_back_on(scene.mick, tab, 3)
     expect tab.texts(css(".pile-due h3")) == ["3 vehicles, today at 6:30 am"]
     tab.click("Mark Ann, Bo, Cy as departed")
     expect tab.has_text(css("dialog"), "Bo will stay behind")
@@ -57,9 +58,9 @@ test "a convoy doesn't leave early, with one driver, or on a driver's word" with
     scene = set_scene()
     [ann, bo] = confirmed_convoy(scene, ["Ann", "Bo"]) else never
     accept_place(ann)
-    wait(24h)
+    wait_for_evening(2)
     expect send_off(scene.mick, "Ann") fails e and e.message.contains("isn't due until Wed 3 Mar")
-    wait(24h)
+    wait_for_evening(3)
     expect scene.mick.open_tab("/workshop").is_disabled("Mark Ann, Bo as departed")
     expect send_off(scene.mick, "Ann") fails e and e.message.contains("At least two drivers")
     accept_place(bo)
@@ -76,7 +77,7 @@ test "no convoy is sent down a closed track, but one that has gone can be marked
     for client in drivers { accept_place(client) }
     closing = Edit.of(birdsville, Track { ..birdsville, is_closed: true })
     _ = scene.mick.send(Server.tracks.update(scene.north.track_id, closing))
-    wait(48h)
+    wait_for_evening(3)
     anns_tab = drivers[0].open_tab("/trip")
     expect anns_tab.has_text(css(".alert"), "Birdsville Track is closed for now.")
     anns_tab.close()
@@ -84,7 +85,7 @@ test "no convoy is sent down a closed track, but one that has gone can be marked
     expect tab.is_visible("The track is closed.")
     expect send_off(scene.mick, "Ann") fails e and e.message == "Birdsville Track is closed."
 
-    tab = come_back_after(scene.mick, tab, 96h)
+    tab = come_back_on(scene.mick, tab, 7)
     expect tab.texts(css(".pile-due h3")) == ["2 vehicles, due to have left on Wed 3 Mar"]
     tab.click("Mark Ann, Bo as departed")
     expect tab.is_visible("Did this convoy leave on Wed 3 Mar?")
@@ -117,9 +118,9 @@ test "a convoy that has left isn't lost before it's marked" {
   play(() => {
     scene = set_scene()
     [ann, bo] = confirmed_convoy(scene, ["Ann", "Bo"], accepting: 2) else never
-    wait(48h)
+    wait_for_evening(3)
     (plan, place, bos_id) = (plan_of(ann), place_of(ann), bo.send(Server.account.my_id()))
-    wait(24h)
+    wait_for_evening(4)
     cy = driver("Cy", scene.north, 4, 5)
     repainted = Plan { ..plan, vehicle: Vehicle { model: "Red Hilux" } }
     expect ann.send(Server.trips.withdraw(Seen.of(plan))) fails e and e.message == held
@@ -144,7 +145,7 @@ test "only those who accepted are held, until the mechanic takes them out" {
   play(() => {
     scene = set_scene()
     [ann, _, cy, di] = confirmed_convoy(scene, ["Ann", "Bo", "Cy", "Di"], accepting: 3) else never
-    wait(72h)
+    wait_for_evening(4)
     di.send(Server.trips.withdraw(Seen.of(plan_of(di))))
     cys_id = cy.send(Server.account.my_id())
     scene.mick.send(Server.convoys.take_out(Seen.of(party_of(cy, "Cy")), cys_id))
@@ -159,12 +160,10 @@ test "only those who accepted are held, until the mechanic takes them out" {
 test "a place isn't held once its convoy is moved, on its own day, or if only one accepted" {
   play(() => {
     scene = set_scene()
-
-    // The 3rd lasts from 28½ to 52½ hours after a scene starts.
-    (accepting, time, is_moved) =
-      each((2, 72h, true), (2, 29h, false), (2, 52h, false), (1, 72h, false))
+    (accepting, (day, hour), is_moved) =
+      each((2, (4, 19), true), (2, (3, 0), false), (2, (3, 23), false), (1, (4, 19), false))
     [ann, _] = confirmed_convoy(scene, ["Ann", "Bo"], accepting: accepting) else never
-    wait(time)
+    wait_for_clock(day, hour, minute: 30)
     if is_moved {
       moving = Edit.of(at_dawn(3), at_dawn(5))
       _ = scene.mick.send(Server.convoys.rearrange(party_of(ann, "Ann").id, moving))
@@ -179,8 +178,8 @@ test "a place isn't held once its convoy is moved, on its own day, or if only on
 test "My trip says that a place is held, and offers no way out of it" with test_tabs {
   play(() => {
     drivers = confirmed_convoy(set_scene(), ["Ann", "Bo", "Cy"], accepting: 2)
-    (who, time, is_held) = each((0, 52h, false), (0, 53h, true), (2, 53h, false))
-    wait(time)
+    (who, (day, hour), is_held) = each((0, (3, 23), false), (0, (4, 0), true), (2, (4, 0), false))
+    wait_for_clock(day, hour, minute: 30)
     tab = drivers[who].open_tab("/trip")
     expect tab.has_text(css(".outlook"), held) == is_held
     for button in ["Give up my place", "Change my trip", "Take me off the board"] {
@@ -192,10 +191,10 @@ test "My trip says that a place is held, and offers no way out of it" with test_
 test "a form that was opened on the convoy's day is refused the next day" with test_tabs {
   play(() => {
     [ann, _] = confirmed_convoy(set_scene(), ["Ann", "Bo"], accepting: 2) else never
-    wait(52h + 25m)
+    wait_for_clock(3, 23, minute: 55)
     (plan, tab) = (plan_of(ann), ann.open_tab("/trip/edit"))
     tab.type("Vehicle", "Red Hilux")
-    wait(10m)
+    wait_for_clock(4, 0, minute: 5)
     tab.click("Save my trip")
     expect tab.is_visible(held) and plan_of(ann) == plan
   })
@@ -205,7 +204,7 @@ test "a held driver who enters their next trip is sent to the mechanic" {
   play(() => {
     scene = set_scene()
     [ann, _] = confirmed_convoy(scene, ["Ann", "Bo"], accepting: 2) else never
-    wait(72h)
+    wait_for_evening(4)
     (plan, next) = (plan_of(ann), plan_for(scene.south, 9, 12))
     expect ann.send(Server.trips.enter(next)) fails e and e.message == held
     expect ann.send(Server.trips.change(Edit.of(plan, next))) fails e and e.message == held
@@ -219,7 +218,7 @@ test "a convoy is logged on its own day if it left before its track closed" with
   play(() => {
     scene = set_scene()
     _ = confirmed_convoy(scene, ["Ann", "Bo"], accepting: 2)
-    wait(48h)
+    wait_for_evening(3)
     tab = scene.mick.open_tab("/workshop")
     tab.click("Mark Ann, Bo as departed")
     expect tab.is_visible("Has this convoy left?")
@@ -257,7 +256,7 @@ test "the workshop can log every convoy that could have left, and no other" with
     scene = set_scene()
     (day, accepting, is_closed) = (each(2, 3, 4), each(1, 2), each(false, true))
     _ = confirmed_convoy(scene, ["Ann", "Bo"], accepting: accepting)
-    wait(24h * (day - 1))
+    wait_for_evening(day)
     if is_closed { close_track(scene) }
     (tab, button) = (scene.mick.open_tab("/workshop"), "Mark Ann, Bo as departed")
     if tab.is_visible(button) and tab.is_enabled(button) {
@@ -279,7 +278,7 @@ test "saying that it left before the closure lifts none of the other conditions"
     [ann, bo] = confirmed_convoy(scene, ["Ann", "Bo"], accepting: 1) else never
     close_track(scene)
     is_early = each(true, false)
-    wait(if is_early { 24h } else { 48h })
+    wait_for_evening(if is_early { 2 } else { 3 })
     if not is_early {
       expect say_it_left_first(scene.mick) fails e and e.message.contains("At least two drivers")
     }
@@ -307,7 +306,7 @@ test "a departure needs a due day, from its leaving day to 30 days after" with t
     _ = confirmed_convoy(scene, ["Ann", "Bo", "Cy"], accepting: 2)
 
     // The days are counted from the 3rd even if it's marked on the 7th.
-    wait(each(48h, 144h))
+    wait_for_evening(each(3, 7))
     (board, tab) = (scene.mick.send(Server.board.show()), scene.mick.open_tab("/workshop"))
     tab.click("Mark Ann, Bo, Cy as departed")
     for due in ["", "2027-03-02", "2027-04-03"] {
@@ -392,7 +391,7 @@ test "only a change that the question didn't show stops its answer, and it names
     scene = set_scene()
     names: [Str] = ["Ann", "Bo", "Cy", "Di", "Eve"]
     drivers = confirmed_convoy(scene, names[..4], accepting: 3) + [driver("Eve", scene.north, 1, 5)]
-    wait(48h)
+    wait_for_evening(3)
     (change, timing, admin) = (each(Change.all), each(Timing.all), signed_in("admin"))
     tab = scene.mick.open_tab("/workshop")
     var leaving = List<Text>()

@@ -14,7 +14,7 @@ import ./people
 import ./scenes {
   Scene, as_lone, board_summary, close_track, confirm_for, confirmed_convoy, driver, go_alone,
   logbook_summary, party_of, plan_of, report_in, set_scene, standing_of, wait_for_clock,
-  watch_summary,
+  wait_for_evening, watch_summary,
 }
 import ./trips
 import ./workshop
@@ -25,7 +25,7 @@ test "a driver says that they'll go alone, is still grouped, and takes it back" 
   play(() => {
     scene = set_scene()
     di = driver("Di", scene.north, 1, 4)
-    wait(24h)
+    wait_for_evening(2)
     tab = di.open_tab("/trip")
     expect tab.texts(css(".alone option"))[1..]
       == ["Tuesday 2 March", "Wednesday 3 March", "Thursday 4 March"]
@@ -49,7 +49,7 @@ test "only a waiting driver chooses their day, in their window and from today on
     scene = set_scene()
     [ann, _] = confirmed_convoy(scene, ["Ann", "Bo"]) else never
     (di, eve) = (driver("Di", scene.north, 1, 5), driver("Eve", scene.north, 4, 5))
-    wait(24h)
+    wait_for_evening(2)
     expect go_alone(di, 6) fails e and e.message.contains("isn't one of the days")
     expect go_alone(eve, 3) fails e and e.message.contains("isn't one of the days")
     expect go_alone(di, 1) fails e and e.message == "Mon 1 Mar has passed."
@@ -92,7 +92,7 @@ test "a lone driver is logged for the day that they chose, and never as a convoy
       and e.message == "They aren't going alone."
     go_alone(di, 3)
     marking = Server.departures.mark_alone(as_lone(di, 3), march(4))
-    wait(24h)
+    wait_for_evening(2)
     expect mick.send(marking) fails e and e.message == "They aren't going until Wed 3 Mar."
     expect mick.send(Server.departures.mark_alone(as_lone(di, 2), march(4))) fails e
       and e.message.contains("changed")
@@ -100,7 +100,7 @@ test "a lone driver is logged for the day that they chose, and never as a convoy
     expect not tab.is_visible("Mark Di as departed")
     tab.close()
 
-    wait(24h)
+    wait_for_evening(3)
     close_track(scene)
     expect di.send(marking) fails e and e.kind is :forbidden
     expect mick.send(marking) fails e and e.message == "Birdsville Track is closed."
@@ -138,7 +138,7 @@ test "a driver whose convoy is called off has to say again that they'll go alone
     scene = set_scene()
     (mick, di) = (copy scene.mick, driver("Di", scene.north, 1, 5))
     go_alone(di, 3)
-    wait(24h)
+    wait_for_evening(2)
     _ = driver("Eve", scene.north, 2, 5)
     expect board_summary(di) == ["suggested 5: Di, Eve"]
     confirm_for(mick, "Di", at_dawn(5))
@@ -146,7 +146,7 @@ test "a driver whose convoy is called off has to say again that they'll go alone
     expect board_summary(di) == ["suggested 5: Di, Eve"]
       and di.send(Server.going_alone.my_day()) is none
 
-    wait(24h)
+    wait_for_evening(3)
     marking = Server.departures.mark_alone(as_lone(di, 3), march(5))
     expect mick.send(marking) fails e and e.message == "They aren't going alone."
     go_alone(di, 3)
@@ -159,7 +159,7 @@ test "a driver whose convoy is called off has to say again that they'll go alone
 fn held_driver(scene: Scene) -> TestClient {
   di = driver("Di", scene.north, 1, 5)
   go_alone(di, 3)
-  wait(72h)
+  wait_for_evening(4)
   di
 }
 
@@ -216,7 +216,7 @@ test "a held driver is still due to leave after their last day, and is logged fo
   play(() => {
     scene = set_scene()
     di = held_driver(scene)
-    wait(72h)
+    wait_for_evening(7)
     tab = scene.mick.open_tab("/workshop")
     expect tab.texts(css(".pile-due h3")) == ["Due to have gone alone on Wed 3 Mar"]
     expect tab.count(css(".lapsed")) == 0
@@ -340,7 +340,7 @@ test "a Workshop that was opened the day before gives no place without asking" w
     go_alone(latecomer(scene), 2)
     wait_for_clock(1, 23, minute: 59)
     tab = scene.mick.open_tab("/workshop")
-    wait(2m)
+    wait_for_clock(2, 0, minute: 1)
     tab.click("Add Ivy to Eve, Fay")
     expect tab.has_text(css("body"), ivy_may_have_left) and due_to_leave(tab) == ["Ivy"]
     tab.click("They're still here")

@@ -6,7 +6,7 @@ import ./account { joined }
 import ./main { play }
 import ./scenes {
   accept_place, confirm_for, confirmed_convoy, convoy_out, departure_of, driver, leave_again,
-  plan_of, report_for, report_in, send_off, set_scene,
+  plan_of, report_for, report_in, send_off, set_scene, wait_for_clock, wait_for_evening,
 }
 import ./trips
 import ./tracks
@@ -23,7 +23,7 @@ test "the logbook lists who really left, newest first, even once their track is 
     (di, eve) = (driver("Di", scene.west, 1, 2), driver("Eve", scene.west, 1, 2))
     confirm_for(scene.mick, "Di", at_dawn(2))
     for client in [ann, bo, di, eve] { accept_place(client) }
-    wait(72h)
+    wait_for_evening(4)
     send_off(scene.mick, "Ann")
     send_off(scene.mick, "Di")
     scene.mick.send(Server.tracks.remove(Seen.of(scene.mick.send(Server.tracks.list())[1])))
@@ -62,7 +62,7 @@ test "the logbook and My trip name the end that a convoy was heading for" {
     drivers = ["Ann", "Bo"].map(name => driver(name, route, 1, 5))
     confirm_for(scene.mick, "Ann", at_dawn(3))
     for client in drivers { accept_place(client) }
-    wait(48h)
+    wait_for_evening(3)
     send_off(scene.mick, "Ann")
     expect scene.mick.open_tab("/logbook").texts(css("tbody td"))[1] == "Birdsville Track to {end}"
     expect drivers[0].open_tab("/trip").texts(css(".out dd"))[0] == end
@@ -83,9 +83,9 @@ test "an entry shows how each driver stands, and who said so and when" {
   play(() => {
     scene = set_scene()
     (ann, _) = convoy_out(scene)
-    wait(30h)
+    wait_for_clock(5, 1, minute: 30)
     report_for(scene.mick, ann, :turned_back)
-    wait(48h)
+    wait_for_clock(7, 1, minute: 30)
     tab = scene.mick.open_tab("/logbook")
     expect tab.texts(css("tbody td")).last() == "1 overdue, 1 turned back"
     tab.click("Wed 3 Mar 2027")

@@ -15,6 +15,7 @@ import ./reports
 import ./roadhouse { Roadhouse }
 import ./scenes {
   accept_place, confirm_for, departure_of, go_alone, news_of, party_of, report_in, send_off,
+  wait_for_evening,
 }
 import ./state { Contact }
 import ./tracks
@@ -174,7 +175,7 @@ test "a long word wraps wherever the mechanic is told who may have left" {
     ]
 
     expect spills_in(views) == []
-    wait(96h)
+    wait_for_evening(5)
     tab = admin.open_tab("/workshop")
     expect tab.has_text(css(".lapsed"), word("D")) and spills(tab) == []
   })

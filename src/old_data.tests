@@ -7,7 +7,9 @@ import ./account { signed_in }
 import ./departures
 import ./main { play_on }
 import ./reports
-import ./scenes { as_lone, go_alone, news_of, plan_of, report_in, standing_of, watch_summary }
+import ./scenes {
+  as_lone, go_alone, news_of, plan_of, report_in, standing_of, wait_for_evening, watch_summary,
+}
 import ./trips
 
 with scenarios, test_tabs
@@ -21,7 +23,7 @@ test "a departure from before there was a watch isn't watched" {
     [("data/state.0", first_log), ("data/state.1", second_log), ("data/state.end", log_end)],
     () => {
       since = checkpoint()
-      wait(24h * 40)
+      wait_for_evening(41)
       (mick, ann) = (signed_in("Mick"), signed_in("Ann"))
       expect watch_summary(mick) == [] and since.outgoing_calls("MAIL") == []
       tab = mick.open_tab("/logbook")

@@ -9,7 +9,7 @@ import ./account { joined }
 import ./convoy { Convoy, Member }
 import ./main { play }
 import ./plain_board { PlainBoard, PlainConvoy, PlainTrip, as_plain_outlook, as_plain_parties }
-import ./scenes { board_summary, confirmed_convoy, driver, plan_of, set_scene }
+import ./scenes { board_summary, confirmed_convoy, driver, plan_of, set_scene, wait_for_clock }
 import ./state { Waiting, empty_state }
 import ./trips
 
@@ -113,7 +113,7 @@ test "the form doesn't offer other company to a driver who has a place" {
 test "a driver whose last day has passed is told, and comes back with new days" {
   play(() => {
     ann = driver("Ann", set_scene().north, 1, 1)
-    wait(5h)
+    wait_for_clock(2, 0, minute: 30)
     tab = ann.open_tab("/trip")
     expect tab.is_visible("Your last day has passed")
     tab.click("Change my trip")

@@ -14,7 +14,7 @@ import ./reports
 import ./reset
 import ./scenes {
   accept_place, bos_contact, confirm_for, confirmed_convoy, convoy_out, driver, move_west, news_of,
-  report_for, report_in, send_off, set_scene, standing_of,
+  report_for, report_in, send_off, set_scene, standing_of, wait_for_clock, wait_for_evening,
 }
 import ./state { Contact }
 import ./trips
@@ -44,11 +44,11 @@ test "staff who can sign in are mailed once for each due day, with no plate or c
     (ann, bo) = convoy_out(scene)
     _ = bo.send(Server.contacts.update(Edit.of(Contact {}, bos_contact)))
     since = checkpoint()
-    wait(52h + 25m)
+    wait_for_clock(5, 23, minute: 55)
     report_in(ann)
     expect mails(since) == []
 
-    wait(1h)
+    wait_for_clock(6, 0, minute: 55)
     expect mails(since) == ["Bo is overdue"]
     for sent in since.outgoing_calls("MAIL") {
       expect last_as_reply([sent]).body.trim().lines() == [
@@ -65,12 +65,12 @@ test "staff who can sign in are mailed once for each due day, with no plate or c
 
     kill()
     start([])
-    wait(24h)
+    wait_for_clock(7, 0, minute: 55)
     expect mails(since).size == 1 and standing_of(bo) == "2 days overdue"
     scene.mick.send(Server.reports.set_due(news_of(scene.mick, bo), march(8), "Waiting for a tyre"))
-    wait(46h)
+    wait_for_clock(8, 22, minute: 55)
     expect mails(since).size == 1 and standing_of(bo) == "Out"
-    wait(2h)
+    wait_for_clock(9, 0, minute: 55)
     expect mails(since).size == 2 and standing_of(bo) == "1 day overdue"
     expect last_as_reply(since.outgoing_calls("MAIL")).body.contains("Due: Monday 8 March")
   })
@@ -80,7 +80,7 @@ test "a convoy that's logged after its due day is overdue at once" {
   play(() => {
     scene = set_scene()
     drivers = confirmed_convoy(scene, ["Ann", "Bo"], accepting: 2)
-    wait(144h)
+    wait_for_evening(7)
     since = checkpoint()
     send_off(scene.mick, "Ann")
     expect drivers.map(it => standing_of(it)) == ["2 days overdue", "2 days overdue"]
@@ -93,7 +93,7 @@ test "a driver who is heard from before the server's next look causes no mail" {
   play(() => {
     scene = set_scene()
     [ann, _] = confirmed_convoy(scene, ["Ann", "Bo"], accepting: 2) else never
-    wait(144h + 2m)
+    wait_for_clock(7, 19, minute: 32)  // This is between two looks.
     since = checkpoint()
     send_off(scene.mick, "Ann")
     expect standing_of(ann) == "2 days overdue"
@@ -112,9 +112,9 @@ test "a server that was down mails once it's back" {
   play(() => {
     _ = convoy_out(set_scene())
     since = checkpoint()
-    wait(40h + 30m)
+    wait_for_clock(5, 12)
     kill()
-    wait(48h)
+    wait_for_clock(7, 12)
     start([])
     wait(1h)
     expect mails(since) == both
@@ -125,12 +125,12 @@ test "undoing a report brings the mail, unless it has already been sent for that
   play(() => {
     scene = set_scene()
     (ann, bo) = convoy_out(scene)
-    (since, before_report) = (checkpoint(), each(24h, 72h))
+    (since, reported_on) = (checkpoint(), each(4, 6))
     report_in(ann)
-    wait(before_report)
+    wait_for_evening(reported_on)
     report_for(scene.mick, bo)
-    wait(96h - before_report)
-    expect mails(since).size == if before_report == 24h { 0 } else { 1 }
+    wait_for_evening(7)
+    expect mails(since).size == if reported_on == 4 { 0 } else { 1 }
     scene.mick.send(Server.reports.undo(news_of(scene.mick, bo)))
     wait(1h)
     expect mails(since) == ["Bo is overdue"]
@@ -141,13 +141,13 @@ test "a due day that comes round again isn't mailed about twice" {
   play(() => {
     scene = set_scene()
     ((_, bo), since) = (convoy_out(scene), checkpoint())
-    wait(53h)
+    wait_for_clock(6, 0, minute: 30)
     move_west()
     for due in [8, 5] {
       scene.mick.send(Server.reports.set_due(news_of(scene.mick, bo), march(due), "Rang"))
     }
 
-    wait(24h)
+    wait_for_clock(7, 0, minute: 30)
     expect mails(since) == both
   })
 }
@@ -157,7 +157,7 @@ test "a mail waits out a relay that's down for a week, unless its reader is disa
     (scene, (_, megs_id)) = (set_scene(), invited("Meg", :mechanic))
     (_, since) = (convoy_out(scene), checkpoint())
     set_peer("smtp", :down)
-    wait(240h)
+    wait_for_evening(13)
     signed_in("admin").send(Server.people.set_disabled(megs_id, true))
     set_peer("smtp", :ok)
     wait(1h)
@@ -170,7 +170,7 @@ test "a crash may repeat a mail, but never loses one" {
   play(() => {
     (ann, _) = convoy_out(set_scene())
     report_in(ann)
-    wait(52h + 29m)
+    wait_for_clock(5, 23, minute: 59)
     since = checkpoint()
     simulate(() => wait(2m))
     wait(1h)
@@ -194,7 +194,7 @@ test "nothing that a driver types can stop the mail about them" {
     for client in drivers { accept_place(client) }
     send_off(scene.mick, "Ann", due: 1)
     left = checkpoint()
-    wait(24h)
+    wait_for_evening(2)
     expect mails(left).size == 2
   })
 }
@@ -203,9 +203,9 @@ test "a screen that's left open shows who becomes overdue" with test_tabs {
   play(() => {
     scene = set_scene()
     _ = convoy_out(scene)
-    wait(52h + 28m)
+    wait_for_clock(5, 23, minute: 58)
     tab = scene.mick.open_tab("/tracks")
-    wait(8m)
+    wait_for_clock(6, 0, minute: 6)
     expect tab.texts(css(".overdue-count")) == ["2 drivers are overdue"]
   })
 }

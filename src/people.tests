@@ -7,7 +7,9 @@ import ./main { play }
 import ./people
 import ./reset
 import ./roles { Role }
-import ./scenes { board_summary, confirm_for, confirmed_convoy, driver, set_scene }
+import ./scenes {
+  board_summary, confirm_for, confirmed_convoy, driver, set_scene, wait_for_clock, wait_for_evening,
+}
 import ./trips
 import ./workshop
 
@@ -107,7 +109,7 @@ test "Disable's question tells of just the losses that follow, wherever the driv
     _ = confirmed_convoy(scene, ["Cy", "Di", "Eve"])
     _ = (driver("Flo", scene.north, 1, 5), driver("Gus", scene.north, 1, 5))
     _ = (driver("Lapsed", scene.south, 1, 1), joined("Tripless"))
-    wait(24h)
+    wait_for_evening(2)
     (name, tab) = (each("ann", "cy", "flo", "lapsed", "tripless"), scene.mick.open_tab("/people"))
     (trips_before, convoys_before) = count_trips_and_convoys(scene.mick)
     tab.click("Disable {name}@example.com")
@@ -150,13 +152,13 @@ test "People says why a driver whose place is held can't be disabled" with scena
     scene = set_scene()
     [_, bo] = confirmed_convoy(scene, ["Ann", "Bo"], accepting: 2) else never
 
-    // The convoy's day ends after 52½ hours, either before the question or while it's open.
+    // The convoy's day ends either before the question or while it's open.
     is_asked_first = each(false, true)
-    wait(if is_asked_first { 52h + 25m } else { 72h })
+    if is_asked_first { wait_for_clock(3, 23, minute: 55) } else { wait_for_evening(4) }
     tab = scene.mick.open_tab("/people")
     tab.click("Disable bo@example.com")
     if is_asked_first {
-      wait(10m)
+      wait_for_clock(4, 0, minute: 5)
       tab.click("Disable them")
     }
 

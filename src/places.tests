@@ -4,6 +4,7 @@ import ../share/parties { at_dawn }
 import ./main { play }
 import ./scenes {
   accept_place, board_summary, confirm_for, confirmed_convoy, driver, place_of, set_scene,
+  wait_for_evening,
 }
 
 with scenarios
@@ -69,9 +70,9 @@ test "a place can't be accepted by a stranger, or once its convoy has ended" {
 test "a place can be accepted on the convoy's day, but not after it" with test_tabs {
   play(() => {
     [ann, bo] = confirmed_convoy(set_scene(), ["Ann", "Bo"]) else never
-    wait(48h)
+    wait_for_evening(3)
     accept_place(ann)
-    wait(24h)
+    wait_for_evening(4)
     expect accept_place(bo) fails e and e.message.contains("was due to leave on Wed 3 Mar")
     tab = bo.open_tab("/trip")
     expect tab.is_visible("Give up my place") and not tab.is_visible("Accept my place")

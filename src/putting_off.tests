@@ -110,7 +110,7 @@ test "a convoy that has since been moved, logged, called off or tied to its days
     scene = set_scene()
     [ann, bo, _, _] = four_convoys(scene) else never
     listed = as_listed(ann, ["Ann", "Cy"])
-    wait(10h)
+    wait_for_clock(2, 5, minute: 30)
     match each(0..5) {
       0 => rearrange_for(scene.mick, ann, leaving_at(3, 7))
       1 => rearrange_for(scene.mick, ann, leaving_at(9, 7))
@@ -231,7 +231,7 @@ test "case 3: a closed track's convoys are put off, and one leaves on its new da
   play(() => {
     scene = set_scene()
     drivers = four_convoys(scene)
-    wait(10h)
+    wait_for_clock(2, 5, minute: 30)
     close_track(scene)
     tab = choose_day(scene.mick, 5)
     expect tab.count(css("dialog .alert")) == 0
@@ -244,7 +244,7 @@ test "case 3: a closed track's convoys are put off, and one leaves on its new da
     tab.close()
 
     for client in drivers[..2] { accept_place(client) }
-    wait(72h)
+    wait_for_clock(5, 5, minute: 30)
     opening = Edit.of(Track { ..birdsville, is_closed: true }, birdsville)
     _ = scene.mick.send(Server.tracks.update(scene.north.track_id, opening))
     send_off(scene.mick, "Ann", due: 8)
@@ -385,7 +385,7 @@ test "a convoy whose day has passed is moved, unless it may have left" with test
     scene = set_scene()
     ann = four_convoys(scene)[0]
     _ = confirmed_convoy(scene, ["Jo", "Kit"], arranged: leaving_at(2, 5), latest: 12)
-    wait(82h)
+    wait_for_clock(5, 5, minute: 30)
     tab = choose_day(scene.mick, 6)
     expect rows(tab) == [
       "Jo and Kit",
@@ -409,9 +409,9 @@ test "a list that's left open until the chosen day moves nothing" with test_tabs
   play(() => {
     scene = set_scene()
     _ = confirmed_convoy(scene, ["Ann", "Bo"], arranged: leaving_at(1, 21), latest: 12)
-    wait(4h + 25m)
+    wait_for_clock(1, 23, minute: 55)
     tab = choose_day(scene.mick, 2)
-    wait(10m)
+    wait_for_clock(2, 0, minute: 5)
     tab.click("Put off 1 convoy")
     expect tab.has_text(css("dialog"), "Choose a day from tomorrow to 90 days ahead.")
     expect convoys_of(scene.mick) == ["Ann Bo: Mon 1 Mar 9:00 pm"]

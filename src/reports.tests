@@ -8,7 +8,8 @@ import ./departures
 import ./main { play }
 import ./scenes {
   board_summary, confirmed_convoy, convoy_out, departure_of, leave_again, logged, news_of, plan_of,
-  report_for, report_in, send_off, set_scene, standing_of, watch_summary,
+  report_for, report_in, send_off, set_scene, standing_of, wait_for_clock, wait_for_evening,
+  watch_summary,
 }
 import ./trips
 
@@ -18,13 +19,13 @@ test "a driver is out until they report in, which covers them alone" with test_t
   play(() => {
     scene = set_scene()
     [ann, bo, cy] = confirmed_convoy(scene, ["Ann", "Bo", "Cy"], accepting: 2) else never
-    wait(48h)
+    wait_for_evening(3)
     send_off(scene.mick, "Ann")
     expect board_summary(cy) == ["alone 5: Cy"] and cy.send(Server.departures.my_last()) is none
     entering = Server.trips.enter(plan_for(scene.south, 8, 10))
     expect ann.send(entering) fails e and e.message.contains("still out on the track")
 
-    wait(48h)
+    wait_for_evening(5)
     expect (standing_of(ann), standing_of(bo)) == ("Out", "Out")
     (tab, ending) = (ann.open_tab("/trip"), each("arrived", "turned back"))
     expect tab.texts(css(".out dd")) == ["Birdsville", "Wed 3 Mar", "Fri 5 Mar"]
@@ -46,7 +47,7 @@ test "a driver is out until they report in, which covers them alone" with test_t
       expect report_for(other, bo) fails e and e.kind is :forbidden
     }
 
-    wait(24h)
+    wait_for_evening(6)
     bos_tab = bo.open_tab("/")
     expect not bos_tab.is_visible("Put up my trip")
     bos_tab.click("See my trip")
@@ -73,12 +74,12 @@ test "a mechanic undoes a report, unless the driver has a trip" with test_tabs {
   play(() => {
     scene = set_scene()
     (mick, (ann, bo)) = (copy scene.mick, convoy_out(scene))
-    wait(24h)
+    wait_for_clock(4, 19, minute: 30)
     report_for(mick, bo)
     report_for(ann, ann, :turned_back)
     ann.send(Server.trips.enter(plan_for(scene.north, 8, 10)))
 
-    wait(72h)
+    wait_for_clock(7, 19, minute: 30)
     expect bo.send(Server.reports.undo(news_of(mick, bo))) fails e and e.kind is :forbidden
     tab = mick.open_tab("/logbook/{departure_of(bo)}")
     for name in ["Bo", "Ann"] {
@@ -100,7 +101,7 @@ test "a mechanic undoes a report, unless the driver has a trip" with test_tabs {
     tab.close()
 
     // A trip whose last day has passed could still be given new days.
-    wait(96h)
+    wait_for_evening(11)
     expect mick.send(Server.reports.undo(news_of(mick, ann))) fails e
       and e.message.contains("another trip")
     ann.send(Server.trips.withdraw(Seen.of(plan_of(ann))))
@@ -161,7 +162,7 @@ test "a mechanic gives one driver a new due day, with a reason" with test_tabs {
   play(() => {
     scene = set_scene()
     (mick, (_, bo)) = (copy scene.mick, convoy_out(scene))
-    wait(96h)
+    wait_for_clock(7, 19, minute: 30)
     tyre = "Rang from Mungerannie, waiting for a tyre"
     expect bo.send(Server.reports.set_due(news_of(mick, bo), march(8), tyre)) fails e
       and e.kind is :forbidden
@@ -199,7 +200,7 @@ test "a question stays with its driver if the watch changes under it" with test_
   play(() => {
     scene = set_scene()
     [ann, _, _] = confirmed_convoy(scene, ["Ann", "Bo", "Cy"], accepting: 3) else never
-    wait(48h)
+    wait_for_evening(3)
     send_off(scene.mick, "Ann")
     (tab, is_report) = (scene.mick.open_tab("/workshop"), each(false, true))
     tab.click(if is_report { "Bo arrived" } else { "New due day for Bo" })

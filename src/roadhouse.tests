@@ -4,6 +4,7 @@ import ../share/days { TimeZone, march }
 import ./account { joined, signed_in }
 import ./main { play }
 import ./people { invited }
+import ./scenes { wait_for_clock }
 import ./state { empty_state }
 
 with scenarios
@@ -13,9 +14,9 @@ const at_first = Roadhouse { name: "The Roadhouse", time_zone: :south_australia 
 test "the day turns at the roadhouse's midnight, wherever the admin says that it is" {
   play(() => {
     ann = joined("Ann")
-    wait(4h)  // It's now 23:30 in Adelaide.
+    wait_for_clock(1, 23, minute: 30)
     expect ann.send(Server.roadhouse.today()) == march(1)
-    wait(1h)
+    wait_for_clock(2, 0, minute: 30)
     expect ann.send(Server.roadhouse.today()) == march(2)
 
     in_the_west = Roadhouse { ..at_first, time_zone: :western_australia }

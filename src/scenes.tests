@@ -2,6 +2,7 @@
 // account.tests and people.tests, and `play` is in main.tests.
 import calls { Edit, Seen }
 import test_tabs { BrowserTab }
+import tzdata
 import extra/data_table { Query }
 import server/scenarios { TestClient, wait }
 import ../share/days { day_label, march }
@@ -69,10 +70,19 @@ pub fn move_west() {
   })))
 }
 
-// Waits until the roadhouse's clock shows this, on a day of March. It's 10½ hours ahead of UTC.
+// Time
+
+// Waits until South Australia's clocks show this, on a day of March. A scene starts just after
+// 7:30 pm on Monday the 1st.
 pub fn wait_for_clock(day: Int, hour: Int, minute: Int = 0) {
-  wait(march(day).start_of_day() + 1h * (hour - 10) + 1m * (minute - 30) - Clock.now())
+  local_zone = tzdata.load("Australia/Adelaide") else never
+  moment = local_zone.start_of_day(march(day)) + 1h * hour + 1m * minute
+  expect Clock.now() <= moment
+  wait(moment - Clock.now())
 }
+
+// For a scene in which only the day matters.
+pub fn wait_for_evening(day: Int) { wait_for_clock(day, 19, minute: 30) }
 
 // Drivers and the board
 
@@ -154,7 +164,7 @@ pub fn send_off(mick: TestClient, name: Str, due: Int = 5) {
 // Logs Ann and Bo at 7:30 pm on Wed 3 March, as due on the 5th.
 pub fn convoy_out(scene: Scene) -> (TestClient, TestClient) {
   [ann, bo] = confirmed_convoy(scene, ["Ann", "Bo"], accepting: 2) else never
-  wait(48h)
+  wait_for_evening(3)
   send_off(scene.mick, "Ann")
   (ann, bo)
 }

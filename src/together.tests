@@ -11,7 +11,7 @@ import ./people { invited }
 import ./places
 import ./scenes {
   accept_place, board_summary, confirm_for, confirmed_convoy, driver, logbook_summary, party_of,
-  place_of, plan_of, set_scene,
+  place_of, plan_of, set_scene, wait_for_evening,
 }
 import ./trips
 import ./workshop
@@ -70,7 +70,7 @@ test "whatever races with the marking of an overdue convoy, both of its drivers 
   play(() => {
     scene = set_scene()
     [ann, bo] = confirmed_convoy(scene, ["Ann", "Bo"], accepting: 2) else never
-    wait(72h)
+    wait_for_evening(4)
     party = party_of(ann, "Ann")
     racing = [
       ann.new_call(Server.trips.withdraw(Seen.of(plan_of(ann)))),
@@ -122,7 +122,7 @@ test "a driver who accepts while the mechanic is being asked isn't logged unseen
     scene = set_scene()
     [ann, bo, cy] = confirmed_convoy(scene, ["Ann", "Bo", "Cy"]) else never
     for client in [copy ann, bo] { accept_place(client) }
-    wait(48h)
+    wait_for_evening(3)
     tab = scene.mick.open_tab("/workshop")
     tab.click("Mark Ann, Bo, Cy as departed")
     accept_place(cy)

@@ -6,7 +6,7 @@ import ../share/parties { at_dawn }
 import ../share/plans { plan_for }
 import ./account { joined }
 import ./main { play }
-import ./scenes { Scene, birdsville, confirm_for, driver, plan_of, set_scene }
+import ./scenes { Scene, birdsville, confirm_for, driver, plan_of, set_scene, wait_for_evening }
 import ./tracks
 
 with scenarios
@@ -92,7 +92,7 @@ test "a first day can be 90 days ago, and doesn't stop a wait once it's older" {
     expect ann.send(Server.trips.enter(plan_for(north, -90, 3))) fails e
       and e.message.contains("Check the year")
     ann.send(Server.trips.enter(plan_for(north, -89, 3)))
-    wait(24h)
+    wait_for_evening(2)
     ann.send(Server.trips.wait_until(Seen.of(plan_of(ann)), march(5)))
     expect plan_of(ann) == plan_for(north, -89, 5)
   })

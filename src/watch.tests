@@ -7,7 +7,7 @@ import ./contacts
 import ./main { play }
 import ./scenes {
   birdsville, bos_contact, confirmed_convoy, convoy_out, move_west, report_in, send_off, set_scene,
-  standing_of, watch_summary,
+  standing_of, wait_for_clock, wait_for_evening, watch_summary,
 }
 import ./state { Contact }
 import ./tracks
@@ -18,9 +18,9 @@ test "Workshop begins with the watch, and every screen counts the overdue" with 
   play(() => {
     scene = set_scene()
     [ann, bo, cy] = confirmed_convoy(scene, ["Ann", "Bo", "Cy"], accepting: 2) else never
-    wait(48h)
+    wait_for_evening(3)
     send_off(scene.mick, "Ann")
-    wait(48h)
+    wait_for_evening(5)
     var tab = scene.mick.open_tab("/workshop")
     expect tab.texts(css("h2"))[0] == "Out on the track"
     expect tab.texts(css(".watch .progress")) == ["Out", "Out"]
@@ -28,7 +28,7 @@ test "Workshop begins with the watch, and every screen counts the overdue" with 
     tab.close()
     report_in(ann)
 
-    wait(24h)
+    wait_for_evening(6)
     tab = scene.mick.open_tab("/workshop")
     expect tab.texts(css(".overdue :is(strong, small)")) == ["Bo", "White Troopy · 4WD · 1 person"]
     expect tab.count(css(".watch tbody tr")) == 1
@@ -60,11 +60,11 @@ test "the watch has the earliest due day first, and then goes by name" {
       confirmed_convoy(scene, ["Zed", "Eve"], accepting: 2),
       confirmed_convoy(scene, ["Di", "bo"], accepting: 2),
     )
-    wait(48h)
+    wait_for_evening(3)
     for (name, due) in [("Ann", 6), ("Zed", 4), ("Di", 6)] { send_off(scene.mick, name, due: due) }
     expect watch_summary(scene.mick)
       == ["Eve, due 4", "Zed, due 4", "Ann, due 6", "bo, due 6", "Cy, due 6", "Di, due 6"]
-    wait(72h)
+    wait_for_evening(6)
     expect scene.mick.send(Server.watch.overdue_count()) == 2
   })
 }
@@ -73,9 +73,9 @@ test "a driver is overdue from midnight at the roadhouse, which follows its zone
   play(() => {
     scene = set_scene()
     (ann, _) = convoy_out(scene)
-    wait(52h + 25m)
+    wait_for_clock(5, 23, minute: 55)
     expect standing_of(ann) == "Out" and scene.mick.send(Server.watch.overdue_count()) == 0
-    wait(10m)
+    wait_for_clock(6, 0, minute: 5)
     expect standing_of(ann) == "1 day overdue"
       and scene.mick.send(Server.watch.overdue_count()) == 2
     move_west()
@@ -89,7 +89,7 @@ test "a driver stays on the watch if they're disabled, their track goes and the 
     scene = set_scene()
     (mick, (_, bo)) = (copy scene.mick, convoy_out(scene))
     _ = bo.send(Server.contacts.update(Edit.of(Contact {}, bos_contact)))
-    wait(24h)
+    wait_for_evening(4)
     var tab = mick.open_tab("/people")
     tab.click("Disable bo@example.com")
     expect tab.has_text(css("dialog"), "They're out on the track, and will stay on the watch")
@@ -111,7 +111,7 @@ test "a driver stays on the watch if they're disabled, their track goes and the 
 
     kill()
     start([])
-    wait(48h)
+    wait_for_evening(6)
     expect signed_in("Ann").open_tab("/trip").is_visible("Ann arrived")
     tab = mick.open_tab("/workshop")
     expect tab.texts(css(".overdue strong")) == ["Ann", "Bo"]

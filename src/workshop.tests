@@ -7,7 +7,7 @@ import ../share/plans { plan_for }
 import ./main { play }
 import ./scenes {
   accept_place, board_summary, confirm_for, driver, go_alone, party_of, plan_of, send_off,
-  set_scene,
+  set_scene, wait_for_clock, wait_for_evening,
 }
 import ./trips
 import ./people { Loss }
@@ -194,7 +194,7 @@ test "the mechanic sees whose last day has passed, and clears their trip" with t
   play(() => {
     scene = set_scene()
     (ann, _) = (driver("Ann", scene.north, 1, 1), driver("Bo", scene.north, 1, 2))
-    wait(5h)
+    wait_for_clock(2, 0, minute: 30)
     tab = scene.mick.open_tab("/workshop")
     expect tab.texts(css(".lapsed strong")) == ["Ann"]
       and tab.texts(css(".pile-alone strong")) == ["Bo"]
@@ -208,7 +208,7 @@ test "a trip isn't cleared by a driver, or after it has been given new days" {
   play(() => {
     scene = set_scene()
     (ann, bo) = (driver("Ann", scene.north, 1, 1), driver("Bo", scene.north, 1, 2))
-    wait(5h)
+    wait_for_clock(2, 0, minute: 30)
     clearing = Server.workshop.clear_trip(Seen.of(scene.mick.send(Server.workshop.lapsed())[0]))
     expect bo.send(clearing) fails e and e.kind is :forbidden
     _ = ann.send(Server.trips.change(Edit.of(plan_of(ann), plan_for(scene.north, 2, 4))))
@@ -232,7 +232,7 @@ test "\"Past their last day\" says where each driver was going, even on a phone"
   play(() => {
     scene = set_scene()
     _ = (driver("Ann", scene.north, 1, 1), driver("Bo", scene.west, 1, 1))
-    wait(5h)
+    wait_for_clock(2, 0, minute: 30)
     tab = scene.mick.open_tab("/workshop")
     expect tab.texts(css(".lapsed :is(.eyebrow, strong)"))
       == ["Birdsville Track to Birdsville", "Ann", "Tanami Road to Halls Creek", "Bo"]
@@ -249,7 +249,7 @@ test "wherever Workshop lists a driver, it gives their track and destination" wi
   set_time_limit(2m)
   play(() => {
     scene = set_scene()
-    (stage, days_later) = (each(Stage.all), each(0..3))
+    (stage, today) = (each(Stage.all), each(1..=3))
     routes = [
       (copy scene.north, "Birdsville Track to Birdsville"),
       (copy scene.south, "Birdsville Track to Marree"),
@@ -267,8 +267,8 @@ test "wherever Workshop lists a driver, it gives their track and destination" wi
       for client in [first, second] { accept_place(client) }
     }
 
-    wait(24h * days_later)
-    if stage is :out and days_later > 0 {
+    if today > 1 { wait_for_evening(today) }
+    if stage is :out and today > 1 {
       for i in 0..routes.size { send_off(scene.mick, "Driver{i}") }
     }
 
