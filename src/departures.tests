@@ -344,6 +344,7 @@ test "drivers who accepted while Workshop was open are named, and logged at the 
       wait(5s)
       tab.click("They've left")
       expect tab.has_text(css("dialog"), "changed since") and logbook_summary(scene.mick) == []
+      expect board_summary(scene.mick) == ["confirmed 1: Ann, Bo, Cy"]
       expect tab.is_visible(
         "Ann, Bo, and Cy will be logged as leaving. It goes in the logbook for good."
       )

@@ -181,7 +181,8 @@ fn choose_day(staff: TestClient, day: Int?) -> BrowserTab {
 
 fn rows(tab: BrowserTab) -> List<Text> { tab.texts(css("dialog li :is(strong, small, p)")) }
 
-test "case 1: two convoys are listed and moved, and their drivers are asked again" with test_tabs {
+test "both directions' convoys are listed and moved, and their drivers are asked again"
+    with test_tabs {
   play(() => {
     scene = set_scene()
     ann = four_convoys(scene)[0]
@@ -207,8 +208,7 @@ test "case 1: two convoys are listed and moved, and their drivers are asked agai
   })
 }
 
-test "case 2: a convoy on the chosen day isn't listed, and there may be nothing to put off"
-    with test_tabs {
+test "a convoy on the chosen day isn't listed, and there may be nothing to put off" with test_tabs {
   play(() => {
     scene = set_scene()
     _ = four_convoys(scene)
@@ -227,7 +227,7 @@ test "case 2: a convoy on the chosen day isn't listed, and there may be nothing 
   })
 }
 
-test "case 3: a closed track's convoys are put off, and one leaves on its new day" with test_tabs {
+test "a closed track's convoys are put off, and one leaves on its new day" with test_tabs {
   play(() => {
     scene = set_scene()
     drivers = four_convoys(scene)
@@ -252,8 +252,7 @@ test "case 3: a closed track's convoys are put off, and one leaves on its new da
   })
 }
 
-test "case 4: a bad day, a cancel or a driver moves nothing, and 90 days ahead moves all"
-    with test_tabs {
+test "a bad day, a cancel or a driver moves nothing, and 90 days ahead moves all" with test_tabs {
   play(() => {
     scene = set_scene()
     ann = four_convoys(scene, latest: 91)[0]
@@ -284,8 +283,7 @@ test "case 4: a bad day, a cancel or a driver moves nothing, and 90 days ahead m
   })
 }
 
-test "case 5: a waiting driver keeps her trip and her day alone, and is shown a new wait"
-    with test_tabs {
+test "a waiting driver keeps her trip and her day alone, and is shown a new wait" with test_tabs {
   play(() => {
     scene = set_scene()
     _ = four_convoys(scene)
@@ -303,7 +301,8 @@ test "case 5: a waiting driver keeps her trip and her day alone, and is shown a 
   })
 }
 
-test "case 6: others work while the list is open, or while its save is on the way" with test_tabs {
+test "a convoy that someone moves or confirms after the list was made isn't put off"
+    with test_tabs {
   play(() => {
     scene = set_scene()
     [ann, _, cy, _] = four_convoys(scene) else never
@@ -331,7 +330,7 @@ test "case 6: others work while the list is open, or while its save is on the wa
   })
 }
 
-test "case 7: a save that's sent again after a lost reply keeps a new acceptance" with test_tabs {
+test "a save that's sent again after a lost reply keeps a new acceptance" with test_tabs {
   play(() => {
     scene = set_scene()
     ann = four_convoys(scene)[0]

@@ -117,23 +117,6 @@ test "a suggestion that changed before Confirm was pressed is confirmed as its d
   })
 }
 
-test "a driver who accepts while the mechanic is being asked isn't logged unseen" with test_tabs {
-  play(() => {
-    scene = set_scene()
-    [ann, bo, cy] = confirmed_convoy(scene, ["Ann", "Bo", "Cy"]) else never
-    for client in [copy ann, bo] { accept_place(client) }
-    wait_for_evening(3)
-    tab = scene.mick.open_tab("/workshop")
-    tab.click("Mark Ann, Bo, Cy as departed")
-    accept_place(cy)
-    wait(5s)
-    tab.type("Due at the far end", "2027-03-05")
-    tab.click("They've left")
-    expect tab.has_text(css("body"), "changed since")
-    expect board_summary(ann) == ["confirmed 3: Ann, Bo, Cy"]
-  })
-}
-
 test "a convoy is confirmed once and with no complaint, whatever the network does" with test_tabs {
   play(() => {
     scene = set_scene()
