@@ -135,3 +135,41 @@ test "a driver can't rearrange their convoy, add or take out anyone, or call it 
     expect ann.send(Server.convoys.call_off(Seen.of(party))) fails e and e.kind is :forbidden
   })
 }
+
+test "a latecomer who has other company is offered a place, if its day suits them" with test_tabs {
+  play(() => {
+    scene = set_scene()
+    _ = confirmed_convoy(scene, ["Ann", "Bo"])
+    _ = (driver("Cy", scene.north, 1, 5), driver("Di", scene.north, 4, 5))
+    expect board_summary(scene.mick) == ["confirmed 3: Ann, Bo", "suggested 5: Cy, Di"]
+
+    tab = scene.mick.open_tab("/workshop")
+    expect tab.texts(css(".latecomer p")) == ["Cy has other company, but could join."]
+    tab.click("Add Cy to Ann, Bo")
+    expect board_summary(scene.mick) == ["confirmed 3: Ann, Bo, Cy", "alone 5: Di"]
+  })
+}
+
+test "Call off and Take out are stopped once if a driver accepts behind the question"
+    with test_tabs {
+  play(() => {
+    scene = set_scene()
+    [ann, _] = confirmed_convoy(scene, ["Ann", "Bo"]) else never
+    (button, warning, answer) = each(
+      ("Call off Ann, Bo", "Its drivers will go back to waiting.", "Call it off"),
+      ("Take Bo out", "That ends the convoy, and both will go back to waiting.", "Take them out"),
+    )
+    tab = scene.mick.open_tab("/workshop")
+    tab.click(button)
+    expect tab.is_visible(warning)
+    accept_place(ann)
+    wait(5s)
+    tab.click(answer)
+    expect tab.has_text(css("body"), "changed since")
+    expect board_summary(ann) == ["confirmed 3: Ann, Bo"]
+
+    tab.click(button)
+    tab.click(answer)
+    expect board_summary(ann) == ["suggested 5: Ann, Bo"]
+  })
+}

@@ -426,3 +426,45 @@ test "only a change that the question didn't show stops its answer, and it names
       == leaving.join(", ")
   })
 }
+
+test "nobody is logged if too few have accepted by the time that the question is answered"
+    with test_tabs {
+  play(() => {
+    scene = set_scene()
+    [_, bo, _] = confirmed_convoy(scene, ["Ann", "Bo", "Cy"], accepting: 2) else never
+    wait_for_evening(3)
+    tab = scene.mick.open_tab("/workshop")
+    tab.click("Mark Ann, Bo, Cy as departed")
+    tab.type("Due at the far end", "2027-03-05")
+    bo.send(Server.places.give_up(place_of(bo)))
+    wait(5s)
+    expect tab.texts(css("dialog p"))
+      == ["Nobody can be logged until two drivers have accepted. It goes in the logbook for good."]
+
+    tab.click("They've left")
+    expect tab.has_text(css("dialog"), "changed since")
+    tab.click("They've left")
+    expect tab.is_visible("At least two drivers have to accept before it can leave.")
+    expect logbook_summary(scene.mick) == []
+
+    tab.click("Cancel")
+    expect tab.texts(css(".pile-due .alert")) == ["Fewer than two drivers have accepted."]
+    expect tab.is_disabled("Mark Ann, Cy as departed")
+  })
+}
+
+test "a departure is refused for its day, then its track, then its drivers, then its due day" {
+  play(() => {
+    scene = set_scene()
+    (today, is_closed, accepting, refusal) = each(
+      (2, true, 1, "It isn't due until Wed 3 Mar."),
+      (3, true, 1, "Birdsville Track is closed."),
+      (3, false, 1, "At least two drivers"),
+      (3, false, 2, "Choose a day from Wed 3 Mar"),
+    )
+    _ = confirmed_convoy(scene, ["Ann", "Bo"], accepting: accepting)
+    wait_for_evening(today)
+    if is_closed { close_track(scene) }
+    expect send_off(scene.mick, "Ann", due: 1) fails e and e.message.starts_with(refusal)
+  })
+}

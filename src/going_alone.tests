@@ -402,3 +402,17 @@ test "a driver chooses today just as they're added, and only one of those happen
     })
   })
 }
+
+test "Add's question goes, and gives no place, if its driver is grouped for another day"
+    with test_tabs {
+  play(() => {
+    scene = set_scene()
+    go_alone(latecomer(scene), 1)
+    tab = scene.mick.open_tab("/workshop")
+    tab.click("Add Ivy to Eve, Fay")
+    _ = driver("Jo", scene.north, 1, 4)
+    wait(5s)
+    expect tab.count(css("dialog")) == 0
+    expect board_summary(scene.mick) == ["suggested 4: Ivy, Jo", "confirmed 6: Eve, Fay"]
+  })
+}

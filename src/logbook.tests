@@ -2,14 +2,17 @@ import calls { Edit, Seen }
 import test_tabs { css }
 import server/scenarios { wait }
 import ../share/parties { at_dawn }
+import ../share/days { march }
 import ./account { joined }
 import ./main { play }
 import ./scenes {
-  accept_place, confirm_for, confirmed_convoy, convoy_out, departure_of, driver, leave_again,
-  plan_of, report_for, report_in, send_off, set_scene, wait_for_clock, wait_for_evening,
+  accept_place, as_lone, confirm_for, confirmed_convoy, convoy_out, departure_of, driver, go_alone,
+  leave_again, plan_of, report_for, report_in, send_off, set_scene, wait_for_clock,
+  wait_for_evening,
 }
 import ./trips
 import ./tracks
+import ./departures
 
 with scenarios, test_tabs
 
@@ -105,5 +108,26 @@ test "an entry keeps its own reports once its drivers have left again" {
     expect scene.mick.open_tab("/logbook/{first}").texts(css(".progress")) == ["Arrived", "Arrived"]
     tab = scene.mick.open_tab("/logbook/{departure_of(ann)}")
     expect tab.texts(css(".progress")) == ["Out", "Out"] and tab.count(css(".updates")) == 0
+  })
+}
+
+test "a press on \"Track\" sorts by track and destination, and another reverses that" {
+  play(() => {
+    scene = set_scene()
+    _ = confirmed_convoy(scene, ["Ann", "Bo"], accepting: 2)
+    lone = [(driver("Cy", scene.west, 1, 5), 2), (driver("Di", scene.south, 1, 5), 4)]
+    for (client, day) in lone { go_alone(client, day) }
+    wait_for_evening(4)
+    send_off(scene.mick, "Ann")
+    for (client, day) in lone {
+      scene.mick.send(Server.departures.mark_alone(as_lone(client, day), march(5)))
+    }
+
+    (tab, drivers) = (scene.mick.open_tab("/logbook"), css("tbody td:nth-child(3)"))
+    expect tab.texts(drivers) == ["Di (went alone)", "Ann, Bo", "Cy (went alone)"]
+    tab.click("Track")
+    expect tab.texts(drivers) == ["Ann, Bo", "Di (went alone)", "Cy (went alone)"]
+    tab.click("Track")
+    expect tab.texts(drivers) == ["Cy (went alone)", "Di (went alone)", "Ann, Bo"]
   })
 }

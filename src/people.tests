@@ -8,7 +8,8 @@ import ./people
 import ./reset
 import ./roles { Role }
 import ./scenes {
-  board_summary, confirm_for, confirmed_convoy, driver, set_scene, wait_for_clock, wait_for_evening,
+  board_summary, confirm_for, confirmed_convoy, convoy_out, driver, plan_of, report_in, set_scene,
+  wait_for_clock, wait_for_evening,
 }
 import ./trips
 import ./workshop
@@ -201,4 +202,28 @@ fn count_trips_and_convoys(mick: TestClient) -> (Int, Int) {
   parties = mick.send(Server.workshop.show()).parties
   trips = parties.sum(it => it.drivers.size) + mick.send(Server.workshop.lapsed()).size
   (trips, parties.count(it => it.standing is :confirmed(_)))
+}
+
+test "a driver who was said to be out isn't disabled once they have another trip"
+    with scenarios, test_tabs {
+  play(() => {
+    scene = set_scene()
+    (ann, _) = convoy_out(scene)
+    tab = scene.mick.open_tab("/people")
+    tab.click("Disable ann@example.com")
+    expect tab.has_text(css("dialog"), "They're out on the track, and will stay on the watch")
+
+    next = plan_for(scene.south, 8, 10)
+    report_in(ann)
+    ann.send(Server.trips.enter(next))
+    wait(5s)
+    tab.click("Disable them")
+    expect tab.is_visible(
+      "Their trip or convoy has changed since you were asked. Have another look."
+    )
+    expect plan_of(ann) == next  // This would be refused if she'd been signed out.
+
+    tab.click("Disable ann@example.com")
+    expect tab.has_text(css("dialog"), "Their trip will be deleted")
+  })
 }

@@ -78,3 +78,17 @@ test "a place can be accepted on the convoy's day, but not after it" with test_t
     expect tab.is_visible("Give up my place") and not tab.is_visible("Accept my place")
   })
 }
+
+test "the only driver to accept is told that their convoy's day has passed, and can leave it"
+    with test_tabs {
+  play(() => {
+    [ann, _] = confirmed_convoy(set_scene(), ["Ann", "Bo"], accepting: 1) else never
+    wait_for_evening(4)
+    tab = ann.open_tab("/trip")
+    expect tab.is_visible("Your convoy was due to leave on Wednesday 3 March at 6:30 am")
+    expect tab.is_visible("It hasn't been marked as departed. Ask the mechanic about it.")
+    tab.click("Give up my place")
+    tab.click("Give it up")
+    expect board_summary(ann) == ["suggested 5: Ann, Bo"]
+  })
+}

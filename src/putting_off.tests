@@ -13,7 +13,8 @@ import ./main { play }
 import ./places
 import ./scenes {
   Scene, accept_place, as_listed, birdsville, close_track, confirm_for, confirmed_convoy, driver,
-  go_alone, logbook_summary, party_of, place_of, plan_of, send_off, set_scene, wait_for_clock,
+  go_alone, logbook_summary, move_west, party_of, place_of, plan_of, send_off, set_scene,
+  wait_for_clock,
 }
 import ./tracks
 import ./trips
@@ -532,5 +533,20 @@ test "an acceptance or an earlier time that comes after the list can stop a move
     if is_accepted { accept_place(bo) }
     if is_earlier { rearrange_for(scene.mick, ann, leaving_at(2, 14)) }
     expect save_list(scene, 5, listed).is_empty() == (is_accepted and is_earlier)
+  })
+}
+
+test "whether a convoy may have left follows a change of time zone" with test_tabs {
+  play(() => {
+    scene = set_scene()
+    _ = confirmed_convoy(scene, ["Ann", "Bo"], accepting: 2)
+    wait_for_clock(3, 7)
+    expect rows(choose_day(scene.mick, 5)) == ["Ann and Bo", "To Birdsville on Wed 3 Mar", stays]
+
+    move_west()  // It's 4:30 am there.
+    tab = choose_day(scene.mick, 5)
+    expect rows(tab) == ["Ann and Bo", "To Birdsville on Wed 3 Mar"]
+    tab.click("Put off 1 convoy")
+    expect convoys_of(scene.mick) == ["Ann Bo: Fri 5 Mar 6:30 am"]
   })
 }
