@@ -32,49 +32,108 @@ import ./people
 
 with scenarios
 
+// `who` is the driver who acts, or whose trip, party or crossing the mechanic acts on.
+data Step { who: Who, act: Act }
+
+type Who = ann | bo | cy | di | eve
+
+const names: List<Text> = ["Ann", "Bo", "Cy", "Di", "Eve"]
+
 type Act =
-  | put_up
-  | take_wait
+  | put_up(days_ahead: DaysAhead, spare_days: SpareDays, way: Way)
+  | take_wait(offer: Position)
   | withdraw
   | accept
   | give_up
-  | confirm
-  | add
+  | confirm(days_ahead: DaysAhead, ticked: Ticked, still_here: StillHere)
+  | add(convoy: Position, still_here: StillHere)
   | take_out
-  | move
-  | put_off
+  | move(days_ahead: DaysAhead)
+  | put_off(until: Until)
   | call_off
-  | depart
-  | go_alone
+  | depart(due: Due, left_before_closure: Bool)
+  | go_alone(days_ahead: DaysAheadOrYesterday)
   | take_back
-  | depart_alone
+  | depart_alone(due: Due, left_before_closure: Bool)
   | mark_stayed
-  | report
-  | undo
-  | set_due
+  | report(crossing: Which, reporter: Reporter, ending: Ending)
+  | undo(crossing: Which)
+  | set_due(crossing: Which, due: Due)
   | clear
   | disable
   | close_or_open
   | sleep
 
-// `who` is the driver who acts, or whose party the mechanic acts on. `start` and `length` give a
-// trip's days, and settle any other choice that the step has.
-data Step {
-  act: Act,
-  who: Int where 0 <= it < 5,
-  start: Int where 0 <= it <= 2,
-  length: Int where 0 <= it <= 3,
+type DaysAhead = Int where 0 <= it <= 2
+type DaysAheadOrYesterday = Int where -1 <= it <= 2
+type SpareDays = Int where 0 <= it <= 3  // from a trip's first day to its last
+type Position = Int where 0 <= it <= 2   // among those shown, going round again if there are fewer
+type Way = north | south
+type Ticked = everyone | all_but_them
+type Which = latest | first
+type Reporter = mechanic | driver
+
+// It's counted from the leaving day, or for a new due day, from today.
+table Due     | days: Int {
+  too_early   | -1
+  same_day    | 0
+  next_day    | 1
+  in_two_days | 2
+  at_limit    | 30
+  too_late    | 31
 }
 
-fn Step.days_until_due(self) -> Int { [1, 0, 30, -1, 2, 31][@start + @length] }
-fn Step.day_put_off_to(self, today: Int) -> Int { today + [0, 1, 1, 2, 3, 91][@start + @length] }
+table Until     | days_ahead: Int {
+  today         | 0
+  tomorrow      | 1
+  in_two_days   | 2
+  in_three_days | 3
+  too_late      | 91
+}
 
 // The drivers who the mechanic says are still here, whether or not they were to go alone.
-fn Step.still_here(self) -> List<Int> {
-  [0, 1, 2, 3, 4].filter(it => @length == 3 or (@length == 1 and it == @who))
+type StillHere = nobody | just_them | everyone
+
+fn StillHere.among(self, drivers: [Text], who: Int) -> List<Text> {
+  match self {
+    :nobody => []
+    :just_them => [drivers[who]]
+    :everyone => drivers
+  }
 }
 
-const names: List<Text> = ["Ann", "Bo", "Cy", "Di", "Eve"]
+const put_up_from_today: Act = :put_up(days_ahead: 0, spare_days: 2, way: :north)
+const confirm_for_today: Act = :confirm(days_ahead: 0, ticked: :everyone, still_here: :nobody)
+
+const one_of_each_kind: List<Act> = [
+  put_up_from_today,
+  :take_wait(offer: 0),
+  :withdraw,
+  :accept,
+  :give_up,
+  confirm_for_today,
+  :add(convoy: 0, still_here: :nobody),
+  :take_out,
+  :move(days_ahead: 0),
+  :put_off(until: :tomorrow),
+  :call_off,
+  :depart(due: :at_limit, left_before_closure: true),
+  :go_alone(days_ahead: 0),
+  :take_back,
+  :depart_alone(due: :at_limit, left_before_closure: true),
+  :mark_stayed,
+  :report(crossing: :latest, reporter: :mechanic, ending: :arrived),
+  :undo(crossing: :latest),
+  :set_due(crossing: :latest, due: :at_limit),
+  :clear,
+  :disable,
+  :close_or_open,
+  :sleep,
+]
+
+test "no kind of act is left out of the list" (act: Act) {
+  expect one_of_each_kind.count(it => it.name == act.name) == 1
+}
 
 type Week {
   scene: Scene,
@@ -91,16 +150,16 @@ fn Week.new() -> Week {
   drivers = names.map(name => joined(name))
   ids = drivers.map(client => client.send(Server.account.my_id()))
   var week = Week { board: scene.mick.send(Server.board.show()), scene, drivers, ids }
-  for (act, who) in [
-    (Act.put_up, 0),
-    (:put_up, 1),
-    (:put_up, 2),
-    (:confirm, 0),
-    (:accept, 0),
-    (:accept, 1),
-    (:put_up, 3),
+  for (who, act) in [
+    (Who.ann, put_up_from_today),
+    (Who.bo, put_up_from_today),
+    (Who.cy, put_up_from_today),
+    (Who.ann, confirm_for_today),
+    (:ann, :accept),
+    (:bo, :accept),
+    (Who.di, put_up_from_today),
   ] {
-    expect week.take_step(Step { act, who, start: 0, length: 2 })
+    expect week.take_step(who, act)
   }
 
   week
@@ -108,8 +167,8 @@ fn Week.new() -> Week {
 
 // Returns whether the step did anything. It may be refused, but never by `State.rules`, which would
 // be a 500.
-fn Week.take_step(edit self, step: Step) -> Bool {
-  outcome = @try_step(step)
+fn Week.take_step(edit self, who: Who, act: Act) -> Bool {
+  outcome = @try_step(Int(who), act)
   if outcome is some((reply, is_allowed)) {
     expect reply.status() == if is_allowed { 200 } else { 400 }
   }
@@ -120,42 +179,42 @@ fn Week.take_step(edit self, step: Step) -> Bool {
 
   before = replace(edit @board, @scene.mick.send(Server.board.show()))
   check_board(@board)
-  @compare_with_plain(step.who)
+  @compare_with_plain(Int(who))
 
   // Neither time nor an outsider changes a confirmed convoy, unless it's one of those put off.
   for party in confirmed(before) {
-    if step.act is :put_off and party.day < march(step.day_put_off_to(@plain.board.today)) {
+    if act is :put_off(until) and party.day < march(@plain.board.today + until.days_ahead) {
       continue
     }
 
-    if step.act is :sleep | :close_or_open
-        or (step.act is not :add and not party.has(@ids[step.who])) {
+    if act is :sleep | :close_or_open or (act is not :add(_, _) and not party.has(@ids[Int(who)])) {
       expect @board.parties.has(party)
     }
   }
 
-  step.act is :sleep or outcome?.1 == true
+  act is :sleep or outcome?.1 == true
 }
 
 // Gives the server's reply, and whether the plain version allowed the step. It's none if there's
 // nothing for the step to act on.
-fn Week.try_step(edit self, step: Step) -> (Reply, Bool)? {
-  match step.act {
-    :put_up => @put_up(step)
-    :take_wait => @take_wait(step)
-    :withdraw => @withdraw(step.who)
-    :go_alone | :take_back | :depart_alone | :mark_stayed => @act_alone(step)
-    :report => @report(step)
-    :undo | :set_due => @revise(step)
-    :put_off => @put_off(step.day_put_off_to(@plain.board.today))
-    :clear => @clear(step.who)
-    :disable => @disable(step.who)
+fn Week.try_step(edit self, who: Int, act: Act) -> (Reply, Bool)? {
+  today = @plain.board.today
+  match act {
+    :put_up(days_ahead, spare_days, way) =>
+      @put_up(who, way, today + days_ahead, today + days_ahead + spare_days)
+    :take_wait(offer) => @take_wait(who, offer)
+    :withdraw => @withdraw(who)
+    :go_alone(_) | :take_back | :depart_alone(_, _) | :mark_stayed => @act_alone(who, act)
+    :report(which, _, _) | :undo(which) | :set_due(which, _) => @act_on_crossing(who, which, act)
+    :put_off(until) => @put_off(today + until.days_ahead)
+    :clear => @clear(who)
+    :disable => @disable(who)
     :close_or_open => @close_or_open()
     :sleep => {
       @sleep()
       none
     }
-    else => @act_on(copy (try @board.parties.first_where(it => it.has(@ids[step.who]))), step)
+    else => @act_on_party(who, act)
   }
 }
 
@@ -169,28 +228,24 @@ fn Week.sleep(edit self) {
   }
 }
 
-fn Week.put_up(edit self, step: Step) -> (Reply, Bool) {
-  client = @drivers[step.who]
-  route = if step.who >= 3 and step.length == 0 { @scene.south } else { @scene.north }
-  first = @plain.board.today + step.start
-  plan = plan_for(route, first, first + step.length)
+fn Week.put_up(edit self, who: Int, way: Way, first: Int, last: Int) -> (Reply, Bool) {
+  client = @drivers[who]
+  route = if way is :south { @scene.south } else { @scene.north }
+  plan = plan_for(route, first, last)
   reply = match client.send(Server.trips.my_plan()) {
     some(saved) => client.post_call(Server.trips.change(Edit.of(saved, plan)))
     none => client.post_call(Server.trips.enter(plan))
   }
 
-  (
-    reply,
-    @plain.put_up(PlainTrip { name: names[step.who], route, first, last: first + step.length }),
-  )
+  (reply, @plain.put_up(PlainTrip { name: names[who], route, first, last }))
 }
 
 // The driver presses one of the buttons on their screen, and has to get what it promised.
-fn Week.take_wait(edit self, step: Step) -> (Reply, Bool)? {
-  (client, name) = (@drivers[step.who], names[step.who])
+fn Week.take_wait(edit self, who: Int, position: Position) -> (Reply, Bool)? {
+  (client, name) = (@drivers[who], names[who])
   offers = (try client.send(Server.outlook.mine())).offers.filter(it => it.wait.days > 0)
   if offers.is_empty() { return none }
-  offer = offers[step.start % offers.size]
+  offer = offers[position % offers.size]
   reply = client.post_call(Server.trips.wait_until(Seen.of(plan_of(client)), offer.wait.until))
 
   party = client.send(Server.outlook.mine())?.party else never
@@ -208,39 +263,38 @@ fn Week.withdraw(edit self, who: Int) -> (Reply, Bool)? {
   (@drivers[who].post_call(Server.trips.withdraw(Seen.of(plan))), @plain.withdraw(names[who]))
 }
 
-// It's mostly the driver's latest crossing, and now and then their first.
-fn Week.crossing_for(self, step: Step) -> Size? {
-  name = names[step.who]
-  if step.length == 0 { return @plain.crossings.find_where(it => it.name == name) }
-  @plain.crossings.find_last_where(it => it.name == name)
-}
-
-fn Week.report(edit self, step: Step) -> (Reply, Bool)? {
-  (at, ending) = (try @crossing_for(step), Ending.all[step.length % 2])
-  reporter = if step.start == 0 { @scene.mick } else { @drivers[step.who] }
-  reporting = Server.reports.report(@departure_ids[at], @ids[step.who], ending)
-  (reporter.post_call(reporting), @plain.report(at, ending))
-}
-
-fn Week.revise(edit self, step: Step) -> (Reply, Bool)? {
-  (at, mick) = (try @crossing_for(step), @scene.mick)
-  logged = mick.send(Server.logbook.manifest(@departure_ids[at])).drivers
-  seen = Seen.of(logged.first_where(it => it.driver.id == @ids[step.who])?.revision else never)
-  if step.act is :undo {
-    return (mick.post_call(Server.reports.undo(seen)), @plain.undo(at))
+fn Week.act_on_crossing(edit self, who: Int, which: Which, act: Act) -> (Reply, Bool)? {
+  at = try match which {
+    :first => @plain.crossings.find_where(it => it.name == names[who])
+    :latest => @plain.crossings.find_last_where(it => it.name == names[who])
   }
 
-  due = @plain.board.today + step.days_until_due()
-  (mick.post_call(Server.reports.set_due(seen, march(due), "Rang")), @plain.set_due(at, due))
+  mick = @scene.mick
+  if act is :report(_, reporter, ending) {
+    client = if reporter is :mechanic { mick } else { @drivers[who] }
+    reporting = Server.reports.report(@departure_ids[at], @ids[who], ending)
+    return (client.post_call(reporting), @plain.report(at, ending))
+  }
+
+  logged = mick.send(Server.logbook.manifest(@departure_ids[at])).drivers
+  seen = Seen.of(logged.first_where(it => it.driver.id == @ids[who])?.revision else never)
+  match act {
+    :undo(_) => (mick.post_call(Server.reports.undo(seen)), @plain.undo(at))
+    :set_due(_, due) => {
+      day = @plain.board.today + due.days
+      (mick.post_call(Server.reports.set_due(seen, march(day), "Rang")), @plain.set_due(at, day))
+    }
+    else => never
+  }
 }
 
-fn Week.act_alone(edit self, step: Step) -> (Reply, Bool)? {
-  (client, mick, name) = (@drivers[step.who], @scene.mick, names[step.who])
+fn Week.act_alone(edit self, who: Int, act: Act) -> (Reply, Bool)? {
+  (client, mick, name) = (@drivers[who], @scene.mick, names[who])
   plan = try client.send(Server.trips.my_plan())
   chosen = copy @plain.board.going_alone.get(name) else @plain.board.today
-  match step.act {
-    :go_alone => {
-      day = @plain.board.today + if step.length == 3 { -1 } else { step.start }
+  match act {
+    :go_alone(days_ahead) => {
+      day = @plain.board.today + days_ahead
       (
         client.post_call(Server.going_alone.choose(Seen.of(plan), march(day))),
         @plain.go_alone(name, day),
@@ -254,12 +308,13 @@ fn Week.act_alone(edit self, step: Step) -> (Reply, Bool)? {
       mick.post_call(Server.going_alone.mark_stayed(as_lone(client, chosen))),
       @plain.mark_stayed(name),
     )
-    else => {
-      (due, left_before_closure) = (chosen + step.days_until_due(), step.length >= 2)
+    :depart_alone(due, left_before_closure) => {
+      day = chosen + due.days
       marking =
-        Server.departures.mark_alone(as_lone(client, chosen), march(due), left_before_closure)
-      (mick.post_call(marking), @plain.depart_alone(name, due, left_before_closure))
+        Server.departures.mark_alone(as_lone(client, chosen), march(day), left_before_closure)
+      (mick.post_call(marking), @plain.depart_alone(name, day, left_before_closure))
     }
+    else => never
   }
 }
 
@@ -312,39 +367,42 @@ fn Week.close_or_open(edit self) -> (Reply, Bool) {
   (@scene.mick.post_call(Server.tracks.update(@scene.north.track_id, change)), true)
 }
 
-fn Week.act_on(edit self, party: Party, step: Step) -> (Reply, Bool)? {
-  (client, mick, id, name) = (@drivers[step.who], @scene.mick, @ids[step.who], names[step.who])
-  (seen, day) = (Seen.of(party), @plain.board.today + step.start)
-  (here_ids, here_names) =
-    (step.still_here().map(i => @ids[i]), step.still_here().map(i => names[i]))
-  match (step.act, party.standing) {
+fn Week.act_on_party(edit self, who: Int, act: Act) -> (Reply, Bool)? {
+  (client, mick, id, name) = (@drivers[who], @scene.mick, @ids[who], names[who])
+  party = copy (try @board.parties.first_where(it => it.has(id)))
+  (seen, today) = (Seen.of(party), @plain.board.today)
+  match (act, party.standing) {
     (:accept, :confirmed(_)) =>
       (client.post_call(Server.places.accept(place_of(client))), @plain.accept(name))
     (:give_up, :confirmed(_)) =>
       (client.post_call(Server.places.give_up(place_of(client))), @plain.take_out(name, none))
-    (:confirm, _) => {
-      going = party.drivers.filter(it => step.length > 0 or it.id != id)
-      confirming = Server.workshop.confirm(seen, going.map(it => it.id), at_dawn(day), here_ids)
-      (mick.post_call(confirming), @plain.confirm(going.map(it => it.name), day, here_names))
+    (:confirm(days_ahead, ticked, here), _) => {
+      (going, day) =
+        (party.drivers.filter(it => ticked is :everyone or it.id != id), today + days_ahead)
+      confirming =
+        Server.workshop.confirm(seen, going.map(it => it.id), at_dawn(day), here.among(@ids, who))
+      (
+        mick.post_call(confirming),
+        @plain.confirm(going.map(it => it.name), day, here.among(names, who)),
+      )
     }
-    (:add, _) => {
+    (:add(position, here), _) => {
       hosts = confirmed(@board)
-      host = try hosts.get(step.start % max(hosts.size, 1))
-      adding = Server.convoys.add_driver(Seen.of(host), id, here_ids)
-      (mick.post_call(adding), @plain.add(name, host.drivers[0].name, here_names))
+      host = try hosts.get(position % max(hosts.size, 1))
+      adding = Server.convoys.add_driver(Seen.of(host), id, here.among(@ids, who))
+      (mick.post_call(adding), @plain.add(name, host.drivers[0].name, here.among(names, who)))
     }
     (:take_out, _) =>
       (mick.post_call(Server.convoys.take_out(seen, id)), @plain.take_out(name, :taken_out))
-    (:move, :confirmed(was)) => {
-      moving = Server.convoys.rearrange(party.id, Edit.of(was, at_dawn(day)))
-      (mick.post_call(moving), @plain.move(name, day))
+    (:move(days_ahead), :confirmed(was)) => {
+      moving = Server.convoys.rearrange(party.id, Edit.of(was, at_dawn(today + days_ahead)))
+      (mick.post_call(moving), @plain.move(name, today + days_ahead))
     }
     (:call_off, _) => (mick.post_call(Server.convoys.call_off(seen)), @plain.call_off(name))
-    (:depart, _) => {
-      left_before_closure = step.length >= 2
-      due = of_march(party.day) + step.days_until_due()
-      marking = Server.departures.mark(seen, march(due), left_before_closure)
-      (mick.post_call(marking), @plain.depart(name, due, left_before_closure))
+    (:depart(due, left_before_closure), _) => {
+      day = of_march(party.day) + due.days
+      marking = Server.departures.mark(seen, march(day), left_before_closure)
+      (mick.post_call(marking), @plain.depart(name, day, left_before_closure))
     }
     else => none
   }
@@ -418,7 +476,7 @@ test "whatever anyone does, the board keeps the brief's rules" (steps: List<Step
   set_time_limit(2m)
   play(() => {
     var week = Week()
-    for step in steps[..min(steps.size, 25)] { _ = week.take_step(step) }
+    for step in steps[..min(steps.size, 25)] { _ = week.take_step(step.who, step.act) }
     week.compare_logbook()
   })
 }
@@ -429,8 +487,8 @@ test "each kind of step goes as the plain version does, once a convoy's day has 
   play(() => {
     var week = Week()
     week.sleep()
-    _ = week.take_step(Step { act: each(Act.all), who: each(0, 2, 3), start: 0, length: 2 })
-    _ = week.take_step(Step { act: :depart, who: 1, start: 0, length: 0 })
+    _ = week.take_step(each(:ann, :cy, :di), each(one_of_each_kind))
+    _ = week.take_step(:bo, :depart(due: :next_day, left_before_closure: false))
     week.compare_logbook()
   })
 }
@@ -440,12 +498,16 @@ test "each kind of step goes as the plain version does, once drivers have left" 
   set_time_limit(2m)
   play(() => {
     var week = Week()
-    for (act, who) in [(Act.go_alone, 3), (:depart, 0), (:report, 0), (:sleep, 0)] {
-      expect week.take_step(Step { act, who, start: 0, length: 1 })
-    }
+    expect week.take_step(:di, :go_alone(days_ahead: 0))
+    expect week.take_step(:ann, :depart(due: :same_day, left_before_closure: false))
+    expect week.take_step(
+      :ann,
+      :report(crossing: :latest, reporter: :mechanic, ending: :turned_back),
+    )
+    expect week.take_step(:ann, :sleep)
 
-    _ = week.take_step(Step { act: each(Act.all), who: each(0, 1, 3), start: 0, length: 2 })
-    _ = week.take_step(Step { act: :depart_alone, who: 3, start: 0, length: 0 })
+    _ = week.take_step(each(:ann, :bo, :di), each(one_of_each_kind))
+    _ = week.take_step(:di, :depart_alone(due: :next_day, left_before_closure: false))
     week.compare_logbook()
   })
 }
@@ -455,32 +517,68 @@ test "a place is given as the plain version gives it, whoever is going alone and
   set_time_limit(2m)
   play(() => {
     var week = Week()
-    expect week.take_step(Step { act: :put_up, who: 4, start: 0, length: 2 })
-    for who in [3, 4] {
-      if each(none, some(0), some(1)) is some(start) {
-        expect week.take_step(Step { act: :go_alone, who, start, length: 0 })
+    expect week.take_step(:eve, put_up_from_today)
+    for who in [Who.di, :eve] {
+      if each(none, some(0), some(1)) is some(days_ahead) {
+        expect week.take_step(who, :go_alone(days_ahead))
       }
     }
 
-    _ = week.take_step(Step { act: each(:add, :confirm), who: 3, start: 0, length: each(1, 2, 3) })
+    here = each(StillHere.all)
+    placing: Act = each(
+      :add(convoy: 0, still_here: here),
+      :confirm(days_ahead: 0, ticked: :everyone, still_here: here),
+    )
+    _ = week.take_step(:di, placing)
   })
+}
+
+// This leans toward the usual choices. For instance, most trips go north, so they can be gathered.
+fn drawn_act(edit rng: random.Rng) -> Act {
+  (days_ahead, position, left_before_closure) = (rng.below(3), rng.below(3), rng.below(2) == 0)
+  (due, here) = (drawn_from(edit rng, Due.all), drawn_from(edit rng, StillHere.all))
+  way: Way = if rng.below(10) == 0 { :south } else { :north }
+  ticked: Ticked = if rng.below(4) == 0 { :all_but_them } else { :everyone }
+  which: Which = if rng.below(4) == 0 { :first } else { :latest }
+  until: Until = if rng.below(2) == 0 { drawn_from(edit rng, Until.all) } else { :tomorrow }
+  kind = drawn_from(edit rng, one_of_each_kind)
+  match kind {
+    :put_up(_, _, _) => :put_up(days_ahead, rng.below(4), way)
+    :take_wait(_) => :take_wait(position)
+    :confirm(_, _, _) => :confirm(days_ahead, ticked, here)
+    :add(_, _) => :add(position, here)
+    :move(_) => :move(days_ahead)
+    :put_off(_) => :put_off(until)
+    :depart(_, _) => :depart(due, left_before_closure)
+    :go_alone(_) => :go_alone(rng.below(4) - 1)
+    :depart_alone(_, _) => :depart_alone(due, left_before_closure)
+    :report(_, _, _) =>
+      :report(which, drawn_from(edit rng, Reporter.all), drawn_from(edit rng, Ending.all))
+    :undo(_) => :undo(which)
+    :set_due(_, _) => :set_due(which, due)
+    else => kind
+  }
+}
+
+fn drawn_from<T: Copy + Owned>(edit rng: random.Rng, choices: [T]) -> T {
+  rng.choice(choices) else never
 }
 
 // The chance, out of 100, that a drawn step is taken. Left to itself, a long run keeps the board
 // nearly empty, so this favors the steps that lead to a departure.
-fn Week.odds_of(self, step: Step) -> Int {
-  party = @plain.board.party_of(names[step.who])
-  match (step.act, party?.standing) {
-    (:put_up, none) => if @plain.is_out(names[step.who]) { 5 } else { 50 }
-    (:report, none) => 25
-    (:go_alone, some(:alone(_) | :suggested)) => 25
-    (:depart_alone | :undo | :set_due, _) => 8
+fn Week.odds_of(self, who: Who, act: Act) -> Int {
+  name = names[Int(who)]
+  match (act, @plain.board.party_of(name)?.standing) {
+    (:put_up(_, _, _), none) => if @plain.is_out(name) { 5 } else { 50 }
+    (:report(_, _, _), none) => 25
+    (:go_alone(_), some(:alone(_) | :suggested)) => 25
+    (:depart_alone(_, _) | :undo(_) | :set_due(_, _), _) => 8
     (:take_back | :mark_stayed, _) => 12
-    (:take_wait, some(:alone(some(_)))) => 100
-    (:confirm, some(:suggested)) | (:add, some(:alone(_))) => 50
-    (:accept | :depart, some(:confirmed)) => 50
-    (:move | :put_off, some(:confirmed)) => 15
-    (:put_up | :give_up | :take_out | :call_off, some(:confirmed)) | (:sleep, _) => 5
+    (:take_wait(_), some(:alone(some(_)))) => 100
+    (:confirm(_, _, _), some(:suggested)) | (:add(_, _), some(:alone(_))) => 50
+    (:accept | :depart(_, _), some(:confirmed)) => 50
+    (:move(_) | :put_off(_), some(:confirmed)) => 15
+    (:put_up(_, _, _) | :give_up | :take_out | :call_off, some(:confirmed)) | (:sleep, _) => 5
     else => 2
   }
 }
@@ -488,14 +586,17 @@ fn Week.odds_of(self, step: Step) -> Int {
 test "a long stretch of days has every kind of step, and goes as the plain version does" {
   set_time_limit(2m)
   play(() => {
-    var week = Week(), rng = random.new(each(1, 2, 3)), done = List<Act>()
-    while done.size < 300 or (done.size < 900 and not Act.all.all(it => done.has(it))) {
-      act = Act.all[rng.below(Act.all.size)]
-      step = Step { act, who: rng.below(5), start: rng.below(3), length: rng.below(4) }
-      if rng.below(100) < week.odds_of(step) and week.take_step(step) { done.push(act) }
+    var week = Week(), rng = random.new(each(1, 2, 3))
+    var done = 0, yet_to_do = one_of_each_kind.map(it => Text(it.name))
+    while done < 300 or (done < 900 and not yet_to_do.is_empty()) {
+      (who, act) = (drawn_from(edit rng, Who.all), drawn_act(edit rng))
+      if rng.below(100) < week.odds_of(who, act) and week.take_step(who, act) {
+        done += 1
+        yet_to_do.retain(it => it != act.name)
+      }
     }
 
     week.compare_logbook()
-    expect Act.all.filter(act => not done.has(act)).is_empty()
+    expect yet_to_do == []
   })
 }
