@@ -94,11 +94,11 @@ pub fn waiting_trips(db: State, today: Date) -> List<Trip> {
   claim are_waiting(db, result)
   claim every trip in result { trip.plan.window.latest >= today }
   claim every trip in result {
-    db.waiting.row(trip.driver_id) is some(waiting) and is_still_here(waiting, today)
+    db.waiting.row(trip.driver_id) is some(waiting) and is_to_be_grouped(waiting, today)
   }
 
   claim every id: Text {
-    if db.waiting.row(id) is some(waiting) and is_still_here(waiting, today) {
+    if db.waiting.row(id) is some(waiting) and is_to_be_grouped(waiting, today) {
       any trip in result { trip.driver_id == id }
     }
   }

@@ -40,7 +40,7 @@ test "a confirmed convoy counts as company, unless other drivers would come as s
     == Wait { days: 0, until: march(1), is_for_convoy: true }
 }
 
-test "a convoy is no company if it's overdue, goes too soon or goes another way" {
+test "a convoy is no company if its day has passed, or it goes too soon or another way" {
   expect shortest_wait(ann.plan, [], [convoy_on(1)], march(2)) is none
   other = each(trip_for("bo", 4, 8), trip_for("bo", 1, 8, route: south))
   expect shortest_wait(other.plan, [], [convoy_on(3)], march(1)) is none

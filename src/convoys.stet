@@ -40,7 +40,7 @@ export mutation rearrange(
   convoy = find(db, id)
   arrangements = change.over(convoy.arrangements)
 
-  // Nobody is held to a day that they didn't accept.
+  // An acceptance only counts for the day that it was given for.
   members = if arrangements.day == convoy.arrangements.day {
     convoy.members
   } else {

@@ -18,7 +18,7 @@ test "a new time keeps everyone's answers, and a new day asks them again" with t
     tab.type("Time", "08:15")
     tab.type("Note for the drivers", "UHF 18")
     tab.click("Save")
-    expect tab.texts(css(".answer")) == ["Accepted", "Yet to accept"]
+    expect tab.texts(css(".acceptance")) == ["Accepted", "Yet to accept"]
     expect ann.open_tab("/trip").is_visible("From the mechanic: “UHF 18”")
 
     tab.click("Rearrange Ann, Bo")
@@ -26,7 +26,7 @@ test "a new time keeps everyone's answers, and a new day asks them again" with t
     expect tab.is_visible("Everyone will be asked to accept the new day.")
     tab.click("Save")
     expect tab.texts(css(".party-card h3")) == ["2 vehicles, Fri 5 Mar at 8:15 am"]
-    expect tab.texts(css(".answer")) == ["Yet to accept", "Yet to accept"]
+    expect tab.texts(css(".acceptance")) == ["Yet to accept", "Yet to accept"]
   })
 }
 
@@ -100,12 +100,12 @@ test "a latecomer can be added on the convoy's day, but not after it" with test_
   play(() => {
     scene = set_scene()
     _ = (confirmed_convoy(scene, ["Ann", "Bo"]), driver("Cy", scene.north, 1, 9))
-    is_overdue = each(false, true)
-    wait_for_evening(if is_overdue { 4 } else { 3 })
-    expect scene.mick.open_tab("/workshop").is_visible("Add Cy to Ann, Bo") != is_overdue
+    has_day_passed = each(false, true)
+    wait_for_evening(if has_day_passed { 4 } else { 3 })
+    expect scene.mick.open_tab("/workshop").is_visible("Add Cy to Ann, Bo") != has_day_passed
     cys_id = party_of(scene.mick, "Cy").drivers[0].id
     adding = Server.convoys.add_driver(Seen.of(party_of(scene.mick, "Ann")), cys_id)
-    expect (scene.mick.send(adding) fails _) == is_overdue
+    expect (scene.mick.send(adding) fails _) == has_day_passed
   })
 }
 

@@ -166,7 +166,7 @@ fn held_driver(scene: Scene) -> TestClient {
 const held =
   "This trip was to be made alone on Wed 3 Mar, so a mechanic must first say whether it went ahead."
 
-test "a driver who may have gone alone is held, until a mechanic says that they didn't"
+test "a driver is held after their day to go alone, until a mechanic says that they didn't go"
     with test_tabs {
   play(() => {
     scene = set_scene()
@@ -198,7 +198,7 @@ test "a driver who may have gone alone is held, until a mechanic says that they 
   })
 }
 
-test "a driver who may have gone alone isn't given a place" {
+test "a held driver isn't given a place" {
   play(() => {
     scene = set_scene()
     di = held_driver(scene)

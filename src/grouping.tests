@@ -44,10 +44,9 @@ pub fn drawn_trips(drawn: [Drawn]) -> List<Trip> {
 fn leaving_days(waiting: [Trip]) -> Map<Text, Date> {
   var left_on = Map<Text, Date>()
   for day in march(1).through(march(31)) {
-    still_here =
-      waiting.filter(it => not left_on.has(it.driver_id) and it.plan.window.earliest <= day)
-    for trip in still_here {
-      if still_here.any(it => it.plan.window.latest == day and it.plan.route == trip.plan.route) {
+    ready = waiting.filter(it => not left_on.has(it.driver_id) and it.plan.window.earliest <= day)
+    for trip in ready {
+      if ready.any(it => it.plan.window.latest == day and it.plan.route == trip.plan.route) {
         left_on[trip.driver_id] = day
       }
     }

@@ -15,7 +15,7 @@ pub data Offer { wait: Wait, companions: List<Text> = [], stranded: List<Text> =
 // `offers` is empty unless the driver is alone.
 pub data Outlook { party: Party, offers: List<Offer> }
 
-// Gives none if they have no trip, if its last day has passed, or if they may have gone alone.
+// Gives none if they have no trip, if its last day has passed, or if they're held as going alone.
 export query mine(user: User, db: State, now: Now) -> Outlook? {
   claim if succeeds and result is some(outlook) { board.can_leave_as_shown(outlook.party) }
 

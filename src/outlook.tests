@@ -135,7 +135,7 @@ test "a wait that's taken from an old screen doesn't undo a newer change" {
   })
 }
 
-// Up to nine waiting drivers and three convoys, some of them lapsed or overdue. It's drawn from a
+// Up to nine waiting drivers and three convoys, some of them past their day. It's drawn from a
 // seed, since generated lists are seldom crowded enough for a wait to strand anyone.
 fn drawn_board(seed: u64) -> PlainBoard {
   var rng = random.new(seed)

@@ -18,13 +18,16 @@ test "a driver is asked on the board to accept, and the others see that they hav
     expect tab.is_visible("Your convoy leaves on Wednesday 3 March at 6:30 am")
     tab.click("Accept my place")
     expect not tab.is_visible("Accept my place")
-    expect becomes_true(3s, () => bos_tab.texts(css(".answer")) == ["Accepted", "Yet to accept"])
+    expect becomes_true(
+      3s,
+      () => bos_tab.texts(css(".acceptance")) == ["Accepted", "Yet to accept"],
+    )
 
     // Ann's answer has changed Bo's screen, but not what Bo is agreeing to.
     wait(1s)
     bos_tab.click("Accept my place")
     tab.click("Board")
-    expect tab.texts(css(".answer")) == ["Accepted", "Accepted"]
+    expect tab.texts(css(".acceptance")) == ["Accepted", "Accepted"]
   })
 }
 

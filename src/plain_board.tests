@@ -25,12 +25,12 @@ pub fn PlainTrip.can_leave(self, route: Route, day: Int) -> Bool {
   @route == route and @first <= day <= @last
 }
 
-pub fn PlainBoard.may_have_gone(self, name: Str) -> Bool {
+pub fn PlainBoard.is_held_alone(self, name: Str) -> Bool {
   @going_alone.get(name) is some(day) and @today > day
 }
 
 fn PlainBoard.still_waiting(self) -> List<PlainTrip> {
-  @waiting.filter(it => it.last >= @today and not @may_have_gone(it.name))
+  @waiting.filter(it => it.last >= @today and not @is_held_alone(it.name))
 }
 
 // Lives through the days. Whenever someone can wait no longer, everyone who can leave goes too.

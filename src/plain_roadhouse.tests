@@ -28,7 +28,7 @@ pub fn PlainRoadhouse.convoy_of(self, name: Str) -> Size? {
 
 // They may be out on the track, so only the mechanic can let them go.
 pub fn PlainRoadhouse.is_held(self, name: Str) -> Bool {
-  if @board.may_have_gone(name) { return true }
+  if @board.is_held_alone(name) { return true }
   convoy = @board.convoys[@convoy_of(name) else return false]
   accepted = convoy.trips.filter(it => it.has_accepted).map(it => it.name)
   @board.today > convoy.day and accepted.size > 1 and accepted.has(name)
@@ -219,7 +219,7 @@ pub fn PlainRoadhouse.take_back(edit self, name: Str) -> Bool {
 }
 
 pub fn PlainRoadhouse.mark_stayed(edit self, name: Str) -> Bool {
-  if not @board.may_have_gone(name) { return false }
+  if not @board.is_held_alone(name) { return false }
   @board.going_alone.swap_remove(name) is not none
 }
 

@@ -414,7 +414,7 @@ fn Week.compare_with_plain(self, who: Int) {
   expect as_plain_parties(@board.parties) == plain.parties()
   expect @scene.mick.send(Server.workshop.lapsed()).map(it => it.name).sorted()
     == plain.waiting
-      .filter(it => it.last < plain.today and not plain.may_have_gone(it.name))
+      .filter(it => it.last < plain.today and not plain.is_held_alone(it.name))
       .map(it => it.name)
       .sorted()
 

@@ -25,8 +25,8 @@ import ./rules {
 pub type UserName = Text
   where not it.is_blank() and it.char_count() <= 100, "Enter a name of up to 100 characters."
 
-// A report of a track's conditions is only as good as its age.
-pub data Report { track: Track, updated_at: Moment }
+// What's known of a track's conditions is only as good as its age.
+pub data SavedTrack { track: Track, updated_at: Moment }
 
 pub type Detail = Text where it.char_count() <= 120, "Keep it to 120 characters."
 
@@ -154,7 +154,7 @@ pub type State {
 
   // By user id. Show these to others, and not email addresses.
   pub names: store.Table<Text, UserName> = store.Table(),
-  pub tracks: store.Table<Text, Report> = store.Table(),             // by id
+  pub tracks: store.Table<Text, SavedTrack> = store.Table(),         // by id
   pub readonly waiting: store.Table<Text, Waiting> = store.Table(),  // by driver id
 
   // The confirmed convoys, by id.
@@ -403,7 +403,7 @@ pub State is saved_state.Stored {
       })
     })
 
-    tx.guard_rule("only a mechanic settles a convoy that may have left", none_lost_on_track)
+    tx.guard_rule("only a mechanic ends the hold on a convoy's drivers", none_lost_on_track)
     if not tx.skips_proof {
       proved require if before.is_valid() { none_lost_on_track }
     }
@@ -454,7 +454,7 @@ pub State is saved_state.Stored {
           and (now == Waiting { ..row, alone_on: none } or (now is none and after.is_out(id))))
     })
 
-    tx.guard_rule("only a mechanic settles a driver who may have gone alone", none_lost_alone)
+    tx.guard_rule("only a mechanic ends the hold on a lone driver", none_lost_alone)
     if not tx.skips_proof {
       proved require if before.is_valid() { none_lost_alone }
     }
@@ -526,7 +526,7 @@ pub State is saved_state.Stored {
   }
 }
 
-fn names_of(report: Report?) -> (Text, Text, Text)? {
+fn names_of(report: SavedTrack?) -> (Text, Text, Text)? {
   track = (try report).track
   (track.name, track.first_end, track.second_end)
 }

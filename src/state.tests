@@ -6,7 +6,7 @@ import ../share/parties { at_dawn }
 import ../share/plans { north, plan_for }
 import ./convoy { Member, convoy_of }
 
-const birdsville = Report {
+const birdsville = SavedTrack {
   track: Track { name: "Birdsville Track", first_end: "Marree", second_end: "Birdsville" },
   updated_at: Moment.epoch(),
 }
@@ -81,7 +81,7 @@ test "only a mechanic changes the tracks" {
 
 test "a route always leads to the same place" {
   expect broken_rule("mick", db => {
-    _ = db.tracks.update("birdsville", report => { report.track.conditions = "Sandy" })
+    _ = db.tracks.update("birdsville", saved => { saved.track.conditions = "Sandy" })
   }) is none
 
   track = each(
@@ -89,7 +89,7 @@ test "a route always leads to the same place" {
     Track { ..birdsville.track, first_end: "Lyndhurst" },
     Track { ..birdsville.track, second_end: "Innamincka" },
   )
-  expect broken_rule("mick", db => db.tracks.put("birdsville", Report { ..birdsville, track }))
+  expect broken_rule("mick", db => db.tracks.put("birdsville", SavedTrack { ..birdsville, track }))
     == "a route always leads to the same place"
 }
 
@@ -186,7 +186,7 @@ test "a driver whose convoy leaves without them isn't dropped from the board" {
   }) == loses_trip
 }
 
-const loses_convoy = "only a mechanic settles a convoy that may have left"
+const ends_hold = "only a mechanic ends the hold on a convoy's drivers"
 
 test "once a convoy's day has passed, a driver who accepted can't leave it or change their trip" {
   stretched = Member { ..accepted("cy"), plan: plan_for(north, 1, 9) }
@@ -199,19 +199,19 @@ test "once a convoy's day has passed, a driver who accepted can't leave it or ch
     })
 
     if way == 3 { put_waiting(edit db, "cy") }
-  }) == if day == 4 { some(loses_convoy) } else { none }
+  }) == if day == 4 { some(ends_hold) } else { none }
 
   expect broken_rule("di", take_di_out, day: day) is none
 }
 
-test "a mechanic who has accepted can be taken out of an overdue convoy, but can't just leave it" {
+test "a mechanic who is held can be taken out of their convoy, but can't just leave it" {
   var before = sample_state()
   change_trio(edit before, trio => Convoy { ..trio, members: trio.members + [accepted("mick")] })
   setback: Setback? = each(none, some(Setback { day: march(3), reason: :taken_out }))
   expect broken_rule("mick", day: 4, before: before, db => {
     change_trio(edit db, trio => trio.without("mick"))
     db.waiting.put("mick", Waiting { plan: accepted("mick").plan, setback })
-  }) == if setback is none { some(loses_convoy) } else { none }
+  }) == if setback is none { some(ends_hold) } else { none }
 }
 
 test "a mechanic clears one waiting trip at a time, and not along with a change to a convoy" {
@@ -267,7 +267,7 @@ test "convoys only change together if a mechanic puts each of them off, and does
 
 test "closing a track doesn't regroup a convoy or drop a trip" {
   expect broken_rule("mick", db => {
-    _ = db.tracks.update("birdsville", report => { report.track.is_closed = true })
+    _ = db.tracks.update("birdsville", saved => { saved.track.is_closed = true })
     if each(true, false) { break_up(edit db, "pair") } else { db.waiting.remove("flo") }
   }) == "a change to the tracks or the roadhouse leaves every trip and convoy alone"
 }
@@ -324,7 +324,7 @@ test "nobody who accepted is left out of the logbook" {
 
 test "no convoy is sent down a closed track, but one that has gone can be logged late" {
   var before = sample_state()
-  _ = before.tracks.update("birdsville", report => { report.track.is_closed = true })
+  _ = before.tracks.update("birdsville", saved => { saved.track.is_closed = true })
   leaving: List<Member> = [accepted("cy"), accepted("eve")]
   expect broken_rule("mick", db => send_trio_off(edit db, leaving), before: before)
     == "nobody is sent down a closed track"
@@ -456,12 +456,12 @@ test "a driver is only logged as going alone on the day that they chose, by an o
   expect broken_rule("mick", db => send_flo_off(edit db, 2), before: before) == rule
   expect broken_rule("mick", db => send_flo_off(edit db, 3, latest: 9), before: before) == rule
   expect broken_rule("mick", db => send_flo_off(edit db, 3), day: 2, before: before) == rule
-  _ = before.tracks.update("birdsville", report => { report.track.is_closed = true })
+  _ = before.tracks.update("birdsville", saved => { saved.track.is_closed = true })
   expect broken_rule("mick", db => send_flo_off(edit db, 3), before: before)
     == "nobody is sent down a closed track"
 }
 
-test "only a mechanic settles a driver who may have gone alone" {
+test "only a mechanic ends the hold on a lone driver" {
   var before = sample_state()
   set_alone(edit before, 3)
   (day, (who, way)) =
@@ -473,12 +473,7 @@ test "only a mechanic settles a driver who may have gone alone" {
       2 => db.waiting.remove("flo")
       else => confirm_flo_and_gus(edit db)
     }
-  })
-    == if day == 4 {
-      some("only a mechanic settles a driver who may have gone alone")
-    } else {
-      none
-    }
+  }) == if day == 4 { some("only a mechanic ends the hold on a lone driver") } else { none }
 
   expect broken_rule("mick", db => set_alone(edit db, none), day: 4, before: before) is none
   expect broken_rule("mick", db => send_flo_off(edit db, 3), day: 4, before: before) is none

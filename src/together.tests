@@ -66,7 +66,7 @@ test "a driver gives up their place just as it's marked departed, and only one o
   })
 }
 
-test "whatever races with the marking of an overdue convoy, both of its drivers are logged" {
+test "whatever races with the marking of a convoy, both of its held drivers are logged" {
   play(() => {
     scene = set_scene()
     [ann, bo] = confirmed_convoy(scene, ["Ann", "Bo"], accepting: 2) else never

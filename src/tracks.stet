@@ -3,7 +3,7 @@ import calls { Edit, Seen }
 import unicode
 import server/backend { Staff, Tx, User }
 import ../share/geography { ListedTrack, Track }
-import ./state { Report, State }
+import ./state { SavedTrack, State }
 
 export query list(_: User, db: State) -> List<ListedTrack> { in_order(db) }
 
@@ -12,14 +12,14 @@ pub fn in_order(db: State) -> List<ListedTrack> {
   all_tracks.sorted_by(it => sort_key(it.track.name))
 }
 
-fn listed(id: Str, report: Report) -> ListedTrack {
-  ListedTrack { id, track: report.track, updated_at: report.updated_at }
+fn listed(id: Str, saved: SavedTrack) -> ListedTrack {
+  ListedTrack { id, track: saved.track, updated_at: saved.updated_at }
 }
 
 export mutation add(_: Staff, edit db: State, edit tx: Tx, track: Track) -> Text {
   id = tx.new_id()
   check_names(db, id, track)
-  db.tracks.insert(id, Report { track, updated_at: tx.now })
+  db.tracks.insert(id, SavedTrack { track, updated_at: tx.now })
   id
 }
 
@@ -32,10 +32,10 @@ export mutation update(
 ) -> Track {
   saved = find(db, id).track
   track = change.over(saved)
-  report = Report { track, updated_at: tx.now }
+  updated = SavedTrack { track, updated_at: tx.now }
   if (track.name, track.first_end, track.second_end)
       == (saved.name, saved.first_end, saved.second_end) {
-    db.tracks.put(id, report)
+    db.tracks.put(id, updated)
     return track
   }
 
@@ -43,7 +43,7 @@ export mutation update(
   // saved trip may have the track, and a new id stops one that's still in a form.
   check_names(db, id, track)
   check_unused(db, id)
-  db.tracks.insert(tx.new_id(), report)
+  db.tracks.insert(tx.new_id(), updated)
   db.tracks.remove(id)
   track
 }
@@ -55,7 +55,7 @@ export mutation remove(_: Staff, edit db: State, seen: Seen<ListedTrack>) {
   db.tracks.remove(id)
 }
 
-pub fn find(db: State, id: Str) -> Report {
+pub fn find(db: State, id: Str) -> SavedTrack {
   db.tracks.get(id) else fail calls.invalid("That track is no longer listed.")
 }
 

@@ -6,7 +6,7 @@ pub spec fn is_true_board(db: State, today: Date, parties: [Party]) -> Bool {
     can_leave_as_shown(party)
       and (party.standing is :confirmed(_)
         or (is_made_of_waiting_drivers(db, party)
-          and has_nobody_gone(db, today, party)
+          and has_nobody_lapsed_or_held(db, today, party)
           and is_a_group_of(waiting_trips(db, today), party)
           and shows_shortest_wait(db, today, party)))
   }
@@ -24,28 +24,28 @@ pub spec fn can_leave_as_shown(party: Party) -> Bool {
   has_right_size and every driver in party.drivers { driver.plan.suits(party.route, party.day) }
 }
 
-// Each confirmed convoy is shown as it's saved, and each driver who is still here is in a party.
+// Each confirmed convoy is shown as it's saved, and each driver who is to be grouped is in a party.
 spec fn shows_everyone(db: State, today: Date, parties: [Party]) -> Bool {
   shows_convoys = every id: Text {
     if db.convoys.row(id) is some(convoy) { parties.has(convoy_party(db, id, convoy)) }
   }
 
   shows_convoys and every id: Text {
-    if db.waiting.row(id) is some(waiting) and is_still_here(waiting, today) {
+    if db.waiting.row(id) is some(waiting) and is_to_be_grouped(waiting, today) {
       any party in parties { party.has(id) }
     }
   }
 }
 
 // Neither their last day nor a day that they chose to go alone has passed.
-spec fn is_still_here(waiting: Waiting, today: Date) -> Bool {
+spec fn is_to_be_grouped(waiting: Waiting, today: Date) -> Bool {
   waiting.plan.window.latest >= today and (waiting.alone_on else today) >= today
 }
 
-// Nobody is told to count on a driver who may already have left.
-spec fn has_nobody_gone(db: State, today: Date, party: Party) -> Bool {
+// Nobody is told to count on a driver whose last day has passed, or who is held.
+spec fn has_nobody_lapsed_or_held(db: State, today: Date, party: Party) -> Bool {
   every driver in party.drivers {
-    db.waiting.row(driver.id) is some(waiting) and is_still_here(waiting, today)
+    db.waiting.row(driver.id) is some(waiting) and is_to_be_grouped(waiting, today)
   }
 }
 

@@ -62,7 +62,7 @@ test "seven of eight drivers are confirmed, whichever is unticked" with test_tab
     tab.click("Confirm the convoy")
     going = names.filter(it => it != unticked)
     expect board_summary(scene.mick) == ["confirmed 3: {going.join(", ")}", "alone 5: {unticked}"]
-    expect tab.texts(css(".answer")) == List<Text>.filled(7, "Yet to accept")
+    expect tab.texts(css(".acceptance")) == List<Text>.filled(7, "Yet to accept")
   })
 }
 

@@ -7,7 +7,7 @@ import ../../share/geography { Route }
 import ../../share/parties { Board }
 import ./layout { Field }
 
-pub data Answer<T> { seen: Seen<T>, due: Date, left_before_closure: Bool }
+pub data DepartureAnswer<T> { seen: Seen<T>, due: Date, left_before_closure: Bool }
 
 // A closure only matters on the leaving day itself. The server checks this as well.
 pub fn is_closed_on(day: Date, route: Route, shown: Board) -> Bool {
@@ -22,7 +22,7 @@ pub view DepartButton<T: Owned + Copy + Equal>(
   route: Route,
   shown: Board,
   detail: Str = "",
-  on.answer: Answer<T>,
+  on.answer: DepartureAnswer<T>,
   ...button,
 ) {
   var is_asking = false
@@ -49,7 +49,7 @@ view Question<T: Owned + Copy + Equal>(
   route: Route,
   shown: Board,
   detail: Str,
-  on.answer: Answer<T>,
+  on.answer: DepartureAnswer<T>,
   on.close,
 ) {
   // The question says who will be logged, so only a change since it opened should stop the answer.
@@ -59,7 +59,12 @@ view Question<T: Owned + Copy + Equal>(
   var is_about_closure = is_closed_on(day, route, shown)
 
   fn send(due: Date) {
-    await on.answer(Answer { seen: @decision.seen, due, left_before_closure: @is_about_closure })
+    await on.answer(DepartureAnswer {
+      seen: @decision.seen,
+      due,
+      left_before_closure: @is_about_closure,
+    })
+
     await on.close()
   }
 

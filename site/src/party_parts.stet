@@ -13,9 +13,9 @@ pub view StandingBadge(party: Party) {
   </span>
 }
 
-pub view Answer(party: Party, driver: Driver) {
+pub view AcceptanceBadge(party: Party, driver: Driver) {
   if party.standing is :confirmed(_) {
-    <span class="badge answer" class.success={driver.has_accepted}>
+    <span class="badge acceptance" class.success={driver.has_accepted}>
       if driver.has_accepted { "Accepted" } else { "Yet to accept" }
     </span>
   }
@@ -31,7 +31,7 @@ pub view DriverList(
   <ul class="drivers">
     for driver in party.drivers {
       <DriverRow driver={driver} is_me={driver.id == my_id} tag={tag}>
-        <Answer party={party} driver={driver}/>
+        <AcceptanceBadge party={party} driver={driver}/>
         controls(driver)
       </DriverRow>
     }

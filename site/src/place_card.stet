@@ -16,15 +16,15 @@ pub view PlaceDetails(
   is_held: Bool,
 ) {
   live decision = calls.deciding_on(Place { convoy_id: party.id, arrangements })
-  live is_overdue = party.day < today
-  live verb = if @is_overdue { "was due to leave" } else { "leaves" }
+  live has_day_passed = party.day < today
+  live verb = if @has_day_passed { "was due to leave" } else { "leaves" }
 
   <h2>"Your convoy {@verb} on {long_day_label(party.day)} at {time_label(arrangements.time)}"</h2>
   if not arrangements.note.is_blank() { <p>"From the mechanic: “{arrangements.note}”"</p> }
   <p class="muted">
     if is_held {
       "{hold_label(:in_convoy(party.day))} Until then, you can't give up your place, change your trip or leave the board."
-    } else if @is_overdue {
+    } else if @has_day_passed {
       "It hasn't been marked as departed. Ask the mechanic about it."
     } else if party.is_waiting_on(my_id) {
       "A place is being held for you. The convoy only takes those who have accepted."
@@ -34,7 +34,7 @@ pub view PlaceDetails(
   </p>
   if not is_held {
     <div class="row">
-      if party.is_waiting_on(my_id) and not @is_overdue {
+      if party.is_waiting_on(my_id) and not @has_day_passed {
         <button class="primary" on.click={await Server.places.accept(@decision.seen)}>
           "Accept my place"
         </button>

@@ -4,7 +4,7 @@ import zone
 import ../../share/days { days_between }
 import ../../share/parties { Driver, Party }
 import ../../share/wording { party_label, vehicle_label, wait_label, window_label }
-import ./party_parts { Answer, StandingBadge }
+import ./party_parts { AcceptanceBadge, StandingBadge }
 
 pub const days_shown = 14
 
@@ -41,7 +41,7 @@ view DriverLine(driver: Driver, party: Party, first_day: Date, is_me: Bool) {
       <p>
         <strong>{driver.name}</strong>
         if is_me { <span>"(you)"</span> }
-        <Answer party={party} driver={driver}/>
+        <AcceptanceBadge party={party} driver={driver}/>
       </p>
       <small class="muted">{vehicle_label(driver.plan.vehicle)}</small>
     </div>
