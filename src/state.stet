@@ -1,5 +1,6 @@
 // What the server saves, and the rules that it follows. Rows are held in memory, and each change is
 // synced to a log on disk before the reply is sent.
+part state/rows, state/old_rows, state/lookups
 part valid_state
 part watch_rules
 
@@ -20,133 +21,6 @@ import ./roles { Role }
 import ./rules {
   is_only_put_off, keeps_consent, leaves_as_agreed, holds_places, touches_only_own_place,
 }
-
-// A form shows the message that follows each `where`.
-pub type UserName = Text
-  where not it.is_blank() and it.char_count() <= 100, "Enter a name of up to 100 characters."
-
-// What's known of a track's conditions is only as good as its age.
-pub data SavedTrack { track: Track, updated_at: Moment }
-
-pub type Detail = Text where it.char_count() <= 120, "Keep it to 120 characters."
-
-pub data Contact { plate: Detail = "", phone: Detail = "", next_of_kin: Detail = "" }
-
-// What's kept about a driver from one trip to the next, out of the other drivers' sight.
-pub data DriverFile { contact: Contact }
-
-// A driver who has no place in a confirmed convoy. `alone_on` is the day when they'll go anyway.
-pub data Waiting { plan: Plan, setback: Setback? = none, alone_on: Date? = none }
-
-// Once that day has passed, they may be out on the track.
-pub fn Waiting.is_held(self, today: Date) -> Bool { @alone_on is some(day) and day < today }
-
-// The store refuses a change that would put a driver in two convoys.
-pub data ConvoyIndexes { driver: store.Index<Text> }
-
-pub ConvoyIndexes is store.Indexes<Text, Convoy> {
-  fn add_keys(edit self, _id: Text, convoy: Convoy) {
-    claim every driver_id: Text {
-      @driver.has(driver_id) == ((old @driver).has(driver_id) or convoy.has(driver_id))
-    }
-
-    for member in convoy.members { @driver.add_unique(member.driver_id) }
-  }
-}
-
-pub type Travellers = convoy(Convoy) | alone(trip: Trip, day: Date)
-
-// The track's names are copied, since it may later be renamed or removed.
-pub data Departure {
-  travellers: Travellers,
-  track_name: Text,
-  destination: Text,
-  marked_at: Moment,
-  left_before_closure: Bool = false,  // The mechanic said so, on being asked.
-  due: Date?,  // As it was first given. It's none if they left before there was a watch.
-}
-
-pub Departure is store.Row {
-  version = 2
-
-  fn upgrade(take old: DepartureV1) -> Departure {
-    Departure {
-      travellers: :convoy(old.convoy),
-      track_name: old.track_name,
-      destination: old.destination,
-      marked_at: old.marked_at,
-      left_before_closure: old.left_before_closure,
-      due: none,
-    }
-  }
-}
-
-// A Departure as it was saved before there was a watch.
-data DepartureV1 {
-  convoy: Convoy,
-  track_name: Text,
-  destination: Text,
-  marked_at: Moment,
-  left_before_closure: Bool = false,
-}
-
-pub DepartureV1 is store.Row
-
-pub fn Departure.day(self) -> Date {
-  match @travellers {
-    :convoy(convoy) => convoy.arrangements.day
-    :alone(_, day) => day
-  }
-}
-
-pub fn Departure.route_label(self) -> Text { "{@track_name} to {@destination}" }
-
-pub fn Departure.trips(self) -> List<Trip> {
-  match @travellers {
-    :convoy(convoy) => convoy.members.map(it => Trip { driver_id: it.driver_id, plan: it.plan })
-    :alone(trip, _) => [trip]
-  }
-}
-
-pub fn Departure.has(self, driver_id: Str) -> Bool {
-  // The rules and the mutations both call `trips`, so only this would notice a slip in it.
-  claim result == match @travellers {
-    :convoy(convoy) => convoy.has(driver_id)
-    :alone(trip, _) => trip.driver_id == driver_id
-  }
-
-  @trips().any(trip => trip.driver_id == driver_id)
-}
-
-pub fn Departure.trip_of(self, driver_id: Str) -> Trip {
-  @trips().first_where(it => it.driver_id == driver_id) else panic("only its drivers are watched")
-}
-
-pub data DepartureIndexes { driver: store.Index<Text> }
-
-pub DepartureIndexes is store.Indexes<Text, Departure> {
-  fn add_keys(edit self, _id: Text, departure: Departure) {
-    for trip in departure.trips() { @driver.add(trip.driver_id) }
-  }
-}
-
-// How a driver stands after their latest departure. It outlasts their report, which may be undone.
-pub data Crossing {
-  departure_id: Text,
-  progress: Progress,
-  mailed: List<Date> = [],  // The due days that mail has been queued for.
-}
-
-// Has just the drivers who are out.
-pub data CrossingIndexes { due: store.Index<Date> }
-
-pub CrossingIndexes is store.Indexes<Text, Crossing> {
-  fn add_keys(edit self, _driver_id: Text, crossing: Crossing) {
-    if crossing.progress.is_out() { @due.add(crossing.progress.due) }
-  }
-}
-
-pub data Update { news: News, author_id: Text, at: Moment }
 
 pub type State {
   pub roadhouse_name: PlaceName = "The Roadhouse",
@@ -173,55 +47,6 @@ pub type State {
 
 pub State is store.Tables
 
-// The date at the roadhouse. Every rule about days goes by this.
-pub fn State.today(self, now: Moment) -> Date { @local_time(now).date }
-
-pub fn State.local_time(self, at: Moment) -> LocalTime {
-  local_zone = tzdata.load(@time_zone.id) else panic("every TimeZone is in tzdata")
-  local_zone.to_local(at)
-}
-
-pub fn State.is_out(self, driver_id: Str) -> Bool {
-  @crossings.get(driver_id) is some(crossing) and crossing.progress.is_out()
-}
-
-pub fn State.updates_on(self, departure_id: Str, driver_id: Str) -> List<Update> {
-  @updates.get((Text(departure_id), Text(driver_id))) else []
-}
-
-// The convoy that a driver has a place in, and its id.
-pub fn State.place_of(self, driver_id: Str) -> (Text, Convoy)? {
-  claim if result is some((id, convoy)) { @convoys.row(id) == convoy and convoy.has(driver_id) }
-  claim every id: Text {
-    if @convoys.row(id) is some(convoy) and convoy.has(driver_id) { result?.0 == id }
-  }
-
-  @convoys.find(it => it.driver, driver_id)
-}
-
-pub fn State.hold_on(self, driver_id: Str, today: Date) -> Hold? {
-  if @waiting.get(driver_id) is some(waiting) and waiting.is_held(today) {
-    return :alone(try waiting.alone_on)
-  }
-
-  (_, convoy) = try @place_of(driver_id)
-  if convoy.holds(driver_id, today) { :in_convoy(convoy.arrangements.day) } else { none }
-}
-
-pub fn State.plan_of(self, driver_id: Str) -> Plan? {
-  // The rules and the mutations both call this, so only these claims would notice a slip in it.
-  claim if result is some(plan) { @has_trip(driver_id, plan) }
-  claim if @is_valid() {
-    every plan: Plan {
-      if @has_trip(driver_id, plan) { result == plan }
-    }
-  }
-
-  if @waiting.get(driver_id) is some(waiting) { return waiting.plan }
-  (_, convoy) = try @place_of(driver_id)
-  convoy.member(driver_id)?.plan
-}
-
 // Trips and convoys are only edited through these, so that main.stet can list who may use them.
 pub fn State.put_waiting(edit self, driver_id: Str, take waiting: Waiting) {
   @waiting.put(driver_id, waiting)
@@ -231,25 +56,6 @@ pub fn State.remove_waiting(edit self, driver_id: Str) { @waiting.remove(driver_
 pub fn State.add_convoy(edit self, id: Str, take convoy: Convoy) { @convoys.insert(id, convoy) }
 pub fn State.put_convoy(edit self, id: Str, take convoy: Convoy) { @convoys.put(id, convoy) }
 pub fn State.remove_convoy(edit self, id: Str) { @convoys.remove(id) }
-
-// Whether a driver is on the board with this plan, either waiting or in a convoy.
-pub spec fn State.has_trip(self, driver_id: Str, plan: Plan) -> Bool {
-  @waiting.row(driver_id)?.plan == plan or any id: Text {
-    @convoys.row(id) is some(convoy)
-      and any member in convoy.members { member.driver_id == driver_id and member.plan == plan }
-  }
-}
-
-pub spec fn State.is_on_board(self, driver_id: Str) -> Bool {
-  any plan: Plan { @has_trip(driver_id, plan) }
-}
-
-// Nobody's trip has been dropped, made up or altered, though it may have moved.
-pub spec fn State.has_same_trips(self, earlier: State) -> Bool {
-  every id: Text {
-    every plan: Plan { @has_trip(id, plan) == earlier.has_trip(id, plan) }
-  }
-}
 
 pub const database = saved_state.Database<State>.new()
 
