@@ -1,5 +1,33 @@
-// What `State.rules` asks of each change to the watch. No mutation calls these.
+// The rules about how the watch starts, and how it follows the logbook.
 part of state
+
+fn check_watch_rules(before: State, after: State, edit tx: Tx) {
+  logged_are_watched = after.departures.all_changes(before.departures, (id, _, now) => {
+    now is some(departure) and starts_watch(after, id, departure)
+  })
+
+  kept_watched = tx.keeps_rule("everyone who is logged is watched", logged_are_watched)
+  proved require kept_watched
+
+  crossings_follow_logbook = after.crossings.all_changes(
+    before.crossings,
+    (driver_id, was, now) => {
+      now is some(crossing) and follows_logbook(before, after, driver_id, was, crossing)
+    },
+  )
+
+  tx.guard_rule("the watch only changes as the logbook says", crossings_follow_logbook)
+  if not tx.skips_proof {
+    proved require if before.has_nobody_out_on_board() { crossings_follow_logbook }
+  }
+
+  only_adds_updates = after.updates.all_changes(before.updates, (key, was, now) => {
+    adds_one_update(before, after, tx, key, was else [], now else [])
+  })
+
+  kept_updates = tx.keeps_rule("an update is only added, by someone who may", only_adds_updates)
+  proved require kept_updates
+}
 
 fn starts_watch(after: State, id: Str, departure: Departure) -> Bool {
   due = departure.due else return false
@@ -32,7 +60,7 @@ fn follows_logbook(
 fn adds_one_update(
   before: State,
   after: State,
-  tx: saved_state.Tx,
+  tx: Tx,
   key: (Text, Text),
   was: [Update],
   now: [Update],
@@ -42,8 +70,7 @@ fn adds_one_update(
   now[..now.size - 1] == was
     and update.author_id == tx.user_id
     and update.at == tx.now
-    and (tx.role >= Role.mechanic.rank()
-      or (driver_id == tx.user_id and update.news is :reported(_)))
+    and (is_by_mechanic(tx) or (driver_id == tx.user_id and update.news is :reported(_)))
     and before.crossings.get(driver_id) is some(earlier)
     and after.crossings.get(driver_id) is some(later)
     and earlier.departure_id == id

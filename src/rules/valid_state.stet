@@ -33,6 +33,41 @@ pub proof fn new_state_is_valid() {
   claim State {}.is_valid() and State {}.has_nobody_out_on_board()
 }
 
+// Without `inline`, the proof about a start can't tell what these guards have tested.
+inline fn check_invariants(before: State, after: State, edit checks: saved_state.Checks) {
+  State { waiting, convoys, crossings, .. } = after
+  only_waiting = waiting.all_changes(before.waiting, (id, _, now) => {
+    now is none or after.place_of(id) is none
+  })
+
+  only_placed = convoys.all_new_values(
+    before.convoys,
+    convoy => convoy.members.map(member => member.driver_id),
+    ids => Set.of(ids).size == ids.size and not ids.any(id => waiting.has(id)),
+  )
+  checks.guard_rule("a driver is on the board once at most", only_waiting and only_placed)
+
+  waiting_are_in =
+    waiting.all_changes(before.waiting, (id, _, now) => now is none or not after.is_out(id))
+  placed_are_in = convoys.all_changes(before.convoys, (_, _, now) => {
+    (now?.members else []).all(member => not after.is_out(member.driver_id))
+  })
+
+  out_have_no_trip = crossings.all_changes(before.crossings, (id, _, _) => {
+    not after.is_out(id) or (not waiting.has(id) and after.place_of(id) is none)
+  })
+
+  checks.guard_rule(
+    "nobody is both out and on the board",
+    waiting_are_in and placed_are_in and out_have_no_trip,
+  )
+
+  // At a start `before` is empty, and the proofs need to know that the saved rows are valid.
+  if before.convoys.size() == 0 {
+    checks.guard_rule("nobody was saved on the board twice", after.has_nobody_twice())
+  }
+}
+
 // This reads every convoy, so it's only for a start.
 fn State.has_nobody_twice(self) -> Bool {
   claim if result { @is_valid() }
