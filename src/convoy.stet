@@ -42,8 +42,14 @@ pub fn Convoy.without(self, driver_id: Str) -> Convoy? {
   claim never panics
   claim (result is none) == (@members_besides(driver_id).size < 2)
   claim if result is some(smaller) {
-    smaller.arrangements == @arrangements
+    smaller.route == @route
+      and smaller.arrangements == @arrangements
       and smaller.members == @members.filter(member => member.driver_id != driver_id)
+  }
+
+  // The same in the terms of the store's rule about who may regroup, whose proof needs it.
+  claim if result is some(smaller) {
+    smaller.members_besides(driver_id) == @members_besides(driver_id)
   }
 
   members = @members_besides(driver_id)

@@ -29,10 +29,18 @@ export mutation accept(edit db: State, edit tx: Tx, seen: Seen<Place>) {
 export mutation give_up(edit db: State, edit tx: Tx, seen: Seen<Place>) {
   claim if succeeds and (old db).is_valid() { db.has_same_trips(old db) }
   claim if succeeds { moves.only_takes_out(old db, db, tx.user_id) }
-  claim if succeeds and (old db).is_valid() {
+
+  // Nobody who is held loses their place. The proof of the store's rule about holds needs this.
+  claim if succeeds {
     every id: Text {
-      every member in (old db.convoys).row(id)?.members else [] {
-        db.has_trip(member.driver_id, member.plan)
+      if (old db.convoys).row(id) is some(was) {
+        every member in was.members {
+          if was.holds(member.driver_id, (old db).today(tx.now)) {
+            db.convoys.row(id) is some(convoy)
+              and convoy.arrangements == was.arrangements
+              and convoy.members.has(member)
+          }
+        }
       }
     }
   }

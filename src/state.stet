@@ -12,7 +12,7 @@ import server/private_rows { Private }
 import server/saved_state { Tx }
 import server/store
 import ../share/days { TimeZone, days_between }
-import ../share/geography { PlaceName, Track }
+import ../share/geography { PlaceName, Route, Track }
 import ../share/parties { Arrangements, Hold, Setback }
 import ../share/plans { Plan, Trip }
 import ../share/progress { News, Progress }

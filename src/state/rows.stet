@@ -36,6 +36,20 @@ pub ConvoyIndexes is store.Indexes<Text, Convoy> {
 
 pub type Travellers = convoy(Convoy) | alone(trip: Trip, day: Date)
 
+pub fn Travellers.day(self) -> Date {
+  match self {
+    :convoy(convoy) => convoy.arrangements.day
+    :alone(_, day) => day
+  }
+}
+
+pub fn Travellers.route(self) -> Route {
+  match self {
+    :convoy(convoy) => convoy.route
+    :alone(trip, _) => trip.plan.route
+  }
+}
+
 // The track's names are copied, since it may later be renamed or removed.
 pub data Departure {
   travellers: Travellers,
@@ -46,13 +60,7 @@ pub data Departure {
   due: Date?,  // As it was first given. It's none if they left before there was a watch.
 }
 
-pub fn Departure.day(self) -> Date {
-  match @travellers {
-    :convoy(convoy) => convoy.arrangements.day
-    :alone(_, day) => day
-  }
-}
-
+pub fn Departure.day(self) -> Date { @travellers.day() }
 pub fn Departure.route_label(self) -> Text { "{@track_name} to {@destination}" }
 
 pub fn Departure.trips(self) -> List<Trip> {
