@@ -3,11 +3,12 @@ import calls { Seen }
 import icons { Icon }
 import locale
 import widgets/dialog
-import ../../share/parties { Arrangements, Board, Driver, Party }
+import ../../share/parties { Arrangements, Driver, Party }
 import ../../src/convoys
 import ../../src/departures
-import ../../src/going_alone { LoneDriver }
-import ./depart_button { DepartButton, is_closed_on }
+import ../../src/going_alone
+import ./bench { Latecomer, Leaving }
+import ./depart_dialog { DepartDialog }
 import ./driver_details { DetailsButton }
 import ./party_parts { DriverList }
 import ./still_here { ask_if_still_here }
@@ -16,11 +17,12 @@ import ./workshop_dialogs { RearrangeDialog }
 pub view ConvoyControls(
   party: Party,
   arrangements: Arrangements,
-  shown: Board,
-  lone: List<LoneDriver>,
+  latecomers: List<Latecomer>,
+  leaving: Leaving,
 ) {
   live decision = calls.deciding_on(party)
   var is_rearranging = false
+  var is_logging = false
 
   fn take_out(driver: Driver) {
     effect = if party.drivers.size == 2 { "That ends the convoy, and both" } else { "They" }
@@ -59,13 +61,13 @@ pub view ConvoyControls(
       </button>
     }
   </DriverList>
-  if party.day >= shown.today {
-    <Latecomers convoy={party} seen={@decision.seen} shown={shown} lone={lone}/>
+  if party.day >= leaving.today {
+    <Latecomers convoy={party} seen={@decision.seen} latecomers={latecomers}/>
   }
-  if is_closed_on(party.day, party.route, shown) {
+  if leaving.is_blocked() {
     <p class="alert warning">"The track is closed."</p>
   }
-  if party.day <= shown.today and has_too_few(party) {
+  if party.day <= leaving.today and has_too_few(party) {
     <p class="alert warning">"Fewer than two drivers have accepted."</p>
   }
   <footer class="row">
@@ -75,17 +77,24 @@ pub view ConvoyControls(
     <button aria-label="Rearrange {party.names()}" on.click={@is_rearranging = true}>
       "Rearrange…"
     </button>
-    if party.day <= shown.today {
-      <DepartButton
-        subject={party}
-        who="this convoy"
-        day={party.day}
-        route={party.route}
-        shown={shown}
-        detail={who_leaves(party)}
+    if party.day <= leaving.today {
+      <button
+        class="primary"
         aria-label="Mark {party.names()} as departed"
         disabled={has_too_few(party)}
+        on.click={@is_logging = true}
+      >
+        "Mark as departed"
+      </button>
+    }
+    if @is_logging {
+      <DepartDialog
+        subject={party}
+        who="this convoy"
+        leaving={leaving}
+        sentences={who_leaves(party)}
         on.answer={await Server.departures.mark(value.seen, value.due, value.left_before_closure)}
+        on.close={@is_logging = false}
       />
     }
   </footer>
@@ -93,56 +102,54 @@ pub view ConvoyControls(
     <RearrangeDialog
       party={party}
       saved={arrangements}
-      shown={shown}
+      leaving={leaving}
       on.close={@is_rearranging = false}
     />
   }
 }
 
-// The waiting drivers whom this convoy would suit.
-view Latecomers(convoy: Party, seen: Seen<Party>, shown: Board, lone: List<LoneDriver>) {
-  fn add(driver_id: Text) {
-    still_here = await ask_if_still_here([copy driver_id], lone, shown.today) else return
-    await Server.convoys.add_driver(seen, driver_id, still_here)
+view Latecomers(convoy: Party, seen: Seen<Party>, latecomers: List<Latecomer>) {
+  fn add(latecomer: Latecomer) {
+    due_alone: List<Driver> = if latecomer.is_due_alone { [latecomer.driver] } else { [] }
+    still_here = await ask_if_still_here(due_alone) else return
+    await Server.convoys.add_driver(seen, latecomer.driver.id, still_here)
   }
 
-  for party in shown.parties if party.standing is not :confirmed(_) {
-    for driver in party.drivers if driver.plan.suits(convoy.route, convoy.day) {
-      <div class="latecomer {party.standing.tone()}">
-        <p>
-          <strong>{driver.name}</strong>
-          if party.standing is :alone(_) {
-            " is alone, and could join."
-          } else {
-            " has other company, but could join."
-          }
-        </p>
-        <button
-          class="small"
-          aria-label="Add {driver.name} to {convoy.names()}"
-          on.click={await add(driver.id)}
-        >
-          "Add"
-        </button>
-      </div>
-    }
+  for it in latecomers key (it.party_id, it.driver.id) {
+    <div class="latecomer {it.standing.tone()}">
+      <p>
+        <strong>{it.driver.name}</strong>
+        if it.standing is :alone(_) {
+          " is alone, and could join."
+        } else {
+          " has other company, but could join."
+        }
+      </p>
+      <button
+        class="small"
+        aria-label="Add {it.driver.name} to {convoy.names()}"
+        on.click={await add(it)}
+      >
+        "Add"
+      </button>
+    </div>
   }
 }
 
 // The server checks this as well, when a convoy is marked as departed.
 fn has_too_few(party: Party) -> Bool { party.drivers.count(it => it.has_accepted) < 2 }
 
-fn who_leaves(party: Party) -> Text {
+fn who_leaves(party: Party) -> List<Text> {
   if has_too_few(party) {
-    return "Nobody can be logged until two drivers have accepted. "
+    return ["Nobody can be logged until two drivers have accepted."]
   }
 
-  leaving = party.drivers.filter(it => it.has_accepted).map(it => it.name)
+  going = party.drivers.filter(it => it.has_accepted).map(it => it.name)
   staying = party.drivers.filter(it => not it.has_accepted).map(it => it.name)
-  var text = "{locale.list(leaving)} will be logged as leaving. "
+  var sentences: List<Text> = ["{locale.list(going)} will be logged as leaving."]
   if not staying.is_empty() {
-    text.add("{locale.list(staying)} will stay behind, not having accepted. ")
+    sentences.push("{locale.list(staying)} will stay behind, not having accepted.")
   }
 
-  text
+  sentences
 }

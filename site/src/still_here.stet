@@ -1,13 +1,11 @@
 // The question that comes before a place is given to a driver on their day to go alone.
 import locale
-import time { Date }
 import widgets/dialog
-import ../../src/going_alone { LoneDriver }
+import ../../share/parties { Driver }
 
 // Returns the ids of the drivers who the mechanic says are still here, or none if they won't say
-// so. It only asks about those of `placing` who may have left. The server checks this as well.
-pub fn ask_if_still_here(placing: List<Text>, lone: List<LoneDriver>, today: Date) -> List<Text>? {
-  asked = lone.filter(it => it.day <= today and placing.has(it.driver.id)).map(it => it.driver)
+// so. It asks nothing if there are none. The server checks this as well.
+pub fn ask_if_still_here(asked: List<Driver>) -> List<Text>? {
   if asked.is_empty() { return [] }
 
   names = locale.list(asked.map(it => it.name))

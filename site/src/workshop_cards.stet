@@ -1,46 +1,61 @@
-// A party as the mechanic sees it, with the buttons that apply to it.
+// A party or a lone driver as the mechanic sees them, with the buttons that apply.
 import calls
 import icons { Icon }
 import widgets/dialog
 import ../../share/days { day_label }
-import ../../share/parties { Board, Driver, Party }
-import ../../share/wording { party_label, route_label, wait_label }
+import ../../share/parties { Driver, Party }
+import ../../share/wording { party_label, wait_label }
 import ../../src/departures
 import ../../src/going_alone { LoneDriver }
 import ../../src/workshop
+import ./bench { GoingAlone, Leaving, Subject }
 import ./convoy_controls { ConvoyControls }
-import ./depart_button { DepartButton }
+import ./depart_dialog { DepartDialog }
 import ./driver_details { DetailsButton }
 import ./party_parts { DriverList, DriverRow, StandingBadge }
 import ./workshop_dialogs { ConfirmDialog }
 
-pub view PartyCard(party: Party, shown: Board, lone: List<LoneDriver>) {
-  live label = party_label(party, shown.today)
+pub view WorkshopCard(subject: Subject, leaving: Leaving) {
+  match subject {
+    :due_alone(lone) => <LoneDriverCard lone={lone} leaving={leaving}/>
+    :waiting(party, alone) => <PartyCard party={party} leaving={leaving}>
+      if party.standing is :alone(wait) {
+        <p class="muted">{wait_label(wait)}</p>
+        <WaitingDrivers party={party} alone={alone}/>
+      } else {
+        <Suggestion party={party} alone={alone} leaving={leaving}/>
+      }
+    </PartyCard>
+    :convoy(party, arrangements, latecomers) => <PartyCard party={party} leaving={leaving}>
+      <ConvoyControls
+        party={party}
+        arrangements={arrangements}
+        latecomers={latecomers}
+        leaving={leaving}
+      />
+    </PartyCard>
+  }
+}
 
+view PartyCard(party: Party, leaving: Leaving, children: view()) {
   <article class="card stack party-card {party.standing.tone()}">
     <div class="row">
-      <p class="eyebrow">{route_label(shown.tracks, party.route)}</p>
+      <p class="eyebrow">{leaving.route}</p>
       <span class="row end">
-        if shown.is_closed(party.route) { <span class="badge danger">"Track closed"</span> }
+        if leaving.is_closed { <span class="badge danger">"Track closed"</span> }
         <StandingBadge party={party}/>
       </span>
     </div>
-    <h3>{@label}</h3>
-    match party.standing {
-      :alone(wait) => {
-        <p class="muted">{wait_label(wait)}</p>
-        <WaitingDrivers party={party} lone={lone}/>
-      }
-      :suggested => <Suggestion party={party} shown={shown} lone={lone}/>
-      :confirmed(it) => <ConvoyControls party={party} arrangements={it} shown={shown} lone={lone}/>
-    }
+    <h3>{party_label(party, leaving.today)}</h3>
+    children()
   </article>
 }
 
 // A driver whose day to go alone has come.
-pub view LoneDriverCard(lone: LoneDriver, shown: Board) {
+view LoneDriverCard(lone: LoneDriver, leaving: Leaving) {
   live decision = calls.deciding_on(lone)
   live driver = lone.driver
+  var is_logging = false
 
   fn mark_stayed() {
     if await dialog.confirm(
@@ -54,13 +69,13 @@ pub view LoneDriverCard(lone: LoneDriver, shown: Board) {
 
   <article class="card stack party-card tone-alone">
     <div class="row">
-      <p class="eyebrow">{route_label(shown.tracks, @driver.plan.route)}</p>
-      if shown.is_closed(@driver.plan.route) {
+      <p class="eyebrow">{leaving.route}</p>
+      if leaving.is_closed {
         <span class="badge danger end">"Track closed"</span>
       }
     </div>
     <h3>
-      if lone.day == shown.today {
+      if lone.day == leaving.today {
         "Going alone today"
       } else {
         "Due to have gone alone on {day_label(lone.day)}"
@@ -70,45 +85,58 @@ pub view LoneDriverCard(lone: LoneDriver, shown: Board) {
       <DriverRow driver={@driver}><DetailsButton driver={@driver}/></DriverRow>
     </ul>
     <footer class="row">
-      if lone.day < shown.today {
+      if lone.day < leaving.today {
         <button aria-label="{@driver.name} didn't go" on.click={await mark_stayed()}>
           "Didn't go"
         </button>
       }
-      <DepartButton
-        subject={lone}
-        who={@driver.name}
-        day={lone.day}
-        route={@driver.plan.route}
-        shown={shown}
+      <button
+        class="primary"
         aria-label="Mark {@driver.name} as departed"
-        on.answer={
-          await Server.departures.mark_alone(value.seen, value.due, value.left_before_closure)
-        }
-      />
+        on.click={@is_logging = true}
+      >
+        "Mark as departed"
+      </button>
+      if @is_logging {
+        <DepartDialog
+          subject={lone}
+          who={@driver.name}
+          leaving={leaving}
+          on.answer={
+            await Server.departures.mark_alone(value.seen, value.due, value.left_before_closure)
+          }
+          on.close={@is_logging = false}
+        />
+      }
     </footer>
   </article>
 }
 
-view Suggestion(party: Party, shown: Board, lone: List<LoneDriver>) {
+view Suggestion(party: Party, alone: List<GoingAlone>, leaving: Leaving) {
+  live due_alone = alone.filter(it => it.is_due).map(it => it.lone.driver)
   var is_confirming = false
 
-  <WaitingDrivers party={party} lone={lone}/>
+  <WaitingDrivers party={party} alone={alone}/>
   <footer class="row">
     <button class="primary" aria-label="Confirm {party.names()}" on.click={@is_confirming = true}>
       "Confirm…"
     </button>
   </footer>
   if @is_confirming {
-    <ConfirmDialog party={party} shown={shown} lone={lone} on.close={@is_confirming = false}/>
+    <ConfirmDialog
+      party={party}
+      leaving={leaving}
+      due_alone={@due_alone}
+      on.close={@is_confirming = false}
+    />
   }
 }
 
-view WaitingDrivers(party: Party, lone: List<LoneDriver>) {
+view WaitingDrivers(party: Party, alone: List<GoingAlone>) {
   <DriverList party={party}>
     view tag(driver) {
-      if lone.first_where(it => it.driver.id == driver.id) is some(it) {
-        " " <span class="badge warning">"Going alone on {day_label(it.day)}"</span>
+      if alone.first_where(it => it.lone.driver.id == driver.id) is some(it) {
+        " " <span class="badge warning">"Going alone on {day_label(it.lone.day)}"</span>
       }
     }
     view controls(driver) { <WaitingControls driver={driver}/> }

@@ -5,26 +5,27 @@ import locale
 import time { Date }
 import widgets/dialog
 import ../../share/days { long_day_label }
-import ../../share/parties { Arrangements, Board, Party }
-import ../../share/wording { route_label }
+import ../../share/parties { Arrangements, Driver, Party }
 import ../../src/convoys
-import ../../src/going_alone { LoneDriver }
+import ../../src/going_alone
 import ../../src/workshop
+import ./bench { Leaving }
 import ./layout { Field }
 import ./still_here { ask_if_still_here }
 
-pub view ConfirmDialog(party: Party, shown: Board, lone: List<LoneDriver>, on.close) {
+// `due_alone` has those of the party whose day to go alone has come.
+pub view ConfirmDialog(party: Party, leaving: Leaving, due_alone: List<Driver>, on.close) {
   // This lists who would go, so only a change since it opened should stop the answer.
   live decision = calls.deciding_on(party)
 
   fn confirm(going: List<Text>, arrangements: Arrangements) {
-    still_here = await ask_if_still_here(going, lone, shown.today) else return
+    still_here = await ask_if_still_here(due_alone.filter(it => going.has(it.id))) else return
     await Server.workshop.confirm(@decision.seen, going, arrangements, still_here)
     await on.close()
   }
 
   <dialog.Dialog aria-label="Confirm a convoy" on.close={on.close()}>
-    <h2>{route_label(shown.tracks, party.route)}</h2>
+    <h2>{leaving.route}</h2>
     // allow(unchecked-edit): the day and time are only suggestions, and replace nothing.
     <form on.submit={await confirm(form)}>
       <fieldset name="going">
@@ -41,7 +42,7 @@ pub view ConfirmDialog(party: Party, shown: Board, lone: List<LoneDriver>, on.cl
             "Day"
             <select name="day" value="{party.day}">
               // Any two of them make a convoy, if the rest are unticked.
-              <DayOptions party={party} at_least={2} today={shown.today}/>
+              <DayOptions party={party} at_least={2} today={leaving.today}/>
             </select>
           </label>
         </div>
@@ -56,11 +57,11 @@ pub view ConfirmDialog(party: Party, shown: Board, lone: List<LoneDriver>, on.cl
   </dialog.Dialog>
 }
 
-pub view RearrangeDialog(party: Party, saved: Arrangements, shown: Board, on.close) {
+pub view RearrangeDialog(party: Party, saved: Arrangements, leaving: Leaving, on.close) {
   var draft = Draft.of(saved)
 
   <dialog.Dialog aria-label="Rearrange a convoy" on.close={on.close()}>
-    <h2>{route_label(shown.tracks, party.route)}</h2>
+    <h2>{leaving.route}</h2>
     <form
       edits={edit @draft}
       key={party.id}
@@ -74,10 +75,10 @@ pub view RearrangeDialog(party: Party, saved: Arrangements, shown: Board, on.clo
           <label>
             "Day"
             <select value={edit @draft.day}>
-              if saved.day < shown.today {
+              if saved.day < leaving.today {
                 <option value="{saved.day}">"{long_day_label(saved.day)} (passed)"</option>
               }
-              <DayOptions party={party} at_least={party.drivers.size} today={shown.today}/>
+              <DayOptions party={party} at_least={party.drivers.size} today={leaving.today}/>
             </select>
           </label>
         </div>

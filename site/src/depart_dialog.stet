@@ -3,52 +3,17 @@ import calls { Seen }
 import time { Date }
 import widgets/dialog
 import ../../share/days { day_label }
-import ../../share/geography { Route }
-import ../../share/parties { Board }
+import ./bench { Leaving }
 import ./layout { Field }
 
 pub data DepartureAnswer<T> { seen: Seen<T>, due: Date, left_before_closure: Bool }
 
-// A closure only matters on the leaving day itself. The server checks this as well.
-pub fn is_closed_on(day: Date, route: Route, shown: Board) -> Bool {
-  day == shown.today and shown.is_closed(route)
-}
-
-// `subject` is the convoy or the lone driver, as it's shown now.
-pub view DepartButton<T: Owned + Copy + Equal>(
+// `subject` is the convoy or the lone driver, as it's shown now. `sentences` begin the text.
+pub view DepartDialog<T: Owned + Copy + Equal>(
   subject: T,
   who: Str,
-  day: Date,
-  route: Route,
-  shown: Board,
-  detail: Str = "",
-  on.answer: DepartureAnswer<T>,
-  ...button,
-) {
-  var is_asking = false
-
-  <button class="primary" on.click={@is_asking = true} ...>"Mark as departed"</button>
-  if @is_asking {
-    <Question
-      subject={subject}
-      who={who}
-      day={day}
-      route={route}
-      shown={shown}
-      detail={detail}
-      on.answer={await on.answer(value)}
-      on.close={@is_asking = false}
-    />
-  }
-}
-
-view Question<T: Owned + Copy + Equal>(
-  subject: T,
-  who: Str,
-  day: Date,
-  route: Route,
-  shown: Board,
-  detail: Str,
+  leaving: Leaving,
+  sentences: List<Text> = [],
   on.answer: DepartureAnswer<T>,
   on.close,
 ) {
@@ -56,7 +21,7 @@ view Question<T: Owned + Copy + Equal>(
   live decision = calls.deciding_on(subject)
 
   // The track may close while the question is open, which mustn't change what the answer means.
-  var is_about_closure = is_closed_on(day, route, shown)
+  var is_about_closure = leaving.is_blocked()
 
   fn send(due: Date) {
     await on.answer(DepartureAnswer {
@@ -72,14 +37,17 @@ view Question<T: Owned + Copy + Equal>(
     <h2>
       if @is_about_closure {
         "Did {who} leave before the track closed?"
-      } else if day == shown.today {
+      } else if leaving.day == leaving.today {
         "Has {who} left?"
       } else {
-        "Did {who} leave on {day_label(day)}?"
+        "Did {who} leave on {day_label(leaving.day)}?"
       }
     </h2>
     <form on.submit={await send(form)}>
-      <p>"{detail}It goes in the logbook for good."</p>
+      <p>
+        for i, sentence in sentences key i { "{sentence} " }
+        "It goes in the logbook for good."
+      </p>
       <Field label="Due at the far end" name="due" type="date" required/>
       <footer>
         <button type="button" on.click={on.close()}>"Cancel"</button>
