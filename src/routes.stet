@@ -9,6 +9,7 @@ import ./convoys
 import ./departures
 import ./going_alone
 import ./logbook
+import ./my_trip
 import ./outlook
 import ./overdue_mail
 import ./people
@@ -39,6 +40,7 @@ pub fn add(edit router: backend.Router) {
   departures.add_routes(edit router)
   going_alone.add_routes(edit router)
   logbook.add_routes(edit router)
+  my_trip.add_routes(edit router)
   outlook.add_routes(edit router)
   people.add_routes(edit router)
   places.add_routes(edit router)

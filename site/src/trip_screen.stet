@@ -3,14 +3,13 @@ import calls
 import widgets/dialog
 import ../../share/days { day_label }
 import ../../share/geography { ListedTrack }
+import ../../share/parties { Hold }
 import ../../share/plans { Plan }
+import ../../share/progress { Progress }
 import ../../share/wording { hold_label, route_label, vehicle_label, window_label }
-import ../../src/account
-import ../../src/departures
-import ../../src/going_alone
-import ../../src/outlook
-import ../../src/places
-import ../../src/roadhouse
+import ../../src/departures { LastTrip }
+import ../../src/my_trip { MyTrip }
+import ../../src/outlook { Outlook }
 import ../../src/tracks
 import ../../src/trips
 import ./alone_card { AloneCard, GoAloneForm }
@@ -21,73 +20,102 @@ import ./trip_forms { NewTripForm }
 import ./trip_layout { TripLayout }
 
 view TripScreen() at "/trip" in TripLayout {
-  live plan = await Server.trips.my_plan()
+  live trip = await Server.my_trip.show()
   live ahead = await Server.outlook.mine()
-  live setback = await Server.places.my_setback()
-  live hold = await Server.places.my_hold()
-  live alone_on = await Server.going_alone.my_day()
-  live last_trip = await Server.departures.my_last()
-  live my_id = await Server.account.my_id()
-  live my_name = await Server.account.my_name()
   live all_tracks = await Server.tracks.list()
-  live today = await Server.roadhouse.today()
+  live stage = stage_of(@trip, @ahead, @all_tracks)
 
   <title>"My trip"</title>
   <div class="top stack">
     <h1>"My trip"</h1>
-    if @setback is some(setback) { <SetbackNotice setback={setback}/> }
-    for it in @all_tracks if it.id == @plan?.route.track_id and it.track.is_closed {
+    if @trip.setback is some(setback) { <SetbackNotice setback={setback}/> }
+    for it in @all_tracks if it.id == @trip.plan?.route.track_id and it.track.is_closed {
       <p class="alert danger">"{it.track.name} is closed for now. {it.track.conditions}"</p>
     }
-    if @plan is none and @last_trip is some(last) and last.progress?.is_out() != true {
-      <p class="muted last-trip">
-        if last.went_alone { "You went alone towards" } else { "Your last convoy left for" }
-        " {last.destination} on {day_label(last.day)}. "
-        if last.progress?.ending is some(ending) {
-          "The roadhouse has heard that you {ending.label}."
-        } else {
-          "Safe travels."
-        }
-      </p>
+    if @stage is :no_tracks | :no_trip and @trip.last is some(last) { <LastTripNote last={last}/> }
+  </div>
+  match @stage {
+    :on_board(plan, outlook) => <OnBoardCards trip={@trip} plan={plan} outlook={outlook}/>
+    :held_alone(hold) => <HeldAloneCard hold={hold}/>
+    :lapsed => <LapsedCard/>
+    :out(last, progress) => <OutCard
+      trip={last}
+      progress={progress}
+      my_id={@trip.my_id}
+      my_name={@trip.my_name}
+      today={@trip.today}
+    />
+    :no_tracks => <p class="empty">"No tracks are listed yet. Ask the mechanic to add yours."</p>
+    :no_trip => <NewTripForm all_tracks={@all_tracks} today={@trip.today}/>
+  }
+  if @trip.plan is some(plan) {
+    <PlanCard plan={plan} all_tracks={@all_tracks} is_held={@trip.hold is not none}/>
+  }
+}
+
+// Each has its own main card. A driver who is held in a convoy is still on the board.
+type Stage =
+  | on_board(Plan, Outlook)
+  | held_alone(Hold)
+  | lapsed
+  | out(LastTrip, Progress)
+  | no_tracks
+  | no_trip
+
+fn stage_of(trip: MyTrip, ahead: Outlook?, all_tracks: [ListedTrack]) -> Stage {
+  match (trip.plan, ahead, trip.hold) {
+    (some(plan), some(outlook), _) => :on_board(plan, outlook)
+    (some(_), none, some(hold)) => :held_alone(hold)
+    (some(_), none, none) => :lapsed
+    _ if trip.last is some(last) and last.progress is some(it) and it.is_out() => :out(last, it)
+    _ if all_tracks.is_empty() => :no_tracks
+    else => :no_trip
+  }
+}
+
+view LastTripNote(last: LastTrip) {
+  <p class="muted last-trip">
+    if last.went_alone { "You went alone towards" } else { "Your last convoy left for" }
+    " {last.destination} on {day_label(last.day)}. "
+    if last.progress?.ending is some(ending) {
+      "The roadhouse has heard that you {ending.label}."
+    } else {
+      "Safe travels."
+    }
+  </p>
+}
+
+view OnBoardCards(trip: MyTrip, plan: Plan, outlook: Outlook) {
+  <div class="stack">
+    <OutlookCard
+      outlook={outlook}
+      plan={plan}
+      my_id={trip.my_id}
+      today={trip.today}
+      is_held={trip.hold is not none}
+    />
+    if trip.alone_on is some(day) {
+      <AloneCard day={day}/>
+    } else if outlook.party.standing is not :confirmed(_) {
+      <GoAloneForm plan={plan} today={trip.today}/>
     }
   </div>
-  if @plan is some(plan) {
-    if @ahead is some(ahead) {
-      <div class="stack">
-        <OutlookCard
-          outlook={ahead}
-          plan={plan}
-          my_id={@my_id}
-          today={@today}
-          is_held={@hold is not none}
-        />
-        if @alone_on is some(day) {
-          <AloneCard day={day}/>
-        } else if ahead.party.standing is not :confirmed(_) {
-          <GoAloneForm plan={plan} today={@today}/>
-        }
-      </div>
-    } else if @hold is some(hold) {
-      <article class="card stack held">
-        <h2>"You may be out on the track"</h2>
-        <p class="muted">
-          "{hold_label(hold)} Until then, you can't change your trip, withdraw it or take back going alone."
-        </p>
-      </article>
-    } else {
-      <article class="card stack">
-        <h2>"Your last day has passed"</h2>
-        <p class="muted">"Your trip is off the board. If you're still here, give it new days."</p>
-      </article>
-    }
-    <PlanCard plan={plan} all_tracks={@all_tracks} is_held={@hold is not none}/>
-  } else if @last_trip is some(last) and last.progress is some(progress) and progress.is_out() {
-    <OutCard trip={last} progress={progress} my_id={@my_id} my_name={@my_name} today={@today}/>
-  } else if @all_tracks.is_empty() {
-    <p class="empty">"No tracks are listed yet. Ask the mechanic to add yours."</p>
-  } else {
-    <NewTripForm all_tracks={@all_tracks} today={@today}/>
-  }
+}
+
+view HeldAloneCard(hold: Hold) {
+  <article class="card stack held">
+    <h2>"You may be out on the track"</h2>
+    <p class="muted">
+      "{hold_label(hold)} Until then, you can't change your trip, withdraw it or take back going alone."
+    </p>
+  </article>
+}
+
+view LapsedCard() {
+  <article class="card stack">
+    <h2>"Your last day has passed"</h2>
+    <p class="muted">"Your trip is off the board. If you're still here, give it new days."</p>
+  </article>
 }
 
 view PlanCard(plan: Plan, all_tracks: List<ListedTrack>, is_held: Bool) {
