@@ -1,6 +1,6 @@
 import calls { Edit }
 import test_tabs { BrowserTab, css }
-import server/scenarios { anonymous, becomes_true, wait }
+import server/scenarios { anonymous, becomes_true }
 import ../share/geography { Track }
 import ../share/parties { at_dawn }
 import ./account { joined }

@@ -48,6 +48,8 @@ export mutation mark(
   check_track(db, convoy.route, day == today, left_before_closure)
   leaving = convoy.with_only_accepted()
     else fail calls.invalid("At least two drivers have to accept before it can leave.")
+
+  // This ties the saved convoy to the one that the mechanic was shown.
   prove every driver_id: Text {
     leaving.has(driver_id)
       == any driver in seen.value.drivers { driver.id == driver_id and driver.has_accepted }
@@ -56,6 +58,8 @@ export mutation mark(
   log(edit db, seen.value.id, :convoy(leaving), now, due, left_before_closure)
   db.remove_convoy(seen.value.id)
   moves.send_back(edit db, convoy, convoy.members.filter(it => not it.has_accepted), :left_behind)
+
+  // Without these, `leaves_only_the_rest_waiting` takes a long search.
   prove if (old db).is_valid() {
     every it in convoy.members { not it.has_accepted or db.waiting.row(it.driver_id) is none }
   }

@@ -2,10 +2,10 @@
 // measure each screen and dialog that shows any of them.
 import calls { Edit, Seen }
 import test_tabs { BrowserTab, css }
-import server/scenarios { TestClient, anonymous, wait }
+import server/scenarios { TestClient, anonymous }
 import ../share/days { march }
 import ../share/geography { Route, Track }
-import ../share/parties { Arrangements, at_dawn }
+import ../share/parties { at_dawn }
 import ../share/plans { Plan, Vehicle, plan_for }
 import ./account { joined, signed_in }
 import ./contacts

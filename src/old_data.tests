@@ -1,7 +1,7 @@
 // The build from before there was a watch saved these files, in a scene. Ann and Bo had left for
 // Birdsville on Wed 3 March, without Cy.
 import test_tabs { css }
-import server/scenarios { checkpoint, wait }
+import server/scenarios { checkpoint }
 import ../share/plans { plan_for }
 import ./account { signed_in }
 import ./departures

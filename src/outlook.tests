@@ -1,7 +1,7 @@
 import calls { Seen }
 import random
 import test_tabs { css }
-import server/scenarios { wait }
+import server/scenarios
 import ../share/days { long_day_label, march }
 import ../share/parties { at_dawn }
 import ../share/plans { north, plan_for, south }

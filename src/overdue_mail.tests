@@ -1,7 +1,7 @@
 import calls { Edit }
 import test_tabs { css }
 import server/scenarios {
-  Checkpoint, anonymous, as_user, checkpoint, kill, last_as_reply, set_peer, start, wait,
+  Checkpoint, anonymous, checkpoint, kill, last_as_reply, set_peer, start, wait,
 }
 import ../share/days { march }
 import ../share/parties { at_dawn }

@@ -3,7 +3,7 @@ import tasks
 import test_tabs { BrowserTab, css }
 import server/scenarios { TestClient, becomes_true, kill, start, wait }
 import ../share/days { day_label, march, time_label }
-import ../share/geography { Route, Track }
+import ../share/geography { Track }
 import ../share/parties { Arrangements, at_dawn, leaving_at }
 import ../share/plans { plan_for }
 import ./account { signed_in }

@@ -1,5 +1,5 @@
 import test_tabs { css, open_tab }
-import server/scenarios { wait }
+import server/scenarios
 import ../share/days { TimeZone, march }
 import ./account { joined, signed_in }
 import ./main { play }

@@ -1,8 +1,8 @@
 // What happens between people: races, stale screens, lost replies and restarts.
-import calls { Edit, Seen }
+import calls { Seen }
 import tasks
 import test_tabs { css }
-import server/scenarios { TestClient, becomes_true, kill, start, wait }
+import server/scenarios { kill, start, wait }
 import ../share/days { march }
 import ../share/parties { at_dawn }
 import ./departures

@@ -1,5 +1,5 @@
 import test_tabs { css }
-import server/scenarios { TestClient, wait }
+import server/scenarios { wait }
 import ../share/days { march }
 import ../share/geography { Route, Track }
 import ../share/parties { at_dawn }

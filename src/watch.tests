@@ -1,6 +1,6 @@
 import calls { Edit, Seen }
 import test_tabs { css }
-import server/scenarios { TestClient, kill, start, wait }
+import server/scenarios { kill, start }
 import ../share/geography { Track }
 import ./account { signed_in }
 import ./contacts

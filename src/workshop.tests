@@ -1,6 +1,6 @@
 import calls { Edit }
 import test_tabs { css }
-import server/scenarios { TestClient, becomes_true, wait }
+import server/scenarios { becomes_true }
 import ../share/days { march }
 import ../share/parties { at_dawn }
 import ../share/plans { plan_for }
