@@ -4,7 +4,7 @@
 None.
 
 ## Rules that always hold
-Who may do what:
+Nobody can do more than their role allows:
 - A **visitor** sees only the roadhouse's name and the sign-in form. Anyone can join, as a driver.
 - A **driver** sees the board and the tracks. They enter, change and withdraw their own trip, accept or give up their own place, say that they'll go alone, and report themselves in. Of the watch, they see only their own standing.
 - A **mechanic** can also confirm, rearrange, put off, call off and log convoys, take a trip off the board, look after the tracks, read the logbook and the watch, log a driver who goes alone, report anyone in, undo a report, give a new due day, and invite or disable drivers.
