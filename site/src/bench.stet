@@ -68,6 +68,7 @@ fn leaving_by(board: Board, route: Route, day: Date) -> Leaving {
 }
 
 fn latecomers_for(board: Board, convoy: Party, going: [GoingAlone]) -> List<Latecomer> {
+  if convoy.day < board.today { return [] }
   due_alone = Set.of(going.filter(it => it.is_due).map(it => it.lone.driver.id))
   board.parties.filter(it => it.standing is not :confirmed(_)).flat_map(party => {
     party.drivers.filter(it => it.plan.suits(convoy.route, convoy.day)).map(driver => Latecomer {

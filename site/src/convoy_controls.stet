@@ -61,9 +61,7 @@ pub view ConvoyControls(
       </button>
     }
   </DriverList>
-  if party.day >= leaving.today {
-    <Latecomers convoy={party} seen={@decision.seen} latecomers={latecomers}/>
-  }
+  <Latecomers convoy={party} seen={@decision.seen} latecomers={latecomers}/>
   if leaving.is_blocked() {
     <p class="alert warning">"The track is closed."</p>
   }
